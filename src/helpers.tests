@@ -1,0 +1,16 @@
+// Short ways to write changes and patterns in tests. Spaces separate tokens, and $0 is a hole.
+import ./pattern { Change, Pattern, Piece }
+
+pub fn words(text: Str) -> List<Text> { text.words().map(word => "{word}") }
+
+pub fn change(before: Str, after: Str) -> Change {
+  Change { before: words(before), after: words(after) }
+}
+
+pub fn pattern_of(before: Str, after: Str) -> Pattern {
+  Pattern { before: before.words().map(piece), after: after.words().map(piece) }
+}
+
+fn piece(word: Str) -> Piece {
+  if word.strip_prefix("$")?.to_int() is some(hole) { :hole(hole) } else { :token(word) }
+}

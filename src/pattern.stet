@@ -1,0 +1,57 @@
+// Changes, the patterns that stand for them, and what it means to fill a pattern's holes.
+
+// One edit, as the tokens that were there and the tokens that replaced them.
+pub data Change { before: List<Text>, after: List<Text> }
+
+// Holes are numbered from 0. A number that's used twice stands for the same tokens each time.
+pub type Piece = token(Text) | hole(Size)
+
+pub data Pattern { before: List<Piece>, after: List<Piece> }
+
+// Returns the change that results from putting `fillings[n]` in place of each hole n. It panics if
+// a hole has no filling.
+pub fn Pattern.fill(self, fillings: [List<Text>]) -> Change {
+  claim result.before == filled(@before, fillings) and result.after == filled(@after, fillings)
+
+  Change { before: fill_side(@before, fillings), after: fill_side(@after, fillings) }
+}
+
+fn fill_side(pieces: [Piece], fillings: [List<Text>]) -> List<Text> {
+  claim result == filled(pieces, fillings)
+
+  var tokens = List<Text>()
+  for at, piece in pieces {
+    invariant tokens == filled(pieces[..at], fillings)
+
+    match piece {
+      :token(token) => tokens.push(token)
+      :hole(hole) => tokens.extend(fillings[hole])
+    }
+  }
+
+  tokens
+}
+
+// Writes the pattern as in "old(«0») → new(«0»)", with `separator` between its pieces. A « in a
+// token is doubled, so that it can't pass for a hole.
+pub fn Pattern.text(self, separator: Str = "") -> Text {
+  "{side_text(@before, separator)} → {side_text(@after, separator)}"
+}
+
+fn side_text(pieces: [Piece], separator: Str) -> Text { pieces.map(piece_text).join(separator) }
+
+fn piece_text(piece: Piece) -> Text {
+  match piece {
+    :token(token) => token.replace("«", "««")
+    :hole(hole) => "«{hole}»"
+  }
+}
+
+// What filling one side of a pattern means, for claims.
+pub spec fn filled(pieces: [Piece], fillings: [List<Text>]) -> [Text] {
+  last = pieces.last() else return []
+  filled(pieces[..pieces.size - 1], fillings) + match last {
+    :token(token) => [token]
+    :hole(hole) => if hole < fillings.size { fillings[hole] } else { [] }
+  }
+}
