@@ -1,0 +1,61 @@
+// A simple tokenizer, and the little that the search knows about tokens, whoever made them.
+
+const word_bytes = ascii_set_where(c => c.is_letter() or c.is_digit() or c == '_')
+const operator_bytes = ascii_set("+-*/%=<>!&|^~:")
+const blank_bytes = ascii_set(" \t")
+
+// Splits text into words, runs of operator signs, runs of blanks and single other characters.
+// Nothing is dropped, so an edit to spacing is still an edit. All that isn't ASCII counts as a
+// letter.
+pub fn tokenize(text: Str) -> List<Text> {
+  var tokens = List<Text>(), start = 0
+  for at in 1..=text.size {
+    if at == text.size or not stay_together(text[at - 1], text[at]) {
+      tokens.push(text[start..at])
+      start = at
+    }
+  }
+
+  tokens
+}
+
+fn stay_together(left: u8, right: u8) -> Bool {
+  (is_word_byte(left) and is_word_byte(right))
+    or (operator_bytes.has(left) and operator_bytes.has(right))
+    or (blank_bytes.has(left) and blank_bytes.has(right))
+}
+
+fn is_word_byte(byte: u8) -> Bool { byte >= 0x80 or word_bytes.has(byte) }
+
+// Whether a token is a name, a number or the like, as opposed to punctuation.
+pub fn is_word(token: Str) -> Bool { token.bytes.any(is_word_byte) }
+
+// Whether a token only stands between things, as blanks and commas do.
+pub fn is_separator(token: Str) -> Bool { token == "," or token == ";" or token.is_blank() }
+
+// Returns 1 for an opening bracket, -1 for a closing one, and 0 for any other token.
+pub fn nesting(token: Str) -> Int {
+  if token.size != 1 { return 0 }
+
+  match token[0] {
+    '(' | '[' | '{' => 1
+    ')' | ']' | '}' => -1
+    else => 0
+  }
+}
+
+// Returns the position of each bracket's partner. A change is only a fragment of a file, so a
+// bracket may have none.
+pub fn partners<T>(items: [T], nesting_of: fn(T) -> Int) -> List<Size?> {
+  var found = List<Size?>.filled(items.size, none), open = List<Size>()
+  for at, item in items {
+    step = nesting_of(item)
+    if step > 0 { open.push(at) }
+    if step < 0 and open.pop() is some(opening) {
+      found[opening] = at
+      found[at] = opening
+    }
+  }
+
+  found
+}
