@@ -1,0 +1,116 @@
+// What each of a pattern's holes may hold. Without these rules, a pattern could reproduce a change
+// exactly and still mislead its reader.
+import ./pattern { Pattern, Piece }
+import ./tokens { nesting, partners }
+
+pub data Rule {
+  // If a hole that moves or is copied could be empty, the pattern of one change with an extra edit
+  // would also fit all the changes without it, and so hide among them.
+  may_be_empty: Bool,
+
+  // Between a pair of the pattern's brackets, a hole holds only whole pairs. Otherwise
+  // `f(«0», x)` would pass for `f(g(a, x))`, where x went to the wrong call.
+  is_balanced: Bool,
+
+  // A repeated hole holds one expression, and so ends at a semicolon or a line break.
+  is_repeated: Bool,
+}
+
+// A run of tokens, from `start` up to but not including `end`.
+pub data Span { start: Size, end: Size }
+
+pub fn Span.of(self, tokens: [Text]) -> [Text] { tokens[@start..@end] }
+
+// Returns the rule for each hole, by its number.
+pub fn rules_of(pattern: Pattern) -> List<Rule> {
+  loosest = Rule { may_be_empty: true, is_balanced: false, is_repeated: false }
+  var rules = List.filled(hole_count(pattern), loosest)
+  restrict(edit rules, pattern.before)
+  restrict(edit rules, pattern.after)
+  for hole in [leading_context(pattern), trailing_context(pattern)] {
+    if hole is some(context) { rules[context] = loosest }
+  }
+
+  rules
+}
+
+fn restrict(edit rules: List<Rule>, side: [Piece]) {
+  paired = partners(side, piece_nesting)
+  var depth = 0, seen = Set<Size>()
+  for at, piece in side {
+    if paired[at] is not none { depth += piece_nesting(piece) }
+    :hole(hole) = piece else continue
+    edit rule = rules[hole]
+    if seen.has(hole) { rule.is_repeated = true }
+    seen.add(hole)
+    if depth > 0 or rule.is_repeated { rule.is_balanced = true }
+
+    is_between_tokens = side.get(at - 1) is some(:token(_)) and side.get(at + 1) is some(:token(_))
+    if not is_between_tokens { rule.may_be_empty = false }
+  }
+}
+
+pub fn piece_nesting(piece: Piece) -> Int {
+  if piece is :token(token) { nesting(token) } else { 0 }
+}
+
+pub fn hole_count(pattern: Pattern) -> Size {
+  var count: Size = 0
+  for piece in pattern.before {
+    if piece is :hole(hole) { count = max(count, hole + 1) }
+  }
+
+  count
+}
+
+// A context hole begins both sides or ends both sides, and isn't used elsewhere. It holds whatever
+// surrounds the edit.
+pub fn leading_context(pattern: Pattern) -> Size? {
+  context(pattern, try pattern.before.first(), try pattern.after.first())
+}
+
+pub fn trailing_context(pattern: Pattern) -> Size? {
+  context(pattern, try pattern.before.last(), try pattern.after.last())
+}
+
+fn context(pattern: Pattern, before: Piece, after: Piece) -> Size? {
+  :hole(hole) = before else return none
+  if after == before and is_used_once(pattern, before) { hole } else { none }
+}
+
+pub fn is_used_once(pattern: Pattern, hole: Piece) -> Bool {
+  pattern.before.count(piece => piece == hole) == 1
+    and pattern.after.count(piece => piece == hole) == 1
+}
+
+// Returns the first place where a filling that begins at `start` may end.
+pub fn Rule.first_end(self, tokens: [Text], start: Size) -> Size? {
+  if @may_be_empty { start } else { @next_end(tokens, start) }
+}
+
+// Given a place where a filling may end, returns the next one.
+pub fn Rule.next_end(self, tokens: [Text], end: Size) -> Size? {
+  token = try tokens.get(end)
+  if not @is_balanced { return end + 1 }
+  if @is_repeated and (token == ";" or token.has('\n')) { return none }
+
+  var depth = 0
+  for at in end..tokens.size {
+    depth += nesting(tokens[at])
+    if depth < 0 { return none }
+    if depth == 0 { return at + 1 }
+  }
+
+  none
+}
+
+pub fn Rule.allows(self, filling: [Text]) -> Bool {
+  var end = @first_end(filling, 0) else return false
+  while end < filling.size {
+    decreases filling.size - end
+
+    end = @next_end(filling, end) else return false
+  }
+
+  true
+}
