@@ -9,7 +9,8 @@ pub data Rule {
   may_be_empty: Bool,
 
   // Between a pair of the pattern's brackets, a hole holds only whole pairs. Otherwise
-  // `f(«0», x)` would pass for `f(g(a, x))`, where x went to the wrong call.
+  // `f(«0», x)` would pass for `f(g(a, x))`, where x went to the wrong call. The same goes for a
+  // hole that has no token to mark one of its ends.
   is_balanced: Bool,
 
   // A repeated hole holds one expression, and so ends at a semicolon or a line break.
@@ -43,10 +44,10 @@ fn restrict(edit rules: List<Rule>, side: [Piece]) {
     edit rule = rules[hole]
     if seen.has(hole) { rule.is_repeated = true }
     seen.add(hole)
-    if depth > 0 or rule.is_repeated { rule.is_balanced = true }
 
     is_between_tokens = side.get(at - 1) is some(:token(_)) and side.get(at + 1) is some(:token(_))
     if not is_between_tokens { rule.may_be_empty = false }
+    if depth > 0 or rule.is_repeated or not is_between_tokens { rule.is_balanced = true }
   }
 }
 

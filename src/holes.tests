@@ -18,9 +18,9 @@ test "a bracket with no partner asks nothing of a hole" {
   expect accepts("old ( $0 old", "new ( $0 new", 0, "a ) + g (")
 }
 
-test "a hole that touches another can't be empty" {
+test "a hole that touches another can't be empty, or cut a pair of brackets" {
   expect accepts("$0 $1 old ( $2", "$0 new ( $1 $2", 1, "not")
-  expect not accepts("$0 $1 old ( $2", "$0 new ( $1 $2", 1, "")
+  expect not accepts("$0 $1 old ( $2", "$0 new ( $1 $2", 1, each("", "f ("))
 }
 
 test "a repeated hole holds one expression" {
