@@ -18,7 +18,8 @@ fn Run.cut(self, start: Size, end: Size) -> Run {
 const reach = 8
 
 // Returns runs that don't overlap, taking the longest first. Each would make a natural filling: it
-// has a word, its brackets are paired, and it doesn't begin or end with a separator.
+// has a word, its brackets are paired, and it has no separator at its ends and no
+// brackets around it.
 pub fn carried_runs(change: Change) -> List<Run> {
   var queue = Heap.of(equal_runs(change), is_better), found = List<Run>()
   var is_taken_before = List.filled(change.before.size, false)
@@ -90,9 +91,22 @@ fn natural_parts(run: Run, before: [Text]) -> List<Run> {
 fn trimmed(run: Run, before: [Text]) -> Run? {
   tokens = run.before_span().of(before)
   if not tokens.any(token => is_word(token)) { return none }
-  first = try tokens.find_where(token => not is_separator(token))
-  last = try tokens.find_last_where(token => not is_separator(token))
-  run.cut(first, last + 1)
+  paired = partners(tokens, nesting)
+  var first = 0, last = tokens.size - 1
+  loop {
+    decreases last - first
+
+    if is_separator(tokens[first]) {
+      first += 1
+    } else if is_separator(tokens[last]) {
+      last -= 1
+    } else if paired[first] == last {
+      first += 1
+      last -= 1
+    } else {
+      return run.cut(first, last + 1)
+    }
+  }
 }
 
 // Returns the parts of a run that lie between its gaps.

@@ -19,3 +19,5 @@ test "no token is in two runs" {
   expect carried("a", "a + a") == ["a"]
   expect carried("a b c", "a b , b c") == ["a b", "c"]
 }
+
+expect carried("f ( a )", "f ( wrap ( a ) )") == ["f", "a"]
