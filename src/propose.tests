@@ -1,4 +1,5 @@
 import ./helpers { change, pattern_of }
+import ./model { Token, texts }
 
 fn proposed(before: Str, after: Str) -> List<Pattern> {
   proposals([change(before, after)], 0).map(draft => draft.pattern)
@@ -21,12 +22,8 @@ test "a change that edits nothing, or only shuffles, proposes nothing" {
   expect proposed("a b", each("a b", "b a")).is_empty()
 }
 
-type Token = Text where ["a", "b", "c", "(", ")", ",", "."].has(it)
-
 test "every proposal reproduces its change" (before: List<Token>, after: List<Token>) {
-  changes = [
-    Change { before: before.map(token => "{token}"), after: after.map(token => "{token}") },
-  ]
+  changes = [Change { before: texts(before), after: texts(after) }]
   for draft in proposals(changes, 0) {
     expect draft.pattern.fill(draft.fits[0].fillings(changes)) == changes[0]
   }
