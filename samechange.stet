@@ -3,12 +3,34 @@
 
 pub module
 
+import ./src/choose { group_changes }
 import ./src/pattern
+import ./src/summary { is_faithful, times_listed }
 import ./src/tokens
 
 pub type Change = pattern.Change
 pub type Pattern = pattern.Pattern
 pub type Piece = pattern.Piece
+pub type Summary = summary.Summary
+pub type Group = summary.Group
+pub type Occurrence = summary.Occurrence
+
+pub const default_effort = 2_000
+
+// Groups the changes that fit a common pattern, starting with the pattern that saves the most
+// reading.
+//
+// `effort` is how many steps, for each of a change's tokens, may be spent on trying other changes'
+// patterns on it. A change whose steps run out may be left over although a pattern fits it.
+pub fn condense(changes: [Change], effort: Size = default_effort) -> Summary {
+  claim every change: Int {
+    times_listed(result, change) == Int(0 <= change < changes.size)
+  }
+
+  claim every group in result.groups { is_faithful(group, changes) }
+
+  group_changes(changes, effort)
+}
 
 // Splits text into words, runs of operator signs, runs of blanks and single other characters, and
 // drops nothing. If you have a lexer for your language, its tokens will serve better.

@@ -3,6 +3,9 @@
 // One edit, as the tokens that were there and the tokens that replaced them.
 pub data Change { before: List<Text>, after: List<Text> }
 
+// How many tokens a reviewer has to read to take in the change by itself.
+pub fn Change.reading(self) -> Size { @before.size + @after.size }
+
 // Holes are numbered from 0. A number that's used twice stands for the same tokens each time.
 pub type Piece = token(Text) | hole(Size)
 
@@ -30,6 +33,15 @@ fn fill_side(pieces: [Piece], fillings: [List<Text>]) -> List<Text> {
   }
 
   tokens
+}
+
+// Returns the tokens that are written out on each side, without the holes.
+pub fn Pattern.tokens(self) -> Change {
+  Change { before: tokens_in(@before), after: tokens_in(@after) }
+}
+
+fn tokens_in(pieces: [Piece]) -> List<Text> {
+  pieces.filter_map(piece => if piece is :token(token) { some(token) } else { none })
 }
 
 // Writes the pattern as in "old(«0») → new(«0»)", with `separator` between its pieces. A « in a

@@ -28,9 +28,7 @@ fn uses_of(run: Run) -> Uses {
 }
 
 // A pattern of holes alone would stand for any shuffle of the same shape.
-fn says_something(pattern: Pattern) -> Bool {
-  (pattern.before + pattern.after).any(piece => piece is :token(_))
-}
+fn says_something(pattern: Pattern) -> Bool { pattern.tokens().reading() > 0 }
 
 fn draft_with(holes: [Uses], change: Change, at: Size) -> Draft {
   pattern = Pattern {
