@@ -67,3 +67,14 @@ test "equal changes are grouped, even with no effort" {
   changes = changes_of([("", "import os"), ("debug()", ""), ("", "import os"), ("debug()", "")])
   expect members(condense(changes, effort: 0)) == [[0, 2], [1, 3]]
 }
+
+test "a part that's written twice has to be the same both times" {
+  summary = condense(changes_of([
+    ("n = n + 1", "n += 1"),
+    ("if ok: self.total = self.total + price", "if ok: self.total += price"),
+    ("a = b + 1", "a += 1"),
+    ("hits[key] = hits[key] + 2", "hits[key] += 2"),
+  ]))
+
+  expect members(summary) == [[0, 1, 3]] and summary.leftovers == [2]
+}

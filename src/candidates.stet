@@ -1,6 +1,8 @@
 // Gathers the patterns that the changes propose, and finds all the changes that each one fits.
 import ./draft { Draft, Fit }
 import ./fit { Matcher }
+import ./holes { rules_of }
+import ./index { Index }
 import ./pattern { Change, Pattern }
 import ./propose { proposals }
 
@@ -9,14 +11,22 @@ type Tally = List<(Text, Int)>
 
 // Returns the drafts that fit two or more changes. Those that more changes proposed come first.
 pub fn candidates(changes: [Change], effort: Size) -> List<Draft> {
-  var by_tally = Map<Tally, List<Size>>()
-  for at, change in changes { by_tally.get_or_insert(tally(change), []).push(at) }
+  var by_tally = Map<Tally, List<Size>>(), by_token = Index()
+  for at, change in changes {
+    by_tally.get_or_insert(tally(change), []).push(at)
+    by_token.add(change.before + change.after)
+  }
 
   var drafts = proposed_drafts(changes), steps = changes.map(change => steps_for(change, effort))
   for edit draft in drafts {
-    // What's in a hole is on both sides, so a change has the same tally as its pattern's tokens.
-    suspects = by_tally.get(tally(draft.pattern.tokens())) else continue
-    add_fits(edit draft, suspects, changes, edit steps)
+    tokens = draft.pattern.tokens()
+    if rules_of(draft.pattern).any(rule => rule.is_repeated) {
+      add_fits(edit draft, by_token.with_all(tokens.before + tokens.after), changes, edit steps)
+    } else {
+      // Each filling is once on each side, so a change has the same tally as its pattern's tokens.
+      suspects = by_tally.get(tally(tokens)) else panic("a draft fits the change that proposed it")
+      add_fits(edit draft, suspects, changes, edit steps)
+    }
   }
 
   drafts.retain(draft => draft.fits.size >= 2)

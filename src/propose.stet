@@ -3,19 +3,26 @@
 import ./draft { Draft, Fit }
 import ./holes { Span, piece_nesting }
 import ./pattern { Change, Pattern, Piece }
-import ./runs { Run, carried_runs, common_prefix, common_suffix }
+import ./runs { Run, Taken, carried_runs, common_prefix, common_suffix, repeated_runs }
 import ./tokens { partners }
 
 // The places where one hole is used on each side.
 data Uses { before: List<Span>, after: List<Span> }
+
+// Each repeated hole multiplies the work of matching a pattern, and real substitutions have few.
+const max_repeated_holes = 3
 
 // Returns different drafts, each of which fits just `changes[at]` so far.
 pub fn proposals(changes: [Change], at: Size) -> List<Draft> {
   change = changes[at]
   if change.before == change.after { return [] }
 
+  var taken = Taken(change)
+  carried = carried_runs(change, edit taken).map(uses_of)
+
   var drafts = List<Draft>()
-  for holes in [carried_runs(change).map(uses_of)] {
+  for guess in [some(carried), with_repeats(change, taken)] {
+    holes = guess else continue
     draft = draft_with(holes, change, at)
     if says_something(draft.pattern) and draft.follows_rules(changes) { drafts.push_unique(draft) }
   }
@@ -25,6 +32,39 @@ pub fn proposals(changes: [Change], at: Size) -> List<Draft> {
 
 fn uses_of(run: Run) -> Uses {
   Uses { before: [run.before_span()], after: [run.after_span()] }
+}
+
+// Gives each run that the change copies, or drops a copy of, one hole for all of its uses.
+fn with_repeats(change: Change, carried: Taken) -> List<Uses>? {
+  var taken = Taken(change), holes = List<Uses>()
+  for run in repeated_runs(change, carried).first_items(max_repeated_holes) {
+    tokens = run.before_span().of(change.before)
+    before = free_copies(tokens, change.before, taken.before)
+    after = free_copies(tokens, change.after, taken.after)
+    if before.is_empty() or after.is_empty() { continue }
+
+    for span in before { taken.before[span.start..span.end].fill(true) }
+    for span in after { taken.after[span.start..span.end].fill(true) }
+    holes.push(Uses { before, after })
+  }
+
+  if holes.is_empty() { return none }
+  holes + carried_runs(change, edit taken).map(uses_of)
+}
+
+fn free_copies(wanted: [Text], tokens: [Text], is_taken: [Bool]) -> List<Span> {
+  var copies = List<Span>(), start: Size = 0
+  while start + wanted.size <= tokens.size {
+    span = Span { start, end: start + wanted.size }
+    if span.of(tokens) == wanted and not is_taken[span.start..span.end].has(true) {
+      copies.push(span)
+      start = span.end
+    } else {
+      start += 1
+    }
+  }
+
+  copies
 }
 
 // A pattern of holes alone would stand for any shuffle of the same shape.
@@ -37,7 +77,7 @@ fn draft_with(holes: [Uses], change: Change, at: Size) -> Draft {
   }
 
   var spans = holes.map(uses => uses.before[0])
-  (head, tail) = shared_ends(pattern)
+  (head, tail) = shared_ends(pattern, holes)
   head_end = token_count(pattern.before[..head], spans)
   tail_start = token_count(pattern.before[..pattern.before.size - tail], spans)
   spans.push(Span { start: 0, end: head_end })
@@ -76,11 +116,18 @@ fn pieces_of(tokens: [Text], uses: [List<Span>]) -> List<Piece> {
   pieces
 }
 
-// Returns how many pieces at the start and at the end only surround the edit. A bracket whose
-// partner is part of the edit isn't one of them.
-fn shared_ends(pattern: Pattern) -> (Size, Size) {
+// Returns how many pieces at the start and at the end only surround the edit. A repeated hole isn't
+// one of them, and nor is a bracket whose partner is part of the edit.
+fn shared_ends(pattern: Pattern, holes: [Uses]) -> (Size, Size) {
   var head = common_prefix(pattern.before, pattern.after)
-  var tail = common_suffix(pattern.before[head..], pattern.after[head..])
+  head = pattern.before[..head].find_where(piece => is_repeated(piece, holes)) else head
+
+  rest = pattern.before[head..]
+  var tail = common_suffix(rest, pattern.after[head..])
+  if rest.find_last_where(piece => is_repeated(piece, holes)) is some(at) {
+    tail = min(tail, rest.size - 1 - at)
+  }
+
   for side in [pattern.before, pattern.after] {
     paired = partners(side, piece_nesting)
     for at in head..side.size - tail {
@@ -91,6 +138,10 @@ fn shared_ends(pattern: Pattern) -> (Size, Size) {
   }
 
   (head, tail)
+}
+
+fn is_repeated(piece: Piece, holes: [Uses]) -> Bool {
+  piece is :hole(hole) and holes[hole].before.size + holes[hole].after.size > 2
 }
 
 fn in_context(edit_pieces: [Piece], first_free_hole: Size) -> List<Piece> {

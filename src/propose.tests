@@ -18,6 +18,13 @@ test "what moves goes in a hole, and a bracket stays with its partner" {
     .has(pattern_of("$0 $1 $2", "$0 wrap ( $1 ) $2"))
 }
 
+test "what's copied, or was there twice, goes in one hole" {
+  expect proposed("m = max ( a . x , b ) ;", "m = a . x > b ? a . x : b ;")
+    .has(pattern_of("$0 max ( $1 , $2 ) $3", "$0 $1 > $2 ? $1 : $2 $3"))
+  expect proposed("if c : n = n + 1", "if c : n += 1")
+    .has(pattern_of("$0 $1 = $1 + $2", "$0 $1 += $2"))
+}
+
 test "a change that edits nothing, or only shuffles, proposes nothing" {
   expect proposed("a b", each("a b", "b a")).is_empty()
 }

@@ -13,6 +13,16 @@ fn Run.cut(self, start: Size, end: Size) -> Run {
   Run { before: @before + start, after: @after + start, size: end - start }
 }
 
+// Which of a change's tokens are in a hole already.
+pub data Taken { before: List<Bool>, after: List<Bool> }
+
+pub fn Taken.new(change: Change) -> Taken {
+  Taken {
+    before: List.filled(change.before.size, false),
+    after: List.filled(change.after.size, false),
+  }
+}
+
 // The nth use of a word before is compared with the uses after that are this close to the nth, so
 // that a large change with a common word doesn't take quadratic time.
 const reach = 8
@@ -20,22 +30,19 @@ const reach = 8
 // Returns runs that don't overlap, taking the longest first. Each would make a natural filling: it
 // has a word, its brackets are paired, and it has no separator at its ends and no
 // brackets around it.
-pub fn carried_runs(change: Change) -> List<Run> {
+//
+// It leaves alone the tokens that are already taken, and marks the ones that it takes.
+pub fn carried_runs(change: Change, edit taken: Taken) -> List<Run> {
   var queue = Heap.of(equal_runs(change), is_better), found = List<Run>()
-  var is_taken_before = List.filled(change.before.size, false)
-  var is_taken_after = List.filled(change.after.size, false)
   while queue.pop(is_better) is some(run) {
     var parts = List<Run>()
-    for free in split(
-      run,
-      at => is_taken_before[run.before + at] or is_taken_after[run.after + at],
-    ) {
+    for free in split(run, at => taken.before[run.before + at] or taken.after[run.after + at]) {
       parts.append(natural_parts(free, change.before))
     }
 
     if parts == [run] {
-      is_taken_before[run.before..run.before + run.size].fill(true)
-      is_taken_after[run.after..run.after + run.size].fill(true)
+      taken.before[run.before..run.before + run.size].fill(true)
+      taken.after[run.after..run.after + run.size].fill(true)
       found.push(run)
     } else {
       for part_run in parts { queue.push(part_run, is_better) }
@@ -43,6 +50,15 @@ pub fn carried_runs(change: Change) -> List<Run> {
   }
 
   found
+}
+
+// Returns the runs that one side has more copies of than the other, longest first. `carried` has
+// the tokens that `carried_runs` took, which account for one copy on each side.
+pub fn repeated_runs(change: Change, carried: Taken) -> List<Run> {
+  var spare_before = Taken { ..Taken(change), before: carried.before }
+  var spare_after = Taken { ..Taken(change), after: carried.after }
+  runs = carried_runs(change, edit spare_before) + carried_runs(change, edit spare_after)
+  runs.sorted_by(rank)
 }
 
 // Of two runs that are as long, the one that moves less is the likelier.

@@ -2,7 +2,8 @@ import ./helpers { change }
 
 fn carried(before: Str, after: Str) -> List<Text> {
   edited = change(before, after)
-  carried_runs(edited).map(run => run.before_span().of(edited.before).join(" "))
+  var taken = Taken(edited)
+  carried_runs(edited, edit taken).map(run => run.before_span().of(edited.before).join(" "))
 }
 
 test "runs are found wherever they moved, longest first" {
