@@ -78,3 +78,15 @@ test "a part that's written twice has to be the same both times" {
 
   expect members(summary) == [[0, 1, 3]] and summary.leftovers == [2]
 }
+
+test "changes that make a substitution twice are a group of their own" {
+  summary = condense(changes_of([
+    ("old(a)", "new(a)"),
+    ("f(old(a), old(b))", "f(new(a), new(b))"),
+    ("old(old(c))", "new(new(c))"),
+    ("old(b)", "new(b)"),
+    ("g(old(x)) + h[old(y)]", "g(new(x)) + h[new(y)]"),
+  ]))
+
+  expect members(summary) == [[1, 2, 4], [0, 3]]
+}

@@ -3,7 +3,7 @@
 import ./draft { Draft, Fit }
 import ./holes { Span, piece_nesting }
 import ./pattern { Change, Pattern, Piece }
-import ./runs { Run, Taken, carried_runs, common_prefix, common_suffix, repeated_runs }
+import ./runs { Run, Taken, common_prefix, common_suffix }
 import ./tokens { partners }
 
 // The places where one hole is used on each side.
@@ -18,10 +18,10 @@ pub fn proposals(changes: [Change], at: Size) -> List<Draft> {
   if change.before == change.after { return [] }
 
   var taken = Taken(change)
-  carried = carried_runs(change, edit taken).map(uses_of)
+  carried = runs.carried_runs(change, edit taken).map(uses_of)
 
   var drafts = List<Draft>()
-  for guess in [some(carried), with_repeats(change, taken)] {
+  for guess in [some(carried), with_repeats(change, taken), between_edits(change)] {
     holes = guess else continue
     draft = draft_with(holes, change, at)
     if says_something(draft.pattern) and draft.follows_rules(changes) { drafts.push_unique(draft) }
@@ -37,7 +37,7 @@ fn uses_of(run: Run) -> Uses {
 // Gives each run that the change copies, or drops a copy of, one hole for all of its uses.
 fn with_repeats(change: Change, carried: Taken) -> List<Uses>? {
   var taken = Taken(change), holes = List<Uses>()
-  for run in repeated_runs(change, carried).first_items(max_repeated_holes) {
+  for run in runs.repeated_runs(change, carried).first_items(max_repeated_holes) {
     tokens = run.before_span().of(change.before)
     before = free_copies(tokens, change.before, taken.before)
     after = free_copies(tokens, change.after, taken.after)
@@ -49,7 +49,7 @@ fn with_repeats(change: Change, carried: Taken) -> List<Uses>? {
   }
 
   if holes.is_empty() { return none }
-  holes + carried_runs(change, edit taken).map(uses_of)
+  holes + runs.carried_runs(change, edit taken).map(uses_of)
 }
 
 fn free_copies(wanted: [Text], tokens: [Text], is_taken: [Bool]) -> List<Span> {
@@ -65,6 +65,26 @@ fn free_copies(wanted: [Text], tokens: [Text], is_taken: [Bool]) -> List<Span> {
   }
 
   copies
+}
+
+// For a change that makes the same edit in several places, puts all that's between them in holes,
+// however it's bracketed. Edits that differ don't get this, since they may be the two ends of one
+// edit, and then the brackets between them show that they were made to the same call.
+fn between_edits(change: Change) -> List<Uses>? {
+  unmoved = runs.unmoved_runs(change)
+  end_marker = Run { before: change.before.size, after: change.after.size, size: 0 }
+  var counts = Map<Change, Int>(), previous = Run { before: 0, after: 0, size: 0 }
+  for run in unmoved + [end_marker] {
+    between = Change {
+      before: change.before[previous.before_span().end..run.before],
+      after: change.after[previous.after_span().end..run.after],
+    }
+
+    if between.reading() > 0 { counts.increment(between) }
+    previous = run
+  }
+
+  if counts.all((_, count) => count >= 2) { unmoved.map(uses_of) } else { none }
 }
 
 // A pattern of holes alone would stand for any shuffle of the same shape.

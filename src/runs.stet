@@ -1,4 +1,5 @@
 // Finds the runs of tokens that a change carries over, wherever it moves them.
+import diff
 import ./holes { Span }
 import ./pattern { Change }
 import ./tokens { is_separator, is_word, nesting, partners }
@@ -59,6 +60,21 @@ pub fn repeated_runs(change: Change, carried: Taken) -> List<Run> {
   var spare_after = Taken { ..Taken(change), after: carried.after }
   runs = carried_runs(change, edit spare_before) + carried_runs(change, edit spare_after)
   runs.sorted_by(rank)
+}
+
+// Returns the runs that an ordinary diff leaves alone, in order.
+pub fn unmoved_runs(change: Change) -> List<Run> {
+  var runs = List<Run>(), is_in_run = false
+  for item in diff.items(change.before, change.after) {
+    if item is :same(before, after) {
+      if not is_in_run { runs.push(Run { before, after, size: 0 }) }
+      runs[runs.size - 1].size += 1
+    }
+
+    is_in_run = item is :same(_, _)
+  }
+
+  runs
 }
 
 // Of two runs that are as long, the one that moves less is the likelier.
