@@ -90,3 +90,36 @@ test "changes that make a substitution twice are a group of their own" {
 
   expect members(summary) == [[1, 2, 4], [0, 3]]
 }
+
+fn patterns(pairs: [(Str, Str)]) -> List<Text> {
+  condense(changes_of(pairs)).groups.map(group => group.pattern.text())
+}
+
+test "a pattern has holes only for the parts that vary" {
+  expect patterns([("import a.b;", "import c.b;"), ("import a.b;", "import c.b;")])
+    == ["import a.b; → import c.b;"]
+  expect patterns([
+    ("a.timeout = 30", "a.timeout = 60"),
+    ("b[0].timeout = 30", "b[0].timeout = 60"),
+  ]) == ["«0».timeout = 30 → «0».timeout = 60"]
+  expect patterns([("if a.eq(b):", "if Objects.eq(a, b):"), ("c[0].eq(d)", "Objects.eq(c[0], d)")])
+    == ["«0»«1».eq(«2»)«3» → «0»Objects.eq(«1», «2»)«3»"]
+}
+
+test "a pattern names the call that it adds to, wraps or reorders" {
+  expect patterns([("x = f(a, g(b));", "x = f(a, g(b), ctx);"), ("f(c);", "f(c, ctx);")])
+    == ["«0»f(«1»); → «0»f(«1», ctx);"]
+  expect patterns([("x = get(a).b", "x = await get(a).b"), ("g(get())", "g(await get())")])
+    == ["«0»get(«1»)«2» → «0»await get(«1»)«2»"]
+  expect patterns([("eq(1, a.b)", "eq(a.b, 1)"), ("eq(f(x, y), c)", "eq(c, f(x, y))")])
+    == ["eq(«0», «1») → eq(«1», «0»)"]
+}
+
+test "a call that goes on past its change keeps its bracket unpaired" {
+  expect patterns([("old(a)", "new(a)"), ("old(b,", "new(b,")]) == ["old(«0» → new(«0»"]
+}
+
+test "an occurrence says what's in each hole" {
+  summary = condense(changes_of([("eq(1, a.b)", "eq(a.b, 1)"), ("eq(x, y)", "eq(y, x)")]))
+  expect summary.groups[0].occurrences[0].fillings.map(tokens => tokens.join("")) == ["1", "a.b"]
+}

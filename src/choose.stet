@@ -4,6 +4,7 @@ import ./draft { Draft }
 import ./holes { leading_context, trailing_context }
 import ./pattern { Change, Pattern }
 import ./summary { Placement, Summary, summarize }
+import ./tighten { tightened }
 
 // `rank` is the draft's position among the candidates, which settles ties.
 data Offer { saving: Int, rank: Size, draft: Draft }
@@ -16,7 +17,7 @@ pub fn group_changes(changes: [Change], effort: Size) -> Summary {
 
   var patterns = List<Pattern>(), placements = List<Placement?>.filled(changes.size, none)
   while take_best(edit offers, placements, changes) is some(offer) {
-    draft = offer.draft
+    draft = tightened(offer.draft, changes)
     for fit in draft.fits {
       placements[fit.change] = Placement { pattern: patterns.size, fillings: fit.fillings(changes) }
     }

@@ -36,10 +36,9 @@ pub fn rules_of(pattern: Pattern) -> List<Rule> {
 }
 
 fn restrict(edit rules: List<Rule>, side: [Piece]) {
-  paired = partners(side, piece_nesting)
-  var depth = 0, seen = Set<Size>()
+  enclosed = enclosed_holes(side)
+  var seen = Set<Size>()
   for at, piece in side {
-    if paired[at] is not none { depth += piece_nesting(piece) }
     :hole(hole) = piece else continue
     edit rule = rules[hole]
     if seen.has(hole) { rule.is_repeated = true }
@@ -47,8 +46,20 @@ fn restrict(edit rules: List<Rule>, side: [Piece]) {
 
     is_between_tokens = side.get(at - 1) is some(:token(_)) and side.get(at + 1) is some(:token(_))
     if not is_between_tokens { rule.may_be_empty = false }
-    if depth > 0 or rule.is_repeated or not is_between_tokens { rule.is_balanced = true }
+    if enclosed.has(hole) or rule.is_repeated or not is_between_tokens { rule.is_balanced = true }
   }
+}
+
+// Returns the holes that stand between a pair of brackets.
+pub fn enclosed_holes(side: [Piece]) -> Set<Size> {
+  paired = partners(side, piece_nesting)
+  var depth = 0, enclosed = Set<Size>()
+  for at, piece in side {
+    if paired[at] is not none { depth += piece_nesting(piece) }
+    if depth > 0 and piece is :hole(hole) { enclosed.add(hole) }
+  }
+
+  enclosed
 }
 
 pub fn piece_nesting(piece: Piece) -> Int {
