@@ -6,8 +6,11 @@
   an argument whose text varies, or adding one, gives leftovers and not a group.
 - **What counts as reading?** Here it's the tokens of the patterns and of the leftovers. Fillings are
   free, since a change only carries them over. Charging for them would split one substitution into a
-  pattern for each kind of line that it occurs in. The price is that 599 swaps of `assertEquals`'s
-  arguments and one swap of `transfer`'s make one group, with the name in a hole.
+  pattern for each kind of line that it occurs in.
+- **Should the largest saving always win?** It does, with one exception. A pattern that only adds or
+  moves tokens, and names nothing, would take in a swap of `transfer`'s arguments along with 599 swaps
+  of `assertEquals`'s. So if more than half of its changes share a name there, they get a pattern with
+  that name, and the others are grouped apart or left over.
 
 ## Rules that must always hold
 1. I see every change exactly once: under one pattern, or among the leftovers.

@@ -123,3 +123,38 @@ test "an occurrence says what's in each hole" {
   summary = condense(changes_of([("eq(1, a.b)", "eq(a.b, 1)"), ("eq(x, y)", "eq(y, x)")]))
   expect summary.groups[0].occurrences[0].fillings.map(tokens => tokens.join("")) == ["1", "a.b"]
 }
+
+test "an edit among the arguments is tied to its call" {
+  expect patterns([("f(a, b)", "f(a, ctx, b)"), ("x = f(g(c), d)", "x = f(g(c), ctx, d)")])
+    == ["«0»f(«1», «2») → «0»f(«1», ctx, «2»)"]
+}
+
+test "an argument that was added to the wrong call is left over" {
+  summary = condense(changes_of([
+    ("f(a)", "f(a, ctx)"),
+    ("f(g(b))", "f(g(b, ctx))"),
+    ("f(c)", "f(c, ctx)"),
+  ]))
+
+  expect members(summary) == [[0, 2]] and summary.leftovers == [1]
+}
+
+test "a swap in another call doesn't join the swaps that were meant" {
+  summary = condense(changes_of([
+    ("eq(1, a)", "eq(a, 1)"),
+    ("transfer(from, to)", "transfer(to, from)"),
+    ("eq(2, b)", "eq(b, 2)"),
+  ]))
+
+  expect members(summary) == [[0, 2]] and summary.leftovers == [1]
+}
+
+test "where no name has a majority, the name is a hole" {
+  var calls = List<Change>()
+  for at, name in ["f", "f", "f", "f", "g", "h", "k"] {
+    calls.push(change_of("{name}({at})", "{name}({at}, ctx)"))
+  }
+
+  expect members(condense(calls[1..])) == [[0, 1, 2, 3, 4, 5]]
+  expect members(condense(calls)) == [[0, 1, 2, 3], [4, 5, 6]]
+}

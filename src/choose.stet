@@ -23,6 +23,9 @@ pub fn group_changes(changes: [Change], effort: Size) -> Summary {
     }
 
     patterns.push(draft.pattern)
+
+    // The changes that tightening left out may still have this pattern in common.
+    if draft.fits.size < offer.draft.fits.size { offers.push(offer, is_better) }
   }
 
   summarize(changes, patterns, placements)

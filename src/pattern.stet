@@ -1,4 +1,5 @@
 // Changes, the patterns that stand for them, and what it means to fill a pattern's holes.
+import ./tokens { is_separator, is_word, nesting }
 
 // One edit, as the tokens that were there and the tokens that replaced them.
 pub data Change { before: List<Text>, after: List<Text> }
@@ -36,12 +37,22 @@ fn fill_side(pieces: [Piece], fillings: [List<Text>]) -> List<Text> {
 }
 
 // Returns the tokens that are written out on each side, without the holes.
-pub fn Pattern.tokens(self) -> Change {
+internal fn Pattern.tokens(self) -> Change {
   Change { before: tokens_in(@before), after: tokens_in(@after) }
 }
 
 fn tokens_in(pieces: [Piece]) -> List<Text> {
   pieces.filter_map(piece => if piece is :token(token) { some(token) } else { none })
+}
+
+// A vague pattern says what to do but not where: its before side has no word, and it deletes
+// nothing but brackets and separators.
+internal fn Pattern.is_vague(self) -> Bool {
+  written = @tokens()
+  kept = Set.of(written.after)
+  written.before.all(token => {
+    not is_word(token) and (kept.has(token) or is_separator(token) or nesting(token) != 0)
+  })
 }
 
 // Writes the pattern as in "old(«0») → new(«0»)", with `separator` between its pieces. A « in a

@@ -12,63 +12,87 @@ data Step { hole: Size, token: Text, places: Map<Size, Size> }
 // Each try takes a pass over the group, and a pattern with more context than this is no clearer.
 const max_tries = 100
 
+// The result may fit fewer changes. If the pattern would be vague only because of a minority, as
+// when 599 calls of `f` gain an argument and one call of `g` does, that minority is left out.
+// They're the changes that a reviewer most needs to see.
 pub fn tightened(take draft: Draft, changes: [Change]) -> Draft {
   settle(edit draft, changes)
+  for_all = grown(draft, changes, draft.fits.size)
+  if not for_all.pattern.is_vague() { return for_all }
 
-  var steps = next_steps(draft, changes)
+  for_most = grown(for_all, changes, for_all.fits.size / 2 + 1)
+  if for_most.pattern.is_vague() { for_all } else { for_most }
+}
+
+// While the pattern is vague, a step only has to suit `quorum` of the changes.
+fn grown(take draft: Draft, changes: [Change], quorum: Size) -> Draft {
+  var steps = next_steps(draft, changes, quorum)
   for _ in 0..max_tries {
-    step = steps.pop_front() else break
+    step = steps.pop() else break
     draft = after_step(draft, step, changes) else continue
-    steps = next_steps(draft, changes)
+    steps = next_steps(draft, changes, quorum)
   }
 
   draft
 }
 
-// Offers the tokens at the ends of each hole. A hole between brackets is left whole, since it's
-// a call's arguments or the like, and what those share is mostly chance.
-fn next_steps(draft: Draft, changes: [Change]) -> Deque<Step> {
-  enclosed = enclosed_holes(draft.pattern.before)
-  leading = leading_context(draft.pattern)
-  trailing = trailing_context(draft.pattern)
+// Returns the steps that suit enough of the changes, with the best last. They take the tokens at
+// the ends of each hole. A hole between brackets is left whole, since it's a call's arguments or
+// the like, and what those share is mostly chance.
+fn next_steps(draft: Draft, changes: [Change], quorum: Size) -> List<Step> {
+  pattern = draft.pattern
+  enclosed = enclosed_holes(pattern.before)
+  leading = leading_context(pattern)
+  trailing = trailing_context(pattern)
 
-  var steps = Deque<Step>()
+  var steps = List<Step>()
   for hole in 0..draft.fits[0].spans.size {
     if enclosed.has(hole) { continue }
-    if hole != leading { offer(edit steps, draft, hole, changes, _ => 0) }
+    if hole != leading { steps.append(steps_at(draft, hole, changes, _ => 0)) }
     if hole != trailing {
-      offer(edit steps, draft, hole, changes, filling => filling.size - 1)
+      steps.append(steps_at(draft, hole, changes, held => held.size - 1))
     }
   }
 
-  steps
+  // An edit among a call's arguments may share nothing with its neighbors but the call.
+  is_vague = pattern.is_vague()
+  if is_vague and enclosed.is_empty() and leading is some(context) {
+    steps.append(steps_at(draft, context, changes, innermost_open_bracket))
+  }
+
+  needed = if is_vague { quorum } else { draft.fits.size }
+  steps.retain(step => step.places.size >= needed)
+  steps.sort_by(step => -step.places.size)
+  steps.reversed()
 }
 
-// Adds a step if every filling of a hole has the same token at the position that `pick` returns.
-fn offer(
-  edit steps: Deque<Step>,
-  draft: Draft,
-  hole: Size,
-  changes: [Change],
-  pick: fn([Text]) -> Int,
-) {
+// Returns a step for each token that `pick` finds in the fillings of a hole.
+fn steps_at(draft: Draft, hole: Size, changes: [Change], pick: fn([Text]) -> Int?) -> List<Step> {
   var places_by_token = Map<Text, Map<Size, Size>>()
   for fit in draft.fits {
     filling = fit.filling(changes, hole)
-    at = pick(filling)
-    token = filling.get(at) else continue
-    places_by_token.get_or_insert(token, Map())[fit.change] = fit.spans[hole].start + at
+    if filling.is_empty() { continue }
+    at = pick(filling) else continue
+    places_by_token.get_or_insert(filling[at], Map())[fit.change] = fit.spans[hole].start + at
   }
 
-  for token, places in places_by_token {
-    if places.size == draft.fits.size { steps.push_back(Step { hole, token, places }) }
+  places_by_token.map((token, places) => Step { hole, token, places })
+}
+
+fn innermost_open_bracket(tokens: [Text]) -> Int? {
+  paired = partners(tokens, nesting)
+  for at, token in reverse tokens {
+    if nesting(token) > 0 and paired[at] is none { return at }
   }
+
+  none
 }
 
 // A bracket brings its partner along where it can. Returns none if the step would leave a filling
 // that its hole may not hold.
 fn after_step(draft: Draft, step: Step, changes: [Change]) -> Draft? {
   var alone = copy draft
+  alone.fits.retain(fit => step.places.has(fit.change))
   write_out(edit alone, step)
   if partner_step(alone, step, changes) is some(partner) {
     var paired = copy alone
