@@ -158,3 +158,15 @@ test "where no name has a majority, the name is a hole" {
   expect members(condense(calls[1..])) == [[0, 1, 2, 3, 4, 5]]
   expect members(condense(calls)) == [[0, 1, 2, 3], [4, 5, 6]]
 }
+
+// The third change can also be read as adding "app." after the one that's there, which isn't where
+// the others add it.
+test "a change that was left out of a pattern joins it if it fits another way" {
+  changes = changes_of([
+    ("import a", "import app.a"),
+    ("import b", "import app.b"),
+    ("import app.c", "import app.app.c"),
+  ])
+
+  expect members(condense(changes)) == [[0, 1, 2]]
+}

@@ -1,34 +1,58 @@
 // Picks the patterns that save the most reading, and gives each change to at most one of them.
-import ./candidates { candidates }
-import ./draft { Draft }
+import ./draft { Draft, Fit }
 import ./holes { leading_context, trailing_context }
 import ./pattern { Change, Pattern }
+import ./pool { Pool }
+import ./propose { proposals }
 import ./summary { Placement, Summary, summarize }
 import ./tighten { tightened }
 
-// `rank` is the draft's position among the candidates, which settles ties.
+// `rank` is the draft's position among the proposals, which settles ties.
 data Offer { saving: Int, rank: Size, draft: Draft }
 
 pub fn group_changes(changes: [Change], effort: Size) -> Summary {
-  var offers = Heap<Offer>()
-  for rank, draft in take candidates(changes, effort) {
+  var pool = Pool(changes), offers = Heap<Offer>()
+  pool.allow(effort)
+  for rank, proposed in take proposed_drafts(changes) {
+    var draft = proposed
+    pool.add_fits(edit draft)
+    if draft.fits.size < 2 { continue }
     offers.push(Offer { saving: saving(draft, changes), rank, draft }, is_better)
   }
 
+  // Steps that went on hopeless proposals mustn't keep a change out of a pattern that's chosen.
+  pool.allow(effort)
+
   var patterns = List<Pattern>(), placements = List<Placement?>.filled(changes.size, none)
   while take_best(edit offers, placements, changes) is some(offer) {
-    draft = tightened(offer.draft, changes)
+    var draft = tightened(offer.draft, changes)
+    pool.add_fits(edit draft)
     for fit in draft.fits {
       placements[fit.change] = Placement { pattern: patterns.size, fillings: fit.fillings(changes) }
+      pool.remove(fit.change)
     }
 
     patterns.push(draft.pattern)
 
-    // The changes that tightening left out may still have this pattern in common.
-    if draft.fits.size < offer.draft.fits.size { offers.push(offer, is_better) }
+    // Any changes that tightening left out may still have the looser pattern in common.
+    offers.push(offer, is_better)
   }
 
   summarize(changes, patterns, placements)
+}
+
+// The drafts that more changes proposed come first, so they're tried before steps can run out.
+fn proposed_drafts(changes: [Change]) -> List<Draft> {
+  var fits = Map<Pattern, List<Fit>>()
+  for at in 0..changes.size {
+    for draft in take proposals(changes, at) {
+      fits.get_or_insert(draft.pattern, []).extend(draft.fits)
+    }
+  }
+
+  var drafts = fits.map((pattern, proposers) => Draft { pattern, fits: proposers })
+  drafts.sort_by(draft => -draft.fits.size)
+  drafts
 }
 
 // Removes and returns the offer that saves the most on the changes that aren't placed yet. A saving
