@@ -13,7 +13,7 @@ pub data Rule {
   // hole that has no token to mark one of its ends.
   is_balanced: Bool,
 
-  // A repeated hole holds one expression, and so ends at a semicolon or a line break.
+  // A repeated hole holds one expression, and so ends at a comma, a semicolon or a line break.
   is_repeated: Bool,
 }
 
@@ -104,7 +104,7 @@ pub fn Rule.first_end(self, tokens: [Text], start: Size) -> Size? {
 pub fn Rule.next_end(self, tokens: [Text], end: Size) -> Size? {
   token = try tokens.get(end)
   if not @is_balanced { return end + 1 }
-  if @is_repeated and (token == ";" or token.has('\n')) { return none }
+  if @is_repeated and (token == "," or token == ";" or token.has('\n')) { return none }
 
   var depth = 0
   for at in end..tokens.size {

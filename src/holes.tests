@@ -25,5 +25,5 @@ test "a hole that touches another can't be empty, or cut a pair of brackets" {
 
 test "a repeated hole holds one expression" {
   expect accepts("$0 = $0 + 1", "$0 += 1", 0, "a [ i ]")
-  expect not accepts("$0 = $0 + 1", "$0 += 1", 0, each("", "a ; b", "( a"))
+  expect not accepts("$0 = $0 + 1", "$0 += 1", 0, each("", "a ; b", "a , b", "( a"))
 }
