@@ -18,4 +18,5 @@
 3. No extra edit hides in a group. Whatever a change adds or deletes is written in its pattern.
 4. Every pattern has at least two occurrences, and is less to read than they are.
 5. A leftover fits none of the patterns.
-6. I'm told of each unchanged place where a pattern could have applied, and the pattern does fit there.
+6. I'm told of the unchanged places where a pattern could have applied, and of none that it doesn't
+   fit, apart from the spacing and separators around it.

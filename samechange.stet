@@ -4,6 +4,7 @@
 pub module
 
 import ./src/choose { group_changes }
+import ./src/missed { missed_places }
 import ./src/pattern
 import ./src/summary { is_faithful, times_listed }
 import ./src/tokens
@@ -14,22 +15,33 @@ pub type Piece = pattern.Piece
 pub type Summary = summary.Summary
 pub type Group = summary.Group
 pub type Occurrence = summary.Occurrence
+pub type Miss = summary.Miss
+pub type Source = summary.Source
 
 pub const default_effort = 2_000
 
 // Groups the changes that fit a common pattern, starting with the pattern that saves the most
 // reading.
 //
+// `unchanged` is the code that wasn't edited, in stretches such as lines. A missed place lies
+// within one stretch.
+//
 // `effort` is how many steps, for each of a change's tokens, may be spent on trying other changes'
 // patterns on it. A change whose steps run out may be left over although a pattern fits it.
-pub fn condense(changes: [Change], effort: Size = default_effort) -> Summary {
+pub fn condense(
+  changes: [Change],
+  unchanged: [List<Text>] = [],
+  effort: Size = default_effort,
+) -> Summary {
   claim every change: Int {
     times_listed(result, change) == Int(0 <= change < changes.size)
   }
 
   claim every group in result.groups { is_faithful(group, changes) }
 
-  group_changes(changes, effort)
+  var condensed = group_changes(changes, effort)
+  condensed.missed = missed_places(condensed.groups, unchanged)
+  condensed
 }
 
 // Splits text into words, runs of operator signs, runs of blanks and single other characters, and

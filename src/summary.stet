@@ -7,9 +7,16 @@ pub data Occurrence { change: Size, fillings: List<List<Text>> }
 
 pub data Group { pattern: Pattern, occurrences: List<Occurrence> }
 
+// A position in the list of unchanged stretches.
+pub type Source = unchanged(Size)
+
+// A place where `groups[group]` could have applied: the source's tokens from `start` up to `end`.
+pub data Miss { group: Size, source: Source, start: Size, end: Size }
+
 pub data Summary {
   groups: List<Group>,
   leftovers: List<Size>,  // The positions of the changes that fit no pattern, in order.
+  missed: List<Miss> = [],
 }
 
 // Where the search put a change. `pattern` is a position in its list of patterns.

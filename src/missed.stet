@@ -1,0 +1,125 @@
+// Finds the places where a pattern could have applied and didn't.
+import ./holes { rules_of }
+import ./index { Index }
+import ./pattern { Change, Pattern, Piece }
+import ./runs { common_prefix, common_suffix }
+import ./scan { Place, Scanner }
+import ./summary { Group, Miss }
+import ./tokens { is_separator }
+
+// What to look for on behalf of one group.
+type Lookout {
+  tokens: List<Text>,
+  before: Scanner,
+
+  // If a pattern adds tokens, a place that has them already may still fit its before side.
+  after: Scanner?,
+
+  // A vague pattern fits nearly anywhere, so it only counts after a token that it has been seen
+  // after, such as the name of a function whose calls were changed.
+  leads: Set<Text?>?,
+}
+
+pub fn missed_places(groups: [Group], unchanged: [List<Text>]) -> List<Miss> {
+  var index = Index()
+  for tokens in unchanged { index.add(tokens) }
+
+  var missed = List<Miss>()
+  for at, group in groups {
+    lookout = Lookout.of(group) else continue
+    for stretch in index.with_all(lookout.tokens) {
+      for place in lookout.places(unchanged[stretch]) {
+        missed.push(Miss {
+          group: at,
+          source: :unchanged(stretch),
+          start: place.span.start,
+          end: place.span.end,
+        })
+      }
+    }
+  }
+
+  missed
+}
+
+// Returns none for a pattern whose before side has nothing to look for but separators.
+fn Lookout.of(group: Group) -> Lookout? {
+  pattern = group.pattern
+  (head, tail) = padding(pattern)
+  (start, before) = core(pattern.before, head, tail)
+  (_, after) = core(pattern.after, head, tail)
+  written = Pattern { before, after }.tokens()
+  if written.before.all(token => is_separator(token)) { return none }
+
+  rules = rules_of(pattern)
+  Lookout {
+    tokens: written.before,
+    before: Scanner(before, rules),
+    after: if written.after.size > written.before.size { Scanner(after, rules) } else { none },
+    leads: if pattern.is_vague() { leads_of(group, start) } else { none },
+  }
+}
+
+// Returns the token that each occurrence has just ahead of a piece of the pattern's before side.
+fn leads_of(group: Group, piece: Size) -> Set<Text?> {
+  lead_in = Pattern { before: group.pattern.before[..piece], after: [] }
+  var leads = Set<Text?>()
+  for each in group.occurrences {
+    tokens = lead_in.fill(each.fillings).before
+    leads.add(tokens.last())
+  }
+
+  leads
+}
+
+fn Lookout.places(self, tokens: [Text]) -> List<Place> {
+  var places = @before.places(tokens)
+  if @leads is some(leads) {
+    places.retain(place => leads.has(tokens.get(place.span.start - 1)))
+  }
+
+  if @after is some(after) and not places.is_empty() {
+    done = Set.of(after.places(tokens).flat_map(place => place.written))
+    places.retain(place => not place.written.all(at => done.has(at)))
+  }
+
+  places
+}
+
+// Returns how many pieces at the start and at the end of both sides say nothing about where a
+// pattern applies. That every occurrence was `«0» = old(«1»);` shouldn't hide `return old(x)`.
+fn padding(pattern: Pattern) -> (Size, Size) {
+  shared_head = common_prefix(pattern.before, pattern.after)
+  rest = pattern.before[shared_head..]
+  var shared_tail = common_suffix(rest, pattern.after[shared_head..])
+
+  // What follows an insertion does say where it goes, as the semicolon does in `return;`.
+  if shared_tail == rest.size and shared_tail > 0 { shared_tail -= 1 }
+
+  head = pattern.before[..shared_head]
+  tail = rest.last_items(shared_tail).reversed()
+  (
+    head.find_where(piece => not is_padding(piece, pattern)) else head.size,
+    tail.find_where(piece => not is_padding(piece, pattern)) else tail.size,
+  )
+}
+
+fn is_padding(piece: Piece, pattern: Pattern) -> Bool {
+  match piece {
+    :token(token) => is_separator(token) or token == "="
+    :hole(_) => is_free(piece, pattern.before) and is_free(piece, pattern.after)
+  }
+}
+
+// Returns the part of a side that's looked for, and where it starts. A hole at either end would fit
+// whatever is there, so it's left off along with the padding.
+fn core(side: [Piece], head: Size, tail: Size) -> (Size, List<Piece>) {
+  var start = head, end = side.size - tail
+  while start < end and is_free(side[start], side) { start += 1 }
+  while start < end and is_free(side[end - 1], side) { end -= 1 }
+  (start, side[start..end])
+}
+
+fn is_free(piece: Piece, side: [Piece]) -> Bool {
+  piece is :hole(_) and side.count(other => other == piece) == 1
+}

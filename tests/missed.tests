@@ -1,0 +1,50 @@
+import samechange { change_of, condense, tokenize }
+
+// Returns the text of each missed place, after the number of its line.
+fn missed(pairs: [(Str, Str)], lines: [Str]) -> List<Text> {
+  changes = pairs.map(((before, after)) => change_of(before, after))
+  unchanged = lines.map(line => tokenize(line))
+  condense(changes, unchanged).missed.map(miss => match miss.source {
+    :unchanged(at) => "{at}: {unchanged[at][miss.start..miss.end].join("")}"
+  })
+}
+
+test "each place that fits is missed, whatever stands around it" {
+  pairs = [("  x = old(a);", "  x = new(a);"), ("  y = old(b);", "  y = new(b);")]
+  expect missed(pairs, ["z = new(c);", "return old(old(c, d)) + 1", "older(e)", "old = 1"])
+    == ["1: old(old(c, d))", "1: old(c, d)"]
+}
+
+test "a place that has what the pattern adds isn't missed" {
+  pairs = [("f(a)", "f(a, ctx)"), ("x = f(b)", "x = f(b, ctx)")]
+  expect missed(pairs, ["f(c, ctx)", "f(f(d), ctx)", "g(e)"]) == ["1: f(d)"]
+
+  awaited = [("x = get(a)", "x = await get(a)"), ("y = get(b)", "y = await get(b)")]
+  expect missed(awaited, ["z = await get(c)", "f(get(d))"]) == ["1: get(d)"]
+}
+
+test "a place that has what the pattern deletes is missed" {
+  pairs = [("f(a, ctx)", "f(a)"), ("f(b, ctx)", "f(b)")]
+  expect missed(pairs, ["f(c)", "f(d, ctx)"]) == ["1: f(d, ctx)"]
+}
+
+test "the token after an insertion is part of the place" {
+  pairs = [("if a: return;", "if a: return nil;"), ("return;", "return nil;")]
+  expect missed(pairs, ["return x;", "  return;"]) == ["1: return;"]
+}
+
+test "a repeated hole has to hold the same tokens" {
+  pairs = [("a = a + 1", "a += 1"), ("b.c = b.c + d", "b.c += d")]
+  expect missed(pairs, ["x = y + 1", "if z: n[i] = n[i] + 2"]) == ["1: n[i] = n[i] +"]
+}
+
+test "a pattern with its name in a hole is only missed at the names that it was seen with" {
+  pairs = [("f(a)", "f(a, ctx)"), ("x = g(b) + 1", "x = g(b, ctx) + 1")]
+  expect missed(pairs, ["h(c)", "y = g(d)", "f(e, ctx)"]) == ["1: (d)"]
+}
+
+test "a pattern with nothing to look for is missed nowhere" {
+  expect missed([("a", "a;"), ("b + 1", "b + 1;")], ["c"]).is_empty()
+  expect missed([("a ", "a"), ("b + 1 ", "b + 1")], ["c + d"]).is_empty()
+  expect missed([("", "import x"), ("", "import x")], ["", "c"]).is_empty()
+}
