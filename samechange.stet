@@ -40,7 +40,7 @@ pub fn condense(
   claim every group in result.groups { is_faithful(group, changes) }
 
   var condensed = group_changes(changes, effort)
-  condensed.missed = missed_places(condensed.groups, unchanged)
+  condensed.missed = missed_places(condensed.groups, changes, unchanged)
   condensed
 }
 

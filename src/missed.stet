@@ -2,9 +2,9 @@
 import ./holes { rules_of }
 import ./index { Index }
 import ./pattern { Change, Pattern, Piece }
-import ./runs { common_prefix, common_suffix }
+import ./runs { Taken, carried_runs, common_prefix, common_suffix, unmoved_runs }
 import ./scan { Place, Scanner }
-import ./summary { Group, Miss }
+import ./summary { Group, Miss, Source }
 import ./tokens { is_separator }
 
 // What to look for on behalf of one group.
@@ -18,28 +18,61 @@ type Lookout {
   // A vague pattern fits nearly anywhere, so it only counts after a token that it has been seen
   // after, such as the name of a function whose calls were changed.
   leads: Set<Text?>?,
+
+  // A pattern that only reorders leaves its own tokens alone, so they can't show that it was
+  // missed.
+  only_reorders: Bool,
 }
 
-pub fn missed_places(groups: [Group], unchanged: [List<Text>]) -> List<Miss> {
-  var index = Index()
-  for tokens in unchanged { index.add(tokens) }
+// A change is searched too, since one that edits part of a line may miss another part.
+pub fn missed_places(groups: [Group], changes: [Change], unchanged: [List<Text>]) -> List<Miss> {
+  var unchanged_index = Index(), after_index = Index()
+  for tokens in unchanged { unchanged_index.add(tokens) }
+  for change in changes { after_index.add(change.after) }
 
-  var missed = List<Miss>()
-  for at, group in groups {
+  var missed = List<Miss>(), kept_by_change = Map<Size, Kept>()
+  for number, group in groups {
     lookout = Lookout.of(group) else continue
-    for stretch in index.with_all(lookout.tokens) {
-      for place in lookout.places(unchanged[stretch]) {
-        missed.push(Miss {
-          group: at,
-          source: :unchanged(stretch),
-          start: place.span.start,
-          end: place.span.end,
-        })
+    for at in unchanged_index.with_all(lookout.tokens) {
+      for place in lookout.places(unchanged[at]) {
+        missed.push(miss(number, :unchanged(at), place))
+      }
+    }
+
+    for at in after_index.with_all(lookout.tokens) {
+      for place in lookout.places(changes[at].after) {
+        edit kept = kept_by_change.get_or_insert_by(at, () => kept_in(changes[at]))
+        if lookout.was_left_alone(place, kept) { missed.push(miss(number, :change(at), place)) }
       }
     }
   }
 
   missed
+}
+
+fn miss(group: Size, source: Source, place: Place) -> Miss {
+  Miss { group, source, start: place.span.start, end: place.span.end }
+}
+
+// For each of a change's after tokens that was carried over, where the run that it came in ends.
+type Kept = List<Size?>
+
+fn kept_in(change: Change) -> Kept {
+  var taken = Taken(change), kept = List<Size?>.filled(change.after.size, none)
+  for run in unmoved_runs(change) + carried_runs(change, edit taken) {
+    span = run.after_span()
+    for edit end in kept[span.start..span.end] { end = max(end else span.end, span.end) }
+  }
+
+  kept
+}
+
+fn Lookout.was_left_alone(self, place: Place, kept: Kept) -> Bool {
+  if @only_reorders {
+    return kept[place.span.start] is some(end) and end >= place.span.end
+  }
+
+  place.written.all(at => kept[at] is not none)
 }
 
 // Returns none for a pattern whose before side has nothing to look for but separators.
@@ -57,6 +90,7 @@ fn Lookout.of(group: Group) -> Lookout? {
     before: Scanner(before, rules),
     after: if written.after.size > written.before.size { Scanner(after, rules) } else { none },
     leads: if pattern.is_vague() { leads_of(group, start) } else { none },
+    only_reorders: written.before.sorted() == written.after.sorted(),
   }
 }
 

@@ -7,8 +7,9 @@ pub data Occurrence { change: Size, fillings: List<List<Text>> }
 
 pub data Group { pattern: Pattern, occurrences: List<Occurrence> }
 
-// A position in the list of unchanged stretches.
-pub type Source = unchanged(Size)
+// A position in the list of unchanged stretches, or in the list of changes. For a change, it's the
+// after tokens that are meant.
+pub type Source = unchanged(Size) | change(Size)
 
 // A place where `groups[group]` could have applied: the source's tokens from `start` up to `end`.
 pub data Miss { group: Size, source: Source, start: Size, end: Size }

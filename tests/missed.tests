@@ -1,11 +1,12 @@
 import samechange { change_of, condense, tokenize }
 
-// Returns the text of each missed place, after the number of its line.
+// Returns the text of each missed place, after the number of its line or its change.
 fn missed(pairs: [(Str, Str)], lines: [Str]) -> List<Text> {
   changes = pairs.map(((before, after)) => change_of(before, after))
   unchanged = lines.map(line => tokenize(line))
   condense(changes, unchanged).missed.map(miss => match miss.source {
     :unchanged(at) => "{at}: {unchanged[at][miss.start..miss.end].join("")}"
+    :change(at) => "change {at}: {changes[at].after[miss.start..miss.end].join("")}"
   })
 }
 
@@ -47,4 +48,23 @@ test "a pattern with nothing to look for is missed nowhere" {
   expect missed([("a", "a;"), ("b + 1", "b + 1;")], ["c"]).is_empty()
   expect missed([("a ", "a"), ("b + 1 ", "b + 1")], ["c + d"]).is_empty()
   expect missed([("", "import x"), ("", "import x")], ["", "c"]).is_empty()
+}
+
+test "a change that makes a substitution once can miss it elsewhere" {
+  pairs = [("old(a)", "new(a)"), ("old(b) + old(c)", "new(b) + old(c)")]
+  expect missed(pairs, []) == ["change 1: old(c)"]
+}
+
+test "a one-off edit can miss a pattern, but not in the tokens that it wrote" {
+  pairs = [("old(a)", "new(a)"), ("old(b)", "new(b)"), ("old(1)", "old(2)"), ("f(c)", "old(c)")]
+  expect missed(pairs, []) == ["change 2: old(2)"]
+}
+
+test "a swap is missed where nothing was swapped, even if that place moved" {
+  pairs = [
+    ("eq(1, a)", "eq(a, 1)"),
+    ("eq(2, b)", "eq(b, 2)"),
+    ("eq(eq(3, c), long + name)", "eq(long + name, eq(3, c))"),
+  ]
+  expect missed(pairs, ["eq(4, d)"]) == ["0: eq(4, d)", "change 2: eq(3, c)"]
 }
