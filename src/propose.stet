@@ -76,8 +76,8 @@ fn between_edits(change: Change) -> List<Uses>? {
   var counts = Map<Change, Int>(), previous = Run { before: 0, after: 0, size: 0 }
   for run in unmoved + [end_marker] {
     between = Change {
-      before: change.before[previous.before_span().end..run.before],
-      after: change.after[previous.after_span().end..run.after],
+      before: copy change.before[previous.before_span().end..run.before],
+      after: copy change.after[previous.after_span().end..run.after],
     }
 
     if between.reading() > 0 { counts.increment(between) }

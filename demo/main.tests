@@ -1,0 +1,30 @@
+import system { FakeStdout }
+
+const before: [u8] = embed "before.txt"
+const after: [u8] = embed "after.txt"
+
+test "the sample files give the report that README.md shows" {
+  edits = edits_between(before.utf8_lossy(), after.utf8_lossy())
+  var stdout = FakeStdout.new()
+  with Console = edit stdout {
+    print_summary(condense(edits.changes, edits.unchanged), edits)
+  }
+
+  expect stdout.out.utf8_lossy().lines() == [
+    "4 times: «0»self.assertEqual(«1», «2»)⏎ → «0»assert «1» == «2»⏎",
+    "  at lines 3, 4, 5, 12",
+    "  missed at line 10: self.assertEqual(refund.state, DONE)",
+    "3 times: «0»load_cart(«1»)«2» → «0»load_cart(«1», db)«2»",
+    "  at lines 2, 8, 11",
+    "  missed at line 13: load_cart(\"cy\")",
+    "once, at line 9:",
+    "  -     self.assertEqual(refund.cents, 450)",
+    "  +     assert refund.cents == 405",
+  ]
+}
+
+test "a block whose lines can't be paired off is one change" {
+  edits = edits_between("a\nb\nc\nd\n", "a\nx\nd\ne\n")
+  expect edits.changes == [change_of("b\nc\n", "x\n"), change_of("", "e\n")]
+  expect edits.change_lines == [2, 4] and edits.unchanged_lines == [1, 3]
+}
