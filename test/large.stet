@@ -1,0 +1,125 @@
+// Condenses large and awkward inputs, checks each answer, and prints how long it took.
+import random
+import samechange { Change, Summary, change_of, condense, tokenize }
+
+data WrongAnswer { input: Text }
+
+fn main() {
+  refactoring(600)
+  refactoring(60_000)
+  shuffles()
+  one_offs_with_repeats()
+  whole_files()
+  one_word_many_times()
+  deep_brackets()
+  long_unchanged_stretch()
+}
+
+fn run(input: Str, changes: [Change], unchanged: [List<Text>], is_right: fn(Summary) -> Bool) {
+  start = Clock.monotonic()
+  summary = condense(changes, unchanged)
+  Console.print("{input}: {Clock.monotonic() - start}")
+  if not is_right(summary) { fail WrongAnswer { input } }
+}
+
+fn sizes(summary: Summary) -> List<Size> { summary.groups.map(group => group.occurrences.size) }
+
+// Of each 100 changes, 90 are one substitution and 8 are another. One is the first with an extra
+// edit, and one is unrelated. There are ten unchanged lines to a change, and one in 500 was missed.
+fn refactoring(count: Size) {
+  var rng = random.new(1), changes = List<Change>()
+  for n in 0..count {
+    (a, b) = (expression(edit rng), expression(edit rng))
+    indent = "  ".repeat(rng.below(4))
+    changes.push(match n % 100 {
+      0 => change_of("{indent}same({a}, {n});", "{indent}that({n + 1}).is({a});")
+      1 => change_of("{indent}limit{n} = {a};", "{indent}bound{n} = {b};")
+      2..=9 => change_of("{indent}{a} = load({b});", "{indent}{a} = load({b}, db);")
+      else => change_of("{indent}same({a}, {b});", "{indent}that({b}).is({a});")
+    })
+  }
+
+  var unchanged = List<List<Text>>()
+  for n in 0..10 * count {
+    name = if n % 500 == 0 { "same" } else { "other" }
+    unchanged.push(tokenize("{name}({expression(edit rng)}, {expression(edit rng)});"))
+  }
+
+  run("{count} changes", changes, unchanged, summary => {
+    sizes(summary) == [count * 90 / 100, count * 8 / 100]
+      and summary.groups[0].pattern.text() == "«0»same(«1», «2»); → «0»that(«2»).is(«1»);"
+      and summary.leftovers.all(at => at % 100 < 2)
+      and summary.missed.size == count / 50
+  })
+}
+
+// allow(may-not-terminate): each call makes fewer than one more on average, and the seeds are fixed.
+fn expression(edit rng: random.Rng) -> Text {
+  match rng.below(6) {
+    0 => "{rng.below(10)}"
+    1 => "{expression(edit rng)}.size()"
+    2 => "f({expression(edit rng)}, {expression(edit rng)})"
+    3 => "rows[{expression(edit rng)}]"
+    else => "v{rng.below(30)}"
+  }
+}
+
+// Every change has the same tally, so every proposal is tried on every change.
+fn shuffles() {
+  var rng = random.new(2), changes = List<Change>()
+  var words = List.filled_by(20, n => "w{n % 5}")
+  for _ in 0..600 {
+    before = words.join(" ")
+    rng.shuffle(edit words)
+    changes.push(change_of(before, words.join(" ")))
+  }
+
+  run("600 shuffles", changes, [], _ => true)
+}
+
+fn one_offs_with_repeats() {
+  var rng = random.new(3), changes = List<Change>()
+  for _ in 0..6_000 {
+    changes.push(change_of(expression(edit rng), expression(edit rng)))
+  }
+
+  run("6,000 random rewrites", changes, [], _ => true)
+}
+
+fn whole_files() {
+  var rng = random.new(4), changes = List<Change>()
+  for _ in 0..2 {
+    text = List.filled_by(5_000, n => "x{n} = old({expression(edit rng)});\n").join("")
+    changes.push(change_of(text, text.replace("old", "new")))
+  }
+
+  run("2 changes of 5,000 lines", changes, [], summary => sizes(summary) == [2])
+}
+
+fn one_word_many_times() {
+  words = "a ".repeat(20_000)
+  changes =
+    ["x", "y"].map(name => change_of("{name} {words}old {words}", "{name} {words}new {words}"))
+  run("a word 40,000 times", changes, [tokenize(words)], summary => sizes(summary) == [2])
+}
+
+fn deep_brackets() {
+  changes = ["x", "y"].map(name => {
+    nest = "f(".repeat(10_000) + name + ")".repeat(10_000)
+    change_of("g({nest})", "g({nest}, db)")
+  })
+
+  run("brackets 10,000 deep", changes, [], summary => sizes(summary) == [2])
+}
+
+fn long_unchanged_stretch() {
+  changes = [
+    change_of("a = a + 1", "a += 1"),
+    change_of("b.c = b.c + 2", "b.c += 2"),
+    change_of("var p = 1", "let p := 1"),
+    change_of("var q = 2", "let q := 2"),
+  ]
+
+  stretch = tokenize("n = n + 1; m = n + 1;\n".repeat(10_000) + "var z;\n".repeat(10_000))
+  run("a stretch of 20,000 lines", changes, [stretch], summary => summary.missed.size == 10_000)
+}
