@@ -51,3 +51,44 @@ test "a leftover fits none of the patterns" (families: Families) {
     expect not summary.groups.any(group => fits(group.pattern, changes[leftover]))
   }
 }
+
+// Each change is also passed as unchanged code, as if a copy of it had been forgotten.
+test "a forgotten change is missed, if its pattern deletes a word" (families: Families) {
+  changes = changes_of(families)
+  summary = condense(changes, changes.map(change => change.before))
+  for number, group in summary.groups {
+    deletes_word = ["a", "b", "c"].any(word => {
+      group.pattern.before.has(:token(word)) and not group.pattern.after.has(:token(word))
+    })
+
+    if not deletes_word { continue }
+    for each in group.occurrences {
+      expect summary.missed.any(
+        miss => miss.group == number and miss.source == :unchanged(each.change)
+      )
+    }
+  }
+}
+
+test "a missed place has its pattern's words and brackets, in order" (
+  families: Families,
+  line: List<Token>,
+) {
+  changes = changes_of(families)
+  summary = condense(changes, [texts(line)])
+  for miss in summary.missed {
+    tokens = match miss.source {
+      :unchanged(_) => texts(line)
+      :change(at) => changes[at].after
+    }
+
+    var at = miss.start
+    for piece in summary.groups[miss.group].pattern.before {
+      if piece is :token(token) and token != "," {
+        found = tokens[at..miss.end].find(token)
+        expect found is not none
+        at += (found else 0) + 1
+      }
+    }
+  }
+}
