@@ -16,7 +16,26 @@
 1. I see every change exactly once: under one pattern, or among the leftovers.
 2. Filling a pattern's holes gives back each of its changes, token for token.
 3. No extra edit hides in a group. Whatever a change adds or deletes is written in its pattern.
-4. Every pattern has at least two occurrences, and is less to read than they are.
-5. A leftover fits none of the patterns.
+4. Every pattern has at least two occurrences, and has fewer tokens to read than they do.
+5. A leftover fits none of the patterns, unless the search for it ran out of `effort`.
 6. I'm told of the unchanged places where a pattern could have applied, and of none that it doesn't
    fit, apart from the spacing and separators around it.
+
+## Other rules that a user would notice
+- A pattern fits a whole change. One that makes a substitution twice belongs to another pattern than
+  one that makes it once.
+- A change whose sides are equal proposes no pattern, and nor does one that only shuffles its parts
+  with no token to write out. Such changes are usually leftovers.
+- `( ) [ ] { }` are brackets, and any opening one pairs with any closing one. A hole between a pair
+  holds only whole pairs.
+- A hole that touches another hole, or an end of the pattern, holds whole pairs and is never empty. The
+  exception is a hole that begins or ends both sides, which holds whatever surrounds the edit.
+- A repeated hole holds one expression, with no comma, semicolon or line break outside its brackets.
+- A pattern writes out what all of its changes share next to the edit, so one with few occurrences can
+  be narrow, and is then missed in fewer places.
+- A missed place needn't have the blanks, commas, semicolons and `=` that surround the pattern's edit.
+- A place that already has the tokens that a pattern adds isn't missed.
+- A pattern that only adds or moves tokens, and has no word on its before side, is only missed after a
+  token that it also follows in one of its changes. If its before side has nothing but holes, blanks,
+  commas and semicolons, it's missed nowhere.
+- A place that two patterns fit is listed for each.

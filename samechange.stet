@@ -27,7 +27,8 @@ pub const default_effort = 2_000
 // within one stretch.
 //
 // `effort` is how many steps, for each of a change's tokens, may be spent on trying other changes'
-// patterns on it. A change whose steps run out may be left over although a pattern fits it.
+// proposals on it, and again on trying the chosen patterns. A change whose steps run out may be
+// left over although a pattern fits it.
 pub fn condense(
   changes: [Change],
   unchanged: [List<Text>] = [],
