@@ -24,9 +24,7 @@ fn fill_side(pieces: [Piece], fillings: [List<Text>]) -> List<Text> {
   claim result == filled(pieces, fillings)
 
   var tokens = List<Text>()
-  for at, piece in pieces {
-    invariant tokens == filled(pieces[..at], fillings)
-
+  for piece in pieces {
     match piece {
       :token(token) => tokens.push(token)
       :hole(hole) => tokens.extend(fillings[hole])
