@@ -170,3 +170,8 @@ test "a change that was left out of a pattern joins it if it fits another way" {
 
   expect members(condense(changes)) == [[0, 1, 2]]
 }
+
+test "a change that fits its own pattern in two ways is still only one occurrence" {
+  expect condense([Change { before: [",", "b", "c", ",", ","], after: ["b", "c", ","] }]).leftovers
+    == [0]
+}

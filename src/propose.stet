@@ -12,7 +12,7 @@ data Uses { before: List<Span>, after: List<Span> }
 // Each repeated hole multiplies the work of matching a pattern, and real substitutions have few.
 const max_repeated_holes = 3
 
-// Returns different drafts, each of which fits just `changes[at]` so far.
+// Returns drafts with different patterns, each of which fits just `changes[at]` so far.
 pub fn proposals(changes: [Change], at: Size) -> List<Draft> {
   change = changes[at]
   if change.before == change.after { return [] }
@@ -24,7 +24,8 @@ pub fn proposals(changes: [Change], at: Size) -> List<Draft> {
   for guess in [some(carried), with_repeats(change, taken), between_edits(change)] {
     holes = guess else continue
     draft = draft_with(holes, change, at)
-    if says_something(draft.pattern) and draft.follows_rules(changes) { drafts.push_unique(draft) }
+    if drafts.any(earlier => earlier.pattern == draft.pattern) { continue }
+    if says_something(draft.pattern) and draft.follows_rules(changes) { drafts.push(draft) }
   }
 
   drafts

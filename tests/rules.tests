@@ -1,4 +1,5 @@
 // Tries the rules in NOTES.md on generated changes, through the package's public names.
+import random
 import samechange { Change, Pattern, Piece, Summary, condense }
 import ../src/model { Token, fits, texts }
 
@@ -9,13 +10,35 @@ type Shape = List<Slot> where it.size <= 4
 // Unrelated changes seldom group, so these are made by filling in the same two shapes.
 data Family { before: Shape, after: Shape, fillings: List<(Few, Few)> } where fillings.size <= 5
 
-type Families = List<Family> where it.size <= 3
+// Generated lists tend to be short, so the seed adds two full families, whose shapes have both
+// slots.
+data Families { generated: List<Family>, seed: u32 } where generated.size <= 3
 
-fn changes_of(families: [Family]) -> List<Change> {
-  families.flat_map(family => family.fillings.map(((first, second)) => Change {
+fn changes_of(families: Families) -> List<Change> {
+  var rng = random.new(families.seed)
+  all = families.generated + [full_family(edit rng), full_family(edit rng)]
+  all.flat_map(family => family.fillings.map(((first, second)) => Change {
     before: written(family.before, first, second),
     after: written(family.after, first, second),
   }))
+}
+
+fn full_family(edit rng: random.Rng) -> Family {
+  Family {
+    before: full_shape(edit rng),
+    after: full_shape(edit rng),
+    fillings: List.filled_by(5, _ => (few(edit rng), few(edit rng))),
+  }
+}
+
+fn full_shape(edit rng: random.Rng) -> Shape {
+  var slots = few(edit rng).map(token => Slot.token(token)) + [Slot.first, Slot.second]
+  rng.shuffle(edit slots)
+  slots
+}
+
+fn few(edit rng: random.Rng) -> Few {
+  List.filled_by(rng.below(3), _ => Token.all[rng.below(Token.all.size)])
 }
 
 fn written(shape: [Slot], first: [Token], second: [Token]) -> List<Text> {
