@@ -66,9 +66,9 @@ pub fn piece_nesting(piece: Piece) -> Int {
   if piece is :token(token) { nesting(token) } else { 0 }
 }
 
-pub fn hole_count(pattern: Pattern) -> Size {
+fn hole_count(pattern: Pattern) -> Size {
   var count: Size = 0
-  for piece in pattern.before {
+  for piece in pattern.before + pattern.after {
     if piece is :hole(hole) { count = max(count, hole + 1) }
   }
 
@@ -90,7 +90,7 @@ fn context(pattern: Pattern, before: Piece, after: Piece) -> Size? {
   if after == before and is_used_once(pattern, before) { hole } else { none }
 }
 
-pub fn is_used_once(pattern: Pattern, hole: Piece) -> Bool {
+fn is_used_once(pattern: Pattern, hole: Piece) -> Bool {
   pattern.before.count(piece => piece == hole) == 1
     and pattern.after.count(piece => piece == hole) == 1
 }

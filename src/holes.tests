@@ -1,29 +1,31 @@
 import ./helpers { pattern_of, words }
 
-fn accepts(before: Str, after: Str, hole: Size, filling: Str) -> Bool {
-  rules_of(pattern_of(before, after))[hole].allows(words(filling))
+fn accepts(pattern: Pattern, hole: Size, filling: Str) -> Bool {
+  rules_of(pattern)[hole].allows(words(filling))
 }
 
 test "the context holds anything, or nothing" {
-  expect accepts("$0 $1 $2", "$0 wrap ( $1 ) $2", each(0, 2), each("", "if (", ") ;"))
+  expect accepts(pattern_of("$0 $1 $2", "$0 wrap ( $1 ) $2"), each(0, 2), each("", "if (", ") ;"))
 }
 
 test "a hole between a pair of brackets holds whole pairs, on whichever side they are" {
-  expect accepts("f ( $0 )", "f ( $0 , x )", 0, each("", "a", "g ( a ) [ 0 ]"))
-  expect not accepts("f ( $0 )", "f ( $0 , x )", 0, each("g ( a", "a ) . g ( b"))
-  expect not accepts("f $0 ;", "f ( $0 ) ;", 0, "g ( a")
+  expect accepts(pattern_of("f ( $0 )", "f ( $0 , x )"), 0, each("", "a", "g ( a ) [ 0 ]"))
+  expect not accepts(pattern_of("f ( $0 )", "f ( $0 , x )"), 0, each("g ( a", "a ) . g ( b"))
+  expect not accepts(pattern_of("f $0 ;", "f ( $0 ) ;"), 0, "g ( a")
 }
 
 test "a bracket with no partner asks nothing of a hole" {
-  expect accepts("old ( $0 old", "new ( $0 new", 0, "a ) + g (")
+  expect accepts(pattern_of("old ( $0 old", "new ( $0 new"), 0, "a ) + g (")
 }
 
 test "a hole that touches another can't be empty, or cut a pair of brackets" {
-  expect accepts("$0 $1 old ( $2", "$0 new ( $1 $2", 1, "not")
-  expect not accepts("$0 $1 old ( $2", "$0 new ( $1 $2", 1, each("", "f ("))
+  expect accepts(pattern_of("$0 $1 old ( $2", "$0 new ( $1 $2"), 1, "not")
+  expect not accepts(pattern_of("$0 $1 old ( $2", "$0 new ( $1 $2"), 1, each("", "f ("))
 }
 
 test "a repeated hole holds one expression" {
-  expect accepts("$0 = $0 + 1", "$0 += 1", 0, "a [ i ]")
-  expect not accepts("$0 = $0 + 1", "$0 += 1", 0, each("", "a ; b", "a , b", "( a"))
+  expect accepts(pattern_of("$0 = $0 + 1", "$0 += 1"), 0, "a [ i ]")
+  expect not accepts(pattern_of("$0 = $0 + 1", "$0 += 1"), 0, each("", "a ; b", "a , b", "( a"))
 }
+
+expect rules_of(pattern_of("", "$0 $1")).size == 2
