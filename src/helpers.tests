@@ -1,4 +1,5 @@
-// Short ways to write changes and patterns in tests. Spaces separate tokens, and $0 is a hole.
+// Short ways to write changes and patterns in tests. Spaces separate tokens, and $0 to $9 are
+// holes.
 import ./pattern { Change, Pattern, Piece }
 
 pub fn words(text: Str) -> List<Text> { text.words().map(word => "{word}") }
@@ -12,5 +13,9 @@ pub fn pattern_of(before: Str, after: Str) -> Pattern {
 }
 
 fn piece(word: Str) -> Piece {
-  if word.strip_prefix("$")?.to_int() is some(hole) { :hole(hole) } else { :token(word) }
+  if word.strip_prefix("$")?.to_int() is some(hole) and 0 <= hole <= 9 {
+    :hole(hole)
+  } else {
+    :token(word)
+  }
 }
