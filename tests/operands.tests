@@ -1,5 +1,6 @@
 // The operand rule: what a pattern moves, wraps or unwraps ahead of a dot is the whole operand.
-import ./outcome { Blanks, groups }
+import random
+import ./outcome { Blanks, few_of, groups, one_of }
 
 const right_edits: List<(Text, Text)> = [
   ("n = items.size();", "n = len(items);"),
@@ -26,4 +27,72 @@ test "two right edits are a group beside a botched one" {
     ("m = b.size();", "m = len(b);"),
     ("t = base + c.size();", "t = len(base + c);"),
   ]) == [[0, 1]]
+}
+
+// In these, @ is where the next smaller part goes, and # is the change's number.
+const lines: List<Text> = ["n = @;", "@", "f(@)", "k# = 1 + @ - 2", "return @;", "g(#, @, x)"]
+
+const substitutions: List<(Text, Text)> = [
+  ("@.size()", "len(@)"),
+  ("@.has(key#)", "key# in @"),
+  ("@.is_empty()", "!@"),
+  ("@.eq(other#)", "other#.eq(@)"),
+  ("@.add(#)", "add(@, #)"),
+  ("check(@.is_empty())", "check_empty(@)"),
+]
+
+const operands: List<Text> = [
+  "v#",
+  "items",
+  "self.v#",
+  "v#.items",
+  "rows[#]",
+  "v#[i#]",
+  "self.rows[i].get(a + #)",
+]
+
+// Returns 2 to 5 right edits with 1 to 4 botched ones among them, and where the right ones are.
+fn planted(
+  substitution: (Text, Text),
+  forms: [Text],
+  edit rng: random.Rng,
+) -> (List<(Text, Text)>, List<Size>) {
+  var are_right = List.filled(2 + rng.below(4), true) + List.filled(1 + rng.below(4), false)
+  rng.shuffle(edit are_right)
+  some_lines = few_of(lines, edit rng)
+  is_reversed = rng.below(2) == 0
+
+  var pairs = List<(Text, Text)>(), right = List<Size>()
+  for at, is_right in are_right {
+    var line = one_of(some_lines, edit rng), held = one_of(forms, edit rng)
+    if is_right {
+      right.push(at)
+    } else if rng.below(2) == 0 and substitution.0.starts_with("@") {
+      line = line.replace("@", one_of(["self.@", "h(#).@", "w#[0].@"], edit rng))
+    } else {
+      held = one_of(["base + ", "p->", "-", "w#, ", "await "], edit rng) + held
+    }
+
+    sides = [substitution.0, substitution.1].map(
+      side => line.replace("@", side.replace("@", held)).replace("#", "{at}")
+    )
+    pairs.push(if is_reversed { (sides[1], sides[0]) } else { (sides[0], sides[1]) })
+  }
+
+  (pairs, right)
+}
+
+test "the edits to whole operands are one group, and the rest are left over" (seed: u32) {
+  var rng = random.new(seed)
+  for substitution in substitutions {
+    (pairs, right) = planted(substitution, few_of(operands, edit rng), edit rng)
+    expect (pairs, groups(pairs, one_of(Blanks.all, edit rng))) == (pairs, [right])
+  }
+}
+
+test "so are they if the dot is carried along with the operand" (seed: u32, blanks: Blanks) {
+  var rng = random.new(seed)
+  forms = few_of<Text>(["v#", "self.v#", "get(#).v#"], edit rng)
+  (pairs, right) = planted(("@.size()", "int(@.size())"), forms, edit rng)
+  expect (pairs, groups(pairs, blanks)) == (pairs, [right])
 }

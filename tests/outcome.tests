@@ -1,4 +1,5 @@
 // Short ways to give `condense` some changes, and to read where it put them.
+import random
 import samechange { Change, condense, tokenize }
 
 pub type Blanks = kept | dropped
@@ -18,4 +19,12 @@ pub fn changes_of(pairs: [(Text, Text)], blanks: Blanks = :kept) -> List<Change>
 pub fn groups(pairs: [(Text, Text)], blanks: Blanks = :kept) -> List<List<Size>> {
   summary = condense(changes_of(pairs, blanks))
   summary.groups.map(group => group.occurrences.map(each => each.change)).sorted()
+}
+
+pub fn one_of<T: Copy>(items: [T], edit rng: random.Rng) -> T { items[rng.below(items.size)] }
+
+// Changes that are drawn from only a few forms often share tokens by chance. A pattern writes those
+// out, and then has other holes than it began with.
+pub fn few_of<T: Copy>(items: [T], edit rng: random.Rng) -> List<T> {
+  List.filled_by(1 + rng.below(3), _ => one_of(items, edit rng))
 }
