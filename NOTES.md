@@ -1,5 +1,10 @@
 # Notes
 
+## Open questions
+- **Is `len(a + b)` a missed place for `len(«0») → «0».size()`?** Here it isn't, since the pattern
+  couldn't have applied there, just as with a call that has the wrong number of arguments. The price is
+  that a forgotten `len(p->items)` isn't reported.
+
 ## Rules that must always hold
 1. I see every change exactly once: under one pattern, or among the leftovers.
 2. Filling a pattern's holes gives back each of its changes, token for token.
@@ -8,6 +13,9 @@
 5. A leftover fits none of the patterns, unless the search for it ran out of `effort`.
 6. I'm told of the unchanged places where a pattern could have applied, and of none that it doesn't
    fit, apart from the spacing and separators around it.
+7. No change that breaks the operand rule (README.md) for a pattern is listed under it.
+8. Changes that make one substitution and keep that rule are grouped, and a botched one among them
+   doesn't split them.
 
 ## Other rules that a user would notice
 - A hole stands on both sides. So dropping an argument whose text varies, or adding one, gives
@@ -25,6 +33,15 @@
 - A hole that touches another hole, or an end of the pattern, holds whole pairs and is never empty. The
   exception is a hole that begins or ends both sides, which holds whatever surrounds the edit.
 - A repeated hole holds one expression, with no comma, semicolon or line break outside its brackets.
+- For the operand rule, a hole is moved, wrapped or unwrapped if it's repeated, changes places with
+  another, or goes into or out of brackets. So is one between two unlike edits, if the first only adds
+  or removes a prefix, as in `«0».empty() → !«0»`, or if the hole is in brackets and gains or loses its
+  dot, as in `check(«0».empty()) → check_empty(«0»)`.
+- The rule goes by the pattern as it's shown. If every expression that's wrapped in `int(…)` ends in
+  `.n`, the pattern says so, and only those with one operand ahead of it are grouped.
+- Edits that all take in the same tokens ahead of an operand may get a pattern that shows them, such as
+  `p->«0».size() → len(p->«0»)`. They're leftovers if another change makes that edit to a whole operand.
+- An operand that never varies stays a hole if writing it out would let a botched change in.
 - A pattern writes out what all of its changes share next to the edit, so one with few occurrences can
   be narrow, and is then missed in fewer places.
 - A missed place needn't have the blanks, commas, semicolons and `=` that surround the pattern's edit.

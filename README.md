@@ -52,6 +52,13 @@ Pass `unchanged` in stretches of about the size of your changes. A missed place 
 A hole holds a run of tokens that the change carries over, so it's always on both sides. It may move
 or repeat. Changes that each add or delete something different are leftovers.
 
+**The operand rule.** An operand is a chain of words, dots and bracketed pairs, such as
+`self.rows[i].get(a + b)`. Outside its brackets, any other token breaks the chain, and so do two words
+in a row. Where a pattern moves, wraps or unwraps a hole that stands just ahead of a dot, on either
+side, the hole holds the whole operand there, and no more. So `len(base + items)` and `self.len(q)`
+don't join the group above. The limit is that a right edit to an operand of another form, such as
+`p->items`, isn't grouped with the rest, while the wrong `p->len(items)` is.
+
 The search is greedy: each change proposes up to three patterns, and the one that saves the most
 reading is picked, again and again. It doesn't promise the best possible set. Matching can take
 exponential time, so `effort` (2,000 by default) limits the steps for each of a change's tokens. A

@@ -115,6 +115,14 @@ test "a pattern names the call that it adds to, wraps or reorders" {
     == ["eq(«0», «1») → eq(«1», «0»)"]
 }
 
+test "an operand is written out where it never varies, or ends alike, but isn't cut at its start" {
+  expect patterns([("a.size()", "len(a)"), ("-a.size()", "-len(a)")]) == ["«0»a.size() → «0»len(a)"]
+  expect patterns([("a.q.size()", "len(a.q)"), ("b.q.size()", "len(b.q)")])
+    == ["«0».q.size() → len(«0».q)"]
+  expect patterns([("self.a.size()", "len(self.a)"), ("self.b.size()", "len(self.b)")])
+    == ["«0».size() → len(«0»)"]
+}
+
 test "a call that goes on past its change keeps its bracket unpaired" {
   expect patterns([("old(a)", "new(a)"), ("old(b,", "new(b,")]) == ["old(«0» → new(«0»"]
 }

@@ -1,6 +1,6 @@
 // Picks the patterns that save the most reading, and gives each change to at most one of them.
 import ./draft { Draft, Fit }
-import ./holes { leading_context, trailing_context }
+import ./holes { leading_context, rules_of, shape_rules_of, trailing_context }
 import ./pattern { Change, Pattern }
 import ./pool { Pool }
 import ./propose { proposals }
@@ -25,8 +25,16 @@ pub fn group_changes(changes: [Change], effort: Size) -> Summary {
 
   var patterns = List<Pattern>(), placements = List<Placement?>.filled(changes.size, none)
   while take_best(edit offers, placements, changes) is some(offer) {
-    var draft = tightened(offer.draft, changes)
-    pool.add_fits(edit draft)
+    tight = tightened(offer.draft, changes, :keep_rules)
+    if not tight.is_sound(changes) {
+      for draft in take sorted_out(offer.draft, tight, changes) {
+        offers.push(Offer { saving: saving(draft, changes), rank: offer.rank, draft }, is_better)
+      }
+
+      continue
+    }
+
+    draft = finished(tight, edit pool, changes)
     for fit in draft.fits {
       placements[fit.change] = Placement { pattern: patterns.size, fillings: fit.fillings(changes) }
       pool.remove(fit.change)
@@ -39,6 +47,29 @@ pub fn group_changes(changes: [Change], effort: Size) -> Summary {
   }
 
   summarize(changes, patterns, placements)
+}
+
+// Some fits of `tight`, which was made from `offered`, break the operand rule. Returns the drafts
+// to offer in its place, which leave those fits out.
+fn sorted_out(take offered: Draft, tight: Draft, changes: [Change]) -> List<Draft> {
+  judged = Set.of(tight.fits.map(fit => fit.change))
+  offered.fits.retain(fit => not judged.has(fit.change))
+  [offered, Draft { pattern: tight.pattern, fits: tight.with_whole_operands(changes) }]
+}
+
+// Adds the other changes that fit. Then it writes out what the operands share, unless that would
+// let in a change that their rule keeps out, as `items.size() → len(items)` would
+// `self.len(items)`.
+fn finished(take draft: Draft, edit pool: Pool, changes: [Change]) -> Draft {
+  pool.add_fits(edit draft)
+  if rules_of(draft.pattern) == shape_rules_of(draft.pattern) { return draft }
+
+  var narrow = tightened(draft, changes, :write_all)
+  if narrow.pattern == draft.pattern { return draft }
+
+  pool.add_fits(edit narrow)
+  has_same_changes = narrow.fits.map(fit => fit.change) == draft.fits.map(fit => fit.change)
+  if has_same_changes and narrow.is_sound(changes) { narrow } else { draft }
 }
 
 // The drafts that more changes proposed come first, so they're tried before steps can run out.

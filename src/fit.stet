@@ -22,8 +22,8 @@ pub fn Matcher.fit(self, change: Change, edit steps: Int) -> List<Span>? {
   // Holes are numbered in the order that they appear, so these are the spans of the first few.
   var spans = List<Span>(), choices = List<Choice>(), before = Cursor {}, after = Cursor {}
   while steps > 0 {
-    agrees = advance(edit before, @pattern.before, change.before, spans, change.before, edit steps)
-      and advance(edit after, @pattern.after, change.after, spans, change.before, edit steps)
+    agrees = @advance(edit before, @pattern.before, change.before, spans, change.before, edit steps)
+      and @advance(edit after, @pattern.after, change.after, spans, change.before, edit steps)
 
     if agrees and before.piece < @pattern.before.size {
       ends = @ends_for(spans.size, before, after, change, edit steps)
@@ -50,7 +50,8 @@ pub fn Matcher.fit(self, change: Change, edit steps: Int) -> List<Span>? {
 
 // Moves past tokens and filled holes, up to the first hole that isn't filled yet. Returns false if
 // the pattern and the tokens disagree.
-fn advance(
+fn Matcher.advance(
+  self,
   edit cursor: Cursor,
   pieces: [Piece],
   tokens: [Text],
@@ -63,6 +64,7 @@ fn advance(
     size = match pieces[cursor.piece] {
       :token(token) => if rest.first() == token { 1 } else { return false }
       :hole(hole) => {
+        if not @rules[hole].may_start(pieces, cursor.piece, tokens, cursor.token) { return false }
         filling = (spans.get(hole) else return true).of(source)
         agreed = common_prefix(filling, rest)
         steps -= agreed
@@ -99,7 +101,7 @@ fn Matcher.ends_for(
   var ends = List<Size>(), next = @rules[hole].first_end(tokens, before.token)
   while next is some(end) {
     ends.push(end)
-    next = @rules[hole].next_end(tokens, end)
+    next = @rules[hole].next_end(tokens, before.token, end)
   }
 
   ends

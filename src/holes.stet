@@ -1,5 +1,6 @@
 // What each of a pattern's holes may hold. Without these rules, a pattern could reproduce a change
 // exactly and still mislead its reader.
+import ./operands { continues_operand, is_ahead_of_dot, link_ahead, operand_holes }
 import ./pattern { Pattern, Piece }
 import ./tokens { nesting, partners }
 
@@ -15,6 +16,10 @@ pub data Rule {
 
   // A repeated hole holds one expression, and so ends at a comma, a semicolon or a line break.
   is_repeated: Bool,
+
+  // The hole holds a whole operand. Otherwise `«0».size() → len(«0»)` would pass for `a + b.size()`
+  // → `len(a + b)`, and for `a.b.size()` → `a.len(b)`.
+  is_operand: Bool = false,
 }
 
 // A run of tokens, from `start` up to but not including `end`.
@@ -24,6 +29,17 @@ pub fn Span.of(self, tokens: [Text]) -> [Text] { tokens[@start..@end] }
 
 // Returns the rule for each hole, by its number.
 pub fn rules_of(pattern: Pattern) -> List<Rule> {
+  var rules = shape_rules_of(pattern)
+  for hole in operand_holes(pattern) {
+    rules[hole] = Rule { ..rules[hole], may_be_empty: false, is_balanced: true, is_operand: true }
+  }
+
+  rules
+}
+
+// Leaves out the operand rule. A filling that breaks these rules was only cut badly, where one that
+// breaks that rule shows a different edit.
+pub fn shape_rules_of(pattern: Pattern) -> List<Rule> {
   loosest = Rule { may_be_empty: true, is_balanced: false, is_repeated: false }
   var rules = List.filled(hole_count(pattern), loosest)
   restrict(edit rules, pattern.before)
@@ -95,16 +111,23 @@ fn is_used_once(pattern: Pattern, hole: Piece) -> Bool {
     and pattern.after.count(piece => piece == hole) == 1
 }
 
-// Returns the first place where a filling that begins at `start` may end.
-pub fn Rule.first_end(self, tokens: [Text], start: Size) -> Size? {
-  if @may_be_empty { start } else { @next_end(tokens, start) }
+// Whether the hole at `side[piece]` may have a filling that begins at `start`. Just ahead of its
+// dot, an operand can't begin partway along a chain.
+pub fn Rule.may_start(self, side: [Piece], piece: Size, tokens: [Text], start: Size) -> Bool {
+  not (@is_operand and is_ahead_of_dot(side, piece)) or link_ahead(tokens, start) is none
 }
 
-// Given a place where a filling may end, returns the next one.
-pub fn Rule.next_end(self, tokens: [Text], end: Size) -> Size? {
+// Returns the first place where a filling that begins at `start` may end.
+pub fn Rule.first_end(self, tokens: [Text], start: Size) -> Size? {
+  if @may_be_empty { start } else { @next_end(tokens, start, start) }
+}
+
+// Given a place where a filling that begins at `start` may end, returns the next one.
+pub fn Rule.next_end(self, tokens: [Text], start: Size, end: Size) -> Size? {
   token = try tokens.get(end)
   if not @is_balanced { return end + 1 }
   if @is_repeated and (token == "," or token == ";" or token.has('\n')) { return none }
+  if @is_operand and not continues_operand(tokens, start, end) { return none }
 
   var depth = 0
   for at in end..tokens.size {
@@ -121,7 +144,7 @@ pub fn Rule.allows(self, filling: [Text]) -> Bool {
   while end < filling.size {
     decreases filling.size - end
 
-    end = @next_end(filling, end) else return false
+    end = @next_end(filling, 0, end) else return false
   }
 
   true

@@ -1,5 +1,5 @@
 // Finds the places where a pattern could have applied and didn't.
-import ./holes { rules_of }
+import ./holes { rules_of, shape_rules_of }
 import ./index { Index }
 import ./pattern { Change, Pattern, Piece }
 import ./runs { Taken, carried_runs, common_prefix, common_suffix, unmoved_runs }
@@ -84,11 +84,11 @@ fn Lookout.of(group: Group) -> Lookout? {
   written = Pattern { before, after }.tokens()
   if written.before.all(token => is_separator(token)) { return none }
 
-  rules = rules_of(pattern)
+  adds_tokens = written.after.size > written.before.size
   Lookout {
     tokens: written.before,
-    before: Scanner(before, rules),
-    after: if written.after.size > written.before.size { Scanner(after, rules) } else { none },
+    before: Scanner(before, rules_of(pattern)),
+    after: if adds_tokens { Scanner(after, shape_rules_of(pattern)) } else { none },
     leads: if pattern.is_vague() { leads_of(group, start) } else { none },
     only_reorders: written.before.sorted() == written.after.sorted(),
   }

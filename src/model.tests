@@ -1,16 +1,18 @@
 // A slow, plain account of what it means to fit a pattern, which tries every way to cut the tokens.
-// It shares only the holes' rules with the real search.
-import ./holes { rules_of }
+// It shares only the shape rules with the real search, and which holes a pattern moves.
+import ./holes { shape_rules_of }
+import ./operands { operand_holes }
 import ./pattern { Change, Pattern, Piece }
 
 // With so few tokens, generated changes often have something in common.
-pub type Token = a | b | c | comma | open | close
+pub type Token = a | b | c | comma | open | close | dot
 
 pub fn texts(tokens: [Token]) -> List<Text> {
   tokens.map(token => match token {
     :comma => ","
     :open => "("
     :close => ")"
+    :dot => "."
     else => "{token.name}"
   })
 }
@@ -33,8 +35,48 @@ pub fn ways_to_cut(pieces: [Piece], tokens: [Text]) -> List<Map<Size, List<Text>
 }
 
 pub fn is_allowed(pattern: Pattern, way: Map<Size, List<Text>>) -> Bool {
-  rules = rules_of(pattern)
-  way.all((hole, held) => rules[hole].allows(held))
+  keeps_rules(pattern, List.filled_by(way.size, hole => way[hole]))
+}
+
+pub fn keeps_rules(pattern: Pattern, fillings: [List<Text>]) -> Bool {
+  for hole, rule in shape_rules_of(pattern) {
+    if not rule.allows(fillings[hole]) { return false }
+  }
+
+  keeps_operand_rule(pattern, fillings)
+}
+
+// The filling is the longest operand that ends at its dot.
+fn keeps_operand_rule(pattern: Pattern, fillings: [List<Text>]) -> Bool {
+  moved = operand_holes(pattern)
+  for side in [pattern.before, pattern.after] {
+    for at in 1..side.size {
+      :hole(hole) = side[at - 1] else continue
+      if side[at] != :token(".") or not moved.has(hole) { continue }
+
+      ahead = Pattern { before: side[..at], after: [] }.fill(fillings).before
+      sizes = List.filled_by(ahead.size, n => n + 1)
+      longest = sizes.filter(size => is_operand(ahead.last_items(size))).max()
+      if longest != fillings[hole].size { return false }
+    }
+  }
+
+  true
+}
+
+fn is_operand(tokens: [Text]) -> Bool {
+  var depth = 0, follows_word = false
+  for token in tokens {
+    is_word = token[0].is_letter()
+    if depth == 0 and not (token == "." or token == "(" or (is_word and not follows_word)) {
+      return false
+    }
+
+    depth += Int(token == "(") - Int(token == ")")
+    follows_word = is_word
+  }
+
+  depth == 0
 }
 
 pub fn fits(pattern: Pattern, change: Change) -> Bool {

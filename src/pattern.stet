@@ -7,6 +7,17 @@ pub data Change { before: List<Text>, after: List<Text> }
 // How many tokens a reviewer has to read to take in the change by itself.
 pub fn Change.reading(self) -> Size { @before.size + @after.size }
 
+// How many more or fewer times each token is there after a change, for those where it differs.
+internal type Tally = List<(Text, Int)>
+
+internal fn Change.tally(self) -> Tally {
+  var counts = Map<Text, Int>()
+  for token in @before { counts.get_or_insert(token, 0) -= 1 }
+  for token in @after { counts.increment(token) }
+  counts.retain((_, count) => count != 0)
+  counts.map((token, count) => (token, count)).sorted()
+}
+
 // Holes are numbered from 0. A number that's used twice stands for the same tokens each time.
 pub type Piece = token(Text) | hole(Size)
 

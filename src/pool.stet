@@ -4,10 +4,7 @@ import ./draft { Draft, Fit }
 import ./fit { Matcher }
 import ./holes { rules_of }
 import ./index { Index }
-import ./pattern { Change, Pattern }
-
-// How many more or fewer times each token is there after a change, for those where it differs.
-type Tally = List<(Text, Int)>
+import ./pattern { Change, Pattern, Tally }
 
 pub type Pool {
   changes: [Change],
@@ -21,7 +18,7 @@ pub type Pool {
 pub fn Pool.new(changes: [Change]) -> Pool {
   var by_tally = Map<Tally, List<Size>>(), by_token = Index()
   for at, change in changes {
-    by_tally.get_or_insert(tally(change), []).push(at)
+    by_tally.get_or_insert(change.tally(), []).push(at)
     by_token.add(change.before + change.after)
   }
 
@@ -54,13 +51,5 @@ fn Pool.suspects(self, pattern: Pattern) -> List<Size> {
   }
 
   // Each filling is once on each side, so a change has the same tally as its pattern's tokens.
-  @by_tally.get(tally(tokens)) else []
-}
-
-fn tally(change: Change) -> Tally {
-  var counts = Map<Text, Int>()
-  for token in change.before { counts.get_or_insert(token, 0) -= 1 }
-  for token in change.after { counts.increment(token) }
-  counts.retain((_, count) => count != 0)
-  counts.map((token, count) => (token, count)).sorted()
+  @by_tally.get(tokens.tally()) else []
 }

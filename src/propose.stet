@@ -2,6 +2,7 @@
 // general as it can be: what the change carries over is in holes, and only the edit is written out.
 import ./draft { Draft, Fit }
 import ./holes { Span, piece_nesting }
+import ./operands { operand_holes }
 import ./pattern { Change, Pattern, Piece }
 import ./runs { Run, Taken, common_prefix, common_suffix }
 import ./tokens { partners }
@@ -23,9 +24,9 @@ pub fn proposals(changes: [Change], at: Size) -> List<Draft> {
   var drafts = List<Draft>()
   for guess in [some(carried), with_repeats(change, taken), between_edits(change)] {
     holes = guess else continue
-    draft = draft_with(holes, change, at)
+    draft = with_dots_written(holes, change, at) else draft_with(holes, change, at)
     if drafts.any(earlier => earlier.pattern == draft.pattern) { continue }
-    if says_something(draft.pattern) and draft.follows_rules(changes) { drafts.push(draft) }
+    if says_something(draft.pattern) and draft.follows_shape_rules(changes) { drafts.push(draft) }
   }
 
   drafts
@@ -86,6 +87,31 @@ fn between_edits(change: Change) -> List<Uses>? {
   }
 
   if counts.all((_, count) => count >= 2) { unmoved.map(uses_of) } else { none }
+}
+
+// A dot at the end of a hole would hide an operand from its rule, as in `len(«0»items) → «0»count`
+// with `a.` in the hole. Returns none if no dot does.
+fn with_dots_written(holes: [Uses], change: Change, at: Size) -> Draft? {
+  if holes.all(uses => end_dots(uses, change) == (0, 0)) { return none }
+
+  trimmed = holes.map(uses => {
+    (head, tail) = end_dots(uses, change)
+    Uses {
+      before: uses.before.map(span => Span { start: span.start + head, end: span.end - tail }),
+      after: uses.after.map(span => Span { start: span.start + head, end: span.end - tail }),
+    }
+  })
+
+  draft = draft_with(trimmed, change, at)
+  if operand_holes(draft.pattern).is_empty() { none } else { draft }
+}
+
+// Returns how many dots there are at each end of a filling that has other tokens too.
+fn end_dots(uses: Uses, change: Change) -> (Size, Size) {
+  filling = uses.before[0].of(change.before)
+  first = filling.find_where(token => token != ".") else return (0, 0)
+  last = filling.find_last_where(token => token != ".") else first
+  (first, filling.size - 1 - last)
 }
 
 // A pattern of holes alone would stand for any shuffle of the same shape.

@@ -72,6 +72,7 @@ fn Scanner.spans_from(self, start: Size, tokens: [Text], edit tried: Set<State>)
 fn Scanner.shortest(self, spans: [Span], start: Size, tokens: [Text]) -> Span? {
   end = match @pieces[spans.size] {
     :token(token) => if tokens.get(start) == token { start + 1 } else { return none }
+    :hole(hole) if not @rules[hole].may_start(@pieces, spans.size, tokens, start) => return none
     :hole(hole) => if @earlier_use[spans.size] is some(earlier) {
       held = spans[earlier].of(tokens)
       if tokens[start..].first_items(held.size) == held { start + held.size } else { return none }
@@ -86,7 +87,7 @@ fn Scanner.shortest(self, spans: [Span], start: Size, tokens: [Text]) -> Span? {
 fn Scanner.longer(self, piece: Size, span: Span, tokens: [Text]) -> Span? {
   :hole(hole) = @pieces[piece] else return none
   if @earlier_use[piece] is not none { return none }
-  Span { start: span.start, end: try @rules[hole].next_end(tokens, span.end) }
+  Span { start: span.start, end: try @rules[hole].next_end(tokens, span.start, span.end) }
 }
 
 // Whether the search hasn't yet tried `span` for the piece that follows those in `spans`.

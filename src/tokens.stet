@@ -59,3 +59,14 @@ pub fn partners<T>(items: [T], nesting_of: fn(T) -> Int) -> List<Size?> {
 
   found
 }
+
+// Returns the position of the last opening bracket that hasn't been closed.
+pub fn innermost_open_bracket(tokens: [Text]) -> Size? {
+  var depth = 0
+  for at, token in reverse tokens {
+    depth += nesting(token)
+    if depth > 0 { return at }
+  }
+
+  none
+}

@@ -68,3 +68,8 @@ test "a swap is missed where nothing was swapped, even if that place moved" {
   ]
   expect missed(pairs, ["eq(4, d)"]) == ["0: eq(4, d)", "change 2: eq(3, c)"]
 }
+
+test "a place to unwrap is missed if it holds one operand" {
+  pairs = [("n = len(a)", "n = a.size()"), ("f(len(b.c))", "f(b.c.size())")]
+  expect missed(pairs, ["len(a + b)", "len(rows[i + 1])"]) == ["1: len(rows[i + 1])"]
+}

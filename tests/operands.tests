@@ -29,13 +29,36 @@ test "two right edits are a group beside a botched one" {
   ]) == [[0, 1]]
 }
 
+test "a right edit to an operand of another form isn't grouped with the rest" {
+  var pairs = right_edits
+  pairs.push(("n = p->items.size();", "n = len(p->items);"))
+  expect groups(pairs) == [[0, 1, 2]]
+}
+
+test "what stays in place ahead of a dot may be anything" {
+  expect groups([("x = a + b.old()", "x = a + b.new()"), ("c.d.old()", "c.d.new()")]) == [[0, 1]]
+  expect groups([
+    ("a.old() + 2 * b.old()", "a.new() + 2 * b.new()"),
+    ("f(c.old(), -d.old())", "f(c.new(), -d.new())"),
+  ]) == [[0, 1]]
+}
+
+test "the rule holds where the dot is on both sides" {
+  expect groups([
+    ("n = len(a.items)", "n = a.count()"),
+    ("f(len(b.items))", "f(b.count())"),
+    ("k = len(x + c.items)", "k = x + c.count()"),
+  ]) == [[0, 1]]
+}
+
 // In these, @ is where the next smaller part goes, and # is the change's number.
-const lines: List<Text> = ["n = @;", "@", "f(@)", "k# = 1 + @ - 2", "return @;", "g(#, @, x)"]
+const plain_lines: List<Text> = ["n = @;", "@", "k# = 1 + @ - 2", "return @;"]
+const calls: List<Text> = ["f(@)", "g(#, @, x)"]
 
 const substitutions: List<(Text, Text)> = [
   ("@.size()", "len(@)"),
   ("@.has(key#)", "key# in @"),
-  ("@.is_empty()", "!@"),
+  ("@.is_empty()", "not @"),
   ("@.eq(other#)", "other#.eq(@)"),
   ("@.add(#)", "add(@, #)"),
   ("check(@.is_empty())", "check_empty(@)"),
@@ -55,12 +78,12 @@ const operands: List<Text> = [
 fn planted(
   substitution: (Text, Text),
   forms: [Text],
+  lines: [Text],
   edit rng: random.Rng,
 ) -> (List<(Text, Text)>, List<Size>) {
   var are_right = List.filled(2 + rng.below(4), true) + List.filled(1 + rng.below(4), false)
   rng.shuffle(edit are_right)
   some_lines = few_of(lines, edit rng)
-  is_reversed = rng.below(2) == 0
 
   var pairs = List<(Text, Text)>(), right = List<Size>()
   for at, is_right in are_right {
@@ -76,7 +99,7 @@ fn planted(
     sides = [substitution.0, substitution.1].map(
       side => line.replace("@", side.replace("@", held)).replace("#", "{at}")
     )
-    pairs.push(if is_reversed { (sides[1], sides[0]) } else { (sides[0], sides[1]) })
+    pairs.push((sides[0], sides[1]))
   }
 
   (pairs, right)
@@ -85,14 +108,19 @@ fn planted(
 test "the edits to whole operands are one group, and the rest are left over" (seed: u32) {
   var rng = random.new(seed)
   for substitution in substitutions {
-    (pairs, right) = planted(substitution, few_of(operands, edit rng), edit rng)
-    expect (pairs, groups(pairs, one_of(Blanks.all, edit rng))) == (pairs, [right])
+    (pairs, right) =
+      planted(substitution, few_of(operands, edit rng), plain_lines + calls, edit rng)
+    blanks = one_of(Blanks.all, edit rng)
+    expect groups(pairs, blanks) == [right]
+    expect groups(pairs.map(((before, after)) => (after, before)), blanks) == [right]
   }
 }
 
+// The reverse is `int(«0») → «0»`, and in a call it's `f(«0») → f(int(«0»))`. Those have no dot, so
+// the rule says nothing of them.
 test "so are they if the dot is carried along with the operand" (seed: u32, blanks: Blanks) {
   var rng = random.new(seed)
   forms = few_of<Text>(["v#", "self.v#", "get(#).v#"], edit rng)
-  (pairs, right) = planted(("@.size()", "int(@.size())"), forms, edit rng)
-  expect (pairs, groups(pairs, blanks)) == (pairs, [right])
+  (pairs, right) = planted(("@.size()", "int(@.size())"), forms, plain_lines, edit rng)
+  expect groups(pairs, blanks) == [right]
 }

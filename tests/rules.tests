@@ -1,7 +1,7 @@
 // Tries the rules in NOTES.md on generated changes, through the package's public names.
 import random
 import samechange { Change, Pattern, Piece, Summary, condense }
-import ../src/model { Token, fits, texts }
+import ../src/model { Token, fits, keeps_rules, texts }
 
 type Few = List<Token> where it.size <= 2
 type Slot = token(Token) | first | second
@@ -60,6 +60,7 @@ test "each change is listed once, and each group stands for its changes" (famili
     expect group.occurrences.size >= 2
     expect group.occurrences.all(each => group.pattern.fill(each.fillings) == changes[each.change])
     expect group.occurrences.all(each => fits(group.pattern, changes[each.change]))
+    expect group.occurrences.all(each => keeps_rules(group.pattern, each.fillings))
 
     replaced = group.occurrences.sum(each => changes[each.change].reading())
     expect (group.pattern.before + group.pattern.after).count(piece => piece is :token(_))
