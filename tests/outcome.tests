@@ -1,6 +1,6 @@
 // Short ways to give `condense` some changes, and to read where it put them.
 import random
-import samechange { Change, condense, tokenize }
+import samechange { Change, Source, condense, tokenize }
 
 pub type Blanks = kept | dropped
 
@@ -19,6 +19,12 @@ pub fn changes_of(pairs: [(Text, Text)], blanks: Blanks = :kept) -> List<Change>
 pub fn groups(pairs: [(Text, Text)], blanks: Blanks = :kept) -> List<List<Size>> {
   summary = condense(changes_of(pairs, blanks))
   summary.groups.map(group => group.occurrences.map(each => each.change)).sorted()
+}
+
+// Returns the lines and changes that have a missed place, once each.
+pub fn missed_sources(pairs: [(Text, Text)], lines: [Text], blanks: Blanks) -> List<Source> {
+  summary = condense(changes_of(pairs, blanks), lines.map(line => tokens_of(line, blanks)))
+  Set.of(summary.missed.map(miss => miss.source)).keys()
 }
 
 pub fn one_of<T: Copy>(items: [T], edit rng: random.Rng) -> T { items[rng.below(items.size)] }
