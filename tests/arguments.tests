@@ -1,6 +1,7 @@
 // The argument rule: two holes with only a comma and blanks between them hold one argument each.
+import random
 import samechange { Source }
-import ./outcome { Blanks, groups, missed_sources }
+import ./outcome { Blanks, few_of, groups, missed_sources, one_of }
 
 test "an assertion that compares the wrong arguments is left over" {
   pairs: List<(Text, Text)> = [
@@ -35,4 +36,45 @@ test "calls with more arguments, changed alike, get a pattern of their own" {
   ]
 
   expect groups(pairs, each(Blanks.all)) == [[0, 1], [2, 3]]
+}
+
+// A call is `f(A, B)`, and each of these treats the two sides of that comma differently.
+const rewrites: List<Text> = [
+  "assert A == B", "g(B, A)", "that(B).is(A)", "f(A, ctx, B)", "f(A, key=B)",
+]
+
+// # stands for a number that no other argument has.
+const arguments: List<Text> = ["v#", "#", "h#(x, y#).z#", "a# + b#"]
+
+// How many arguments a call has, and how many of them come ahead of the comma that's edited.
+const cuts: List<(Int, Int)> = [(2, 1), (2, 1), (3, 1), (3, 2), (4, 1), (4, 2)]
+
+test "calls are grouped just if they have as many arguments, and are cut alike" (seed: u32) {
+  var rng = random.new(seed)
+  for rewrite in rewrites {
+    forms = few_of(arguments, edit rng)
+    line = one_of(["@", "  @;", "r# = @"], edit rng)
+    var pairs = List<(Text, Text)>(), by_cut = Map<(Int, Int), List<Size>>()
+    for at in 0..2 + rng.below(8) {
+      (count, cut) = one_of(cuts, edit rng)
+      passed = List.filled_by(count, n => one_of(forms, edit rng).replace("#", "{at}{n}"))
+      sides = ["f(A, B)", rewrite[..]].map(side => {
+        call = side.replace("A", passed[..cut].join(", ")).replace("B", passed[cut..].join(", "))
+        line.replace("#", "{at}").replace("@", call)
+      })
+
+      pairs.push((sides[0], sides[1]))
+      by_cut.get_or_insert((count, cut), []).push(at)
+    }
+
+    by_cut.retain((_, members) => members.size >= 2)
+    blanks = one_of(Blanks.all, edit rng)
+    expect groups(pairs, blanks) == by_cut.values().sorted()
+
+    count = 1 + rng.below(5)
+    forgotten = "f({List.filled_by(count, n => "u{n}[0, 1]").join(", ")})"
+    is_missed = by_cut.any((cut, _) => cut.0 == count)
+    expect missed_sources(pairs, [forgotten], blanks)
+      == List.filled(Int(is_missed), Source.unchanged(0))
+  }
 }
