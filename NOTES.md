@@ -13,8 +13,9 @@
 5. A leftover fits none of the patterns, unless the search for it ran out of `effort`.
 6. I'm told of the unchanged places where a pattern could have applied, and of none that it doesn't
    fit, apart from the spacing and separators around it.
-7. No change that breaks the operand rule (README.md) for a pattern is listed under it.
-8. Changes that make one substitution and keep that rule are grouped, and a botched one among them
+7. No change that breaks the operand rule or the argument rule (README.md) for a pattern is listed
+   under it.
+8. Changes that make one substitution and keep those rules are grouped, and a botched one among them
    doesn't split them.
 
 ## Other rules that a user would notice
@@ -42,6 +43,8 @@
 - Edits that all take in the same tokens ahead of an operand may get a pattern that shows them, such as
   `p->«0».size() → len(p->«0»)`. They're leftovers if another change makes that edit to a whole operand.
 - An operand that never varies stays a hole if writing it out would let a botched change in.
+- An argument that never varies is written out, so the hole beside it may hold several, as in
+  `f(«0», ctx) → f(ctx, «0»)`.
 - A pattern writes out what all of its changes share next to the edit, so one with few occurrences can
   be narrow, and is then missed in fewer places.
 - A missed place needn't have the blanks, commas, semicolons and `=` that surround the pattern's edit.

@@ -59,6 +59,12 @@ side, the hole holds the whole operand there, and no more. So `len(base + items)
 don't join the group above. The limit is that a right edit to an operand of another form, such as
 `p->items`, isn't grouped with the rest, while the wrong `p->len(items)` is.
 
+**The argument rule.** Where a pattern's before side has two holes with only a comma and blanks between
+them, each holds one argument, with no comma outside its own brackets. Calls with more arguments,
+changed alike, get a pattern of their own, and a call with the wrong number isn't a missed place. A hole
+that's alone between brackets may hold all the arguments, and one that begins or ends both sides holds
+whatever surrounds the edit.
+
 The search is greedy: each change proposes up to three patterns, and the one that saves the most
 reading is picked, again and again. It doesn't promise the best possible set. Matching can take
 exponential time, so `effort` (2,000 by default) limits the steps for each of a change's tokens. A

@@ -1,6 +1,8 @@
 // Picks the patterns that save the most reading, and gives each change to at most one of them.
+import ./arguments { by_argument_count }
 import ./draft { Draft, Fit }
-import ./holes { leading_context, rules_of, shape_rules_of, trailing_context }
+import ./holes { leading_context, trailing_context }
+import ./operands { operand_holes }
 import ./pattern { Change, Pattern }
 import ./pool { Pool }
 import ./propose { proposals }
@@ -25,9 +27,9 @@ pub fn group_changes(changes: [Change], effort: Size) -> Summary {
 
   var patterns = List<Pattern>(), placements = List<Placement?>.filled(changes.size, none)
   while take_best(edit offers, placements, changes) is some(offer) {
-    tight = tightened(offer.draft, changes, :keep_rules)
-    if not tight.is_sound(changes) {
-      for draft in take sorted_out(offer.draft, tight, changes) {
+    tight = tightened(offer.draft, changes, :keep_operands)
+    if not tight.follows_rules(changes) {
+      for draft in take sorted_out(offer.draft, tight, edit pool, changes) {
         offers.push(Offer { saving: saving(draft, changes), rank: offer.rank, draft }, is_better)
       }
 
@@ -49,12 +51,31 @@ pub fn group_changes(changes: [Change], effort: Size) -> Summary {
   summarize(changes, patterns, placements)
 }
 
-// Some fits of `tight`, which was made from `offered`, break the operand rule. Returns the drafts
-// to offer in its place, which leave those fits out.
-fn sorted_out(take offered: Draft, tight: Draft, changes: [Change]) -> List<Draft> {
+// Some fits of `tight`, which was made from `offered`, break its rules. Returns the drafts to offer
+// in its place: what tightening left out, and one for each number of arguments. A fit that breaks
+// the operand rule is in none of them.
+fn sorted_out(
+  take offered: Draft,
+  tight: Draft,
+  edit pool: Pool,
+  changes: [Change],
+) -> List<Draft> {
   judged = Set.of(tight.fits.map(fit => fit.change))
   offered.fits.retain(fit => not judged.has(fit.change))
-  [offered, Draft { pattern: tight.pattern, fits: tight.with_whole_operands(changes) }]
+
+  var drafts: List<Draft> = [offered]
+  for counted in take by_argument_count(tight, changes) {
+    var draft = counted
+    draft.drop_rule_breakers(changes)
+    if draft.fits.size < 2 { continue }
+
+    // If an argument no longer varies, it's written out, and its neighbor may again hold several.
+    draft = tightened(draft, changes, :keep_operands)
+    pool.add_fits(edit draft)
+    drafts.push(draft)
+  }
+
+  drafts
 }
 
 // Adds the other changes that fit. Then it writes out what the operands share, unless that would
@@ -62,14 +83,14 @@ fn sorted_out(take offered: Draft, tight: Draft, changes: [Change]) -> List<Draf
 // `self.len(items)`.
 fn finished(take draft: Draft, edit pool: Pool, changes: [Change]) -> Draft {
   pool.add_fits(edit draft)
-  if rules_of(draft.pattern) == shape_rules_of(draft.pattern) { return draft }
+  if operand_holes(draft.pattern).is_empty() { return draft }
 
   var narrow = tightened(draft, changes, :write_all)
   if narrow.pattern == draft.pattern { return draft }
 
   pool.add_fits(edit narrow)
   has_same_changes = narrow.fits.map(fit => fit.change) == draft.fits.map(fit => fit.change)
-  if has_same_changes and narrow.is_sound(changes) { narrow } else { draft }
+  if has_same_changes and narrow.follows_rules(changes) { narrow } else { draft }
 }
 
 // The drafts that more changes proposed come first, so they're tried before steps can run out.

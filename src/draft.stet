@@ -1,5 +1,5 @@
 // A pattern that the search is still working on, with the changes that it fits.
-import ./holes { Rule, Span, rules_of, shape_rules_of }
+import ./holes { Rule, Span, loosest, rules_of, shape_rules_of }
 import ./pattern { Change, Pattern, Piece }
 
 // `spans[n]` is where hole n is first used among the change's before tokens.
@@ -34,38 +34,37 @@ pub fn Draft.follows_shape_rules(self, changes: [Change]) -> Bool {
   true
 }
 
-// Returns the fits that keep the operand rule.
-pub fn Draft.with_whole_operands(self, changes: [Change]) -> List<Fit> {
+// Whether every filling is one that its hole may hold. The changes that proposed a pattern may
+// break the operand rule or the argument rule, and tightening can bring those in.
+pub fn Draft.follows_rules(self, changes: [Change]) -> Bool {
   rules = rules_of(@pattern)
-  @fits.filter(fit => fit.has_whole_operands(@pattern, rules, changes))
+  @fits.all(fit => fit.follows(@pattern, rules, changes))
 }
 
-// Whether every fit keeps the operand rule. The changes that proposed a pattern may not, and
-// tightening can bring the rule in.
-pub fn Draft.is_sound(self, changes: [Change]) -> Bool {
+pub fn Draft.drop_rule_breakers(edit self, changes: [Change]) {
   rules = rules_of(@pattern)
-  @fits.all(fit => fit.has_whole_operands(@pattern, rules, changes))
+  @fits.retain(fit => fit.follows(@pattern, rules, changes))
 }
 
+// Whether any fit keeps the operand rule.
 pub fn Draft.has_a_whole_operand(self, changes: [Change]) -> Bool {
-  rules = rules_of(@pattern)
-  @fits.any(fit => fit.has_whole_operands(@pattern, rules, changes))
+  rules = rules_of(@pattern).map(rule => if rule.is_operand { rule } else { loosest })
+  @fits.any(fit => fit.follows(@pattern, rules, changes))
 }
 
-fn Fit.has_whole_operands(self, pattern: Pattern, rules: [Rule], changes: [Change]) -> Bool {
-  if not rules.any(rule => rule.is_operand) { return true }
+fn Fit.follows(self, pattern: Pattern, rules: [Rule], changes: [Change]) -> Bool {
+  for hole, rule in rules {
+    if not rule.allows(@filling(changes, hole)) { return false }
+  }
 
-  @are_whole_in(pattern.before, changes[@change].before, rules)
-    and @are_whole_in(pattern.after, changes[@change].after, rules)
+  @may_start_in(pattern.before, changes[@change].before, rules)
+    and @may_start_in(pattern.after, changes[@change].after, rules)
 }
 
-fn Fit.are_whole_in(self, side: [Piece], tokens: [Text], rules: [Rule]) -> Bool {
+fn Fit.may_start_in(self, side: [Piece], tokens: [Text], rules: [Rule]) -> Bool {
   for at, start in @starts(side) {
     :hole(hole) = side[at] else continue
-    rule = rules[hole]
-    if not rule.is_operand { continue }
-    filling = tokens[start..start + @spans[hole].end - @spans[hole].start]
-    if not (rule.may_start(side, at, tokens, start) and rule.allows(filling)) { return false }
+    if not rules[hole].may_start(side, at, tokens, start) { return false }
   }
 
   true
@@ -86,4 +85,22 @@ fn renumber_piece(edit piece: Piece, edit numbers: Map<Size, Size>) {
   :hole(hole) = piece else return
   next = numbers.size
   piece = :hole(numbers.get_or_insert(hole, next))
+}
+
+pub fn Draft.replace_holes(edit self, replacements: Map<Size, List<Piece>>) {
+  @pattern.before = replaced(@pattern.before, replacements)
+  @pattern.after = replaced(@pattern.after, replacements)
+}
+
+fn replaced(side: [Piece], replacements: Map<Size, List<Piece>>) -> List<Piece> {
+  var pieces = List<Piece>()
+  for piece in side {
+    if piece is :hole(hole) and replacements.get(hole) is some(replacement) {
+      pieces.extend(replacement)
+    } else {
+      pieces.push(piece)
+    }
+  }
+
+  pieces
 }

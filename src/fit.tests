@@ -35,6 +35,7 @@ const shapes: List<(Text, Text)> = [
   ("$0 a ( $1 ) $2", "$0 a ( $1 , b ) $2"),
   ("$0 $1 , $1 $2", "$0 c $1 $2"),
   ("a $0 b $1", "$1 ( $0 ) $0"),
+  ("a ( $0 , $1 ) $2", "$0 b $1 $2"),
   ("$0 $1 . a $2", "$0 b ( $1 ) $2"),
   ("$0 b ( $1 ) $2", "$0 $1 . a $2"),
 ]

@@ -2,7 +2,7 @@
 // exactly and still mislead its reader.
 import ./operands { continues_operand, is_ahead_of_dot, link_ahead, operand_holes }
 import ./pattern { Pattern, Piece }
-import ./tokens { nesting, partners }
+import ./tokens { innermost_open_bracket, nesting, partners }
 
 pub data Rule {
   // If a hole that moves or is copied could be empty, the pattern of one change with an extra edit
@@ -20,7 +20,13 @@ pub data Rule {
   // The hole holds a whole operand. Otherwise `«0».size() → len(«0»)` would pass for `a + b.size()`
   // → `len(a + b)`, and for `a.b.size()` → `a.len(b)`.
   is_operand: Bool = false,
+
+  // The hole has no comma outside its own brackets. Otherwise `eq(«0», «1») → «0» == «1»` would
+  // pass for `eq(a, b, c)` → `a, b == c`.
+  is_argument: Bool = false,
 }
+
+pub const loosest = Rule { may_be_empty: true, is_balanced: false, is_repeated: false }
 
 // A run of tokens, from `start` up to but not including `end`.
 pub data Span { start: Size, end: Size }
@@ -30,6 +36,7 @@ pub fn Span.of(self, tokens: [Text]) -> [Text] { tokens[@start..@end] }
 // Returns the rule for each hole, by its number.
 pub fn rules_of(pattern: Pattern) -> List<Rule> {
   var rules = shape_rules_of(pattern)
+  for hole in argument_holes(pattern) { rules[hole].is_argument = true }
   for hole in operand_holes(pattern) {
     rules[hole] = Rule { ..rules[hole], may_be_empty: false, is_balanced: true, is_operand: true }
   }
@@ -37,10 +44,9 @@ pub fn rules_of(pattern: Pattern) -> List<Rule> {
   rules
 }
 
-// Leaves out the operand rule. A filling that breaks these rules was only cut badly, where one that
-// breaks that rule shows a different edit.
+// Leaves out the operand rule and the argument rule. A filling that breaks one of those shows a
+// different edit, where one that breaks these was only cut badly.
 pub fn shape_rules_of(pattern: Pattern) -> List<Rule> {
-  loosest = Rule { may_be_empty: true, is_balanced: false, is_repeated: false }
   var rules = List.filled(hole_count(pattern), loosest)
   restrict(edit rules, pattern.before)
   restrict(edit rules, pattern.after)
@@ -65,6 +71,32 @@ fn restrict(edit rules: List<Rule>, side: [Piece]) {
     if enclosed.has(hole) or rule.is_repeated or not is_between_tokens { rule.is_balanced = true }
   }
 }
+
+// Returns the holes that have only a comma and blanks between them and another hole, on the before
+// side. A context hole isn't one of them, though its neighbor may be.
+pub fn argument_holes(pattern: Pattern) -> List<Size> {
+  side = pattern.before
+  var holes = Set<Size>()
+  for at, piece in side {
+    :hole(right) = piece else continue
+    if hole_before_comma(side[..at]) is some(left_at) and side[left_at] is :hole(left) {
+      holes.extend([left, right])
+    }
+  }
+
+  contexts = [leading_context(pattern), trailing_context(pattern)]
+  holes.keys().filter(hole => not contexts.has(hole))
+}
+
+// If the pieces end with a hole, a comma and any blanks, returns the position of that hole.
+pub fn hole_before_comma(pieces: [Piece]) -> Size? {
+  comma = try pieces.find_last_where(is_not_blank)
+  if pieces[comma] is not :token(",") { return none }
+  at = try pieces[..comma].find_last_where(is_not_blank)
+  if pieces[at] is :hole(_) { at } else { none }
+}
+
+fn is_not_blank(piece: Piece) -> Bool { not (piece is :token(token) and token.is_blank()) }
 
 // Returns the holes that stand between a pair of brackets.
 pub fn enclosed_holes(side: [Piece]) -> Set<Size> {
@@ -125,6 +157,10 @@ pub fn Rule.first_end(self, tokens: [Text], start: Size) -> Size? {
 // Given a place where a filling that begins at `start` may end, returns the next one.
 pub fn Rule.next_end(self, tokens: [Text], start: Size, end: Size) -> Size? {
   token = try tokens.get(end)
+  if @is_argument and token == "," and innermost_open_bracket(tokens[start..end]) is none {
+    return none
+  }
+
   if not @is_balanced { return end + 1 }
   if @is_repeated and (token == "," or token == ";" or token.has('\n')) { return none }
   if @is_operand and not continues_operand(tokens, start, end) { return none }

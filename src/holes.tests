@@ -28,4 +28,13 @@ test "a repeated hole holds one expression" {
   expect not accepts(pattern_of("$0 = $0 + 1", "$0 += 1"), 0, each("", "a ; b", "a , b", "( a"))
 }
 
+test "holes with a comma between them hold one argument each, unless one is the context" {
+  swapped = pattern_of("f ( $0 , $1 )", "f ( $1 , $0 )")
+  expect accepts(swapped, each(0, 1), "g ( a , b ) + c")
+  expect not accepts(swapped, each(0, 1), "a , b")
+
+  wrapped = pattern_of("$0 , $1 )", "$0 , g ( $1 ) )")
+  expect accepts(wrapped, 0, "a , b") and not accepts(wrapped, 1, "a , b")
+}
+
 expect rules_of(pattern_of("", "$0 $1")).size == 2

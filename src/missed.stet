@@ -1,5 +1,5 @@
 // Finds the places where a pattern could have applied and didn't.
-import ./holes { rules_of, shape_rules_of }
+import ./holes { hole_before_comma, rules_of, shape_rules_of }
 import ./index { Index }
 import ./pattern { Change, Pattern, Piece }
 import ./runs { Taken, carried_runs, common_prefix, common_suffix, unmoved_runs }
@@ -88,7 +88,7 @@ fn Lookout.of(group: Group) -> Lookout? {
   Lookout {
     tokens: written.before,
     before: Scanner(before, rules_of(pattern)),
-    after: if adds_tokens { Scanner(after, shape_rules_of(pattern)) } else { none },
+    after: if adds_tokens { Scanner(with_any_count(after), shape_rules_of(pattern)) } else { none },
     leads: if pattern.is_vague() { leads_of(group, start) } else { none },
     only_reorders: written.before.sorted() == written.after.sorted(),
   }
@@ -114,7 +114,7 @@ fn Lookout.places(self, tokens: [Text]) -> List<Place> {
 
   if @after is some(after) and not places.is_empty() {
     done = Set.of(after.places(tokens).flat_map(place => place.written))
-    places.retain(place => not place.written.all(at => done.has(at)))
+    places.retain(place => not place.written.all(at => done.has(at) or is_separator(tokens[at])))
   }
 
   places
@@ -152,6 +152,24 @@ fn core(side: [Piece], head: Size, tail: Size) -> (Size, List<Piece>) {
   while start < end and is_free(side[start], side) { start += 1 }
   while start < end and is_free(side[end - 1], side) { end -= 1 }
   (start, side[start..end])
+}
+
+// Returns a side with one hole for each row of arguments. Otherwise the finished
+// `f(a, ctx, b)` would be missed by the pattern for calls with three arguments.
+fn with_any_count(side: [Piece]) -> List<Piece> {
+  var pieces = List<Piece>()
+  for piece in side {
+    if piece is :hole(_)
+        and hole_before_comma(pieces) is some(at)
+        and is_free(pieces[at], side)
+        and is_free(piece, side) {
+      pieces.truncate(at + 1)
+    } else {
+      pieces.push(piece)
+    }
+  }
+
+  pieces
 }
 
 fn is_free(piece: Piece, side: [Piece]) -> Bool {

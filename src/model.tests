@@ -43,7 +43,37 @@ pub fn keeps_rules(pattern: Pattern, fillings: [List<Text>]) -> Bool {
     if not rule.allows(fillings[hole]) { return false }
   }
 
-  keeps_operand_rule(pattern, fillings)
+  keeps_operand_rule(pattern, fillings) and keeps_argument_rule(pattern, fillings)
+}
+
+// These tokens have no blanks among them.
+fn keeps_argument_rule(pattern: Pattern, fillings: [List<Text>]) -> Bool {
+  for at in 2..pattern.before.size {
+    [:hole(left), :token(","), :hole(right)] = pattern.before[at - 2..at + 1] else continue
+    for hole in [left, right] {
+      if not surrounds_edit(pattern, :hole(hole)) and has_outer_comma(fillings[hole]) {
+        return false
+      }
+    }
+  }
+
+  true
+}
+
+fn surrounds_edit(pattern: Pattern, hole: Piece) -> Bool {
+  (pattern.before.first() == hole and pattern.after.first() == hole)
+    or (pattern.before.last() == hole and pattern.after.last() == hole)
+}
+
+fn has_outer_comma(tokens: [Text]) -> Bool {
+  var open = 0
+  for token in tokens {
+    if token == "(" { open += 1 }
+    if token == ")" and open > 0 { open -= 1 }
+    if token == "," and open == 0 { return true }
+  }
+
+  false
 }
 
 // The filling is the longest operand that ends at its dot.

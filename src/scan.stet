@@ -18,7 +18,8 @@ pub type Scanner {
 pub data Place { span: Span, written: List<Size> }
 
 // All that the rest of a search depends on: a piece, where it ends, and what the repeated holes
-// hold.
+// hold. An argument that may leave a bracket open is listed with those, since where it started
+// decides which commas it can pass.
 type State = (Size, Size, List<Span>)
 
 // `rules` has the rule for each hole, by its number.
@@ -93,6 +94,10 @@ fn Scanner.longer(self, piece: Size, span: Span, tokens: [Text]) -> Span? {
 // Whether the search hasn't yet tried `span` for the piece that follows those in `spans`.
 fn Scanner.is_new(self, spans: [Span], span: Span, edit tried: Set<State>) -> Bool {
   piece = spans.size
-  if @pieces[piece] is :token(_) or @repeated.has(piece) { return true }
-  tried.add((piece, span.end, @repeated.filter_map(first => spans.get(first))))
+  :hole(hole) = @pieces[piece] else return true
+  if @repeated.has(piece) { return true }
+
+  var held = @repeated.filter_map(first => spans.get(first))
+  if @rules[hole].is_argument and not @rules[hole].is_balanced { held.push(span) }
+  tried.add((piece, span.end, held))
 }

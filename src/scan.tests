@@ -20,11 +20,15 @@ test "many holes that lead nowhere don't take exponential time" {
   expect found("a $0 a $1 a $2 a $3 a $4 a $5 a $6 b", "a ".repeat(2_000)).is_empty()
 }
 
+const sides: List<Text> = [
+  "a", "a ( $0 )", "a $0 b $1 a", "$0 b $0", "a $0 b $1 c $0", "( $0 , $1 )", "a $0 , $1 b",
+]
+
 type Line = List<Token> where it.size <= 9
 
 test "it agrees with trying every cut of every run" (line: Line) {
   tokens = texts(line)
-  for side in ["a", "a ( $0 )", "a $0 b $1 a", "$0 b $0", "a $0 b $1 c $0", "( $0 , $1 )"] {
+  for side in sides {
     pattern = pattern_of(side, side)
     fits = List.filled_by(tokens.size, start => List.filled_by(tokens.size + 1, end => {
       start <= end

@@ -12,8 +12,8 @@ import ./tokens { innermost_open_bracket, is_word, nesting, partners }
 data Step { hole: Size, token: Text, places: Map<Size, Size> }
 
 // The operand rule is about holes, so a pattern that writes out an operand is no longer held to it.
-// `keep_rules` leaves such holes whole.
-pub type Mode = keep_rules | write_all
+// `keep_operands` leaves such holes whole.
+pub type Mode = keep_operands | write_all
 
 // Each try takes a pass over the group, and a pattern with more context than this is no clearer.
 const max_tries = 100
@@ -71,7 +71,7 @@ fn next_steps(draft: Draft, changes: [Change], quorum: Size, mode: Mode) -> List
   leading = leading_context(pattern)
   trailing = trailing_context(pattern)
   kept = kept_holes(draft, changes, mode)
-  tied_to_dot = Set.of(if mode == :keep_rules { operand_holes(pattern) } else { [] })
+  tied_to_dot = Set.of(if mode == :keep_operands { operand_holes(pattern) } else { [] })
 
   var steps = List<Step>()
   for hole in 0..draft.fits[0].spans.size {
@@ -146,7 +146,7 @@ fn partner_step(draft: Draft, bracket: Step, changes: [Change]) -> Step? {
 fn write_out(edit draft: Draft, step: Step) {
   rest = draft.fits[0].spans.size
   pieces: List<Piece> = [:hole(step.hole), :token(step.token), :hole(rest)]
-  replace_holes(edit draft, Map.of_pairs([(step.hole, pieces)]))
+  draft.replace_holes(Map.of_pairs([(step.hole, pieces)]))
   for edit fit in draft.fits {
     span = fit.spans[step.hole]
     at = step.places[fit.change]
@@ -163,7 +163,7 @@ fn settle(edit draft: Draft, changes: [Change], mode: Mode) {
     if draft.fits.all(fit => fit.filling(changes, hole).is_empty()) { empty[hole] = [] }
   }
 
-  replace_holes(edit draft, empty)
+  draft.replace_holes(empty)
   draft.renumber()
 
   kept = kept_holes(draft, changes, mode)
@@ -175,7 +175,7 @@ fn settle(edit draft: Draft, changes: [Change], mode: Mode) {
   }
 
   if constant.is_empty() { return }
-  replace_holes(edit draft, constant)
+  draft.replace_holes(constant)
   draft.renumber()
 }
 
@@ -189,22 +189,4 @@ fn constant_filling(draft: Draft, hole: Size, changes: [Change]) -> [Text]? {
 fn is_balanced(tokens: [Text]) -> Bool {
   tokens.count(token => nesting(token) != 0)
     == partners(tokens, nesting).count(partner => partner is not none)
-}
-
-fn replace_holes(edit draft: Draft, replacements: Map<Size, List<Piece>>) {
-  draft.pattern.before = replaced(draft.pattern.before, replacements)
-  draft.pattern.after = replaced(draft.pattern.after, replacements)
-}
-
-fn replaced(side: [Piece], replacements: Map<Size, List<Piece>>) -> List<Piece> {
-  var pieces = List<Piece>()
-  for piece in side {
-    if piece is :hole(hole) and replacements.get(hole) is some(replacement) {
-      pieces.extend(replacement)
-    } else {
-      pieces.push(piece)
-    }
-  }
-
-  pieces
 }

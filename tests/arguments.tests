@@ -35,7 +35,28 @@ test "calls with more arguments, changed alike, get a pattern of their own" {
     ("f(l, m, n)", "f(l, m, ctx, n)"),
   ]
 
-  expect groups(pairs, each(Blanks.all)) == [[0, 1], [2, 3]]
+  blanks = each(Blanks.all)
+  expect groups(pairs, blanks) == [[0, 1], [2, 3]]
+  expect missed_sources(pairs, ["f(x, ctx, y)", "f(x, y, z)"], blanks) == [Source.unchanged(1)]
+}
+
+test "a hole that's alone between brackets holds all the arguments" {
+  expect groups([("f(a)", "f(a, ctx)"), ("f(b, c, d)", "f(b, c, d, ctx)")]) == [[0, 1]]
+}
+
+test "a botched call doesn't split those that move the same argument past any number of others" {
+  expect groups([
+    ("f(a, ctx)", "f(ctx, a)"),
+    ("f(b, c, ctx)", "f(ctx, b, c)"),
+    ("f(d, e, ctx)", "f(e, ctx, d)"),
+    ("f(g, h, ctx)", "f(ctx, g, h)"),
+    ("f(i, ctx)", "f(ctx, i)"),
+  ]) == [[0, 1, 3, 4]]
+}
+
+test "an operand may be the last of a call's arguments" {
+  expect groups([("eq(3, a.size())", "has_size(3, a)"), ("eq(n, b.c.size())", "has_size(n, b.c)")])
+    == [[0, 1]]
 }
 
 // A call is `f(A, B)`, and each of these treats the two sides of that comma differently.

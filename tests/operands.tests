@@ -51,6 +51,14 @@ test "the rule holds where the dot is on both sides" {
   ]) == [[0, 1]]
 }
 
+test "an operand that never varies keeps its rule" {
+  expect groups([
+    ("f(items.size())", "f(len(items))"),
+    ("f(self.items.size())", "f(self.len(items))"),
+    ("f(items.size())", "f(len(items))"),
+  ]) == [[0, 2]]
+}
+
 // In these, @ is where the next smaller part goes, and # is the change's number.
 const plain_lines: List<Text> = ["n = @;", "@", "k# = 1 + @ - 2", "return @;"]
 const calls: List<Text> = ["f(@)", "g(#, @, x)"]
@@ -93,7 +101,9 @@ fn planted(
     } else if rng.below(2) == 0 and substitution.0.starts_with("@") {
       line = line.replace("@", one_of(["self.@", "h(#).@", "w#[0].@"], edit rng))
     } else {
-      held = one_of(["base + ", "p->", "-", "w#, ", "await "], edit rng) + held
+      // Two calls with as many extra arguments would be changed alike, and so a group.
+      extra: List<Text> = ["base + ", "p->", "-", "await ", "w#, ".repeat(at + 1)]
+      held = one_of(extra, edit rng) + held
     }
 
     sides = [substitution.0, substitution.1].map(
