@@ -38,8 +38,8 @@
   another, or goes into or out of brackets. So is one between two unlike edits, if the first only adds
   or removes a prefix, as in `«0».empty() → !«0»`, or if the hole is in brackets and gains or loses its
   dot, as in `check(«0».empty()) → check_empty(«0»)`.
-- The rule goes by the pattern as it's shown. If every expression that's wrapped in `int(…)` ends in
-  `.n`, the pattern says so, and only those with one operand ahead of it are grouped.
+- If the expressions that a pattern wraps or moves all end alike, as in `int(«0».size())`, the operand
+  rule applies ahead of that dot, so long as two of them keep it. Otherwise the dot stays in the hole.
 - Edits that all take in the same tokens ahead of an operand may get a pattern that shows them, such as
   `p->«0».size() → len(p->«0»)`. They're leftovers if another change makes that edit to a whole operand.
 - An operand that never varies stays a hole if writing it out would let a botched change in.

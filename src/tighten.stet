@@ -45,11 +45,25 @@ fn grown(take draft: Draft, changes: [Change], quorum: Size, mode: Mode) -> Draf
   var steps = next_steps(draft, changes, quorum, mode)
   for _ in 0..max_tries {
     step = steps.pop() else break
-    draft = after_step(draft, step, changes, mode) else continue
+    next = after_step(draft, step, changes, mode) else continue
+    if is_chance_dot(draft, step, next, changes) { continue }
+    draft = next
     steps = next_steps(draft, changes, quorum, mode)
   }
 
   draft
+}
+
+// Expressions that are wrapped or moved whole may happen to end alike, as `a + b.x` and `c.x` do.
+// Writing out their dot brings in the operand rule, which shouldn't cost them their whole group.
+fn is_chance_dot(draft: Draft, step: Step, next: Draft, changes: [Change]) -> Bool {
+  if step.token != "." or step.hole == trailing_context(draft.pattern) { return false }
+  if operand_holes(next.pattern).size <= operand_holes(draft.pattern).size { return false }
+
+  var judged = copy next
+  rejoin_operands(edit judged, changes)
+  judged.drop_rule_breakers(changes)
+  judged.fits.size < 2
 }
 
 // Returns the holes to leave whole. If no change keeps the operand rule, the operands may still be

@@ -59,6 +59,10 @@ test "an operand that never varies keeps its rule" {
   ]) == [[0, 2]]
 }
 
+test "expressions that are wrapped whole stay a group, though they happen to end alike" {
+  expect groups([("n = a + b.x", "n = abs(a + b.x)"), ("m = c.x", "m = abs(c.x)")]) == [[0, 1]]
+}
+
 // In these, @ is where the next smaller part goes, and # is the change's number.
 const plain_lines: List<Text> = ["n = @;", "@", "k# = 1 + @ - 2", "return @;"]
 const calls: List<Text> = ["f(@)", "g(#, @, x)"]
