@@ -1,6 +1,7 @@
 // A place that has an edit isn't missed by a pattern that only makes that edit twice or more.
+import random
 import samechange { Source }
-import ./outcome { Blanks, groups, missed_sources }
+import ./outcome { Blanks, few_of, groups, missed_sources, one_of }
 
 test "lines with two awaits don't make those with one look missed" {
   pairs: List<(Text, Text)> = [
@@ -14,4 +15,52 @@ test "lines with two awaits don't make those with one look missed" {
   blanks = each(Blanks.all)
   expect groups(pairs, blanks) == [[0, 1, 2], [3, 4]]
   expect missed_sources(pairs, ["z = get(k)", "w = await get(m)"], blanks) == [Source.unchanged(0)]
+}
+
+// How a call begins and ends once it has an edit. It was `get(` and `)`.
+const edits: List<(Text, Text)> = [
+  ("await get(", ")"),
+  ("self.get(", ")"),
+  ("get(ctx, ", ")"),
+  ("get(", ", ctx)"),
+  ("get(", ").unwrap()"),
+  ("str(get(", "))"),
+]
+
+// In these, < and > are the two ends of a call, @ is an expression, and # is the line's number.
+const lines: List<Text> = ["x# = @", "f(@)", "return @;", "if a# and @:", "@"]
+
+const with_several_calls: List<Text> = [
+  "<<v#>>",
+  "<<v#>, #>",
+  "<k#, <v#>>",
+  "<v#> + <w#>",
+  "g(<v#>, h(#), <w#>)",
+  "<<<v#>>>",
+]
+
+fn written(line: Str, ends: (Text, Text)) -> Text { line.replace("<", ends.0).replace(">", ends.1) }
+
+// Each finished line is also passed as unchanged code, after the one that was forgotten.
+test "where every call was edited, only a forgotten line is missed" (seed: u32) {
+  var rng = random.new(seed)
+  for ends in edits {
+    shapes = few_of(with_several_calls, edit rng)
+    some_lines = few_of(lines, edit rng)
+    var marked = List.filled<Text>(rng.below(5), "<v#>")
+    for _ in 0..2 + rng.below(4) { marked.push(one_of(shapes, edit rng)) }
+    for at, edit line in marked {
+      line = one_of(some_lines, edit rng).replace("@", line).replace("#", "{at}")
+    }
+
+    pairs = marked.map(line => (written(line, ("get(", ")")), written(line, ends)))
+    finished = (marked + ["y = <m>", "f(<h(m), n>)"]).map(line => written(line, ends))
+    blanks = one_of(Blanks.all, edit rng)
+    expect missed_sources(pairs, finished, blanks).is_empty()
+
+    for members in groups(pairs, blanks) {
+      unchanged = [pairs[members[0]].0] + finished
+      expect missed_sources(pairs, unchanged, blanks) == [Source.unchanged(0)]
+    }
+  }
 }
