@@ -17,6 +17,8 @@
    under it.
 8. Changes that make one substitution and keep those rules are grouped, and a botched one among them
    doesn't split them.
+9. A place that already has an edit isn't missed for a pattern whose changes only make that edit twice
+   or more. A place that lacks the edit still is.
 
 ## Other rules that a user would notice
 - A hole stands on both sides. So dropping an argument whose text varies, or adding one, gives
@@ -48,7 +50,11 @@
 - A pattern writes out what all of its changes share next to the edit, so one with few occurrences can
   be narrow, and is then missed in fewer places.
 - A missed place needn't have the blanks, commas, semicolons and `=` that surround the pattern's edit.
-- A place that already has the tokens that a pattern adds isn't missed.
+- A place that already has the tokens that a pattern adds isn't missed, however many arguments stand
+  around them.
+- Where a pattern adds the same tokens twice or more, each time at a name, a place needs them once for
+  each of those names that it has. If the tokens go with no names, or several go with one, as in
+  `f(«0», «1») → f(&«0», &«1»)`, they count as one edit, and a place needs them all.
 - A pattern that only adds or moves tokens, and has no word on its before side, is only missed after a
   token that it also follows in one of its changes. If its before side has nothing but holes, blanks,
   commas and semicolons, it's missed nowhere.

@@ -47,7 +47,8 @@ demo/main.stet is a fuller program, which compares two versions of a file:
 | `Pattern { before, after }` | Two lists of `:token(text)` and `:hole(number)`. `fill(fillings)` returns a Change. `text()` is for people, and `text(" ")` suits tokens that have no spaces among them. |
 | `Miss { group, source, start, end }` | A run of tokens in `:unchanged(n)`, or in the after side of `:change(n)`, which may have missed something too. |
 
-Pass `unchanged` in stretches of about the size of your changes. A missed place never spans two.
+Pass `unchanged` in stretches of about the size of your changes. A missed place never spans two. One that
+already has an edit isn't missed for a pattern that only makes that edit twice or more.
 
 A hole holds a run of tokens that the change carries over, so it's always on both sides. It may move
 or repeat. Changes that each add or delete something different are leftovers.
@@ -87,4 +88,6 @@ check, and only tested that the search always passes it:
 - Which patterns are found and picked, and how they're worded. Leaving every change over would satisfy
   all of the above.
 - That a leftover fits no pattern, against a model that tries every way to cut a change.
+- That no grouped change breaks the operand rule or the argument rule, and that a botched change doesn't
+  split the right ones, on generated substitutions with slips planted among them.
 - The missed places, the tokenizer and `text()`.

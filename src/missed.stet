@@ -2,6 +2,7 @@
 import ./holes { hole_before_comma, rules_of, shape_rules_of }
 import ./index { Index }
 import ./pattern { Change, Pattern, Piece }
+import ./repeats { Repeats }
 import ./runs { Taken, carried_runs, common_prefix, common_suffix, unmoved_runs }
 import ./scan { Place, Scanner }
 import ./summary { Group, Miss, Source }
@@ -11,9 +12,13 @@ import ./tokens { is_separator }
 type Lookout {
   tokens: List<Text>,
   before: Scanner,
+  first_piece: Size,  // Where the part that's looked for starts in the pattern's before side.
 
   // If a pattern adds tokens, a place that has them already may still fit its before side.
   after: Scanner?,
+
+  // If it adds the same tokens twice or more, a finished place may have them fewer times.
+  repeats: Repeats?,
 
   // A vague pattern fits nearly anywhere, so it only counts after a token that it has been seen
   // after, such as the name of a function whose calls were changed.
@@ -88,7 +93,9 @@ fn Lookout.of(group: Group) -> Lookout? {
   Lookout {
     tokens: written.before,
     before: Scanner(before, rules_of(pattern)),
+    first_piece: start,
     after: if adds_tokens { Scanner(with_any_count(after), shape_rules_of(pattern)) } else { none },
+    repeats: Repeats.of(group, tail),
     leads: if pattern.is_vague() { leads_of(group, start) } else { none },
     only_reorders: written.before.sorted() == written.after.sorted(),
   }
@@ -115,6 +122,10 @@ fn Lookout.places(self, tokens: [Text]) -> List<Place> {
   if @after is some(after) and not places.is_empty() {
     done = Set.of(after.places(tokens).flat_map(place => place.written))
     places.retain(place => not place.written.all(at => done.has(at) or is_separator(tokens[at])))
+  }
+
+  if @repeats is some(repeats) {
+    places.retain(place => not repeats.is_finished(place, @first_piece, tokens))
   }
 
   places

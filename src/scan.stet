@@ -14,8 +14,13 @@ pub type Scanner {
   repeated: List<Size>,
 }
 
-// Where a pattern fits, and where the tokens that it writes out are.
-pub data Place { span: Span, written: List<Size> }
+// Where a pattern fits, where each of its pieces is, and where the tokens that it writes out are.
+pub data Place { span: Span, pieces: List<Span>, written: List<Size> }
+
+// Returns how many of the tokens from `start` up to `end` the pattern writes out.
+pub fn Place.written_in(self, start: Int, end: Int) -> Int {
+  @written.partition_point(at => at < end) - @written.partition_point(at => at < start)
+}
 
 // All that the rest of a search depends on: a piece, where it ends, and what the repeated holes
 // hold. An argument that may leave a bracket open is listed with those, since where it started
@@ -44,7 +49,8 @@ pub fn Scanner.places(self, tokens: [Text]) -> List<Place> {
       if piece is :token(_) { written.push(spans[at].start) }
     }
 
-    places.push(Place { span: Span { start, end: spans.last()?.end else start }, written })
+    span = Span { start, end: spans.last()?.end else start }
+    places.push(Place { span, pieces: spans, written })
 
     // What was tried is only known to lead nowhere if the search failed.
     tried = Set()

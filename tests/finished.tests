@@ -17,6 +17,23 @@ test "lines with two awaits don't make those with one look missed" {
   expect missed_sources(pairs, ["z = get(k)", "w = await get(m)"], blanks) == [Source.unchanged(0)]
 }
 
+test "a call that lacks the edit is missed, even if every change makes it twice" {
+  pairs: List<(Text, Text)> = [
+    ("y = get(get(d))", "y = await get(await get(d))"),
+    ("g(get(load(e), 1))", "g(await get(await load(e), 1))"),
+  ]
+
+  blanks = each(Blanks.all)
+  lacking = each("get(k)", "get(await get(k))", "await get(get(k))", "await get(load(k))")
+  expect missed_sources(pairs, [lacking, "await get(m)"], blanks) == [Source.unchanged(0)]
+}
+
+test "a call that needs the edit in two places is missed if it has one" {
+  pairs: List<(Text, Text)> = [("f(a, b)", "f(&a, &b)"), ("x = f(c, d)", "x = f(&c, &d)")]
+  expect missed_sources(pairs, [each("f(&e, g)", "f(e, &g)"), "f(&e, &g)"], :kept)
+    == [Source.unchanged(0)]
+}
+
 // How a call begins and ends once it has an edit. It was `get(` and `)`.
 const edits: List<(Text, Text)> = [
   ("await get(", ")"),
@@ -28,7 +45,7 @@ const edits: List<(Text, Text)> = [
 ]
 
 // In these, < and > are the two ends of a call, @ is an expression, and # is the line's number.
-const lines: List<Text> = ["x# = @", "f(@)", "return @;", "if a# and @:", "@"]
+const lines: List<Text> = ["x# = @", "f(#, @)", "return @;", "if a# and @:", "@"]
 
 const with_several_calls: List<Text> = [
   "<<v#>>",

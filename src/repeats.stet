@@ -1,0 +1,157 @@
+// Tells finished places from missed ones, for a pattern that only makes one insertion twice or
+// more. `get(«0») → await get(await «0»)` fits `await get(m)`, which has one `await` and needs no
+// other.
+import ./holes { piece_nesting }
+import ./operands { operand_start }
+import ./pattern { Piece }
+import ./scan { Place }
+import ./summary { Group }
+import ./tokens { innermost_open_bracket, is_word, nesting }
+
+// Tokens that a pattern adds, and the piece of its before side that they go ahead of.
+data Site { piece: Size, added: List<Text> }
+
+// Where to look for the name that an insertion goes with. It's `f` in each of `await a.f()`,
+// `f().unwrap()` and `f(a, ctx)`.
+type Anchor = following | preceding | enclosing
+
+// `names` are those that the insertion goes with in the group's changes.
+pub type Repeats { sites: List<Site>, anchor: Anchor, names: Set<Text> }
+
+// Returns none if the group's pattern does anything else, or if its insertion goes with no names
+// and so is needed at every site. The last `tail` pieces of each side only surround the edit.
+pub fn Repeats.of(group: Group, tail: Size) -> Repeats? {
+  before = group.pattern.before
+  after = group.pattern.after
+  var sites = try insertions(before[..before.size - tail], after[..after.size - tail])
+
+  // The end of a wrap belongs with its start.
+  sites.retain(site => site.added.sum(token => nesting(token)) >= 0)
+  are_alike = sites.size >= 2
+    and sites.all(site => site.added.sorted() == sites[0].added.sorted())
+    and group.pattern.tokens().tally().all(((_, count)) => count % sites.size == 0)
+  if not are_alike { return none }
+
+  candidates = Anchor.all.filter_map(anchor => {
+    Repeats { sites, anchor, names: try names_in(group, sites, anchor) }
+  })
+
+  candidates.min_by(repeats => repeats.names.size)
+}
+
+// Whether a place has the insertion, and has it for each of the names there. The place was found by
+// the part of the before side that starts at `first_piece`.
+pub fn Repeats.is_finished(self, place: Place, first_piece: Size, tokens: [Text]) -> Bool {
+  var edits = 0
+  for site in @sites {
+    at = position(place, site.piece - first_piece, tokens) else continue
+
+    // The tokens may have gone into the hole on either side.
+    if [at - site.added.size, at].any(start => site.is_added_at(start, place, tokens)) {
+      edits += 1
+    } else if @anchor.name_at(tokens, at) is some(name) and @names.has(tokens[name]) {
+      return false
+    }
+  }
+
+  needed = place.span.of(tokens).count(token => @names.has(token))
+  max(edits, @sites[0].times_added(place, tokens)) >= max(needed, 1)
+}
+
+// Returns the token that a piece starts at, or none if that could be anywhere, as between two
+// holes. A hole that was left off the front is taken to hold the operand there.
+fn position(place: Place, piece: Int, tokens: [Text]) -> Size? {
+  if piece == -1 { return operand_start(tokens, place.span.start) }
+  if piece == place.pieces.size { return place.span.end }
+
+  at = (try place.pieces.get(piece)).start
+  if place.written_in(at - 1, at + 1) > 0 { at } else { none }
+}
+
+// Counts the insertions anywhere in a place, including those deep in its holes.
+fn Site.times_added(self, place: Place, tokens: [Text]) -> Int {
+  var count = 0
+  for start in operand_start(tokens, place.span.start) - @added.size..=place.span.end {
+    count += Int(@is_added_at(start, place, tokens))
+  }
+
+  count
+}
+
+// The tokens that the pattern's before side writes out weren't added.
+fn Site.is_added_at(self, start: Int, place: Place, tokens: [Text]) -> Bool {
+  end = start + @added.size
+  0 <= start
+    and end <= tokens.size
+    and tokens[start..end] == @added
+    and place.written_in(start, end) < @added.size
+}
+
+// Returns none unless the after side is the before side with tokens added.
+fn insertions(before: [Piece], after: [Piece]) -> List<Site>? {
+  var sites = List<Site>(), next: Size = 0, were_added = List<Bool>()
+  for piece in after {
+    step = piece_nesting(piece)
+    closes_added = step < 0 and were_added.pop() == true
+    is_added = closes_added or before.get(next) != piece
+    if step > 0 { were_added.push(is_added) }
+    if not is_added {
+      next += 1
+      continue
+    }
+
+    :token(token) = piece else return none
+    if sites.last()?.piece != next { sites.push(Site { piece: next, added: [] }) }
+    sites[sites.size - 1].added.push(token)
+  }
+
+  if next == before.size { sites } else { none }
+}
+
+// An insertion goes with names if every site has one of its own, and some site has the same in
+// every change.
+fn names_in(group: Group, sites: [Site], anchor: Anchor) -> Set<Text>? {
+  var by_site = sites.map(_ => Set<Text>())
+  for each in group.occurrences {
+    var tokens = List<Text>(), starts: List<Size> = [0]
+    for piece in group.pattern.before {
+      match piece {
+        :token(token) => tokens.push(token)
+        :hole(hole) => tokens.extend(each.fillings[hole])
+      }
+
+      starts.push(tokens.size)
+    }
+
+    var found = Set<Int>()
+    for at, site in sites {
+      name = try anchor.name_at(tokens, starts[site.piece])
+      if not found.add(name) { return none }
+      by_site[at].add(tokens[name])
+    }
+  }
+
+  if not by_site.any(names => names.size == 1) { return none }
+  Set.of(by_site.flat_map(names => names.keys()))
+}
+
+// Returns the position of the name that an insertion at `at` would go with.
+fn Anchor.name_at(self, tokens: [Text], at: Size) -> Int? {
+  found = match self {
+    :following => {
+      var last = at + try tokens[at..].find_where(token => not token.is_blank())
+      while tokens.get(last + 1) == "." { last += 2 }
+      last
+    }
+    :preceding => {
+      last = try tokens[..at].find_last_where(token => token != "." and not token.is_blank())
+      if nesting(tokens[last]) < 0 { try call_around(tokens, last) } else { last }
+    }
+    :enclosing => try call_around(tokens, at)
+  }
+
+  if is_word(try tokens.get(found)) { found } else { none }
+}
+
+// Returns the position just ahead of the brackets that `at` is in.
+fn call_around(tokens: [Text], at: Size) -> Int? { (try innermost_open_bracket(tokens[..at])) - 1 }
