@@ -13,6 +13,10 @@ fn main() {
   one_word_many_times()
   deep_brackets()
   long_unchanged_stretch()
+  slips(60_000)
+  long_operands()
+  many_arguments()
+  whole_files_awaited()
 }
 
 fn run(input: Str, changes: [Change], unchanged: [List<Text>], is_right: fn(Summary) -> Bool) {
@@ -122,4 +126,58 @@ fn long_unchanged_stretch() {
 
   stretch = tokenize("n = n + 1; m = n + 1;\n".repeat(10_000) + "var z;\n".repeat(10_000))
   run("a stretch of 20,000 lines", changes, [stretch], summary => summary.missed.size == 10_000)
+}
+
+// Of each 100 changes, one has a botched operand and one a botched comma. One has a third argument,
+// and one has two calls. Nothing was missed.
+fn slips(count: Size) {
+  changes = List.filled_by(count, n => match n % 100 {
+    0 => change_of("t = b{n} + v{n}.size();", "t = len(b{n} + v{n});")
+    1 => change_of("eq(v{n}, {n}, why{n})", "assert v{n}, {n} == why{n}")
+    2 => change_of("eq(v{n}, {n}, why{n})", "assert v{n} == {n}, why{n}")
+    3 => change_of("x{n} = get(get(v{n}))", "x{n} = await get(await get(v{n}))")
+    4..=19 => change_of("x{n} = get(v{n})", "x{n} = await get(v{n})")
+    20..=49 => change_of("eq(v{n}, {n})", "assert v{n} == {n}")
+    else => change_of("x{n} = self.v{n}.size();", "x{n} = len(self.v{n});")
+  })
+
+  run("{count} changes with slips", changes, [], summary => {
+    sizes(summary).sorted() == [1, 1, 1, 16, 30, 50].map(share => Size(count * share / 100))
+      and summary.leftovers.all(at => at % 100 == 0)
+      and summary.missed.is_empty()
+  })
+}
+
+fn long_operands() {
+  changes = ["x", "y"].map(name => {
+    operand = "a.".repeat(10_000) + name
+    change_of("n = {operand}.size();", "n = len({operand});")
+  })
+
+  run("operands of 10,000 names", changes, [changes[0].before], summary => {
+    sizes(summary) == [2] and summary.missed.size == 1
+  })
+}
+
+fn many_arguments() {
+  changes = ["x", "y"].map(name => {
+    rest = List.filled_by(10_000, n => "{name}{n}").join(", ")
+    change_of("f({name}, {rest})", "g({rest}, {name})")
+  })
+
+  run("calls of 10,000 arguments", changes, [changes[0].before], summary => {
+    sizes(summary) == [2] and summary.missed.size == 1
+  })
+}
+
+fn whole_files_awaited() {
+  var rng = random.new(5), changes = List<Change>()
+  for _ in 0..2 {
+    text = List.filled_by(5_000, n => "x{n} = get({expression(edit rng)});\n").join("")
+    changes.push(change_of(text, text.replace("get", "await get")))
+  }
+
+  run("2 changes of 5,000 awaits", changes, [], summary => {
+    sizes(summary) == [2] and summary.missed.is_empty()
+  })
 }
