@@ -53,8 +53,8 @@
 - A place that already has the tokens that a pattern adds isn't missed, however many arguments stand
   around them.
 - Where a pattern adds the same tokens twice or more, each time at a name, a place needs them once for
-  each of those names that it has. If the tokens go with no names, or several go with one, as in
-  `f(«0», «1») → f(&«0», &«1»)`, they count as one edit, and a place needs them all.
+  each of those names that it has. Where they have no name each, as in `f(&a, &b)`, the tokens just
+  ahead of them count as their names.
 - A pattern that only adds or moves tokens, and has no word on its before side, is only missed after a
   token that it also follows in one of its changes. If its before side has nothing but holes, blanks,
   commas and semicolons, it's missed nowhere.

@@ -12,14 +12,15 @@ import ./tokens { innermost_open_bracket, is_word, nesting }
 data Site { piece: Size, added: List<Text> }
 
 // Where to look for the name that an insertion goes with. It's `f` in each of `await a.f()`,
-// `f().unwrap()` and `f(a, ctx)`.
-type Anchor = following | preceding | enclosing
+// `f().unwrap()` and `f(a, ctx)`. Where there's no name for each insertion, as in `f(&a, &b)`, the
+// token ahead of it stands in for one.
+type Anchor = following | preceding | enclosing | token_ahead
 
 // `names` are those that the insertion goes with in the group's changes.
 pub type Repeats { sites: List<Site>, anchor: Anchor, names: Set<Text> }
 
-// Returns none if the group's pattern does anything else, or if its insertion goes with no names
-// and so is needed at every site. The last `tail` pieces of each side only surround the edit.
+// Returns none if the group's pattern does anything else. The last `tail` pieces of each side only
+// surround the edit.
 pub fn Repeats.of(group: Group, tail: Size) -> Repeats? {
   before = group.pattern.before
   after = group.pattern.after
@@ -36,7 +37,7 @@ pub fn Repeats.of(group: Group, tail: Size) -> Repeats? {
     Repeats { sites, anchor, names: try names_in(group, sites, anchor) }
   })
 
-  candidates.min_by(repeats => repeats.names.size)
+  candidates.min_by(repeats => (repeats.anchor == :token_ahead, repeats.names.size))
 }
 
 // Whether a place has the insertion, and has it for each of the names there. The place was found by
@@ -54,8 +55,18 @@ pub fn Repeats.is_finished(self, place: Place, first_piece: Size, tokens: [Text]
     }
   }
 
-  needed = place.span.of(tokens).count(token => @names.has(token))
-  max(edits, @sites[0].times_added(place, tokens)) >= max(needed, 1)
+  max(edits, @sites[0].times_added(place, tokens)) >= max(@times_needed(place, tokens), 1)
+}
+
+// A mere comma or bracket calls for no insertion inside a filling's own brackets.
+fn Repeats.times_needed(self, place: Place, tokens: [Text]) -> Int {
+  var count = 0, depth = 0
+  for at in place.span.start..place.span.end {
+    if place.written_in(at, at + 1) == 0 { depth += nesting(tokens[at]) }
+    if @names.has(tokens[at]) and (@anchor != :token_ahead or depth <= 0) { count += 1 }
+  }
+
+  count
 }
 
 // Returns the token that a piece starts at, or none if that could be anywhere, as between two
@@ -108,10 +119,10 @@ fn insertions(before: [Piece], after: [Piece]) -> List<Site>? {
   if next == before.size { sites } else { none }
 }
 
-// An insertion goes with names if every site has one of its own, and some site has the same in
-// every change.
+// Returns none unless every site has a name of its own. Names that vary at every site are only what
+// happened to be there, unless they're all called.
 fn names_in(group: Group, sites: [Site], anchor: Anchor) -> Set<Text>? {
-  var by_site = sites.map(_ => Set<Text>())
+  var by_site = sites.map(_ => Set<Text>()), are_called = true
   for each in group.occurrences {
     var tokens = List<Text>(), starts: List<Size> = [0]
     for piece in group.pattern.before {
@@ -128,10 +139,11 @@ fn names_in(group: Group, sites: [Site], anchor: Anchor) -> Set<Text>? {
       name = try anchor.name_at(tokens, starts[site.piece])
       if not found.add(name) { return none }
       by_site[at].add(tokens[name])
+      if tokens.get(name + 1) != "(" { are_called = false }
     }
   }
 
-  if not by_site.any(names => names.size == 1) { return none }
+  if not are_called and by_site.all(names => names.size > 1) { return none }
   Set.of(by_site.flat_map(names => names.keys()))
 }
 
@@ -148,6 +160,7 @@ fn Anchor.name_at(self, tokens: [Text], at: Size) -> Int? {
       if nesting(tokens[last]) < 0 { try call_around(tokens, last) } else { last }
     }
     :enclosing => try call_around(tokens, at)
+    :token_ahead => return tokens[..at].find_last_where(token => not token.is_blank())
   }
 
   if is_word(try tokens.get(found)) { found } else { none }

@@ -30,7 +30,17 @@ test "a call that lacks the edit is missed, even if every change makes it twice"
 
 test "a call that needs the edit in two places is missed if it has one" {
   pairs: List<(Text, Text)> = [("f(a, b)", "f(&a, &b)"), ("x = f(c, d)", "x = f(&c, &d)")]
-  expect missed_sources(pairs, [each("f(&e, g)", "f(e, &g)"), "f(&e, &g)"], :kept)
+  expect missed_sources(pairs, [each("f(&e, g)", "f(e, &g)"), "f(&e, &g)", "f(&h(i, j))"], :kept)
+    == [Source.unchanged(0)]
+}
+
+test "a finished call isn't missed where the edit is made to several names" {
+  pairs: List<(Text, Text)> = [
+    ("y = get(load(d))", "y = await get(await load(d))"),
+    ("g(load(get(e), 1))", "g(await load(await get(e), 1))"),
+  ]
+
+  expect missed_sources(pairs, ["load(k)", "await get(m)"], each(Blanks.all))
     == [Source.unchanged(0)]
 }
 
