@@ -4,6 +4,10 @@
 - **Is `len(a + b)` a missed place for `len(«0») → «0».size()`?** Here it isn't, since the pattern
   couldn't have applied there, just as with a call that has the wrong number of arguments. The price is
   that a forgotten `len(p->items)` isn't reported.
+- **Should the argument rule hold beside an argument that's written out?** Here it doesn't, since it
+  speaks of two holes. If the changes all share an argument, or its tokens next to the comma, the hole
+  beside it may hold several. `f(«0», ctx) → f(ctx, «0»)` needs that. The price is that, if every call
+  ends in 5, `assert paid, 9 == 5` joins `assertEqual(«0», 5) → assert «0» == 5`.
 
 ## Rules that must always hold
 1. I see every change exactly once: under one pattern, or among the leftovers.
@@ -45,8 +49,6 @@
 - Edits that all take in the same tokens ahead of an operand may get a pattern that shows them, such as
   `p->«0».size() → len(p->«0»)`. They're leftovers if another change makes that edit to a whole operand.
 - An operand that never varies stays a hole if writing it out would let a botched change in.
-- An argument that never varies is written out, so the hole beside it may hold several, as in
-  `f(«0», ctx) → f(ctx, «0»)`.
 - A pattern writes out what all of its changes share next to the edit, so one with few occurrences can
   be narrow, and is then missed in fewer places.
 - A missed place needn't have the blanks, commas, semicolons and `=` that surround the pattern's edit.
