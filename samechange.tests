@@ -123,6 +123,11 @@ test "an operand is written out where it never varies, or ends alike, but isn't 
     == ["«0».size() → len(«0»)"]
 }
 
+test "operands that are all of one other form get a pattern that shows it" {
+  expect patterns([("p->a.size()", "len(p->a)"), ("p->b.size()", "len(p->b)")])
+    == ["p->«0».size() → len(p->«0»)"]
+}
+
 test "a call that goes on past its change keeps its bracket unpaired" {
   expect patterns([("old(a)", "new(a)"), ("old(b,", "new(b,")]) == ["old(«0» → new(«0»"]
 }

@@ -2,7 +2,7 @@
 // This module writes out what a group's changes share around the edit too, so the pattern says
 // where.
 import ./draft { Draft }
-import ./holes { Span, enclosed_holes, leading_context, rules_of, trailing_context }
+import ./holes { Span, enclosed_holes, leading_context, trailing_context }
 import ./operands { operand_holes }
 import ./pattern { Change, Piece }
 import ./rejoin { rejoin_operands }
@@ -24,7 +24,9 @@ const max_tries = 100
 pub fn tightened(take draft: Draft, changes: [Change], mode: Mode) -> Draft {
   settle(edit draft, changes, mode)
   draft = grown(draft, changes, draft.fits.size, mode)
-  if is_vague(draft, changes, mode) {
+
+  // Changes that break the rules have to be sorted out first, or they could tip the majority.
+  if is_vague(draft, changes, mode) and draft.follows_rules(changes) {
     for_most = grown(draft, changes, draft.fits.size / 2 + 1, mode)
     if not is_vague(for_most, changes, mode) { draft = for_most }
   }

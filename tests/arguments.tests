@@ -59,6 +59,16 @@ test "an operand may be the last of a call's arguments" {
     == [[0, 1]]
 }
 
+test "a botched call doesn't give its name a majority" {
+  expect groups([
+    ("f(a, b)", "f(a, ctx, b)"),
+    ("f(c, d)", "f(c, ctx, d)"),
+    ("g(e, h)", "g(e, ctx, h)"),
+    ("g(i, j)", "g(i, ctx, j)"),
+    ("f(l, m, n)", "f(l, m, ctx, n)"),
+  ]) == [[0, 1, 2, 3]]
+}
+
 // A call is `f(A, B)`, and each of these treats the two sides of that comma differently.
 const rewrites: List<Text> = [
   "assert A == B", "g(B, A)", "that(B).is(A)", "f(A, ctx, B)", "f(A, key=B)",
