@@ -1,5 +1,7 @@
+import random
+import ./drawn { Token, alphabet, any_pattern, texts, up_to }
 import ./helpers { change, pattern_of }
-import ./model { Token, texts }
+import ./model
 
 fn fillings(pattern: Pattern, edited: Change, budget: Int = 100_000) -> List<Text>? {
   var steps = budget
@@ -51,11 +53,27 @@ test "it agrees with trying every cut" (first: [Few; 3], second: [Few; 3], is_da
       after: pattern.fill((if is_damaged { second } else { first }).map(few => texts(few))).after,
     }
 
-    var steps = 1_000_000
-    found = Matcher(pattern).fit(edited, edit steps)
-    expect (found is not none) == model.fits(pattern, edited)
-    if found is some(spans) {
-      expect pattern.fill(spans.map(span => copy span.of(edited.before))) == edited
-    }
+    expect_agreement(pattern, edited)
+  }
+}
+
+test "it agrees with trying every cut, for any pattern" (seed: u32) {
+  var rng = random.new(seed)
+  for _ in 0..40 {
+    tokens = alphabet(edit rng)
+    pattern = any_pattern(tokens, edit rng)
+    var edited = pattern.fill(List.filled_by(3, _ => texts(up_to(3, tokens, edit rng))))
+    if rng.below(4) == 0 { rng.shuffle(edit edited.after) }
+    expect_agreement(pattern, edited)
+  }
+}
+
+fn expect_agreement(pattern: Pattern, edited: Change) {
+  var steps = 1_000_000
+  found = Matcher(pattern).fit(edited, edit steps)
+  expect (found is not none) == model.fits(pattern, edited)
+  if found is some(spans) {
+    held = spans.map(span => copy span.of(edited.before))
+    expect pattern.fill(held) == edited and model.is_allowed(pattern, model.way_of(held))
   }
 }

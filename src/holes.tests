@@ -1,4 +1,7 @@
+import random
+import ./drawn { alphabet, any_pattern, texts, up_to }
 import ./helpers { pattern_of, words }
+import ./model
 
 fn accepts(pattern: Pattern, hole: Size, filling: Str) -> Bool {
   rules_of(pattern)[hole].allows(words(filling))
@@ -38,3 +41,14 @@ test "holes with a comma between them hold one argument each, unless one is the 
 }
 
 expect rules_of(pattern_of("", "$0 $1")).size == 2
+
+test "each hole of any pattern holds just what the model lets it" (seed: u32) {
+  var rng = random.new(seed)
+  for _ in 0..100 {
+    pattern = any_pattern(alphabet(edit rng), edit rng)
+    for hole, rule in rules_of(pattern) {
+      held = texts(up_to(5, alphabet(edit rng), edit rng))
+      expect rule.allows(held) == model.may_hold(pattern, hole, held)
+    }
+  }
+}

@@ -1,4 +1,4 @@
-import ./model { Token, texts }
+import ./drawn { Token, texts }
 
 test "it agrees with looking at every list" (lists: List<List<Token>>, wanted: List<Token>) {
   var index = Index(), expected = List<Size>()

@@ -1,26 +1,19 @@
 // A slow, plain account of what it means to fit a pattern, which tries every way to cut the tokens.
-// It shares only the shape rules with the real search, and which holes a pattern moves.
-import ./holes { shape_rules_of }
-import ./operands { operand_holes }
+// It's written from README.md and NOTES.md, and takes nothing but types from the code it checks.
 import ./pattern { Change, Pattern, Piece }
 
-// With so few tokens, generated changes often have something in common.
-pub type Token = a | b | c | comma | open | close | dot
+// What each hole holds, by its number.
+pub type Way = Map<Size, List<Text>>
 
-pub fn texts(tokens: [Token]) -> List<Text> {
-  tokens.map(token => match token {
-    :comma => ","
-    :open => "("
-    :close => ")"
-    :dot => "."
-    else => "{token.name}"
-  })
+pub fn fits(pattern: Pattern, change: Change) -> Bool {
+  ways_to_cut(pattern.before, change.before)
+    .any(way => spelled(pattern.after, way) == change.after and is_allowed(pattern, way))
 }
 
 // Returns each way to fill the holes in `pieces` that gives `tokens`.
-pub fn ways_to_cut(pieces: [Piece], tokens: [Text]) -> List<Map<Size, List<Text>>> {
+pub fn ways_to_cut(pieces: [Piece], tokens: [Text]) -> List<Way> {
   first = pieces.first() else return if tokens.is_empty() { [Map()] } else { [] }
-  var ways = List<Map<Size, List<Text>>>()
+  var ways = List<Way>()
   for size in 0..=tokens.size {
     held = copy tokens[..size]
     if first is :token(token) and held != [token] { continue }
@@ -34,83 +27,182 @@ pub fn ways_to_cut(pieces: [Piece], tokens: [Text]) -> List<Map<Size, List<Text>
   ways
 }
 
-pub fn is_allowed(pattern: Pattern, way: Map<Size, List<Text>>) -> Bool {
-  keeps_rules(pattern, List.filled_by(way.size, hole => way[hole]))
+pub fn spelled(pieces: [Piece], way: Way) -> List<Text> {
+  pieces.flat_map(piece => match piece {
+    :token(token) => List.filled(1, token)
+    :hole(hole) => way[hole]
+  })
 }
 
-pub fn keeps_rules(pattern: Pattern, fillings: [List<Text>]) -> Bool {
-  for hole, rule in shape_rules_of(pattern) {
-    if not rule.allows(fillings[hole]) { return false }
-  }
-
-  keeps_operand_rule(pattern, fillings) and keeps_argument_rule(pattern, fillings)
+pub fn way_of(fillings: [List<Text>]) -> Way {
+  var way = Way()
+  for hole, held in fillings { way[hole] = held }
+  way
 }
 
-// These tokens have no blanks among them.
-fn keeps_argument_rule(pattern: Pattern, fillings: [List<Text>]) -> Bool {
-  for at in 2..pattern.before.size {
-    [:hole(left), :token(","), :hole(right)] = pattern.before[at - 2..at + 1] else continue
-    for hole in [left, right] {
-      if not surrounds_edit(pattern, :hole(hole)) and has_outer_comma(fillings[hole]) {
-        return false
-      }
+pub fn is_allowed(pattern: Pattern, way: Way) -> Bool {
+  way.all((hole, held) => may_hold(pattern, hole, held))
+    and has_whole_operands(pattern, pattern.before, way)
+    and has_whole_operands(pattern, pattern.after, way)
+}
+
+// The rules that look at a filling alone, and not at what's ahead of it.
+pub fn may_hold(pattern: Pattern, number: Size, held: [Text]) -> Bool {
+  hole = Piece.hole(number)
+  if surrounds_edit(pattern, hole) { return true }
+
+  for side in [pattern.before, pattern.after] {
+    for at, piece in side {
+      if piece != hole { continue }
+      is_unmarked = [at - 1, at + 1].any(next => side.get(next) is none | some(:hole(_)))
+      if is_unmarked and held.is_empty() { return false }
+      if (is_unmarked or is_between_pair(side, at)) and not has_whole_pairs(held) { return false }
     }
   }
 
-  true
+  if is_repeated(pattern, hole) and not is_one_expression(held) { return false }
+  if holds_argument(pattern, hole) and outside_brackets(held).has(",") { return false }
+  not holds_operand(pattern, hole) or is_operand(held)
 }
 
-fn surrounds_edit(pattern: Pattern, hole: Piece) -> Bool {
-  (pattern.before.first() == hole and pattern.after.first() == hole)
-    or (pattern.before.last() == hole and pattern.after.last() == hole)
+pub fn surrounds_edit(pattern: Pattern, hole: Piece) -> Bool {
+  begins_both = pattern.before.first() == hole and pattern.after.first() == hole
+  ends_both = pattern.before.last() == hole and pattern.after.last() == hole
+  hole is :hole(_) and (begins_both or ends_both) and not is_repeated(pattern, hole)
 }
 
-fn has_outer_comma(tokens: [Text]) -> Bool {
-  var open = 0
-  for token in tokens {
-    if token == "(" { open += 1 }
-    if token == ")" and open > 0 { open -= 1 }
-    if token == "," and open == 0 { return true }
+pub fn is_repeated(pattern: Pattern, hole: Piece) -> Bool {
+  [pattern.before, pattern.after].any(side => side.count(piece => piece == hole) > 1)
+}
+
+// Some bracket ahead of the piece is still open, and some bracket behind it closes one.
+fn is_between_pair(side: [Piece], at: Size) -> Bool {
+  List.filled_by(at, from => depth(side[from..at])).has(1)
+    and List.filled_by(side.size - at, size => depth(side[at..at + size + 1])).has(-1)
+}
+
+fn is_one_expression(tokens: [Text]) -> Bool {
+  has_whole_pairs(tokens) and not outside_brackets(tokens).any(token => token is "," | ";" | "\n")
+}
+
+// The hole has only a comma and blanks between it and another, on the before side.
+fn holds_argument(pattern: Pattern, hole: Piece) -> Bool {
+  visible = pattern.before.filter(piece => piece is not (:token(" ") | :token("\n")))
+  for at in 2..visible.size {
+    row = visible[at - 2..at + 1]
+    if row is [:hole(_), :token(","), :hole(_)] and row.has(hole) { return true }
   }
 
   false
 }
 
-// The filling is the longest operand that ends at its dot.
-fn keeps_operand_rule(pattern: Pattern, fillings: [List<Text>]) -> Bool {
-  moved = operand_holes(pattern)
-  for side in [pattern.before, pattern.after] {
-    for at in 1..side.size {
-      :hole(hole) = side[at - 1] else continue
-      if side[at] != :token(".") or not moved.has(hole) { continue }
+pub fn holds_operand(pattern: Pattern, hole: Piece) -> Bool {
+  [pattern.before, pattern.after].any(side => has_dot_after(side, hole)) and is_moved(pattern, hole)
+}
 
-      ahead = Pattern { before: side[..at], after: [] }.fill(fillings).before
-      sizes = List.filled_by(ahead.size, n => n + 1)
-      longest = sizes.filter(size => is_operand(ahead.last_items(size))).max()
-      if longest != fillings[hole].size { return false }
-    }
+fn has_dot_after(side: [Piece], hole: Piece) -> Bool {
+  for at in 1..side.size {
+    if side[at - 1] == hole and side[at] == :token(".") { return true }
+  }
+
+  false
+}
+
+// Whether the pattern moves, wraps or unwraps the hole.
+fn is_moved(pattern: Pattern, hole: Piece) -> Bool {
+  [ahead_was, behind_was] = pattern.before.split_where(piece => piece == hole) else return true
+  [ahead_now, behind_now] = pattern.after.split_where(piece => piece == hole) else return true
+  changes_places =
+    pattern.before.any(other => other is :hole(_) and ahead_was.has(other) != ahead_now.has(other))
+  if changes_places or depth(ahead_was) != depth(ahead_now) { return true }
+
+  first = Change { before: last_tokens(ahead_was), after: last_tokens(ahead_now) }
+  second = Change { before: first_tokens(behind_was), after: first_tokens(behind_now) }
+  effects = [effect(first), effect(second)]
+  if effects.any(tokens => tokens.is_empty()) or effects[0] == effects[1] { return false }
+
+  first.after.first_items(first.before.size) == first.before
+    or first.before.first_items(first.after.size) == first.after
+    or (depth(ahead_was) > 0
+      and has_dot_after(pattern.before, hole) != has_dot_after(pattern.after, hole))
+}
+
+// Returns "+x" for each token x that an edit gains, and "-x" for each that it loses.
+fn effect(change: Change) -> Set<Text> {
+  Set.of(
+    gained(change.before, change.after).map(token => "+{token}")
+      + gained(change.after, change.before).map(token => "-{token}")
+  )
+}
+
+// Returns what's left of `after` when each token of `before` has been struck out of it once.
+pub fn gained(before: [Text], after: [Text]) -> List<Text> {
+  var left = copy after
+  for token in before {
+    if left.find(token) is some(at) { left.remove(at) }
+  }
+
+  left
+}
+
+// Returns the tokens ahead of the first hole.
+fn first_tokens(pieces: [Piece]) -> List<Text> {
+  written_out(pieces[..pieces.find_where(piece => piece is :hole(_)) else pieces.size])
+}
+
+fn last_tokens(pieces: [Piece]) -> List<Text> { first_tokens(pieces.reversed()).reversed() }
+
+pub fn written_out(pieces: [Piece]) -> List<Text> {
+  pieces.filter_map(piece => if piece is :token(token) { some(token) } else { none })
+}
+
+// Each filling that has to be an operand is the longest one that ends at its dot. `side` may be
+// just a part of the pattern's, which comes after the tokens in `lead`.
+pub fn has_whole_operands(pattern: Pattern, side: [Piece], way: Way, lead: [Text] = []) -> Bool {
+  for at in 1..side.size {
+    :hole(hole) = side[at - 1] else continue
+    if side[at] != :token(".") or not holds_operand(pattern, side[at - 1]) { continue }
+
+    ahead = lead + spelled(side[..at], way)
+    sizes = List.filled_by(ahead.size, n => n + 1)
+    longest = sizes.filter(size => is_operand(ahead.last_items(size))).max()
+    if longest != way[hole].size { return false }
   }
 
   true
 }
 
 fn is_operand(tokens: [Text]) -> Bool {
-  var depth = 0, follows_word = false
-  for token in tokens {
-    is_word = token[0].is_letter()
-    if depth == 0 and not (token == "." or token == "(" or (is_word and not follows_word)) {
-      return false
-    }
-
-    depth += Int(token == "(") - Int(token == ")")
-    follows_word = is_word
+  links = outside_brackets(tokens)
+  for at, link in links {
+    is_lone_word = is_word(link) and not (at > 0 and is_word(links[at - 1]))
+    if not (link == "." or opens(link) or is_lone_word) { return false }
   }
 
-  depth == 0
+  has_whole_pairs(tokens) and not tokens.is_empty()
 }
 
-pub fn fits(pattern: Pattern, change: Change) -> Bool {
-  for_after = ways_to_cut(pattern.after, change.after)
-  ways_to_cut(pattern.before, change.before)
-    .any(way => for_after.has(way) and is_allowed(pattern, way))
+// Returns the tokens that no bracket is open at. A pair leaves just its opening bracket.
+fn outside_brackets(tokens: [Text]) -> List<Text> {
+  var outside = List<Text>(), open = 0
+  for token in tokens {
+    if open == 0 { outside.push(token) }
+    if opens(token) { open += 1 }
+    if closes(token) and open > 0 { open -= 1 }
+  }
+
+  outside
 }
+
+fn has_whole_pairs(tokens: [Text]) -> Bool {
+  tokens.count(token => opens(token)) == tokens.count(token => closes(token))
+    and not outside_brackets(tokens).any(token => closes(token))
+}
+
+fn depth(pieces: [Piece]) -> Int {
+  written_out(pieces).sum(token => Int(opens(token)) - Int(closes(token)))
+}
+
+pub fn opens(token: Str) -> Bool { token is "(" | "[" | `{` }
+pub fn closes(token: Str) -> Bool { token is ")" | "]" | `}` }
+pub fn is_word(token: Str) -> Bool { token[0].is_letter() }

@@ -1,4 +1,7 @@
+import random
+import ./drawn { alphabet, any_pattern }
 import ./helpers { pattern_of, words }
+import ./model
 
 fn last_operand(text: Str) -> Text {
   tokens = words(text)
@@ -42,4 +45,15 @@ test "a part that stays where it is needn't be one" {
   )
 
   expect held_to_rule(before, after).is_empty() and held_to_rule(after, before).is_empty()
+}
+
+test "it agrees with the model on which of any pattern's holes are operands" (seed: u32) {
+  var rng = random.new(seed)
+  for _ in 0..200 {
+    pattern = any_pattern(alphabet(edit rng), edit rng)
+    found = operand_holes(pattern)
+    for hole in 0..3 {
+      expect found.has(hole) == model.holds_operand(pattern, :hole(hole))
+    }
+  }
 }

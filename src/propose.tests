@@ -1,5 +1,5 @@
 import ./helpers { change, pattern_of }
-import ./model { Token, texts }
+import ./drawn { Token, texts }
 
 fn proposed(before: Str, after: Str) -> List<Pattern> {
   proposals([change(before, after)], 0).map(draft => draft.pattern)

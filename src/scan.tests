@@ -1,6 +1,7 @@
+import ./drawn { Token, texts }
 import ./helpers { pattern_of, words }
 import ./holes { rules_of }
-import ./model { Token, is_allowed, texts, ways_to_cut }
+import ./model { is_allowed, ways_to_cut }
 
 fn scanner(side: Str) -> Scanner {
   pattern = pattern_of(side, side)

@@ -1,7 +1,8 @@
 // The argument rule: two holes with only a comma and blanks between them hold one argument each.
 import random
 import samechange { Source }
-import ./outcome { Blanks, few_of, groups, missed_sources, one_of }
+import ../src/drawn { one_of }
+import ./outcome { Blanks, few_of, groups, missed_sources }
 
 test "an assertion that compares the wrong arguments is left over" {
   pairs: List<(Text, Text)> = [

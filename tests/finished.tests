@@ -1,7 +1,8 @@
 // A place that has an edit isn't missed by a pattern that only makes that edit twice or more.
 import random
 import samechange { Source }
-import ./outcome { Blanks, few_of, groups, missed_sources, one_of }
+import ../src/drawn { one_of }
+import ./outcome { Blanks, few_of, groups, missed_sources }
 
 test "lines with two awaits don't make those with one look missed" {
   pairs: List<(Text, Text)> = [

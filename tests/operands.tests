@@ -1,6 +1,7 @@
 // The operand rule: what a pattern moves, wraps or unwraps ahead of a dot is the whole operand.
 import random
-import ./outcome { Blanks, few_of, groups, one_of }
+import ../src/drawn { one_of }
+import ./outcome { Blanks, few_of, groups }
 
 const right_edits: List<(Text, Text)> = [
   ("n = items.size();", "n = len(items);"),

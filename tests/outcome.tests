@@ -1,6 +1,7 @@
 // Short ways to give `condense` some changes, and to read where it put them.
 import random
 import samechange { Change, Source, condense, tokenize }
+import ../src/drawn { one_of }
 
 pub type Blanks = kept | dropped
 
@@ -26,8 +27,6 @@ pub fn missed_sources(pairs: [(Text, Text)], lines: [Text], blanks: Blanks) -> L
   summary = condense(changes_of(pairs, blanks), lines.map(line => tokens_of(line, blanks)))
   Set.of(summary.missed.map(miss => miss.source)).keys()
 }
-
-pub fn one_of<T: Copy>(items: [T], edit rng: random.Rng) -> T { items[rng.below(items.size)] }
 
 // Changes that are drawn from only a few forms often share tokens by chance. A pattern writes those
 // out, and then has other holes than it began with.

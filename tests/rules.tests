@@ -1,7 +1,8 @@
 // Tries the rules in NOTES.md on generated changes, through the package's public names.
 import random
 import samechange { Change, Pattern, Piece, Summary, condense }
-import ../src/model { Token, fits, keeps_rules, texts }
+import ../src/drawn { Token, alphabet, texts, up_to }
+import ../src/model { fits, is_allowed, way_of }
 
 type Few = List<Token> where it.size <= 2
 type Slot = token(Token) | first | second
@@ -24,21 +25,21 @@ fn changes_of(families: Families) -> List<Change> {
 }
 
 fn full_family(edit rng: random.Rng) -> Family {
+  tokens = alphabet(edit rng)
   Family {
-    before: full_shape(edit rng),
-    after: full_shape(edit rng),
-    fillings: List.filled_by(5, _ => (few(edit rng), few(edit rng))),
+    before: full_shape(tokens, edit rng),
+    after: full_shape(tokens, edit rng),
+    fillings: List.filled_by(
+      5,
+      _ => (Few(up_to(2, tokens, edit rng)), Few(up_to(2, tokens, edit rng))),
+    ),
   }
 }
 
-fn full_shape(edit rng: random.Rng) -> Shape {
-  var slots = few(edit rng).map(token => Slot.token(token)) + [Slot.first, Slot.second]
+fn full_shape(tokens: [Token], edit rng: random.Rng) -> Shape {
+  var slots = up_to(2, tokens, edit rng).map(token => Slot.token(token)) + [Slot.first, Slot.second]
   rng.shuffle(edit slots)
   slots
-}
-
-fn few(edit rng: random.Rng) -> Few {
-  List.filled_by(rng.below(3), _ => Token.all[rng.below(Token.all.size)])
 }
 
 fn written(shape: [Slot], first: [Token], second: [Token]) -> List<Text> {
@@ -60,7 +61,7 @@ test "each change is listed once, and each group stands for its changes" (famili
     expect group.occurrences.size >= 2
     expect group.occurrences.all(each => group.pattern.fill(each.fillings) == changes[each.change])
     expect group.occurrences.all(each => fits(group.pattern, changes[each.change]))
-    expect group.occurrences.all(each => keeps_rules(group.pattern, each.fillings))
+    expect group.occurrences.all(each => is_allowed(group.pattern, way_of(each.fillings)))
 
     replaced = group.occurrences.sum(each => changes[each.change].reading())
     expect (group.pattern.before + group.pattern.after).count(piece => piece is :token(_))
@@ -108,7 +109,7 @@ test "a missed place has its pattern's words and brackets, in order" (
 
     var at = miss.start
     for piece in summary.groups[miss.group].pattern.before {
-      if piece is :token(token) and token != "," {
+      if piece is :token(token) and token is not ("," | ";" | " " | "\n" | "=") {
         found = tokens[at..miss.end].find(token)
         expect found is not none
         at += (found else 0) + 1
