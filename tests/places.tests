@@ -1,0 +1,189 @@
+// Compares the missed places of drawn patterns with a slow account of NOTES.md's rules for them,
+// which tries every cut of every run of tokens.
+import random
+import samechange { Change, Group, Pattern, Piece, Source, Summary, condense }
+import ../src/drawn { Token, alphabet, any_pattern, one_of, texts, up_to }
+import ../src/model { gained, spelled, ways_to_cut, written_out }
+
+data Run { start: Size, end: Size }
+
+test "a line is missed wherever a pattern fits and its edit is lacking, and only where it fits" (
+  seed: u32,
+) {
+  var rng = random.new(seed)
+  for _ in 0..5 {
+    (changes, lines) = changes_and_lines(edit rng)
+    summary = condense(changes, lines)
+    for number, group in summary.groups {
+      for at, line in lines {
+        reported = missed_runs(summary, number, :unchanged(at))
+        fitting = fitting_runs(group, line)
+        expect reported.all(run => fitting.has(run))
+
+        // Of the runs that start at one token, only one is listed.
+        for start, runs in fitting.group_by(run => run.start) {
+          times = reported.count(run => run.start == start)
+          expect times == 1
+            or (times == 0 and runs.any(run => may_be_finished(group.pattern, line, run)))
+        }
+      }
+    }
+  }
+}
+
+test "a line is missed alike in a change that left it alone, and not in one that wrote it" (
+  seed: u32,
+) {
+  var rng = random.new(seed)
+  for _ in 0..5 {
+    (changes, lines) = changes_and_lines(edit rng)
+    line = one_of(lines, edit rng)
+    beside = Change { before: line + ["x"], after: line + ["y"] }
+    writing = Change { before: ["z"], after: beside.after }
+    summary = condense([beside, writing] + changes, [beside.after])
+    for number in 0..summary.groups.size {
+      expect missed_runs(summary, number, :change(0)) == missed_runs(summary, number, :unchanged(0))
+      expect missed_runs(summary, number, :change(1)).is_empty()
+    }
+  }
+}
+
+// The changes are made from one pattern. The lines are both sides of two of them, as if one copy
+// had been forgotten and one finished, and some others that are much like them.
+fn changes_and_lines(edit rng: random.Rng) -> (List<Change>, List<List<Text>>) {
+  tokens = alphabet(edit rng)
+  var pattern = any_pattern(tokens, edit rng)
+  if rng.below(3) == 0 {
+    pattern.after = with_insertions(pattern.before, tokens, edit rng)
+  }
+
+  made = List.filled_by(6, _ => {
+    pattern.fill(List.filled_by(3, _ => texts(up_to(2, tokens + [Token.b, Token.c], edit rng))))
+  })
+
+  var lines = made[..2].map(change => change.before) + made[..2].map(change => change.after)
+  for other in made[4..] {
+    lines.push(texts(up_to(2, tokens, edit rng)) + other.before + texts(up_to(2, tokens, edit rng)))
+  }
+
+  (made[..4], lines)
+}
+
+fn with_insertions(take side: List<Piece>, tokens: [Token], edit rng: random.Rng) -> List<Piece> {
+  added = one_of(tokens, edit rng).written
+  for _ in 0..1 + rng.below(2) { side.insert(rng.below(side.size + 1), :token(added)) }
+  side
+}
+
+fn missed_runs(summary: Summary, group: Size, source: Source) -> List<Run> {
+  summary.missed
+    .filter(miss => miss.group == group and miss.source == source)
+    .map(miss => Run { start: miss.start, end: miss.end })
+}
+
+fn fitting_runs(group: Group, line: [Text]) -> List<Run> {
+  pattern = group.pattern
+  (sought, _) = looked_for(pattern)
+  pieces = pattern.before[sought.start..sought.end]
+  if written_out(pieces).all(token => is_separator(token)) { return [] }
+
+  leads = group.occurrences.map(each => {
+    copy spelled(pattern.before[..sought.start], model.way_of(each.fillings)).last_items(1)
+  })
+
+  runs_in(line).filter(run => {
+    lead = line[..run.start]
+    (not is_vague(pattern) or leads.has(lead.last_items(1)))
+      and ways_to_cut(pieces, line[run.start..run.end]).any(way => {
+        way.all((hole, held) => model.may_hold(pattern, hole, held))
+          and model.has_whole_operands(pattern, pieces, way, lead)
+      })
+  })
+}
+
+// Whether the line may be read as having what the pattern adds. This is generous, and
+// finished.tests says exactly which places of a real refactoring are finished.
+fn may_be_finished(pattern: Pattern, line: [Text], place: Run) -> Bool {
+  added = gained(written_out(pattern.before), written_out(pattern.after))
+  deleted = gained(written_out(pattern.after), written_out(pattern.before))
+  if added.size <= deleted.size { return false }
+
+  repeats_insertion =
+    deleted.is_empty() and added.all(token => added.count(other => other == token) >= 2)
+  if repeats_insertion and added.all(token => model.closes(token) or line.has(token)) {
+    return true
+  }
+
+  (_, result) = looked_for(pattern)
+  runs_in(line).any(run => {
+    run.start < place.end
+      and place.start < run.end
+      and not ways_to_cut(pattern.after[result.start..result.end], line[run.start..run.end])
+        .is_empty()
+  })
+}
+
+// Returns the pieces of each side that are left without the surroundings that both sides have, and
+// without the holes at the ends, which could hold anything.
+fn looked_for(pattern: Pattern) -> (Run, Run) {
+  var before = copy pattern.before, after = copy pattern.after, dropped: Size = 0
+  while before.first() is some(piece)
+      and after.first() == piece
+      and is_surrounding(piece, pattern) {
+    before.remove(0)
+    after.remove(0)
+    dropped += 1
+  }
+
+  // The piece where the sides first differ stays, even if it only follows an insertion.
+  while not before.is_empty()
+      and after.first_items(before.size - 1) != before[..before.size - 1]
+      and before.last() is some(piece)
+      and after.last() == piece
+      and is_surrounding(piece, pattern) {
+    _ = before.pop()
+    _ = after.pop()
+  }
+
+  (
+    without_end_holes(pattern.before, Run { start: dropped, end: dropped + before.size }),
+    without_end_holes(pattern.after, Run { start: dropped, end: dropped + after.size }),
+  )
+}
+
+fn without_end_holes(side: [Piece], run: Run) -> Run {
+  telling = List
+    .filled_by(run.end - run.start, n => run.start + n)
+    .filter(at => side[at] is :token(_) or side.count(piece => piece == side[at]) > 1)
+  first = telling.first() else return Run { start: 0, end: 0 }
+  Run { start: first, end: telling[telling.size - 1] + 1 }
+}
+
+fn is_surrounding(piece: Piece, pattern: Pattern) -> Bool {
+  match piece {
+    :token(token) => is_separator(token) or token == "="
+    :hole(_) => not model.is_repeated(pattern, piece)
+  }
+}
+
+// The pattern has no word on its before side, and deletes only brackets and separators.
+fn is_vague(pattern: Pattern) -> Bool {
+  before = written_out(pattern.before)
+  not before.any(token => model.is_word(token)) and before.all(token => {
+    pattern.after.has(:token(token))
+      or is_separator(token)
+      or model.opens(token)
+      or model.closes(token)
+  })
+}
+
+fn is_separator(token: Str) -> Bool { token is "," | ";" | " " | "\n" }
+
+fn runs_in(line: [Text]) -> List<Run> {
+  var runs = List<Run>()
+  for start in 0..line.size {
+    for end in start + 1..=line.size { runs.push(Run { start, end }) }
+  }
+
+  runs
+}
