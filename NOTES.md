@@ -27,7 +27,9 @@
 ## Other rules that a user would notice
 - A hole stands on both sides. So dropping an argument whose text varies, or adding one, gives
   leftovers and not a group.
-- Reading is the tokens of the patterns and of the leftovers. Fillings count as none.
+- A pattern saves the tokens of its changes, less its own tokens and holes. Fillings count as none, and
+  so does what surrounds the edit. It's weighed before what its changes share is written out. A tie goes
+  to the pattern that more changes proposed, and then to the earlier one.
 - A majority's name outranks the largest saving. If a pattern only adds or moves tokens and names
   nothing, and more than half of its changes share a name there, they get a pattern with that name.
   The others are grouped apart or left over.

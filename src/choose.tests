@@ -1,0 +1,91 @@
+import random
+import ./drawn { Token, alphabet, any_pattern, texts, up_to }
+import ./helpers { change }
+import ./model
+
+fn members(summary: Summary) -> List<List<Size>> {
+  summary.groups.map(group => group.occurrences.map(each => each.change))
+}
+
+fn tokens_in(changes: [Change], positions: [Size]) -> Int {
+  positions.sum(at => changes[at].before.size + changes[at].after.size)
+}
+
+// `old new → new new` can be read as the rename `old → new`, or as the move `old «0» → «0» new`.
+// The move has two more pieces to read. The changes' lengths vary, so the most changes needn't win.
+test "a change that fits two patterns goes to the one that saves more" (seed: u32) {
+  var rng = random.new(seed), changes: List<Change> = [change("old new", "new new")]
+  var renames = List<Size>(), moves = List<Size>()
+  var are_renames = List.filled(2 + rng.below(3), true) + List.filled(2 + rng.below(3), false)
+  rng.shuffle(edit are_renames)
+  for is_rename in are_renames {
+    at = changes.size
+    lead = "w{at} ".repeat(rng.below(8))
+    edited = if is_rename { "new v{at}" } else { "v{at} new" }
+    changes.push(change("{lead} old v{at}", "{lead} {edited}"))
+    if is_rename { renames.push(at) } else { moves.push(at) }
+  }
+
+  // A tie goes to the pattern that more changes proposed, and the first change proposes the rename.
+  renames_win = (tokens_in(changes, renames) - 2, renames.size + 1)
+    >= (tokens_in(changes, moves) - 4, moves.size)
+  var expected = if renames_win { [renames, moves] } else { [moves, renames] }
+  expected[0].insert(0, 0)
+  expect members(group_changes(changes, 2_000)) == expected
+}
+
+// A proposal, with the changes that it fits and that have no group yet.
+data Rival { pattern: Pattern, changes: List<Size> }
+
+fn Rival.saving(self, changes: [Change]) -> Int {
+  tokens_in(changes, @changes)
+    - (@pattern.before + @pattern.after).count(piece => not model.surrounds_edit(@pattern, piece))
+}
+
+// A pattern that names nothing may leave a minority out.
+fn Rival.went_into(self, group: [Size]) -> Bool {
+  has_name = model.written_out(@pattern.before).any(token => model.is_word(token))
+  taken = @changes.count(at => group.has(at))
+  if has_name { taken == @changes.size } else { 2 * taken > @changes.size }
+}
+
+test "each group comes from the proposal that saves the most on the changes that are left" (
+  seed: u32,
+) {
+  var rng = random.new(seed)
+  for _ in 0..5 {
+    changes = contested_changes(edit rng)
+    all = List.filled_by(changes.size, at => Size(at))
+    var rivals = all.flat_map(at => proposals(changes, at)).map(draft => Rival {
+      pattern: draft.pattern,
+      changes: all.filter(at => model.fits(draft.pattern, changes[at])),
+    })
+
+    for group in members(group_changes(changes, 1_000_000)) {
+      rivals.retain(rival => rival.changes.size >= 2)
+      most = rivals.map(rival => rival.saving(changes)).max()
+      expect rivals.any(rival => rival.saving(changes) == most and rival.went_into(group))
+      for edit rival in rivals { rival.changes.retain(at => not group.has(at)) }
+    }
+
+    expect rivals.all(rival => rival.changes.size < 2)
+  }
+}
+
+// Three patterns over the same few tokens often fit each other's changes. There's no dot or comma,
+// since the operand rule and the argument rule would split a proposal before it's picked.
+fn contested_changes(edit rng: random.Rng) -> List<Change> {
+  tokens = up_to(2, Token.all, edit rng) + [Token.a, Token.b]
+  var changes = List<Change>()
+  for _ in 0..3 {
+    pattern = any_pattern(tokens, edit rng)
+    for _ in 0..2 + rng.below(3) {
+      var made = pattern.fill(List.filled_by(3, _ => texts(up_to(2, tokens, edit rng))))
+      made.before.retain(token => token is not ("." | ","))
+      made.after.retain(token => token is not ("." | ","))
+      changes.push(made)
+    }
+  }
+
+  changes
+}
