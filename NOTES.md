@@ -39,6 +39,7 @@
   with no token to write out. Such changes are usually leftovers.
 - `( ) [ ] { }` are brackets, and any opening one pairs with any closing one. A hole between a pair
   holds only whole pairs.
+- A token of only Unicode spaces, such as a no-break space, is a blank and not a word.
 - A hole that touches another hole, or an end of the pattern, holds whole pairs and is never empty. The
   exception is a hole that begins or ends both sides, which holds whatever surrounds the edit.
 - A repeated hole holds one expression, with no comma, semicolon or line break outside its brackets.

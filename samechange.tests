@@ -188,3 +188,9 @@ test "a change that fits its own pattern in two ways is still only one occurrenc
   expect condense([Change { before: [",", "b", "c", ",", ","], after: ["b", "c", ","] }]).leftovers
     == [0]
 }
+
+test "a blank that isn't ASCII is a blank like any other" {
+  blank = each("\u{a0}", "\u{3000}", "\u{feff}")
+  changes = [change_of("f({blank})", "g({blank})"), change_of("f(a)", "g(a)")]
+  expect members(condense(changes)) == [[0, 1]]
+}

@@ -12,6 +12,7 @@ pub table Token | written: Text {
   close         | ")"
   dot           | "."
   blank         | " "
+  wide_blank    | "\u{3000}"
   semicolon     | ";"
   line_break    | "\n"
   equals        | "="

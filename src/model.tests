@@ -87,7 +87,7 @@ fn is_one_expression(tokens: [Text]) -> Bool {
 
 // The hole has only a comma and blanks between it and another, on the before side.
 fn holds_argument(pattern: Pattern, hole: Piece) -> Bool {
-  visible = pattern.before.filter(piece => piece is not (:token(" ") | :token("\n")))
+  visible = pattern.before.filter(piece => not (piece is :token(token) and token.is_blank()))
   for at in 2..visible.size {
     row = visible[at - 2..at + 1]
     if row is [:hole(_), :token(","), :hole(_)] and row.has(hole) { return true }

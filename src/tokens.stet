@@ -27,8 +27,9 @@ fn stay_together(left: u8, right: u8) -> Bool {
 
 fn is_word_byte(byte: u8) -> Bool { byte >= 0x80 or word_bytes.has(byte) }
 
-// Whether a token is a name, a number or the like, as opposed to punctuation.
-pub fn is_word(token: Str) -> Bool { token.bytes.any(is_word_byte) }
+// Whether a token is a name, a number or the like, as opposed to punctuation. A no-break space has
+// the bytes of a word, but isn't one.
+pub fn is_word(token: Str) -> Bool { token.bytes.any(is_word_byte) and not token.is_blank() }
 
 // Whether a token only stands between things, as blanks and commas do.
 pub fn is_separator(token: Str) -> Bool { token == "," or token == ";" or token.is_blank() }

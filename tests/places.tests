@@ -177,7 +177,7 @@ fn is_vague(pattern: Pattern) -> Bool {
   })
 }
 
-fn is_separator(token: Str) -> Bool { token is "," | ";" | " " | "\n" }
+fn is_separator(token: Str) -> Bool { token is "," | ";" or token.is_blank() }
 
 fn runs_in(line: [Text]) -> List<Run> {
   var runs = List<Run>()

@@ -63,7 +63,7 @@ test "a missed place has its pattern's words and brackets, in order" (
 
     var at = miss.start
     for piece in summary.groups[miss.group].pattern.before {
-      if piece is :token(token) and token is not ("," | ";" | " " | "\n" | "=") {
+      if piece is :token(token) and token is not ("," | ";" | "=") and not token.is_blank() {
         found = tokens[at..miss.end].find(token)
         expect found is not none
         at += (found else 0) + 1
