@@ -1,7 +1,9 @@
 // What each of a pattern's holes may hold. Without these rules, a pattern could reproduce a change
 // exactly and still mislead its reader.
+must only panic explicitly
+
 import ./operands { continues_operand, is_ahead_of_dot, link_ahead, operand_holes }
-import ./pattern { Pattern, Piece }
+import ./pattern { Pattern, Piece, holes_in }
 import ./tokens { innermost_open_bracket, nesting, partners }
 
 pub data Rule {
@@ -31,10 +33,18 @@ pub const loosest = Rule { may_be_empty: true, is_balanced: false, is_repeated: 
 // A run of tokens, from `start` up to but not including `end`.
 pub data Span { start: Size, end: Size }
 
-pub fn Span.of(self, tokens: [Text]) -> [Text] { tokens[@start..@end] }
+pub fn Span.is_in(self, tokens: [Text]) -> Bool { @start <= @end <= tokens.size }
+
+pub fn Span.of(self, tokens: [Text]) -> [Text] {
+  require @is_in(tokens)
+
+  tokens[@start..@end]
+}
 
 // Returns the rule for each hole, by its number.
 pub fn rules_of(pattern: Pattern) -> List<Rule> {
+  claim result.size == pattern.holes()
+
   var rules = shape_rules_of(pattern)
   for hole in argument_holes(pattern) { rules[hole].is_argument = true }
   for hole in operand_holes(pattern) {
@@ -47,7 +57,9 @@ pub fn rules_of(pattern: Pattern) -> List<Rule> {
 // Leaves out the operand rule and the argument rule. A filling that breaks one of those shows a
 // different edit, where one that breaks these was only cut badly.
 pub fn shape_rules_of(pattern: Pattern) -> List<Rule> {
-  var rules = List.filled(hole_count(pattern), loosest)
+  claim result.size == pattern.holes()
+
+  var rules = List.filled(max(hole_count(pattern.before), hole_count(pattern.after)), loosest)
   restrict(edit rules, pattern.before)
   restrict(edit rules, pattern.after)
   for hole in [leading_context(pattern), trailing_context(pattern)] {
@@ -58,6 +70,9 @@ pub fn shape_rules_of(pattern: Pattern) -> List<Rule> {
 }
 
 fn restrict(edit rules: List<Rule>, side: [Piece]) {
+  proved require holes_in(side) <= rules.size
+  claim rules.size == old rules.size
+
   enclosed = enclosed_holes(side)
   var seen = Set<Size>()
   for at, piece in side {
@@ -75,9 +90,13 @@ fn restrict(edit rules: List<Rule>, side: [Piece]) {
 // Returns the holes that have only a comma and blanks between them and another hole, on the before
 // side. A context hole isn't one of them, though its neighbor may be.
 pub fn argument_holes(pattern: Pattern) -> List<Size> {
+  claim every hole in result { hole < pattern.holes() }
+
   side = pattern.before
   var holes = Set<Size>()
   for at, piece in side {
+    invariant every hole in holes { hole < holes_in(side) }
+
     :hole(right) = piece else continue
     if hole_before_comma(side[..at]) is some(left_at) and side[left_at] is :hole(left) {
       holes.extend([left, right])
@@ -90,6 +109,8 @@ pub fn argument_holes(pattern: Pattern) -> List<Size> {
 
 // If the pieces end with a hole, a comma and any blanks, returns the position of that hole.
 pub fn hole_before_comma(pieces: [Piece]) -> Size? {
+  claim if result is some(at) { at < pieces.size }
+
   comma = try pieces.find_last_where(is_not_blank)
   if pieces[comma] is not :token(",") { return none }
   at = try pieces[..comma].find_last_where(is_not_blank)
@@ -114,9 +135,11 @@ pub fn piece_nesting(piece: Piece) -> Int {
   if piece is :token(token) { nesting(token) } else { 0 }
 }
 
-fn hole_count(pattern: Pattern) -> Size {
-  var count: Size = 0
-  for piece in pattern.before + pattern.after {
+fn hole_count(side: [Piece]) -> Int {
+  claim result == holes_in(side)
+
+  var count = 0
+  for piece in side {
     if piece is :hole(hole) { count = max(count, hole + 1) }
   }
 
@@ -151,11 +174,17 @@ pub fn Rule.may_start(self, side: [Piece], piece: Size, tokens: [Text], start: S
 
 // Returns the first place where a filling that begins at `start` may end.
 pub fn Rule.first_end(self, tokens: [Text], start: Size) -> Size? {
+  require start <= tokens.size
+  claim if result is some(end) { start <= end <= tokens.size }
+
   if @may_be_empty { start } else { @next_end(tokens, start, start) }
 }
 
 // Given a place where a filling that begins at `start` may end, returns the next one.
 pub fn Rule.next_end(self, tokens: [Text], start: Size, end: Size) -> Size? {
+  require start <= end
+  claim if result is some(next) { end < next <= tokens.size }
+
   token = try tokens.get(end)
   if @is_argument and token == "," and innermost_open_bracket(tokens[start..end]) is none {
     return none

@@ -1,17 +1,23 @@
 // The operand rule: where an operand begins, and which of a pattern's holes have to hold a whole
 // one. An operand is a chain of words, dots and bracketed pairs, with no two words in a row.
+must only panic explicitly
+
 import ./holes { piece_nesting }
 import ./pattern { Change, Pattern, Piece }
 import ./tokens { innermost_open_bracket, is_word, nesting }
 
 // Whether an operand that has come from `start` up to `at` goes on with the token there.
 pub fn continues_operand(tokens: [Text], start: Size, at: Size) -> Bool {
+  proved require start <= at < tokens.size
+
   if is_word(tokens[at]) { return at == start or not is_word(tokens[at - 1]) }
   tokens[at] == "." or nesting(tokens[at]) > 0
 }
 
 // Returns the start of the word, dot or bracketed pair that's chained just ahead of `at`.
 pub fn link_ahead(tokens: [Text], at: Size) -> Size? {
+  claim if result is some(link) { link < at }
+
   token = try tokens.get(at - 1)
   if nesting(token) < 0 { return innermost_open_bracket(tokens[..at - 1]) }
 
@@ -21,6 +27,8 @@ pub fn link_ahead(tokens: [Text], at: Size) -> Size? {
 
 // Returns the start of the chain that leads up to `at`.
 pub fn operand_start(tokens: [Text], at: Size) -> Size {
+  claim result <= at
+
   var start = at
   while link_ahead(tokens, start) is some(link) {
     decreases start
@@ -36,9 +44,15 @@ pub fn is_ahead_of_dot(side: [Piece], at: Size) -> Bool { side.get(at + 1) is so
 // Returns the holes that a pattern moves, wraps or unwraps, and that stand just ahead of a dot on
 // either side.
 pub fn operand_holes(pattern: Pattern) -> List<Size> {
+  claim every hole in result { hole < pattern.holes() }
+
   var dotted = Set<Size>()
   for side in [pattern.before[..], pattern.after[..]] {
+    invariant every hole in dotted { hole < pattern.holes() }
+
     for at, piece in side {
+      invariant every hole in dotted { hole < pattern.holes() }
+
       if piece is :hole(hole) and is_ahead_of_dot(side, at) { dotted.add(hole) }
     }
   }

@@ -1,4 +1,6 @@
 // Changes, the patterns that stand for them, and what it means to fill a pattern's holes.
+must only panic explicitly
+
 import ./tokens { is_separator, is_word, nesting }
 
 // One edit, as the tokens that were there and the tokens that replaced them.
@@ -26,12 +28,21 @@ pub data Pattern { before: List<Piece>, after: List<Piece> }
 // Returns the change that results from putting `fillings[n]` in place of each hole n. It panics if
 // a hole has no filling.
 pub fn Pattern.fill(self, fillings: [List<Text>]) -> Change {
+  require has_fillings(@before, fillings.size) and has_fillings(@after, fillings.size)
   claim result.before == filled(@before, fillings) and result.after == filled(@after, fillings)
 
   Change { before: fill_side(@before, fillings), after: fill_side(@after, fillings) }
 }
 
+// Whether `count` fillings are enough for the holes among the pieces.
+internal fn has_fillings(pieces: [Piece], count: Size) -> Bool {
+  claim result == (holes_in(pieces) <= count)
+
+  pieces.all(piece => not (piece is :hole(hole) and hole >= count))
+}
+
 fn fill_side(pieces: [Piece], fillings: [List<Text>]) -> List<Text> {
+  proved require holes_in(pieces) <= fillings.size
   claim result == filled(pieces, fillings)
 
   var tokens = List<Text>()
@@ -87,3 +98,18 @@ pub spec fn filled(pieces: [Piece], fillings: [List<Text>]) -> [Text] {
     :hole(hole) => if hole < fillings.size { fillings[hole] } else { [] }
   }
 }
+
+// How many fillings the pieces need, which is one more than the highest number of a hole.
+pub spec fn holes_in(pieces: [Piece]) -> Int {
+  claim every piece in pieces {
+    if piece is :hole(hole) { hole < result }
+  }
+
+  claim result >= 0
+  claim result == 0 or any piece in pieces { piece is :hole(hole) and hole + 1 == result }
+
+  last = pieces.last() else return 0
+  max(holes_in(pieces[..pieces.size - 1]), if last is :hole(hole) { hole + 1 } else { 0 })
+}
+
+internal spec fn Pattern.holes(self) -> Int { max(holes_in(@before), holes_in(@after)) }

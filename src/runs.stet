@@ -1,21 +1,65 @@
 // Finds the runs of tokens that a change carries over, wherever it moves them.
+must only panic explicitly
+
 import diff
 import ./holes { Span }
 import ./pattern { Change }
-import ./tokens { is_separator, is_word, nesting, partners }
+import ./tokens { is_separator, is_word, nesting, partners, word_is_no_mark }
 
 // `size` tokens that are the same on both sides, and where they start on each.
 pub data Run { before: Size, after: Size, size: Size }
+  where before + size <= 1 << 56 and after + size <= 1 << 56
+
+pub fn Run.is_in(self, change: Change) -> Bool {
+  @size > 0
+    and @before + @size <= change.before.size
+    and @after + @size <= change.after.size
+    and change.before[@before..@before + @size] == change.after[@after..@after + @size]
+}
+
+spec fn Run.is_part_of(self, whole: Run) -> Bool {
+  @size > 0
+    and whole.before <= @before
+    and @before + @size <= whole.before + whole.size
+    and @after - @before == whole.after - whole.before
+}
+
+spec fn are_parts_of(parts: [Run], whole: Run) -> Bool {
+  (every run in parts { run.is_part_of(whole) }) and parts.sum(run => run.size) <= whole.size
+}
+
+// A bound on how often a run, and the parts that are cut from it, can come out of the queue.
+spec fn turns(runs: [Run]) -> Int { runs.sum(run => max(2 * run.size - 1, 0)) }
+
+proof fn parts_take_fewer_turns(parts: [Run], whole: Run) {
+  require are_parts_of(parts, whole), parts != [whole], whole.size > 0
+  claim turns(parts) < 2 * whole.size - 1
+
+  prove turns(parts) == 2 * parts.sum(run => run.size) - parts.size
+  prove if parts.size == 1 { parts == [parts[0]] and parts[0].size < whole.size }
+}
+
+proof fn part_is_in(run: Run, whole: Run, change: Change) {
+  about run.is_part_of(whole), whole.is_in(change)
+  claim if run.is_part_of(whole) and whole.is_in(change) { run.is_in(change) }
+}
 
 pub fn Run.before_span(self) -> Span { Span { start: @before, end: @before + @size } }
+
 pub fn Run.after_span(self) -> Span { Span { start: @after, end: @after + @size } }
 
 fn Run.cut(self, start: Size, end: Size) -> Run {
+  proved require start < end <= @size
+
   Run { before: @before + start, after: @after + start, size: end - start }
 }
 
 // Which of a change's tokens are in a hole already.
 pub data Taken { before: List<Bool>, after: List<Bool> }
+
+pub fn Taken.is_for(self, change: Change) -> Bool {
+  @before.size == change.before.size and @after.size == change.after.size
+}
 
 pub fn Taken.new(change: Change) -> Taken {
   Taken {
@@ -34,10 +78,23 @@ const reach = 8
 //
 // It leaves alone the tokens that are already taken, and marks the ones that it takes.
 pub fn carried_runs(change: Change, edit taken: Taken) -> List<Run> {
+  require taken.is_for(change)
+  claim terminates
+  claim taken.is_for(change) and every run in result { run.is_in(change) }
+
   var queue = Heap.of(equal_runs(change), is_better), found = List<Run>()
   while queue.pop(is_better) is some(run) {
+    invariant taken.is_for(change) and every each in found { each.is_in(change) }
+    invariant every each in queue.items() { each.is_in(change) }
+    decreases turns(queue.items())
+
+    prove run.is_in(change)
+    free_runs = split(run, at => taken.before[run.before + at] or taken.after[run.after + at])
     var parts = List<Run>()
-    for free in split(run, at => taken.before[run.before + at] or taken.after[run.after + at]) {
+    for at, free in free_runs {
+      invariant every each in parts { each.is_part_of(run) }
+      invariant parts.sum(each => each.size) <= free_runs[..at].sum(each => each.size)
+
       parts.append(natural_parts(free, change.before))
     }
 
@@ -46,7 +103,14 @@ pub fn carried_runs(change: Change, edit taken: Taken) -> List<Run> {
       taken.after[run.after..run.after + run.size].fill(true)
       found.push(run)
     } else {
-      for part_run in parts { queue.push(part_run, is_better) }
+      proof parts_take_fewer_turns(parts, run)
+      spec others = turns(queue.items())
+      for at, part_run in parts {
+        invariant every each in queue.items() { each.is_in(change) }
+        invariant turns(queue.items()) == others + turns(parts[..at])
+
+        queue.push(part_run, is_better)
+      }
     }
   }
 
@@ -56,6 +120,9 @@ pub fn carried_runs(change: Change, edit taken: Taken) -> List<Run> {
 // Returns the runs that one side has more copies of than the other, longest first. `carried` has
 // the tokens that `carried_runs` took, which account for one copy on each side.
 pub fn repeated_runs(change: Change, carried: Taken) -> List<Run> {
+  require carried.is_for(change)
+  claim every run in result { run.is_in(change) }
+
   var spare_before = Taken { ..Taken(change), before: carried.before }
   var spare_after = Taken { ..Taken(change), after: carried.after }
   runs = carried_runs(change, edit spare_before) + carried_runs(change, edit spare_after)
@@ -64,18 +131,30 @@ pub fn repeated_runs(change: Change, carried: Taken) -> List<Run> {
 
 // Returns the runs that an ordinary diff leaves alone, in order.
 pub fn unmoved_runs(change: Change) -> List<Run> {
-  var runs = List<Run>(), is_in_run = false
-  for item in diff.items(change.before, change.after) {
-    if item is :same(before, after) {
-      if not is_in_run { runs.push(Run { before, after, size: 0 }) }
-      runs[runs.size - 1].size += 1
+  claim every run in result { run.is_in(change) }
+  claim every at in 1..result.size { result[at].comes_after(result[at - 1]) }
+
+  var runs = List<Run>()
+  for items in diff.items(change.before, change.after).chunks_by(item => item is :same(_, _)) {
+    some(:same(before, after)) = items.first() else continue
+    if before > change.before.size or after > change.after.size { diff_is_wrong() }
+    run = Run { before, after, size: items.size }
+    if not run.is_in(change) or (runs.last() is some(last) and not run.comes_after(last)) {
+      diff_is_wrong()
     }
 
-    is_in_run = item is :same(_, _)
+    runs.push(run)
   }
 
   runs
 }
+
+pub fn Run.comes_after(self, other: Run) -> Bool {
+  other.before + other.size <= @before and other.after + other.size <= @after
+}
+
+// `diff.items` has no claims, so what the proofs need of its answer has to be checked.
+pub fn diff_is_wrong() -> never { panic("diff.items matched tokens wrongly") }
 
 // Of two runs that are as long, the one that moves less is the likelier.
 fn is_better(a: Run, b: Run) -> Bool { rank(a) < rank(b) }
@@ -86,17 +165,26 @@ fn rank(run: Run) -> (Int, Int, Int, Int) {
 
 // Returns the runs of equal tokens around each word that's on both sides. They may overlap.
 fn equal_runs(change: Change) -> List<Run> {
+  claim every run in result { run.is_in(change) }
+
   var uses_after = Map<Text, List<Size>>()
   for at, token in change.after {
+    invariant every word, places in uses_after { are_uses(places, word, change.after) }
+
     if is_word(token) { uses_after.get_or_insert(token, []).push(at) }
   }
 
   var runs = List<Run>(), uses_before = Map<Text, Int>(), end_by_shift = Map<Int, Size>()
   for before, token in change.before {
+    invariant every each in runs { each.is_in(change) }
+    invariant every _, count in uses_before { 0 <= count <= before }
+
     places = uses_after.get(token) else continue
     nth = min(uses_before.get(token) else 0, places.size - 1)
     uses_before.increment(token)
     for after in places[max(nth - reach, 0)..min(nth + reach + 1, places.size)] {
+      invariant every each in runs { each.is_in(change) }
+
       if end_by_shift.get(after - before) is some(end) and before < end { continue }
       run = run_through(change, before, after)
       end_by_shift[after - before] = run.before + run.size
@@ -107,25 +195,49 @@ fn equal_runs(change: Change) -> List<Run> {
   runs
 }
 
+spec fn are_uses(places: [Size], word: Text, tokens: [Text]) -> Bool {
+  places.size > 0 and every at in places { tokens.get(at) == word }
+}
+
 fn run_through(change: Change, before: Size, after: Size) -> Run {
+  proved require before < change.before.size and change.after.get(after) == change.before[before]
+  claim result.is_in(change)
+
   back = common_suffix(change.before[..before], change.after[..after])
   forward = common_prefix(change.before[before..], change.after[after..])
   Run { before: before - back, after: after - back, size: back + forward }
 }
 
 fn natural_parts(run: Run, before: [Text]) -> List<Run> {
+  proved require run.before + run.size <= before.size
+  claim are_parts_of(result, run)
+
   tokens = run.before_span().of(before)
   paired = partners(tokens, nesting)
-  split(run, at => nesting(tokens[at]) != 0 and paired[at] is none)
-    .filter_map(balanced => trimmed(balanced, before))
+  balanced = split(run, at => nesting(tokens[at]) != 0 and paired[at] is none)
+  var parts = List<Run>()
+  for at, each in balanced {
+    invariant every kept in parts { kept.is_part_of(run) }
+    invariant parts.sum(kept => kept.size) <= balanced[..at].sum(kept => kept.size)
+
+    if trimmed(each, before) is some(rest) { parts.push(rest) }
+  }
+
+  parts
 }
 
 fn trimmed(run: Run, before: [Text]) -> Run? {
+  proved require run.before + run.size <= before.size
+  claim if result is some(rest) { rest.is_part_of(run) }
+
   tokens = run.before_span().of(before)
   if not tokens.any(token => is_word(token)) { return none }
   paired = partners(tokens, nesting)
+  spec word = tokens.find_where(token => is_word(token)) else 0
+  proof word_is_no_mark(tokens[word])
   var first = 0, last = tokens.size - 1
   loop {
+    invariant 0 <= first <= word <= last < tokens.size
     decreases last - first
 
     if is_separator(tokens[first]) {
@@ -142,9 +254,14 @@ fn trimmed(run: Run, before: [Text]) -> Run? {
 }
 
 // Returns the parts of a run that lie between its gaps.
-fn split(run: Run, is_gap: fn(Size) -> Bool) -> List<Run> {
+inline fn split(run: Run, is_gap: fn(Size) -> Bool) -> List<Run> {
+  claim are_parts_of(result, run)
+
   var parts = List<Run>(), start: Size = 0
   for at in 0..=run.size {
+    invariant start <= at and parts.sum(each => each.size) <= min(start, run.size)
+    invariant every each in parts { each.is_part_of(run) }
+
     if at < run.size and not is_gap(at) { continue }
     if at > start { parts.push(run.cut(start, at)) }
     start = at + 1
@@ -154,12 +271,17 @@ fn split(run: Run, is_gap: fn(Size) -> Bool) -> List<Run> {
 }
 
 pub fn common_prefix<T: Equal>(a: [T], b: [T]) -> Size {
+  claim result <= min(a.size, b.size) and a[..result] == b[..result]
+  claim result == min(a.size, b.size) or a[result] != b[result]
+
   var size: Size = 0
   while size < a.size and size < b.size and a[size] == b[size] { size += 1 }
   size
 }
 
 pub fn common_suffix<T: Equal>(a: [T], b: [T]) -> Size {
+  claim result <= min(a.size, b.size) and a[a.size - result..] == b[b.size - result..]
+
   var size: Size = 0
   while size < a.size and size < b.size and a[a.size - 1 - size] == b[b.size - 1 - size] {
     size += 1

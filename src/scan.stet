@@ -1,10 +1,12 @@
 // Finds the runs of tokens that one side of a pattern fits. Unlike the search in fit.stet, this one
 // never gives up, since a place that it skipped would go unseen.
+must only panic explicitly
+
 import ./holes { Rule, Span }
-import ./pattern { Piece }
+import ./pattern { Piece, holes_in }
 
 pub type Scanner {
-  pieces: List<Piece>,
+  pub readonly pieces: List<Piece>,
   rules: List<Rule>,
 
   // For each piece that repeats a hole, the piece where that hole was first used.
@@ -13,9 +15,26 @@ pub type Scanner {
   // The first uses of the holes that are repeated.
   repeated: List<Size>,
 }
+  claim holes_in(@pieces) <= @rules.size and @earlier_use.size == @pieces.size
+  claim every at, earlier in @earlier_use {
+    if earlier is some(first) { first < at }
+  }
 
 // Where a pattern fits, where each of its pieces is, and where the tokens that it writes out are.
 pub data Place { span: Span, pieces: List<Span>, written: List<Size> }
+
+pub spec fn Place.is_in(self, tokens: [Text]) -> Bool {
+  @span.is_in(tokens)
+    and (every span in @pieces { span.is_in(tokens) })
+    and every at in @written { at < tokens.size }
+}
+
+// Every token that the pieces write out is in the place.
+pub spec fn Place.shows(self, pieces: [Piece], tokens: [Text]) -> Bool {
+  @is_in(tokens) and every piece in pieces {
+    if piece is :token(token) { tokens[@span.start..@span.end].has(token) }
+  }
+}
 
 // Returns how many of the tokens from `start` up to `end` the pattern writes out.
 pub fn Place.written_in(self, start: Int, end: Int) -> Int {
@@ -29,8 +48,16 @@ type State = (Size, Size, List<Span>)
 
 // `rules` has the rule for each hole, by its number.
 pub fn Scanner.new(take pieces: List<Piece>, take rules: List<Rule>) -> Scanner {
+  proved require holes_in(pieces) <= rules.size
+  claim result.pieces == old pieces
+
   var first_uses = Map<Size, Size>(), earlier_use = List<Size?>(), repeated = List<Size>()
   for at, piece in pieces {
+    invariant earlier_use.size == at
+    invariant every use, earlier in earlier_use {
+      if earlier is some(first) { first < use }
+    }
+
     first = if piece is :hole(hole) { first_uses.get_or_insert(hole, at) } else { at }
     earlier_use.push(if first < at { first } else { none })
     if first < at { repeated.push_unique(first) }
@@ -41,11 +68,18 @@ pub fn Scanner.new(take pieces: List<Piece>, take rules: List<Rule>) -> Scanner 
 
 // Returns a place for each token that one starts at. Each hole there holds as little as it can.
 pub fn Scanner.places(self, tokens: [Text]) -> List<Place> {
+  claim terminates
+  claim every place in result { place.shows(@pieces, tokens) }
+
   var places = List<Place>(), tried = Set<State>()
   for start in 0..tokens.size {
+    invariant every place in places { place.shows(@pieces, tokens) }
+
     spans = @spans_from(start, tokens, edit tried) else continue
     var written = List<Size>()
     for at, piece in @pieces {
+      invariant every position in written { position < tokens.size }
+
       if piece is :token(_) { written.push(spans[at].start) }
     }
 
@@ -61,22 +95,88 @@ pub fn Scanner.places(self, tokens: [Text]) -> List<Place> {
 
 // Returns the tokens that each piece covers.
 fn Scanner.spans_from(self, start: Size, tokens: [Text], edit tried: Set<State>) -> List<Span>? {
+  proved require start <= tokens.size
+  claim terminates
+  claim if result is some(found) {
+    found.size == @pieces.size and @has_found(found, start, tokens)
+  }
+
   var spans = List<Span>()
   while spans.size < @pieces.size {
+    invariant @has_found(spans, start, tokens)
+    decreases cuts_left(spans, @pieces.size)
+
+    spec had = spans
     var next = @shortest(spans, spans.last()?.end else start, tokens)
     while not (next is some(span) and @is_new(spans, span, edit tried)) {
+      invariant spans.size <= had.size and spans == had[..spans.size]
+      invariant if next is some(span) {
+        @may_follow(spans, span, start, tokens)
+          and (spans.size == had.size or span.end > had[spans.size].end)
+      }
+
       last = try spans.pop()
       next = @longer(spans.size, last, tokens)
     }
 
-    spans.push(next else panic("the loop ends with a span"))
+    spans.push(next else never)
+    proof fewer_cuts_left(had, spans, @pieces.size)
   }
 
   spans
 }
 
+// The spans are those of the first few pieces.
+spec fn Scanner.has_found(self, spans: [Span], start: Size, tokens: [Text]) -> Bool {
+  spans.size <= @pieces.size and every at, span in spans {
+    start <= span.start
+      and covers(@pieces[at], span, tokens)
+      and every earlier in 0..at { spans[earlier].end <= span.start }
+  }
+}
+
+spec fn Scanner.may_follow(self, spans: [Span], span: Span, start: Size, tokens: [Text]) -> Bool {
+  spans.size < @pieces.size
+    and start <= span.start
+    and covers(@pieces[spans.size], span, tokens)
+    and every earlier in spans { earlier.end <= span.start }
+}
+
+spec fn covers(piece: Piece, span: Span, tokens: [Text]) -> Bool {
+  span.is_in(tokens)
+    and if piece is :token(token) { span.start < span.end and tokens[span.start] == token }
+}
+
+// A number with a digit for each piece, which is lower the further on that its span ends, and
+// highest if it has no span yet. So it falls as the search goes on.
+spec fn cuts_left(spans: [Span], pieces: Int) -> Int {
+  claim result >= 0
+
+  if pieces <= 0 { return 0 }
+  digit = if pieces <= spans.size { (1 << 56) - spans[pieces - 1].end } else { 1 << 57 }
+  cuts_left(spans, pieces - 1) * (1 << 58) + digit
+}
+
+proof fn fewer_cuts_left(had: [Span], spans: [Span], pieces: Int) {
+  require 1 <= spans.size <= had.size + 1, every at in 0..spans.size - 1 { spans[at] == had[at] }
+  require spans.size > had.size or spans[spans.size - 1].end > had[spans.size - 1].end
+  claim if pieces < spans.size {
+    cuts_left(spans, pieces) == cuts_left(had, pieces)
+  } else {
+    cuts_left(spans, pieces) < cuts_left(had, pieces)
+  }
+
+  if pieces > 0 { fewer_cuts_left(had, spans, pieces - 1) }
+}
+
 // Returns the shortest span at `start` for the piece that follows those in `spans`.
 fn Scanner.shortest(self, spans: [Span], start: Size, tokens: [Text]) -> Span? {
+  proved require spans.size < @pieces.size and start <= tokens.size
+  proved require every span in spans { span.is_in(tokens) }
+  claim if result is some(span) {
+    span.start == start and covers(@pieces[spans.size], span, tokens)
+  }
+
   end = match @pieces[spans.size] {
     :token(token) => if tokens.get(start) == token { start + 1 } else { return none }
     :hole(hole) if not @rules[hole].may_start(@pieces, spans.size, tokens, start) => return none
@@ -92,6 +192,8 @@ fn Scanner.shortest(self, spans: [Span], start: Size, tokens: [Text]) -> Span? {
 }
 
 fn Scanner.longer(self, piece: Size, span: Span, tokens: [Text]) -> Span? {
+  proved require piece < @pieces.size and span.is_in(tokens)
+
   :hole(hole) = @pieces[piece] else return none
   if @earlier_use[piece] is not none { return none }
   Span { start: span.start, end: try @rules[hole].next_end(tokens, span.start, span.end) }
@@ -99,6 +201,8 @@ fn Scanner.longer(self, piece: Size, span: Span, tokens: [Text]) -> Span? {
 
 // Whether the search hasn't yet tried `span` for the piece that follows those in `spans`.
 fn Scanner.is_new(self, spans: [Span], span: Span, edit tried: Set<State>) -> Bool {
+  proved require spans.size < @pieces.size
+
   piece = spans.size
   :hole(hole) = @pieces[piece] else return true
   if @repeated.has(piece) { return true }

@@ -1,4 +1,5 @@
 // A simple tokenizer, and the little that the search knows about tokens, whoever made them.
+must only panic explicitly
 
 const word_bytes = ascii_set_where(c => c.is_letter() or c.is_digit() or c == '_')
 const operator_bytes = ascii_set("+-*/%=<>!&|^~:")
@@ -45,11 +46,25 @@ pub fn nesting(token: Str) -> Int {
   }
 }
 
+pub proof fn word_is_no_mark(token: Text) {
+  claim if is_word(token) { not is_separator(token) and nesting(token) == 0 }
+}
+
 // Returns the position of each bracket's partner. A change is only a fragment of a file, so a
 // bracket may have none.
-pub fn partners<T>(items: [T], nesting_of: fn(T) -> Int) -> List<Size?> {
+pub fn partners<T>(items: [T], nesting_of: pure fn(T) -> Int) -> List<Size?> {
+  claim result.size == items.size
+  claim every at, partner in result {
+    if partner is some(other) {
+      other < items.size and nesting_of(items[at]) != 0 and nesting_of(items[other]) != 0
+    }
+  }
+
   var found = List<Size?>.filled(items.size, none), open = List<Size>()
   for at, item in items {
+    invariant found.size == items.size
+      and every opening in open { opening < at and nesting_of(items[opening]) != 0 }
+
     step = nesting_of(item)
     if step > 0 { open.push(at) }
     if step < 0 and open.pop() is some(opening) {
@@ -63,6 +78,8 @@ pub fn partners<T>(items: [T], nesting_of: fn(T) -> Int) -> List<Size?> {
 
 // Returns the position of the last opening bracket that hasn't been closed.
 pub fn innermost_open_bracket(tokens: [Text]) -> Size? {
+  claim if result is some(at) { at < tokens.size }
+
   var depth = 0
   for at, token in reverse tokens {
     depth += nesting(token)
