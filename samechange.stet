@@ -6,7 +6,7 @@ pub module
 import ./src/choose { group_changes }
 import ./src/missed { missed_places }
 import ./src/pattern
-import ./src/summary { is_faithful, times_listed }
+import ./src/summary { is_faithful, is_real, times_listed }
 import ./src/tokens
 
 pub type Change = pattern.Change
@@ -39,6 +39,7 @@ pub fn condense(
   }
 
   claim every group in result.groups { is_faithful(group, changes) }
+  claim every miss in result.missed { is_real(miss, result.groups, changes, unchanged) }
 
   var condensed = group_changes(changes, effort)
   condensed.missed = missed_places(condensed.groups, changes, unchanged)

@@ -1,11 +1,13 @@
 // Finds the places where a pattern could have applied and didn't.
+must only panic explicitly
+
 import ./holes { hole_before_comma, rules_of, shape_rules_of }
 import ./index { Index }
-import ./pattern { Change, Pattern, Piece }
+import ./pattern { Change, Pattern, Piece, fill_side, holes_in }
 import ./repeats { Repeats }
 import ./runs { Taken, carried_runs, common_prefix, common_suffix, unmoved_runs }
 import ./scan { Place, Scanner }
-import ./summary { Group, Miss, Source }
+import ./summary { Group, Miss, Source, can_be_filled, is_real, shows }
 import ./tokens { is_separator }
 
 // What to look for on behalf of one group.
@@ -29,14 +31,35 @@ type Lookout {
   only_reorders: Bool,
 }
 
+// It looks for at least one token, and leaves off only tokens that a missed place needn't have.
+spec fn Lookout.is_for(self, pattern: Pattern) -> Bool {
+  (any piece in @before.pieces { piece is :token(_) })
+    and keeps_tokens(@before.pieces, pattern.before)
+}
+
+spec fn keeps_tokens(sought: [Piece], side: [Piece]) -> Bool {
+  every piece in side { sought.has(piece) or may_be_left_off(piece) }
+}
+
+spec fn may_be_left_off(piece: Piece) -> Bool {
+  if piece is :token(token) { is_separator(token) or token == "=" }
+}
+
 // A change is searched too, since one that edits part of a line may miss another part.
 pub fn missed_places(groups: [Group], changes: [Change], unchanged: [List<Text>]) -> List<Miss> {
+  proved require every group in groups { can_be_filled(group) }
+  claim terminates
+  claim every each in result { is_real(each, groups, changes, unchanged) }
+
   var unchanged_index = Index(), after_index = Index()
   for tokens in unchanged { unchanged_index.add(tokens) }
   for change in changes { after_index.add(change.after) }
 
   var missed = List<Miss>(), kept_by_change = Map<Size, Kept>()
   for number, group in groups {
+    invariant every each in missed { is_real(each, groups, changes, unchanged) }
+    invariant are_for(kept_by_change, changes)
+
     lookout = Lookout.of(group) else continue
     for at in unchanged_index.with_all(lookout.tokens) {
       for place in lookout.places(unchanged[at]) {
@@ -62,7 +85,13 @@ fn miss(group: Size, source: Source, place: Place) -> Miss {
 // For each of a change's after tokens that was carried over, where the run that it came in ends.
 type Kept = List<Size?>
 
+spec fn are_for(kept_by_change: Map<Size, Kept>, changes: [Change]) -> Bool {
+  every at, kept in kept_by_change { at < changes.size and kept.size == changes[at].after.size }
+}
+
 fn kept_in(change: Change) -> Kept {
+  claim result.size == change.after.size
+
   var taken = Taken(change), kept = List<Size?>.filled(change.after.size, none)
   for run in unmoved_runs(change) + carried_runs(change, edit taken) {
     span = run.after_span()
@@ -73,6 +102,8 @@ fn kept_in(change: Change) -> Kept {
 }
 
 fn Lookout.was_left_alone(self, place: Place, kept: Kept) -> Bool {
+  proved require place.span.start < kept.size and every at in place.written { at < kept.size }
+
   if @only_reorders {
     return kept[place.span.start] is some(end) and end >= place.span.end
   }
@@ -82,6 +113,9 @@ fn Lookout.was_left_alone(self, place: Place, kept: Kept) -> Bool {
 
 // Returns none for a pattern whose before side has nothing to look for but separators.
 fn Lookout.of(group: Group) -> Lookout? {
+  proved require can_be_filled(group)
+  claim if result is some(lookout) { lookout.is_for(group.pattern) }
+
   pattern = group.pattern
   (head, tail) = padding(pattern)
   (start, before) = core(pattern.before, head, tail)
@@ -103,10 +137,12 @@ fn Lookout.of(group: Group) -> Lookout? {
 
 // Returns the token that each occurrence has just ahead of a piece of the pattern's before side.
 fn leads_of(group: Group, piece: Size) -> Set<Text?> {
-  lead_in = Pattern { before: group.pattern.before[..piece], after: [] }
+  proved require can_be_filled(group) and piece <= group.pattern.before.size
+
+  lead_in = group.pattern.before[..piece]
   var leads = Set<Text?>()
   for each in group.occurrences {
-    tokens = lead_in.fill(each.fillings).before
+    tokens = fill_side(lead_in, each.fillings)
     leads.add(tokens.last())
   }
 
@@ -114,6 +150,8 @@ fn leads_of(group: Group, piece: Size) -> Set<Text?> {
 }
 
 fn Lookout.places(self, tokens: [Text]) -> List<Place> {
+  claim every place in result { place.shows(@before.pieces, tokens) }
+
   var places = @before.places(tokens)
   if @leads is some(leads) {
     places.retain(place => leads.has(tokens.get(place.span.start - 1)))
@@ -134,6 +172,11 @@ fn Lookout.places(self, tokens: [Text]) -> List<Place> {
 // Returns how many pieces at the start and at the end of both sides say nothing about where a
 // pattern applies. That every occurrence was `«0» = old(«1»);` shouldn't hide `return old(x)`.
 fn padding(pattern: Pattern) -> (Size, Size) {
+  claim result.0 + result.1 <= min(pattern.before.size, pattern.after.size)
+  claim every at, piece in pattern.before {
+    result.0 <= at < pattern.before.size - result.1 or may_be_left_off(piece)
+  }
+
   shared_head = common_prefix(pattern.before, pattern.after)
   rest = pattern.before[shared_head..]
   var shared_tail = common_suffix(rest, pattern.after[shared_head..])
@@ -159,6 +202,10 @@ fn is_padding(piece: Piece, pattern: Pattern) -> Bool {
 // Returns the part of a side that's looked for, and where it starts. A hole at either end would fit
 // whatever is there, so it's left off along with the padding.
 fn core(side: [Piece], head: Size, tail: Size) -> (Size, List<Piece>) {
+  require head + tail <= side.size
+  claim result.0 <= side.size and holes_in(result.1) <= holes_in(side)
+  claim every at in head..side.size - tail { side[at] is :hole(_) or result.1.has(side[at]) }
+
   var start = head, end = side.size - tail
   while start < end and is_free(side[start], side) { start += 1 }
   while start < end and is_free(side[end - 1], side) { end -= 1 }
@@ -168,6 +215,8 @@ fn core(side: [Piece], head: Size, tail: Size) -> (Size, List<Piece>) {
 // Returns a side with one hole for each row of arguments. Otherwise the finished
 // `f(a, ctx, b)` would be missed by the pattern for calls with three arguments.
 fn with_any_count(side: [Piece]) -> List<Piece> {
+  claim every piece in result { side.has(piece) }
+
   var pieces = List<Piece>()
   for piece in side {
     if piece is :hole(_)

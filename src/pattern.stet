@@ -35,13 +35,13 @@ pub fn Pattern.fill(self, fillings: [List<Text>]) -> Change {
 }
 
 // Whether `count` fillings are enough for the holes among the pieces.
-internal fn has_fillings(pieces: [Piece], count: Size) -> Bool {
+fn has_fillings(pieces: [Piece], count: Size) -> Bool {
   claim result == (holes_in(pieces) <= count)
 
   pieces.all(piece => not (piece is :hole(hole) and hole >= count))
 }
 
-fn fill_side(pieces: [Piece], fillings: [List<Text>]) -> List<Text> {
+internal fn fill_side(pieces: [Piece], fillings: [List<Text>]) -> List<Text> {
   proved require holes_in(pieces) <= fillings.size
   claim result == filled(pieces, fillings)
 

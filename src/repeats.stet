@@ -1,11 +1,13 @@
 // Tells finished places from missed ones, for a pattern that only makes one insertion twice or
 // more. `get(«0») → await get(await «0»)` fits `await get(m)`, which has one `await` and needs no
 // other.
+must only panic explicitly
+
 import ./holes { piece_nesting }
 import ./operands { operand_start }
 import ./pattern { Piece }
 import ./scan { Place }
-import ./summary { Group }
+import ./summary { Group, can_be_filled }
 import ./tokens { innermost_open_bracket, is_word, nesting }
 
 // Tokens that a pattern adds, and the piece of its before side that they go ahead of.
@@ -17,11 +19,14 @@ data Site { piece: Size, added: List<Text> }
 type Anchor = following | preceding | enclosing | token_ahead
 
 // `names` are those that the insertion goes with in the group's changes.
-pub type Repeats { sites: List<Site>, anchor: Anchor, names: Set<Text> }
+pub type Repeats { sites: List<Site>, anchor: Anchor, names: Set<Text> } where sites.size >= 2
 
 // Returns none if the group's pattern does anything else. The last `tail` pieces of each side only
 // surround the edit.
 pub fn Repeats.of(group: Group, tail: Size) -> Repeats? {
+  proved require can_be_filled(group)
+  proved require tail <= min(group.pattern.before.size, group.pattern.after.size)
+
   before = group.pattern.before
   after = group.pattern.after
   var sites = try insertions(before[..before.size - tail], after[..after.size - tail])
@@ -43,6 +48,8 @@ pub fn Repeats.of(group: Group, tail: Size) -> Repeats? {
 // Whether a place has the insertion, and has it for each of the names there. The place was found by
 // the part of the before side that starts at `first_piece`.
 pub fn Repeats.is_finished(self, place: Place, first_piece: Size, tokens: [Text]) -> Bool {
+  proved require place.is_in(tokens)
+
   var edits = 0
   for site in @sites {
     at = position(place, site.piece - first_piece, tokens) else continue
@@ -60,6 +67,8 @@ pub fn Repeats.is_finished(self, place: Place, first_piece: Size, tokens: [Text]
 
 // A mere comma or bracket calls for no insertion inside a filling's own brackets.
 fn Repeats.times_needed(self, place: Place, tokens: [Text]) -> Int {
+  proved require place.is_in(tokens)
+
   var count = 0, depth = 0
   for at in place.span.start..place.span.end {
     if place.written_in(at, at + 1) == 0 { depth += nesting(tokens[at]) }
@@ -72,6 +81,9 @@ fn Repeats.times_needed(self, place: Place, tokens: [Text]) -> Int {
 // Returns the token that a piece starts at, or none if that could be anywhere, as between two
 // holes. A hole that was left off the front is taken to hold the operand there.
 fn position(place: Place, piece: Int, tokens: [Text]) -> Size? {
+  proved require place.is_in(tokens)
+  claim if result is some(at) { at <= tokens.size }
+
   if piece == -1 { return operand_start(tokens, place.span.start) }
   if piece == place.pieces.size { return place.span.end }
 
@@ -91,6 +103,8 @@ fn Site.times_added(self, place: Place, tokens: [Text]) -> Int {
 
 // The tokens that the pattern's before side writes out weren't added.
 fn Site.is_added_at(self, start: Int, place: Place, tokens: [Text]) -> Bool {
+  require start <= 1 << 56
+
   end = start + @added.size
   0 <= start
     and end <= tokens.size
@@ -100,8 +114,14 @@ fn Site.is_added_at(self, start: Int, place: Place, tokens: [Text]) -> Bool {
 
 // Returns none unless the after side is the before side with tokens added.
 fn insertions(before: [Piece], after: [Piece]) -> List<Site>? {
+  claim if result is some(found) {
+    every site in found { site.piece <= before.size }
+  }
+
   var sites = List<Site>(), next: Size = 0, were_added = List<Bool>()
   for piece in after {
+    invariant next <= before.size and every site in sites { site.piece <= next }
+
     step = piece_nesting(piece)
     closes_added = step < 0 and were_added.pop() == true
     is_added = closes_added or before.get(next) != piece
@@ -122,6 +142,9 @@ fn insertions(before: [Piece], after: [Piece]) -> List<Site>? {
 // Returns none unless every site has a name of its own. Names that vary at every site are only what
 // happened to be there, unless they're all called.
 fn names_in(group: Group, sites: [Site], anchor: Anchor) -> Set<Text>? {
+  proved require can_be_filled(group)
+  proved require every site in sites { site.piece <= group.pattern.before.size }
+
   var by_site = sites.map(_ => Set<Text>()), are_called = true
   for each in group.occurrences {
     var tokens = List<Text>(), starts: List<Size> = [0]
@@ -149,6 +172,9 @@ fn names_in(group: Group, sites: [Site], anchor: Anchor) -> Set<Text>? {
 
 // Returns the position of the name that an insertion at `at` would go with.
 fn Anchor.name_at(self, tokens: [Text], at: Size) -> Int? {
+  require at <= tokens.size
+  claim if result is some(name) { 0 <= name < tokens.size }
+
   found = match self {
     :following => {
       var last = at + try tokens[at..].find_where(token => not token.is_blank())
@@ -167,4 +193,8 @@ fn Anchor.name_at(self, tokens: [Text], at: Size) -> Int? {
 }
 
 // Returns the position just ahead of the brackets that `at` is in.
-fn call_around(tokens: [Text], at: Size) -> Int? { (try innermost_open_bracket(tokens[..at])) - 1 }
+fn call_around(tokens: [Text], at: Size) -> Int? {
+  require at <= tokens.size
+
+  (try innermost_open_bracket(tokens[..at])) - 1
+}

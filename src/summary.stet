@@ -85,11 +85,43 @@ pub spec fn times_listed(summary: Summary, change: Int) -> Int {
 pub spec fn is_faithful(group: Group, changes: [Change]) -> Bool {
   group.occurrences.size >= 2
     and carries_every_hole(group.pattern)
+    and can_be_filled(group)
     and every each in group.occurrences {
       each.change < changes.size
         and filled(group.pattern.before, each.fillings) == changes[each.change].before
         and filled(group.pattern.after, each.fillings) == changes[each.change].after
     }
+}
+
+pub spec fn can_be_filled(group: Group) -> Bool {
+  every each in group.occurrences { group.pattern.holes() <= each.fillings.size }
+}
+
+// The miss is a run of tokens that's really there, and it has every token of its pattern's before
+// side, apart from blanks, commas, semicolons and `=`.
+pub spec fn is_real(
+  miss: Miss,
+  groups: [Group],
+  changes: [Change],
+  unchanged: [List<Text>],
+) -> Bool {
+  group = groups.get(miss.group) else return false
+  source = match miss.source {
+    :unchanged(at) => unchanged.get(at)
+    :change(at) => changes.get(at)?.after
+  }
+
+  source is some(tokens)
+    and miss.start < miss.end <= tokens.size
+    and shows(tokens[miss.start..miss.end], group.pattern)
+}
+
+pub spec fn shows(tokens: [Text], pattern: Pattern) -> Bool {
+  every piece in pattern.before {
+    if piece is :token(token) {
+      tokens.has(token) or token.is_blank() or token == "," or token == ";" or token == "="
+    }
+  }
 }
 
 // Each hole is on both sides, so what it holds is carried over, and never added or deleted.
