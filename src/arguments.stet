@@ -15,7 +15,8 @@ pub fn by_argument_count(draft: Draft, changes: [Change]) -> List<Draft> {
     fits_by_counts.get_or_insert(counts, []).push(fit)
   }
 
-  fits_by_counts.map((_, fits) => {
+  var drafts = List<Draft>()
+  for _, fits in fits_by_counts {
     var alike = Draft { pattern: draft.pattern, fits }, replacements = Map<Size, List<Piece>>()
     for hole in holes {
       arguments = fits.map(fit => arguments_in(fit, hole, rules[hole], changes))
@@ -23,9 +24,11 @@ pub fn by_argument_count(draft: Draft, changes: [Change]) -> List<Draft> {
     }
 
     alike.replace_holes(replacements)
-    alike.renumber()
-    alike
-  })
+    alike.renumber(proof_only(changes))
+    drafts.push(alike)
+  }
+
+  drafts
 }
 
 // If no fit has a whole operand, it may be the last of several arguments, as in `eq(3, a.size())` →

@@ -1,24 +1,77 @@
 // A pattern that the search is still working on, with the changes that it fits.
+must only panic explicitly
+
+part proofs/draft
+
+import ./filling {
+  covered, filled_alike, filled_cut, filled_join, filled_step, given, held, is_numbered, reproduces,
+}
 import ./holes { Rule, Span, loosest, rules_of, shape_rules_of }
-import ./pattern { Change, Pattern, Piece }
+import ./pattern { Change, Pattern, Piece, filled, holes_in }
+import ./summary { carries_every_hole }
 
 // `spans[n]` is where hole n is first used among the change's before tokens.
 pub data Fit { change: Size, spans: List<Span> }
 
 pub data Draft { pattern: Pattern, fits: List<Fit> }
 
+// What every step of the search keeps true of a draft.
+pub spec fn Draft.is_sound(self, changes: [Change]) -> Bool {
+  @is_right(changes, @pattern.holes()) and is_numbered(@pattern.before)
+}
+
+// What's still true partway through a step, when each fit has `holes` spans but they may not all
+// be used, or be in order.
+pub spec fn Draft.is_right(self, changes: [Change], holes: Int) -> Bool {
+  carries_every_hole(@pattern)
+    and @fits.all_distinct(fit => fit.change)
+    and every fit in @fits { fit.spans.size == holes and fit.is_right(@pattern, changes) }
+}
+
+pub spec fn Fit.is_right(self, pattern: Pattern, changes: [Change]) -> Bool {
+  @change < changes.size
+    and pattern.holes() <= @spans.size
+    and reproduces(pattern, @spans, changes[@change])
+}
+
+pub spec fn Fit.is_in(self, changes: [Change]) -> Bool {
+  @change < changes.size and every span in @spans { span.is_in(changes[@change].before) }
+}
+
+pub spec fn have_same_changes(a: [Fit], b: [Fit]) -> Bool {
+  a.size == b.size and every at in 0..a.size { a[at].change == b[at].change }
+}
+
 pub fn Fit.filling(self, changes: [Change], hole: Size) -> [Text] {
+  proved require @is_in(changes) and hole < @spans.size
+
   @spans[hole].of(changes[@change].before)
 }
 
 pub fn Fit.fillings(self, changes: [Change]) -> List<List<Text>> {
+  proved require @is_in(changes)
+  claim result == held(@spans, changes[@change].before)
+
   @spans.map(span => copy span.of(changes[@change].before))
 }
 
 // Returns the token that each piece of a side starts at.
-pub fn Fit.starts(self, side: [Piece]) -> List<Size> {
+pub fn Fit.starts(self, side: [Piece], source: ProofOnly<List<Text>>) -> List<Size> {
+  spec fillings = held(@spans, source)
+
+  proved require holes_in(side) <= @spans.size
+    and every span in @spans { span.start <= span.end <= source.size }
+  proved require filled(side, fillings).size <= 1 << 56
+  claim result.size == side.size
+  claim every piece, start in result { start == filled(side[..piece], fillings).size }
+
   var starts = List<Size>(), at: Size = 0
-  for piece in side {
+  for done, piece in side {
+    invariant starts.size == done and at == filled(side[..done], fillings).size
+    invariant every earlier, start in starts { start == filled(side[..earlier], fillings).size }
+
+    proof filled_step(side, done, fillings)
+    proof filled_cut(side, done + 1, fillings)
     starts.push(at)
     at += if piece is :hole(hole) { @spans[hole].end - @spans[hole].start } else { 1 }
   }
@@ -27,6 +80,8 @@ pub fn Fit.starts(self, side: [Piece]) -> List<Size> {
 }
 
 pub fn Draft.follows_shape_rules(self, changes: [Change]) -> Bool {
+  proved require @is_sound(changes)
+
   for hole, rule in shape_rules_of(@pattern) {
     if not @fits.all(fit => rule.allows(fit.filling(changes, hole))) { return false }
   }
@@ -37,32 +92,44 @@ pub fn Draft.follows_shape_rules(self, changes: [Change]) -> Bool {
 // Whether every filling is one that its hole may hold. The changes that proposed a pattern may
 // break the operand rule or the argument rule, and tightening can bring those in.
 pub fn Draft.follows_rules(self, changes: [Change]) -> Bool {
+  proved require @is_sound(changes)
+
   rules = rules_of(@pattern)
   @fits.all(fit => fit.follows(@pattern, rules, changes))
 }
 
 pub fn Draft.drop_rule_breakers(edit self, changes: [Change]) {
+  proved require @is_sound(changes)
+  claim @is_sound(changes)
+
   rules = rules_of(@pattern)
   @fits.retain(fit => fit.follows(@pattern, rules, changes))
 }
 
 // Whether any fit keeps the operand rule.
 pub fn Draft.has_a_whole_operand(self, changes: [Change]) -> Bool {
+  proved require @is_sound(changes)
+
   rules = rules_of(@pattern).map(rule => if rule.is_operand { rule } else { loosest })
   @fits.any(fit => fit.follows(@pattern, rules, changes))
 }
 
 fn Fit.follows(self, pattern: Pattern, rules: [Rule], changes: [Change]) -> Bool {
+  proved require @is_right(pattern, changes) and rules.size == pattern.holes()
+
   for hole, rule in rules {
     if not rule.allows(@filling(changes, hole)) { return false }
   }
 
-  @may_start_in(pattern.before, changes[@change].before, rules)
-    and @may_start_in(pattern.after, changes[@change].after, rules)
+  Change { before, after } = changes[@change]
+  may_start_at(@starts(pattern.before, proof_only(before)), pattern.before, before, rules)
+    and may_start_at(@starts(pattern.after, proof_only(before)), pattern.after, after, rules)
 }
 
-fn Fit.may_start_in(self, side: [Piece], tokens: [Text], rules: [Rule]) -> Bool {
-  for at, start in @starts(side) {
+fn may_start_at(starts: [Size], side: [Piece], tokens: [Text], rules: [Rule]) -> Bool {
+  proved require starts.size == side.size and holes_in(side) <= rules.size
+
+  for at, start in starts {
     :hole(hole) = side[at] else continue
     if not rules[hole].may_start(side, at, tokens, start) { return false }
   }
@@ -72,27 +139,103 @@ fn Fit.may_start_in(self, side: [Piece], tokens: [Text], rules: [Rule]) -> Bool 
 
 // Numbers the holes in the order that they appear, and forgets those that no longer do. Patterns
 // that differed only in their numbers are then equal.
-pub fn Draft.renumber(edit self) {
-  var numbers = Map<Size, Size>()
-  for edit piece in @pattern.before { renumber_piece(edit piece, edit numbers) }
-  for edit piece in @pattern.after { renumber_piece(edit piece, edit numbers) }
+pub fn Draft.renumber(edit self, changes: ProofOnly<List<Change>>) {
+  proved require @fits.size > 0 and @is_right(changes, @fits[0].spans.size)
+  claim @is_sound(changes) and have_same_changes(@fits, old @fits)
 
-  kept = numbers.keys()
-  for edit fit in @fits { fit.spans = kept.map(hole => fit.spans[hole]) }
+  spec was = self
+  var numbers = Numbering {}
+  numbers.apply(edit @pattern.before)
+  spec first = numbers
+  numbers.apply(edit @pattern.after)
+
+  kept = numbers.kept
+  prove kept == first.kept
+  prove every hole in kept { hole < was.pattern.holes() }
+  proof renaming_carries_holes(was.pattern, @pattern, kept)
+  prove @pattern.holes() == kept.size
+  for at in 0..@fits.size {
+    invariant have_same_changes(@fits, was.fits)
+    invariant every done in 0..at {
+      @fits[done].spans.size == kept.size and @fits[done].is_right(@pattern, changes)
+    }
+
+    invariant every later in at..@fits.size { @fits[later] == was.fits[later] }
+
+    @fits[at].spans = kept.map(hole => @fits[at].spans[hole])
+    proof renaming_reproduces(
+      was.pattern,
+      was.fits[at].spans,
+      @pattern,
+      @fits[at].spans,
+      kept,
+      changes[@fits[at].change],
+    )
+  }
 }
 
-fn renumber_piece(edit piece: Piece, edit numbers: Map<Size, Size>) {
-  :hole(hole) = piece else return
-  next = numbers.size
-  piece = :hole(numbers.get_or_insert(hole, next))
+// `kept[n]` is the old number of the hole that's now n, and `numbers` goes the other way.
+type Numbering { kept: List<Size> = [], numbers: Map<Size, Size> = Map() }
+  claim every hole, number in @numbers { @kept.get(number) == hole }
+  claim every number, hole in @kept { @numbers.get(hole) == number }
+
+fn Numbering.number(edit self, hole: Size) -> Size {
+  claim @kept == if (old @kept).has(hole) { old @kept } else { old @kept + [hole] }
+  claim @kept.get(result) == hole and @kept.size == max(old @kept.size, result + 1)
+
+  if @numbers.get(hole) is some(number) { return number }
+  @numbers[hole] = @kept.size
+  @kept.push(hole)
+  @kept.size - 1
+}
+
+fn Numbering.apply(edit self, edit side: List<Piece>) {
+  claim is_renamed(old side, side, @kept)
+  claim if old @kept.size == 0 {
+    is_numbered(side)
+      and holes_in(side) == @kept.size
+      and every hole in @kept { hole < holes_in(old side) }
+  }
+
+  claim if every piece in old side {
+    if piece is :hole(hole) { (old @kept).has(hole) }
+  } {
+    @kept == old @kept
+  }
+
+  for at in 0..side.size {
+    invariant side.size == old side.size and side[at..] == (old side)[at..]
+    invariant is_renamed((old side)[..at], side[..at], @kept)
+    invariant if old @kept.size == 0 {
+      is_numbered(side[..at])
+        and holes_in(side[..at]) == @kept.size
+        and every hole in @kept { hole < holes_in(old side) }
+    }
+
+    invariant if every piece in old side {
+      if piece is :hole(hole) { (old @kept).has(hole) }
+    } {
+      @kept == old @kept
+    }
+
+    spec done = side[..at]
+    prove side[at] == (old side)[at]
+    if side[at] is :hole(hole) { side[at] = :hole(@number(hole)) }
+    prove side[..at + 1] == done + [side[at]]
+    proof numbered_push(done, side[at])
+  }
 }
 
 pub fn Draft.replace_holes(edit self, replacements: Map<Size, List<Piece>>) {
+  claim @fits == old @fits and is_replaced(old @pattern, @pattern, replacements)
+
   @pattern.before = replaced(@pattern.before, replacements)
   @pattern.after = replaced(@pattern.after, replacements)
 }
 
 fn replaced(side: [Piece], replacements: Map<Size, List<Piece>>) -> List<Piece> {
+  claim result == expanded(side, replacements)
+
   var pieces = List<Piece>()
   for piece in side {
     if piece is :hole(hole) and replacements.get(hole) is some(replacement) {
@@ -103,4 +246,47 @@ fn replaced(side: [Piece], replacements: Map<Size, List<Piece>>) -> List<Piece> 
   }
 
   pieces
+}
+
+pub spec fn is_replaced(was: Pattern, now: Pattern, replacements: Map<Size, List<Piece>>) -> Bool {
+  now.before == expanded(was.before, replacements)
+    and now.after == expanded(was.after, replacements)
+}
+
+spec fn expanded(side: [Piece], replacements: Map<Size, List<Piece>>) -> [Piece] {
+  last = side.last() else return []
+  expanded(side[..side.size - 1], replacements) + stand_in(last, replacements)
+}
+
+spec fn stand_in(piece: Piece, replacements: Map<Size, List<Piece>>) -> [Piece] {
+  if piece is :hole(hole) and replacements.get(hole) is some(pieces) { pieces } else { [piece] }
+}
+
+// With the spans of `now`, what stands for each hole gives the tokens that `was` has in it.
+pub spec fn is_recut(
+  was: Fit,
+  now: Fit,
+  replacements: Map<Size, List<Piece>>,
+  changes: [Change],
+) -> Bool {
+  now.change == was.change
+    and now.is_in(changes)
+    and was.spans.size <= now.spans.size
+    and every hole: Size {
+      if hole < was.spans.size {
+        if replacements.get(hole) is some(pieces) {
+          now.spells(pieces, was.spans[hole], changes)
+        } else {
+          now.spans[hole] == was.spans[hole]
+        }
+      }
+    }
+}
+
+// With this fit's spans in their holes, the pieces give the tokens of `span`.
+pub spec fn Fit.spells(self, pieces: [Piece], span: Span, changes: [Change]) -> Bool {
+  @change < changes.size
+    and holes_in(pieces) <= @spans.size
+    and filled(pieces, held(@spans, changes[@change].before))
+      == covered(span, changes[@change].before)
 }

@@ -1,47 +1,105 @@
 // Decides whether a change is an occurrence of a pattern, by searching for fillings that give both
 // of its sides.
-import ./holes { Rule, Span, rules_of }
-import ./pattern { Change, Pattern, Piece }
-import ./runs { common_prefix }
+must only panic explicitly
 
-pub type Matcher { pattern: Pattern, rules: List<Rule> }
+import ./filling { filled_step, held, is_numbered, other_spans_are_ignored, reproduces }
+import ./holes { Rule, Span, rules_of }
+import ./pattern { Change, Pattern, Piece, filled, holes_in }
+import ./runs { common_prefix }
+import ./summary { carries_every_hole }
+
+pub type Matcher { pub readonly pattern: Pattern, rules: List<Rule> }
+  claim is_numbered(@pattern.before) and carries_every_hole(@pattern)
+  claim @rules.size == @pattern.holes()
 
 // How far the search has come along one side, in the pattern and in the change.
 data Cursor { piece: Size = 0, token: Size = 0 }
 
+// The pieces ahead of the cursor give the tokens ahead of it.
+spec fn Cursor.has_matched(
+  self,
+  pieces: [Piece],
+  tokens: [Text],
+  spans: [Span],
+  source: [Text],
+) -> Bool {
+  @piece <= pieces.size
+    and @token <= tokens.size
+    and holes_in(pieces[..@piece]) <= spans.size
+    and filled(pieces[..@piece], held(spans, source)) == tokens[..@token]
+}
+
 // A hole that the search has come to, and the places where its filling may yet end.
 data Choice { hole: Size, before: Cursor, after: Cursor, ends: List<Size> }
 
+// The search can go on from the choice, where `spans` are those of the holes ahead of it.
+spec fn Choice.can_resume(self, pattern: Pattern, change: Change, spans: [Span]) -> Bool {
+  @hole == spans.size
+    and @hole < pattern.holes()
+    and @before.has_matched(pattern.before, change.before, spans, change.before)
+    and @after.has_matched(pattern.after, change.after, spans, change.before)
+    and every end in @ends { @before.token <= end <= change.before.size }
+}
+
 pub fn Matcher.new(take pattern: Pattern) -> Matcher {
+  proved require is_numbered(pattern.before) and carries_every_hole(pattern)
+  claim result.pattern == old pattern
+
   Matcher { rules: rules_of(pattern), pattern }
 }
 
 // Returns where each hole's filling is among the before tokens. With holes that move or repeat, the
 // search can take exponential time, so it counts `steps` down and gives up when they run out.
 pub fn Matcher.fit(self, change: Change, edit steps: Int) -> List<Span>? {
+  claim terminates
+  claim steps <= old steps
+  claim if result is some(found) {
+    found.size == @pattern.holes() and reproduces(@pattern, found, change)
+  }
+
   // Holes are numbered in the order that they appear, so these are the spans of the first few.
   var spans = List<Span>(), choices = List<Choice>(), before = Cursor {}, after = Cursor {}
   while steps > 0 {
+    invariant spans.size == choices.size and spans.size <= @pattern.holes()
+    invariant every span in spans { span.is_in(change.before) }
+    invariant before.has_matched(@pattern.before, change.before, spans, change.before)
+    invariant after.has_matched(@pattern.after, change.after, spans, change.before)
+    invariant every at, each in choices { each.can_resume(@pattern, change, spans[..at]) }
+    decreases max(steps, 0)
+
     agrees = @advance(edit before, @pattern.before, change.before, spans, change.before, edit steps)
       and @advance(edit after, @pattern.after, change.after, spans, change.before, edit steps)
 
     if agrees and before.piece < @pattern.before.size {
+      prove @pattern.before[before.piece] is :hole(next) and next == spans.size
+      prove spans.size < holes_in(@pattern.after)
       ends = @ends_for(spans.size, before, after, change, edit steps)
       choices.push(Choice { hole: spans.size, before, after, ends })
     } else if agrees and before.token == change.before.size and after.token == change.after.size {
       return spans
     }
 
-    while choices.last() is some(choice) and choice.ends.is_empty() { _ = choices.pop() }
+    while choices.last() is some(choice) and choice.ends.is_empty() {
+      invariant choices.size <= spans.size + 1
+      invariant every at, each in choices { each.can_resume(@pattern, change, spans[..at]) }
+
+      _ = choices.pop()
+    }
+
     if choices.is_empty() { return none }
 
     // The longest filling is tried first, since the context usually runs right up to the edit.
     edit choice = choices[choices.size - 1]
-    end = choice.ends.pop() else panic("a choice with no ends was dropped")
+    end = choice.ends.pop() else never
+    spec earlier = spans
     spans.truncate(choice.hole)
+    spec ahead = spans
     spans.push(Span { start: choice.before.token, end })
     before = choice.before
     after = choice.after
+    prove every at in 0..=ahead.size { spans[..at] == earlier[..at] }
+    proof other_spans_are_ignored(@pattern.before[..before.piece], ahead, spans, change.before)
+    proof other_spans_are_ignored(@pattern.after[..after.piece], ahead, spans, change.before)
     steps -= 1
   }
 
@@ -59,7 +117,19 @@ fn Matcher.advance(
   source: [Text],
   edit steps: Int,
 ) -> Bool {
+  proved require holes_in(pieces) <= @rules.size and every span in spans { span.is_in(source) }
+  proved require cursor.has_matched(pieces, tokens, spans, source) and steps >= -(1 << 60)
+  claim old steps - pieces.size - tokens.size <= steps <= old steps
+  claim cursor.has_matched(pieces, tokens, spans, source)
+  claim if result and cursor.piece < pieces.size {
+    pieces[cursor.piece] is :hole(hole) and hole >= spans.size
+  }
+
   while cursor.piece < pieces.size {
+    invariant cursor.has_matched(pieces, tokens, spans, source)
+    invariant old steps - cursor.piece - cursor.token <= steps <= old steps
+
+    proof filled_step(pieces, cursor.piece, held(spans, source))
     rest = tokens[cursor.token..]
     size = match pieces[cursor.piece] {
       :token(token) => if rest.first() == token { 1 } else { return false }
@@ -89,6 +159,10 @@ fn Matcher.ends_for(
   change: Change,
   edit steps: Int,
 ) -> List<Size> {
+  proved require hole < @rules.size and after.piece < @pattern.after.size and steps >= -(1 << 60)
+  proved require before.token <= change.before.size and after.token <= change.after.size
+  claim steps <= old steps and every end in result { before.token <= end <= change.before.size }
+
   // If both sides have come to this hole, it can only hold what they agree on.
   limit = if @pattern.after[after.piece] == :hole(hole) {
     before.token + common_prefix(change.before[before.token..], change.after[after.token..])
@@ -100,6 +174,10 @@ fn Matcher.ends_for(
   tokens = change.before[..limit]
   var ends = List<Size>(), next = @rules[hole].first_end(tokens, before.token)
   while next is some(end) {
+    invariant if next is some(each) { before.token <= each <= limit }
+    invariant every each in ends { before.token <= each <= limit }
+    decreases if next is some(each) { limit + 1 - each } else { 0 }
+
     ends.push(end)
     next = @rules[hole].next_end(tokens, before.token, end)
   }

@@ -24,7 +24,7 @@ pub fn proposals(changes: [Change], at: Size) -> List<Draft> {
   var drafts = List<Draft>()
   for guess in [some(carried), with_repeats(change, taken), between_edits(change)] {
     holes = guess else continue
-    draft = with_dots_written(holes, change, at) else draft_with(holes, change, at)
+    draft = with_dots_written(holes, changes, at) else draft_with(holes, changes, at)
     if drafts.any(earlier => earlier.pattern == draft.pattern) { continue }
     if says_something(draft.pattern) and draft.follows_shape_rules(changes) { drafts.push(draft) }
   }
@@ -91,7 +91,8 @@ fn between_edits(change: Change) -> List<Uses>? {
 
 // A dot at the end of a hole would hide an operand from its rule, as in `len(«0»items) → «0»count`
 // with `a.` in the hole. Returns none if no dot does.
-fn with_dots_written(holes: [Uses], change: Change, at: Size) -> Draft? {
+fn with_dots_written(holes: [Uses], changes: [Change], at: Size) -> Draft? {
+  change = changes[at]
   if holes.all(uses => end_dots(uses, change) == (0, 0)) { return none }
 
   trimmed = holes.map(uses => {
@@ -102,7 +103,7 @@ fn with_dots_written(holes: [Uses], change: Change, at: Size) -> Draft? {
     }
   })
 
-  draft = draft_with(trimmed, change, at)
+  draft = draft_with(trimmed, changes, at)
   if operand_holes(draft.pattern).is_empty() { none } else { draft }
 }
 
@@ -117,7 +118,8 @@ fn end_dots(uses: Uses, change: Change) -> (Size, Size) {
 // A pattern of holes alone would stand for any shuffle of the same shape.
 fn says_something(pattern: Pattern) -> Bool { pattern.tokens().reading() > 0 }
 
-fn draft_with(holes: [Uses], change: Change, at: Size) -> Draft {
+fn draft_with(holes: [Uses], changes: [Change], at: Size) -> Draft {
+  change = changes[at]
   pattern = Pattern {
     before: pieces_of(change.before, holes.map(uses => uses.before)),
     after: pieces_of(change.after, holes.map(uses => uses.after)),
@@ -138,7 +140,7 @@ fn draft_with(holes: [Uses], change: Change, at: Size) -> Draft {
     fits: [Fit { change: at, spans }],
   }
 
-  draft.renumber()
+  draft.renumber(proof_only(changes))
   draft
 }
 

@@ -8,7 +8,7 @@ import ./runs { common_suffix }
 pub fn rejoin_operands(edit draft: Draft, changes: [Change]) {
   holes = operand_holes(draft.pattern)
   for hole in holes { rejoin_operand(edit draft, hole, changes) }
-  if not holes.is_empty() { draft.renumber() }
+  if not holes.is_empty() { draft.renumber(proof_only(changes)) }
 }
 
 fn rejoin_operand(edit draft: Draft, hole: Size, changes: [Change]) {
@@ -16,11 +16,14 @@ fn rejoin_operand(edit draft: Draft, hole: Size, changes: [Change]) {
   at = before.find(:hole(hole)) else return  // It has gone into another operand.
   sample = draft.fits[0]
   start = operand_start(changes[sample.change].before, sample.spans[hole].start)
-  chained = sample.starts(before[..at]).count(token => token >= start)
+  chained = sample.starts(before[..at], proof_only(changes[sample.change].before))
+    .count(token => token >= start)
   size = carried_with(draft.pattern, hole, before[at - chained..at])
   if size == 0 { return }
 
-  for edit fit in draft.fits { fit.spans[hole].start = fit.starts(before)[at - size] }
+  for edit fit in draft.fits {
+    fit.spans[hole].start = fit.starts(before, proof_only(changes[fit.change].before))[at - size]
+  }
 
   drop_ahead(edit draft.pattern.before, hole, size)
   drop_ahead(edit draft.pattern.after, hole, size)

@@ -180,7 +180,7 @@ fn settle(edit draft: Draft, changes: [Change], mode: Mode) {
   }
 
   draft.replace_holes(empty)
-  draft.renumber()
+  draft.renumber(proof_only(changes))
 
   kept = kept_holes(draft, changes, mode)
   var constant = Map<Size, List<Piece>>()
@@ -192,7 +192,7 @@ fn settle(edit draft: Draft, changes: [Change], mode: Mode) {
 
   if constant.is_empty() { return }
   draft.replace_holes(constant)
-  draft.renumber()
+  draft.renumber(proof_only(changes))
 }
 
 // A stray bracket stays in its hole, since it might pair up with another in the pattern.
