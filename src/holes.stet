@@ -35,6 +35,10 @@ pub data Span { start: Size, end: Size }
 
 pub fn Span.is_in(self, tokens: [Text]) -> Bool { @start <= @end <= tokens.size }
 
+pub spec fn Span.is_apart_from(self, other: Span) -> Bool {
+  @end <= other.start or other.end <= @start
+}
+
 pub fn Span.of(self, tokens: [Text]) -> [Text] {
   require @is_in(tokens)
 

@@ -1,28 +1,58 @@
 // Guesses, from one change alone, which patterns it may be an occurrence of. Each guess is as
 // general as it can be: what the change carries over is in holes, and only the edit is written out.
+must only panic explicitly
+
+part proofs/propose
+
 import ./draft { Draft, Fit }
+import ./filling {
+  covered, filled_cut, filled_join, filled_step, held, other_spans_are_ignored, reproduces,
+}
 import ./holes { Span, piece_nesting }
 import ./operands { operand_holes }
-import ./pattern { Change, Pattern, Piece }
-import ./runs { Run, Taken, common_prefix, common_suffix }
+import ./pattern { Change, Pattern, Piece, filled, holes_in }
+import ./runs {
+  Run, Taken, are_separate_runs, common_prefix, common_suffix, is_all, mark,
+  taken_is_apart_from_free,
+}
+import ./summary { carries_every_hole }
 import ./tokens { partners }
 
 // The places where one hole is used on each side.
 data Uses { before: List<Span>, after: List<Span> }
 
+// Each hole has the same tokens wherever it's used, and no token is in two uses.
+spec fn are_holes_of(holes: [Uses], change: Change) -> Bool {
+  (every uses in holes { uses.is_in(change) })
+    and are_apart(holes.map(uses => uses.before))
+    and are_apart(holes.map(uses => uses.after))
+}
+
 // Each repeated hole multiplies the work of matching a pattern, and real substitutions have few.
 const max_repeated_holes = 3
 
+pub spec fn is_proposal(draft: Draft, changes: [Change], at: Size) -> Bool {
+  draft.is_sound(changes) and draft.fits.size == 1 and draft.fits[0].change == at
+}
+
 // Returns drafts with different patterns, each of which fits just `changes[at]` so far.
 pub fn proposals(changes: [Change], at: Size) -> List<Draft> {
+  require at < changes.size
+  claim terminates
+  claim result.all_distinct(draft => draft.pattern)
+  claim every draft in result { is_proposal(draft, changes, at) }
+
   change = changes[at]
   if change.before == change.after { return [] }
 
   var taken = Taken(change)
-  carried = runs.carried_runs(change, edit taken).map(uses_of)
+  carried = holes_for(runs.carried_runs(change, edit taken), proof_only(change))
 
   var drafts = List<Draft>()
   for guess in [some(carried), with_repeats(change, taken), between_edits(change)] {
+    invariant drafts.all_distinct(earlier => earlier.pattern)
+    invariant every earlier in drafts { is_proposal(earlier, changes, at) }
+
     holes = guess else continue
     draft = with_dots_written(holes, changes, at) else draft_with(holes, changes, at)
     if drafts.any(earlier => earlier.pattern == draft.pattern) { continue }
@@ -32,31 +62,60 @@ pub fn proposals(changes: [Change], at: Size) -> List<Draft> {
   drafts
 }
 
-fn uses_of(run: Run) -> Uses {
-  Uses { before: [run.before_span()], after: [run.after_span()] }
+fn holes_for(carried: [Run], change: ProofOnly<Change>) -> List<Uses> {
+  proved require are_separate_runs(carried, change)
+  claim are_holes_of(result, change)
+
+  carried.map(run => Uses { before: [run.before_span()], after: [run.after_span()] })
 }
 
 // Gives each run that the change copies, or drops a copy of, one hole for all of its uses.
 fn with_repeats(change: Change, carried: Taken) -> List<Uses>? {
+  require carried.is_for(change)
+  claim if result is some(found) { are_holes_of(found, change) }
+
   var taken = Taken(change), holes = List<Uses>()
   for run in runs.repeated_runs(change, carried).first_items(max_repeated_holes) {
+    invariant taken.is_for(change) and are_holes_of(holes, change)
+    invariant every uses in holes { uses.is_all(taken, true) }
+
     tokens = run.before_span().of(change.before)
     before = free_copies(tokens, change.before, taken.before)
     after = free_copies(tokens, change.after, taken.after)
     if before.is_empty() or after.is_empty() { continue }
 
-    for span in before { taken.before[span.start..span.end].fill(true) }
-    for span in after { taken.after[span.start..span.end].fill(true) }
+    proof free_holes_join(holes, [Uses { before, after }], taken, change)
+    mark_all(edit taken.before, before)
+    mark_all(edit taken.after, after)
     holes.push(Uses { before, after })
   }
 
   if holes.is_empty() { return none }
-  holes + runs.carried_runs(change, edit taken).map(uses_of)
+  spec repeated = taken
+  others = holes_for(runs.carried_runs(change, edit taken), proof_only(change))
+  proof free_holes_join(holes, others, repeated, change)
+  holes + others
+}
+
+fn mark_all(edit is_taken: List<Bool>, spans: [Span]) {
+  proved require every span in spans { span.start < span.end <= is_taken.size }
+  claim is_taken.size == old is_taken.size and every span in spans { is_all(is_taken, span, true) }
+  claim every at, was_taken in old is_taken { is_taken[at] or not was_taken }
+
+  for span in spans { mark(edit is_taken, span) }
 }
 
 fn free_copies(wanted: [Text], tokens: [Text], is_taken: [Bool]) -> List<Span> {
+  require wanted.size > 0 and is_taken.size == tokens.size
+  claim are_copies(result, tokens, wanted) and never_overlap(result, result, true)
+  claim every span in result { is_all(is_taken, span, false) }
+
   var copies = List<Span>(), start: Size = 0
   while start + wanted.size <= tokens.size {
+    invariant are_copies(copies, tokens, wanted) and never_overlap(copies, copies, true)
+    invariant every found in copies { found.end <= start and is_all(is_taken, found, false) }
+    decreases tokens.size - start
+
     span = Span { start, end: start + wanted.size }
     if span.of(tokens) == wanted and not is_taken[span.start..span.end].has(true) {
       copies.push(span)
@@ -73,10 +132,19 @@ fn free_copies(wanted: [Text], tokens: [Text], is_taken: [Bool]) -> List<Span> {
 // however it's bracketed. Edits that differ don't get this, since they may be the two ends of one
 // edit, and then the brackets between them show that they were made to the same call.
 fn between_edits(change: Change) -> List<Uses>? {
+  claim if result is some(found) { are_holes_of(found, change) }
+
   unmoved = runs.unmoved_runs(change)
   end_marker = Run { before: change.before.size, after: change.after.size, size: 0 }
   var counts = Map<Change, Int>(), previous = Run { before: 0, after: 0, size: 0 }
-  for run in unmoved + [end_marker] {
+  for at, run in unmoved + [end_marker] {
+    invariant previous
+      == if at == 0 {
+        Run { before: 0, after: 0, size: 0 }
+      } else {
+        (unmoved + [end_marker])[at - 1]
+      }
+
     between = Change {
       before: copy change.before[previous.before_span().end..run.before],
       after: copy change.after[previous.after_span().end..run.after],
@@ -86,29 +154,56 @@ fn between_edits(change: Change) -> List<Uses>? {
     previous = run
   }
 
-  if counts.all((_, count) => count >= 2) { unmoved.map(uses_of) } else { none }
+  if counts.all((_, count) => count >= 2) { holes_for(unmoved, proof_only(change)) } else { none }
 }
 
 // A dot at the end of a hole would hide an operand from its rule, as in `len(«0»items) → «0»count`
 // with `a.` in the hole. Returns none if no dot does.
 fn with_dots_written(holes: [Uses], changes: [Change], at: Size) -> Draft? {
+  proved require at < changes.size and are_holes_of(holes, changes[at])
+  claim if result is some(found) { is_proposal(found, changes, at) }
+
   change = changes[at]
   if holes.all(uses => end_dots(uses, change) == (0, 0)) { return none }
 
-  trimmed = holes.map(uses => {
-    (head, tail) = end_dots(uses, change)
-    Uses {
-      before: uses.before.map(span => Span { start: span.start + head, end: span.end - tail }),
-      after: uses.after.map(span => Span { start: span.start + head, end: span.end - tail }),
-    }
-  })
-
+  trimmed = holes.map(uses => without_end_dots(uses, change))
+  proof parts_are_apart(trimmed.map(uses => uses.before), holes.map(uses => uses.before))
+  proof parts_are_apart(trimmed.map(uses => uses.after), holes.map(uses => uses.after))
   draft = draft_with(trimmed, changes, at)
   if operand_holes(draft.pattern).is_empty() { none } else { draft }
 }
 
+fn without_end_dots(uses: Uses, change: Change) -> Uses {
+  proved require uses.is_in(change)
+  claim result.is_in(change)
+  claim are_inside(result.before, uses.before) and are_inside(result.after, uses.after)
+
+  (head, tail) = end_dots(uses, change)
+  spec wanted = covered(uses.before[0], change.before)
+  Uses {
+    before: shrunk(uses.before, head, tail, proof_only(change.before), proof_only(wanted)),
+    after: shrunk(uses.after, head, tail, proof_only(change.after), proof_only(wanted)),
+  }
+}
+
+fn shrunk(
+  spans: [Span],
+  head: Size,
+  tail: Size,
+  tokens: ProofOnly<List<Text>>,
+  wanted: ProofOnly<List<Text>>,
+) -> List<Span> {
+  proved require are_copies(spans, tokens, wanted) and head + tail < wanted.size
+  claim are_inside(result, spans) and are_copies(result, tokens, wanted[head..wanted.size - tail])
+
+  spans.map(span => Span { start: span.start + head, end: span.end - tail })
+}
+
 // Returns how many dots there are at each end of a filling that has other tokens too.
 fn end_dots(uses: Uses, change: Change) -> (Size, Size) {
+  proved require uses.is_in(change)
+  claim result.0 + result.1 < uses.before[0].end - uses.before[0].start
+
   filling = uses.before[0].of(change.before)
   first = filling.find_where(token => token != ".") else return (0, 0)
   last = filling.find_last_where(token => token != ".") else first
@@ -119,41 +214,104 @@ fn end_dots(uses: Uses, change: Change) -> (Size, Size) {
 fn says_something(pattern: Pattern) -> Bool { pattern.tokens().reading() > 0 }
 
 fn draft_with(holes: [Uses], changes: [Change], at: Size) -> Draft {
+  proved require at < changes.size and are_holes_of(holes, changes[at])
+  claim is_proposal(result, changes, at)
+
   change = changes[at]
+  spans = holes.map(uses => uses.before[0])
+  spec fillings = held(spans, change.before)
   pattern = Pattern {
-    before: pieces_of(change.before, holes.map(uses => uses.before)),
-    after: pieces_of(change.after, holes.map(uses => uses.after)),
+    before: pieces_of(change.before, holes.map(uses => uses.before), proof_only(fillings)),
+    after: pieces_of(change.after, holes.map(uses => uses.after), proof_only(fillings)),
   }
 
-  var spans = holes.map(uses => uses.before[0])
   (head, tail) = shared_ends(pattern, holes)
-  head_end = token_count(pattern.before[..head], spans)
-  tail_start = token_count(pattern.before[..pattern.before.size - tail], spans)
-  spans.push(Span { start: 0, end: head_end })
-  spans.push(Span { start: tail_start, end: change.before.size })
+  proof middles_share_holes(pattern.before, pattern.after, holes, head, tail)
+  proof middles_share_holes(pattern.after, pattern.before, holes, head, tail)
+  with_context(pattern, Fit { change: at, spans }, head, tail, changes)
+}
+
+// Puts the first `head` pieces of both sides in one hole, and the last `tail` in another.
+fn with_context(
+  pattern: Pattern,
+  take fit: Fit,
+  head: Size,
+  tail: Size,
+  changes: [Change],
+) -> Draft {
+  proved require fit.is_right(pattern, changes)
+    and share_ends(pattern.before, pattern.after, head, tail)
+  proved require middle_has_holes_of(pattern.before, pattern.after, head, tail)
+  proved require middle_has_holes_of(pattern.after, pattern.before, head, tail)
+  claim is_proposal(result, changes, old fit.change)
+
+  Pattern { before, after } = pattern
+  source = changes[fit.change].before
+  first_free_hole = fit.spans.size
+  spec had = fit.spans
+  proof filled_in_three(before, head, tail, held(had, source))
+  proof filled_in_three(after, head, tail, held(had, source))
+
+  starts = fit.starts(before, proof_only(source))
+  fit.spans.push(Span { start: 0, end: starts.get(head) else source.size })
+  fit.spans.push(Span { start: starts.get(before.size - tail) else source.size, end: source.size })
+  proof context_fills_alike(before, head, tail, had, fit.spans, source)
+  proof context_fills_alike(after, head, tail, had, fit.spans, source)
 
   var draft = Draft {
     pattern: Pattern {
-      before: in_context(pattern.before[head..pattern.before.size - tail], holes.size),
-      after: in_context(pattern.after[head..pattern.after.size - tail], holes.size),
+      before: in_context(before[head..before.size - tail], first_free_hole),
+      after: in_context(after[head..after.size - tail], first_free_hole),
     },
-    fits: [Fit { change: at, spans }],
+    fits: [fit],
   }
 
+  prove carries_every_hole(draft.pattern)
+  prove draft.fits[0].is_right(draft.pattern, changes)
   draft.renumber(proof_only(changes))
   draft
 }
 
 // Returns the tokens, with hole n in place of each span in `uses[n]`.
-fn pieces_of(tokens: [Text], uses: [List<Span>]) -> List<Piece> {
-  var hole_at = Map<Size, (Size, Span)>()
-  for hole, spans in uses {
-    for span in spans { hole_at[span.start] = (hole, span) }
+fn pieces_of(
+  tokens: [Text],
+  uses: [List<Span>],
+  fillings: ProofOnly<List<List<Text>>>,
+) -> List<Piece> {
+  proved require fillings.size == uses.size and are_apart(uses)
+  proved require every hole, spans in uses {
+    spans.size > 0 and are_copies(spans, tokens, fillings[hole])
   }
 
+  claim filled(result, fillings) == tokens and holes_in(result) <= uses.size
+  claim every hole: Size { hole >= uses.size or result.has(:hole(hole)) }
+  claim every place, piece in result {
+    if piece is :hole(hole) { uses[hole].size > 1 or is_only_at(result, place) }
+  }
+
+  hole_at = by_start(uses)
   var pieces = List<Piece>(), at: Size = 0
   while at < tokens.size {
-    if hole_at.get(at) is some((hole, span)) {
+    invariant at <= tokens.size and filled(pieces, fillings) == tokens[..at]
+    invariant every spans in uses {
+      every span in spans { span.end <= at or at <= span.start }
+    }
+
+    invariant every hole: Size {
+      pieces.has(:hole(hole)) == (hole < uses.size and any span in uses[hole] { span.start < at })
+    }
+
+    invariant every place, piece in pieces {
+      if piece is :hole(hole) {
+        hole < uses.size and (uses[hole].size > 1 or is_only_at(pieces, place))
+      }
+    }
+
+    decreases tokens.size - at
+
+    if hole_at.get(at) is some((hole, nth)) {
+      span = uses[hole][nth]
+      prove uses[hole].size > 1 or not pieces.has(:hole(hole))
       pieces.push(:hole(hole))
       at = span.end
     } else {
@@ -165,9 +323,30 @@ fn pieces_of(tokens: [Text], uses: [List<Span>]) -> List<Piece> {
   pieces
 }
 
+// For each token that a use starts at, returns its hole and which of that hole's uses it is.
+fn by_start(uses: [List<Span>]) -> Map<Size, (Size, Size)> {
+  claim are_starts(result, uses)
+  claim every spans in uses {
+    every span in spans { result.has(span.start) }
+  }
+
+  var found = Map<Size, (Size, Size)>()
+  for hole, spans in uses {
+    for nth, span in spans { found[span.start] = (hole, nth) }
+  }
+
+  found
+}
+
 // Returns how many pieces at the start and at the end only surround the edit. A repeated hole isn't
 // one of them, and nor is a bracket whose partner is part of the edit.
 fn shared_ends(pattern: Pattern, holes: [Uses]) -> (Size, Size) {
+  proved require holes_in(pattern.before) <= holes.size
+  claim share_ends(pattern.before, pattern.after, result.0, result.1)
+  claim every at, piece in pattern.before {
+    result.0 <= at < pattern.before.size - result.1 or not repeats(piece, holes)
+  }
+
   var head = common_prefix(pattern.before, pattern.after)
   head = pattern.before[..head].find_where(piece => is_repeated(piece, holes)) else head
 
@@ -177,9 +356,15 @@ fn shared_ends(pattern: Pattern, holes: [Uses]) -> (Size, Size) {
     tail = min(tail, rest.size - 1 - at)
   }
 
+  spec most = (head, tail)
+  prove share_ends(pattern.before, pattern.after, head, tail)
   for side in [pattern.before, pattern.after] {
+    invariant head <= most.0 and tail <= most.1
+
     paired = partners(side, piece_nesting)
     for at in head..side.size - tail {
+      invariant head <= most.0 and tail <= most.1
+
       partner = paired[at] else continue
       head = min(head, partner)
       tail = min(tail, side.size - 1 - partner)
@@ -189,17 +374,15 @@ fn shared_ends(pattern: Pattern, holes: [Uses]) -> (Size, Size) {
   (head, tail)
 }
 
-fn is_repeated(piece: Piece, holes: [Uses]) -> Bool {
+inline fn is_repeated(piece: Piece, holes: [Uses]) -> Bool {
   piece is :hole(hole) and holes[hole].before.size + holes[hole].after.size > 2
 }
 
 fn in_context(edit_pieces: [Piece], first_free_hole: Size) -> List<Piece> {
+  require first_free_hole < 1 << 56
+
   var pieces: List<Piece> = [:hole(first_free_hole)]
   pieces.extend(edit_pieces)
   pieces.push(:hole(first_free_hole + 1))
   pieces
-}
-
-fn token_count(pieces: [Piece], spans: [Span]) -> Size {
-  pieces.sum(piece => if piece is :hole(hole) { spans[hole].end - spans[hole].start } else { 1 })
 }

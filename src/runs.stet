@@ -1,6 +1,8 @@
 // Finds the runs of tokens that a change carries over, wherever it moves them.
 must only panic explicitly
 
+part proofs/runs
+
 import diff
 import ./holes { Span }
 import ./pattern { Change }
@@ -28,22 +30,6 @@ spec fn are_parts_of(parts: [Run], whole: Run) -> Bool {
   (every run in parts { run.is_part_of(whole) }) and parts.sum(run => run.size) <= whole.size
 }
 
-// A bound on how often a run, and the parts that are cut from it, can come out of the queue.
-spec fn turns(runs: [Run]) -> Int { runs.sum(run => max(2 * run.size - 1, 0)) }
-
-proof fn parts_take_fewer_turns(parts: [Run], whole: Run) {
-  require are_parts_of(parts, whole), parts != [whole], whole.size > 0
-  claim turns(parts) < 2 * whole.size - 1
-
-  prove turns(parts) == 2 * parts.sum(run => run.size) - parts.size
-  prove if parts.size == 1 { parts == [parts[0]] and parts[0].size < whole.size }
-}
-
-proof fn part_is_in(run: Run, whole: Run, change: Change) {
-  about run.is_part_of(whole), whole.is_in(change)
-  claim if run.is_part_of(whole) and whole.is_in(change) { run.is_in(change) }
-}
-
 pub fn Run.before_span(self) -> Span { Span { start: @before, end: @before + @size } }
 
 pub fn Run.after_span(self) -> Span { Span { start: @after, end: @after + @size } }
@@ -68,6 +54,37 @@ pub fn Taken.new(change: Change) -> Taken {
   }
 }
 
+pub fn mark(edit is_taken: List<Bool>, span: Span) {
+  require span.start <= span.end <= is_taken.size
+  claim is_taken.size == old is_taken.size
+  claim every at in 0..is_taken.size {
+    is_taken[at] == ((old is_taken)[at] or span.start <= at < span.end)
+  }
+
+  is_taken[span.start..span.end].fill(true)
+}
+
+// The span has tokens, and they're all taken, or all free.
+pub spec fn is_all(is_taken: [Bool], span: Span, wanted: Bool) -> Bool {
+  span.start < span.end <= is_taken.size
+    and every at in span.start..span.end { is_taken[at] == wanted }
+}
+
+pub spec fn Taken.is_all(self, run: Run, wanted: Bool) -> Bool {
+  is_all(@before, run.before_span(), wanted) and is_all(@after, run.after_span(), wanted)
+}
+
+pub spec fn Run.is_apart_from(self, other: Run) -> Bool {
+  @before_span().is_apart_from(other.before_span())
+    and @after_span().is_apart_from(other.after_span())
+}
+
+pub spec fn are_separate_runs(runs: [Run], change: Change) -> Bool {
+  every at, run in runs {
+    run.is_in(change) and every earlier in 0..at { runs[earlier].is_apart_from(run) }
+  }
+}
+
 // The nth use of a word before is compared with the uses after that are this close to the nth, so
 // that a large change with a common word doesn't take quadratic time.
 const reach = 8
@@ -80,27 +97,38 @@ const reach = 8
 pub fn carried_runs(change: Change, edit taken: Taken) -> List<Run> {
   require taken.is_for(change)
   claim terminates
-  claim taken.is_for(change) and every run in result { run.is_in(change) }
+  claim taken.is_for(change) and are_separate_runs(result, change)
+  claim every run in result { (old taken).is_all(run, false) }
 
   var queue = Heap.of(equal_runs(change), is_better), found = List<Run>()
   while queue.pop(is_better) is some(run) {
-    invariant taken.is_for(change) and every each in found { each.is_in(change) }
+    invariant taken.is_for(change) and are_separate_runs(found, change)
+    invariant every each in found { (old taken).is_all(each, false) and taken.is_all(each, true) }
+    invariant every at, was_taken in old taken.before { taken.before[at] or not was_taken }
+    invariant every at, was_taken in old taken.after { taken.after[at] or not was_taken }
     invariant every each in queue.items() { each.is_in(change) }
     decreases turns(queue.items())
 
     prove run.is_in(change)
     free_runs = split(run, at => taken.before[run.before + at] or taken.after[run.after + at])
+    prove every free in free_runs { taken.is_all(free, false) } by { free_part(free, run, taken) }
     var parts = List<Run>()
     for at, free in free_runs {
-      invariant every each in parts { each.is_part_of(run) }
+      invariant every each in parts { each.is_part_of(run) and taken.is_all(each, false) }
       invariant parts.sum(each => each.size) <= free_runs[..at].sum(each => each.size)
 
       parts.append(natural_parts(free, change.before))
     }
 
     if parts == [run] {
-      taken.before[run.before..run.before + run.size].fill(true)
-      taken.after[run.after..run.after + run.size].fill(true)
+      prove taken.is_all(parts[0], false)
+      prove every each in found { each.is_apart_from(run) } by {
+        taken_is_apart_from_free(taken.before, each.before_span(), run.before_span())
+        taken_is_apart_from_free(taken.after, each.after_span(), run.after_span())
+      }
+
+      mark(edit taken.before, run.before_span())
+      mark(edit taken.after, run.after_span())
       found.push(run)
     } else {
       proof parts_take_fewer_turns(parts, run)
@@ -131,11 +159,15 @@ pub fn repeated_runs(change: Change, carried: Taken) -> List<Run> {
 
 // Returns the runs that an ordinary diff leaves alone, in order.
 pub fn unmoved_runs(change: Change) -> List<Run> {
-  claim every run in result { run.is_in(change) }
+  claim are_separate_runs(result, change)
   claim every at in 1..result.size { result[at].comes_after(result[at - 1]) }
 
   var runs = List<Run>()
   for items in diff.items(change.before, change.after).chunks_by(item => item is :same(_, _)) {
+    invariant every at, each in runs {
+      each.is_in(change) and every earlier in 0..at { each.comes_after(runs[earlier]) }
+    }
+
     some(:same(before, after)) = items.first() else continue
     if before > change.before.size or after > change.after.size { diff_is_wrong() }
     run = Run { before, after, size: items.size }
@@ -254,11 +286,24 @@ fn trimmed(run: Run, before: [Text]) -> Run? {
 }
 
 // Returns the parts of a run that lie between its gaps.
-inline fn split(run: Run, is_gap: fn(Size) -> Bool) -> List<Run> {
+inline fn split(run: Run, is_gap: pure fn(Size) -> Bool) -> List<Run> {
+  claim every each in result {
+    every offset in each.before - run.before..each.before - run.before + each.size {
+      not is_gap(offset)
+    }
+  }
+
   claim are_parts_of(result, run)
 
   var parts = List<Run>(), start: Size = 0
   for at in 0..=run.size {
+    invariant every offset in start..at { not is_gap(offset) }
+    invariant every each in parts {
+      every offset in each.before - run.before..each.before - run.before + each.size {
+        not is_gap(offset)
+      }
+    }
+
     invariant start <= at and parts.sum(each => each.size) <= min(start, run.size)
     invariant every each in parts { each.is_part_of(run) }
 
