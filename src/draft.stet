@@ -28,6 +28,10 @@ pub spec fn Draft.is_right(self, changes: [Change], holes: Int) -> Bool {
     and every fit in @fits { fit.spans.size == holes and fit.is_right(@pattern, changes) }
 }
 
+pub spec fn Draft.is_under_way(self, changes: [Change]) -> Bool {
+  @fits.size > 0 and @is_right(changes, @fits[0].spans.size)
+}
+
 pub spec fn Fit.is_right(self, pattern: Pattern, changes: [Change]) -> Bool {
   @change < changes.size
     and pattern.holes() <= @spans.size
@@ -40,6 +44,18 @@ pub spec fn Fit.is_in(self, changes: [Change]) -> Bool {
 
 pub spec fn have_same_changes(a: [Fit], b: [Fit]) -> Bool {
   a.size == b.size and every at in 0..a.size { a[at].change == b[at].change }
+}
+
+// Every change that the draft fits is one that `wider` fits.
+pub spec fn Draft.is_among(self, wider: Draft) -> Bool {
+  every fit in @fits {
+    any other in wider.fits { other.change == fit.change }
+  }
+}
+
+// A group can be made of it.
+pub spec fn Draft.is_ready(self, changes: [Change]) -> Bool {
+  @is_sound(changes) and @fits.size >= 2
 }
 
 pub fn Fit.filling(self, changes: [Change], hole: Size) -> [Text] {
@@ -140,7 +156,7 @@ fn may_start_at(starts: [Size], side: [Piece], tokens: [Text], rules: [Rule]) ->
 // Numbers the holes in the order that they appear, and forgets those that no longer do. Patterns
 // that differed only in their numbers are then equal.
 pub fn Draft.renumber(edit self, changes: ProofOnly<List<Change>>) {
-  proved require @fits.size > 0 and @is_right(changes, @fits[0].spans.size)
+  proved require @is_under_way(changes)
   claim @is_sound(changes) and have_same_changes(@fits, old @fits)
 
   spec was = self

@@ -1,15 +1,29 @@
 // A proposal writes out only the edit, so `f(a)` → `f(a, x)` begins as "insert `, x` somewhere".
 // This module writes out what a group's changes share around the edit too, so the pattern says
 // where.
-import ./draft { Draft }
+must only panic explicitly
+
+part proofs/tighten
+
+import ./draft { Draft, Fit, have_same_changes, is_recut, replacing_keeps_right }
+import ./filling { covered, given }
 import ./holes { Span, enclosed_holes, leading_context, trailing_context }
 import ./operands { operand_holes }
-import ./pattern { Change, Piece }
+import ./pattern { Change, Piece, filled, holes_in }
 import ./rejoin { rejoin_operands }
 import ./tokens { innermost_open_bracket, is_word, nesting, partners }
 
 // A token to move from a hole into the pattern, and where it is in each change that has it there.
 data Step { hole: Size, token: Text, places: Map<Size, Size> }
+
+spec fn Step.suits(self, fits: [Fit], changes: [Change]) -> Bool {
+  (every change, _ in @places {
+    any fit in fits { fit.change == change }
+  })
+    and every fit in fits {
+      if @places.get(fit.change) is some(at) { has_token_at(fit, @hole, at, @token, changes) }
+    }
+}
 
 // The operand rule is about holes, so a pattern that writes out an operand is no longer held to it.
 // `keep_operands` leaves such holes whole.
@@ -22,6 +36,9 @@ const max_tries = 100
 // when 599 calls of `f` gain an argument and one call of `g` does, that minority is left out.
 // They're the changes that a reviewer most needs to see.
 pub fn tightened(take draft: Draft, changes: [Change], mode: Mode) -> Draft {
+  proved require draft.is_ready(changes)
+  claim result.is_ready(changes) and result.is_among(old draft)
+
   settle(edit draft, changes, mode)
   draft = grown(draft, changes, draft.fits.size, mode)
 
@@ -37,6 +54,8 @@ pub fn tightened(take draft: Draft, changes: [Change], mode: Mode) -> Draft {
 
 // A name that every change has says where the pattern applies, even if it's kept in a hole.
 fn is_vague(draft: Draft, changes: [Change], mode: Mode) -> Bool {
+  proved require draft.is_ready(changes)
+
   draft.pattern.is_vague() and not kept_holes(draft, changes, mode).any(hole => {
     constant_filling(draft, hole, changes) is some(held) and held.any(token => is_word(token))
   })
@@ -44,8 +63,14 @@ fn is_vague(draft: Draft, changes: [Change], mode: Mode) -> Bool {
 
 // While the pattern is vague, a step only has to suit `quorum` of the changes.
 fn grown(take draft: Draft, changes: [Change], quorum: Size, mode: Mode) -> Draft {
+  proved require draft.is_ready(changes) and quorum >= 2
+  claim result.is_ready(changes) and result.is_among(old draft)
+
   var steps = next_steps(draft, changes, quorum, mode)
   for _ in 0..max_tries {
+    invariant draft.is_ready(changes) and draft.is_among(old draft)
+    invariant every each in steps { each.suits(draft.fits, changes) and each.places.size >= 2 }
+
     step = steps.pop() else break
     next = after_step(draft, step, changes, mode) else continue
     if is_chance_dot(draft, step, next, changes) { continue }
@@ -59,6 +84,8 @@ fn grown(take draft: Draft, changes: [Change], quorum: Size, mode: Mode) -> Draf
 // Expressions that are wrapped or moved whole may happen to end alike, as `a + b.x` and `c.x` do.
 // Writing out their dot brings in the operand rule, which shouldn't cost them their whole group.
 fn is_chance_dot(draft: Draft, step: Step, next: Draft, changes: [Change]) -> Bool {
+  proved require next.is_ready(changes)
+
   if step.token != "." or step.hole == trailing_context(draft.pattern) { return false }
   if operand_holes(next.pattern).size <= operand_holes(draft.pattern).size { return false }
 
@@ -71,6 +98,8 @@ fn is_chance_dot(draft: Draft, step: Step, next: Draft, changes: [Change]) -> Bo
 // Returns the holes to leave whole. If no change keeps the operand rule, the operands may still be
 // behind something that they all share, such as `await`.
 fn kept_holes(draft: Draft, changes: [Change], mode: Mode) -> Set<Size> {
+  proved require draft.is_sound(changes)
+
   if mode == :write_all { return Set() }
 
   var kept = operand_holes(draft.pattern)
@@ -82,6 +111,9 @@ fn kept_holes(draft: Draft, changes: [Change], mode: Mode) -> Set<Size> {
 // the ends of each hole. A hole between brackets is left whole, since it's a call's arguments or
 // the like, and what those share is mostly chance.
 fn next_steps(draft: Draft, changes: [Change], quorum: Size, mode: Mode) -> List<Step> {
+  proved require draft.is_ready(changes) and quorum >= 2
+  claim every step in result { step.suits(draft.fits, changes) and step.places.size >= 2 }
+
   pattern = draft.pattern
   enclosed = enclosed_holes(pattern.before)
   leading = leading_context(pattern)
@@ -91,6 +123,8 @@ fn next_steps(draft: Draft, changes: [Change], quorum: Size, mode: Mode) -> List
 
   var steps = List<Step>()
   for hole in 0..draft.fits[0].spans.size {
+    invariant every step in steps { step.suits(draft.fits, changes) }
+
     if enclosed.has(hole) or kept.has(hole) { continue }
     if hole != leading { steps.append(steps_at(draft, hole, changes, _ => 0)) }
     if hole != trailing and not tied_to_dot.has(hole) {
@@ -106,14 +140,29 @@ fn next_steps(draft: Draft, changes: [Change], quorum: Size, mode: Mode) -> List
 
   needed = if needs_name { quorum } else { draft.fits.size }
   steps.retain(step => step.places.size >= needed)
+  prove every step in steps { step.suits(draft.fits, changes) }
+  spec unsorted = steps
   steps.sort_by(step => -step.places.size)
+  proof permutation_all(steps, unsorted, step => step.suits(draft.fits, changes))
   steps.reversed()
 }
 
 // Returns a step for each token that `pick` finds in the fillings of a hole.
-fn steps_at(draft: Draft, hole: Size, changes: [Change], pick: fn([Text]) -> Int?) -> List<Step> {
+fn steps_at(
+  draft: Draft,
+  hole: Size,
+  changes: [Change],
+  pick: pure fn([Text]) -> Int?,
+) -> List<Step> {
+  proved require draft.is_ready(changes) and hole < draft.pattern.holes()
+  claim every step in result { step.suits(draft.fits, changes) }
+
   var places_by_token = Map<Text, Map<Size, Size>>()
   for fit in draft.fits {
+    invariant every token, places in places_by_token {
+      Step { hole, token, places }.suits(draft.fits, changes)
+    }
+
     filling = fit.filling(changes, hole)
     if filling.is_empty() { continue }
     at = pick(filling) else continue
@@ -126,12 +175,19 @@ fn steps_at(draft: Draft, hole: Size, changes: [Change], pick: fn([Text]) -> Int
 // A bracket brings its partner along where it can. Returns none if the step would leave a filling
 // that breaks the shape rules.
 fn after_step(draft: Draft, step: Step, changes: [Change], mode: Mode) -> Draft? {
+  proved require draft.is_ready(changes)
+    and step.suits(draft.fits, changes)
+    and step.places.size >= 2
+  claim if result is some(next) { next.is_ready(changes) and next.is_among(draft) }
+
   var alone = copy draft
   alone.fits.retain(fit => step.places.has(fit.change))
-  write_out(edit alone, step)
+  proof two_places_keep_two_fits(draft.fits, alone.fits, step.places)
+  prove step.suits(alone.fits, changes)
+  write_out(edit alone, step, proof_only(changes))
   if partner_step(alone, step, changes) is some(partner) {
     var paired = copy alone
-    write_out(edit paired, partner)
+    write_out(edit paired, partner, proof_only(changes))
     settle(edit paired, changes, mode)
     if paired.follows_shape_rules(changes) { return paired }
   }
@@ -143,10 +199,29 @@ fn after_step(draft: Draft, step: Step, changes: [Change], mode: Mode) -> Draft?
 // Returns the step for a bracket's partner, if that's the same token in the same hole in every
 // change.
 fn partner_step(draft: Draft, bracket: Step, changes: [Change]) -> Step? {
+  proved require draft.is_under_way(changes)
+  proved require every fit in draft.fits {
+    bracket.places.get(fit.change) is some(at) and at < changes[fit.change].before.size
+  }
+
+  claim if result is some(step) {
+    step.suits(draft.fits, changes) and every fit in draft.fits { step.places.has(fit.change) }
+  }
+
   if nesting(bracket.token) == 0 { return none }
 
   var places = Map<Size, Size>(), found = Set<(Size, Text)>()
-  for fit in draft.fits {
+  for nth, fit in draft.fits {
+    invariant every change, _ in places {
+      any done in 0..nth { draft.fits[done].change == change }
+    }
+
+    invariant every done in 0..nth {
+      places.get(draft.fits[done].change) is some(place) and any each in found.keys() {
+        has_token_at(draft.fits[done], each.0, place, each.1, changes)
+      }
+    }
+
     tokens = changes[fit.change].before
     at = try partners(tokens, nesting)[bracket.places[fit.change]]
     hole = try fit.spans.find_where(span => span.start <= at < span.end)
@@ -159,44 +234,94 @@ fn partner_step(draft: Draft, bracket: Step, changes: [Change]) -> Step? {
 }
 
 // Splits a hole in two, with the step's token between them.
-fn write_out(edit draft: Draft, step: Step) {
+fn write_out(edit draft: Draft, step: Step, changes: ProofOnly<List<Change>>) {
+  proved require draft.is_under_way(changes) and step.suits(draft.fits, changes)
+  proved require every fit in draft.fits { step.places.has(fit.change) }
+  claim draft.is_under_way(changes) and have_same_changes(draft.fits, old draft.fits)
+
   rest = draft.fits[0].spans.size
-  pieces: List<Piece> = [:hole(step.hole), :token(step.token), :hole(rest)]
-  draft.replace_holes(Map.of_pairs([(step.hole, pieces)]))
-  for edit fit in draft.fits {
+  var replacements = Map<Size, List<Piece>>()
+  replacements[step.hole] = [:hole(step.hole), :token(step.token), :hole(rest)]
+  spec pieces = replacements[step.hole]
+  prove every hole: Size {
+    replacements.get(hole) == if hole == step.hole { some(pieces) } else { none }
+  }
+
+  draft.replace_holes(replacements)
+  for nth, edit fit in draft.fits {
+    invariant every done in 0..nth {
+      draft.fits[done].spans.size == rest + 1
+        and is_recut((old draft.fits)[done], draft.fits[done], replacements, changes)
+    }
+
+    spec was = fit
     span = fit.spans[step.hole]
     at = step.places[fit.change]
     fit.spans[step.hole] = Span { start: span.start, end: at }
     fit.spans.push(Span { start: at + 1, end: span.end })
+    proof three_pieces(pieces, filling.held(fit.spans, changes[fit.change].before))
+    prove fit.spells(pieces, span, changes)
+    prove is_recut(was, fit, replacements, changes)
   }
+
+  proof replacing_keeps_right(old draft, draft, replacements, changes, rest + 1)
 }
 
 // Writes out each hole whose filling never varies. Those that are always empty go first, since the
 // rules depend on what stands next to a hole.
 fn settle(edit draft: Draft, changes: [Change], mode: Mode) {
+  proved require draft.is_under_way(changes)
+  claim draft.is_sound(changes) and have_same_changes(draft.fits, old draft.fits)
+
   var empty = Map<Size, List<Piece>>()
   for hole in 0..draft.fits[0].spans.size {
+    invariant are_constants(empty, draft, changes)
+
     if draft.fits.all(fit => fit.filling(changes, hole).is_empty()) { empty[hole] = [] }
   }
 
-  draft.replace_holes(empty)
-  draft.renumber(proof_only(changes))
+  write_constants(edit draft, empty, proof_only(changes))
 
   kept = kept_holes(draft, changes, mode)
   var constant = Map<Size, List<Piece>>()
   for hole in 0..draft.fits[0].spans.size {
+    invariant are_constants(constant, draft, changes)
+
     if not kept.has(hole) and constant_filling(draft, hole, changes) is some(held) {
-      constant[hole] = held.map(token => Piece.token(token))
+      pieces = held.map(token => Piece.token(token))
+      prove every fit in draft.fits { fit.spells(pieces, fit.spans[hole], changes) } by {
+        tokens_fill_as_themselves(pieces, held, filling.held(fit.spans, changes[fit.change].before))
+      }
+
+      constant[hole] = pieces
     }
   }
 
-  if constant.is_empty() { return }
-  draft.replace_holes(constant)
-  draft.renumber(proof_only(changes))
+  if not constant.is_empty() { write_constants(edit draft, constant, proof_only(changes)) }
+}
+
+fn write_constants(
+  edit draft: Draft,
+  constants: Map<Size, List<Piece>>,
+  changes: ProofOnly<List<Change>>,
+) {
+  proved require draft.is_under_way(changes) and are_constants(constants, draft, changes)
+  claim draft.is_sound(changes) and have_same_changes(draft.fits, old draft.fits)
+
+  draft.replace_holes(constants)
+  proof replacing_keeps_right(old draft, draft, constants, changes, draft.fits[0].spans.size)
+  draft.renumber(changes)
 }
 
 // A stray bracket stays in its hole, since it might pair up with another in the pattern.
 fn constant_filling(draft: Draft, hole: Size, changes: [Change]) -> [Text]? {
+  proved require draft.is_sound(changes) and draft.fits.size > 0 and hole < draft.pattern.holes()
+  claim if result is some(tokens) {
+    every fit in draft.fits {
+      covered(fit.spans[hole], changes[fit.change].before) == tokens
+    }
+  }
+
   first = draft.fits[0].filling(changes, hole)
   never_varies = draft.fits.all(fit => fit.filling(changes, hole) == first)
   if never_varies and is_balanced(first) { first } else { none }
