@@ -70,3 +70,13 @@ pub proof fn other_spans_are_ignored(side: [Piece], a: [Span], b: [Span], source
 
   filled_alike(side, held(a, source), side, held(b, source))
 }
+
+pub proof fn tokens_fill_as_themselves(pieces: [Piece], tokens: [Text], fillings: [List<Text>]) {
+  require pieces.size == tokens.size,
+    every at, piece in pieces { piece is :token(token) and token == tokens[at] }
+  claim filled(pieces, fillings) == tokens and holes_in(pieces) == 0
+
+  if pieces.size > 0 {
+    tokens_fill_as_themselves(pieces[..pieces.size - 1], tokens[..tokens.size - 1], fillings)
+  }
+}

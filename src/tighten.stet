@@ -6,7 +6,7 @@ must only panic explicitly
 part proofs/tighten
 
 import ./draft { Draft, Fit, have_same_changes, is_recut, replacing_keeps_right }
-import ./filling { covered, given }
+import ./filling { covered, given, tokens_fill_as_themselves }
 import ./holes { Span, enclosed_holes, leading_context, trailing_context }
 import ./operands { operand_holes }
 import ./pattern { Change, Piece, filled, holes_in }

@@ -22,16 +22,6 @@ spec fn are_constants(constants: Map<Size, List<Piece>>, draft: Draft, changes: 
   }
 }
 
-proof fn tokens_fill_as_themselves(pieces: [Piece], tokens: [Text], fillings: [List<Text>]) {
-  require pieces.size == tokens.size,
-    every at, piece in pieces { piece is :token(token) and token == tokens[at] }
-  claim filled(pieces, fillings) == tokens and holes_in(pieces) == 0
-
-  if pieces.size > 0 {
-    tokens_fill_as_themselves(pieces[..pieces.size - 1], tokens[..tokens.size - 1], fillings)
-  }
-}
-
 proof fn two_places_keep_two_fits(fits: [Fit], kept: [Fit], places: Map<Size, Size>) {
   require places.size >= 2,
     every change, _ in places {
