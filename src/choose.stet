@@ -1,4 +1,6 @@
 // Picks the patterns that save the most reading, and gives each change to at most one of them.
+must only panic explicitly
+
 import ./arguments { by_argument_count }
 import ./draft { Draft, Fit }
 import ./holes { leading_context, trailing_context }
@@ -6,16 +8,27 @@ import ./operands { operand_holes }
 import ./pattern { Change, Pattern }
 import ./pool { Pool }
 import ./propose { proposals }
-import ./summary { Placement, Summary, summarize }
+import ./summary {
+  Placement, Summary, are_faithful, are_rightly_placed, is_faithful, summarize, times_listed,
+  times_placed,
+}
 import ./tighten { tightened }
 
 // `rank` is the draft's position among the proposals, which settles ties.
-data Offer { saving: Int, rank: Size, draft: Draft }
+data Offer { saving: i128, rank: Size, draft: Draft }
 
 pub fn group_changes(changes: [Change], effort: Size) -> Summary {
+  claim every change: Int {
+    times_listed(result, change) == Int(0 <= change < changes.size)
+  }
+
+  claim every group in result.groups { is_faithful(group, changes) }
+
   var pool = Pool(changes), offers = Heap<Offer>()
   pool.allow(effort)
   for rank, proposed in take proposed_drafts(changes) {
+    invariant pool.changes == changes and are_sound(offers.items(), changes)
+
     var draft = proposed
     pool.add_fits(edit draft)
     if draft.fits.size < 2 { continue }
@@ -27,28 +40,72 @@ pub fn group_changes(changes: [Change], effort: Size) -> Summary {
 
   var patterns = List<Pattern>(), placements = List<Placement?>.filled(changes.size, none)
   while take_best(edit offers, placements, changes) is some(offer) {
+    invariant pool.changes == changes and are_sound(offers.items(), changes)
+    invariant are_faithful(changes, patterns, placements) and has_none_placed(pool, placements)
+
     tight = tightened(offer.draft, changes, :keep_operands)
     if not tight.follows_rules(changes) {
       for draft in take sorted_out(offer.draft, tight, edit pool, changes) {
+        invariant are_sound(offers.items(), changes)
+
         offers.push(Offer { saving: saving(draft, changes), rank: offer.rank, draft }, is_better)
       }
 
       continue
     }
 
+    prove are_unplaced(tight.fits, placements)
     draft = finished(tight, edit pool, changes)
-    for fit in draft.fits {
-      placements[fit.change] = Placement { pattern: patterns.size, fillings: fit.fillings(changes) }
-      pool.remove(fit.change)
-    }
-
-    patterns.push(draft.pattern)
+    place(draft, edit patterns, edit placements, edit pool, changes)
 
     // Any changes that tightening left out may still have the looser pattern in common.
     offers.push(offer, is_better)
   }
 
   summarize(changes, patterns, placements)
+}
+
+spec fn are_sound(offers: [Offer], changes: [Change]) -> Bool {
+  every offer in offers { offer.draft.is_sound(changes) }
+}
+
+spec fn are_unplaced(fits: [Fit], placements: [Placement?]) -> Bool {
+  every fit in fits {
+    fit.change < placements.size and placements[fit.change] is none
+  }
+}
+
+// A change that has been placed is out of the pool, so no later group can take it away.
+spec fn has_none_placed(pool: Pool, placements: [Placement?]) -> Bool {
+  pool.steps.size == placements.size
+    and every at, placement in placements { placement is none or pool.steps[at] <= 0 }
+}
+
+// Makes a group of the draft's changes.
+fn place(
+  draft: Draft,
+  edit patterns: List<Pattern>,
+  edit placements: List<Placement?>,
+  edit pool: Pool,
+  changes: [Change],
+) {
+  proved require draft.is_ready(changes) and are_unplaced(draft.fits, placements)
+  proved require are_faithful(changes, patterns, placements) and has_none_placed(pool, placements)
+  claim are_faithful(changes, patterns, placements) and has_none_placed(pool, placements)
+  claim pool.changes == old pool.changes
+
+  number = patterns.size
+  patterns.push(draft.pattern)
+  for done, fit in draft.fits {
+    invariant are_rightly_placed(changes, patterns, placements)
+      and has_none_placed(pool, placements)
+    invariant are_unplaced(draft.fits[done..], placements)
+    invariant times_placed(placements, number) >= done
+    invariant every earlier in 0..number { times_placed(placements, earlier) >= 2 }
+
+    placements[fit.change] = Placement { pattern: number, fillings: fit.fillings(changes) }
+    pool.remove(fit.change)
+  }
 }
 
 // Some fits of `tight`, which was made from `offered`, break its rules. Returns the drafts to offer
@@ -60,11 +117,16 @@ fn sorted_out(
   edit pool: Pool,
   changes: [Change],
 ) -> List<Draft> {
+  proved require offered.is_sound(changes) and tight.is_sound(changes) and pool.changes == changes
+  claim pool.has_spent(old pool) and every each in result { each.is_sound(changes) }
+
   judged = Set.of(tight.fits.map(fit => fit.change))
   offered.fits.retain(fit => not judged.has(fit.change))
 
   var drafts: List<Draft> = [offered]
   for counted in take by_argument_count(tight, changes) {
+    invariant pool.has_spent(old pool) and every each in drafts { each.is_sound(changes) }
+
     var draft = counted
     draft.drop_rule_breakers(changes)
     if draft.fits.size < 2 { continue }
@@ -82,6 +144,12 @@ fn sorted_out(
 // let in a change that their rule keeps out, as `items.size() → len(items)` would
 // `self.len(items)`.
 fn finished(take draft: Draft, edit pool: Pool, changes: [Change]) -> Draft {
+  proved require draft.is_ready(changes) and pool.changes == changes
+  claim result.is_ready(changes) and pool.has_spent(old pool)
+  claim every fit in result.fits {
+    (old pool.steps)[fit.change] > 0 or any had in old draft.fits { had.change == fit.change }
+  }
+
   pool.add_fits(edit draft)
   if operand_holes(draft.pattern).is_empty() { return draft }
 
@@ -95,10 +163,29 @@ fn finished(take draft: Draft, edit pool: Pool, changes: [Change]) -> Draft {
 
 // The drafts that more changes proposed come first, so they're tried before steps can run out.
 fn proposed_drafts(changes: [Change]) -> List<Draft> {
+  claim every each in result { each.is_sound(changes) }
+
   var fits = Map<Pattern, List<Fit>>()
   for at in 0..changes.size {
-    for draft in take proposals(changes, at) {
-      fits.get_or_insert(draft.pattern, []).extend(draft.fits)
+    invariant every pattern, proposers in fits {
+      Draft { pattern, fits: proposers }.is_sound(changes)
+        and every fit in proposers { fit.change < at }
+    }
+
+    proposed = proposals(changes, at)
+    for nth, draft in proposed {
+      invariant every pattern, proposers in fits {
+        Draft { pattern, fits: proposers }.is_sound(changes)
+          and every fit in proposers { fit.change <= at }
+      }
+
+      invariant every later in proposed[nth..] {
+        if fits.get(later.pattern) is some(proposers) {
+          every fit in proposers { fit.change < at }
+        }
+      }
+
+      fits.get_or_insert(draft.pattern, []).push(draft.fits[0])
     }
   }
 
@@ -110,7 +197,15 @@ fn proposed_drafts(changes: [Change]) -> List<Draft> {
 // Removes and returns the offer that saves the most on the changes that aren't placed yet. A saving
 // can only fall, so it's only worked out again when its offer comes to the front.
 fn take_best(edit offers: Heap<Offer>, placements: [Placement?], changes: [Change]) -> Offer? {
+  proved require are_sound(offers.items(), changes) and placements.size == changes.size
+  claim are_sound(offers.items(), changes)
+  claim if result is some(best) {
+    best.draft.is_ready(changes) and are_unplaced(best.draft.fits, placements)
+  }
+
   loop {
+    invariant are_sound(offers.items(), changes)
+
     var offer = try offers.pop(is_better)
     offer.draft.fits.retain(fit => placements[fit.change] is none)
     if offer.draft.fits.size < 2 { continue }
@@ -122,12 +217,14 @@ fn take_best(edit offers: Heap<Offer>, placements: [Placement?], changes: [Chang
   }
 }
 
-fn is_better(a: Offer, b: Offer) -> Bool { (-a.saving, a.rank) < (-b.saving, b.rank) }
+fn is_better(a: Offer, b: Offer) -> Bool { (b.saving, a.rank) < (a.saving, b.rank) }
 
 // The reviewer reads the pattern in place of its changes, and needn't read its context.
-fn saving(draft: Draft, changes: [Change]) -> Int {
+fn saving(draft: Draft, changes: [Change]) -> i128 {
+  proved require draft.is_sound(changes)
+
   pattern = draft.pattern
   contexts = [leading_context(pattern), trailing_context(pattern)].count(hole => hole is not none)
   pieces = pattern.before.size + pattern.after.size - 2 * contexts
-  draft.fits.sum(fit => changes[fit.change].reading()) - pieces
+  draft.fits.sum(fit => i128(changes[fit.change].reading())) - pieces
 }

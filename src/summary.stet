@@ -1,6 +1,8 @@
-// The result, and what it promises. The search only suggests patterns and fillings. They reach the
-// caller through this module, so a bug in the search can't lose a change or misdescribe one.
-import ./pattern { Change, Pattern, Piece, filled }
+// The result, and what it promises. The search only says where each change goes. The lists are made
+// here, so that none can be lost or listed twice.
+must only panic explicitly
+
+import ./pattern { Change, Pattern, filled }
 
 // `change` is a position in the list of changes, and `fillings[n]` is what hole n holds there.
 pub data Occurrence { change: Size, fillings: List<List<Text>> }
@@ -23,6 +25,36 @@ pub data Summary {
 // Where the search put a change. `pattern` is a position in its list of patterns.
 pub data Placement { pattern: Size, fillings: List<List<Text>> }
 
+// Every pattern has two changes or more, and stands for each of them.
+pub spec fn are_faithful(changes: [Change], patterns: [Pattern], placements: [Placement?]) -> Bool {
+  are_rightly_placed(changes, patterns, placements) and every number, pattern in patterns {
+    carries_every_hole(pattern) and times_placed(placements, number) >= 2
+  }
+}
+
+pub spec fn are_rightly_placed(
+  changes: [Change],
+  patterns: [Pattern],
+  placements: [Placement?],
+) -> Bool {
+  placements.size == changes.size and every at, placement in placements {
+    if placement is some(each) {
+      patterns.get(each.pattern) is some(pattern)
+        and stands_for(pattern, each.fillings, changes[at])
+    }
+  }
+}
+
+pub spec fn times_placed(placements: [Placement?], pattern: Int) -> Int {
+  placements.count(placement => placement is some(each) and each.pattern == pattern)
+}
+
+spec fn stands_for(pattern: Pattern, fillings: [List<Text>], change: Change) -> Bool {
+  pattern.holes() <= fillings.size
+    and filled(pattern.before, fillings) == change.before
+    and filled(pattern.after, fillings) == change.after
+}
+
 // Lists each change under the pattern that it was placed in, or else among the leftovers.
 pub fn summarize(
   changes: [Change],
@@ -30,6 +62,7 @@ pub fn summarize(
   take placements: List<Placement?>,
 ) -> Summary {
   require placements.size == changes.size
+  proved require are_faithful(changes, patterns, placements)
   claim every change: Int {
     times_listed(result, change) == Int(0 <= change < changes.size)
   }
@@ -43,6 +76,14 @@ pub fn summarize(
 
   for at, placement in take placements {
     invariant every change: Int { times_listed(summary, change) == Int(0 <= change < at) }
+    invariant summary.groups.size == patterns.size
+    invariant every number, group in summary.groups {
+      group.pattern == patterns[number]
+        and group.occurrences.size == times_placed((old placements)[..at], number)
+        and every each in group.occurrences {
+          each.change < at and stands_for(group.pattern, each.fillings, changes[each.change])
+        }
+    }
 
     if placement is some(Placement { pattern, fillings }) {
       summary.groups[pattern].occurrences.push(Occurrence { change: at, fillings })
@@ -51,30 +92,7 @@ pub fn summarize(
     }
   }
 
-  if not summary.groups.all(group => passes_check(group, changes)) {
-    panic("the search made a group that doesn't stand for its changes")
-  }
-
   summary
-}
-
-fn passes_check(group: Group, changes: [Change]) -> Bool {
-  claim if result { is_faithful(group, changes) }
-
-  pattern = group.pattern
-  group.occurrences.size >= 2
-    and has_holes_of(pattern.before, pattern.after)
-    and has_holes_of(pattern.after, pattern.before)
-    and group.occurrences.all(each => pattern.fill(each.fillings) == changes[each.change])
-}
-
-fn has_holes_of(side: [Piece], other: [Piece]) -> Bool {
-  claim result == every piece in other {
-    if piece is :hole(_) { side.has(piece) }
-  }
-
-  pieces = Set.of(side)
-  other.all(piece => piece is :token(_) or pieces.has(piece))
 }
 
 pub spec fn times_listed(summary: Summary, change: Int) -> Int {

@@ -16,18 +16,19 @@ test "a change is listed under its pattern, or else left over" {
   summary = summarize(renames(), [rename], [placed("a"), none, placed("b")])
   expect summary.groups == [group_of(rename, [(0, "a"), (2, "b")])]
   expect summary.leftovers == [1]
+  claim is_faithful(summary.groups[0], renames())
 }
 
-test "the check refuses a lone occurrence, and one that isn't reproduced" {
+test "the claim refuses a lone occurrence, and one that isn't reproduced" {
   rename = pattern_of("old $0", "new $0")
-  expect not passes_check(group_of(rename, [(0, "a")]), renames())
-  expect not passes_check(group_of(rename, [(0, "a"), (2, "a")]), renames())
+  claim not is_faithful(group_of(rename, [(0, "a")]), renames())
+  claim not is_faithful(group_of(rename, [(0, "a"), (2, "a")]), renames())
 }
 
-test "the check refuses a hole that would add or delete unseen tokens" {
+test "the claim refuses a hole that would add or delete unseen tokens" {
   additions = [change("f", "f a"), change("f", "f b")]
-  expect not passes_check(group_of(pattern_of("f", "f $0"), [(0, "a"), (1, "b")]), additions)
+  claim not is_faithful(group_of(pattern_of("f", "f $0"), [(0, "a"), (1, "b")]), additions)
 
   deletions = [change("f a", "f"), change("f b", "f")]
-  expect not passes_check(group_of(pattern_of("f $0", "f"), [(0, "a"), (1, "b")]), deletions)
+  claim not is_faithful(group_of(pattern_of("f $0", "f"), [(0, "a"), (1, "b")]), deletions)
 }
