@@ -34,6 +34,8 @@ pub fn condense(
   unchanged: [List<Text>] = [],
   effort: Size = default_effort,
 ) -> Summary {
+  claim terminates
+
   claim every change: Int {
     times_listed(result, change) == Int(0 <= change < changes.size)
   }

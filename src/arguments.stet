@@ -37,7 +37,9 @@ pub fn by_argument_count(draft: Draft, changes: [Change]) -> List<Draft> {
   for counts, fits in fits_by_counts {
     invariant every each in drafts { each.is_sound(changes) }
 
-    drafts.push(with_holes_split(Draft { pattern: draft.pattern, fits }, holes, counts, changes))
+    drafts.push(
+      with_holes_split(Draft { pattern: copy draft.pattern, fits }, holes, counts, changes)
+    )
   }
 
   drafts

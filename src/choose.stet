@@ -1,6 +1,8 @@
 // Picks the patterns that save the most reading, and gives each change to at most one of them.
 must only panic explicitly
 
+part proofs/choose
+
 import ./arguments { by_argument_count }
 import ./draft { Draft, Fit }
 import ./holes { leading_context, trailing_context }
@@ -14,10 +16,13 @@ import ./summary {
 }
 import ./tighten { tightened }
 
-// `rank` is the draft's position among the proposals, which settles ties.
-data Offer { saving: i128, rank: Size, draft: Draft }
+// `rank` is the draft's position among the proposals, which settles ties. `sortings` is how many
+// more times it, or what's made of it, may be sorted out.
+data Offer { saving: i128, rank: Size, sortings: Int, draft: Draft }
 
 pub fn group_changes(changes: [Change], effort: Size) -> Summary {
+  claim terminates
+
   claim every change: Int {
     times_listed(result, change) == Int(0 <= change < changes.size)
   }
@@ -26,13 +31,14 @@ pub fn group_changes(changes: [Change], effort: Size) -> Summary {
 
   var pool = Pool(changes), offers = Heap<Offer>()
   pool.allow(effort)
+  sortings = most_sortings(changes)
   for rank, proposed in take proposed_drafts(changes) {
     invariant pool.changes == changes and are_sound(offers.items(), changes)
 
     var draft = proposed
     pool.add_fits(edit draft)
     if draft.fits.size < 2 { continue }
-    offers.push(Offer { saving: saving(draft, changes), rank, draft }, is_better)
+    offers.push(Offer { saving: saving(draft, changes), rank, sortings, draft }, is_better)
   }
 
   // Steps that went on hopeless proposals mustn't keep a change out of a pattern that's chosen.
@@ -42,15 +48,12 @@ pub fn group_changes(changes: [Change], effort: Size) -> Summary {
   while take_best(edit offers, placements, changes) is some(offer) {
     invariant pool.changes == changes and are_sound(offers.items(), changes)
     invariant are_faithful(changes, patterns, placements) and has_none_placed(pool, placements)
+    decreases (unplaced(placements), turns(offers.items()))
 
     tight = tightened(offer.draft, changes, :keep_operands)
     if not tight.follows_rules(changes) {
-      for draft in take sorted_out(offer.draft, tight, edit pool, changes) {
-        invariant are_sound(offers.items(), changes)
-
-        offers.push(Offer { saving: saving(draft, changes), rank: offer.rank, draft }, is_better)
-      }
-
+      if offer.sortings <= 0 { continue }
+      offer_instead(offer, sorted_out(offer.draft, tight, edit pool, changes), edit offers, changes)
       continue
     }
 
@@ -81,6 +84,37 @@ spec fn has_none_placed(pool: Pool, placements: [Placement?]) -> Bool {
     and every at, placement in placements { placement is none or pool.steps[at] <= 0 }
 }
 
+// Sorting a draft out is meant to shed a change or write out a token. But fits are added again, and
+// an operand may take tokens back, so this limit is what rules out going round in circles.
+fn most_sortings(changes: [Change]) -> Int {
+  changes.size + (changes.map(change => change.reading()).max() else 0)
+}
+
+// Offers the drafts that sorting out made of an offer.
+fn offer_instead(
+  offer: Offer,
+  take drafts: List<Draft>,
+  edit offers: Heap<Offer>,
+  changes: [Change],
+) {
+  require offer.sortings > 0
+  proved require are_sound(offers.items(), changes)
+    and every draft in drafts { draft.is_sound(changes) }
+  claim are_sound(offers.items(), changes)
+  claim turns(offers.items()) < turns((old offers).items()) + most_turns(offer.sortings)
+
+  sortings = offer.sortings - 1
+  for done, draft in take drafts {
+    invariant are_sound(offers.items(), changes)
+    invariant turns(offers.items()) == turns((old offers).items()) + done * most_turns(sortings)
+
+    offers.push(
+      Offer { saving: saving(draft, changes), rank: offer.rank, sortings, draft },
+      is_better,
+    )
+  }
+}
+
 // Makes a group of the draft's changes.
 fn place(
   draft: Draft,
@@ -92,7 +126,7 @@ fn place(
   proved require draft.is_ready(changes) and are_unplaced(draft.fits, placements)
   proved require are_faithful(changes, patterns, placements) and has_none_placed(pool, placements)
   claim are_faithful(changes, patterns, placements) and has_none_placed(pool, placements)
-  claim pool.changes == old pool.changes
+  claim pool.changes == old pool.changes and unplaced(placements) < unplaced(old placements)
 
   number = patterns.size
   patterns.push(draft.pattern)
@@ -101,6 +135,7 @@ fn place(
       and has_none_placed(pool, placements)
     invariant are_unplaced(draft.fits[done..], placements)
     invariant times_placed(placements, number) >= done
+    invariant unplaced(placements) == unplaced(old placements) - done
     invariant every earlier in 0..number { times_placed(placements, earlier) >= 2 }
 
     placements[fit.change] = Placement { pattern: number, fillings: fit.fillings(changes) }
@@ -200,14 +235,22 @@ fn take_best(edit offers: Heap<Offer>, placements: [Placement?], changes: [Chang
   proved require are_sound(offers.items(), changes) and placements.size == changes.size
   claim are_sound(offers.items(), changes)
   claim if result is some(best) {
+    turns(offers.items()) + most_turns(best.sortings) <= turns((old offers).items())
+  }
+
+  claim if result is some(best) {
     best.draft.is_ready(changes) and are_unplaced(best.draft.fits, placements)
   }
 
   loop {
     invariant are_sound(offers.items(), changes)
+    invariant turns(offers.items()) <= turns((old offers).items())
+    decreases offers.items().sum(each => recounts(each, changes))
 
     var offer = try offers.pop(is_better)
+    spec popped = offer
     offer.draft.fits.retain(fit => placements[fit.change] is none)
+    prove offer.draft.fits.size < popped.draft.fits.size or offer.draft == popped.draft
     if offer.draft.fits.size < 2 { continue }
 
     current = saving(offer.draft, changes)
@@ -222,9 +265,12 @@ fn is_better(a: Offer, b: Offer) -> Bool { (b.saving, a.rank) < (a.saving, b.ran
 // The reviewer reads the pattern in place of its changes, and needn't read its context.
 fn saving(draft: Draft, changes: [Change]) -> i128 {
   proved require draft.is_sound(changes)
+  claim result == reading_of(draft.fits, changes) - pieces_to_read(draft.pattern)
 
-  pattern = draft.pattern
+  draft.fits.sum(fit => i128(changes[fit.change].reading())) - pieces_to_read(draft.pattern)
+}
+
+fn pieces_to_read(pattern: Pattern) -> Int {
   contexts = [leading_context(pattern), trailing_context(pattern)].count(hole => hole is not none)
-  pieces = pattern.before.size + pattern.after.size - 2 * contexts
-  draft.fits.sum(fit => i128(changes[fit.change].reading())) - pieces
+  pattern.before.size + pattern.after.size - 2 * contexts
 }
