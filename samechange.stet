@@ -3,9 +3,13 @@
 
 pub module
 
+must only panic explicitly
+
+import diff
 import ./src/choose { group_changes }
 import ./src/missed { missed_places }
 import ./src/pattern
+import ./src/runs { diff_is_wrong }
 import ./src/summary { is_faithful, is_real, times_listed }
 import ./src/tokens
 
@@ -35,6 +39,7 @@ pub fn condense(
   effort: Size = default_effort,
 ) -> Summary {
   claim terminates
+  claim never panics except [diff.stop, diff_is_wrong]
 
   claim every change: Int {
     times_listed(result, change) == Int(0 <= change < changes.size)

@@ -1,5 +1,4 @@
 // Gives calls with more arguments than their pattern has holes for a pattern of their own.
-must only panic explicitly
 
 part proofs/arguments
 
@@ -14,6 +13,8 @@ import ./tokens { nesting }
 // Returns a draft for each way that the fits spread their arguments over the holes. Every fit keeps
 // the argument rule in its draft.
 pub fn by_argument_count(draft: Draft, changes: [Change]) -> List<Draft> {
+  claim never panics
+
   proved require draft.is_sound(changes)
   claim terminates
   claim every each in result { each.is_sound(changes) }

@@ -1,5 +1,4 @@
 // Picks the patterns that save the most reading, and gives each change to at most one of them.
-must only panic explicitly
 
 part proofs/choose
 

@@ -1,5 +1,4 @@
 // A pattern that the search is still working on, with the changes that it fits.
-must only panic explicitly
 
 part proofs/draft
 

@@ -1,6 +1,5 @@
 // Decides whether a change is an occurrence of a pattern, by searching for fillings that give both
 // of its sides.
-must only panic explicitly
 
 import ./filling { filled_step, held, is_numbered, other_spans_are_ignored, reproduces }
 import ./holes { Rule, Span, rules_of }
@@ -51,6 +50,8 @@ pub fn Matcher.new(take pattern: Pattern) -> Matcher {
 // Returns where each hole's filling is among the before tokens. With holes that move or repeat, the
 // search can take exponential time, so it counts `steps` down and gives up when they run out.
 pub fn Matcher.fit(self, change: Change, edit steps: Int) -> List<Span>? {
+  claim never panics
+
   claim terminates
   claim steps <= old steps
   claim if result is some(found) {

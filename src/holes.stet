@@ -1,6 +1,5 @@
 // What each of a pattern's holes may hold. Without these rules, a pattern could reproduce a change
 // exactly and still mislead its reader.
-must only panic explicitly
 
 import ./operands { continues_operand, is_ahead_of_dot, link_ahead, operand_holes }
 import ./pattern { Pattern, Piece, holes_in }
@@ -47,6 +46,8 @@ pub fn Span.of(self, tokens: [Text]) -> [Text] {
 
 // Returns the rule for each hole, by its number.
 pub fn rules_of(pattern: Pattern) -> List<Rule> {
+  claim never panics
+
   claim result.size == pattern.holes()
 
   var rules = shape_rules_of(pattern)
@@ -61,6 +62,8 @@ pub fn rules_of(pattern: Pattern) -> List<Rule> {
 // Leaves out the operand rule and the argument rule. A filling that breaks one of those shows a
 // different edit, where one that breaks these was only cut badly.
 pub fn shape_rules_of(pattern: Pattern) -> List<Rule> {
+  claim never panics
+
   claim result.size == pattern.holes()
 
   var rules = List.filled(max(hole_count(pattern.before), hole_count(pattern.after)), loosest)

@@ -1,5 +1,4 @@
 // Finds the lists of tokens that could hold a pattern, without looking at them all.
-must only panic explicitly
 
 // The lists are numbered from 0, in the order that they were added.
 pub type Index { lists_by_token: Map<Text, List<Size>>, pub readonly size: Size }

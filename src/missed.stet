@@ -1,5 +1,4 @@
 // Finds the places where a pattern could have applied and didn't.
-must only panic explicitly
 
 import ./holes { hole_before_comma, rules_of, shape_rules_of }
 import ./index { Index }
@@ -113,6 +112,8 @@ fn Lookout.was_left_alone(self, place: Place, kept: Kept) -> Bool {
 
 // Returns none for a pattern whose before side has nothing to look for but separators.
 fn Lookout.of(group: Group) -> Lookout? {
+  claim never panics
+
   proved require can_be_filled(group)
   claim if result is some(lookout) { lookout.is_for(group.pattern) }
 
@@ -150,6 +151,8 @@ fn leads_of(group: Group, piece: Size) -> Set<Text?> {
 }
 
 fn Lookout.places(self, tokens: [Text]) -> List<Place> {
+  claim never panics
+
   claim every place in result { place.shows(@before.pieces, tokens) }
 
   var places = @before.places(tokens)
@@ -157,16 +160,23 @@ fn Lookout.places(self, tokens: [Text]) -> List<Place> {
     places.retain(place => leads.has(tokens.get(place.span.start - 1)))
   }
 
-  if @after is some(after) and not places.is_empty() {
-    done = Set.of(after.places(tokens).flat_map(place => place.written))
-    places.retain(place => not place.written.all(at => done.has(at) or is_separator(tokens[at])))
-  }
+  if @after is some(after) and not places.is_empty() { drop_done(edit places, after, tokens) }
 
   if @repeats is some(repeats) {
     places.retain(place => not repeats.is_finished(place, @first_piece, tokens))
   }
 
   places
+}
+
+// Drops the places whose tokens are all part of what the pattern's after side fits.
+fn drop_done(edit places: List<Place>, after: Scanner, tokens: [Text]) {
+  proved require every place in places { place.is_in(tokens) }
+  claim never panics
+  claim every place in places { (old places).has(place) }
+
+  done = Set.of(after.places(tokens).flat_map(place => place.written))
+  places.retain(place => not place.written.all(at => done.has(at) or is_separator(tokens[at])))
 }
 
 // Returns how many pieces at the start and at the end of both sides say nothing about where a

@@ -1,6 +1,5 @@
 // The operand rule: where an operand begins, and which of a pattern's holes have to hold a whole
 // one. An operand is a chain of words, dots and bracketed pairs, with no two words in a row.
-must only panic explicitly
 
 import ./holes { piece_nesting }
 import ./pattern { Change, Pattern, Piece }
@@ -44,6 +43,8 @@ pub fn is_ahead_of_dot(side: [Piece], at: Size) -> Bool { side.get(at + 1) is so
 // Returns the holes that a pattern moves, wraps or unwraps, and that stand just ahead of a dot on
 // either side.
 pub fn operand_holes(pattern: Pattern) -> List<Size> {
+  claim never panics
+
   claim every hole in result { hole < pattern.holes() }
 
   var dotted = Set<Size>()

@@ -1,5 +1,4 @@
 // Changes, the patterns that stand for them, and what it means to fill a pattern's holes.
-must only panic explicitly
 
 import ./tokens { is_separator, is_word, nesting }
 
@@ -13,9 +12,21 @@ pub fn Change.reading(self) -> Size { @before.size + @after.size }
 internal type Tally = List<(Text, Int)>
 
 internal fn Change.tally(self) -> Tally {
+  claim never panics
+
   var counts = Map<Text, Int>()
-  for token in @before { counts.get_or_insert(token, 0) -= 1 }
-  for token in @after { counts.increment(token) }
+  for at, token in @before {
+    invariant every _, count in counts { -at <= count <= 0 }
+
+    counts.get_or_insert(token, 0) -= 1
+  }
+
+  for at, token in @after {
+    invariant every _, count in counts { count <= at }
+
+    counts.increment(token)
+  }
+
   counts.retain((_, count) => count != 0)
   counts.map((token, count) => (token, count)).sorted()
 }

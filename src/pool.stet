@@ -1,6 +1,5 @@
 // The changes that are still looking for a pattern, indexed so that a pattern is only tried on
 // those that it might fit.
-must only panic explicitly
 
 import ./draft { Draft, Fit }
 import ./fit { Matcher }
@@ -48,6 +47,8 @@ pub fn Pool.remove(edit self, change: Size) {
 
 // Adds to a draft the other changes that its pattern fits.
 pub fn Pool.add_fits(edit self, edit draft: Draft) {
+  claim never panics
+
   proved require draft.is_sound(@changes)
   claim @has_spent(old self) and draft.is_sound(@changes)
   claim (old self).has_added(old draft.fits, draft.fits)

@@ -1,6 +1,5 @@
 // Guesses, from one change alone, which patterns it may be an occurrence of. Each guess is as
 // general as it can be: what the change carries over is in holes, and only the edit is written out.
-must only panic explicitly
 
 part proofs/propose
 

@@ -1,6 +1,5 @@
 // Tightening may write out how some operands begin before it comes to their dot, as in
 // `len(self.«0»)`. This module takes that back into the hole, so that it holds them whole.
-must only panic explicitly
 
 part proofs/rejoin
 
@@ -13,6 +12,8 @@ import ./runs { common_suffix }
 import ./summary { carries_every_hole }
 
 pub fn rejoin_operands(edit draft: Draft, changes: [Change]) {
+  claim never panics
+
   proved require draft.is_ready(changes)
   claim draft.is_ready(changes) and have_same_changes(draft.fits, old draft.fits)
 

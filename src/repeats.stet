@@ -1,7 +1,6 @@
 // Tells finished places from missed ones, for a pattern that only makes one insertion twice or
 // more. `get(«0») → await get(await «0»)` fits `await get(m)`, which has one `await` and needs no
 // other.
-must only panic explicitly
 
 import ./holes { piece_nesting }
 import ./operands { operand_start }

@@ -1,5 +1,4 @@
 // Finds the runs of tokens that a change carries over, wherever it moves them.
-must only panic explicitly
 
 part proofs/runs
 
@@ -95,6 +94,8 @@ const reach = 8
 //
 // It leaves alone the tokens that are already taken, and marks the ones that it takes.
 pub fn carried_runs(change: Change, edit taken: Taken) -> List<Run> {
+  claim never panics
+
   require taken.is_for(change)
   claim terminates
   claim taken.is_for(change) and are_separate_runs(result, change)

@@ -1,6 +1,5 @@
 // Finds the runs of tokens that one side of a pattern fits. Unlike the search in fit.stet, this one
 // never gives up, since a place that it skipped would go unseen.
-must only panic explicitly
 
 import ./holes { Rule, Span }
 import ./pattern { Piece, holes_in }
@@ -68,6 +67,8 @@ pub fn Scanner.new(take pieces: List<Piece>, take rules: List<Rule>) -> Scanner 
 
 // Returns a place for each token that one starts at. Each hole there holds as little as it can.
 pub fn Scanner.places(self, tokens: [Text]) -> List<Place> {
+  claim never panics
+
   claim terminates
   claim every place in result { place.shows(@pieces, tokens) }
 

@@ -1,6 +1,5 @@
 // The result, and what it promises. The search only says where each change goes. The lists are made
 // here, so that none can be lost or listed twice.
-must only panic explicitly
 
 import ./pattern { Change, Pattern, filled }
 

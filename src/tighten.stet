@@ -1,7 +1,6 @@
 // A proposal writes out only the edit, so `f(a)` → `f(a, x)` begins as "insert `, x` somewhere".
 // This module writes out what a group's changes share around the edit too, so the pattern says
 // where.
-must only panic explicitly
 
 part proofs/tighten
 
@@ -36,6 +35,8 @@ const max_tries = 100
 // when 599 calls of `f` gain an argument and one call of `g` does, that minority is left out.
 // They're the changes that a reviewer most needs to see.
 pub fn tightened(take draft: Draft, changes: [Change], mode: Mode) -> Draft {
+  claim never panics
+
   proved require draft.is_ready(changes)
   claim result.is_ready(changes) and result.is_among(old draft)
 

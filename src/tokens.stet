@@ -1,5 +1,4 @@
 // A simple tokenizer, and the little that the search knows about tokens, whoever made them.
-must only panic explicitly
 
 const word_bytes = ascii_set_where(c => c.is_letter() or c.is_digit() or c == '_')
 const operator_bytes = ascii_set("+-*/%=<>!&|^~:")
