@@ -35,3 +35,28 @@ spec fn gives(piece: Piece, fillings: [List<Text>], token: Text) -> Bool {
     :hole(hole) => hole < fillings.size and fillings[hole].has(token)
   }
 }
+
+// A pattern is only worth reading in place of its changes if it's shorter.
+pub proof fn a_pattern_halves_the_reading(group: Group, changes: [Change]) {
+  require is_faithful(group, changes)
+  claim 2 * (written(group.pattern.before) + written(group.pattern.after))
+    <= group.occurrences.sum(each => tokens_in(changes, each.change))
+
+  spec size = written(group.pattern.before) + written(group.pattern.after)
+  prove every each in group.occurrences { size <= tokens_in(changes, each.change) } by {
+    filling_only_adds(group.pattern.before, each.fillings)
+    filling_only_adds(group.pattern.after, each.fillings)
+  }
+
+  sum_join(group.occurrences[..2], group.occurrences[2..], each => tokens_in(changes, each.change))
+}
+
+proof fn filling_only_adds(pieces: [Piece], fillings: [List<Text>]) {
+  claim written(pieces) <= filled(pieces, fillings).size
+}
+
+spec fn written(pieces: [Piece]) -> Int { pieces.count(piece => piece is :token(_)) }
+
+spec fn tokens_in(changes: [Change], at: Size) -> Int {
+  if at < changes.size { changes[at].before.size + changes[at].after.size } else { 0 }
+}
