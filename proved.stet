@@ -45,10 +45,7 @@ pub proof fn a_pattern_halves_the_reading(group: Group, changes: [Change]) {
   spec size = written(group.pattern.before) + written(group.pattern.after)
   prove every each in group.occurrences { size <= tokens_in(changes, each.change) } by {
     filling_only_adds(group.pattern.before, each.fillings)
-    filling_only_adds(group.pattern.after, each.fillings)
   }
-
-  sum_join(group.occurrences[..2], group.occurrences[2..], each => tokens_in(changes, each.change))
 }
 
 proof fn filling_only_adds(pieces: [Piece], fillings: [List<Text>]) {

@@ -6,16 +6,15 @@ import ./draft { Draft, Fit, is_recut, replacing_keeps_right }
 import ./filling { covered, filled_join, held, other_spans_are_ignored, tokens_fill_as_themselves }
 import ./holes { Span, argument_holes, enclosed_holes }
 import ./operands { operand_holes }
-import ./pattern { Change, Piece, filled, holes_in }
+import ./pattern { Change, Piece }
 import ./runs { common_prefix }
 import ./tokens { nesting }
 
 // Returns a draft for each way that the fits spread their arguments over the holes. Every fit keeps
 // the argument rule in its draft.
 pub fn by_argument_count(draft: Draft, changes: [Change]) -> List<Draft> {
-  claim never panics
-
   proved require draft.is_sound(changes)
+  claim never panics
   claim terminates
   claim every each in result { each.is_sound(changes) }
 
@@ -105,8 +104,6 @@ fn arguments_in(fit: Fit, hole: Size, changes: [Change]) -> List<Span> {
   var arguments = List<Span>(), start = whole.start, open = 0
   for at, token in filling {
     invariant open == open_brackets(filling[..at]) and arguments.size == outer_commas(filling[..at])
-    invariant start <= whole.start + at and (arguments.first()?.start else start) == whole.start
-    invariant are_between_commas(arguments + [Span { start, end: whole.end }], source)
 
     open = max(open + nesting(token), 0)
     if token == "," and open == 0 {
@@ -193,13 +190,6 @@ fn shared_gap(fits: [Fit], arguments: [List<Span>], nth: Size, changes: [Change]
   first = with_gap(arguments[0], nth).of(changes[fits[0].change].before)
   var size = 1 + (first[1..].find_where(token => not token.is_blank()) else (first.size - 1))
   for at, fit in fits {
-    invariant 0 <= size <= first.size
-    invariant every done in 0..at {
-      first[..size].is_prefix_of(
-        with_gap(arguments[done], nth).of(changes[fits[done].change].before)
-      )
-    }
-
     size = common_prefix(first[..size], with_gap(arguments[at], nth).of(changes[fit.change].before))
   }
 

@@ -21,7 +21,6 @@ data Offer { saving: i128, rank: Size, sortings: Int, draft: Draft }
 
 pub fn group_changes(changes: [Change], effort: Size) -> Summary {
   claim terminates
-
   claim every change: Int {
     times_listed(result, change) == Int(0 <= change < changes.size)
   }
@@ -104,7 +103,6 @@ fn offer_instead(
 
   sortings = offer.sortings - 1
   for done, draft in take drafts {
-    invariant are_sound(offers.items(), changes)
     invariant turns(offers.items()) == turns((old offers).items()) + done * most_turns(sortings)
 
     offers.push(
@@ -134,7 +132,6 @@ fn place(
       and has_none_placed(pool, placements)
     invariant are_unplaced(draft.fits[done..], placements)
     invariant times_placed(placements, number) >= done
-    invariant unplaced(placements) == unplaced(old placements) - done
     invariant every earlier in 0..number { times_placed(placements, earlier) >= 2 }
 
     placements[fit.change] = Placement { pattern: number, fillings: fit.fillings(changes) }
@@ -247,9 +244,7 @@ fn take_best(edit offers: Heap<Offer>, placements: [Placement?], changes: [Chang
     decreases offers.items().sum(each => recounts(each, changes))
 
     var offer = try offers.pop(is_better)
-    spec popped = offer
     offer.draft.fits.retain(fit => placements[fit.change] is none)
-    prove offer.draft.fits.size < popped.draft.fits.size or offer.draft == popped.draft
     if offer.draft.fits.size < 2 { continue }
 
     current = saving(offer.draft, changes)

@@ -2,9 +2,7 @@
 
 part proofs/draft
 
-import ./filling {
-  covered, filled_alike, filled_cut, filled_join, filled_step, given, held, is_numbered, reproduces,
-}
+import ./filling { covered, filled_alike, filled_cut, filled_join, held, is_numbered, reproduces }
 import ./holes { Rule, Span, loosest, rules_of, shape_rules_of }
 import ./pattern { Change, Pattern, Piece, filled, holes_in }
 import ./summary { carries_every_hole }
@@ -83,9 +81,7 @@ pub fn Fit.starts(self, side: [Piece], source: ProofOnly<List<Text>>) -> List<Si
   var starts = List<Size>(), at: Size = 0
   for done, piece in side {
     invariant starts.size == done and at == filled(side[..done], fillings).size
-    invariant every earlier, start in starts { start == filled(side[..earlier], fillings).size }
 
-    proof filled_step(side, done, fillings)
     proof filled_cut(side, done + 1, fillings)
     starts.push(at)
     at += if piece is :hole(hole) { @spans[hole].end - @spans[hole].start } else { 1 }
@@ -166,16 +162,11 @@ pub fn Draft.renumber(edit self, changes: ProofOnly<List<Change>>) {
 
   kept = numbers.kept
   prove kept == first.kept
-  prove every hole in kept { hole < was.pattern.holes() }
   proof renaming_carries_holes(was.pattern, @pattern, kept)
-  prove @pattern.holes() == kept.size
   for at in 0..@fits.size {
-    invariant have_same_changes(@fits, was.fits)
     invariant every done in 0..at {
       @fits[done].spans.size == kept.size and @fits[done].is_right(@pattern, changes)
     }
-
-    invariant every later in at..@fits.size { @fits[later] == was.fits[later] }
 
     @fits[at].spans = kept.map(hole => @fits[at].spans[hole])
     proof renaming_reproduces(
@@ -219,25 +210,13 @@ fn Numbering.apply(edit self, edit side: List<Piece>) {
   }
 
   for at in 0..side.size {
-    invariant side.size == old side.size and side[at..] == (old side)[at..]
-    invariant is_renamed((old side)[..at], side[..at], @kept)
     invariant if old @kept.size == 0 {
       is_numbered(side[..at])
         and holes_in(side[..at]) == @kept.size
         and every hole in @kept { hole < holes_in(old side) }
     }
 
-    invariant if every piece in old side {
-      if piece is :hole(hole) { (old @kept).has(hole) }
-    } {
-      @kept == old @kept
-    }
-
-    spec done = side[..at]
-    prove side[at] == (old side)[at]
     if side[at] is :hole(hole) { side[at] = :hole(@number(hole)) }
-    prove side[..at + 1] == done + [side[at]]
-    proof numbered_push(done, side[at])
   }
 }
 

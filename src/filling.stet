@@ -52,8 +52,6 @@ pub proof fn filled_step(side: [Piece], at: Int, fillings: [List<Text>]) {
 pub proof fn filled_cut(side: [Piece], at: Int, fillings: [List<Text>]) {
   require 0 <= at <= side.size
   claim filled(side, fillings) == filled(side[..at], fillings) + filled(side[at..], fillings)
-
-  filled_join(side[..at], side[at..], fillings)
 }
 
 pub proof fn filled_alike(a: [Piece], for_a: [List<Text>], b: [Piece], for_b: [List<Text>]) {
@@ -67,8 +65,6 @@ pub proof fn filled_alike(a: [Piece], for_a: [List<Text>], b: [Piece], for_b: [L
 pub proof fn other_spans_are_ignored(side: [Piece], a: [Span], b: [Span], source: [Text]) {
   require holes_in(side) <= min(a.size, b.size), every at in 0..holes_in(side) { a[at] == b[at] }
   claim filled(side, held(a, source)) == filled(side, held(b, source))
-
-  filled_alike(side, held(a, source), side, held(b, source))
 }
 
 pub proof fn tokens_fill_as_themselves(pieces: [Piece], tokens: [Text], fillings: [List<Text>]) {

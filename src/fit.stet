@@ -1,7 +1,7 @@
 // Decides whether a change is an occurrence of a pattern, by searching for fillings that give both
 // of its sides.
 
-import ./filling { filled_step, held, is_numbered, other_spans_are_ignored, reproduces }
+import ./filling { held, is_numbered, other_spans_are_ignored, reproduces }
 import ./holes { Rule, Span, rules_of }
 import ./pattern { Change, Pattern, Piece, filled, holes_in }
 import ./runs { common_prefix }
@@ -51,7 +51,6 @@ pub fn Matcher.new(take pattern: Pattern) -> Matcher {
 // search can take exponential time, so it counts `steps` down and gives up when they run out.
 pub fn Matcher.fit(self, change: Change, edit steps: Int) -> List<Span>? {
   claim never panics
-
   claim terminates
   claim steps <= old steps
   claim if result is some(found) {
@@ -62,17 +61,17 @@ pub fn Matcher.fit(self, change: Change, edit steps: Int) -> List<Span>? {
   var spans = List<Span>(), choices = List<Choice>(), before = Cursor {}, after = Cursor {}
   while steps > 0 {
     invariant spans.size == choices.size and spans.size <= @pattern.holes()
-    invariant every span in spans { span.is_in(change.before) }
     invariant before.has_matched(@pattern.before, change.before, spans, change.before)
+
+    // So has the other side, and both have at each choice that the search may go back to.
     invariant after.has_matched(@pattern.after, change.after, spans, change.before)
-    invariant every at, each in choices { each.can_resume(@pattern, change, spans[..at]) }
+      and every at, each in choices { each.can_resume(@pattern, change, spans[..at]) }
     decreases max(steps, 0)
 
     agrees = @advance(edit before, @pattern.before, change.before, spans, change.before, edit steps)
       and @advance(edit after, @pattern.after, change.after, spans, change.before, edit steps)
 
     if agrees and before.piece < @pattern.before.size {
-      prove @pattern.before[before.piece] is :hole(next) and next == spans.size
       prove spans.size < holes_in(@pattern.after)
       ends = @ends_for(spans.size, before, after, change, edit steps)
       choices.push(Choice { hole: spans.size, before, after, ends })
@@ -92,13 +91,11 @@ pub fn Matcher.fit(self, change: Change, edit steps: Int) -> List<Span>? {
     // The longest filling is tried first, since the context usually runs right up to the edit.
     edit choice = choices[choices.size - 1]
     end = choice.ends.pop() else never
-    spec earlier = spans
     spans.truncate(choice.hole)
     spec ahead = spans
     spans.push(Span { start: choice.before.token, end })
     before = choice.before
     after = choice.after
-    prove every at in 0..=ahead.size { spans[..at] == earlier[..at] }
     proof other_spans_are_ignored(@pattern.before[..before.piece], ahead, spans, change.before)
     proof other_spans_are_ignored(@pattern.after[..after.piece], ahead, spans, change.before)
     steps -= 1
@@ -127,10 +124,8 @@ fn Matcher.advance(
   }
 
   while cursor.piece < pieces.size {
-    invariant cursor.has_matched(pieces, tokens, spans, source)
     invariant old steps - cursor.piece - cursor.token <= steps <= old steps
 
-    proof filled_step(pieces, cursor.piece, held(spans, source))
     rest = tokens[cursor.token..]
     size = match pieces[cursor.piece] {
       :token(token) => if rest.first() == token { 1 } else { return false }
@@ -176,7 +171,6 @@ fn Matcher.ends_for(
   var ends = List<Size>(), next = @rules[hole].first_end(tokens, before.token)
   while next is some(end) {
     invariant if next is some(each) { before.token <= each <= limit }
-    invariant every each in ends { before.token <= each <= limit }
     decreases if next is some(each) { limit + 1 - each } else { 0 }
 
     ends.push(end)

@@ -47,7 +47,6 @@ pub fn Span.of(self, tokens: [Text]) -> [Text] {
 // Returns the rule for each hole, by its number.
 pub fn rules_of(pattern: Pattern) -> List<Rule> {
   claim never panics
-
   claim result.size == pattern.holes()
 
   var rules = shape_rules_of(pattern)
@@ -63,7 +62,6 @@ pub fn rules_of(pattern: Pattern) -> List<Rule> {
 // different edit, where one that breaks these was only cut badly.
 pub fn shape_rules_of(pattern: Pattern) -> List<Rule> {
   claim never panics
-
   claim result.size == pattern.holes()
 
   var rules = List.filled(max(hole_count(pattern.before), hole_count(pattern.after)), loosest)

@@ -112,9 +112,8 @@ fn Lookout.was_left_alone(self, place: Place, kept: Kept) -> Bool {
 
 // Returns none for a pattern whose before side has nothing to look for but separators.
 fn Lookout.of(group: Group) -> Lookout? {
-  claim never panics
-
   proved require can_be_filled(group)
+  claim never panics
   claim if result is some(lookout) { lookout.is_for(group.pattern) }
 
   pattern = group.pattern
@@ -152,7 +151,6 @@ fn leads_of(group: Group, piece: Size) -> Set<Text?> {
 
 fn Lookout.places(self, tokens: [Text]) -> List<Place> {
   claim never panics
-
   claim every place in result { place.shows(@before.pieces, tokens) }
 
   var places = @before.places(tokens)

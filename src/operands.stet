@@ -44,7 +44,6 @@ pub fn is_ahead_of_dot(side: [Piece], at: Size) -> Bool { side.get(at + 1) is so
 // either side.
 pub fn operand_holes(pattern: Pattern) -> List<Size> {
   claim never panics
-
   claim every hole in result { hole < pattern.holes() }
 
   var dotted = Set<Size>()
@@ -52,8 +51,6 @@ pub fn operand_holes(pattern: Pattern) -> List<Size> {
     invariant every hole in dotted { hole < pattern.holes() }
 
     for at, piece in side {
-      invariant every hole in dotted { hole < pattern.holes() }
-
       if piece is :hole(hole) and is_ahead_of_dot(side, at) { dotted.add(hole) }
     }
   }

@@ -47,9 +47,8 @@ pub fn Pool.remove(edit self, change: Size) {
 
 // Adds to a draft the other changes that its pattern fits.
 pub fn Pool.add_fits(edit self, edit draft: Draft) {
-  claim never panics
-
   proved require draft.is_sound(@changes)
+  claim never panics
   claim @has_spent(old self) and draft.is_sound(@changes)
   claim (old self).has_added(old draft.fits, draft.fits)
 
@@ -57,10 +56,6 @@ pub fn Pool.add_fits(edit self, edit draft: Draft) {
   known = Set.of(draft.fits.map(fit => fit.change))
   suspects = @suspects(draft.pattern)
   for nth, at in suspects {
-    invariant @has_spent(old self)
-      and draft.pattern == old draft.pattern
-      and draft.is_sound(@changes)
-    invariant (old self).has_added(old draft.fits, draft.fits)
     invariant every fit in draft.fits {
       known.has(fit.change) or (nth > 0 and fit.change <= suspects[nth - 1])
     }

@@ -4,17 +4,11 @@
 part proofs/propose
 
 import ./draft { Draft, Fit }
-import ./filling {
-  covered, filled_cut, filled_join, filled_step, held, other_spans_are_ignored, reproduces,
-}
+import ./filling { covered, filled_join, held, other_spans_are_ignored }
 import ./holes { Span, piece_nesting }
 import ./operands { operand_holes }
 import ./pattern { Change, Pattern, Piece, filled, holes_in }
-import ./runs {
-  Run, Taken, are_separate_runs, common_prefix, common_suffix, is_all, mark,
-  taken_is_apart_from_free,
-}
-import ./summary { carries_every_hole }
+import ./runs { Run, Taken, are_separate_runs, common_prefix, common_suffix, is_all, mark }
 import ./tokens { partners }
 
 // The places where one hole is used on each side.
@@ -49,7 +43,6 @@ pub fn proposals(changes: [Change], at: Size) -> List<Draft> {
 
   var drafts = List<Draft>()
   for guess in [some(carried), with_repeats(change, taken), between_edits(change)] {
-    invariant drafts.all_distinct(earlier => earlier.pattern)
     invariant every earlier in drafts { is_proposal(earlier, changes, at) }
 
     holes = guess else continue
@@ -111,7 +104,6 @@ fn free_copies(wanted: [Text], tokens: [Text], is_taken: [Bool]) -> List<Span> {
 
   var copies = List<Span>(), start: Size = 0
   while start + wanted.size <= tokens.size {
-    invariant are_copies(copies, tokens, wanted) and never_overlap(copies, copies, true)
     invariant every found in copies { found.end <= start and is_all(is_taken, found, false) }
     decreases tokens.size - start
 
@@ -136,14 +128,7 @@ fn between_edits(change: Change) -> List<Uses>? {
   unmoved = runs.unmoved_runs(change)
   end_marker = Run { before: change.before.size, after: change.after.size, size: 0 }
   var counts = Map<Change, Int>(), previous = Run { before: 0, after: 0, size: 0 }
-  for at, run in unmoved + [end_marker] {
-    invariant previous
-      == if at == 0 {
-        Run { before: 0, after: 0, size: 0 }
-      } else {
-        (unmoved + [end_marker])[at - 1]
-      }
-
+  for run in unmoved + [end_marker] {
     between = Change {
       before: copy change.before[previous.before_span().end..run.before],
       after: copy change.after[previous.after_span().end..run.after],
@@ -249,7 +234,6 @@ fn with_context(
   first_free_hole = fit.spans.size
   spec had = fit.spans
   proof filled_in_three(before, head, tail, held(had, source))
-  proof filled_in_three(after, head, tail, held(had, source))
 
   starts = fit.starts(before, proof_only(source))
   fit.spans.push(Span { start: 0, end: starts.get(head) else source.size })
@@ -265,8 +249,6 @@ fn with_context(
     fits: [fit],
   }
 
-  prove carries_every_hole(draft.pattern)
-  prove draft.fits[0].is_right(draft.pattern, changes)
   draft.renumber(proof_only(changes))
   draft
 }
@@ -291,6 +273,7 @@ fn pieces_of(
   hole_at = by_start(uses)
   var pieces = List<Piece>(), at: Size = 0
   while at < tokens.size {
+    // The pieces so far give the tokens so far.
     invariant at <= tokens.size and filled(pieces, fillings) == tokens[..at]
     invariant every spans in uses {
       every span in spans { span.end <= at or at <= span.start }
@@ -310,7 +293,6 @@ fn pieces_of(
 
     if hole_at.get(at) is some((hole, nth)) {
       span = uses[hole][nth]
-      prove uses[hole].size > 1 or not pieces.has(:hole(hole))
       pieces.push(:hole(hole))
       at = span.end
     } else {
@@ -355,15 +337,9 @@ fn shared_ends(pattern: Pattern, holes: [Uses]) -> (Size, Size) {
     tail = min(tail, rest.size - 1 - at)
   }
 
-  spec most = (head, tail)
-  prove share_ends(pattern.before, pattern.after, head, tail)
   for side in [pattern.before, pattern.after] {
-    invariant head <= most.0 and tail <= most.1
-
     paired = partners(side, piece_nesting)
     for at in head..side.size - tail {
-      invariant head <= most.0 and tail <= most.1
-
       partner = paired[at] else continue
       head = min(head, partner)
       tail = min(tail, side.size - 1 - partner)

@@ -3,18 +3,17 @@
 
 part proofs/rejoin
 
-import ./draft { Draft, Fit, have_same_changes }
-import ./filling { filled_cut, filled_join, filled_step, given, held, reproduces }
+import ./draft { Draft, have_same_changes }
+import ./filling { filled_cut, given, held, reproduces }
 import ./holes { Span }
 import ./operands { operand_holes, operand_start }
-import ./pattern { Change, Pattern, Piece, filled, holes_in }
+import ./pattern { Change, Pattern, Piece, filled }
 import ./runs { common_suffix }
 import ./summary { carries_every_hole }
 
 pub fn rejoin_operands(edit draft: Draft, changes: [Change]) {
-  claim never panics
-
   proved require draft.is_ready(changes)
+  claim never panics
   claim draft.is_ready(changes) and have_same_changes(draft.fits, old draft.fits)
 
   holes = operand_holes(draft.pattern)
@@ -87,12 +86,6 @@ fn always_ahead(side: [Piece], hole: Size, lead: [Piece]) -> Size {
 
   var shared = lead.size
   for at, piece in side {
-    invariant 0 <= shared <= lead.size
-    invariant every use in 0..at {
-      side[use] != :hole(hole)
-        or (shared <= use and side[use - shared..use] == lead[lead.size - shared..])
-    }
-
     if piece == :hole(hole) { shared = min(shared, common_suffix(lead, side[..at])) }
   }
 
@@ -113,10 +106,7 @@ fn without_lead(side: [Piece], hole: Size, lead: [Piece]) -> List<Piece> {
   for at, piece in side {
     invariant pieces == shortened(side[..at], hole, lead.size)
 
-    if piece == :hole(hole) {
-      proof shortened_ends_alike(side[..at], hole, lead.size, lead)
-      pieces.truncate(pieces.size - lead.size)
-    }
+    if piece == :hole(hole) { pieces.truncate(pieces.size - lead.size) }
 
     pieces.push(piece)
   }

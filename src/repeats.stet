@@ -119,8 +119,6 @@ fn insertions(before: [Piece], after: [Piece]) -> List<Site>? {
 
   var sites = List<Site>(), next: Size = 0, were_added = List<Bool>()
   for piece in after {
-    invariant next <= before.size and every site in sites { site.piece <= next }
-
     step = piece_nesting(piece)
     closes_added = step < 0 and were_added.pop() == true
     is_added = closes_added or before.get(next) != piece

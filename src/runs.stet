@@ -94,9 +94,8 @@ const reach = 8
 //
 // It leaves alone the tokens that are already taken, and marks the ones that it takes.
 pub fn carried_runs(change: Change, edit taken: Taken) -> List<Run> {
-  claim never panics
-
   require taken.is_for(change)
+  claim never panics
   claim terminates
   claim taken.is_for(change) and are_separate_runs(result, change)
   claim every run in result { (old taken).is_all(run, false) }
@@ -250,7 +249,6 @@ fn natural_parts(run: Run, before: [Text]) -> List<Run> {
   balanced = split(run, at => nesting(tokens[at]) != 0 and paired[at] is none)
   var parts = List<Run>()
   for at, each in balanced {
-    invariant every kept in parts { kept.is_part_of(run) }
     invariant parts.sum(kept => kept.size) <= balanced[..at].sum(kept => kept.size)
 
     if trimmed(each, before) is some(rest) { parts.push(rest) }
@@ -267,7 +265,7 @@ fn trimmed(run: Run, before: [Text]) -> Run? {
   if not tokens.any(token => is_word(token)) { return none }
   paired = partners(tokens, nesting)
   spec word = tokens.find_where(token => is_word(token)) else 0
-  proof word_is_no_mark(tokens[word])
+  proof word_is_no_mark(tokens[word])  // So trimming stops there at the latest.
   var first = 0, last = tokens.size - 1
   loop {
     invariant 0 <= first <= word <= last < tokens.size

@@ -52,11 +52,6 @@ pub fn Scanner.new(take pieces: List<Piece>, take rules: List<Rule>) -> Scanner 
 
   var first_uses = Map<Size, Size>(), earlier_use = List<Size?>(), repeated = List<Size>()
   for at, piece in pieces {
-    invariant earlier_use.size == at
-    invariant every use, earlier in earlier_use {
-      if earlier is some(first) { first < use }
-    }
-
     first = if piece is :hole(hole) { first_uses.get_or_insert(hole, at) } else { at }
     earlier_use.push(if first < at { first } else { none })
     if first < at { repeated.push_unique(first) }
@@ -68,14 +63,11 @@ pub fn Scanner.new(take pieces: List<Piece>, take rules: List<Rule>) -> Scanner 
 // Returns a place for each token that one starts at. Each hole there holds as little as it can.
 pub fn Scanner.places(self, tokens: [Text]) -> List<Place> {
   claim never panics
-
   claim terminates
   claim every place in result { place.shows(@pieces, tokens) }
 
   var places = List<Place>(), tried = Set<State>()
   for start in 0..tokens.size {
-    invariant every place in places { place.shows(@pieces, tokens) }
-
     spans = @spans_from(start, tokens, edit tried) else continue
     var written = List<Size>()
     for at, piece in @pieces {

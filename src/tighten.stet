@@ -8,7 +8,7 @@ import ./draft { Draft, Fit, have_same_changes, is_recut, replacing_keeps_right 
 import ./filling { covered, given, tokens_fill_as_themselves }
 import ./holes { Span, enclosed_holes, leading_context, trailing_context }
 import ./operands { operand_holes }
-import ./pattern { Change, Piece, filled, holes_in }
+import ./pattern { Change, Piece, filled }
 import ./rejoin { rejoin_operands }
 import ./tokens { innermost_open_bracket, is_word, nesting, partners }
 
@@ -35,9 +35,8 @@ const max_tries = 100
 // when 599 calls of `f` gain an argument and one call of `g` does, that minority is left out.
 // They're the changes that a reviewer most needs to see.
 pub fn tightened(take draft: Draft, changes: [Change], mode: Mode) -> Draft {
-  claim never panics
-
   proved require draft.is_ready(changes)
+  claim never panics
   claim result.is_ready(changes) and result.is_among(old draft)
 
   settle(edit draft, changes, mode)
@@ -142,9 +141,7 @@ fn next_steps(draft: Draft, changes: [Change], quorum: Size, mode: Mode) -> List
   needed = if needs_name { quorum } else { draft.fits.size }
   steps.retain(step => step.places.size >= needed)
   prove every step in steps { step.suits(draft.fits, changes) }
-  spec unsorted = steps
   steps.sort_by(step => -step.places.size)
-  proof permutation_all(steps, unsorted, step => step.suits(draft.fits, changes))
   steps.reversed()
 }
 
@@ -276,8 +273,6 @@ fn settle(edit draft: Draft, changes: [Change], mode: Mode) {
 
   var empty = Map<Size, List<Piece>>()
   for hole in 0..draft.fits[0].spans.size {
-    invariant are_constants(empty, draft, changes)
-
     if draft.fits.all(fit => fit.filling(changes, hole).is_empty()) { empty[hole] = [] }
   }
 
@@ -286,8 +281,6 @@ fn settle(edit draft: Draft, changes: [Change], mode: Mode) {
   kept = kept_holes(draft, changes, mode)
   var constant = Map<Size, List<Piece>>()
   for hole in 0..draft.fits[0].spans.size {
-    invariant are_constants(constant, draft, changes)
-
     if not kept.has(hole) and constant_filling(draft, hole, changes) is some(held) {
       pieces = held.map(token => Piece.token(token))
       prove every fit in draft.fits { fit.spells(pieces, fit.spans[hole], changes) } by {

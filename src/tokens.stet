@@ -61,9 +61,6 @@ pub fn partners<T>(items: [T], nesting_of: pure fn(T) -> Int) -> List<Size?> {
 
   var found = List<Size?>.filled(items.size, none), open = List<Size>()
   for at, item in items {
-    invariant found.size == items.size
-      and every opening in open { opening < at and nesting_of(items[opening]) != 0 }
-
     step = nesting_of(item)
     if step > 0 { open.push(at) }
     if step < 0 and open.pop() is some(opening) {

@@ -1,16 +1,6 @@
 // Why a draft still stands for its changes once its holes are renumbered or replaced.
 part of draft
 
-proof fn numbered_push(side: [Piece], piece: Piece) {
-  claim holes_in(side + [piece])
-    == max(holes_in(side), if piece is :hole(hole) { hole + 1 } else { 0 })
-  claim if is_numbered(side) and holes_in(side + [piece]) <= holes_in(side) + 1 {
-    is_numbered(side + [piece])
-  }
-
-  prove every at in 0..=side.size { (side + [piece])[..at] == side[..at] }
-}
-
 spec fn is_renamed(was: [Piece], now: [Piece], kept: [Size]) -> Bool {
   was.size == now.size and every at in 0..now.size {
     if now[at] is :hole(hole) {
@@ -41,7 +31,6 @@ proof fn renaming_reproduces(
   claim reproduces(now, spans, change)
 
   filled_alike(was.before, held(had, change.before), now.before, held(spans, change.before))
-  filled_alike(was.after, held(had, change.before), now.after, held(spans, change.before))
 }
 
 pub proof fn replacing_keeps_right(
@@ -62,7 +51,6 @@ pub proof fn replacing_keeps_right(
   claim now.is_right(changes, holes) and have_same_changes(now.fits, was.fits)
 
   replacing_carries_holes(was.pattern, now.pattern, replacements)
-  prove have_same_changes(now.fits, was.fits)
   prove every at, fit in now.fits { fit.is_right(now.pattern, changes) } by {
     expanded_fills_alike(was.pattern.before, was.fits[at], fit, replacements, changes)
     expanded_fills_alike(was.pattern.after, was.fits[at], fit, replacements, changes)

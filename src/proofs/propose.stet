@@ -54,16 +54,6 @@ proof fn free_uses_join(uses: [List<Span>], more: [List<Span>], is_taken: [Bool]
     }
 
   claim are_apart(uses + more)
-
-  prove every spans in uses {
-    every others in more {
-      every span in spans {
-        every other in others { span.is_apart_from(other) }
-      }
-    }
-  } by {
-    taken_is_apart_from_free(is_taken, span, other)
-  }
 }
 
 spec fn are_inside(parts: [Span], wholes: [Span]) -> Bool {
@@ -119,14 +109,6 @@ proof fn middles_share_holes(side: [Piece], other: [Piece], holes: [Uses], head:
     every found in 0..side.size {
       if other[at] is :hole(_) and side[found] == other[at] { head <= found < side.size - tail }
     }
-  } by {
-    prove if found < head {
-      other[found] == side[..head][found] and not repeats(side[found], holes)
-    }
-
-    prove if found >= side.size - tail {
-      other[found + other.size - side.size] == side[found] and not repeats(side[found], holes)
-    }
   }
 }
 
@@ -138,9 +120,6 @@ proof fn filled_in_three(side: [Piece], head: Size, tail: Size, fillings: [List<
   claim filled(side[..end], fillings)
     == filled(side[..head], fillings) + filled(side[head..end], fillings)
   claim filled(side, fillings) == filled(side[..end], fillings) + filled(side[end..], fillings)
-
-  filled_cut(side, end, fillings)
-  filled_cut(side[..end], head, fillings)
 }
 
 proof fn context_fills_alike(

@@ -125,8 +125,4 @@ proof fn filled_run(side: [Piece], first: Int, last: Int, fillings: [List<Text>]
   claim start <= end <= filled(side, fillings).size
     and filled(side, fillings)[start..end]
       == filled(side[first..last], fillings) + given(side[last], fillings)
-
-  filled_cut(side, last + 1, fillings)
-  filled_step(side, last, fillings)
-  filled_cut(side[..last], first, fillings)
 }

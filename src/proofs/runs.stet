@@ -7,9 +7,6 @@ spec fn turns(runs: [Run]) -> Int { runs.sum(run => max(2 * run.size - 1, 0)) }
 proof fn parts_take_fewer_turns(parts: [Run], whole: Run) {
   require are_parts_of(parts, whole), parts != [whole], whole.size > 0
   claim turns(parts) < 2 * whole.size - 1
-
-  prove turns(parts) == 2 * parts.sum(run => run.size) - parts.size
-  prove if parts.size == 1 { parts == [parts[0]] and parts[0].size < whole.size }
 }
 
 proof fn part_is_in(run: Run, whole: Run, change: Change) {
@@ -21,9 +18,6 @@ pub proof fn taken_is_apart_from_free(is_taken: [Bool], taken: Span, free: Span)
   claim if is_all(is_taken, taken, true) and is_all(is_taken, free, false) {
     taken.is_apart_from(free)
   }
-
-  prove if is_all(is_taken, taken, true) { is_taken[taken.start] }
-  prove if is_all(is_taken, free, false) { not is_taken[free.start] }
 }
 
 proof fn free_part(free: Run, run: Run, taken: Taken) {

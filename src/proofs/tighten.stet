@@ -33,6 +33,4 @@ proof fn two_places_keep_two_fits(fits: [Fit], kept: [Fit], places: Map<Size, Si
 
   spec keys = places.keys()
   prove keys[0] != keys[1] and places.has(keys[0]) and places.has(keys[1])
-  prove any fit in kept { fit.change == keys[0] }
-  prove any fit in kept { fit.change == keys[1] }
 }
