@@ -1,4 +1,5 @@
-import ./drawn { Token, texts }
+import random
+import ./drawn { Token, alphabet, any_pattern, texts, up_to }
 import ./helpers { pattern_of, words }
 import ./holes { rules_of }
 import ./model { is_allowed, ways_to_cut }
@@ -40,6 +41,28 @@ test "it agrees with trying every cut of every run" (line: Line) {
     expect places.all(place => fits[place.span.start][place.span.end])
     for start, ends in fits {
       expect ends.has(true) == places.any(place => place.span.start == start)
+    }
+  }
+}
+
+test "it finds the same starts as the model, for any pattern" (seed: u32) {
+  var rng = random.new(seed)
+  for _ in 0..10 {
+    tokens = alphabet(edit rng)
+    pattern = any_pattern(tokens, edit rng)
+    made = pattern.fill(List.filled_by(3, _ => texts(up_to(2, tokens, edit rng))))
+    line = texts(up_to(2, tokens, edit rng)) + made.before
+    places = Scanner(pattern.before, rules_of(pattern)).places(line)
+    for start in 0..line.size {
+      ends = List.filled_by(line.size + 1 - start, size => start + size).filter(end => {
+        ways_to_cut(pattern.before, line[start..end]).any(way => {
+          way.all((hole, held) => model.may_hold(pattern, hole, held))
+            and model.has_whole_operands(pattern, pattern.before, way, line[..start])
+        })
+      })
+
+      here = places.filter(place => place.span.start == start)
+      expect here.size == min(ends.size, 1) and here.all(place => ends.has(place.span.end))
     }
   }
 }

@@ -73,3 +73,8 @@ test "a place to unwrap is missed if it holds one operand" {
   pairs = [("n = len(a)", "n = a.size()"), ("f(len(b.c))", "f(b.c.size())")]
   expect missed(pairs, ["len(a + b)", "len(rows[i + 1])"]) == ["1: len(rows[i + 1])"]
 }
+
+test "a place isn't missed if its operand would begin partway along a chain" {
+  pairs = [("a.n = a.n + 1", "inc(a)"), ("if x: b[0].n = b[0].n + 1", "if x: inc(b[0])")]
+  expect missed(pairs, ["self.c.n = c.n + 1", "d.n = d.n + 1"]) == ["1: d.n = d.n + 1"]
+}
