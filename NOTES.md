@@ -23,6 +23,7 @@
    doesn't split them.
 9. A place that already has an edit isn't missed for a pattern whose changes only make that edit twice
    or more. A place that lacks the edit still is.
+10. `condense` returns, whatever the tokens are, and every position in its result is in range.
 
 ## Other rules that a user would notice
 - A hole stands on both sides. So dropping an argument whose text varies, or adding one, gives

@@ -74,20 +74,34 @@ change that runs out may be left over although a pattern fits it, but is never p
 600 changes among 6,000 unchanged lines take about 10 ms, and a hundred times as many take about 1.3 s.
 
 ## What's proved, and what isn't
-**Proved,** for every call that returns:
+**Proved** of `condense`, for any tokens and any `effort`:
+- It returns. It can't loop forever, and it can't panic unless Stet's `diff` library is at fault.
 - Every change is listed exactly once, under one pattern or among the leftovers.
-
-**Checked on every call,** which panics if the check fails. It's proved that no result gets past the
-check, and only tested that the search always passes it:
 - Every pattern has at least two occurrences, and each of its holes is on both sides.
-- Filling a pattern's holes reproduces each of its changes exactly.
-- From those it's proved that a token which is on just one side of a grouped change is written out on
-  that side of its pattern (proved.stet).
+- An occurrence has a filling for every hole, and filling them in reproduces its change exactly.
+- So a token that's on just one side of a grouped change is written out on that side of its pattern, and
+  a pattern writes out at most half as many tokens as its changes have (proved.stet).
+- A miss's group and source exist, and `start..end` is a run of that source's tokens that isn't empty.
+  That run has every token of the pattern's before side, apart from blanks, commas, semicolons and `=`.
 
-**Only tested:**
-- Which patterns are found and picked, and how they're worded. Leaving every change over would satisfy
-  all of the above.
-- That a leftover fits no pattern, against a model that tries every way to cut a change.
-- That no grouped change breaks the operand rule or the argument rule, and that a botched change doesn't
-  split the right ones, on generated substitutions with slips planted among them.
-- The missed places, the tokenizer and `text()`.
+**Where the proofs stop:**
+- They set no limit on time or memory.
+- `diff.items` isn't proved. What the search needs of its answer is checked on every call, which panics
+  if it's wrong.
+- `Pattern.fill` checks that it has enough fillings, and panics if you give it too few.
+- Leaving every change over, and reporting no misses, would satisfy all of the above.
+
+`stet add` still counts a few guards and loops, since it doesn't use every claim. The first claim above
+rules them out.
+
+**Only tested.** The slow models here are written from the rules, and share no logic with the search.
+- That a leftover fits no pattern, and that each filling keeps the rules for its hole, against a model
+  that tries every way to cut a change.
+- That a missed place fits its pattern in order, holes and all, and that a place that fits is listed
+  unless it may have the edit already, against a model that tries every run of tokens. Exactly which
+  places have it already is tested on generated refactorings.
+- That of the patterns proposed, the one that saves the most is picked each time, on generated changes
+  with no dot or comma. Which patterns are proposed, and how they're worded, is tested by examples.
+- That a botched change doesn't join or split the right ones, on generated substitutions with slips
+  planted among them.
+- What the tokenizer and `text()` return.
