@@ -91,8 +91,8 @@ change that runs out may be left over although a pattern fits it, but is never p
 - `Pattern.fill` checks that it has enough fillings, and panics if you give it too few.
 - Leaving every change over, and reporting no misses, would satisfy all of the above.
 
-`stet add` still counts a few guards and loops, since it doesn't use every claim. The first claim above
-rules them out.
+`stet add` proves again that it can't panic, which takes about a minute the first time. It still counts a
+few guards and loops, which the first claim above rules out.
 
 **Only tested.** The slow models here are written from the rules, and share no logic with the search.
 - That a leftover fits no pattern, and that each filling keeps the rules for its hole, against a model
