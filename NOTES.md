@@ -54,7 +54,8 @@
   `p->«0».size() → len(p->«0»)`. They're leftovers if another change makes that edit to a whole operand.
 - An operand that never varies stays a hole if writing it out would let a botched change in.
 - A pattern writes out what all of its changes share next to the edit, so one with few occurrences can
-  be narrow, and is then missed in fewer places.
+  be narrow, and is then missed in fewer places. Between brackets that it has written out, it only goes
+  on while it lacks a name, and only beside the edit or at the name of a call.
 - A missed place needn't have the blanks, commas, semicolons and `=` that surround the pattern's edit.
 - A place that already has the tokens that a pattern adds isn't missed, however many arguments stand
   around them.

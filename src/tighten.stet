@@ -7,6 +7,7 @@ part proofs/tighten
 import ./draft { Draft, Fit, have_same_changes, is_recut, replacing_keeps_right }
 import ./filling { covered, given, tokens_fill_as_themselves }
 import ./holes { Span, enclosed_holes, leading_context, trailing_context }
+import ./names { NameEnds }
 import ./operands { operand_holes }
 import ./pattern { Change, Piece, filled }
 import ./rejoin { rejoin_operands }
@@ -108,8 +109,8 @@ fn kept_holes(draft: Draft, changes: [Change], mode: Mode) -> Set<Size> {
 }
 
 // Returns the steps that suit enough of the changes, with the best last. They take the tokens at
-// the ends of each hole. A hole between brackets is left whole, since it's a call's arguments or
-// the like, and what those share is mostly chance.
+// the ends of each hole. A hole between brackets is left whole, unless it may have the name that
+// the pattern lacks.
 fn next_steps(draft: Draft, changes: [Change], quorum: Size, mode: Mode) -> List<Step> {
   proved require draft.is_ready(changes) and quorum >= 2
   claim every step in result { step.suits(draft.fits, changes) and step.places.size >= 2 }
@@ -120,20 +121,27 @@ fn next_steps(draft: Draft, changes: [Change], quorum: Size, mode: Mode) -> List
   trailing = trailing_context(pattern)
   kept = kept_holes(draft, changes, mode)
   tied_to_dot = Set.of(if mode == :keep_operands { operand_holes(pattern) } else { [] })
+  needs_name = is_vague(draft, changes, mode)
+  named = if needs_name { NameEnds.of(pattern) } else { NameEnds {} }
 
   var steps = List<Step>()
   for hole in 0..draft.fits[0].spans.size {
     invariant every step in steps { step.suits(draft.fits, changes) }
 
-    if enclosed.has(hole) or kept.has(hole) { continue }
-    if hole != leading { steps.append(steps_at(draft, hole, changes, _ => 0)) }
-    if hole != trailing and not tied_to_dot.has(hole) {
+    if kept.has(hole) { continue }
+    (has_open_start, has_open_end) = if enclosed.has(hole) {
+      (named.starts.has(hole), named.ends.has(hole))
+    } else {
+      (hole != leading, hole != trailing)
+    }
+
+    if has_open_start { steps.append(steps_at(draft, hole, changes, _ => 0)) }
+    if has_open_end and not tied_to_dot.has(hole) {
       steps.append(steps_at(draft, hole, changes, held => held.size - 1))
     }
   }
 
   // An edit among a call's arguments may share nothing with its neighbors but the call.
-  needs_name = is_vague(draft, changes, mode)
   if needs_name and enclosed.is_empty() and leading is some(context) {
     steps.append(steps_at(draft, context, changes, held => innermost_open_bracket(held)))
   }
@@ -141,7 +149,11 @@ fn next_steps(draft: Draft, changes: [Change], quorum: Size, mode: Mode) -> List
   needed = if needs_name { quorum } else { draft.fits.size }
   steps.retain(step => step.places.size >= needed)
   prove every step in steps { step.suits(draft.fits, changes) }
-  steps.sort_by(step => -step.places.size)
+
+  // A name comes first where another step could shut it out, by leaving too few changes that have
+  // it, or by leading to a word outside the brackets.
+  prefers_words = needs_name and (quorum < draft.fits.size or not enclosed.is_empty())
+  steps.sort_by(step => (prefers_words and not is_word(step.token), -step.places.size))
   steps.reversed()
 }
 
