@@ -92,3 +92,13 @@ test "where every call was edited, only a forgotten line is missed" (seed: u32) 
     }
   }
 }
+
+test "a call that had no arguments isn't missed once a change has given it the new one" {
+  pairs: List<(Text, Text)> = [
+    ("print(a)", "print(a, file=out)"),
+    ("if x: print(b, c)", "if x: print(b, c, file=out)"),
+    ("print()", "print(file=out)"),
+  ]
+
+  expect missed_sources(pairs, ["print(d)"], each(Blanks.all)) == [Source.unchanged(0)]
+}
