@@ -102,3 +102,65 @@ test "a call that had no arguments isn't missed once a change has given it the n
 
   expect missed_sources(pairs, ["print(d)"], each(Blanks.all)) == [Source.unchanged(0)]
 }
+
+// A call with the arguments A, and what it becomes with and without any.
+const added_arguments: List<(Text, Text)> = [
+  ("get(A, ctx)", "get(ctx)"),
+  ("get(ctx, A)", "get(ctx)"),
+  ("get(A, key=k.v)", "get(key=k.v)"),
+  ("get(ctx, A, log)", "get(ctx, log)"),
+]
+
+const arguments: List<Text> = ["", "v#", "v#, w#", "h(#), ctx.v#"]
+
+// What a formatter may put after an opening bracket, for a comma, and ahead of a closing bracket.
+const layouts: List<(Text, Text, Text)> = [
+  ("", ", ", ""),
+  ("", ",", ""),
+  (" ", " , ", " "),
+  ("\n  ", ",\n  ", ",\n"),
+]
+
+fn laid_out(call: Str, layout: (Text, Text, Text)) -> Text {
+  inside = call.trim_prefix("get(").trim_suffix(")").replace(", ", layout.1)
+  "get({layout.0}{inside}{layout.2})"
+}
+
+test "a change that adds the argument isn't missed, however it's laid out, and others are" (
+  seed: u32,
+) {
+  var rng = random.new(seed)
+  for (with_others, alone) in added_arguments {
+    var pairs =
+      ["a", "b, c", "1"].map(passed => { ("get({passed})", with_others.replace("A", passed)) })
+
+    var forgotten = List<Source>()
+    for at in pairs.size..pairs.size + 1 + rng.below(4) {
+      line = one_of(lines, edit rng).replace("#", "{at}")
+      passed = one_of(arguments, edit rng).replace("#", "{at}")
+      before = line.replace("@", "get({passed})")
+      call = if passed.is_empty() { alone } else { with_others.replace("A", passed) }
+      if rng.below(3) > 0 {
+        pairs.push((before, line.replace("@", laid_out(call, one_of(layouts, edit rng)))))
+      } else if not passed.is_empty() {
+        forgotten.push(:change(at))
+        pairs.push((before, before + " note{at}"))
+      } else {
+        pairs.push(("x{at}", "y{at}"))
+      }
+    }
+
+    expect missed_sources(pairs, [], one_of(Blanks.all, edit rng)) == forgotten
+  }
+}
+
+test "a call whose one argument only happens to be the new one is still missed" {
+  pairs: List<(Text, Text)> = [
+    ("seek(a)", "seek(a, 0)"),
+    ("x = seek(b)", "x = seek(b, 0)"),
+    ("y = seek(0)", "z = seek(0)"),
+  ]
+
+  expect missed_sources(pairs, ["seek(0)"], each(Blanks.all))
+    == [Source.unchanged(0), Source.change(2)]
+}
