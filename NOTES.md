@@ -58,7 +58,8 @@
   on while it lacks a name, and only beside the edit or at the name of a call.
 - A missed place needn't have the blanks, commas, semicolons and `=` that surround the pattern's edit.
 - A place that already has the tokens that a pattern adds isn't missed, however many arguments stand
-  around them.
+  around them. Where a change added them, they count whatever blanks and commas it wrote, as in
+  `f() → f(ctx)`. Anywhere else they need the pattern's, since `f(ctx)` may have been forgotten.
 - Where a pattern adds the same tokens twice or more, each time at a name, a place needs them once for
   each of those names that it has. Where they have no name each, as in `f(&a, &b)`, the tokens just
   ahead of them count as their names.

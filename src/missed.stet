@@ -18,6 +18,9 @@ type Lookout {
   // If a pattern adds tokens, a place that has them already may still fit its before side.
   after: Scanner?,
 
+  // The after side without its separators, for a change that added the tokens with other ones.
+  unspaced_after: Scanner?,
+
   // If it adds the same tokens twice or more, a finished place may have them fewer times.
   repeats: Repeats?,
 
@@ -67,8 +70,12 @@ pub fn missed_places(groups: [Group], changes: [Change], unchanged: [List<Text>]
     }
 
     for at in after_index.with_all(lookout.tokens) {
-      for place in lookout.places(changes[at].after) {
-        edit kept = kept_by_change.get_or_insert_by(at, () => kept_in(changes[at]))
+      var places = lookout.places(changes[at].after)
+      if places.is_empty() { continue }
+
+      edit kept = kept_by_change.get_or_insert_by(at, () => kept_in(changes[at]))
+      drop_done(edit places, lookout.edited_in(changes[at].after, kept), changes[at].after)
+      for place in places {
         if lookout.was_left_alone(place, kept) { missed.push(miss(number, :change(at), place)) }
       }
     }
@@ -110,6 +117,23 @@ fn Lookout.was_left_alone(self, place: Place, kept: Kept) -> Bool {
   place.written.all(at => kept[at] is not none)
 }
 
+// Returns the tokens that a change made into the pattern's after side, apart from separators, as
+// `f() → f(ctx)` does for `f(«0», ctx)`. An `f(ctx)` that was there already may need a second one.
+fn Lookout.edited_in(self, tokens: [Text], kept: Kept) -> Set<Size> {
+  proved require kept.size == tokens.size
+  claim never panics
+
+  scanner = @unspaced_after else return Set()
+  visible = List.filled_by(tokens.size, at => Size(at)).filter(at => not is_separator(tokens[at]))
+  var edited = Set<Size>()
+  for place in scanner.places(visible.map(at => tokens[at])) {
+    written = place.written.map(at => visible[at])
+    if written.any(at => kept[at] is none) { edited.extend(written) }
+  }
+
+  edited
+}
+
 // Returns none for a pattern whose before side has nothing to look for but separators.
 fn Lookout.of(group: Group) -> Lookout? {
   proved require can_be_filled(group)
@@ -124,11 +148,14 @@ fn Lookout.of(group: Group) -> Lookout? {
   if written.before.all(token => is_separator(token)) { return none }
 
   adds_tokens = written.after.size > written.before.size
+  finished = with_any_count(after)
+  unspaced = finished.filter(piece => not (piece is :token(token) and is_separator(token)))
   Lookout {
     tokens: written.before,
     before: Scanner(before, rules_of(pattern)),
     first_piece: start,
-    after: if adds_tokens { Scanner(with_any_count(after), shape_rules_of(pattern)) } else { none },
+    after: if adds_tokens { Scanner(finished, shape_rules_of(pattern)) } else { none },
+    unspaced_after: if adds_tokens { Scanner(unspaced, shape_rules_of(pattern)) } else { none },
     repeats: Repeats.of(group, tail),
     leads: if pattern.is_vague() { leads_of(group, start) } else { none },
     only_reorders: written.before.sorted() == written.after.sorted(),
@@ -158,7 +185,9 @@ fn Lookout.places(self, tokens: [Text]) -> List<Place> {
     places.retain(place => leads.has(tokens.get(place.span.start - 1)))
   }
 
-  if @after is some(after) and not places.is_empty() { drop_done(edit places, after, tokens) }
+  if @after is some(after) and not places.is_empty() {
+    drop_done(edit places, Set.of(after.places(tokens).flat_map(place => place.written)), tokens)
+  }
 
   if @repeats is some(repeats) {
     places.retain(place => not repeats.is_finished(place, @first_piece, tokens))
@@ -167,13 +196,12 @@ fn Lookout.places(self, tokens: [Text]) -> List<Place> {
   places
 }
 
-// Drops the places whose tokens are all part of what the pattern's after side fits.
-fn drop_done(edit places: List<Place>, after: Scanner, tokens: [Text]) {
+// Drops the places whose own tokens are all among those that are `done`.
+fn drop_done(edit places: List<Place>, done: Set<Size>, tokens: [Text]) {
   proved require every place in places { place.is_in(tokens) }
   claim never panics
   claim every place in places { (old places).has(place) }
 
-  done = Set.of(after.places(tokens).flat_map(place => place.written))
   places.retain(place => not place.written.all(at => done.has(at) or is_separator(tokens[at])))
 }
 

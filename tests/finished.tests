@@ -150,7 +150,7 @@ test "a change that adds the argument isn't missed, however it's laid out, and o
       }
     }
 
-    expect missed_sources(pairs, [], one_of(Blanks.all, edit rng)) == forgotten
+    expect Set.of(missed_sources(pairs, [], one_of(Blanks.all, edit rng))) == Set.of(forgotten)
   }
 }
 
