@@ -164,3 +164,23 @@ test "a call whose one argument only happens to be the new one is still missed" 
   expect missed_sources(pairs, ["seek(0)"], each(Blanks.all))
     == [Source.unchanged(0), Source.change(2)]
 }
+
+test "a wrap isn't missed for closing on a later line" {
+  pairs: List<(Text, Text)> = [
+    ("return a;", "return Ok(a);"),
+    ("return b + c;", "return Ok(b + c);"),
+    ("return new(d,", "return Ok(new(d,"),
+  ]
+
+  expect missed_sources(pairs, ["return new(e,", "return Ok(new(e,"], each(Blanks.all))
+    == [Source.unchanged(0)]
+}
+
+test "a wrap's own brackets don't pass for those that every change was made in" {
+  pairs: List<(Text, Text)> = [
+    ("f(get(a))", "f(str(get(a)))"),
+    ("g(1, get(b))", "g(1, str(get(b)))"),
+  ]
+  expect missed_sources(pairs, ["h(get(c))", "x = str(get(c))"], each(Blanks.all))
+    == [Source.unchanged(0)]
+}
