@@ -184,3 +184,44 @@ test "a wrap's own brackets don't pass for those that every change was made in" 
   expect missed_sources(pairs, ["h(get(c))", "x = str(get(c))"], each(Blanks.all))
     == [Source.unchanged(0)]
 }
+
+// A is what varies, and the edit goes at the @ of a line.
+const wraps: List<(Text, Text)> = [
+  ("return A", "return Ok(A)"),
+  ("return A", "return Ok(Some(A))"),
+  ("yield A", "yield [A]"),
+  ("print A", "print(A)"),
+  ("get(A)", "str(get(A))"),
+  ("get(A)", "[get(A)]"),
+]
+
+const wrapped_lines: List<Text> = ["@", "  @;", "f#(@)", "g#(#, @)", "h#[@, #]"]
+
+// A call that's too long for its line is broken after an opening bracket.
+test "a finished wrap isn't missed on any line, or where its line is broken" (seed: u32) {
+  var rng = random.new(seed)
+  for (before, after) in wraps {
+    some_lines = few_of(wrapped_lines, edit rng)
+    pairs = List.filled_by(2 + rng.below(3), at => {
+      line = one_of(some_lines, edit rng)
+      sides = [before, after].map(side => {
+        line.replace("@", side).replace("A", "v#").replace("#", "{at}")
+      })
+
+      (sides[0], sides[1])
+    })
+
+    var unchanged: List<Text> = [pairs[0].0]
+    for line in wrapped_lines {
+      for held in ["v9", "q(v9, [w9, x9])"] {
+        whole = line.replace("@", after.replace("A", held)).replace("#", "9")
+        unchanged.push(whole)
+        if whole.cut_text(one_of(["q(", "v9,", "w9,"], edit rng)) is (ahead, some(_)) {
+          unchanged.push(ahead)
+        }
+      }
+    }
+
+    expect missed_sources(pairs, unchanged, one_of(Blanks.all, edit rng)) == [Source.unchanged(0)]
+  }
+}
