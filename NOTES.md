@@ -60,6 +60,8 @@
 - A place that already has the tokens that a pattern adds isn't missed, however many arguments stand
   around them. Where a change added them, they count whatever blanks and commas it wrote, as in
   `f() → f(ctx)`. Anywhere else they need the pattern's, since `f(ctx)` may have been forgotten.
+- A wrap counts as made though its stretch ends before it's closed, or though it lacks the brackets
+  that all of its pattern's changes happened to be in.
 - Where a pattern adds the same tokens twice or more, each time at a name, a place needs them once for
   each of those names that it has. Where they have no name each, as in `f(&a, &b)`, the tokens just
   ahead of them count as their names.

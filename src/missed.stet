@@ -1,13 +1,13 @@
 // Finds the places where a pattern could have applied and didn't.
 
-import ./holes { hole_before_comma, rules_of, shape_rules_of }
+import ./holes { Rule, hole_before_comma, piece_nesting, rules_of, shape_rules_of }
 import ./index { Index }
 import ./pattern { Change, Pattern, Piece, fill_side, holes_in }
 import ./repeats { Repeats }
 import ./runs { Taken, carried_runs, common_prefix, common_suffix, unmoved_runs }
 import ./scan { Place, Scanner }
 import ./summary { Group, Miss, Source, can_be_filled, is_real, shows }
-import ./tokens { is_separator }
+import ./tokens { is_separator, partners, with_brackets_closed }
 
 // What to look for on behalf of one group.
 type Lookout {
@@ -16,7 +16,11 @@ type Lookout {
   first_piece: Size,  // Where the part that's looked for starts in the pattern's before side.
 
   // If a pattern adds tokens, a place that has them already may still fit its before side.
-  after: Scanner?,
+  // These find its after side, with and without the brackets that surround the edit.
+  after: List<Scanner>,
+
+  // A wrap may be closed in a later stretch, unless its closing is all that's added.
+  may_end_later: Bool,
 
   // The after side without its separators, for a change that added the tokens with other ones.
   unspaced_after: Scanner?,
@@ -148,14 +152,20 @@ fn Lookout.of(group: Group) -> Lookout? {
   if written.before.all(token => is_separator(token)) { return none }
 
   adds_tokens = written.after.size > written.before.size
+
+  // A finished place may have nothing in a hole, as where its stretch ends at `return Ok(`.
+  rules = shape_rules_of(pattern).map(rule => Rule { ..rule, may_be_empty: not rule.is_repeated })
   finished = with_any_count(after)
   unspaced = finished.filter(piece => not (piece is :token(token) and is_separator(token)))
+  forms = if adds_tokens { with_and_without_brackets(before, finished) } else { [] }
   Lookout {
     tokens: written.before,
     before: Scanner(before, rules_of(pattern)),
     first_piece: start,
-    after: if adds_tokens { Scanner(finished, shape_rules_of(pattern)) } else { none },
-    unspaced_after: if adds_tokens { Scanner(unspaced, shape_rules_of(pattern)) } else { none },
+    after: forms.map(form => Scanner(form, rules)),
+    may_end_later: after.sum(piece => piece_nesting(piece))
+      == before.sum(piece => piece_nesting(piece)),
+    unspaced_after: if adds_tokens { Scanner(unspaced, rules) } else { none },
     repeats: Repeats.of(group, tail),
     leads: if pattern.is_vague() { leads_of(group, start) } else { none },
     only_reorders: written.before.sorted() == written.after.sorted(),
@@ -185,8 +195,10 @@ fn Lookout.places(self, tokens: [Text]) -> List<Place> {
     places.retain(place => leads.has(tokens.get(place.span.start - 1)))
   }
 
-  if @after is some(after) and not places.is_empty() {
-    drop_done(edit places, Set.of(after.places(tokens).flat_map(place => place.written)), tokens)
+  if not @after.is_empty() and not places.is_empty() {
+    closed = if @may_end_later { with_brackets_closed(tokens) } else { copy tokens }
+    done = @after.flat_map(after => after.places(closed)).flat_map(place => place.written)
+    drop_done(edit places, Set.of(done), tokens)
   }
 
   if @repeats is some(repeats) {
@@ -266,6 +278,25 @@ fn with_any_count(side: [Piece]) -> List<Piece> {
   }
 
   pieces
+}
+
+// Returns an after side, and what's inside a pair of brackets that both sides begin with. Otherwise
+// `(get(«0»)) → (str(get(«0»)))` would take the brackets of a finished `str(get(a))` for its own.
+fn with_and_without_brackets(before: [Piece], after: [Piece]) -> List<List<Piece>> {
+  claim every form in result { holes_in(form) <= holes_in(after) }
+
+  var forms: List<List<Piece>> = [copy after]
+  if before.first() == after.first()
+      and partners(after, piece_nesting).first() is some(some(closing))
+      and closing > 0 {
+    (_, inside) = core(after[1..closing], 0, 0)
+
+    // If the edit only doubles the brackets, what's inside them doesn't show that it was made.
+    written = Pattern { before, after: inside }.tokens()
+    if written.after.size > written.before.size { forms.push(inside) }
+  }
+
+  forms
 }
 
 fn is_free(piece: Piece, side: [Piece]) -> Bool {

@@ -72,6 +72,23 @@ pub fn partners<T>(items: [T], nesting_of: pure fn(T) -> Int) -> List<Size?> {
   found
 }
 
+// Returns the tokens, and then a closing bracket for each one that they leave open.
+pub fn with_brackets_closed(tokens: [Text]) -> List<Text> {
+  paired = partners(tokens, nesting)
+  var closed = copy tokens
+  for at, token in reverse tokens {
+    if nesting(token) > 0 and paired[at] is none { closed.push(closing_bracket(token)) }
+  }
+
+  closed
+}
+
+table closing_bracket(opening: Str) -> Str {
+  "("  => ")"
+  "["  => "]"
+  else => "}"
+}
+
 // Returns the position of the last opening bracket that hasn't been closed.
 pub fn innermost_open_bracket(tokens: [Text]) -> Size? {
   claim if result is some(at) { at < tokens.size }

@@ -19,3 +19,5 @@ expect is_separator(",") and is_separator("\n") and not is_separator(".")
 test "brackets are paired from the inside out, and a stray one has no partner" {
   expect partners(words(`} f ( [ ] ) {`), nesting) == [none, none, 5, 4, 3, 2, none]
 }
+
+expect with_brackets_closed(words(`) f ( ( a ) { [`)) == words(`) f ( ( a ) { [ ] } )`)

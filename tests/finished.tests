@@ -185,6 +185,15 @@ test "a wrap's own brackets don't pass for those that every change was made in" 
     == [Source.unchanged(0)]
 }
 
+test "a place still has to have a closing bracket, or a second pair, that's all of the edit" {
+  (before, after) = each(("f(A", "f(A)"), ("N(A)", "N((A))"))
+  pairs = [("f", "a"), ("g", "b")].map(((name, held)) => {
+    (before.replace("N", name).replace("A", held), after.replace("N", name).replace("A", held))
+  })
+
+  expect missed_sources(pairs, [pairs[0].0, pairs[0].1], :kept) == [Source.unchanged(0)]
+}
+
 // A is what varies, and the edit goes at the @ of a line.
 const wraps: List<(Text, Text)> = [
   ("return A", "return Ok(A)"),

@@ -115,12 +115,26 @@ fn may_be_finished(pattern: Pattern, line: [Text], place: Run) -> Bool {
   }
 
   (_, result) = looked_for(pattern)
+  whole = pattern.after[result.start..result.end]
+  is_wrap = added.any(token => model.opens(token))
   runs_in(line).any(run => {
-    run.start < place.end
-      and place.start < run.end
-      and not ways_to_cut(pattern.after[result.start..result.end], line[run.start..run.end])
-        .is_empty()
+    forms = if is_wrap { forms_of_wrap(whole, run.end == line.size) } else { [] }
+    run.start < place.end and place.start < run.end and (forms + [copy whole]).any(form => {
+      not ways_to_cut(form, line[run.start..run.end]).is_empty()
+    })
   })
+}
+
+// A wrap may lack the brackets around it, and a line may end ahead of one of its closing brackets.
+fn forms_of_wrap(side: [Piece], ends_line: Bool) -> List<List<Piece>> {
+  var forms = List<List<Piece>>()
+  for end in 1..side.size {
+    if not (side[end] is :token(token) and model.closes(token)) { continue }
+    if side[0] is :token(first) and model.opens(first) { forms.push(side[1..end]) }
+    if ends_line { forms.push(side[..end]) }
+  }
+
+  forms
 }
 
 // Returns the pieces of each side that are left without the surroundings that both sides have, and
