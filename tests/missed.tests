@@ -29,6 +29,11 @@ test "a place that has what the pattern deletes is missed" {
   expect missed(pairs, ["f(c)", "f(d, ctx)"]) == ["1: f(d, ctx)"]
 }
 
+test "a separator that the pattern deletes is part of the place" {
+  pairs = [("f(a); free(a);", "f(a);"), ("f(b); free(b);", "f(b);")]
+  expect missed(pairs, ["f(c); free(c);"]) == ["0: f(c); free(c);"]
+}
+
 test "the token after an insertion is part of the place" {
   pairs = [("if a: return;", "if a: return nil;"), ("return;", "return nil;")]
   expect missed(pairs, ["return x;", "  return;"]) == ["1: return;"]

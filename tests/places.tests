@@ -149,9 +149,11 @@ fn looked_for(pattern: Pattern) -> (Run, Run) {
     dropped += 1
   }
 
-  // The piece where the sides first differ stays, even if it only follows an insertion.
+  // The piece where the sides first differ stays, even if it only follows an insertion. What
+  // both sides start with isn't their end too, so all of a deletion stays.
   while not before.is_empty()
       and after.first_items(before.size - 1) != before[..before.size - 1]
+      and before.first_items(after.size) != after
       and before.last() is some(piece)
       and after.last() == piece
       and is_surrounding(piece, pattern) {
