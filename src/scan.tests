@@ -22,6 +22,10 @@ test "many holes that lead nowhere don't take exponential time" {
   expect found("a $0 a $1 a $2 a $3 a $4 a $5 a $6 b", "a ".repeat(2_000)).is_empty()
 }
 
+test "a repeated hole doesn't take quadratic time on a line with an embedded image" {
+  expect found("$0 = $0 +", "logo = ' " + "iVBOR + w0KGg / ".repeat(25_000) + "'").is_empty()
+}
+
 const sides: List<Text> = [
   "a", "a ( $0 )", "a $0 b $1 a", "$0 b $0", "a $0 b $1 c $0", "( $0 , $1 )", "a $0 , $1 b",
 ]
