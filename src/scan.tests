@@ -26,6 +26,19 @@ test "a repeated hole doesn't take quadratic time on a line with an embedded ima
   expect found("$0 = $0 +", "logo = ' " + "iVBOR + w0KGg / ".repeat(25_000) + "'").is_empty()
 }
 
+// Each use of a hole has a word of its own, so the first line never fits and the second does.
+test "a long run of tokens takes little time, wherever it stands among the pattern's" {
+  side = each("$0 = $0 +", "$0 > $1 ? $0 : $1 !", "f ( $0 , $1 , $0 )", "< $0 > $1 = < $0 >")
+  pieces = pattern_of(side, side).before
+  fitting = pieces.map(piece => if piece is :token(token) { token } else { "x" })
+  var line = List.filled_by(pieces.size, at => {
+    if pieces[at] is :token(token) { token } else { "v{at}" }
+  })
+
+  line.insert(each(0..=pieces.size), "a + b / ".repeat(10_000))
+  expect found(side, "{line.join(" ")} ; {fitting.join(" ")}") == [fitting.join(" ")]
+}
+
 const sides: List<Text> = [
   "a", "a ( $0 )", "a $0 b $1 a", "$0 b $0", "a $0 b $1 c $0", "( $0 , $1 )", "a $0 , $1 b",
 ]
