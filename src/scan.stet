@@ -41,9 +41,18 @@ pub fn Place.written_in(self, start: Int, end: Int) -> Int {
 }
 
 // All that the rest of a search depends on: a piece, where it ends, and what the repeated holes
-// hold. An argument that may leave a bracket open is listed with those, since where it started
-// decides which commas it can pass.
+// hold. A hole that depends on its start is listed with those.
 type State = (Size, Size, List<Span>)
+
+// For a hole's piece and a place where it may end, the first such place from there on that has the
+// pattern's next tokens. Every start shares these, so no hole walks over a token twice.
+type Stops = Map<(Size, Size), Size?>
+
+spec fn are_ahead(stops: Stops, tokens: [Text]) -> Bool {
+  every key, stop in stops {
+    if stop is some(end) { key.1 <= end <= tokens.size }
+  }
+}
 
 // `rules` has the rule for each hole, by its number.
 pub fn Scanner.new(take pieces: List<Piece>, take rules: List<Rule>) -> Scanner {
@@ -66,9 +75,11 @@ pub fn Scanner.places(self, tokens: [Text]) -> List<Place> {
   claim terminates
   claim every place in result { place.shows(@pieces, tokens) }
 
-  var places = List<Place>(), tried = Set<State>()
+  var places = List<Place>(), tried = Set<State>(), stops = Stops()
   for start in 0..tokens.size {
-    spans = @spans_from(start, tokens, edit tried) else continue
+    invariant are_ahead(stops, tokens)
+
+    spans = @spans_from(start, tokens, edit tried, edit stops) else continue
     var written = List<Size>()
     for at, piece in @pieces {
       invariant every position in written { position < tokens.size }
@@ -87,29 +98,36 @@ pub fn Scanner.places(self, tokens: [Text]) -> List<Place> {
 }
 
 // Returns the tokens that each piece covers.
-fn Scanner.spans_from(self, start: Size, tokens: [Text], edit tried: Set<State>) -> List<Span>? {
-  proved require start <= tokens.size
+fn Scanner.spans_from(
+  self,
+  start: Size,
+  tokens: [Text],
+  edit tried: Set<State>,
+  edit stops: Stops,
+) -> List<Span>? {
+  proved require start <= tokens.size and are_ahead(stops, tokens)
   claim terminates
+  claim are_ahead(stops, tokens)
   claim if result is some(found) {
     found.size == @pieces.size and @has_found(found, start, tokens)
   }
 
   var spans = List<Span>()
   while spans.size < @pieces.size {
-    invariant @has_found(spans, start, tokens)
+    invariant @has_found(spans, start, tokens) and are_ahead(stops, tokens)
     decreases cuts_left(spans, @pieces.size)
 
     spec had = spans
-    var next = @shortest(spans, spans.last()?.end else start, tokens)
+    var next = @shortest(spans, spans.last()?.end else start, tokens, edit stops)
     while not (next is some(span) and @is_new(spans, span, edit tried)) {
-      invariant spans.size <= had.size and spans == had[..spans.size]
+      invariant spans.size <= had.size and spans == had[..spans.size] and are_ahead(stops, tokens)
       invariant if next is some(span) {
         @may_follow(spans, span, start, tokens)
           and (spans.size == had.size or span.end > had[spans.size].end)
       }
 
       last = try spans.pop()
-      next = @longer(spans.size, last, tokens)
+      next = @longer(spans.size, last, tokens, edit stops)
     }
 
     spans.push(next else never)
@@ -163,9 +181,10 @@ proof fn fewer_cuts_left(had: [Span], spans: [Span], pieces: Int) {
 }
 
 // Returns the shortest span at `start` for the piece that follows those in `spans`.
-fn Scanner.shortest(self, spans: [Span], start: Size, tokens: [Text]) -> Span? {
-  proved require spans.size < @pieces.size and start <= tokens.size
+fn Scanner.shortest(self, spans: [Span], start: Size, tokens: [Text], edit stops: Stops) -> Span? {
+  proved require spans.size < @pieces.size and start <= tokens.size and are_ahead(stops, tokens)
   proved require every span in spans { span.is_in(tokens) }
+  claim are_ahead(stops, tokens)
   claim if result is some(span) {
     span.start == start and covers(@pieces[spans.size], span, tokens)
   }
@@ -177,20 +196,80 @@ fn Scanner.shortest(self, spans: [Span], start: Size, tokens: [Text]) -> Span? {
       held = spans[earlier].of(tokens)
       if tokens[start..].first_items(held.size) == held { start + held.size } else { return none }
     } else {
-      try @rules[hole].first_end(tokens, start)
+      first = Span { start, end: try @rules[hole].first_end(tokens, start) }
+      try @next_stop(spans.size, @rules[hole], first, tokens, edit stops)
     }
   }
 
   Span { start, end }
 }
 
-fn Scanner.longer(self, piece: Size, span: Span, tokens: [Text]) -> Span? {
-  proved require piece < @pieces.size and span.is_in(tokens)
+fn Scanner.longer(self, piece: Size, span: Span, tokens: [Text], edit stops: Stops) -> Span? {
+  proved require piece < @pieces.size and span.is_in(tokens) and are_ahead(stops, tokens)
+  claim are_ahead(stops, tokens)
+  claim if result is some(next) {
+    next.start == span.start and next.end > span.end and covers(@pieces[piece], next, tokens)
+  }
 
   :hole(hole) = @pieces[piece] else return none
   if @earlier_use[piece] is not none { return none }
-  Span { start: span.start, end: try @rules[hole].next_end(tokens, span.start, span.end) }
+  next = Span { start: span.start, end: try @rules[hole].next_end(tokens, span.start, span.end) }
+  Span { start: span.start, end: try @next_stop(piece, @rules[hole], next, tokens, edit stops) }
 }
+
+// Given a span that a hole may cover, returns its first end from there on that's worth trying.
+fn Scanner.next_stop(
+  self,
+  piece: Size,
+  rule: Rule,
+  span: Span,
+  tokens: [Text],
+  edit stops: Stops,
+) -> Size? {
+  proved require piece < @pieces.size and span.is_in(tokens) and are_ahead(stops, tokens)
+  claim are_ahead(stops, tokens)
+  claim if result is some(end) { span.end <= end <= tokens.size }
+
+  if depends_on_start(rule) { return span.end }
+
+  var passed = List<Size>(), next: Size? = span.end
+  while next is some(end) and not starts_alike(@pieces[piece + 1..], tokens[end..]) {
+    invariant if next is some(stop) {
+      span.end <= stop <= tokens.size and every each in passed { each <= stop }
+    }
+
+    decreases if next is some(stop) { tokens.size + 1 - stop } else { 0 }
+
+    if stops.get((piece, end)) is some(known) {
+      next = known
+      break
+    }
+
+    passed.push(end)
+    next = rule.next_end(tokens, span.start, end)
+  }
+
+  for end in passed {
+    invariant are_ahead(stops, tokens)
+
+    stops[(piece, end)] = next
+  }
+
+  next
+}
+
+// Whether the tokens begin with those that the pieces have ahead of their first hole.
+fn starts_alike(pieces: [Piece], tokens: [Text]) -> Bool {
+  for at, piece in pieces {
+    :token(token) = piece else break
+    if tokens.get(at) != token { return false }
+  }
+
+  true
+}
+
+// Where an argument that may leave a bracket open started decides which commas it can pass.
+fn depends_on_start(rule: Rule) -> Bool { rule.is_argument and not rule.is_balanced }
 
 // Whether the search hasn't yet tried `span` for the piece that follows those in `spans`.
 fn Scanner.is_new(self, spans: [Span], span: Span, edit tried: Set<State>) -> Bool {
@@ -201,6 +280,6 @@ fn Scanner.is_new(self, spans: [Span], span: Span, edit tried: Set<State>) -> Bo
   if @repeated.has(piece) { return true }
 
   var held = @repeated.filter_map(first => spans.get(first))
-  if @rules[hole].is_argument and not @rules[hole].is_balanced { held.push(span) }
+  if depends_on_start(@rules[hole]) { held.push(span) }
   tried.add((piece, span.end, held))
 }

@@ -13,6 +13,7 @@ fn main() {
   one_word_many_times()
   deep_brackets()
   long_unchanged_stretch()
+  embedded_image()
   slips(60_000)
   long_operands()
   many_arguments()
@@ -126,6 +127,13 @@ fn long_unchanged_stretch() {
 
   stretch = tokenize("n = n + 1; m = n + 1;\n".repeat(10_000) + "var z;\n".repeat(10_000))
   run("a stretch of 20,000 lines", changes, [stretch], summary => summary.missed.size == 10_000)
+}
+
+fn embedded_image() {
+  changes = [change_of("a = a + 1", "a += 1"), change_of("b.c = b.c + 2", "b.c += 2")]
+  line =
+    tokenize("logo = '{"iVBORw0KGgoAAAANSUhEUgAAABAAAA+AQCAYAAAAf8/9h".repeat(70_000)}'; n = n + 1")
+  run("a line with a 3 MB image", changes, [line], summary => summary.missed.size == 1)
 }
 
 // Of each 100 changes, one has a botched operand and one a botched comma. One has a third argument,
