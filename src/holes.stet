@@ -171,6 +171,11 @@ fn is_used_once(pattern: Pattern, hole: Piece) -> Bool {
     and pattern.after.count(piece => piece == hole) == 1
 }
 
+// Whether a piece is a hole that the side uses just once.
+pub fn is_free(piece: Piece, side: [Piece]) -> Bool {
+  piece is :hole(_) and side.count(other => other == piece) == 1
+}
+
 // Whether the hole at `side[piece]` may have a filling that begins at `start`. Just ahead of its
 // dot, an operand can't begin partway along a chain.
 pub fn Rule.may_start(self, side: [Piece], piece: Size, tokens: [Text], start: Size) -> Bool {

@@ -1,13 +1,14 @@
 // Finds the places where a pattern could have applied and didn't.
 
-import ./holes { Rule, hole_before_comma, piece_nesting, rules_of, shape_rules_of }
+import ./done { Done }
+import ./holes { is_free, rules_of, shape_rules_of }
 import ./index { Index }
 import ./pattern { Change, Pattern, Piece, fill_side, holes_in }
 import ./repeats { Repeats }
 import ./runs { Taken, carried_runs, common_prefix, common_suffix, unmoved_runs }
 import ./scan { Place, Scanner }
 import ./summary { Group, Miss, Source, can_be_filled, is_real, shows }
-import ./tokens { is_separator, partners, with_brackets_closed }
+import ./tokens { is_separator }
 
 // What to look for on behalf of one group.
 type Lookout {
@@ -16,14 +17,7 @@ type Lookout {
   first_piece: Size,  // Where the part that's looked for starts in the pattern's before side.
 
   // If a pattern adds tokens, a place that has them already may still fit its before side.
-  // These find its after side, with and without the brackets that surround the edit.
-  after: List<Scanner>,
-
-  // A wrap may be closed in a later stretch, unless its closing is all that's added.
-  may_end_later: Bool,
-
-  // The after side without its separators, for a change that added the tokens with other ones.
-  unspaced_after: Scanner?,
+  done: Done?,
 
   // If it adds the same tokens twice or more, a finished place may have them fewer times.
   repeats: Repeats?,
@@ -78,7 +72,10 @@ pub fn missed_places(groups: [Group], changes: [Change], unchanged: [List<Text>]
       if places.is_empty() { continue }
 
       edit kept = kept_by_change.get_or_insert_by(at, () => kept_in(changes[at]))
-      drop_done(edit places, lookout.edited_in(changes[at].after, kept), changes[at].after)
+      if lookout.done is some(done) {
+        drop_done(edit places, done.made_in(changes[at].after, kept), changes[at].after)
+      }
+
       for place in places {
         if lookout.was_left_alone(place, kept) { missed.push(miss(number, :change(at), place)) }
       }
@@ -121,23 +118,6 @@ fn Lookout.was_left_alone(self, place: Place, kept: Kept) -> Bool {
   place.written.all(at => kept[at] is not none)
 }
 
-// Returns the tokens that a change made into the pattern's after side, apart from separators, as
-// `f() → f(ctx)` does for `f(«0», ctx)`. An `f(ctx)` that was there already may need a second one.
-fn Lookout.edited_in(self, tokens: [Text], kept: Kept) -> Set<Size> {
-  proved require kept.size == tokens.size
-  claim never panics
-
-  scanner = @unspaced_after else return Set()
-  visible = List.filled_by(tokens.size, at => Size(at)).filter(at => not is_separator(tokens[at]))
-  var edited = Set<Size>()
-  for place in scanner.places(visible.map(at => tokens[at])) {
-    written = place.written.map(at => visible[at])
-    if written.any(at => kept[at] is none) { edited.extend(written) }
-  }
-
-  edited
-}
-
 // Returns none for a pattern whose before side has nothing to look for but separators.
 fn Lookout.of(group: Group) -> Lookout? {
   proved require can_be_filled(group)
@@ -152,20 +132,11 @@ fn Lookout.of(group: Group) -> Lookout? {
   if written.before.all(token => is_separator(token)) { return none }
 
   adds_tokens = written.after.size > written.before.size
-
-  // A finished place may have nothing in a hole, as where its stretch ends at `return Ok(`.
-  rules = shape_rules_of(pattern).map(rule => Rule { ..rule, may_be_empty: not rule.is_repeated })
-  finished = with_any_count(after)
-  unspaced = finished.filter(piece => not (piece is :token(token) and is_separator(token)))
-  forms = if adds_tokens { with_and_without_brackets(before, finished) } else { [] }
   Lookout {
     tokens: written.before,
     before: Scanner(before, rules_of(pattern)),
     first_piece: start,
-    after: forms.map(form => Scanner(form, rules)),
-    may_end_later: after.sum(piece => piece_nesting(piece))
-      == before.sum(piece => piece_nesting(piece)),
-    unspaced_after: if adds_tokens { Scanner(unspaced, rules) } else { none },
+    done: if adds_tokens { Done(before, after, shape_rules_of(pattern)) } else { none },
     repeats: Repeats.of(group, tail),
     leads: if pattern.is_vague() { leads_of(group, start) } else { none },
     only_reorders: written.before.sorted() == written.after.sorted(),
@@ -195,10 +166,8 @@ fn Lookout.places(self, tokens: [Text]) -> List<Place> {
     places.retain(place => leads.has(tokens.get(place.span.start - 1)))
   }
 
-  if not @after.is_empty() and not places.is_empty() {
-    closed = if @may_end_later { with_brackets_closed(tokens) } else { copy tokens }
-    done = @after.flat_map(after => after.places(closed)).flat_map(place => place.written)
-    drop_done(edit places, Set.of(done), tokens)
+  if @done is some(done) and not places.is_empty() {
+    drop_done(edit places, done.found_in(tokens), tokens)
   }
 
   if @repeats is some(repeats) {
@@ -258,47 +227,4 @@ fn core(side: [Piece], head: Size, tail: Size) -> (Size, List<Piece>) {
   while start < end and is_free(side[start], side) { start += 1 }
   while start < end and is_free(side[end - 1], side) { end -= 1 }
   (start, side[start..end])
-}
-
-// Returns a side with one hole for each row of arguments. Otherwise the finished
-// `f(a, ctx, b)` would be missed by the pattern for calls with three arguments.
-fn with_any_count(side: [Piece]) -> List<Piece> {
-  claim every piece in result { side.has(piece) }
-
-  var pieces = List<Piece>()
-  for piece in side {
-    if piece is :hole(_)
-        and hole_before_comma(pieces) is some(at)
-        and is_free(pieces[at], side)
-        and is_free(piece, side) {
-      pieces.truncate(at + 1)
-    } else {
-      pieces.push(piece)
-    }
-  }
-
-  pieces
-}
-
-// Returns an after side, and what's inside a pair of brackets that both sides begin with. Otherwise
-// `(get(«0»)) → (str(get(«0»)))` would take the brackets of a finished `str(get(a))` for its own.
-fn with_and_without_brackets(before: [Piece], after: [Piece]) -> List<List<Piece>> {
-  claim every form in result { holes_in(form) <= holes_in(after) }
-
-  var forms: List<List<Piece>> = [copy after]
-  if before.first() == after.first()
-      and partners(after, piece_nesting).first() is some(some(closing))
-      and closing > 0 {
-    (_, inside) = core(after[1..closing], 0, 0)
-
-    // If the edit only doubles the brackets, what's inside them doesn't show that it was made.
-    written = Pattern { before, after: inside }.tokens()
-    if written.after.size > written.before.size { forms.push(inside) }
-  }
-
-  forms
-}
-
-fn is_free(piece: Piece, side: [Piece]) -> Bool {
-  piece is :hole(_) and side.count(other => other == piece) == 1
 }
