@@ -8,6 +8,19 @@
   speaks of two holes. If the changes all share an argument, or its tokens next to the comma, the hole
   beside it may hold several. `f(«0», ctx) → f(ctx, «0»)` needs that. The price is that, if every call
   ends in 5, `assert paid, 9 == 5` joins `assertEqual(«0», 5) → assert «0» == 5`.
+- **Should the operand rule reach beyond a dot?** Here it doesn't, since one simple rule was asked for.
+  The price is that these slips join the right edits: `self.n = n + 1 → self.n += 1`,
+  `2 * int(c + d) → 2 * c + d`, `d.has_key(a or b) → a or b in d` and `p->items.size() → p->len(items)`.
+- **Should a pattern be looked for without what its changes only happen to share?** Here it isn't, and
+  any shared word counts as its name. If every call passes `«0».id`, a forgotten `load(n)` isn't reported,
+  and a stray `save(c.id, db)` joins the edits to `load`. If every line starts with `if (`, the pattern
+  may be `if («0») → if (await «0»)`, and then every `if` is missed. Looser patterns would report more
+  places that needed no edit.
+- **Is a call that goes on past its stretch a missed place?** Here it isn't if the pattern has the
+  closing bracket, so a forgotten `old(a,` isn't reported for `old(«0») → new(«0»)`. The rest of the call
+  might not fit. A caller can avoid this by passing statements and not lines.
+- **Are three repeated holes enough?** Each one multiplies the work of matching. The price is that
+  changes like `P(a, b, c, d) → P(a=a, b=b, c=c, d=d)` are leftovers, in spite of rule 8.
 
 ## Rules that must always hold
 1. I see every change exactly once: under one pattern, or among the leftovers.
@@ -34,6 +47,8 @@
 - A majority's name outranks the largest saving. If a pattern only adds or moves tokens and names
   nothing, and more than half of its changes share a name there, they get a pattern with that name.
   The others are grouped apart or left over.
+- A pattern is only found if a change proposes it. Two or three changes may each propose another, as
+  when an argument has no word in it or repeats a neighbor, and are then leftovers.
 - A pattern fits a whole change. One that makes a substitution twice belongs to another pattern than
   one that makes it once.
 - A change whose sides are equal proposes no pattern, and nor does one that only shuffles its parts
@@ -65,7 +80,7 @@
 - Where a pattern adds the same tokens twice or more, each time at a name, a place needs them once for
   each of those names that it has. Where they have no name each, as in `f(&a, &b)`, the tokens just
   ahead of them count as their names.
-- A pattern that only adds or moves tokens, and has no word on its before side, is only missed after a
-  token that it also follows in one of its changes. If its before side has nothing but holes, blanks,
-  commas and semicolons, it's missed nowhere.
+- A pattern that deletes nothing but brackets and separators, and has no word on its before side, is only
+  missed after a token that it also follows in one of its changes. If its before side has nothing but
+  holes, blanks, commas and semicolons, it's missed nowhere.
 - A place that two patterns fit is listed for each.

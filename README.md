@@ -40,7 +40,7 @@ demo/main.stet is a fuller program, which compares two versions of a file:
 |-|-|
 | `condense(changes, unchanged, effort)` | Returns a `Summary`. Only `changes` is required. |
 | `Change { before, after }` | Two lists of tokens, from any lexer. Changes of a line or a statement group best. |
-| `tokenize(text)`, `change_of(before, after)` | A simple lexer that drops nothing, not even spaces. It knows nothing of strings or comments. |
+| `tokenize(text)`, `change_of(before, after)` | A simple lexer that drops nothing, not even spaces. It knows nothing of strings or comments, and a run of signs is one token, so `x==-1` has no `==`. |
 | `Summary { groups, leftovers, missed }` | Groups come in the order they were picked. Leftovers are positions in `changes`. |
 | `Group { pattern, occurrences }` | A pattern, and two or more occurrences of it. |
 | `Occurrence { change, fillings }` | A position in `changes`, and the tokens in each hole there. |
@@ -71,7 +71,9 @@ reading is picked, again and again. It doesn't promise the best possible set. Ma
 exponential time, so `effort` (2,000 by default) limits the steps for each of a change's tokens. A
 change that runs out may be left over although a pattern fits it, but is never put in a wrong group.
 
-600 changes among 6,000 unchanged lines take about 10 ms, and a hundred times as many take about 1.3 s.
+600 changes among 6,000 unchanged lines take about 10 ms, and a hundred times as many take about 1.5 s.
+Large changes cost more, and `effort` doesn't limit the search for missed places. 600 changes of 200 lines
+each can take a minute.
 
 ## What's proved, and what isn't
 **Proved** of `condense`, for any tokens and any `effort`:
@@ -89,6 +91,8 @@ change that runs out may be left over although a pattern fits it, but is never p
 - `diff.items` isn't proved. What the search needs of its answer is checked on every call, which panics
   if it's wrong.
 - `Pattern.fill` checks that it has enough fillings, and panics if you give it too few.
+- Filling exactly doesn't make an edit right. What a change moves or copies is only kept in bounds by the
+  rules for holes, which are only tested. NOTES.md lists slips that those let into a group.
 - Leaving every change over, and reporting no misses, would satisfy all of the above.
 
 `stet add` proves again that it can't panic, which takes about a minute the first time. It still counts a
@@ -99,9 +103,10 @@ few guards and loops, which the first claim above rules out.
   that tries every way to cut a change.
 - That a missed place fits its pattern in order, holes and all, and that a place that fits is listed
   unless it may have the edit already, against a model that tries every run of tokens. Exactly which
-  places have it already is tested on generated refactorings.
+  places have it already is tested on generated refactorings, and so is that a change isn't missed in
+  what it wrote.
 - That of the patterns proposed, the one that saves the most is picked each time, on generated changes
   with no dot or comma. Which patterns are proposed, and how they're worded, is tested by examples.
 - That a botched change doesn't join or split the right ones, on generated substitutions with slips
-  planted among them.
+  planted among them, such as the wrong operand, comma or name.
 - What the tokenizer and `text()` return.
