@@ -61,6 +61,8 @@ pub fn Matcher.fit(self, change: Change, edit steps: Int) -> List<Span>? {
   var spans = List<Span>(), choices = List<Choice>(), before = Cursor {}, after = Cursor {}
   while steps > 0 {
     invariant spans.size == choices.size and spans.size <= @pattern.holes()
+
+    // The before side has matched as far as its cursor.
     invariant before.has_matched(@pattern.before, change.before, spans, change.before)
 
     // So has the other side, and both have at each choice that the search may go back to.

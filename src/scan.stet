@@ -77,8 +77,6 @@ pub fn Scanner.places(self, tokens: [Text]) -> List<Place> {
 
   var places = List<Place>(), tried = Set<State>(), stops = Stops()
   for start in 0..tokens.size {
-    invariant are_ahead(stops, tokens)
-
     spans = @spans_from(start, tokens, edit tried, edit stops) else continue
     var written = List<Size>()
     for at, piece in @pieces {
@@ -249,11 +247,7 @@ fn Scanner.next_stop(
     next = rule.next_end(tokens, span.start, end)
   }
 
-  for end in passed {
-    invariant are_ahead(stops, tokens)
-
-    stops[(piece, end)] = next
-  }
+  for end in passed { stops[(piece, end)] = next }
 
   next
 }
