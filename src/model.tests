@@ -76,7 +76,7 @@ pub fn is_repeated(pattern: Pattern, hole: Piece) -> Bool {
 }
 
 // Some bracket ahead of the piece is still open, and some bracket behind it closes one.
-fn is_between_pair(side: [Piece], at: Size) -> Bool {
+pub fn is_between_pair(side: [Piece], at: Size) -> Bool {
   List.filled_by(at, from => depth(side[from..at])).has(1)
     and List.filled_by(side.size - at, size => depth(side[at..at + size + 1])).has(-1)
 }

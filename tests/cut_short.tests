@@ -1,6 +1,8 @@
 // A place is missed though its stretch ends inside its brackets, unless it shows the edit.
-import samechange { condense, tokenize }
-import ./outcome { changes_of, groups }
+import random
+import samechange { Source, condense, tokenize }
+import ../src/drawn { one_of }
+import ./outcome { Blanks, changes_of, few_of, groups, missed_sources, tokens_of }
 
 // Returns the text of each missed place, after the number of its line or its change.
 fn missed(pairs: [(Text, Text)], lines: [Text]) -> List<Text> {
@@ -51,4 +53,61 @@ test "a call is missed though its edit would go on a later line" {
   ]
 
   expect missed(pairs, ["y = f(a,", "y = g(a,", "y = f(a, ctx)"]) == ["0: f(a,"]
+}
+
+// A is an argument. ^ is where the before side has shown its words and opened a bracket, and where
+// the after side has shown its edit.
+const edits: List<(Text, Text)> = [
+  ("old(^A)", "new(^A)"),
+  ("old[^A]", "new[^A]"),
+  ("get(A).old(^A)", "get(A).new(^A)"),
+  ("get(^A)", "await get(^A)"),
+  ("get(^A)", "str(get(^A))"),
+  ("get(^A)", "get(ctx,^ A)"),
+  ("get(^A)", "get(A, ctx^)"),
+  ("get(^A)", "get(A).unwrap(^)"),
+  ("get(^A)?", "!get(^A)"),
+  ("get(A, ctx^)", "get(^A)"),
+  ("get(^A, A)", "get(A, ctx,^ A)"),
+  ("get(^A == A)", "get(A !=^ A)"),
+]
+
+const surroundings: List<Text> = ["@", "x# = @;", "f#(#, @)", "if a# and @:"]
+const arguments: List<Text> = ["v9", "q(v9, [w9, x9])", "v9 + 9"]
+
+// Returns each way to end a line at or after its ^.
+fn broken(line: Str, blanks: Blanks) -> List<Text> {
+  whole = tokens_of(line.replace("^", ""), :kept)
+  least = line.cut('^').0.size
+  List
+    .filled_by(whole.size, size => whole[..size + 1].join(""))
+    .filter(start => start.size >= least and (blanks == :kept or not start.ends_with(" ")))
+}
+
+fn side_of(marked: Str, number: Size) -> Text {
+  var side = ""
+  for nth, part in marked.replace("^", "").split('A').list() {
+    side.add(if nth == 0 { "{part}" } else { "v{number}_{nth}{part}" })
+  }
+
+  side
+}
+
+test "wherever a line is broken, a forgotten call is missed and a finished one isn't" (seed: u32) {
+  var rng = random.new(seed)
+  for (before, after) in edits {
+    some_lines = few_of(surroundings, edit rng)
+    pairs = List.filled_by(3 + rng.below(3), at => {
+      line = if at == 0 { "@" } else { one_of(some_lines, edit rng).replace("#", "{at}") }
+      (line.replace("@", side_of(before, at)), line.replace("@", side_of(after, at)))
+    })
+
+    (lead, held) = (one_of(["", "y = ", "k(1, "], edit rng), one_of(arguments, edit rng))
+    blanks = one_of(Blanks.all, edit rng)
+    forgotten = broken(lead + before.replace("A", held), blanks)
+    finished = broken(lead + after.replace("A", held), blanks)
+    unchanged = forgotten + finished + finished.map(line => line + "\n")
+    expect missed_sources(pairs, unchanged, blanks)
+      == List.filled_by(forgotten.size, at => Source.unchanged(at))
+  }
 }

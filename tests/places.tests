@@ -3,9 +3,9 @@
 import random
 import samechange { Change, Group, Pattern, Piece, Source, Summary, condense }
 import ../src/drawn { Token, alphabet, any_pattern, one_of, texts, up_to }
-import ../src/model { gained, spelled, ways_to_cut, written_out }
+import ../src/model { Way, gained, spelled, ways_to_cut, written_out }
 
-data Run { start: Size, end: Size }
+data Run { start: Size, end: Size, is_cut_short: Bool = false }
 
 test "a line is missed wherever a pattern fits and its edit is lacking, and only where it fits" (
   seed: u32,
@@ -18,13 +18,14 @@ test "a line is missed wherever a pattern fits and its edit is lacking, and only
       for at, line in lines {
         reported = missed_runs(summary, number, :unchanged(at))
         fitting = fitting_runs(group, line)
-        expect reported.all(run => fitting.has(run))
+        expect reported.all(run => fitting.any(fit => (fit.start, fit.end) == (run.start, run.end)))
 
         // Of the runs that start at one token, only one is listed.
         for start, runs in fitting.group_by(run => run.start) {
           times = reported.count(run => run.start == start)
           expect times == 1
             or (times == 0 and runs.any(run => may_be_finished(group.pattern, line, run)))
+            or (times == 0 and runs[0].is_cut_short and may_show_edit(group.pattern, line))
         }
       }
     }
@@ -49,10 +50,15 @@ test "a line is missed alike in a change that left it alone, and not in one that
 }
 
 // The changes are made from one pattern. The lines are both sides of two of them, as if one copy
-// had been forgotten and one finished, and some others that are much like them.
+// had been forgotten and one finished, and some others that are much like them. Each is also there
+// with its end cut off.
 fn changes_and_lines(edit rng: random.Rng) -> (List<Change>, List<List<Text>>) {
   tokens = alphabet(edit rng)
   var pattern = any_pattern(tokens, edit rng)
+  if rng.below(3) == 0 {
+    pattern = Pattern { before: in_call("a", pattern.before), after: in_call("b", pattern.after) }
+  }
+
   if rng.below(3) == 0 {
     pattern.after = with_insertions(pattern.before, tokens, edit rng)
   }
@@ -66,7 +72,11 @@ fn changes_and_lines(edit rng: random.Rng) -> (List<Change>, List<List<Text>>) {
     lines.push(texts(up_to(2, tokens, edit rng)) + other.before + texts(up_to(2, tokens, edit rng)))
   }
 
-  (made[..4], lines)
+  (made[..4], lines + lines.map(line => copy line[..rng.below(line.size + 1)]))
+}
+
+fn in_call(name: Str, side: [Piece]) -> List<Piece> {
+  [Piece.token(name), Piece.token("(")] + side + [Piece.token(")")]
 }
 
 fn with_insertions(take side: List<Piece>, tokens: [Token], edit rng: random.Rng) -> List<Piece> {
@@ -91,15 +101,66 @@ fn fitting_runs(group: Group, line: [Text]) -> List<Run> {
     copy spelled(pattern.before[..sought.start], model.way_of(each.fillings)).last_items(1)
   })
 
-  runs_in(line).filter(run => {
+  whole = runs_in(line).filter(run => {
     lead = line[..run.start]
     (not is_vague(pattern) or leads.has(lead.last_items(1)))
-      and ways_to_cut(pieces, line[run.start..run.end]).any(way => {
-        way.all((hole, held) => model.may_hold(pattern, hole, held))
-          and model.has_whole_operands(pattern, pieces, way, lead)
-      })
+      and ways_to_cut(pieces, line[run.start..run.end])
+        .any(way => keeps_rules(pattern, pieces, way, lead))
   })
+
+  cut_short = runs_in(line).filter(run => {
+    run.end == line.size
+      and not whole.any(other => other.start == run.start)
+      and ways_to_go_on(pieces, line[run.start..])
+        .any(way => keeps_rules(pattern, pieces, way, line[..run.start]))
+  })
+
+  whole + cut_short.map(run => Run { ..run, is_cut_short: true })
 }
+
+fn keeps_rules(pattern: Pattern, pieces: [Piece], way: Way, lead: [Text]) -> Bool {
+  way.all((hole, held) => model.may_hold(pattern, hole, held))
+    and model.has_whole_operands(pattern, pieces, way, lead)
+}
+
+// Returns ways to fill the pieces that give these tokens and then more. The tokens have to end
+// inside a pair of the pieces' brackets, and after all of their words, of which there's one at
+// least.
+fn ways_to_go_on(pieces: [Piece], tokens: [Text]) -> List<Way> {
+  var ways = List<Way>()
+  for end in 1..pieces.size {
+    if not has_word(pieces[..end]) or has_word(pieces[end..]) { continue }
+    if not model.is_between_pair(pieces[..end] + [Piece.hole(0)] + pieces[end..], end) { continue }
+    ways.append(ways_to_begin(pieces[..end], tokens))
+  }
+
+  for edit way in ways {
+    for piece in pieces {
+      if piece is :hole(hole) and not way.has(hole) { way[hole] = ["c"] }
+    }
+  }
+
+  ways
+}
+
+// Returns ways to fill the pieces that give the tokens. A last hole may go on, to close its
+// brackets or to finish what it repeats.
+fn ways_to_begin(pieces: [Piece], tokens: [Text]) -> List<Way> {
+  last = pieces[pieces.size - 1]
+  if last is :token(_) { return ways_to_cut(pieces, tokens) }
+
+  most_open = tokens.count(token => model.opens(token))
+  var endings = List.filled_by(most_open + 1, count => List.filled<Text>(count, ")"))
+  if pieces.count(piece => piece == last) > 1 {
+    endings.append(runs_in(tokens).map(run => copy tokens[run.start..run.end]))
+  }
+
+  endings
+    .flat_map(ending => ways_to_cut(pieces, tokens + ending))
+    .filter(way => spelled(pieces[..pieces.size - 1], way).size <= tokens.size)
+}
+
+fn has_word(pieces: [Piece]) -> Bool { written_out(pieces).any(token => model.is_word(token)) }
 
 // Whether the line may be read as having what the pattern adds. This is generous, and
 // finished.tests says exactly which places of a real refactoring are finished.
@@ -123,6 +184,27 @@ fn may_be_finished(pattern: Pattern, line: [Text], place: Run) -> Bool {
       not ways_to_cut(form, line[run.start..run.end]).is_empty()
     })
   })
+}
+
+// Whether the line ends partway along the after side, with something that the before side doesn't
+// begin with, and what's still to come is only how the before side ends.
+fn may_show_edit(pattern: Pattern, line: [Text]) -> Bool {
+  (sought, result) = looked_for(pattern)
+  was = marks(pattern.before[sought.start..sought.end])
+  side = pattern.after[result.start..result.end]
+  for end in 1..=side.size {
+    (shown, to_come) = (marks(side[..end]), marks(side[end..]))
+    if was.first_items(shown.size) == shown or was.last_items(to_come.size) != to_come { continue }
+    if runs_in(line).any(run => not ways_to_cut(side[..end], line[run.start..run.end]).is_empty()) {
+      return true
+    }
+  }
+
+  false
+}
+
+fn marks(pieces: [Piece]) -> List<Text> {
+  written_out(pieces).filter(token => not token.is_blank() and not model.closes(token))
 }
 
 // A wrap may lack the brackets around it, and a line may end ahead of one of its closing brackets.
