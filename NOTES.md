@@ -1,6 +1,9 @@
 # Notes
 
 ## Open questions
+- **May a line break stand for a pattern's blank in a place that's cut short?** Here it may not, since
+  no continuation would make that place fit. The price is that, if lines are passed with their line
+  breaks, a forgotten `eq(5,⏎` isn't reported for `eq(«0», «1»)`, though `eq(5,` is.
 - **Is `len(a + b)` a missed place for `len(«0») → «0».size()`?** Here it isn't, since the pattern
   couldn't have applied there, just as with a call that has the wrong number of arguments. The price is
   that a forgotten `len(p->items)` isn't reported.
@@ -16,9 +19,6 @@
   and a stray `save(c.id, db)` joins the edits to `load`. If every line starts with `if (`, the pattern
   may be `if («0») → if (await «0»)`, and then every `if` is missed. Looser patterns would report more
   places that needed no edit.
-- **Is a call that goes on past its stretch a missed place?** Here it isn't if the pattern has the
-  closing bracket, so a forgotten `old(a,` isn't reported for `old(«0») → new(«0»)`. The rest of the call
-  might not fit. A caller can avoid this by passing statements and not lines.
 - **Are three repeated holes enough?** Each one multiplies the work of matching. The price is that
   changes like `P(a, b, c, d) → P(a=a, b=b, c=c, d=d)` are leftovers, in spite of rule 8.
 
@@ -28,8 +28,9 @@
 3. No extra edit hides in a group. Whatever a change adds or deletes is written in its pattern.
 4. Every pattern has at least two occurrences, and has fewer tokens to read than they do.
 5. A leftover fits none of the patterns, unless the search for it ran out of `effort`.
-6. I'm told of the unchanged places where a pattern could have applied, and of none that it doesn't
-   fit, apart from the spacing and separators around it.
+6. I'm told of the unchanged places where a pattern could have applied, so a forgotten call that fits is
+   reported even if it's cut short (README.md). I'm told of none that it doesn't fit, or couldn't go on
+   to fit, apart from the spacing and separators around it.
 7. No change that breaks the operand rule or the argument rule (README.md) for a pattern is listed
    under it.
 8. Changes that make one substitution and keep those rules are grouped, and a botched one among them
@@ -77,6 +78,10 @@
   `f() → f(ctx)`. Anywhere else they need the pattern's, since `f(ctx)` may have been forgotten.
 - A wrap counts as made though its stretch ends before it's closed, or though it lacks the brackets
   that all of its pattern's changes happened to be in.
+- A place that's cut short shows the edit once it has the after side up to the last token that the edit
+  writes, not counting blanks and closing brackets. So `f(ctx,` has the edit of `f(ctx, «0»)`. But
+  `f(a, ctx,` lacks that of `f(«0», ctx)`, since another argument may follow.
+- Where a pattern fits whole, it isn't also missed as cut short from the same token.
 - Where a pattern adds the same tokens twice or more, each time at a name, a place needs them once for
   each of those names that it has. Where they have no name each, as in `f(&a, &b)`, the tokens just
   ahead of them count as their names.

@@ -45,10 +45,18 @@ demo/main.stet is a fuller program, which compares two versions of a file:
 | `Group { pattern, occurrences }` | A pattern, and two or more occurrences of it. |
 | `Occurrence { change, fillings }` | A position in `changes`, and the tokens in each hole there. |
 | `Pattern { before, after }` | Two lists of `:token(text)` and `:hole(number)`. `fill(fillings)` returns a Change. `text()` is for people, and `text(" ")` suits tokens that have no spaces among them. |
-| `Miss { group, source, start, end }` | A run of tokens in `:unchanged(n)`, or in the after side of `:change(n)`, which may have missed something too. |
+| `Miss { group, source, start, end, is_cut_short }` | A run of tokens in `:unchanged(n)`, or in the after side of `:change(n)`, which may have missed something too. |
 
 Pass `unchanged` in stretches of about the size of your changes. A missed place never spans two. One that
 already has an edit isn't missed for a pattern that only makes that edit twice or more.
+
+**A place that's cut short** is missed too, so a forgotten `old(a,` is reported for `old(«0») → new(«0»)`.
+Its stretch ends inside a pair of brackets of the pattern's before side, it has all of that side's words,
+of which there's at least one, and some continuation would make it fit. The miss runs to the end of the
+stretch, and has `is_cut_short` set. A place that already shows the edit isn't missed. The limit is that
+such a place may have its edit on a later line, as `f(a,` may for `f(«0») → f(«0», ctx)`, or turn out not
+to fit, as `eq(5,` does if two more arguments follow. A line break isn't the blank in `eq(«0», «1»)`, so
+leave it off a line to have that place found.
 
 A hole holds a run of tokens that the change carries over, so it's always on both sides. It may move
 or repeat. Changes that each add or delete something different are leftovers.
@@ -84,7 +92,9 @@ each can take a minute.
 - So a token that's on just one side of a grouped change is written out on that side of its pattern, and
   a pattern writes out at most half as many tokens as its changes have (proved.stet).
 - A miss's group and source exist, and `start..end` is a run of that source's tokens that isn't empty.
-  That run has every token of the pattern's before side, apart from blanks, commas, semicolons and `=`.
+  A whole miss has every token of the pattern's before side, apart from blanks, commas, semicolons and
+  `=`. One that's cut short runs to the end of its source, and has all of that side's words, of which
+  there's at least one.
 
 **Where the proofs stop:**
 - They set no limit on time or memory.
@@ -101,10 +111,10 @@ few guards and loops, which the first claim above rules out.
 **Only tested.** The slow models here are written from the rules, and share no logic with the search.
 - That a leftover fits no pattern, and that each filling keeps the rules for its hole, against a model
   that tries every way to cut a change.
-- That a missed place fits its pattern in order, holes and all, and that a place that fits is listed
-  unless it may have the edit already, against a model that tries every run of tokens. Exactly which
-  places have it already is tested on generated refactorings, and so is that a change isn't missed in
-  what it wrote.
+- That a missed place fits its pattern in order, holes and all, or could go on to if it's cut short, and
+  that such a place is listed unless it may have the edit already, against a model that tries every run
+  of tokens. Exactly which places have it already is tested on generated refactorings, whole and broken
+  at every token, and so is that a change isn't missed in what it wrote.
 - That of the patterns proposed, the one that saves the most is picked each time, on generated changes
   with no dot or comma. Which patterns are proposed, and how they're worded, is tested by examples.
 - That a botched change doesn't join or split the right ones, on generated substitutions with slips

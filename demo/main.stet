@@ -82,7 +82,8 @@ fn describe(miss: Miss, edits: Edits) -> Text {
   }
 
   line = first_line + tokens[..miss.start].count(token => token == "\n")
-  "line {line}: {one_line(tokens[miss.start..miss.end].join(""))}"
+  note = if miss.is_cut_short { " (cut short)" } else { "" }
+  "line {line}: {one_line(tokens[miss.start..miss.end].join(""))}{note}"
 }
 
 fn one_line(text: Str) -> Text { text.replace("\n", "⏎") }

@@ -28,3 +28,9 @@ test "a block whose lines can't be paired off is one change" {
   expect edits.changes == [change_of("b\nc\n", "x\n"), change_of("", "e\n")]
   expect edits.change_lines == [2, 4] and edits.unchanged_lines == [1, 3]
 }
+
+test "a miss that's cut short says so" {
+  edits = edits_between("old(a)\nold(b)\nold(c,\n  d)\n", "new(a)\nnew(b)\nold(c,\n  d)\n")
+  expect condense(edits.changes, edits.unchanged).missed.map(miss => describe(miss, edits))
+    == ["line 3: old(c,⏎ (cut short)"]
+}

@@ -3,16 +3,20 @@
 
 import ./holes { Rule, hole_before_comma, is_free, piece_nesting }
 import ./pattern { Pattern, Piece, holes_in }
+import ./runs { common_prefix, common_suffix }
 import ./scan { Scanner }
-import ./tokens { is_separator, partners, with_brackets_closed }
+import ./tokens { is_separator, is_word, partners, with_brackets_closed, without_last_blanks }
 
 pub type Done {
   whole: Scanner,
-  inside_brackets: Scanner?,
+  inside_brackets: Scanner? = none,
   without_separators: Scanner,
 
   // A wrap may be closed in a later stretch, unless its closing is all that's added.
-  may_end_later: Bool,
+  may_end_later: Bool = false,
+
+  // The after side is only looked for where it's cut short.
+  is_cut_short: Bool = false,
 }
 
 // `before` and `after` are the parts of the pattern's sides that are looked for.
@@ -20,10 +24,8 @@ pub fn Done.new(before: [Piece], after: [Piece], shape_rules: [Rule]) -> Done {
   proved require holes_in(after) <= shape_rules.size
   claim never panics
 
-  // A finished place may have nothing in a hole, as where its stretch ends at `return Ok(`.
-  rules = shape_rules.map(rule => Rule { ..rule, may_be_empty: not rule.is_repeated })
+  rules = loosened(shape_rules)
   side = with_any_count(after)
-  visible = side.filter(piece => not (piece is :token(token) and is_separator(token)))
   Done {
     whole: Scanner(side, rules),
     inside_brackets: if inside_brackets(before, side) is some(inside) {
@@ -31,13 +33,37 @@ pub fn Done.new(before: [Piece], after: [Piece], shape_rules: [Rule]) -> Done {
     } else {
       none
     },
-    without_separators: Scanner(visible, rules),
+    without_separators: Scanner(without_separators(side), rules),
     may_end_later: left_open(after) == left_open(before),
+  }
+}
+
+// The same for an after side that's cut short once it has shown the edit, whether or not that adds
+// tokens. Returns none if that can't happen at a place that fits the before side.
+pub fn Done.cut_short(before: [Piece], after: [Piece], shape_rules: [Rule]) -> Done? {
+  proved require holes_in(after) <= shape_rules.size
+  claim never panics
+
+  written = Pattern { before, after }.tokens()
+  kept = Set.of(written.after)
+  if written.before.any(token => is_word(token) and not kept.has(token)) { return none }
+
+  rules = loosened(shape_rules)
+  (was, now) = (with_any_count(before), with_any_count(after))
+  Done {
+    whole: try up_to_edit(was, now, rules),
+    without_separators: try up_to_edit(without_separators(was), without_separators(now), rules),
+    is_cut_short: true,
   }
 }
 
 // Returns the positions of the tokens that the after side writes out, wherever it fits.
 pub fn Done.found_in(self, tokens: [Text]) -> Set<Size> {
+  // A line may be broken where the after side has a blank, as in `f(ctx, «0»)`.
+  if @is_cut_short {
+    return Set.of(@whole.places(without_last_blanks(tokens)).flat_map(place => place.written))
+  }
+
   closed = if @may_end_later { with_brackets_closed(tokens) } else { copy tokens }
   var places = @whole.places(closed)
   if @inside_brackets is some(inside) { places.append(inside.places(closed)) }
@@ -59,6 +85,33 @@ pub fn Done.made_in(self, tokens: [Text], kept: [Size?]) -> Set<Size> {
   }
 
   made
+}
+
+// A finished place may have nothing in a hole, as where its stretch ends at `return Ok(`.
+fn loosened(rules: [Rule]) -> List<Rule> {
+  rules.map(rule => Rule { ..rule, may_be_empty: not rule.is_repeated })
+}
+
+fn without_separators(side: [Piece]) -> List<Piece> {
+  claim holes_in(result) <= holes_in(side)
+
+  side.filter(piece => not (piece is :token(token) and is_separator(token)))
+}
+
+// Returns a scanner for the after side, which may be cut short once it has the last token that the
+// edit writes. Blanks and closing brackets don't count.
+fn up_to_edit(before: [Piece], after: [Piece], rules: [Rule]) -> Scanner? {
+  proved require holes_in(after) <= rules.size
+
+  marks = List.filled_by(after.size, at => Size(at)).filter(at => is_mark(after[at]))
+  (was, now) = (before.filter(is_mark), marks.map(at => after[at]))
+  head = common_prefix(was, now)
+  end = now.size - common_suffix(was[head..], now[head..])
+  if end == head { none } else { Scanner.cut_short(after, rules, marks[end - 1] + 1) }
+}
+
+fn is_mark(piece: Piece) -> Bool {
+  piece is :token(token) and not token.is_blank() and piece_nesting(piece) >= 0
 }
 
 fn left_open(side: [Piece]) -> Int { side.sum(piece => piece_nesting(piece)) }

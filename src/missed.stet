@@ -1,23 +1,25 @@
 // Finds the places where a pattern could have applied and didn't.
 
 import ./done { Done }
-import ./holes { is_free, rules_of, shape_rules_of }
+import ./holes { Rule, is_free, rules_of, shape_rules_of }
 import ./index { Index }
-import ./pattern { Change, Pattern, Piece, fill_side, holes_in }
+import ./pattern { Change, Pattern, Piece, fill_side, holes_in, tokens_in }
 import ./repeats { Repeats }
 import ./runs { Taken, carried_runs, common_prefix, common_suffix, unmoved_runs }
 import ./scan { Place, Scanner }
 import ./summary { Group, Miss, Source, can_be_filled, is_real, shows }
-import ./tokens { is_separator }
+import ./tokens { is_separator, is_word }
 
 // What to look for on behalf of one group.
 type Lookout {
-  tokens: List<Text>,
+  tokens: List<Text>,  // Those that every place has.
   before: Scanner,
+  cut_short: Scanner?,
   first_piece: Size,  // Where the part that's looked for starts in the pattern's before side.
 
-  // If a pattern adds tokens, a place that has them already may still fit its before side.
-  done: Done?,
+  // If a pattern adds tokens, a place that has them already may still fit its before side. So may
+  // one that's cut short after any other edit.
+  done: List<Done>,
 
   // If it adds the same tokens twice or more, a finished place may have them fewer times.
   repeats: Repeats?,
@@ -35,6 +37,17 @@ type Lookout {
 spec fn Lookout.is_for(self, pattern: Pattern) -> Bool {
   (any piece in @before.pieces { piece is :token(_) })
     and keeps_tokens(@before.pieces, pattern.before)
+    and @before.needed == @before.pieces.size
+    and if @cut_short is some(scanner) {
+      scanner.pieces == @before.pieces
+        and has_words(scanner.pieces[..scanner.needed], pattern.before)
+    }
+}
+
+// The side has a word, and all of its words are sought.
+spec fn has_words(sought: [Piece], side: [Piece]) -> Bool {
+  (any piece in side { is_written_word(piece) })
+    and every piece in side { sought.has(piece) or not is_written_word(piece) }
 }
 
 spec fn keeps_tokens(sought: [Piece], side: [Piece]) -> Bool {
@@ -72,7 +85,7 @@ pub fn missed_places(groups: [Group], changes: [Change], unchanged: [List<Text>]
       if places.is_empty() { continue }
 
       edit kept = kept_by_change.get_or_insert_by(at, () => kept_in(changes[at]))
-      if lookout.done is some(done) {
+      for done in lookout.done {
         drop_done(edit places, done.made_in(changes[at].after, kept), changes[at].after)
       }
 
@@ -86,7 +99,13 @@ pub fn missed_places(groups: [Group], changes: [Change], unchanged: [List<Text>]
 }
 
 fn miss(group: Size, source: Source, place: Place) -> Miss {
-  Miss { group, source, start: place.span.start, end: place.span.end }
+  Miss {
+    group,
+    source,
+    start: place.span.start,
+    end: place.span.end,
+    is_cut_short: place.is_cut_short,
+  }
 }
 
 // For each of a change's after tokens that was carried over, where the run that it came in ends.
@@ -131,17 +150,41 @@ fn Lookout.of(group: Group) -> Lookout? {
   written = Pattern { before, after }.tokens()
   if written.before.all(token => is_separator(token)) { return none }
 
-  adds_tokens = written.after.size > written.before.size
+  rules = rules_of(pattern)
+  cut_short = up_to_last_word(before, rules)
+  var done = List<Done>()
+  if written.after.size > written.before.size {
+    done.push(Done(before, after, shape_rules_of(pattern)))
+  }
+
+  if cut_short is not none
+      and Done.cut_short(before, after, shape_rules_of(pattern)) is some(so_far) {
+    done.push(so_far)
+  }
+
   Lookout {
-    tokens: written.before,
-    before: Scanner(before, rules_of(pattern)),
+    tokens: tokens_in(before[..cut_short?.needed else before.size]),
+    before: Scanner(before, rules),
+    cut_short,
     first_piece: start,
-    done: if adds_tokens { Done(before, after, shape_rules_of(pattern)) } else { none },
+    done,
     repeats: Repeats.of(group, tail),
     leads: if pattern.is_vague() { leads_of(group, start) } else { none },
     only_reorders: written.before.sorted() == written.after.sorted(),
   }
 }
+
+// Returns a scanner for the places that are cut short once they have all of the side's words.
+fn up_to_last_word(side: [Piece], rules: [Rule]) -> Scanner? {
+  proved require holes_in(side) <= rules.size
+  claim if result is some(scanner) {
+    scanner.pieces == side and has_words(side[..scanner.needed], side)
+  }
+
+  Scanner.cut_short(side, rules, (try side.find_last_where(is_written_word)) + 1)
+}
+
+fn is_written_word(piece: Piece) -> Bool { piece is :token(token) and is_word(token) }
 
 // Returns the token that each occurrence has just ahead of a piece of the pattern's before side.
 fn leads_of(group: Group, piece: Size) -> Set<Text?> {
@@ -159,14 +202,24 @@ fn leads_of(group: Group, piece: Size) -> Set<Text?> {
 
 fn Lookout.places(self, tokens: [Text]) -> List<Place> {
   claim never panics
-  claim every place in result { place.shows(@before.pieces, tokens) }
+  claim every place in result {
+    @before.has_place(place, tokens)
+      or (@cut_short is some(scanner) and scanner.has_place(place, tokens))
+  }
 
   var places = @before.places(tokens)
+  if @cut_short is some(scanner) {
+    whole = Set.of(places.map(place => place.span.start))
+    places.append(scanner.places(tokens).filter(place => not whole.has(place.span.start)))
+    places.sort_by(place => place.span.start)
+  }
+
   if @leads is some(leads) {
     places.retain(place => leads.has(tokens.get(place.span.start - 1)))
   }
 
-  if @done is some(done) and not places.is_empty() {
+  for done in @done {
+    if places.is_empty() { break }
     drop_done(edit places, done.found_in(tokens), tokens)
   }
 

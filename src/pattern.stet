@@ -72,7 +72,7 @@ internal fn Pattern.tokens(self) -> Change {
   Change { before: tokens_in(@before), after: tokens_in(@after) }
 }
 
-fn tokens_in(pieces: [Piece]) -> List<Text> {
+internal fn tokens_in(pieces: [Piece]) -> List<Text> {
   pieces.filter_map(piece => if piece is :token(token) { some(token) } else { none })
 }
 

@@ -7,7 +7,7 @@ import ./operands { operand_start }
 import ./pattern { Piece }
 import ./scan { Place }
 import ./summary { Group, can_be_filled }
-import ./tokens { innermost_open_bracket, is_word, nesting }
+import ./tokens { innermost_open_bracket, is_word, nesting, without_last_blanks }
 
 // Tokens that a pattern adds, and the piece of its before side that they go ahead of.
 data Site { piece: Size, added: List<Text> }
@@ -104,11 +104,14 @@ fn Site.times_added(self, place: Place, tokens: [Text]) -> Int {
 fn Site.is_added_at(self, start: Int, place: Place, tokens: [Text]) -> Bool {
   require start <= 1 << 56
 
-  end = start + @added.size
+  // A line may be broken where they end in a blank, as in `get(ctx,`.
+  is_broken = place.is_cut_short and start + @added.size > without_last_blanks(tokens).size
+  added = if is_broken { without_last_blanks(@added) } else { @added[..] }
+  end = start + added.size
   0 <= start
     and end <= tokens.size
-    and tokens[start..end] == @added
-    and place.written_in(start, end) < @added.size
+    and tokens[start..end] == added
+    and place.written_in(start, end) < added.size
 }
 
 // Returns none unless the after side is the before side with tokens added.

@@ -1,8 +1,9 @@
 // Finds the runs of tokens that one side of a pattern fits. Unlike the search in fit.stet, this one
 // never gives up, since a place that it skipped would go unseen.
 
-import ./holes { Rule, Span }
+import ./holes { Rule, Span, piece_nesting }
 import ./pattern { Piece, holes_in }
+import ./tokens { innermost_open_bracket, nesting, partners }
 
 pub type Scanner {
   pub readonly pieces: List<Piece>,
@@ -13,14 +14,21 @@ pub type Scanner {
 
   // The first uses of the holes that are repeated.
   repeated: List<Size>,
+
+  // How many pieces a place has at least. If that isn't all of them, the places are cut short, and
+  // each ends ahead of a piece in `cuts`.
+  pub readonly needed: Size,
+  cuts: Set<Size> = Set(),
 }
+  claim @needed <= @pieces.size and every cut in @cuts { @needed <= cut < @pieces.size }
   claim holes_in(@pieces) <= @rules.size and @earlier_use.size == @pieces.size
   claim every at, earlier in @earlier_use {
     if earlier is some(first) { first < at }
   }
 
 // Where a pattern fits, where each of its pieces is, and where the tokens that it writes out are.
-pub data Place { span: Span, pieces: List<Span>, written: List<Size> }
+// If it's cut short, the later pieces are left out, and its last hole may be unfinished.
+pub data Place { span: Span, pieces: List<Span>, written: List<Size>, is_cut_short: Bool }
 
 pub spec fn Place.is_in(self, tokens: [Text]) -> Bool {
   @span.is_in(tokens)
@@ -33,6 +41,13 @@ pub spec fn Place.shows(self, pieces: [Piece], tokens: [Text]) -> Bool {
   @is_in(tokens) and every piece in pieces {
     if piece is :token(token) { tokens[@span.start..@span.end].has(token) }
   }
+}
+
+// The place has the pieces that are needed, and runs to the end if it's cut short.
+pub spec fn Scanner.has_place(self, place: Place, tokens: [Text]) -> Bool {
+  place.shows(@pieces[..@needed], tokens)
+    and place.is_cut_short == (@needed < @pieces.size)
+    and if place.is_cut_short { place.span.end == tokens.size }
 }
 
 // Returns how many of the tokens from `start` up to `end` the pattern writes out.
@@ -57,7 +72,7 @@ spec fn are_ahead(stops: Stops, tokens: [Text]) -> Bool {
 // `rules` has the rule for each hole, by its number.
 pub fn Scanner.new(take pieces: List<Piece>, take rules: List<Rule>) -> Scanner {
   proved require holes_in(pieces) <= rules.size
-  claim result.pieces == old pieces
+  claim result.pieces == old pieces and result.needed == old pieces.size
 
   var first_uses = Map<Size, Size>(), earlier_use = List<Size?>(), repeated = List<Size>()
   for at, piece in pieces {
@@ -66,30 +81,56 @@ pub fn Scanner.new(take pieces: List<Piece>, take rules: List<Rule>) -> Scanner 
     if first < at { repeated.push_unique(first) }
   }
 
-  Scanner { pieces, rules, earlier_use, repeated }
+  Scanner { needed: pieces.size, pieces, rules, earlier_use, repeated }
+}
+
+// Returns a scanner for the places that are cut short: the tokens end inside a pair of the pieces'
+// brackets, after the first `needed` pieces, and could go on to fit. Returns none if there's no
+// such pair.
+pub fn Scanner.cut_short(pieces: [Piece], rules: [Rule], needed: Size) -> Scanner? {
+  proved require holes_in(pieces) <= rules.size and needed <= pieces.size
+  claim if result is some(scanner) {
+    scanner.pieces == pieces and scanner.needed == needed < pieces.size
+  }
+
+  paired = partners(pieces, piece_nesting)
+  var depth = 0, cuts = Set<Size>()
+  for at, piece in pieces {
+    invariant every cut in cuts { needed <= cut < at }
+
+    if depth > 0 and at >= needed { cuts.add(at) }
+    if paired[at] is not none { depth += piece_nesting(piece) }
+  }
+
+  if cuts.is_empty() { none } else { Scanner { ..Scanner(pieces, rules), needed, cuts } }
 }
 
 // Returns a place for each token that one starts at. Each hole there holds as little as it can.
 pub fn Scanner.places(self, tokens: [Text]) -> List<Place> {
   claim never panics
   claim terminates
-  claim every place in result { place.shows(@pieces, tokens) }
+  claim every place in result { @has_place(place, tokens) }
+
+  is_cut_short = @needed < @pieces.size
+  if is_cut_short and innermost_open_bracket(tokens) is none { return [] }
 
   var places = List<Place>(), tried = Set<State>(), stops = Stops()
   for start in 0..tokens.size {
     spans = @spans_from(start, tokens, edit tried, edit stops) else continue
+
+    // What was tried is only known to lead nowhere if the search failed.
+    tried = Set()
+    if is_cut_short and spans.size == @pieces.size { continue }
+
     var written = List<Size>()
-    for at, piece in @pieces {
+    for at, piece in @pieces[..spans.size] {
       invariant every position in written { position < tokens.size }
 
       if piece is :token(_) { written.push(spans[at].start) }
     }
 
     span = Span { start, end: spans.last()?.end else start }
-    places.push(Place { span, pieces: spans, written })
-
-    // What was tried is only known to lead nowhere if the search failed.
-    tried = Set()
+    places.push(Place { span, pieces: spans, written, is_cut_short })
   }
 
   places
@@ -107,11 +148,11 @@ fn Scanner.spans_from(
   claim terminates
   claim are_ahead(stops, tokens)
   claim if result is some(found) {
-    found.size == @pieces.size and @has_found(found, start, tokens)
+    (found.size == @pieces.size or @may_cut(found, tokens)) and @has_found(found, start, tokens)
   }
 
   var spans = List<Span>()
-  while spans.size < @pieces.size {
+  while spans.size < @pieces.size and not @may_cut(spans, tokens) {
     invariant @has_found(spans, start, tokens) and are_ahead(stops, tokens)
     decreases cuts_left(spans, @pieces.size)
 
@@ -133,6 +174,10 @@ fn Scanner.spans_from(
   }
 
   spans
+}
+
+fn Scanner.may_cut(self, spans: [Span], tokens: [Text]) -> Bool {
+  spans.last()?.end == tokens.size and @cuts.has(spans.size)
 }
 
 // The spans are those of the first few pieces.
@@ -192,9 +237,12 @@ fn Scanner.shortest(self, spans: [Span], start: Size, tokens: [Text], edit stops
     :hole(hole) if not @rules[hole].may_start(@pieces, spans.size, tokens, start) => return none
     :hole(hole) => if @earlier_use[spans.size] is some(earlier) {
       held = spans[earlier].of(tokens)
-      if tokens[start..].first_items(held.size) == held { start + held.size } else { return none }
+      found = tokens[start..].first_items(held.size)
+      may_go_on = @cuts.has(spans.size + 1) and held[..found.size] == found
+      if found == held or may_go_on { start + found.size } else { return none }
     } else {
-      first = Span { start, end: try @rules[hole].first_end(tokens, start) }
+      first_end = @rules[hole].first_end(tokens, start) else @cut_end(spans.size, tokens, start)
+      first = Span { start, end: try first_end }
       try @next_stop(spans.size, @rules[hole], first, tokens, edit stops)
     }
   }
@@ -211,8 +259,18 @@ fn Scanner.longer(self, piece: Size, span: Span, tokens: [Text], edit stops: Sto
 
   :hole(hole) = @pieces[piece] else return none
   if @earlier_use[piece] is not none { return none }
-  next = Span { start: span.start, end: try @rules[hole].next_end(tokens, span.start, span.end) }
+  end = @rules[hole].next_end(tokens, span.start, span.end) else @cut_end(piece, tokens, span.end)
+  next = Span { start: span.start, end: try end }
   Span { start: span.start, end: try @next_stop(piece, @rules[hole], next, tokens, edit stops) }
+}
+
+// A hole's rule only stops it at an opening bracket if that's never closed. Then the hole takes the
+// rest of the tokens, if its place may be cut short there.
+fn Scanner.cut_end(self, piece: Size, tokens: [Text], stop: Size) -> Size? {
+  proved require piece < @pieces.size
+  claim if result is some(end) { stop < end == tokens.size }
+
+  if nesting(try tokens.get(stop)) > 0 and @cuts.has(piece + 1) { tokens.size } else { none }
 }
 
 // Given a span that a hole may cover, returns its first end from there on that's worth trying.
@@ -244,7 +302,7 @@ fn Scanner.next_stop(
     }
 
     passed.push(end)
-    next = rule.next_end(tokens, span.start, end)
+    next = rule.next_end(tokens, span.start, end) else @cut_end(piece, tokens, end)
   }
 
   for end in passed { stops[(piece, end)] = next }
@@ -252,11 +310,11 @@ fn Scanner.next_stop(
   next
 }
 
-// Whether the tokens begin with those that the pieces have ahead of their first hole.
+// Whether the tokens, as far as they go, are those that the pieces have ahead of their first hole.
 fn starts_alike(pieces: [Piece], tokens: [Text]) -> Bool {
-  for at, piece in pieces {
+  for at, piece in pieces.first_items(tokens.size) {
     :token(token) = piece else break
-    if tokens.get(at) != token { return false }
+    if tokens[at] != token { return false }
   }
 
   true

@@ -1,7 +1,8 @@
 // The result, and what it promises. The search only says where each change goes. The lists are made
 // here, so that none can be lost or listed twice.
 
-import ./pattern { Change, Pattern, filled }
+import ./pattern { Change, Pattern, Piece, filled }
+import ./tokens { is_word }
 
 // `change` is a position in the list of changes, and `fillings[n]` is what hole n holds there.
 pub data Occurrence { change: Size, fillings: List<List<Text>> }
@@ -13,7 +14,9 @@ pub data Group { pattern: Pattern, occurrences: List<Occurrence> }
 pub type Source = unchanged(Size) | change(Size)
 
 // A place where `groups[group]` could have applied: the source's tokens from `start` up to `end`.
-pub data Miss { group: Size, source: Source, start: Size, end: Size }
+// If it's cut short, the source ends inside the pattern's brackets, so the place may have its edit
+// in what follows, or turn out not to fit.
+pub data Miss { group: Size, source: Source, start: Size, end: Size, is_cut_short: Bool = false }
 
 pub data Summary {
   groups: List<Group>,
@@ -115,7 +118,8 @@ pub spec fn can_be_filled(group: Group) -> Bool {
 }
 
 // The miss is a run of tokens that's really there, and it has every token of its pattern's before
-// side, apart from blanks, commas, semicolons and `=`.
+// side, apart from blanks, commas, semicolons and `=`. One that's cut short runs to the end of its
+// source, and need only have the side's words.
 pub spec fn is_real(
   miss: Miss,
   groups: [Group],
@@ -130,7 +134,18 @@ pub spec fn is_real(
 
   source is some(tokens)
     and miss.start < miss.end <= tokens.size
-    and shows(tokens[miss.start..miss.end], group.pattern)
+    and if miss.is_cut_short {
+      miss.end == tokens.size and shows_words(tokens[miss.start..miss.end], group.pattern.before)
+    } else {
+      shows(tokens[miss.start..miss.end], group.pattern)
+    }
+}
+
+// The side has a word, and the tokens have all of its words.
+pub spec fn shows_words(tokens: [Text], side: [Piece]) -> Bool {
+  (any piece in side { piece is :token(token) and is_word(token) }) and every piece in side {
+    if piece is :token(token) and is_word(token) { tokens.has(token) }
+  }
 }
 
 pub spec fn shows(tokens: [Text], pattern: Pattern) -> Bool {

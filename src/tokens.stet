@@ -89,6 +89,11 @@ table closing_bracket(opening: Str) -> Str {
   else => "}"
 }
 
+pub fn without_last_blanks(tokens: [Text]) -> [Text] {
+  last = tokens.find_last_where(token => not token.is_blank()) else return []
+  tokens[..last + 1]
+}
+
 // Returns the position of the last opening bracket that hasn't been closed.
 pub fn innermost_open_bracket(tokens: [Text]) -> Size? {
   claim if result is some(at) { at < tokens.size }

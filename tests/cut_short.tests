@@ -4,13 +4,18 @@ import samechange { Source, condense, tokenize }
 import ../src/drawn { one_of }
 import ./outcome { Blanks, changes_of, few_of, groups, missed_sources, tokens_of }
 
-// Returns the text of each missed place, after the number of its line or its change.
+// Returns the text of each missed place, after the number of its line or its change. One that's cut
+// short ends in "…".
 fn missed(pairs: [(Text, Text)], lines: [Text]) -> List<Text> {
   changes = changes_of(pairs)
   unchanged = lines.map(line => tokenize(line))
-  condense(changes, unchanged).missed.map(miss => match miss.source {
-    :unchanged(at) => "{at}: {unchanged[at][miss.start..miss.end].join("")}"
-    :change(at) => "change {at}: {changes[at].after[miss.start..miss.end].join("")}"
+  condense(changes, unchanged).missed.map(miss => {
+    text = match miss.source {
+      :unchanged(at) => "{at}: {unchanged[at][miss.start..miss.end].join("")}"
+      :change(at) => "change {at}: {changes[at].after[miss.start..miss.end].join("")}"
+    }
+
+    if miss.is_cut_short { text + "…" } else { text }
   })
 }
 
@@ -27,12 +32,12 @@ test "a forgotten call that goes on to the next line is missed" {
 
   expect groups(pairs) == [[0, 1, 2]]
   expect missed(pairs, lines.map(line => line + end))
-    == ["0: old(a,{end}", "1: old({end}", "2: old(g(a),{end}", "6: old(k)"]
+    == ["0: old(a,{end}…", "1: old({end}…", "2: old(g(a),{end}…", "6: old(k)"]
 }
 
 test "a call that has a comma too many already isn't missed" {
   pairs: List<(Text, Text)> = [("eq(1, a)", "eq(a, 1)"), ("eq(g(x, y), b)", "eq(b, g(x, y))")]
-  expect missed(pairs, ["eq(5,", "eq(a, b,"]) == ["0: eq(5,"]
+  expect missed(pairs, ["eq(5,", "eq(a, b,"]) == ["0: eq(5,…"]
 }
 
 test "a call whose wrap has begun isn't missed" {
@@ -42,7 +47,7 @@ test "a call whose wrap has begun isn't missed" {
     ("return get(c)", "return str(get(c))"),
   ]
 
-  expect missed(pairs, ["z = get(k,", "w = str(get(m,"]) == ["0: get(k,"]
+  expect missed(pairs, ["z = get(k,", "w = str(get(m,"]) == ["0: get(k,…"]
 }
 
 test "a call is missed though its edit would go on a later line" {
@@ -52,7 +57,7 @@ test "a call is missed though its edit would go on a later line" {
     ("return f(d)", "return f(d, ctx)"),
   ]
 
-  expect missed(pairs, ["y = f(a,", "y = g(a,", "y = f(a, ctx)"]) == ["0: f(a,"]
+  expect missed(pairs, ["y = f(a,", "y = g(a,", "y = f(a, ctx)"]) == ["0: f(a,…"]
 }
 
 // A is an argument. ^ is where the before side has shown its words and opened a bracket, and where
@@ -66,10 +71,10 @@ const edits: List<(Text, Text)> = [
   ("get(^A)", "get(ctx,^ A)"),
   ("get(^A)", "get(A, ctx^)"),
   ("get(^A)", "get(A).unwrap(^)"),
-  ("get(^A)?", "!get(^A)"),
+  ("get(^&A)", "!get(^A)"),
   ("get(A, ctx^)", "get(^A)"),
   ("get(^A, A)", "get(A, ctx,^ A)"),
-  ("get(^A == A)", "get(A !=^ A)"),
+  ("get(^A == A)", "!get(A !=^ A)"),
 ]
 
 const surroundings: List<Text> = ["@", "x# = @;", "f#(#, @)", "if a# and @:"]
@@ -107,7 +112,37 @@ test "wherever a line is broken, a forgotten call is missed and a finished one i
     forgotten = broken(lead + before.replace("A", held), blanks)
     finished = broken(lead + after.replace("A", held), blanks)
     unchanged = forgotten + finished + finished.map(line => line + "\n")
+
     expect missed_sources(pairs, unchanged, blanks)
       == List.filled_by(forgotten.size, at => Source.unchanged(at))
   }
+}
+
+test "a change that's cut short is missed unless it wrote the edit, however it's laid out" {
+  var pairs: List<(Text, Text)> = [("f(a)", "f(ctx, a)"), ("x = f(b, c)", "x = f(ctx, b, c)")]
+  pairs.push(("y = f(d,", "z = f(d,"))
+  pairs.push(("w = f(", each("w = f(ctx,", "w = f( ctx,\n")))
+  expect missed(pairs, []) == ["change 2: f(d,…"]
+}
+
+test "a call that's broken after its edit isn't missed by a pattern that makes the edit twice" {
+  pairs: List<(Text, Text)> = [
+    ("y = get(get(d))", "y = get(ctx, get(ctx, d))"),
+    ("g(get(load(e)))", "g(get(ctx, load(ctx, e)))"),
+  ]
+
+  expect missed(pairs, ["get(k", "get(ctx,", "get(ctx,\n"]) == ["0: get(k…"]
+}
+
+test "a place that's cut short needs a word, and all the words of its pattern" {
+  unnamed: List<(Text, Text)> = [("f(a)", "f(a, ctx)"), ("x = g(b) + 1", "x = g(b, ctx) + 1")]
+  expect missed(unnamed, ["f(c,"]).is_empty()
+
+  dropped: List<(Text, Text)> = [("f(a, ctx)", "f(a)"), ("x = f(b, ctx)", "x = f(b)")]
+  expect missed(dropped, ["f(c,", "f(ctx", "f(c, ctx"]) == ["2: f(c, ctx…"]
+}
+
+test "a line break isn't the blank that a pattern has after a comma" {
+  pairs: List<(Text, Text)> = [("eq(1, a)\n", "eq(a, 1)\n"), ("eq(2, b)\n", "eq(b, 2)\n")]
+  expect missed(pairs, ["eq(5,\n", "eq(5, g(\n"]) == ["1: eq(5, g(\n…"]
 }

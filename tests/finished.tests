@@ -211,8 +211,9 @@ test "a finished wrap isn't missed on any line, or where its line is broken" (se
   var rng = random.new(seed)
   for (before, after) in wraps {
     some_lines = few_of(wrapped_lines, edit rng)
-    pairs = List.filled_by(2 + rng.below(3), at => {
-      line = one_of(some_lines, edit rng)
+    used_lines = List.filled_by(2 + rng.below(3), _ => one_of(some_lines, edit rng))
+    pairs = List.filled_by(used_lines.size, at => {
+      line = used_lines[at]
       sides = [before, after].map(side => {
         line.replace("@", side).replace("A", "v#").replace("#", "{at}")
       })
@@ -220,17 +221,20 @@ test "a finished wrap isn't missed on any line, or where its line is broken" (se
       (sides[0], sides[1])
     })
 
-    var unchanged: List<Text> = [pairs[0].0]
+    // If every change was made after a `[`, then `[get(` may just as well begin a forgotten one.
+    is_ambiguous = after == "[get(A)]" and used_lines.all(line => line.contains("[@"))
+    var unchanged: List<Text> = [pairs[0].0], expected: List<Source> = [:unchanged(0)]
     for line in wrapped_lines {
       for held in ["v9", "q(v9, [w9, x9])"] {
         whole = line.replace("@", after.replace("A", held)).replace("#", "9")
         unchanged.push(whole)
         if whole.cut_text(one_of(["q(", "v9,", "w9,"], edit rng)) is (ahead, some(_)) {
+          if is_ambiguous and not line.contains("[@") { expected.push(:unchanged(unchanged.size)) }
           unchanged.push(ahead)
         }
       }
     }
 
-    expect missed_sources(pairs, unchanged, one_of(Blanks.all, edit rng)) == [Source.unchanged(0)]
+    expect missed_sources(pairs, unchanged, one_of(Blanks.all, edit rng)) == expected
   }
 }

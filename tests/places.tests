@@ -18,11 +18,12 @@ test "a line is missed wherever a pattern fits and its edit is lacking, and only
       for at, line in lines {
         reported = missed_runs(summary, number, :unchanged(at))
         fitting = fitting_runs(group, line)
-        expect reported.all(run => fitting.any(fit => (fit.start, fit.end) == (run.start, run.end)))
+        expect reported.all(run => fitting.has(run))
 
         // Of the runs that start at one token, only one is listed.
         for start, runs in fitting.group_by(run => run.start) {
           times = reported.count(run => run.start == start)
+
           expect times == 1
             or (times == 0 and runs.any(run => may_be_finished(group.pattern, line, run)))
             or (times == 0 and runs[0].is_cut_short and may_show_edit(group.pattern, line))
@@ -88,7 +89,7 @@ fn with_insertions(take side: List<Piece>, tokens: [Token], edit rng: random.Rng
 fn missed_runs(summary: Summary, group: Size, source: Source) -> List<Run> {
   summary.missed
     .filter(miss => miss.group == group and miss.source == source)
-    .map(miss => Run { start: miss.start, end: miss.end })
+    .map(miss => Run { start: miss.start, end: miss.end, is_cut_short: miss.is_cut_short })
 }
 
 fn fitting_runs(group: Group, line: [Text]) -> List<Run> {
@@ -186,15 +187,16 @@ fn may_be_finished(pattern: Pattern, line: [Text], place: Run) -> Bool {
   })
 }
 
-// Whether the line ends partway along the after side, with something that the before side doesn't
-// begin with, and what's still to come is only how the before side ends.
+// Whether the line has a start of the after side that the before side doesn't begin with, and
+// what's still to come is only how the before side ends.
 fn may_show_edit(pattern: Pattern, line: [Text]) -> Bool {
   (sought, result) = looked_for(pattern)
-  was = marks(pattern.before[sought.start..sought.end])
+  before = pattern.before[sought.start..sought.end]
   side = pattern.after[result.start..result.end]
   for end in 1..=side.size {
-    (shown, to_come) = (marks(side[..end]), marks(side[end..]))
-    if was.first_items(shown.size) == shown or was.last_items(to_come.size) != to_come { continue }
+    (shown, to_come) = (written_out(side[..end]), marks(side[end..]))
+    if written_out(before).first_items(shown.size) == shown { continue }
+    if marks(before).last_items(to_come.size) != to_come { continue }
     if runs_in(line).any(run => not ways_to_cut(side[..end], line[run.start..run.end]).is_empty()) {
       return true
     }
