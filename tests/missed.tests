@@ -83,3 +83,11 @@ test "a place isn't missed if its operand would begin partway along a chain" {
   pairs = [("a.n = a.n + 1", "inc(a)"), ("if x: b[0].n = b[0].n + 1", "if x: inc(b[0])")]
   expect missed(pairs, ["self.c.n = c.n + 1", "d.n = d.n + 1"]) == ["1: d.n = d.n + 1"]
 }
+
+test "a place that lacks a separator between two arguments is missed" {
+  spaced = [("f(a,b)", "f(a, b)"), ("x = f(c,d)", "x = f(c, d)")]
+  expect missed(spaced, ["f(e,g)", "f(e, g)"]) == ["0: f(e,g)"]
+
+  parted = [("f(a b)", "f(a, b)"), ("x = f(c d)", "x = f(c, d)")]
+  expect missed(parted, ["f(e g)", "f(e, g)"]) == ["0: f(e g)"]
+}

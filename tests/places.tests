@@ -23,7 +23,6 @@ test "a line is missed wherever a pattern fits and its edit is lacking, and only
         // Of the runs that start at one token, only one is listed.
         for start, runs in fitting.group_by(run => run.start) {
           times = reported.count(run => run.start == start)
-
           expect times == 1
             or (times == 0 and runs.any(run => may_be_finished(group.pattern, line, run)))
             or (times == 0 and runs[0].is_cut_short and may_show_edit(group.pattern, line))
