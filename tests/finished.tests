@@ -238,3 +238,28 @@ test "a finished wrap isn't missed on any line, or where its line is broken" (se
     expect missed_sources(pairs, unchanged, one_of(Blanks.all, edit rng)) == expected
   }
 }
+
+// Each is what stood between a call's arguments, and what stands there now.
+const gaps: List<(Text, Text)> = [
+  (",", ", "),
+  (", ", " , "),
+  (",", ",\n"),
+  (" ", ", "),
+  (" ", ","),
+  ("; ", " , "),
+  (", ", ", key="),
+]
+
+test "whatever an edit puts between arguments, only a forgotten call is missed" (seed: u32) {
+  var rng = random.new(seed)
+  for (was, now) in gaps {
+    (count, line) = (2 + rng.below(3), one_of(lines, edit rng))
+    pairs = List.filled_by(4, at => {
+      passed = List.filled_by(count, nth => "v{at}_{nth}")
+      sides = [was, now].map(gap => line.replace("#", "{at}").replace("@", "g({passed.join(gap)})"))
+      (sides[0], sides[1])
+    })
+
+    expect missed_sources(pairs[1..], [pairs[0].0, pairs[0].1], :kept) == [Source.unchanged(0)]
+  }
+}
