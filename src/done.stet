@@ -2,7 +2,7 @@
 // pattern's before side, but it wasn't missed.
 
 import ./holes { Rule, hole_before_comma, is_free, piece_nesting }
-import ./pattern { Pattern, Piece, holes_in }
+import ./pattern { Pattern, Piece, holes_in, tokens_in }
 import ./runs { common_prefix, common_suffix }
 import ./scan { Scanner }
 import ./tokens { is_separator, is_word, partners, with_brackets_closed, without_last_blanks }
@@ -25,7 +25,11 @@ pub fn Done.new(before: [Piece], after: [Piece], shape_rules: [Rule]) -> Done {
   claim never panics
 
   rules = loosened(shape_rules)
-  side = with_any_count(after)
+
+  // An edit that only adds separators between arguments would be lost along with their count.
+  any_count = with_any_count(after)
+  shows_edit = tokens_in(any_count).size > tokens_in(with_any_count(before)).size
+  side = if shows_edit { any_count } else { copy after }
   Done {
     whole: Scanner(side, rules),
     inside_brackets: if inside_brackets(before, side) is some(inside) {
