@@ -182,6 +182,41 @@ fn is_operand(tokens: [Text]) -> Bool {
   has_whole_pairs(tokens) and not tokens.is_empty()
 }
 
+// Returns the name that the calls of more than half of the changes have, and at least two.
+pub fn most_called(changes: [Change]) -> Text? {
+  names = changes.filter_map(call_name)
+  names.first_where(name => {
+    count = names.count(other => other == name)
+    count >= 2 and 2 * count > changes.size
+  })
+}
+
+// For a change that only adds tokens at one point, returns the name of its call. Where several
+// points give the same change, it's the last of those that are in the fewest brackets.
+pub fn call_name(change: Change) -> Text? {
+  Change { before, after } = change
+  size = after.size - before.size
+  if size <= 0 { return none }
+
+  points = List
+    .filled_by(before.size + 1, at => at)
+    .filter(at => after[..at] + after[at + size..] == before)
+  point = try points.min_by(at => (depth(before[..at].map(token => Piece.token(token))), -at))
+
+  rounds = List.filled_by(before.size, at => at).filter(at => before[at] == "(")
+  ahead = rounds.filter(at => at == point or (at > point and is_operand(before[point..at])))
+  around = rounds.filter(at => at < point and not is_closed(before[at..point]))
+  has_comma = after[point..point + size].has(",")
+  bracket = try if has_comma or ahead.is_empty() { around.last() } else { ahead.first() }
+  name = try before.get(bracket - 1)
+  if is_word(name) { name } else { none }
+}
+
+// Whether the bracket that the tokens begin with is closed among them.
+fn is_closed(tokens: [Text]) -> Bool {
+  List.filled_by(tokens.size, end => has_whole_pairs(tokens[..end + 1])).has(true)
+}
+
 // Returns the tokens that no bracket is open at. A pair leaves just its opening bracket.
 fn outside_brackets(tokens: [Text]) -> List<Text> {
   var outside = List<Text>(), open = 0

@@ -1,7 +1,10 @@
 // The call rule: where most of a group's changes add tokens at calls of one name, they get a
 // pattern with that name, and no other change is listed with them.
-import samechange { Source }
-import ./outcome { Blanks, groups, missed_sources }
+import random
+import samechange { Change, Source, condense }
+import ../src/drawn { Token, one_of, texts, up_to }
+import ../src/model { call_name, most_called }
+import ./outcome { Blanks, few_of, groups, missed_sources }
 
 // An @ marks where the tokens are added.
 fn adding(added: Str, lines: [Text]) -> List<(Text, Text)> {
@@ -56,4 +59,83 @@ test "a word among the arguments doesn't stand in for the name" {
   blanks = each(Blanks.all)
   expect groups(pairs, blanks) == [[0, 1, 2]]
   expect missed_sources(pairs, ["load(e.id)", "print(e.id)"], blanks) == [Source.unchanged(0)]
+}
+
+// What's added, and where. N is the name, O is what it's called on, and A is an argument.
+const edits: List<(Text, Text)> = [
+  ("await ", "@ON(A)"),
+  ("!", "@ON(A, 1)"),
+  ("ctx.", "@ON(A).done()"),
+  (", db", "ON(A@)"),
+  (", log(db)", "ON(1, A@)"),
+  ("db, ", "ON(@A)"),
+  ("key=", "ON(@A)"),
+  (", 0", "ON([A@])"),
+]
+
+// # is the change's number.
+const objects: List<Text> = ["", "self.", "self.c#.", "db#.", "rows[f(#)]."]
+const arguments: List<Text> = ["v#", "v#.id", "self.v#", "self.id"]
+const surroundings: List<Text> = ["$", "x# = $;", "return $", "if ($) go#();", "log(#, $)"]
+
+test "whatever they share, the edits to one call are a group, and only it is missed" (seed: u32) {
+  var rng = random.new(seed)
+  for (added, call) in edits {
+    var names = List.filled<Text>(2 + rng.below(5), "get")
+    if rng.below(4) > 0 { names.push("pay") }
+    rng.shuffle(edit names)
+    choices = [surroundings, objects, arguments].map(all => few_of(all, edit rng))
+
+    var marked = List<Text>(), right = List<Size>(), unchanged = List<Text>()
+    for at, name in names {
+      [line, object, argument] = choices.map(few => one_of(few, edit rng)) else never
+      unnamed = line.replace("$", call.replace("O", object).replace("A", argument))
+      marked.push(unnamed.replace("N", name).replace("#", "{at}"))
+      if name != "get" { continue }
+      right.push(at)
+      (forgotten, finished) = adding(added, marked[at..])[0]
+      unchanged = [forgotten, finished, forgotten.replace("get", "put")]
+    }
+
+    (pairs, blanks) = (adding(added, marked), one_of(Blanks.all, edit rng))
+    expect groups(pairs, blanks) == [right]
+    expect missed_sources(pairs, unchanged, blanks) == [Source.unchanged(0)]
+  }
+}
+
+const parts: List<List<Token>> = [
+  [:a, :open],
+  [:a, :open],
+  [:b, :open],
+  [:close],
+  [:close],
+  [:a],
+  [:c, :dot],
+  [:dot],
+  [:comma],
+  [:blank],
+  [:open],
+  [:open_square],
+  [:close_curly],
+]
+
+test "in any group, a name that most of the calls have is written out, and all have it" (
+  seed: u32,
+) {
+  var rng = random.new(seed)
+  for _ in 0..10 {
+    some_parts = List.filled_by(6, _ => one_of(parts, edit rng))
+    added = texts(up_to(1, parts, edit rng).flat_map(part => part) + [one_of(Token.all, edit rng)])
+    changes = List.filled_by(2 + rng.below(7), _ => {
+      ends = List.filled_by(2, _ => up_to(3, some_parts, edit rng).flat_map(part => texts(part)))
+      Change { before: ends[0] + ends[1], after: ends[0] + added + ends[1] }
+    })
+
+    for group in condense(changes).groups {
+      members = group.occurrences.map(each => changes[each.change])
+      name = most_called(members) else continue
+      expect members.all(change => call_name(change) == name)
+      expect group.pattern.text(" ").cut_text("→").0.contains("{name} (")
+    }
+  }
 }
