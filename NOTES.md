@@ -4,6 +4,11 @@
 - **May a line break stand for a pattern's blank in a place that's cut short?** Here it may not, since
   no continuation would make that place fit. The price is that, if lines are passed with their line
   breaks, a forgotten `eq(5,⏎` isn't reported for `eq(«0», «1»)`, though `eq(5,` is.
+- **Does the call rule outrank "a leftover fits none of the patterns"?** Here it does, since the ticket
+  asks that a change to another call isn't listed with the majority. So `f(await g(c))` is left over
+  though it fills `f(«0») → f(await «0»)`, and two such changes get a second group with the same pattern.
+- **What if no pattern can name all the calls of one name?** `await get(a)` and `get(await b)` both have
+  the call `get`. Here the most that can share a pattern get it, and a lone one is left over.
 - **Is `len(a + b)` a missed place for `len(«0») → «0».size()`?** Here it isn't, since the pattern
   couldn't have applied there, just as with a call that has the wrong number of arguments. The price is
   that a forgotten `len(p->items)` isn't reported.
@@ -14,11 +19,6 @@
 - **Should the operand rule reach beyond a dot?** Here it doesn't, since one simple rule was asked for.
   The price is that these slips join the right edits: `self.n = n + 1 → self.n += 1`,
   `2 * int(c + d) → 2 * c + d`, `d.has_key(a or b) → a or b in d` and `p->items.size() → p->len(items)`.
-- **Should a pattern be looked for without what its changes only happen to share?** Here it isn't, and
-  any shared word counts as its name. If every call passes `«0».id`, a forgotten `load(n)` isn't reported,
-  and a stray `save(c.id, db)` joins the edits to `load`. If every line starts with `if (`, the pattern
-  may be `if («0») → if (await «0»)`, and then every `if` is missed. Looser patterns would report more
-  places that needed no edit.
 - **Are three repeated holes enough?** Each one multiplies the work of matching. The price is that
   changes like `P(a, b, c, d) → P(a=a, b=b, c=c, d=d)` are leftovers, in spite of rule 8.
 
@@ -27,17 +27,20 @@
 2. Filling a pattern's holes gives back each of its changes, token for token.
 3. No extra edit hides in a group. Whatever a change adds or deletes is written in its pattern.
 4. Every pattern has at least two occurrences, and has fewer tokens to read than they do.
-5. A leftover fits none of the patterns, unless the search for it ran out of `effort`.
+5. A leftover fits none of the patterns, unless the search for it ran out of `effort` or rule 11 keeps
+   it out.
 6. I'm told of the unchanged places where a pattern could have applied, so a forgotten call that fits is
    reported even if it's cut short (README.md). I'm told of none that it doesn't fit, or couldn't go on
    to fit, apart from the spacing and separators around it.
 7. No change that breaks the operand rule or the argument rule (README.md) for a pattern is listed
    under it.
 8. Changes that make one substitution and keep those rules are grouped, and a botched one among them
-   doesn't split them.
+   doesn't split them. Rule 11 may.
 9. A place that already has an edit isn't missed for a pattern whose changes only make that edit twice
    or more. A place that lacks the edit still is.
 10. `condense` returns, whatever the tokens are, and every position in its result is in range.
+11. Where most of a group's changes add tokens at calls of one name (the call rule, README.md), its
+    pattern writes that name out, and a change to another call isn't listed with them.
 
 ## Other rules that a user would notice
 - A hole stands on both sides. So dropping an argument whose text varies, or adding one, gives
@@ -45,9 +48,16 @@
 - A pattern saves the tokens of its changes, less its own tokens and holes. Fillings count as none, and
   so does what surrounds the edit. It's weighed before what its changes share is written out. A tie goes
   to the pattern that more changes proposed, and then to the earlier one.
-- A majority's name outranks the largest saving. If a pattern only adds or moves tokens and names
-  nothing, and more than half of its changes share a name there, they get a pattern with that name.
-  The others are grouped apart or left over.
+- A majority's name outranks the largest saving. If no call has a majority, but a pattern only adds or
+  moves tokens and names nothing, and more than half of its changes share a word there, they get a
+  pattern with that word. The others are grouped apart or left over.
+- Calls are counted among the changes that keep the operand rule and the argument rule for a pattern.
+- Where several points give the same added tokens, the call rule takes the last of those that are in the
+  fewest brackets. A call's name is read on the before side, and a blank ahead of its bracket leaves it
+  without one. Round brackets inside an operand's other brackets, as in `rows[f(i)]`, aren't its own.
+- A pattern still writes out what all its changes share, so it can be narrow, and is then missed in fewer
+  places. Between brackets that it has written out, it only goes on while it lacks a name, and only
+  beside the edit or at the name of a call.
 - A pattern is only found if a change proposes it. Two or three changes may each propose another, as
   when an argument has no word in it or repeats a neighbor, and are then leftovers.
 - A pattern fits a whole change. One that makes a substitution twice belongs to another pattern than
@@ -59,6 +69,8 @@
 - A token of only Unicode spaces, such as a no-break space, is a blank and not a word.
 - A hole that touches another hole, or an end of the pattern, holds whole pairs and is never empty. The
   exception is a hole that begins or ends both sides, which holds whatever surrounds the edit.
+- In a pattern that only adds tokens at a call that it names, a hole that isn't repeated may be empty.
+  One between those tokens and the name holds part of one operand, as in `await «0»get(«1»)`.
 - A repeated hole holds one expression, with no comma, semicolon or line break outside its brackets.
 - For the operand rule, a hole is moved, wrapped or unwrapped if it's repeated, changes places with
   another, or goes into or out of brackets. So is one between two unlike edits, if the first only adds
@@ -69,9 +81,6 @@
 - Edits that all take in the same tokens ahead of an operand may get a pattern that shows them, such as
   `p->«0».size() → len(p->«0»)`. They're leftovers if another change makes that edit to a whole operand.
 - An operand that never varies stays a hole if writing it out would let a botched change in.
-- A pattern writes out what all of its changes share next to the edit, so one with few occurrences can
-  be narrow, and is then missed in fewer places. Between brackets that it has written out, it only goes
-  on while it lacks a name, and only beside the edit or at the name of a call.
 - A missed place needn't have the blanks, commas, semicolons and `=` that surround the pattern's edit.
 - A place that already has the tokens that a pattern adds isn't missed, however many arguments stand
   around them. Where a change added them, they count whatever blanks and commas it wrote, as in

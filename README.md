@@ -74,6 +74,19 @@ changed alike, get a pattern of their own, and a call with the wrong number isn'
 that's alone between brackets may hold all the arguments, and one that begins or ends both sides holds
 whatever surrounds the edit.
 
+**The call rule** is for changes that only add tokens at one point. If the added tokens have no comma, and
+an operand with round brackets begins right after them, the change's call is at the first of those
+brackets. Otherwise it's at the innermost round brackets around the point. The call's name is the word
+just ahead of its opening bracket, if there is one. So it's `get` in both `await self.get(a)` and
+`get(a.id, db)`. Where more than half of a group's changes, and at least two, have calls of one name, they
+get a pattern that writes that name out. The others are grouped apart or left over, and no other shared
+word stands in for the name.
+
+The limit is that tokens can't settle what an edit is about. If two of three changes from `.size` to
+`.size()` stand in a `print(…)`, those two get a pattern with `print`, and the third is left over. The
+call of `await open(url).get(k)` is `open`, and that of `f(a, key=g(b))` is `g`. And where no name has a
+majority, an edit to the wrong call can still join a group.
+
 The search is greedy: each change proposes up to three patterns, and the one that saves the most
 reading is picked, again and again. It doesn't promise the best possible set. Matching can take
 exponential time, so `effort` (2,000 by default) limits the steps for each of a change's tokens. A
@@ -116,7 +129,8 @@ few guards and loops, which the first claim above rules out.
   of tokens. Exactly which places have it already is tested on generated refactorings, whole and broken
   at every token, and so is that a change isn't missed in what it wrote.
 - That of the patterns proposed, the one that saves the most is picked each time, on generated changes
-  with no dot or comma. Which patterns are proposed, and how they're worded, is tested by examples.
+  with no dot or comma, unless the call rule splits it. Which patterns are proposed, and how they're worded, is tested by examples.
 - That a botched change doesn't join or split the right ones, on generated substitutions with slips
   planted among them, such as the wrong operand, comma or name.
+- That every group keeps the call rule, against a model that tries every point.
 - What the tokenizer and `text()` return.

@@ -5,6 +5,7 @@ part proofs/choose
 import ./arguments { by_argument_count }
 import ./draft { Draft, Fit }
 import ./holes { leading_context, trailing_context }
+import ./majority { add_fits_by_call, most_called, name_of, named }
 import ./operands { operand_holes }
 import ./pattern { Change, Pattern }
 import ./pool { Pool }
@@ -48,7 +49,17 @@ pub fn group_changes(changes: [Change], effort: Size) -> Summary {
     invariant are_faithful(changes, patterns, placements) and has_none_placed(pool, placements)
     decreases (unplaced(placements), turns(offers.items()))
 
-    tight = tightened(offer.draft, changes, :keep_operands)
+    var tight = tightened(offer.draft, changes, :keep_operands)
+    if most_called(tight, changes) is some(name) and tight.follows_rules(changes) {
+      tight = named(tight, name, changes) else {
+        if offer.sortings <= 0 { continue }
+        var others = copy offer.draft
+        others.fits.retain(fit => name_of(fit, changes) != name)
+        offer_instead(offer, [others], edit offers, changes)
+        continue
+      }
+    }
+
     if not tight.follows_rules(changes) {
       if offer.sortings <= 0 { continue }
       offer_instead(offer, sorted_out(offer.draft, tight, edit pool, changes), edit offers, changes)
@@ -181,13 +192,13 @@ fn finished(take draft: Draft, edit pool: Pool, changes: [Change]) -> Draft {
     (old pool.steps)[fit.change] > 0 or any had in old draft.fits { had.change == fit.change }
   }
 
-  pool.add_fits(edit draft)
+  add_fits_by_call(edit draft, edit pool, changes)
   if operand_holes(draft.pattern).is_empty() { return draft }
 
   var narrow = tightened(draft, changes, :write_all)
   if narrow.pattern == draft.pattern { return draft }
 
-  pool.add_fits(edit narrow)
+  add_fits_by_call(edit narrow, edit pool, changes)
   has_same_changes = narrow.fits.map(fit => fit.change) == draft.fits.map(fit => fit.change)
   if has_same_changes and narrow.follows_rules(changes) { narrow } else { draft }
 }

@@ -42,10 +42,16 @@ fn Rival.saving(self, changes: [Change]) -> Int {
     - (@pattern.before + @pattern.after).count(piece => not model.surrounds_edit(@pattern, piece))
 }
 
+// The call rule may split it, or leave all of its changes over.
+fn Rival.has_call(self, changes: [Change]) -> Bool {
+  model.most_called(@changes.map(at => changes[at])) is not none
+}
+
 // A pattern that names nothing may leave a minority out.
-fn Rival.went_into(self, group: [Size]) -> Bool {
+fn Rival.went_into(self, group: [Size], changes: [Change]) -> Bool {
   has_name = model.written_out(@pattern.before).any(token => model.is_word(token))
   taken = @changes.count(at => group.has(at))
+  if @has_call(changes) { return taken >= 2 }
   if has_name { taken == @changes.size } else { 2 * taken > @changes.size }
 }
 
@@ -63,12 +69,15 @@ test "each group comes from the proposal that saves the most on the changes that
 
     for group in members(group_changes(changes, 1_000_000)) {
       rivals.retain(rival => rival.changes.size >= 2)
-      most = rivals.map(rival => rival.saving(changes)).max()
-      expect rivals.any(rival => rival.saving(changes) == most and rival.went_into(group))
+      sure = rivals.filter(rival => not rival.has_call(changes)).map(rival => rival.saving(changes))
+      expect rivals.any(rival => {
+        sure.all(other => other <= rival.saving(changes)) and rival.went_into(group, changes)
+      })
+
       for edit rival in rivals { rival.changes.retain(at => not group.has(at)) }
     }
 
-    expect rivals.all(rival => rival.changes.size < 2)
+    expect rivals.all(rival => rival.changes.size < 2 or rival.has_call(changes))
   }
 }
 

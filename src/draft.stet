@@ -117,6 +117,14 @@ pub fn Draft.drop_rule_breakers(edit self, changes: [Change]) {
   @fits.retain(fit => fit.follows(@pattern, rules, changes))
 }
 
+pub fn Draft.drop_shape_breakers(edit self, changes: [Change]) {
+  proved require @is_sound(changes)
+  claim @is_sound(changes) and @is_among(old self)
+
+  rules = shape_rules_of(@pattern)
+  @fits.retain(fit => fit.follows(@pattern, rules, changes))
+}
+
 // Whether any fit keeps the operand rule.
 pub fn Draft.has_a_whole_operand(self, changes: [Change]) -> Bool {
   proved require @is_sound(changes)

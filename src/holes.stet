@@ -1,6 +1,7 @@
 // What each of a pattern's holes may hold. Without these rules, a pattern could reproduce a change
 // exactly and still mislead its reader.
 
+import ./calls { written_call }
 import ./operands { continues_operand, is_ahead_of_dot, link_ahead, operand_holes }
 import ./pattern { Pattern, Piece, holes_in }
 import ./tokens { innermost_open_bracket, nesting, partners }
@@ -25,6 +26,10 @@ pub data Rule {
   // The hole has no comma outside its own brackets. Otherwise `eq(«0», «1») → «0» == «1»` would
   // pass for `eq(a, b, c)` → `a, b == c`.
   is_argument: Bool = false,
+
+  // The hole holds what a call is made on, so it's part of one operand. Otherwise
+  // `await «0»get(«1»)` would pass for `await pay(a) + get(b)`.
+  is_receiver: Bool = false,
 }
 
 pub const loosest = Rule { may_be_empty: true, is_balanced: false, is_repeated: false }
@@ -67,6 +72,7 @@ pub fn shape_rules_of(pattern: Pattern) -> List<Rule> {
   var rules = List.filled(max(hole_count(pattern.before), hole_count(pattern.after)), loosest)
   restrict(edit rules, pattern.before)
   restrict(edit rules, pattern.after)
+  fit_to_call(edit rules, pattern)
   for hole in [leading_context(pattern), trailing_context(pattern)] {
     if hole is some(context) { rules[context] = loosest }
   }
@@ -89,6 +95,25 @@ fn restrict(edit rules: List<Rule>, side: [Piece]) {
     is_between_tokens = side.get(at - 1) is some(:token(_)) and side.get(at + 1) is some(:token(_))
     if not is_between_tokens { rule.may_be_empty = false }
     if enclosed.has(hole) or rule.is_repeated or not is_between_tokens { rule.is_balanced = true }
+  }
+}
+
+// A pattern that only adds tokens at a call that it names moves nothing, so its holes may be empty.
+// Then `await «0»get(«1»)` stands for both `await get(a)` and `await db.get(b)`.
+fn fit_to_call(edit rules: List<Rule>, pattern: Pattern) {
+  proved require holes_in(pattern.before) <= rules.size
+  claim rules.size == old rules.size
+
+  call = written_call(pattern) else return
+  for edit rule in rules { rule.may_be_empty = not rule.is_repeated }
+  if call.name <= call.point { return }
+
+  receiver = pattern.before[call.point..call.name]
+  enclosed = enclosed_holes(receiver)
+  for piece in receiver {
+    if piece is :hole(hole) and not enclosed.has(hole) {
+      rules[hole] = Rule { ..rules[hole], is_balanced: true, is_receiver: true }
+    }
   }
 }
 
@@ -202,7 +227,7 @@ pub fn Rule.next_end(self, tokens: [Text], start: Size, end: Size) -> Size? {
 
   if not @is_balanced { return end + 1 }
   if @is_repeated and (token == "," or token == ";" or token.has('\n')) { return none }
-  if @is_operand and not continues_operand(tokens, start, end) { return none }
+  if (@is_operand or @is_receiver) and not continues_operand(tokens, start, end) { return none }
 
   var depth = 0
   for at in end..tokens.size {

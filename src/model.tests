@@ -51,11 +51,20 @@ pub fn may_hold(pattern: Pattern, number: Size, held: [Text]) -> Bool {
   hole = Piece.hole(number)
   if surrounds_edit(pattern, hole) { return true }
 
+  marked = Change { before: pattern.before.map(mark), after: pattern.after.map(mark) }
+  adds_hole = gained(marked.before, marked.after).any(is_hole_mark)
+  call = if adds_hole { none } else { call_in(marked) }
+  if call is some((point, name)) and point < name and not held.is_empty() {
+    is_receiver = outside_brackets(marked.before[point..name]).has(mark(hole))
+    if is_receiver and not is_operand(held) { return false }
+  }
+
+  may_be_empty = call is not none and not is_repeated(pattern, hole)
   for side in [pattern.before, pattern.after] {
     for at, piece in side {
       if piece != hole { continue }
       is_unmarked = [at - 1, at + 1].any(next => side.get(next) is none | some(:hole(_)))
-      if is_unmarked and held.is_empty() { return false }
+      if is_unmarked and held.is_empty() and not may_be_empty { return false }
       if (is_unmarked or is_between_pair(side, at)) and not has_whole_pairs(held) { return false }
     }
   }
@@ -64,6 +73,16 @@ pub fn may_hold(pattern: Pattern, number: Size, held: [Text]) -> Bool {
   if holds_argument(pattern, hole) and outside_brackets(held).has(",") { return false }
   not holds_operand(pattern, hole) or is_operand(held)
 }
+
+// A token to stand for a piece. That of a hole may be part of an operand, but isn't a word.
+fn mark(piece: Piece) -> Text {
+  match piece {
+    :token(token) => token
+    :hole(hole) => "${hole}"
+  }
+}
+
+fn is_hole_mark(token: Str) -> Bool { token.starts_with("$") }
 
 pub fn surrounds_edit(pattern: Pattern, hole: Piece) -> Bool {
   begins_both = pattern.before.first() == hole and pattern.after.first() == hole
@@ -176,7 +195,7 @@ fn is_operand(tokens: [Text]) -> Bool {
   links = outside_brackets(tokens)
   for at, link in links {
     is_lone_word = is_word(link) and not (at > 0 and is_word(links[at - 1]))
-    if not (link == "." or opens(link) or is_lone_word) { return false }
+    if not (link == "." or is_hole_mark(link) or opens(link) or is_lone_word) { return false }
   }
 
   has_whole_pairs(tokens) and not tokens.is_empty()
@@ -191,9 +210,12 @@ pub fn most_called(changes: [Change]) -> Text? {
   })
 }
 
-// For a change that only adds tokens at one point, returns the name of its call. Where several
-// points give the same change, it's the last of those that are in the fewest brackets.
-pub fn call_name(change: Change) -> Text? {
+pub fn call_name(change: Change) -> Text? { change.before[(try call_in(change)).1] }
+
+// For a change that only adds tokens at one point, returns that point and where its call's name is.
+// Where several points give the same change, it's the last of those that are in the fewest
+// brackets.
+fn call_in(change: Change) -> (Int, Int)? {
   Change { before, after } = change
   size = after.size - before.size
   if size <= 0 { return none }
@@ -208,8 +230,7 @@ pub fn call_name(change: Change) -> Text? {
   around = rounds.filter(at => at < point and not is_closed(before[at..point]))
   has_comma = after[point..point + size].has(",")
   bracket = try if has_comma or ahead.is_empty() { around.last() } else { ahead.first() }
-  name = try before.get(bracket - 1)
-  if is_word(name) { name } else { none }
+  if is_word(try before.get(bracket - 1)) { (point, bracket - 1) } else { none }
 }
 
 // Whether the bracket that the tokens begin with is closed among them.

@@ -296,12 +296,14 @@ fn Scanner.next_stop(
 
     decreases if next is some(stop) { tokens.size + 1 - stop } else { 0 }
 
-    if stops.get((piece, end)) is some(known) {
+    // An operand may begin at a word that it couldn't go on with, so an empty one is on its own.
+    is_shared = end > span.start or not rule.is_receiver
+    if is_shared and stops.get((piece, end)) is some(known) {
       next = known
       break
     }
 
-    passed.push(end)
+    if is_shared { passed.push(end) }
     next = rule.next_end(tokens, span.start, end) else @cut_end(piece, tokens, end)
   }
 

@@ -7,6 +7,7 @@ part proofs/tighten
 import ./draft { Draft, Fit, have_same_changes, is_recut, replacing_keeps_right }
 import ./filling { covered, given, tokens_fill_as_themselves }
 import ./holes { Span, enclosed_holes, leading_context, trailing_context }
+import ./majority { most_called }
 import ./names { NameEnds }
 import ./operands { operand_holes }
 import ./pattern { Change, Piece, filled }
@@ -14,9 +15,9 @@ import ./rejoin { rejoin_operands }
 import ./tokens { innermost_open_bracket, is_word, nesting, partners }
 
 // A token to move from a hole into the pattern, and where it is in each change that has it there.
-data Step { hole: Size, token: Text, places: Map<Size, Size> }
+pub data Step { hole: Size, token: Text, places: Map<Size, Size> }
 
-spec fn Step.suits(self, fits: [Fit], changes: [Change]) -> Bool {
+pub spec fn Step.suits(self, fits: [Fit], changes: [Change]) -> Bool {
   (every change, _ in @places {
     any fit in fits { fit.change == change }
   })
@@ -43,8 +44,11 @@ pub fn tightened(take draft: Draft, changes: [Change], mode: Mode) -> Draft {
   settle(edit draft, changes, mode)
   draft = grown(draft, changes, draft.fits.size, mode)
 
-  // Changes that break the rules have to be sorted out first, or they could tip the majority.
-  if is_vague(draft, changes, mode) and draft.follows_rules(changes) {
+  // Changes that break the rules have to be sorted out first, or they could tip the majority. No
+  // word may stand in for the name that most of the calls have, which majority.stet writes out.
+  if is_vague(draft, changes, mode)
+      and draft.follows_rules(changes)
+      and most_called(draft, changes) is none {
     for_most = grown(draft, changes, draft.fits.size / 2 + 1, mode)
     if not is_vague(for_most, changes, mode) { draft = for_most }
   }
@@ -54,7 +58,7 @@ pub fn tightened(take draft: Draft, changes: [Change], mode: Mode) -> Draft {
 }
 
 // A name that every change has says where the pattern applies, even if it's kept in a hole.
-fn is_vague(draft: Draft, changes: [Change], mode: Mode) -> Bool {
+pub fn is_vague(draft: Draft, changes: [Change], mode: Mode) -> Bool {
   proved require draft.is_ready(changes)
 
   draft.pattern.is_vague() and not kept_holes(draft, changes, mode).any(hole => {
@@ -73,8 +77,11 @@ fn grown(take draft: Draft, changes: [Change], quorum: Size, mode: Mode) -> Draf
     invariant every each in steps { each.suits(draft.fits, changes) and each.places.size >= 2 }
 
     step = steps.pop() else break
-    next = after_step(draft, step, changes, mode) else continue
-    if is_chance_dot(draft, step, next, changes) { continue }
+    next = with_step(draft, step, changes, mode)
+    if not next.follows_shape_rules(changes) or is_chance_dot(draft, step, next, changes) {
+      continue
+    }
+
     draft = next
     steps = next_steps(draft, changes, quorum, mode)
   }
@@ -182,13 +189,13 @@ fn steps_at(
   places_by_token.map((token, places) => Step { hole, token, places })
 }
 
-// A bracket brings its partner along where it can. Returns none if the step would leave a filling
-// that breaks the shape rules.
-fn after_step(draft: Draft, step: Step, changes: [Change], mode: Mode) -> Draft? {
+// A bracket brings its partner along where it can. The step may leave a filling that breaks the
+// shape rules.
+pub fn with_step(draft: Draft, step: Step, changes: [Change], mode: Mode) -> Draft {
   proved require draft.is_ready(changes)
     and step.suits(draft.fits, changes)
     and step.places.size >= 2
-  claim if result is some(next) { next.is_ready(changes) and next.is_among(draft) }
+  claim result.is_ready(changes) and result.is_among(draft)
 
   var alone = copy draft
   alone.fits.retain(fit => step.places.has(fit.change))
@@ -203,7 +210,7 @@ fn after_step(draft: Draft, step: Step, changes: [Change], mode: Mode) -> Draft?
   }
 
   settle(edit alone, changes, mode)
-  if alone.follows_shape_rules(changes) { alone } else { none }
+  alone
 }
 
 // Returns the step for a bracket's partner, if that's the same token in the same hole in every

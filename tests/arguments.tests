@@ -81,6 +81,14 @@ const arguments: List<Text> = ["v#", "#", "h#(x, y#).z#", "a# + b#"]
 // How many arguments a call has, and how many of them come ahead of the comma that's edited.
 const cuts: List<(Int, Int)> = [(2, 1), (2, 1), (3, 1), (3, 2), (4, 1), (4, 2)]
 
+// By the call rule, `f(a, key=h(b))` is an edit to `h`, and is set apart if most are edits to `f`.
+fn by_call(members: [Size], pairs: [(Text, Text)]) -> List<List<Size>> {
+  others = members.filter(at => pairs[at].1.contains("key=h"))
+  at_f = members.filter(at => not others.has(at))
+  parts = if at_f.size > others.size { [at_f, others][..] } else { [copy members][..] }
+  parts.filter(part => part.size >= 2)
+}
+
 test "calls are grouped just if they have as many arguments, and are cut alike" (seed: u32) {
   var rng = random.new(seed)
   for rewrite in rewrites {
@@ -101,7 +109,8 @@ test "calls are grouped just if they have as many arguments, and are cut alike" 
 
     by_cut.retain((_, members) => members.size >= 2)
     blanks = one_of(Blanks.all, edit rng)
-    expect groups(pairs, blanks) == by_cut.values().sorted()
+    expected = by_cut.values().flat_map(members => by_call(members, pairs))
+    expect groups(pairs, blanks) == expected.sorted()
 
     count = 1 + rng.below(5)
     forgotten = "f({List.filled_by(count, n => "u{n}[0, 1]").join(", ")})"

@@ -61,6 +61,39 @@ test "a word among the arguments doesn't stand in for the name" {
   expect missed_sources(pairs, ["load(e.id)", "print(e.id)"], blanks) == [Source.unchanged(0)]
 }
 
+test "a call with no object joins those that have one, and an await of another isn't its own" {
+  pairs = adding("await ", ["x = @get(a)", "f(@db.get(b))", "@self.c.get(c)", "y = @pay(d).get(e)"])
+  lines: List<Text> = ["await pay(a) + get(b)", "await q.get(k)", "await open(url).get(k)"]
+  blanks = each(Blanks.all)
+  expect groups(pairs, blanks) == [[0, 1, 2]]
+  expect missed_sources(pairs, lines, blanks) == [Source.unchanged(0)]
+}
+
+test "the others are grouped apart, though they fill the same pattern" {
+  pairs = adding("await ", ["f(@a)", "f(@b)", "f(@g(c))", "f(@h(d))", "f(@e)"])
+  expect groups(pairs[..3]) == [[0, 1]]
+  expect groups(pairs) == [[0, 1, 4], [2, 3]]
+}
+
+test "the rule holds among the changes that another shared word has set apart" {
+  pairs = adding("await ", [
+    "@self.get(a)", "x = @self.get(b)", "@self.get(c);", "@self.pay(d)", "@db.put(e)", "@q.pop(g)",
+  ])
+
+  expect groups(pairs) == [[0, 1, 2], [3, 4, 5]]
+}
+
+test "an edit that isn't about a call is still split by the one that most changes are in" {
+  pairs = adding("()", ["print(a.size@)", "print(b.size@ + 1)", "n = c.size@"])
+  expect groups(pairs) == [[0, 1]]
+}
+
+test "calls of one name are set apart where no pattern could name them all" {
+  expect groups(adding("await ", ["@get(a)", "get(@b)"])).is_empty()
+  expect groups(adding("await ", ["@get(a)", "get(@b)", "x = @get(c)"])) == [[0, 2]]
+  expect groups(adding(", 0", ["f([a@])", "f(b@)", "x = f([c@])"])) == [[0, 2]]
+}
+
 // What's added, and where. N is the name, O is what it's called on, and A is an argument.
 const edits: List<(Text, Text)> = [
   ("await ", "@ON(A)"),

@@ -1,7 +1,7 @@
 // Tries the rules in NOTES.md on generated changes, through the package's public names.
-import samechange { condense }
+import samechange { Change, Group, condense }
 import ../src/drawn { Token, texts }
-import ../src/model { fits, is_allowed, way_of }
+import ../src/model { call_name, fits, is_allowed, most_called, way_of }
 import ./families { Families, changes_of }
 
 test "each change is listed once, and each group stands for its changes" (families: Families) {
@@ -23,12 +23,24 @@ test "each change is listed once, and each group stands for its changes" (famili
   }
 }
 
-test "a leftover fits none of the patterns" (families: Families) {
+test "a leftover fits none of the patterns, unless the call rule keeps it out" (
+  families: Families,
+) {
   changes = changes_of(families)
   summary = condense(changes)
-  for leftover in summary.leftovers {
-    expect not summary.groups.any(group => fits(group.pattern, changes[leftover]))
+  for leftover in summary.leftovers.map(at => changes[at]) {
+    expect summary.groups.all(group => {
+      not fits(group.pattern, leftover) or is_kept_out(leftover, group, changes)
+    })
   }
+}
+
+// Its call isn't the one that the group is named for, or else it may have helped another name to a
+// majority.
+fn is_kept_out(leftover: Change, group: Group, changes: [Change]) -> Bool {
+  name = most_called(group.occurrences.map(each => changes[each.change]))
+  named = changes.count(change => call_name(change) is not none and fits(group.pattern, change))
+  call_name(leftover) != name and (name is not none or 2 * named > group.occurrences.size + 1)
 }
 
 // Each change is also passed as unchanged code, as if a copy of it had been forgotten.

@@ -1,0 +1,108 @@
+// Gives the changes at a group's most common call a pattern that writes out its name, and keeps the
+// other changes out of it.
+
+import ./calls { Call, call_name, call_of }
+import ./draft { Draft, Fit }
+import ./pattern { Change }
+import ./pool { Pool }
+import ./tighten { Step, is_vague, tightened, with_step }
+import ./tokens { innermost_open_bracket }
+
+// Returns the name that the calls of more than half of the changes have, and at least two.
+pub fn most_called(draft: Draft, changes: [Change]) -> Text? {
+  proved require draft.is_sound(changes)
+
+  (name, count) = try most_common(draft.fits.map(fit => name_of(fit, changes)))
+  if count >= 2 and count > draft.fits.size / 2 { name } else { none }
+}
+
+fn most_common(items: [Text?]) -> (Text?, Int)? {
+  var counts = Map<Text?, Int>()
+  for item in items { counts.increment(item) }
+  counts.map((item, count) => (item, count)).max_by(((_, count)) => count)
+}
+
+pub fn name_of(fit: Fit, changes: [Change]) -> Text? {
+  proved require fit.change < changes.size
+
+  try call_name(changes[fit.change])
+}
+
+// Keeps the changes whose calls have this name, and writes it out. Returns none if no two of them
+// can have it at the same place in a pattern, as with `await get(a)` and `get(await b)`.
+pub fn named(take draft: Draft, name: Str, changes: [Change]) -> Draft? {
+  proved require draft.is_ready(changes)
+  claim if result is some(found) { found.is_ready(changes) and found.is_among(old draft) }
+
+  draft = try narrowed(draft, changes, fit => name_of(fit, changes) == name)
+
+  // With no token beside the edit, no pattern stands for both `f(a, 0)` and `f([b, 0])`.
+  if is_vague(draft, changes, :keep_operands) {
+    (bracket, _) = try most_common(draft.fits.map(fit => bracket_of(changes[fit.change])))
+    draft = try narrowed(draft, changes, fit => bracket_of(changes[fit.change]) == bracket)
+  }
+
+  var written = try with_call_token(draft, 0, name, changes)
+  written = try with_call_token(written, 1, "(", changes)
+  if not written.pattern.before.has(:token(name)) { return none }
+  if written == draft { return draft }
+
+  written.drop_shape_breakers(changes)
+  if written.fits.size < 2 { none } else { tightened(written, changes, :keep_operands) }
+}
+
+// Keeps some of the changes, and writes out what they share.
+fn narrowed(take draft: Draft, changes: [Change], is_kept: pure fn(Fit) -> Bool) -> Draft? {
+  proved require draft.is_ready(changes)
+  claim if result is some(found) { found.is_ready(changes) and found.is_among(old draft) }
+
+  had = draft.fits.size
+  draft.fits.retain(is_kept)
+  if draft.fits.size == had { return draft }
+  if draft.fits.size < 2 { none } else { tightened(draft, changes, :keep_operands) }
+}
+
+// Returns the bracket that a change adds its tokens just inside, or none if they go ahead of its
+// call.
+fn bracket_of(change: Change) -> Text? {
+  Call { point, name } = try call_of(change)
+  if point <= name + 1 { return none }
+  change.before[try innermost_open_bracket(change.before[..point])]
+}
+
+// Writes out the token that's `offset` past each call's name. If that's in different parts of the
+// pattern, only the changes that have it in the most common one are kept.
+fn with_call_token(draft: Draft, offset: Size, token: Str, changes: [Change]) -> Draft? {
+  proved require draft.is_ready(changes) and offset <= 1
+  claim if result is some(found) { found.is_ready(changes) and found.is_among(draft) }
+
+  var places_by_hole = Map<Size?, Map<Size, Size>>()
+  for fit in draft.fits {
+    at = (call_of(changes[fit.change]) else continue).name + offset
+    hole = fit.spans.find_where(span => span.start <= at < span.end)
+    places_by_hole.get_or_insert(hole, Map())[fit.change] = at
+  }
+
+  MapEntry { key, value: places } = try places_by_hole.entry_list().max_by(each => each.value.size)
+  if places.size < 2 { return none }
+
+  hole = key else return narrowed(draft, changes, fit => places.has(fit.change))
+  with_step(draft, Step { hole, token, places }, changes, :keep_operands)
+}
+
+// Adds the other changes that fit, but for those that would bring calls of different names
+// together where one name has a majority.
+pub fn add_fits_by_call(edit draft: Draft, edit pool: Pool, changes: [Change]) {
+  proved require draft.is_ready(changes) and pool.changes == changes
+  claim draft.is_ready(changes) and pool.has_spent(old pool)
+  claim (old pool).has_added(old draft.fits, draft.fits) and draft.pattern == old draft.pattern
+
+  had = draft.fits.size
+  var wider = copy draft
+  pool.add_fits(edit wider)
+  if wider.fits.size == had { return }
+
+  name = most_called(draft, changes)
+  is_free = name is none and most_called(wider, changes) is none
+  draft.fits.append(wider.fits[had..].filter(fit => is_free or name_of(fit, changes) == name))
+}
