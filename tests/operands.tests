@@ -1,7 +1,8 @@
 // The operand rule: what a pattern moves, wraps or unwraps ahead of a dot is the whole operand.
 import random
+import samechange { Source, condense, tokenize }
 import ../src/drawn { one_of }
-import ./outcome { Blanks, few_of, groups }
+import ./outcome { Blanks, changes_of, few_of, groups }
 
 const right_edits: List<(Text, Text)> = [
   ("n = items.size();", "n = len(items);"),
@@ -20,6 +21,21 @@ test "unwrapping what isn't one operand is left over" {
   var pairs = right_edits.map(((before, after)) => (after, before))
   pairs.push(("t = len(a + b);", "t = a + b.size();"))
   expect groups(pairs, each(Blanks.all)) == [[0, 1, 2]]
+}
+
+test "a forgotten call is missed though it doesn't hold one operand" {
+  pairs: List<(Text, Text)> = [
+    ("n = len(a);", "n = a.size();"),
+    ("if (len(b.c) > 1) stop();", "if (b.c.size() > 1) stop();"),
+    ("f(len(d[0]))", "f(d[0].size())"),
+    ("t = len(a + b);", "t = a + b.size();"),
+  ]
+
+  lines = ["x = len(a + b);", "y = len(p->items);", "z = len(q);", "w = r.size();"]
+  summary = condense(changes_of(pairs), lines.map(line => tokenize(line)))
+  expect groups(pairs) == [[0, 1, 2]]
+  expect summary.missed.map(miss => miss.source) == [0, 1, 2].map(at => Source.unchanged(at))
+  expect not summary.missed.any(miss => miss.is_cut_short)
 }
 
 test "two right edits are a group beside a botched one" {
