@@ -5,6 +5,9 @@ import ./pattern { Change, Pattern, Piece }
 // What each hole holds, by its number.
 pub type Way = Map<Size, List<Text>>
 
+// A missed place needn't have one operand in a hole that's between the before side's brackets.
+pub type Purpose = grouping | missing
+
 pub fn fits(pattern: Pattern, change: Change) -> Bool {
   ways_to_cut(pattern.before, change.before)
     .any(way => spelled(pattern.after, way) == change.after and is_allowed(pattern, way))
@@ -47,7 +50,7 @@ pub fn is_allowed(pattern: Pattern, way: Way) -> Bool {
 }
 
 // The rules that look at a filling alone, and not at what's ahead of it.
-pub fn may_hold(pattern: Pattern, number: Size, held: [Text]) -> Bool {
+pub fn may_hold(pattern: Pattern, number: Size, held: [Text], purpose: Purpose = :grouping) -> Bool {
   hole = Piece.hole(number)
   if surrounds_edit(pattern, hole) { return true }
 
@@ -71,7 +74,7 @@ pub fn may_hold(pattern: Pattern, number: Size, held: [Text]) -> Bool {
 
   if is_repeated(pattern, hole) and not is_one_expression(held) { return false }
   if holds_argument(pattern, hole) and outside_brackets(held).has(",") { return false }
-  not holds_operand(pattern, hole) or is_operand(held)
+  not holds_operand(pattern, hole, purpose) or is_operand(held)
 }
 
 // A token to stand for a piece. That of a hole may be part of an operand, but isn't a word.
@@ -115,7 +118,11 @@ fn holds_argument(pattern: Pattern, hole: Piece) -> Bool {
   false
 }
 
-pub fn holds_operand(pattern: Pattern, hole: Piece) -> Bool {
+pub fn holds_operand(pattern: Pattern, hole: Piece, purpose: Purpose = :grouping) -> Bool {
+  for at, piece in pattern.before {
+    if purpose == :missing and piece == hole and is_between_pair(pattern.before, at) { return false }
+  }
+
   [pattern.before, pattern.after].any(side => has_dot_after(side, hole)) and is_moved(pattern, hole)
 }
 
@@ -177,10 +184,10 @@ pub fn written_out(pieces: [Piece]) -> List<Text> {
 
 // Each filling that has to be an operand is the longest one that ends at its dot. `side` may be
 // just a part of the pattern's, which comes after the tokens in `lead`.
-pub fn has_whole_operands(pattern: Pattern, side: [Piece], way: Way, lead: [Text] = []) -> Bool {
+pub fn has_whole_operands(pattern: Pattern, side: [Piece], way: Way, lead: [Text] = [], purpose: Purpose = :grouping) -> Bool {
   for at in 1..side.size {
     :hole(hole) = side[at - 1] else continue
-    if side[at] != :token(".") or not holds_operand(pattern, side[at - 1]) { continue }
+    if side[at] != :token(".") or not holds_operand(pattern, side[at - 1], purpose) { continue }
 
     ahead = lead + spelled(side[..at], way)
     sizes = List.filled_by(ahead.size, n => n + 1)

@@ -2,7 +2,7 @@
 import random
 import samechange { Source, condense, tokenize }
 import ../src/drawn { one_of }
-import ./outcome { Blanks, changes_of, few_of, groups }
+import ./outcome { Blanks, changes_of, few_of, groups, missed_sources }
 
 const right_edits: List<(Text, Text)> = [
   ("n = items.size();", "n = len(items);"),
@@ -154,4 +154,37 @@ test "so are they if the dot is carried along with the operand" (seed: u32, blan
   forms = few_of<Text>(["v#", "self.v#", "get(#).v#"], edit rng)
   (pairs, right) = planted(("@.size()", "int(@.size())"), forms, plain_lines, edit rng)
   expect groups(pairs, blanks) == [right]
+}
+
+// The before side of each has its @ between brackets.
+const unwraps: List<(Text, Text)> = [
+  ("len(@)", "@.size()"),
+  ("add(@, #)", "@.add(#)"),
+  ("eq(#, @.size())", "has_size(#, @)"),
+  ("check(@.is_empty())", "check_empty(@)"),
+  ("check_empty(@)", "check(@.is_empty())"),
+  ("keys[@]", "@.key"),
+]
+
+test "a forgotten call is missed whatever its brackets hold, but for an extra argument" (
+  seed: u32,
+) {
+  var rng = random.new(seed)
+  for (before, after) in unwraps {
+    pairs = List.filled_by(3, at => {
+      held = one_of<Text>(["v#", "v#[i#]", "h#(#).w#"], edit rng) + if at == 0 { ".x" } else { "" }
+      line = if at == 0 { "@" } else { one_of(plain_lines + calls, edit rng) }
+      sides = [before, after].map(side => {
+        line.replace("@", side.replace("@", held)).replace("#", "{at}")
+      })
+
+      (sides[0], sides[1])
+    })
+
+    extra = one_of<Text>(["", "base + ", "p->", "-", "await ", "w, "], edit rng)
+    forgotten = before.replace("@", extra + one_of(operands, edit rng)).replace("#", "9")
+    is_missed = not (extra.contains(",") and before.contains(","))
+    expect missed_sources(pairs, [forgotten], one_of(Blanks.all, edit rng))
+      == List.filled(Int(is_missed), Source.unchanged(0))
+  }
 }

@@ -119,8 +119,8 @@ fn fitting_runs(group: Group, line: [Text]) -> List<Run> {
 }
 
 fn keeps_rules(pattern: Pattern, pieces: [Piece], way: Way, lead: [Text]) -> Bool {
-  way.all((hole, held) => model.may_hold(pattern, hole, held))
-    and model.has_whole_operands(pattern, pieces, way, lead)
+  way.all((hole, held) => model.may_hold(pattern, hole, held, :missing))
+    and model.has_whole_operands(pattern, pieces, way, lead, :missing)
 }
 
 // Returns ways to fill the pieces that give these tokens and then more. The tokens have to end
