@@ -9,9 +9,9 @@
   though it fills `f(«0») → f(await «0»)`, and two such changes get a second group with the same pattern.
 - **What if no pattern can name all the calls of one name?** `await get(a)` and `get(await b)` both have
   the call `get`. Here the most that can share a pattern get it, and a lone one is left over.
-- **Is `len(a + b)` a missed place for `len(«0») → «0».size()`?** Here it isn't, since the pattern
-  couldn't have applied there, just as with a call that has the wrong number of arguments. The price is
-  that a forgotten `len(p->items)` isn't reported.
+- **For a missed place, is the operand rule waived for every hole, or just those between brackets?** Here
+  it's just those. So a forgotten `assert a + b.has(k)` isn't reported for
+  `assert «0».has(«1») → assert «1» in «0»`.
 - **Should the argument rule hold beside an argument that's written out?** Here it doesn't, since it
   speaks of two holes. If the changes all share an argument, or its tokens next to the comma, the hole
   beside it may hold several. `f(«0», ctx) → f(ctx, «0»)` needs that. The price is that, if every call
@@ -31,7 +31,7 @@
    it out.
 6. I'm told of the unchanged places where a pattern could have applied, so a forgotten call that fits is
    reported even if it's cut short (README.md). I'm told of none that it doesn't fit, or couldn't go on
-   to fit, apart from the spacing and separators around it.
+   to fit, apart from the spacing and separators around it, and the operand rule between brackets.
 7. No change that breaks the operand rule or the argument rule (README.md) for a pattern is listed
    under it.
 8. Changes that make one substitution and keep those rules are grouped, and a botched one among them

@@ -66,7 +66,9 @@ or repeat. Changes that each add or delete something different are leftovers.
 in a row. Where a pattern moves, wraps or unwraps a hole that stands just ahead of a dot, on either
 side, the hole holds the whole operand there, and no more. So `len(base + items)` and `self.len(q)`
 don't join the group above. The limit is that a right edit to an operand of another form, such as
-`p->items`, isn't grouped with the rest, while the wrong `p->len(items)` is.
+`p->items`, isn't grouped with the rest, while the wrong `p->len(items)` is. For a hole that's between
+brackets on the before side, the rule only decides grouping. So a forgotten `len(a + b)` or
+`len(p->items)` is missed for `len(«0») → «0».size()`, and needs editing by hand.
 
 **The argument rule.** Where a pattern's before side has two holes with only a comma and blanks between
 them, each holds one argument, with no comma outside its own brackets. Calls with more arguments,

@@ -54,9 +54,26 @@ pub fn rules_of(pattern: Pattern) -> List<Rule> {
   claim never panics
   claim result.size == pattern.holes()
 
+  rules_with(pattern, operand_holes(pattern))
+}
+
+// The rules for a missed place. Brackets show where a hole ends without the operand rule, and a
+// forgotten `len(a + b)` needs editing even though `«0».size()` wouldn't do for it.
+pub fn place_rules_of(pattern: Pattern) -> List<Rule> {
+  claim never panics
+  claim result.size == pattern.holes()
+
+  enclosed = enclosed_holes(pattern.before)
+  rules_with(pattern, operand_holes(pattern).filter(hole => not enclosed.has(hole)))
+}
+
+fn rules_with(pattern: Pattern, operands: [Size]) -> List<Rule> {
+  proved require every hole in operands { hole < pattern.holes() }
+  claim result.size == pattern.holes()
+
   var rules = shape_rules_of(pattern)
   for hole in argument_holes(pattern) { rules[hole].is_argument = true }
-  for hole in operand_holes(pattern) {
+  for hole in operands {
     rules[hole] = Rule { ..rules[hole], may_be_empty: false, is_balanced: true, is_operand: true }
   }
 

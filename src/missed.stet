@@ -1,7 +1,7 @@
 // Finds the places where a pattern could have applied and didn't.
 
 import ./done { Done }
-import ./holes { Rule, is_free, rules_of, shape_rules_of }
+import ./holes { Rule, is_free, place_rules_of, shape_rules_of }
 import ./index { Index }
 import ./pattern { Change, Pattern, Piece, fill_side, holes_in, tokens_in }
 import ./repeats { Repeats }
@@ -150,7 +150,7 @@ fn Lookout.of(group: Group) -> Lookout? {
   written = Pattern { before, after }.tokens()
   if written.before.all(token => is_separator(token)) { return none }
 
-  rules = rules_of(pattern)
+  rules = place_rules_of(pattern)
   cut_short = up_to_last_word(before, rules)
   var done = List<Done>()
   if written.after.size > written.before.size {

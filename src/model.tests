@@ -50,7 +50,12 @@ pub fn is_allowed(pattern: Pattern, way: Way) -> Bool {
 }
 
 // The rules that look at a filling alone, and not at what's ahead of it.
-pub fn may_hold(pattern: Pattern, number: Size, held: [Text], purpose: Purpose = :grouping) -> Bool {
+pub fn may_hold(
+  pattern: Pattern,
+  number: Size,
+  held: [Text],
+  purpose: Purpose = :grouping,
+) -> Bool {
   hole = Piece.hole(number)
   if surrounds_edit(pattern, hole) { return true }
 
@@ -120,7 +125,9 @@ fn holds_argument(pattern: Pattern, hole: Piece) -> Bool {
 
 pub fn holds_operand(pattern: Pattern, hole: Piece, purpose: Purpose = :grouping) -> Bool {
   for at, piece in pattern.before {
-    if purpose == :missing and piece == hole and is_between_pair(pattern.before, at) { return false }
+    if purpose == :missing and piece == hole and is_between_pair(pattern.before, at) {
+      return false
+    }
   }
 
   [pattern.before, pattern.after].any(side => has_dot_after(side, hole)) and is_moved(pattern, hole)
@@ -184,7 +191,13 @@ pub fn written_out(pieces: [Piece]) -> List<Text> {
 
 // Each filling that has to be an operand is the longest one that ends at its dot. `side` may be
 // just a part of the pattern's, which comes after the tokens in `lead`.
-pub fn has_whole_operands(pattern: Pattern, side: [Piece], way: Way, lead: [Text] = [], purpose: Purpose = :grouping) -> Bool {
+pub fn has_whole_operands(
+  pattern: Pattern,
+  side: [Piece],
+  way: Way,
+  lead: [Text] = [],
+  purpose: Purpose = :grouping,
+) -> Bool {
   for at in 1..side.size {
     :hole(hole) = side[at - 1] else continue
     if side[at] != :token(".") or not holds_operand(pattern, side[at - 1], purpose) { continue }

@@ -74,9 +74,10 @@ test "a swap is missed where nothing was swapped, even if that place moved" {
   expect missed(pairs, ["eq(4, d)"]) == ["0: eq(4, d)", "change 2: eq(3, c)"]
 }
 
-test "a place to unwrap is missed if it holds one operand" {
+test "a place to unwrap is missed whether or not it holds one operand" {
   pairs = [("n = len(a)", "n = a.size()"), ("f(len(b.c))", "f(b.c.size())")]
-  expect missed(pairs, ["len(a + b)", "len(rows[i + 1])"]) == ["1: len(rows[i + 1])"]
+  expect missed(pairs, ["len(a + b)", "len(rows[i + 1])"])
+    == ["0: len(a + b)", "1: len(rows[i + 1])"]
 }
 
 test "a place isn't missed if its operand would begin partway along a chain" {
