@@ -12,15 +12,6 @@
 - **For a missed place, is the operand rule waived for every hole, or just those between brackets?** Here
   it's just those. So a forgotten `assert a + b.has(k)` isn't reported for
   `assert «0».has(«1») → assert «1» in «0»`.
-- **Should the argument rule hold beside an argument that's written out?** Here it doesn't, since it
-  speaks of two holes. If the changes all share an argument, or its tokens next to the comma, the hole
-  beside it may hold several. `f(«0», ctx) → f(ctx, «0»)` needs that. The price is that, if every call
-  ends in 5, `assert paid, 9 == 5` joins `assertEqual(«0», 5) → assert «0» == 5`.
-- **Should the operand rule reach beyond a dot?** Here it doesn't, since one simple rule was asked for.
-  The price is that these slips join the right edits: `self.n = n + 1 → self.n += 1`,
-  `2 * int(c + d) → 2 * c + d`, `d.has_key(a or b) → a or b in d` and `p->items.size() → p->len(items)`.
-- **Are three repeated holes enough?** Each one multiplies the work of matching. The price is that
-  changes like `P(a, b, c, d) → P(a=a, b=b, c=c, d=d)` are leftovers, in spite of rule 8.
 
 ## Rules that must always hold
 1. I see every change exactly once: under one pattern, or among the leftovers.
@@ -35,7 +26,7 @@
 7. No change that breaks the operand rule or the argument rule (README.md) for a pattern is listed
    under it.
 8. Changes that make one substitution and keep those rules are grouped, and a botched one among them
-   doesn't split them. Rule 11 may.
+   doesn't split them. Rule 11 may, and a pattern has at most three repeated holes.
 9. A place that already has an edit isn't missed for a pattern whose changes only make that edit twice
    or more. A place that lacks the edit still is.
 10. `condense` returns, whatever the tokens are, and every position in its result is in range.
@@ -72,6 +63,9 @@
 - In a pattern that only adds tokens at a call that it names, a hole that isn't repeated may be empty.
   One between those tokens and the name holds part of one operand, as in `await «0»get(«1»)`.
 - A repeated hole holds one expression, with no comma, semicolon or line break outside its brackets.
+- The argument rule doesn't reach an argument that's written out, or whose tokens next to the comma are.
+  The hole beside it may hold several.
+- The operand rule doesn't reach beyond a dot, so a slip in a hole with no dot after it can join a group.
 - For the operand rule, a hole is moved, wrapped or unwrapped if it's repeated, changes places with
   another, or goes into or out of brackets. So is one between two unlike edits, if the first only adds
   or removes a prefix, as in `«0».empty() → !«0»`, or if the hole is in brackets and gains or loses its

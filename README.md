@@ -89,6 +89,16 @@ The limit is that tokens can't settle what an edit is about. If two of three cha
 call of `await open(url).get(k)` is `open`, and that of `f(a, key=g(b))` is `g`. And where no name has a
 majority, an edit to the wrong call can still join a group.
 
+**Other limits**
+- The argument rule doesn't reach an argument that's written out. If every call ends in 5, the slip
+  `assertEqual(paid, 9, 5)` → `assert paid, 9 == 5` joins `assertEqual(«0», 5) → assert «0» == 5`.
+- The operand rule doesn't reach beyond a dot. The slip `self.n = n + 1` → `self.n += 1` joins right edits
+  such as `a = a + 1` → `a += 1`.
+- A pattern writes out what all its changes share, so it can be narrow. If every change to `load` passes
+  an `.id`, the pattern has `load(«0».id)`, and a forgotten `load(n)` isn't reported.
+- A pattern has at most three repeated holes, so changes like `P(a, b, c, d)` → `P(a=a, b=b, c=c, d=d)`
+  are leftovers.
+
 The search is greedy: each change proposes up to three patterns, and the one that saves the most
 reading is picked, again and again. It doesn't promise the best possible set. Matching can take
 exponential time, so `effort` (2,000 by default) limits the steps for each of a change's tokens. A
@@ -96,7 +106,8 @@ change that runs out may be left over although a pattern fits it, but is never p
 
 600 changes among 6,000 unchanged lines take about 10 ms, and a hundred times as many take about 1.5 s.
 Large changes cost more, and `effort` doesn't limit the search for missed places. 600 changes of 200 lines
-each can take a minute.
+each can take a minute. Many different patterns cost time too: 24,000 reordered import lists take over a
+minute.
 
 ## What's proved, and what isn't
 **Proved** of `condense`, for any tokens and any `effort`:
@@ -117,7 +128,7 @@ each can take a minute.
   if it's wrong.
 - `Pattern.fill` checks that it has enough fillings, and panics if you give it too few.
 - Filling exactly doesn't make an edit right. What a change moves or copies is only kept in bounds by the
-  rules for holes, which are only tested. NOTES.md lists slips that those let into a group.
+  rules for holes, which are only tested. The limits above name slips that those let into a group.
 - Leaving every change over, and reporting no misses, would satisfy all of the above.
 
 `stet add` proves again that it can't panic, which takes about a minute the first time. It still counts a
