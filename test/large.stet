@@ -18,6 +18,9 @@ fn main() {
   long_operands()
   many_arguments()
   whole_files_awaited()
+  stray_calls(60_000)
+  long_receivers()
+  long_call_cut_short()
 }
 
 fn run(input: Str, changes: [Change], unchanged: [List<Text>], is_right: fn(Summary) -> Bool) {
@@ -187,5 +190,38 @@ fn whole_files_awaited() {
 
   run("2 changes of 5,000 awaits", changes, [], summary => {
     sizes(summary) == [2] and summary.missed.is_empty()
+  })
+}
+
+// Of each 100 awaits, one is of the wrong method. Every forgotten call goes on to its next line.
+fn stray_calls(count: Size) {
+  changes = List.filled_by(count, n => {
+    call = if n % 100 == 0 { "self.pay{n}" } else if n % 2 == 0 { "self.get" } else { "db{n}.get" }
+    change_of("x{n} = {call}(v{n})", "x{n} = await {call}(v{n})")
+  })
+
+  unchanged = List.filled_by(count, n => tokenize("y{n} = {"await ".repeat(n % 2)}q.get(f(v{n}),"))
+  run("{count} awaits with strays", changes, unchanged, summary => {
+    sizes(summary) == [count * 99 / 100, count / 100]
+      and summary.missed.count(miss => miss.group == 0 and miss.is_cut_short) == count / 2
+  })
+}
+
+fn long_receivers() {
+  changes = ["x", "y"].map(name => {
+    call = "{name}.".repeat(10_000) + "get({name})"
+    change_of("n = {call};", "n = await {call};")
+  })
+
+  run("receivers of 10,000 names", changes, [changes[0].before], summary => {
+    sizes(summary) == [2] and summary.missed.size == 1
+  })
+}
+
+fn long_call_cut_short() {
+  changes = [change_of("f(a)", "f(a, ctx)"), change_of("x = f(b)", "x = f(b, ctx)")]
+  stretch = tokenize("f(" + "f(k, ctx), g(n),\n".repeat(20_000))
+  run("a call cut short after 20,000 lines", changes, [stretch], summary => {
+    summary.missed.map(miss => miss.is_cut_short) == [true]
   })
 }
