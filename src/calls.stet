@@ -23,7 +23,7 @@ pub fn call_of(change: Change) -> Call? {
   call_at(change.before, point, added.has(","))
 }
 
-pub fn call_name(change: Change) -> Str? { change.before[(try call_of(change)).name] }
+pub fn call_name(change: Change) -> Text? { change.before[(try call_of(change)).name] }
 
 // The same for a pattern that writes out the name, with positions among its pieces.
 pub fn written_call(pattern: Pattern) -> Call? {

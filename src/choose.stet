@@ -3,9 +3,10 @@
 part proofs/choose
 
 import ./arguments { by_argument_count }
+import ./calls { call_name }
 import ./draft { Draft, Fit }
 import ./holes { leading_context, trailing_context }
-import ./majority { add_fits_by_call, most_called, name_of, named }
+import ./majority { add_fits_by_call, most_called, named }
 import ./operands { operand_holes }
 import ./pattern { Change, Pattern }
 import ./pool { Pool }
@@ -54,7 +55,7 @@ pub fn group_changes(changes: [Change], effort: Size) -> Summary {
       tight = named(tight, name, changes) else {
         if offer.sortings <= 0 { continue }
         var others = copy offer.draft
-        others.fits.retain(fit => name_of(fit, changes) != name)
+        others.fits.retain(fit => call_name(changes[fit.change]) != name)
         offer_instead(offer, [others], edit offers, changes)
         continue
       }

@@ -2,7 +2,7 @@
 // other changes out of it.
 
 import ./calls { Call, call_name, call_of }
-import ./draft { Draft, Fit }
+import ./draft { Draft }
 import ./pattern { Change }
 import ./pool { Pool }
 import ./tighten { Step, is_vague, tightened, with_step }
@@ -12,7 +12,7 @@ import ./tokens { innermost_open_bracket }
 pub fn most_called(draft: Draft, changes: [Change]) -> Text? {
   proved require draft.is_sound(changes)
 
-  (name, count) = try most_common(draft.fits.map(fit => name_of(fit, changes)))
+  (name, count) = try most_common(draft.fits.map(fit => call_name(changes[fit.change])))
   if count >= 2 and count > draft.fits.size / 2 { name } else { none }
 }
 
@@ -22,28 +22,21 @@ fn most_common(items: [Text?]) -> (Text?, Int)? {
   counts.map((item, count) => (item, count)).max_by(((_, count)) => count)
 }
 
-pub fn name_of(fit: Fit, changes: [Change]) -> Text? {
-  proved require fit.change < changes.size
-
-  try call_name(changes[fit.change])
-}
-
 // Keeps the changes whose calls have this name, and writes it out. Returns none if no two of them
 // can have it at the same place in a pattern, as with `await get(a)` and `get(await b)`.
 pub fn named(take draft: Draft, name: Str, changes: [Change]) -> Draft? {
   proved require draft.is_ready(changes)
   claim if result is some(found) { found.is_ready(changes) and found.is_among(old draft) }
 
-  draft = try narrowed(draft, changes, fit => name_of(fit, changes) == name)
+  draft = try narrowed(draft, changes, change => call_name(change) == name)
 
   // With no token beside the edit, no pattern stands for both `f(a, 0)` and `f([b, 0])`.
   if is_vague(draft, changes, :keep_operands) {
     (bracket, _) = try most_common(draft.fits.map(fit => bracket_of(changes[fit.change])))
-    draft = try narrowed(draft, changes, fit => bracket_of(changes[fit.change]) == bracket)
+    draft = try narrowed(draft, changes, change => bracket_of(change) == bracket)
   }
 
-  var written = try with_call_token(draft, 0, name, changes)
-  written = try with_call_token(written, 1, "(", changes)
+  var written = try with_call_token(try with_call_token(draft, 0, changes), 1, changes)
   if not written.pattern.before.has(:token(name)) { return none }
   if written == draft { return draft }
 
@@ -52,12 +45,12 @@ pub fn named(take draft: Draft, name: Str, changes: [Change]) -> Draft? {
 }
 
 // Keeps some of the changes, and writes out what they share.
-fn narrowed(take draft: Draft, changes: [Change], is_kept: pure fn(Fit) -> Bool) -> Draft? {
+fn narrowed(take draft: Draft, changes: [Change], is_kept: pure fn(Change) -> Bool) -> Draft? {
   proved require draft.is_ready(changes)
   claim if result is some(found) { found.is_ready(changes) and found.is_among(old draft) }
 
   had = draft.fits.size
-  draft.fits.retain(is_kept)
+  draft.fits.retain(fit => is_kept(changes[fit.change]))
   if draft.fits.size == had { return draft }
   if draft.fits.size < 2 { none } else { tightened(draft, changes, :keep_operands) }
 }
@@ -72,22 +65,32 @@ fn bracket_of(change: Change) -> Text? {
 
 // Writes out the token that's `offset` past each call's name. If that's in different parts of the
 // pattern, only the changes that have it in the most common one are kept.
-fn with_call_token(draft: Draft, offset: Size, token: Str, changes: [Change]) -> Draft? {
+fn with_call_token(take draft: Draft, offset: Size, changes: [Change]) -> Draft? {
   proved require draft.is_ready(changes) and offset <= 1
-  claim if result is some(found) { found.is_ready(changes) and found.is_among(draft) }
+  claim if result is some(found) { found.is_ready(changes) and found.is_among(old draft) }
 
-  var places_by_hole = Map<Size?, Map<Size, Size>>()
+  var written = Set<Size>(), places_by_hole = Map<(Size, Text), Map<Size, Size>>()
   for fit in draft.fits {
-    at = (call_of(changes[fit.change]) else continue).name + offset
-    hole = fit.spans.find_where(span => span.start <= at < span.end)
-    places_by_hole.get_or_insert(hole, Map())[fit.change] = at
+    invariant every key, places in places_by_hole {
+      Step { hole: key.0, token: key.1, places }.suits(draft.fits, changes)
+    }
+
+    change = changes[fit.change]
+    at: Size = (call_of(change) else continue).name + offset
+    if fit.spans.find_where(span => span.start <= at < span.end) is some(hole) {
+      places_by_hole.get_or_insert((hole, change.before[at]), Map())[fit.change] = at
+    } else {
+      written.add(fit.change)
+    }
   }
 
-  MapEntry { key, value: places } = try places_by_hole.entry_list().max_by(each => each.value.size)
-  if places.size < 2 { return none }
+  steps = places_by_hole.map((key, places) => Step { hole: key.0, token: key.1, places })
+  if steps.max_by(each => each.places.size) is some(step) and step.places.size > written.size {
+    return if step.places.size < 2 { none } else { with_step(draft, step, changes, :keep_operands) }
+  }
 
-  hole = key else return narrowed(draft, changes, fit => places.has(fit.change))
-  with_step(draft, Step { hole, token, places }, changes, :keep_operands)
+  draft.fits.retain(fit => written.has(fit.change))
+  if draft.fits.size < 2 { none } else { draft }
 }
 
 // Adds the other changes that fit, but for those that would bring calls of different names
@@ -95,14 +98,19 @@ fn with_call_token(draft: Draft, offset: Size, token: Str, changes: [Change]) ->
 pub fn add_fits_by_call(edit draft: Draft, edit pool: Pool, changes: [Change]) {
   proved require draft.is_ready(changes) and pool.changes == changes
   claim draft.is_ready(changes) and pool.has_spent(old pool)
-  claim (old pool).has_added(old draft.fits, draft.fits) and draft.pattern == old draft.pattern
+  claim every fit in draft.fits {
+    (old pool.steps)[fit.change] > 0 or any had in old draft.fits { had.change == fit.change }
+  }
 
-  had = draft.fits.size
   var wider = copy draft
   pool.add_fits(edit wider)
-  if wider.fits.size == had { return }
+  if wider.fits.size == draft.fits.size { return }
 
   name = most_called(draft, changes)
-  is_free = name is none and most_called(wider, changes) is none
-  draft.fits.append(wider.fits[had..].filter(fit => is_free or name_of(fit, changes) == name))
+  if name is not none or most_called(wider, changes) is not none {
+    had = Set.of(draft.fits.map(fit => fit.change))
+    wider.fits.retain(fit => had.has(fit.change) or call_name(changes[fit.change]) == name)
+  }
+
+  if wider.fits.size > draft.fits.size { draft = wider }
 }

@@ -44,6 +44,17 @@ spec fn Lookout.is_for(self, pattern: Pattern) -> Bool {
     }
 }
 
+spec fn Lookout.has_place(self, place: Place, tokens: [Text]) -> Bool {
+  @before.has_place(place, tokens)
+    or (@cut_short is some(scanner) and scanner.has_place(place, tokens))
+}
+
+// A word is never left off.
+proof fn words_are_kept(sought: [Piece], side: [Piece]) {
+  require keeps_tokens(sought, side)
+  claim every piece in side { sought.has(piece) or not is_written_word(piece) }
+}
+
 // The side has a word, and all of its words are sought.
 spec fn has_words(sought: [Piece], side: [Piece]) -> Bool {
   (any piece in side { is_written_word(piece) })
@@ -86,6 +97,8 @@ pub fn missed_places(groups: [Group], changes: [Change], unchanged: [List<Text>]
 
       edit kept = kept_by_change.get_or_insert_by(at, () => kept_in(changes[at]))
       for done in lookout.done {
+        invariant every place in places { lookout.has_place(place, changes[at].after) }
+
         drop_done(edit places, done.made_in(changes[at].after, kept), changes[at].after)
       }
 
@@ -152,6 +165,8 @@ fn Lookout.of(group: Group) -> Lookout? {
 
   rules = place_rules_of(pattern)
   cut_short = up_to_last_word(before, rules)
+  prove keeps_tokens(before, pattern.before)
+  proof words_are_kept(before, pattern.before)
   var done = List<Done>()
   if written.after.size > written.before.size {
     done.push(Done(before, after, shape_rules_of(pattern)))
@@ -202,10 +217,7 @@ fn leads_of(group: Group, piece: Size) -> Set<Text?> {
 
 fn Lookout.places(self, tokens: [Text]) -> List<Place> {
   claim never panics
-  claim every place in result {
-    @before.has_place(place, tokens)
-      or (@cut_short is some(scanner) and scanner.has_place(place, tokens))
-  }
+  claim every place in result { @has_place(place, tokens) }
 
   var places = @before.places(tokens)
   if @cut_short is some(scanner) {
@@ -274,6 +286,7 @@ fn is_padding(piece: Piece, pattern: Pattern) -> Bool {
 fn core(side: [Piece], head: Size, tail: Size) -> (Size, List<Piece>) {
   require head + tail <= side.size
   claim result.0 <= side.size and holes_in(result.1) <= holes_in(side)
+  claim every piece in result.1 { side.has(piece) }
   claim every at in head..side.size - tail { side[at] is :hole(_) or result.1.has(side[at]) }
 
   var start = head, end = side.size - tail
