@@ -30,13 +30,18 @@ pub fn named(take draft: Draft, name: Str, changes: [Change]) -> Draft? {
 
   draft = try narrowed(draft, changes, change => call_name(change) == name)
 
-  // With no token beside the edit, no pattern stands for both `f(a, 0)` and `f([b, 0])`.
+  // With no token beside the edit, its holes can only be whole pairs if the bracket that it's just
+  // inside is written out. So no pattern stands for both `f(a, 0)` and `f([b, 0])`.
+  var needs_bracket = false
   if is_vague(draft, changes, :keep_operands) {
     (bracket, _) = try most_common(draft.fits.map(fit => bracket_of(changes[fit.change])))
     draft = try narrowed(draft, changes, change => bracket_of(change) == bracket)
+    needs_bracket = bracket is not none
   }
 
-  var written = try with_call_token(try with_call_token(draft, 0, changes), 1, changes)
+  var written = try with_token(draft, changes, change => call_of(change)?.name)
+  written = try with_token(written, changes, change => (try call_of(change)).name + 1)
+  if needs_bracket { written = try with_token(written, changes, opening_of) }
   if not written.pattern.before.has(:token(name)) { return none }
   if written == draft { return draft }
 
@@ -55,18 +60,20 @@ fn narrowed(take draft: Draft, changes: [Change], is_kept: pure fn(Change) -> Bo
   if draft.fits.size < 2 { none } else { tightened(draft, changes, :keep_operands) }
 }
 
-// Returns the bracket that a change adds its tokens just inside, or none if they go ahead of its
-// call.
-fn bracket_of(change: Change) -> Text? {
+// Returns where the bracket is that a change adds its tokens just inside, or none if they go ahead
+// of its call.
+fn opening_of(change: Change) -> Int? {
   Call { point, name } = try call_of(change)
   if point <= name + 1 { return none }
-  change.before[try innermost_open_bracket(change.before[..point])]
+  try innermost_open_bracket(change.before[..point])
 }
 
-// Writes out the token that's `offset` past each call's name. If that's in different parts of the
+fn bracket_of(change: Change) -> Text? { change.before[try opening_of(change)] }
+
+// Writes out the token that `pick` finds in each change. If that's in different parts of the
 // pattern, only the changes that have it in the most common one are kept.
-fn with_call_token(take draft: Draft, offset: Size, changes: [Change]) -> Draft? {
-  proved require draft.is_ready(changes) and offset <= 1
+fn with_token(take draft: Draft, changes: [Change], pick: pure fn(Change) -> Int?) -> Draft? {
+  proved require draft.is_ready(changes)
   claim if result is some(found) { found.is_ready(changes) and found.is_among(old draft) }
 
   var written = Set<Size>(), places_by_hole = Map<(Size, Text), Map<Size, Size>>()
@@ -76,7 +83,7 @@ fn with_call_token(take draft: Draft, offset: Size, changes: [Change]) -> Draft?
     }
 
     change = changes[fit.change]
-    at: Size = (call_of(change) else continue).name + offset
+    at = pick(change) else continue
     if fit.spans.find_where(span => span.start <= at < span.end) is some(hole) {
       places_by_hole.get_or_insert((hole, change.before[at]), Map())[fit.change] = at
     } else {

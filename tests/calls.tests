@@ -94,6 +94,11 @@ test "calls of one name are set apart where no pattern could name them all" {
   expect groups(adding(", 0", ["f([a@])", "f(b@)", "x = f([c@])"])) == [[0, 2]]
 }
 
+test "edits inside a call's other brackets stay a group, though they don't all come first there" {
+  pairs = adding("await ", ["all([@a])", "x = all([@b, c])", "all([@d])", "all([e, @g])", "f(@h)"])
+  expect groups(pairs, each(Blanks.all)) == [[0, 1, 2, 3]]
+}
+
 // What's added, and where. N is the name, O is what it's called on, and A is an argument.
 const edits: List<(Text, Text)> = [
   ("await ", "@ON(A)"),
