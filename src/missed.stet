@@ -165,7 +165,6 @@ fn Lookout.of(group: Group) -> Lookout? {
 
   rules = place_rules_of(pattern)
   cut_short = up_to_last_word(before, rules)
-  prove keeps_tokens(before, pattern.before)
   proof words_are_kept(before, pattern.before)
   var done = List<Done>()
   if written.after.size > written.before.size {

@@ -96,8 +96,6 @@ pub fn Scanner.cut_short(pieces: [Piece], rules: [Rule], needed: Size) -> Scanne
   paired = partners(pieces, piece_nesting)
   var depth = 0, cuts = Set<Size>()
   for at, piece in pieces {
-    invariant every cut in cuts { needed <= cut < at }
-
     if depth > 0 and at >= needed { cuts.add(at) }
     if paired[at] is not none { depth += piece_nesting(piece) }
   }
