@@ -8,7 +8,8 @@
   asks that a change to another call isn't listed with the majority. So `f(await g(c))` is left over
   though it fills `f(«0») → f(await «0»)`, and two such changes get a second group with the same pattern.
 - **What if no pattern can name all the calls of one name?** `await get(a)` and `get(await b)` both have
-  the call `get`. Here the most that can share a pattern get it, and a lone one is left over.
+  the call `get`, as do `get(a, 0)` and `get([b, 0])`. Here the most that can share a pattern get it, and
+  the rest are grouped apart or left over.
 - **For a missed place, is the operand rule waived for every hole, or just those between brackets?** Here
   it's just those. So a forgotten `assert a + b.has(k)` isn't reported for
   `assert «0».has(«1») → assert «1» in «0»`.

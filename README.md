@@ -135,15 +135,16 @@ minute.
 few guards and loops, which the first claim above rules out.
 
 **Only tested.** The slow models here are written from the rules, and share no logic with the search.
-- That a leftover fits no pattern, and that each filling keeps the rules for its hole, against a model
-  that tries every way to cut a change.
+- That a leftover fits no pattern unless the call rule keeps it out, and that each filling keeps the
+  rules for its hole, against a model that tries every way to cut a change.
 - That a missed place fits its pattern in order, holes and all, or could go on to if it's cut short, and
   that such a place is listed unless it may have the edit already, against a model that tries every run
   of tokens. Exactly which places have it already is tested on generated refactorings, whole and broken
   at every token, and so is that a change isn't missed in what it wrote.
 - That of the patterns proposed, the one that saves the most is picked each time, on generated changes
-  with no dot or comma, unless the call rule splits it. Which patterns are proposed, and how they're worded, is tested by examples.
+  with no dot or comma, unless the call rule splits it. Which patterns are proposed, and how they're
+  worded, is tested by examples.
 - That a botched change doesn't join or split the right ones, on generated substitutions with slips
   planted among them, such as the wrong operand, comma or name.
 - That every group keeps the call rule, against a model that tries every point.
-- What the tokenizer and `text()` return.
+- What the tokenizer and `text()` return, and which tokens count as words.
