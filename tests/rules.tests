@@ -1,7 +1,7 @@
 // Tries the rules in NOTES.md on generated changes, through the package's public names.
 import samechange { Change, Group, condense }
 import ../src/drawn { Token, texts }
-import ../src/model { call_name, fits, is_allowed, most_called, way_of }
+import ../src/model { call_name, fits, is_allowed, is_word, most_called, way_of }
 import ./families { Families, changes_of }
 
 test "each change is listed once, and each group stands for its changes" (families: Families) {
@@ -73,8 +73,15 @@ test "a missed place has its pattern's words and brackets, in order" (
       :change(at) => changes[at].after
     }
 
-    var at = miss.start
-    for piece in summary.groups[miss.group].pattern.before {
+    // One that's cut short need only go as far as its last word.
+    var side = copy summary.groups[miss.group].pattern.before, at = miss.start
+    if miss.is_cut_short {
+      last_word = side.find_last_where(piece => piece is :token(token) and is_word(token))
+      expect last_word is not none and miss.end == tokens.size
+      side.truncate((last_word else 0) + 1)
+    }
+
+    for piece in side {
       if piece is :token(token) and token is not ("," | ";" | "=") and not token.is_blank() {
         found = tokens[at..miss.end].find(token)
         expect found is not none
