@@ -175,15 +175,37 @@ fn may_be_finished(pattern: Pattern, line: [Text], place: Run) -> Bool {
     return true
   }
 
-  (_, result) = looked_for(pattern)
+  (sought, result) = looked_for(pattern)
   whole = pattern.after[result.start..result.end]
+
+  // It may have any number of arguments, unless their separators are all that's added.
+  [was, now] = [pattern.before[sought.start..sought.end], whole].map(with_rows_joined) else never
+  sides = if written_out(now).size > written_out(was).size {
+    [copy whole, now][..]
+  } else {
+    [copy whole][..]
+  }
+
   is_wrap = added.any(token => model.opens(token))
   runs_in(line).any(run => {
     forms = if is_wrap { forms_of_wrap(whole, run.end == line.size) } else { [] }
-    run.start < place.end and place.start < run.end and (forms + [copy whole]).any(form => {
+    run.start < place.end and place.start < run.end and (forms + sides).any(form => {
       not ways_to_cut(form, line[run.start..run.end]).is_empty()
     })
   })
+}
+
+// Leaves one hole for each row of holes that have only a comma and blanks between them.
+fn with_rows_joined(side: [Piece]) -> List<Piece> {
+  for run in runs_in(side.map(_ => Text())) {
+    row = side[run.start..run.end]
+    visible = row.filter(piece => not (piece is :token(token) and token.is_blank()))
+    if row is [:hole(_), ..] and row.last() is some(:hole(_)) and visible is [_, :token(","), _] {
+      return with_rows_joined(side[..run.start + 1] + side[run.end..])
+    }
+  }
+
+  side
 }
 
 // Whether the line has a start of the after side that the before side doesn't begin with, and
