@@ -208,15 +208,21 @@ fn with_rows_joined(side: [Piece]) -> List<Piece> {
   side
 }
 
-// Whether the line has a start of the after side that the before side doesn't begin with, and
-// what's still to come is only how the before side ends.
+// Whether a line that's cut short may be read as showing the edit, with any number of arguments.
 fn may_show_edit(pattern: Pattern, line: [Text]) -> Bool {
   (sought, result) = looked_for(pattern)
   before = pattern.before[sought.start..sought.end]
-  side = pattern.after[result.start..result.end]
+  after = pattern.after[result.start..result.end]
+  has_start(before, after, line)
+    or has_start(with_rows_joined(before), with_rows_joined(after), line)
+}
+
+// Whether the line has a start of `side` that `before` doesn't begin with, and what's still to come
+// is only how `before` ends.
+fn has_start(before: [Piece], side: [Piece], line: [Text]) -> Bool {
   for end in 1..=side.size {
-    (shown, to_come) = (written_out(side[..end]), marks(side[end..]))
-    if written_out(before).first_items(shown.size) == shown { continue }
+    (shown, to_come) = (shape(side[..end]), marks(side[end..]))
+    if side[end - 1] is :hole(_) or shape(before).first_items(end) == shown { continue }
     if marks(before).last_items(to_come.size) != to_come { continue }
     if runs_in(line).any(run => not ways_to_cut(side[..end], line[run.start..run.end]).is_empty()) {
       return true
@@ -224,6 +230,10 @@ fn may_show_edit(pattern: Pattern, line: [Text]) -> Bool {
   }
 
   false
+}
+
+fn shape(pieces: [Piece]) -> List<Piece> {
+  pieces.map(piece => if piece is :hole(_) { Piece.hole(0) } else { piece })
 }
 
 fn marks(pieces: [Piece]) -> List<Text> {
