@@ -85,6 +85,8 @@
 - A place that's cut short shows the edit once it has the after side up to the last token that the edit
   writes, not counting blanks and closing brackets. So `f(ctx,` has the edit of `f(ctx, «0»)`. But
   `f(a, ctx,` lacks that of `f(«0», ctx)`, since another argument may follow.
+- For a pattern that only reorders, a change is only missed where it left the whole place alone. So
+  `eq(1,` → `eq(a,` isn't missed for `eq(«0», «1») → eq(«1», «0»)`.
 - Where a pattern fits whole, it isn't also missed as cut short from the same token.
 - Where a pattern adds the same tokens twice or more, each time at a name, a place needs them once for
   each of those names that it has. Where they have no name each, as in `f(&a, &b)`, the tokens just

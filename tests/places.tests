@@ -42,8 +42,14 @@ test "a line is missed alike in a change that left it alone, and not in one that
     beside = Change { before: line + ["x"], after: line + ["y"] }
     writing = Change { before: ["z"], after: beside.after }
     summary = condense([beside, writing] + changes, [beside.after])
-    for number in 0..summary.groups.size {
-      expect missed_runs(summary, number, :change(0)) == missed_runs(summary, number, :unchanged(0))
+    for number, group in summary.groups {
+      // A place that's cut short takes in the edited token, which may be part of a reordering.
+      (sought, result) = looked_for(group.pattern)
+      only_reorders = written_out(group.pattern.before[sought.start..sought.end]).sorted()
+        == written_out(group.pattern.after[result.start..result.end]).sorted()
+      expect missed_runs(summary, number, :change(0))
+        == missed_runs(summary, number, :unchanged(0))
+          .filter(run => not (only_reorders and run.is_cut_short))
       expect missed_runs(summary, number, :change(1)).is_empty()
     }
   }
