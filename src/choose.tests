@@ -34,24 +34,27 @@ test "a change that fits two patterns goes to the one that saves more" (seed: u3
   expect members(group_changes(changes, 2_000)) == expected
 }
 
-// A proposal, with the changes that it fits and that have no group yet.
-data Rival { pattern: Pattern, changes: List<Size> }
+// A proposal, with the changes that it fits and that have no group yet. If two that it fits have
+// calls of one name, the call rule may split it, or leave them over.
+data Rival { pattern: Pattern, changes: List<Size>, has_call: Bool }
+
+fn Rival.of(pattern: Pattern, changes: [Change]) -> Rival {
+  fitting =
+    List.filled_by(changes.size, at => Size(at)).filter(at => model.fits(pattern, changes[at]))
+  names = fitting.filter_map(at => model.call_name(changes[at]))
+  Rival { pattern, changes: fitting, has_call: Set.of(names).size < names.size }
+}
 
 fn Rival.saving(self, changes: [Change]) -> Int {
   tokens_in(changes, @changes)
     - (@pattern.before + @pattern.after).count(piece => not model.surrounds_edit(@pattern, piece))
 }
 
-// The call rule may split it, or leave all of its changes over.
-fn Rival.has_call(self, changes: [Change]) -> Bool {
-  model.most_called(@changes.map(at => changes[at])) is not none
-}
-
 // A pattern that names nothing may leave a minority out.
-fn Rival.went_into(self, group: [Size], changes: [Change]) -> Bool {
+fn Rival.went_into(self, group: [Size]) -> Bool {
   has_name = model.written_out(@pattern.before).any(token => model.is_word(token))
   taken = @changes.count(at => group.has(at))
-  if @has_call(changes) { return taken >= 2 }
+  if @has_call { return taken >= 2 }
   if has_name { taken == @changes.size } else { 2 * taken > @changes.size }
 }
 
@@ -62,22 +65,20 @@ test "each group comes from the proposal that saves the most on the changes that
   for _ in 0..5 {
     changes = contested_changes(edit rng)
     all = List.filled_by(changes.size, at => Size(at))
-    var rivals = all.flat_map(at => proposals(changes, at)).map(draft => Rival {
-      pattern: draft.pattern,
-      changes: all.filter(at => model.fits(draft.pattern, changes[at])),
-    })
+    var rivals =
+      all.flat_map(at => proposals(changes, at)).map(draft => Rival.of(draft.pattern, changes))
 
     for group in members(group_changes(changes, 1_000_000)) {
       rivals.retain(rival => rival.changes.size >= 2)
-      sure = rivals.filter(rival => not rival.has_call(changes)).map(rival => rival.saving(changes))
+      sure = rivals.filter(rival => not rival.has_call).map(rival => rival.saving(changes))
       expect rivals.any(rival => {
-        sure.all(other => other <= rival.saving(changes)) and rival.went_into(group, changes)
+        sure.all(other => other <= rival.saving(changes)) and rival.went_into(group)
       })
 
       for edit rival in rivals { rival.changes.retain(at => not group.has(at)) }
     }
 
-    expect rivals.all(rival => rival.changes.size < 2 or rival.has_call(changes))
+    expect rivals.all(rival => rival.changes.size < 2 or rival.has_call)
   }
 }
 
