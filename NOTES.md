@@ -1,29 +1,28 @@
 # Notes
 
 ## Open questions
-- **May a line break stand for a pattern's blank in a place that's cut short?** Here it may not, since
-  no continuation would make that place fit. The price is that, if lines are passed with their line
-  breaks, a forgotten `eq(5,⏎` isn't reported for `eq(«0», «1»)`, though `eq(5,` is.
-- **Does the call rule outrank "a leftover fits none of the patterns"?** Here it does, since the ticket
-  asks that a change to another call isn't listed with the majority. So `f(await g(c))` is left over
-  though it fills `f(«0») → f(await «0»)`, and two such changes get a second group with the same pattern.
-- **What if no pattern can name all the calls of one name?** `await get(a)` and `get(await b)` both have
-  the call `get`, as do `get(a, 0)` and `get([b, 0])`. Here the most that can share a pattern get it, and
-  the rest are grouped apart or left over.
-- **For a missed place, is the operand rule waived for every hole, or just those between brackets?** Here
-  it's just those. So a forgotten `assert a + b.has(k)` isn't reported for
-  `assert «0».has(«1») → assert «1» in «0»`.
+- **May a pattern that names nothing stand in for one that names its call?** Here it may not, though it
+  could make all of that one's changes. Otherwise two stray swaps, in `pay(…)` and `send(…)`, would take
+  the name off 600 swaps in `eq(…)`, and hide among them.
+- **May the two halves of an edit stand in for the whole?** A call that's edited over two lines, passed as
+  two changes, shows each half by itself. Here a half that names nothing and leaves a bracket unpaired, as
+  `) → .size()` does, is only a step in a change that leaves one unpaired too. Otherwise `len(a + b)` →
+  `a + b.size()` would pass in two steps. Other halves, such as `old( → new(` and `) → , ctx)`, do
+  replace the whole, as the ticket's words ask.
 
 ## Rules that must always hold
-1. I see every change exactly once: under one pattern, or among the leftovers.
-2. Filling a pattern's holes gives back each of its changes, token for token.
+1. I see every change exactly once: under one pattern, as combined, or among the leftovers.
+2. Filling a pattern's holes gives back each of its changes, token for token. So does replaying a
+   combined change's steps.
 3. No extra edit hides in a group. Whatever a change adds or deletes is written in its pattern.
-4. Every pattern has at least two occurrences, and has fewer tokens to read than they do.
+4. At least two different changes use each pattern, and it has fewer tokens to read than its uses do.
+   Without combining, they're its occurrences.
 5. A leftover fits none of the patterns, unless the search for it ran out of `effort` or rule 11 keeps
-   it out.
+   it out. With combining, the patterns can't make it in steps either.
 6. I'm told of the unchanged places where a pattern could have applied, so a forgotten call that fits is
    reported even if it's cut short (README.md). I'm told of none that it doesn't fit, or couldn't go on
-   to fit, apart from the spacing and separators around it, and the operand rule between brackets.
+   to fit, apart from the spacing and separators around it, a line break that ends its stretch, and the
+   operand rule between brackets.
 7. No change that breaks the operand rule or the argument rule (README.md) for a pattern is listed
    under it.
 8. Changes that make one substitution and keep those rules are grouped, and a botched one among them
@@ -33,6 +32,10 @@
 10. `condense` returns, whatever the tokens are, and every position in its result is in range.
 11. Where most of a group's changes add tokens at calls of one name (the call rule, README.md), its
     pattern writes that name out, and a change to another call isn't listed with them.
+12. No slip passes as a step. Each keeps the operand, argument and call rules in the whole change, none
+    replaces or removes a word that an earlier one brought in, and no edit is made twice at one place.
+13. With combining, two changes show each pattern by itself, and no pattern is listed if the others can
+    make all its changes in steps.
 
 ## Other rules that a user would notice
 - A hole stands on both sides. So dropping an argument whose text varies, or adding one, gives
@@ -43,6 +46,10 @@
 - A majority's name outranks the largest saving. If no call has a majority, but a pattern only adds or
   moves tokens and names nothing, and more than half of its changes share a word there, they get a
   pattern with that word. The others are grouped apart or left over.
+- The call rule outranks fitting. So `f(await g(c))` is left over though it fills
+  `f(«0») → f(await «0»)`, and two such changes get a second group with the same pattern.
+- Where no pattern can name all the calls of one name, as with `await get(a)` and `get(await b)`, the most
+  that can share a pattern get it. The rest are grouped apart or left over.
 - Calls are counted among the changes that keep the operand rule and the argument rule for a pattern.
 - Where several points give the same added tokens, the call rule takes the last of those that are in the
   fewest brackets. A call's name is read on the before side, and a blank ahead of its bracket leaves it
@@ -52,8 +59,8 @@
   beside the edit or at the name of a call.
 - A pattern is only found if a change proposes it. Two or three changes may each propose another, as
   when an argument has no word in it or repeats a neighbor, and are then leftovers.
-- A pattern fits a whole change. One that makes a substitution twice belongs to another pattern than
-  one that makes it once.
+- A pattern fits a whole change. Without combining, one that makes a substitution twice belongs to
+  another pattern than one that makes it once.
 - A change whose sides are equal proposes no pattern, and nor does one that only shuffles its parts
   with no token to write out. Such changes are usually leftovers.
 - `( ) [ ] { }` are brackets, and any opening one pairs with any closing one. A hole between a pair
@@ -76,6 +83,8 @@
 - Edits that all take in the same tokens ahead of an operand may get a pattern that shows them, such as
   `p->«0».size() → len(p->«0»)`. They're leftovers if another change makes that edit to a whole operand.
 - An operand that never varies stays a hole if writing it out would let a botched change in.
+- For a missed place, the operand rule is only waived for the holes between brackets. So a forgotten
+  `assert a + b.has(k)` isn't reported for `assert «0».has(«1») → assert «1» in «0»`.
 - A missed place needn't have the blanks, commas, semicolons and `=` that surround the pattern's edit.
 - A place that already has the tokens that a pattern adds isn't missed, however many arguments stand
   around them. Where a change added them, they count whatever blanks and commas it wrote, as in
@@ -85,8 +94,8 @@
 - A place that's cut short shows the edit once it has the after side up to the last token that the edit
   writes, not counting blanks and closing brackets. So `f(ctx,` has the edit of `f(ctx, «0»)`. But
   `f(a, ctx,` lacks that of `f(«0», ctx)`, since another argument may follow.
-- For a pattern that only reorders, a change is only missed where it left the whole place alone. So
-  `eq(1,` → `eq(a,` isn't missed for `eq(«0», «1») → eq(«1», «0»)`.
+- For a pattern that only reorders, a leftover is only missed where it left the whole place alone, as is
+  any change without combining. So `eq(1,` → `eq(a,` isn't missed for `eq(«0», «1») → eq(«1», «0»)`.
 - Where a pattern fits whole, it isn't also missed as cut short from the same token.
 - Where a pattern adds the same tokens twice or more, each time at a name, a place needs them once for
   each of those names that it has. Where they have no name each, as in `f(&a, &b)`, the tokens just
