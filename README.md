@@ -55,8 +55,8 @@ Its stretch ends inside a pair of brackets of the pattern's before side, it has 
 of which there's at least one, and some continuation would make it fit. The miss runs to the end of the
 stretch, and has `is_cut_short` set. A place that already shows the edit isn't missed. The limit is that
 such a place may have its edit on a later line, as `f(a,` may for `f(«0») → f(«0», ctx)`, or turn out not
-to fit, as `eq(5,` does if two more arguments follow. A line break isn't the blank in `eq(«0», «1»)`, so
-leave it off a line to have that place found.
+to fit, as `eq(5,` does if two more arguments follow. A stretch that ends in a line break is cut short
+wherever it would be without the break.
 
 A hole holds a run of tokens that the change carries over, so it's always on both sides. It may move
 or repeat. Changes that each add or delete something different are leftovers.

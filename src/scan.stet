@@ -3,7 +3,7 @@
 
 import ./holes { Rule, Span, piece_nesting }
 import ./pattern { Piece, holes_in }
-import ./tokens { innermost_open_bracket, nesting, partners }
+import ./tokens { innermost_open_bracket, nesting, partners, without_last_breaks }
 
 pub type Scanner {
   pub readonly pieces: List<Piece>,
@@ -112,9 +112,11 @@ pub fn Scanner.places(self, tokens: [Text]) -> List<Place> {
   is_cut_short = @needed < @pieces.size
   if is_cut_short and innermost_open_bracket(tokens) is none { return [] }
 
+  // A line may be broken anywhere, even where the pattern has a blank.
+  searched = if is_cut_short { without_last_breaks(tokens) } else { tokens }
   var places = List<Place>(), tried = Set<State>(), stops = Stops()
-  for start in 0..tokens.size {
-    spans = @spans_from(start, tokens, edit tried, edit stops) else continue
+  for start in 0..searched.size {
+    spans = @spans_from(start, searched, edit tried, edit stops) else continue
 
     // What was tried is only known to lead nowhere if the search failed.
     tried = Set()
@@ -127,8 +129,8 @@ pub fn Scanner.places(self, tokens: [Text]) -> List<Place> {
       if piece is :token(_) { written.push(spans[at].start) }
     }
 
-    span = Span { start, end: spans.last()?.end else start }
-    places.push(Place { span, pieces: spans, written, is_cut_short })
+    end = if is_cut_short { tokens.size } else { spans.last()?.end else start }
+    places.push(Place { span: Span { start, end }, pieces: spans, written, is_cut_short })
   }
 
   places

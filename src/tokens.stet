@@ -94,6 +94,15 @@ pub fn without_last_blanks(tokens: [Text]) -> [Text] {
   tokens[..last + 1]
 }
 
+pub fn without_last_breaks(tokens: [Text]) -> [Text] {
+  claim result.size <= tokens.size and result == tokens[..result.size]
+
+  last = tokens.find_last_where(token => not is_line_break(token) and token != "\r") else return []
+  tokens[..last + 1]
+}
+
+pub fn is_line_break(token: Str) -> Bool { token.has('\n') and token.is_blank() }
+
 // Returns the position of the last opening bracket that hasn't been closed.
 pub fn innermost_open_bracket(tokens: [Text]) -> Size? {
   claim if result is some(at) { at < tokens.size }

@@ -109,7 +109,8 @@ test "wherever a line is broken, a forgotten call is missed and a finished one i
 
     (lead, held) = (one_of(["", "y = ", "k(1, "], edit rng), one_of(arguments, edit rng))
     blanks = one_of(Blanks.all, edit rng)
-    forgotten = broken(lead + before.replace("A", held), blanks)
+    unbroken = broken(lead + before.replace("A", held), blanks)
+    forgotten = unbroken + unbroken.map(line => line + "\n")
     finished = broken(lead + after.replace("A", held), blanks)
     unchanged = forgotten + finished + finished.map(line => line + "\n")
 
@@ -142,7 +143,9 @@ test "a place that's cut short needs a word, and all the words of its pattern" {
   expect missed(dropped, ["f(c,", "f(ctx", "f(c, ctx"]) == ["2: f(c, ctx…"]
 }
 
-test "a line break isn't the blank that a pattern has after a comma" {
+test "a line is cut short wherever it would be without its break" {
   pairs: List<(Text, Text)> = [("eq(1, a)\n", "eq(a, 1)\n"), ("eq(2, b)\n", "eq(b, 2)\n")]
-  expect missed(pairs, ["eq(5,\n", "eq(5, g(\n"]) == ["1: eq(5, g(\n…"]
+  end = each("", "\n", "\r\n", "\n\n")
+  expect missed(pairs, ["eq(5,{end}", "eq(5, g({end}", "eq(5, 6,{end}"])
+    == ["0: eq(5,{end}…", "1: eq(5, g({end}…"]
 }

@@ -117,11 +117,17 @@ fn fitting_runs(group: Group, line: [Text]) -> List<Run> {
   cut_short = runs_in(line).filter(run => {
     run.end == line.size
       and not whole.any(other => other.start == run.start)
-      and ways_to_go_on(pieces, line[run.start..])
+      and with_and_without_breaks(line[run.start..])
+        .flat_map(tokens => ways_to_go_on(pieces, tokens))
         .any(way => keeps_rules(pattern, pieces, way, line[..run.start]))
   })
 
   whole + cut_short.map(run => Run { ..run, is_cut_short: true })
+}
+
+fn with_and_without_breaks(tokens: [Text]) -> List<List<Text>> {
+  if tokens.last() != "\n" { return [copy tokens] }
+  with_and_without_breaks(tokens[..tokens.size - 1]) + [copy tokens]
 }
 
 fn keeps_rules(pattern: Pattern, pieces: [Piece], way: Way, lead: [Text]) -> Bool {
