@@ -46,7 +46,7 @@ pub fn Pattern.fill(self, fillings: [List<Text>]) -> Change {
 }
 
 // Whether `count` fillings are enough for the holes among the pieces.
-fn has_fillings(pieces: [Piece], count: Size) -> Bool {
+internal fn has_fillings(pieces: [Piece], count: Size) -> Bool {
   claim result == (holes_in(pieces) <= count)
 
   pieces.all(piece => not (piece is :hole(hole) and hole >= count))
