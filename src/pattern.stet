@@ -92,6 +92,13 @@ pub fn Pattern.text(self, separator: Str = "") -> Text {
   "{side_text(@before, separator)} → {side_text(@after, separator)}"
 }
 
+// Returns the change that has a word of its own in each hole, and so a token for each piece.
+internal fn Pattern.sketch(self) -> Change {
+  claim result.before.size == @before.size and result.after.size == @after.size
+
+  Change { before: @before.map(piece_text), after: @after.map(piece_text) }
+}
+
 fn side_text(pieces: [Piece], separator: Str) -> Text { pieces.map(piece_text).join(separator) }
 
 fn piece_text(piece: Piece) -> Text {

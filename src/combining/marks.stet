@@ -1,0 +1,124 @@
+// Follows each token through a change's steps, to tell what they brought in and where each pattern
+// has been applied.
+
+import ../holes { Span }
+import ../pattern { Pattern, Piece }
+import ../runs { unmoved_runs }
+
+pub data Mark {
+  is_new: Bool = false,         // A step brought the token in.
+  written_by: List<Size> = [],  // The patterns that wrote it out, even if they only kept it.
+}
+
+pub type Marked { pub readonly tokens: List<Text>, pub readonly marks: List<Mark> }
+  claim @marks.size == @tokens.size
+
+pub fn Marked.new(tokens: [Text]) -> Marked {
+  claim result.tokens == tokens
+
+  Marked { tokens, marks: List.filled(tokens.size, Mark {}) }
+}
+
+pub fn Marked.part(self, span: Span) -> Marked {
+  proved require span.is_in(@tokens)
+  claim result.tokens == span.of(@tokens)
+
+  Marked { tokens: span.of(@tokens), marks: @marks[span.start..span.end] }
+}
+
+pub fn Marked.replace(edit self, span: Span, take other: Marked) {
+  proved require span.is_in(@tokens)
+  claim @tokens.size == old @tokens.size - (span.end - span.start) + old other.tokens.size
+
+  Marked { tokens, marks } = take other
+  @tokens.replace_range(span.start, span.end, tokens)
+  @marks.replace_range(span.start, span.end, marks)
+}
+
+// Where one side of a pattern is among some tokens, and where each of its pieces is.
+pub data Site { span: Span, pieces: List<Span> }
+
+pub spec fn Site.is_for(self, side: [Piece], tokens: [Text]) -> Bool {
+  @span.is_in(tokens) and @pieces.size == side.size and every span in @pieces { span.is_in(tokens) }
+}
+
+// A pattern, and what it keeps. For each piece of the after side, `origins` has the piece of the
+// before side that it was. That's none for a token that's brought in, or an extra copy of a hole.
+pub type Effect {
+  pub readonly id: Size,
+  pub readonly pattern: Pattern,
+  pub readonly origins: List<Size?>,
+  pub readonly is_kept: List<Bool>,
+}
+  claim @origins.size == @pattern.after.size and @is_kept.size == @pattern.before.size
+  claim every origin in @origins {
+    if origin is some(piece) { piece < @pattern.before.size }
+  }
+
+pub fn Effect.new(id: Size, take pattern: Pattern) -> Effect {
+  claim result.pattern == old pattern
+
+  var origins = List<Size?>.filled(pattern.after.size, none)
+  var is_kept = List.filled(pattern.before.size, false)
+  for run in unmoved_runs(pattern.sketch()) {
+    for offset in 0..run.size {
+      origins[run.after + offset] = run.before + offset
+      is_kept[run.before + offset] = true
+    }
+  }
+
+  // A piece that goes from one place and comes in at another has only moved.
+  var gone = Map<Piece, List<Size>>()
+  for at, piece in reverse pattern.before {
+    if not is_kept[at] { gone.get_or_insert(piece, []).push(at) }
+  }
+
+  for at, piece in pattern.after {
+    if origins[at] is none and gone.get_or_insert(piece, []).pop() is some(origin) {
+      origins[at] = origin
+      is_kept[origin] = true
+    }
+  }
+
+  Effect { id, pattern, origins, is_kept }
+}
+
+// Puts the after side in place of the before side at a site. Returns where the after side is.
+pub fn Effect.apply(self, site: Site, edit text: Marked) -> Site {
+  proved require site.is_for(@pattern.before, text.tokens)
+  claim result.is_for(@pattern.after, text.tokens)
+
+  var made = Marked([]), pieces = List<Span>()
+  for at, piece in @pattern.after {
+    end = made.tokens.size
+    made.replace(Span { start: end, end }, @made_of(at, piece, site, text))
+    pieces.push(Span { start: end, end: made.tokens.size })
+  }
+
+  start = site.span.start
+  span = Span { start, end: start + made.tokens.size }
+  text.replace(site.span, made)
+  Site {
+    span,
+    pieces: pieces.map(each => Span { start: start + each.start, end: start + each.end }),
+  }
+}
+
+// Returns the tokens that a piece of the after side stands for.
+fn Effect.made_of(self, at: Size, piece: Piece, site: Site, text: Marked) -> Marked {
+  proved require at < @origins.size and site.is_for(@pattern.before, text.tokens)
+
+  if @origins[at] is some(origin) {
+    var kept = text.part(site.pieces[origin])
+    if piece is :token(_) {
+      for edit mark in kept.marks { mark.written_by.push(@id) }
+    }
+
+    return kept
+  }
+
+  match piece {
+    :token(token) => Marked { tokens: [token], marks: [Mark { is_new: true, written_by: [@id] }] }
+    :hole(_) => text.part(site.pieces[@pattern.before.find(piece) else return Marked([])])
+  }
+}
