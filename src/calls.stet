@@ -1,6 +1,6 @@
 // The call rule: which call a change is about, if it only adds tokens at one point.
 
-import ./holes { piece_nesting }
+import ./holes { Span, piece_nesting }
 import ./operands { continues_operand }
 import ./pattern { Change, Pattern, Piece }
 import ./runs { common_prefix, common_suffix }
@@ -24,6 +24,16 @@ pub fn call_of(change: Change) -> Call? {
 }
 
 pub fn call_name(change: Change) -> Text? { change.before[(try call_of(change)).name] }
+
+// The same for the change that puts `edited` in place of a span of the tokens.
+pub fn call_name_in(tokens: [Text], span: Span, edited: [Text]) -> Text? {
+  proved require span.is_in(tokens)
+
+  was = span.of(tokens)
+  point = try added_at(was, edited, nesting)
+  added = edited[point..point + edited.size - was.size]
+  tokens[(try call_at(tokens, span.start + point, added.has(","))).name]
+}
 
 // The same for a pattern that writes out the name, with positions among its pieces.
 pub fn written_call(pattern: Pattern) -> Call? {

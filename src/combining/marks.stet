@@ -26,6 +26,11 @@ pub fn Marked.part(self, span: Span) -> Marked {
   Marked { tokens: span.of(@tokens), marks: @marks[span.start..span.end] }
 }
 
+// Returns the token at a position, if a step brought it in.
+pub fn Marked.new_token(self, at: Int) -> Str? {
+  if (try @marks.get(at)).is_new { @tokens[at] } else { none }
+}
+
 pub fn Marked.replace(edit self, span: Span, take other: Marked) {
   proved require span.is_in(@tokens)
   claim @tokens.size == old @tokens.size - (span.end - span.start) + old other.tokens.size

@@ -1,0 +1,223 @@
+// Applies a pattern as a step, at any place that it fits, unless that would be a slip.
+
+import ../calls { call_name_in }
+import ../holes { Rule, Span, leading_context, rules_of, trailing_context }
+import ../pattern { Pattern, Piece, Tally }
+import ../runs { common_prefix }
+import ../tokens { is_word, nesting }
+import ./budget { Budget }
+import ./lines { surroundings }
+import ./marks { Effect, Marked, Site }
+
+// The names of the calls that a pattern may add tokens at.
+pub type Calls = only(Text) | all_but(Set<Text>)
+
+pub type Rewrite {
+  pub readonly effect: Effect,
+  pub readonly tally: Tally,
+  pub readonly words: List<Text>,
+  rules: List<Rule>,
+  contexts: List<Size?>,  // A step leaves these holes empty.
+  calls: Calls,
+}
+  claim @rules.size == @effect.pattern.holes()
+
+pub fn Rewrite.new(
+  id: Size,
+  take pattern: Pattern,
+  take calls: Calls = :all_but(Set()),
+) -> Rewrite {
+  written = pattern.tokens()
+  Rewrite {
+    tally: written.tally(),
+    words: (written.before + written.after).filter(token => is_word(token)),
+    rules: rules_of(pattern),
+    contexts: [leading_context(pattern), trailing_context(pattern)],
+    calls,
+    effect: Effect(id, pattern),
+  }
+}
+
+pub fn Rewrite.id(self) -> Size { @effect.id }
+
+pub fn Rewrite.pattern(self) -> read Pattern { @effect.pattern }
+
+// Returns every way that the before side fits from `start` on, or none of them if the budget runs
+// out.
+pub fn Rewrite.sites(self, tokens: [Text], start: Size, edit budget: Budget) -> List<Site> {
+  proved require start <= tokens.size
+  claim budget.left <= old budget.left
+  claim every site in result { site.is_for(@effect.pattern.before, tokens) }
+
+  side = @effect.pattern.before
+  first = side.get(Int(@contexts.first() is some(some(_))))
+  if first is some(:token(token)) and tokens.get(start) != token { return [] }
+
+  var sites: List<Site> = [Site { span: Span { start, end: start }, pieces: [] }]
+  for at in 0..side.size {
+    invariant every site in sites { site.is_for(side[..at], tokens) }
+
+    var longer = List<Site>()
+    for site in sites {
+      for end in @ends_of(at, tokens, site.span.end, edit budget) {
+        if not budget.spend(at + 1) { return [] }
+        pieces = site.pieces + [Span { start: site.span.end, end }]
+        longer.push(Site { span: Span { start: site.span.start, end }, pieces })
+      }
+    }
+
+    if longer.is_empty() { return [] }
+    sites = longer
+  }
+
+  sites
+}
+
+// Returns where a piece of the before side may end, if it begins at `start`.
+fn Rewrite.ends_of(self, at: Size, tokens: [Text], start: Size, edit budget: Budget) -> List<Size> {
+  proved require at < @effect.pattern.before.size and start <= tokens.size
+  claim budget.left <= old budget.left
+  claim every end in result { start <= end <= tokens.size }
+
+  side = @effect.pattern.before
+  hole = match side[at] {
+    :token(token) => return if tokens.get(start) == token { [start + 1] } else { [] }
+    :hole(number) => number
+  }
+
+  rule = @rules[hole]
+  if @contexts.has(hole) { return [start] }
+  if not rule.may_start(side, at, tokens, start) { return [] }
+
+  var ends = List<Size>(), next = rule.first_end(tokens, start), reached = start
+  while next is some(end) {
+    invariant start <= reached <= tokens.size
+    invariant if next is some(each) { start <= each <= tokens.size }
+    decreases if next is some(each) { tokens.size + 1 - each } else { 0 }
+
+    if not (side.get(at + 1) is some(:token(token)) and tokens.get(end) != token) { ends.push(end) }
+    reached = end
+    next = rule.next_end(tokens, start, end)
+  }
+
+  // To stop at an opening bracket, the rule had to look for its partner all the way.
+  if tokens.get(reached) is some(stop) and nesting(stop) > 0 { reached = tokens.size }
+  if budget.spend(reached - start) { ends } else { [] }
+}
+
+// Returns the tokens that a step would put in place of a site's.
+pub fn Rewrite.made_at(self, site: Site, tokens: [Text]) -> List<Text> {
+  proved require site.is_for(@effect.pattern.before, tokens)
+
+  var made = List<Text>()
+  for piece in @effect.pattern.after {
+    if piece is :token(token) {
+      made.push(token)
+    } else if @effect.pattern.before.find(piece) is some(at) {
+      made.extend(site.pieces[at].of(tokens))
+    }
+  }
+
+  made
+}
+
+// Makes the step, and returns where it left the after side. If it would be a slip, this returns
+// none and leaves the text alone.
+pub fn Rewrite.step(self, site: Site, edit text: Marked) -> Span? {
+  proved require site.is_for(@effect.pattern.before, text.tokens)
+  claim if result is some(span) { span.is_in(text.tokens) }
+
+  if @removes_new_word(site, text) or @was_applied_at(site, text) { return none }
+  if not @is_at_its_call(site, text.tokens) { return none }
+
+  was = text.part(site.span)
+  made = @effect.apply(site, edit text)
+  if @has_whole_operands(made, text.tokens) and not @doubles_insertion(made, text) {
+    return made.span
+  }
+
+  text.replace(made.span, was)
+  none
+}
+
+// Otherwise `red → green` and `green → blue` would pass `red` → `blue`.
+fn Rewrite.removes_new_word(self, site: Site, text: Marked) -> Bool {
+  proved require site.is_for(@effect.pattern.before, text.tokens)
+
+  for piece, span in site.pieces {
+    if @effect.is_kept[piece] { continue }
+    for at in span.start..span.end {
+      if text.marks[at].is_new and is_word(text.tokens[at]) { return true }
+    }
+  }
+
+  false
+}
+
+// The tokens that a pattern keeps show where it has been. But one whose edit is between two holes
+// after its name, as in `f(«0»&«1»)`, has several places in one call.
+fn Rewrite.was_applied_at(self, site: Site, text: Marked) -> Bool {
+  proved require site.is_for(@effect.pattern.before, text.tokens)
+
+  Pattern { before, after } = @effect.pattern
+  var first_kept: Size? = none
+  for piece, span in site.pieces {
+    if before[piece] is :hole(_) or not @effect.is_kept[piece] { continue }
+    if not text.part(span).marks.all(mark => mark.written_by.has(@id())) { return false }
+    first_kept = first_kept else piece
+  }
+
+  name = first_kept else return false
+  point = common_prefix(before, after)
+  not (name < point < before.size and before[point - 1..point + 1] is [:hole(_), :hole(_)])
+}
+
+// Whether a step that only added tokens put them right beside the same ones from an earlier step,
+// as in `Ok(Ok(a))`. That may have been another pattern's.
+fn Rewrite.doubles_insertion(self, made: Site, text: Marked) -> Bool {
+  proved require made.is_for(@effect.pattern.after, text.tokens)
+
+  if @effect.is_kept.has(false) { return false }
+
+  var is_doubled = false
+  pieces = List.filled_by(made.pieces.size, piece => (made.pieces[piece], @effect.origins[piece]))
+  for run in pieces.chunks_by(((_, origin)) => origin is none) {
+    (some((first, none)), some((last, _))) = (run.first(), run.last()) else continue
+    size = last.end - first.start
+    for at in first.start..last.end {
+      added = text.new_token(at) else continue
+      if text.new_token(at - size) != added and text.new_token(at + size) != added { return false }
+      is_doubled = true
+    }
+  }
+
+  is_doubled
+}
+
+// A hole may only come to stand ahead of a dot on the after side.
+fn Rewrite.has_whole_operands(self, made: Site, tokens: [Text]) -> Bool {
+  proved require made.is_for(@effect.pattern.after, tokens)
+
+  side = @effect.pattern.after
+  for at, span in made.pieces {
+    :hole(hole) = side[at] else continue
+    if not @rules[hole].may_start(side, at, tokens, span.start) { return false }
+  }
+
+  true
+}
+
+fn Rewrite.is_at_its_call(self, site: Site, tokens: [Text]) -> Bool {
+  proved require site.is_for(@effect.pattern.before, tokens)
+
+  if @calls is :all_but(names) and names.is_empty() { return true }
+
+  line = surroundings(tokens, site.span)
+  edited =
+    tokens[line.start..site.span.start] + @made_at(site, tokens) + tokens[site.span.end..line.end]
+  called = call_name_in(tokens, line, edited)
+  match @calls {
+    :only(name) => called == name
+    :all_but(names) => not (called is some(name) and names.has(name))
+  }
+}
