@@ -37,6 +37,8 @@ pub const loosest = Rule { may_be_empty: true, is_balanced: false, is_repeated: 
 // A run of tokens, from `start` up to but not including `end`.
 pub data Span { start: Size, end: Size }
 
+pub fn Span.size(self) -> Int { @end - @start }
+
 pub fn Span.is_in(self, tokens: [Text]) -> Bool { @start <= @end <= tokens.size }
 
 pub spec fn Span.is_apart_from(self, other: Span) -> Bool {

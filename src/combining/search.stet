@@ -1,0 +1,170 @@
+// Finds steps that make a whole change. It takes a line at a time, so that a long change costs no
+// more than its lines would, and only takes in more where it's stuck.
+
+import ../holes { Span }
+import ../pattern { Change }
+import ../tokens { is_line_break, is_separator, nesting }
+import ./budget { Budget }
+import ./marks { Marked }
+import ./rewrite { Rewrite }
+import ./window { Outcome, Splice, Window }
+
+// A line that's longer than this is taken in parts.
+const long_line = 100
+
+// Trying detours takes exponential time, and a slip makes the search try them all. So wherever
+// it's stuck, they get the effort for this many tokens, which is both sides of a long line.
+const detour_tokens = 2 * long_line
+
+data Search { change: read Change, rewrites: [read Rewrite], effort: Size }
+
+// Returns none if the rewrites can't make the change, or `effort` runs out. Where several would do,
+// the earlier rewrite is used.
+pub fn steps_for(change: Change, rewrites: [read Rewrite], effort: Size) -> List<Splice>? {
+  var budget = Budget(change.reading(), effort)
+  steps_within(change, rewrites, effort, edit budget)
+}
+
+pub fn steps_within(
+  change: Change,
+  rewrites: [read Rewrite],
+  effort: Size,
+  edit budget: Budget,
+) -> List<Splice>? {
+  if change.before == change.after { return none }
+
+  usable = try usable_for(change, rewrites)
+  search = Search { change, rewrites: usable, effort }
+  if search.run(0, edit budget) is some(steps) { return steps }
+
+  // The steps for one line may have spoiled a place that goes on to the next.
+  if part_end(change.before, 0) == change.before.size { return none }
+  search.run(change.before.size, edit budget)
+}
+
+// Returns the rewrites that could be among the steps, or none if the change brings in or does away
+// with a token that none of them does.
+fn usable_for(change: Change, rewrites: [read Rewrite]) -> List<read Rewrite>? {
+  from rewrites
+
+  (before, after) = (Set.of(change.before), Set.of(change.after))
+  keeps_pairs = depth(change.before) == depth(change.after)
+  usable = rewrites.filter(rewrite => {
+    rewrite.words.all(word => before.has(word) or after.has(word))
+      and not (keeps_pairs and is_half_an_edit(rewrite))
+  })
+
+  are_enough = after.all(token => before.has(token) or usable.any(each => each.gain_of(token) > 0))
+    and before.all(token => after.has(token) or usable.any(each => each.gain_of(token) < 0))
+  if are_enough { usable } else { none }
+}
+
+// The last line of a long call may show `) → .size()`. With `len( → `, that would get any operand
+// past its rule.
+fn is_half_an_edit(rewrite: Rewrite) -> Bool {
+  rewrite.tally.sum(((token, count)) => i128(nesting(token)) * count) != 0
+    and rewrite.pattern().is_vague()
+}
+
+fn depth(tokens: [Text]) -> Int { tokens.sum(token => nesting(token)) }
+
+// Takes at least `least` tokens at a time.
+fn Search.run(self, least: Size, edit budget: Budget) -> List<Splice>? {
+  var text = Marked([]), steps = List<Splice>(), taken: Size = 0
+  loop {
+    (end, found) = try @advance(edit text, taken, least, edit budget)
+    steps.append(found)
+    if end == @change.before.size { return steps }
+    taken = end
+  }
+}
+
+// The text is what steps have made of the first `taken` tokens. This adds some more, and returns
+// where they end and the steps for them.
+fn Search.advance(
+  self,
+  edit text: Marked,
+  taken: Size,
+  least: Size,
+  edit budget: Budget,
+) -> (Size, List<Splice>)? {
+  reaches = reaches_between(
+    least,
+    max(text.tokens.size, @change.before.size - part_end(@change.before, taken)),
+  )
+  for reach in reaches {
+    (end, outcome) = @attempt(edit text, taken, reach, 0, edit budget)
+    if outcome is :found(steps) { return (end, steps) }
+  }
+
+  var share = Budget { left: min(Budget(detour_tokens, @effort).left, budget.left) }
+  budget.left -= share.left
+  for reach in reaches {
+    var detours: Size = 1
+    while share.spend(1) {
+      (end, outcome) = @attempt(edit text, taken, reach, detours, edit share)
+      match outcome {
+        :found(steps) => {
+          budget.left += share.left
+          return (end, steps)
+        }
+        :impossible => break
+        :unfinished => detours += 1
+      }
+    }
+  }
+
+  budget.left += share.left
+  none
+}
+
+// Searches the next line, and `reach` tokens to either side of it.
+fn Search.attempt(
+  self,
+  edit text: Marked,
+  taken: Size,
+  reach: Size,
+  detours: Size,
+  edit budget: Budget,
+) -> (Size, Outcome) {
+  Change { before, after } = @change
+  end = part_end(before, part_end(before, taken) + reach - 1)
+  if not budget.spend(end - taken) { return (end, :unfinished) }
+
+  done = text.tokens.size
+  text.replace(Span { start: done, end: done }, Marked(before[taken..end]))
+  window = Window {
+    rewrites: @rewrites,
+    after,
+    start: max(done - reach, 0),
+    is_last: end == before.size,
+  }
+
+  outcome = window.search(edit text, detours, edit budget)
+  if outcome is not :found(_) {
+    text.replace(Span { start: done, end: text.tokens.size }, Marked([]))
+  }
+
+  (end, outcome)
+}
+
+fn reaches_between(least: Size, most: Size) -> List<Size> {
+  var reaches: List<Size> = [least], reach = least
+  while reach < most {
+    reach = min(4 * reach + 32, most)
+    reaches.push(reach)
+  }
+
+  reaches
+}
+
+// Returns where the line that goes on from `start` ends, or the next part of a long one.
+fn part_end(tokens: [Text], start: Int) -> Size {
+  for at in max(start, 0)..tokens.size {
+    if is_line_break(tokens[at]) or (at - start >= long_line and is_separator(tokens[at])) {
+      return at + 1
+    }
+  }
+
+  tokens.size
+}
