@@ -188,6 +188,16 @@ pub fn Draft.renumber(edit self, changes: ProofOnly<List<Change>>) {
   }
 }
 
+// The same for a pattern by itself.
+pub fn renumbered(take pattern: Pattern) -> Pattern {
+  claim is_numbered(result.before)
+
+  var numbers = Numbering {}
+  numbers.apply(edit pattern.before)
+  numbers.apply(edit pattern.after)
+  pattern
+}
+
 // `kept[n]` is the old number of the hole that's now n, and `numbers` goes the other way.
 type Numbering { kept: List<Size> = [], numbers: Map<Size, Size> = Map() }
   claim every hole, number in @numbers { @kept.get(number) == hole }

@@ -1,6 +1,7 @@
 // Decides whether a change is an occurrence of a pattern, by searching for fillings that give both
 // of its sides.
 
+import ./draft { renumbered }
 import ./filling { held, is_numbered, other_spans_are_ignored, reproduces }
 import ./holes { Rule, Span, rules_of }
 import ./pattern { Change, Pattern, Piece, filled, holes_in }
@@ -45,6 +46,21 @@ pub fn Matcher.new(take pattern: Pattern) -> Matcher {
   claim result.pattern == old pattern
 
   Matcher { rules: rules_of(pattern), pattern }
+}
+
+// Takes any pattern, and numbers its holes in order. Returns none if one is on just one side.
+pub fn Matcher.of(take any_pattern: Pattern) -> Matcher? {
+  pattern = renumbered(any_pattern)
+  is_whole =
+    has_holes_of(pattern.before, pattern.after) and has_holes_of(pattern.after, pattern.before)
+  if is_whole { Matcher(pattern) } else { none }
+}
+
+fn has_holes_of(side: [Piece], other: [Piece]) -> Bool {
+  claim result == every piece in other { piece is :token(_) or side.has(piece) }
+
+  pieces = Set.of(side)
+  other.all(piece => piece is :token(_) or pieces.has(piece))
 }
 
 // Returns where each hole's filling is among the before tokens. With holes that move or repeat, the

@@ -252,7 +252,7 @@ fn drop_done(edit places: List<Place>, done: Set<Size>, tokens: [Text]) {
 
 // Returns how many pieces at the start and at the end of both sides say nothing about where a
 // pattern applies. That every occurrence was `«0» = old(«1»);` shouldn't hide `return old(x)`.
-fn padding(pattern: Pattern) -> (Size, Size) {
+pub fn padding(pattern: Pattern) -> (Size, Size) {
   claim result.0 + result.1 <= min(pattern.before.size, pattern.after.size)
   claim every at, piece in pattern.before {
     result.0 <= at < pattern.before.size - result.1 or may_be_left_off(piece)
