@@ -12,7 +12,7 @@ import ./names { NameEnds }
 import ./operands { operand_holes }
 import ./pattern { Change, Piece, filled }
 import ./rejoin { rejoin_operands }
-import ./tokens { innermost_open_bracket, is_word, nesting, partners }
+import ./tokens { innermost_open_bracket, is_balanced, is_word, nesting, partners }
 
 // A token to move from a hole into the pattern, and where it is in each change that has it there.
 pub data Step { hole: Size, token: Text, places: Map<Size, Size> }
@@ -338,9 +338,4 @@ fn constant_filling(draft: Draft, hole: Size, changes: [Change]) -> [Text]? {
   first = draft.fits[0].filling(changes, hole)
   never_varies = draft.fits.all(fit => fit.filling(changes, hole) == first)
   if never_varies and is_balanced(first) { first } else { none }
-}
-
-fn is_balanced(tokens: [Text]) -> Bool {
-  tokens.count(token => nesting(token) != 0)
-    == partners(tokens, nesting).count(partner => partner is not none)
 }

@@ -72,6 +72,11 @@ pub fn partners<T>(items: [T], nesting_of: pure fn(T) -> Int) -> List<Size?> {
   found
 }
 
+pub fn is_balanced(tokens: [Text]) -> Bool {
+  tokens.count(token => nesting(token) != 0)
+    == partners(tokens, nesting).count(partner => partner is not none)
+}
+
 // Returns the tokens, and then a closing bracket for each one that they leave open.
 pub fn with_brackets_closed(tokens: [Text]) -> List<Text> {
   paired = partners(tokens, nesting)

@@ -47,18 +47,6 @@ pub fn Rewrite.gain_of(self, token: Str) -> Int {
   @tally.first_where(((each, _)) => each == token)?.1 else 0
 }
 
-// Picks out some rewrites without copying them.
-pub fn those(rewrites: [Rewrite], is_wanted: pure fn(Rewrite) -> Bool) -> List<read Rewrite> {
-  from rewrites
-
-  var wanted = List<read Rewrite>()
-  for rewrite in rewrites {
-    if is_wanted(rewrite) { wanted.push(rewrite) }
-  }
-
-  wanted
-}
-
 // Returns every way that the before side fits from `start` on, or none of them if the budget runs
 // out.
 pub fn Rewrite.sites(self, tokens: [Text], start: Size, edit budget: Budget) -> List<Site> {

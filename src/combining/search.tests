@@ -15,7 +15,9 @@ const edits: List<(Text, Text)> = [
 fn used(before: Str, after: Str, effort: Size = 2_000) -> List<Size>? {
   rewrites = List.filled_by(edits.size, id => Rewrite(id, pattern_of(edits[id].0, edits[id].1)))
   change = Change { before: with_breaks(before), after: with_breaks(after) }
-  steps = try steps_for(change, rewrite.those(rewrites, _ => true), effort)
+  var borrowed = List<read Rewrite>()
+  for each in rewrites { borrowed.push(each) }
+  steps = try steps_for(change, borrowed, effort)
 
   var tokens = copy change.before
   for step in steps {

@@ -1,0 +1,154 @@
+// Finds the patterns that two changes show by themselves, and that aren't a mixture of others.
+
+import ../calls { call_name }
+import ../choose { group_changes }
+import ../fit { Matcher }
+import ../holes { Span }
+import ../pattern { Change, Pattern, Tally }
+import ../summary { Group }
+import ../tokens { is_balanced }
+import ./rewrite { Calls, Rewrite }
+import ./samples { Samples }
+import ./search { steps_for }
+import ./widen { wider_forms }
+
+pub data Learned {
+  shown: Pattern,  // It writes out all that its samples share.
+  wide: Matcher,
+  rewrite: Rewrite,  // It has the wide pattern, and its id is the order that it was picked in.
+  samples: List<Size>,
+}
+
+// Returns the simplest first.
+pub fn learn(samples: Samples, effort: Size) -> List<Learned> {
+  claim every each in result { each.is_from(samples) }
+
+  var learned = List<Learned>()
+  for candidate in take candidates(samples, effort) {
+    if is_shown_twice(candidate, learned, samples, effort) { learned.push(candidate) }
+  }
+
+  learned
+}
+
+pub spec fn Learned.is_from(self, samples: Samples) -> Bool {
+  every at in @samples { at < samples.changes.size }
+}
+
+// Returns the rewrites that may make a pattern's changes in its place. One that makes the same edit
+// but names nothing may not, or the edits to the right call would be lost among the strays.
+pub fn stand_ins(rewrite: Rewrite, learned: [Learned]) -> List<read Rewrite> {
+  from learned
+
+  is_named = not rewrite.pattern().is_vague()
+  rewrites_of(learned).filter(other => {
+    other.id() != rewrite.id()
+      and not (is_named and other.tally == rewrite.tally and other.pattern().is_vague())
+  })
+}
+
+pub fn rewrites_of(learned: [Learned]) -> List<read Rewrite> {
+  var rewrites = List<read Rewrite>()
+  for each in learned { rewrites.push(each.rewrite) }
+  rewrites
+}
+
+// A change that has been grouped shouldn't be lost for want of effort when its pattern is reworded.
+const least_effort_to_refit = 100
+
+pub fn refit(matcher: Matcher, change: Change, effort: Size) -> List<Span>? {
+  var steps = Int(change.reading()).saturating_mul(max(effort, least_effort_to_refit))
+  matcher.fit(change, edit steps)
+}
+
+// A sample that the simpler patterns can make is a mixture, and shows nothing new.
+fn is_shown_twice(candidate: Learned, simpler: [Learned], samples: Samples, effort: Size) -> Bool {
+  proved require candidate.is_from(samples)
+
+  others = stand_ins(candidate.rewrite, simpler)
+  var first_owner: Size? = none
+  for at in candidate.samples {
+    owner = samples.owners[at]
+    if owner == first_owner or steps_for(samples.changes[at], others, effort) is not none {
+      continue
+    }
+
+    if first_owner is not none { return true }
+    first_owner = owner
+  }
+
+  false
+}
+
+fn candidates(samples: Samples, effort: Size) -> List<Learned> {
+  claim every each in result { each.is_from(samples) }
+
+  groups = group_changes(samples.changes, effort).groups
+  var named = Map<Tally, Set<Text>>()
+  for group in groups {
+    is_shared = Set.of(group.occurrences.map(each => samples.owners[each.change])).size >= 2
+    if is_shared and called_in(group, samples).keys() is [some(name)] {
+      named.get_or_insert(group.pattern.tokens().tally(), Set()).add(name)
+    }
+  }
+
+  var found = List<Learned>()
+  for id, group in groups {
+    wide = widest(group, samples, effort) else continue
+    found.push(Learned {
+      shown: group.pattern,
+      rewrite: Rewrite(id, wide.pattern, calls_for(group, samples, named)),
+      wide,
+      samples: group.occurrences.map(each => each.change),
+    })
+  }
+
+  found.sorted_by(each => each.complexity(samples))
+}
+
+fn widest(group: Group, samples: Samples, effort: Size) -> Matcher? {
+  proved require every each in group.occurrences { each.change < samples.changes.size }
+
+  for form in take wider_forms(group.pattern) {
+    matcher = Matcher.of(form) else continue
+    if group.occurrences.all(
+      each => refit(matcher, samples.changes[each.change], effort) is not none
+    ) {
+      return matcher
+    }
+  }
+
+  Matcher.of(group.pattern)
+}
+
+fn called_in(group: Group, samples: Samples) -> Set<Text?> {
+  proved require every each in group.occurrences { each.change < samples.changes.size }
+
+  Set.of(group.occurrences.map(each => call_name(samples.changes[each.change])))
+}
+
+// `named` has the calls that have a pattern of their own, for each edit. The call rule keeps that
+// pattern to its call, and keeps the pattern for the other calls away from it.
+fn calls_for(group: Group, samples: Samples, named: Map<Tally, Set<Text>>) -> Calls {
+  proved require every each in group.occurrences { each.change < samples.changes.size }
+
+  called = called_in(group, samples)
+  if called.keys() is [some(name)] { return :only(name) }
+
+  taken = named.get(group.pattern.tokens().tally()) else return :all_but(Set())
+  :all_but(Set.of(taken.keys().filter(name => not called.has(name))))
+}
+
+// A mixture edits more tokens than its parts do. But a pattern that's only seen beside an unpaired
+// bracket may be half of an edit, so the whole goes ahead of it.
+fn Learned.complexity(self, samples: Samples) -> (Bool, i128, Bool, Int) {
+  proved require @is_from(samples)
+
+  pattern = @wide.pattern
+  (
+    not @samples.any(at => is_balanced(samples.changes[at].before)),
+    @rewrite.tally.sum(((_, count)) => i128(count).abs()),
+    pattern.is_vague(),
+    pattern.before.size + pattern.after.size,
+  )
+}
