@@ -1,0 +1,95 @@
+// Finds each change's steps, and drops the patterns that the changes can do without.
+
+import ../holes { Span }
+import ../pattern { Change }
+import ./learn { Learned, learn, rewrites_of, stand_ins }
+import ./samples { Samples }
+import ./search { steps_for }
+import ./window { Splice }
+
+pub type Plan {
+  pub readonly changes: [Change],
+  pub readonly effort: Size,
+  pub readonly learned: List<Learned>,
+  pub readonly steps: List<List<Splice>>,  // For each change. One that's left over has none.
+}
+  claim @steps.size == @changes.size
+
+pub fn Plan.new(changes: [Change], samples: Samples, effort: Size) -> Plan {
+  from changes
+  claim result.changes == changes
+
+  learned = learn(samples, effort)
+  var fitted = Map<Size, Size>()
+  for each in learned {
+    for at in each.samples {
+      owner = samples.owners[at]
+      if changes.get(owner) == samples.changes[at] { fitted[owner] = each.rewrite.id() }
+    }
+  }
+
+  rewrites = rewrites_of(learned)
+  steps = List.filled_by(changes.size, at => {
+    id = fitted.get(at) else return steps_for(changes[at], rewrites, effort) else []
+    in_one_step(changes[at], id)
+  })
+
+  var plan = Plan { changes, effort, learned, steps }
+  plan.drop_needless()
+  plan
+}
+
+fn in_one_step(change: Change, id: Size) -> List<Splice> {
+  [Splice { id, span: Span { start: 0, end: change.before.size }, tokens: change.after }]
+}
+
+// Drops a pattern, and looks for other steps for the changes that used it.
+pub fn Plan.drop(edit self, at: Size) {
+  proved require at < @learned.size
+  claim @learned.size == old @learned.size - 1 and @changes == old @changes
+
+  dropped = @learned.remove(at)
+  rewrites = rewrites_of(@learned)
+  for change in @users(dropped.rewrite.id()) {
+    @steps[change] = steps_for(@changes[change], rewrites, @effort) else []
+  }
+}
+
+// A change that's left over when one pattern goes no longer needs its others, so this goes round
+// until none goes.
+fn Plan.drop_needless(edit self) {
+  claim @changes == old @changes
+
+  loop {
+    decreases @learned.size
+
+    had = @learned.size
+    for at in reverse 0..had {
+      invariant at <= @learned.size <= had
+
+      if not @is_needed(@learned[at]) { @drop(at) }
+    }
+
+    if @learned.size == had { return }
+  }
+}
+
+// Whether there are two changes that the other patterns can't make. If there's just one, it's
+// likelier to be a slip than a pattern.
+fn Plan.is_needed(self, pattern: Learned) -> Bool {
+  others = stand_ins(pattern.rewrite, @learned)
+  var has_one = false
+  for change in @users(pattern.rewrite.id()) {
+    if steps_for(@changes[change], others, @effort) is not none { continue }
+    if has_one { return true }
+    has_one = true
+  }
+
+  false
+}
+
+fn Plan.users(self, id: Size) -> List<Size> {
+  claim every change in result { change < @changes.size }
+
+  List.filled_by(@steps.size, at => Size(at)).filter(at => @steps[at].any(step => step.id == id))
+}
