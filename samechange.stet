@@ -7,10 +7,14 @@ must only panic explicitly
 
 import diff
 import ./src/choose { group_changes }
+import ./src/combining/combine { combine_changes }
 import ./src/missed { missed_places }
 import ./src/pattern
 import ./src/runs { diff_is_wrong }
-import ./src/summary { is_faithful, is_real, times_listed }
+import ./src/steps
+import ./src/summary {
+  is_faithful, is_made_in_steps, is_real, stands_for_all, times_listed, times_used,
+}
 import ./src/tokens
 
 pub type Change = pattern.Change
@@ -19,6 +23,8 @@ pub type Piece = pattern.Piece
 pub type Summary = summary.Summary
 pub type Group = summary.Group
 pub type Occurrence = summary.Occurrence
+pub type Combined = steps.Combined
+pub type Step = steps.Step
 pub type Miss = summary.Miss
 pub type Source = summary.Source
 
@@ -32,11 +38,14 @@ pub const default_effort = 2_000
 //
 // `effort` is how many steps, for each of a change's tokens, may be spent on trying other changes'
 // proposals on it, and again on trying the chosen patterns. A change whose steps run out may be
-// left over although a pattern fits it.
+// left over although a pattern fits it. It bounds each search for a combined change's steps too.
+//
+// With `combining`, a change that makes several substitutions is told as steps of their patterns.
 pub fn condense(
   changes: [Change],
   unchanged: [List<Text>] = [],
   effort: Size = default_effort,
+  combining: Bool = false,
 ) -> Summary {
   claim terminates
   claim never panics except [diff.stop, diff_is_wrong]
@@ -45,10 +54,21 @@ pub fn condense(
     times_listed(result, change) == Int(0 <= change < changes.size)
   }
 
-  claim every group in result.groups { is_faithful(group, changes) }
+  claim every group in result.groups { stands_for_all(group, changes) }
+  claim every group in 0..result.groups.size { times_used(result, group) >= 2 }
+  claim every each in result.combined { is_made_in_steps(each, result.groups, changes) }
+  claim if not combining {
+    result.combined.is_empty() and every group in result.groups { is_faithful(group, changes) }
+  }
+
   claim every miss in result.missed { is_real(miss, result.groups, changes, unchanged) }
 
-  var condensed = group_changes(changes, effort)
+  var condensed = if combining {
+    combine_changes(changes, effort)
+  } else {
+    group_changes(changes, effort)
+  }
+
   condensed.missed = missed_places(condensed.groups, changes, unchanged)
   condensed
 }

@@ -28,6 +28,7 @@ pub fn group_changes(changes: [Change], effort: Size) -> Summary {
   }
 
   claim every group in result.groups { is_faithful(group, changes) }
+  claim result.combined.is_empty()
 
   var pool = Pool(changes), offers = Heap<Offer>()
   pool.allow(effort)

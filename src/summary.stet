@@ -2,6 +2,7 @@
 // here, so that none can be lost or listed twice.
 
 import ./pattern { Change, Pattern, Piece, filled }
+import ./steps { Combined, Step, can_replay, replay, replayed }
 import ./tokens { is_word }
 
 // `change` is a position in the list of changes, and `fillings[n]` is what hole n holds there.
@@ -22,6 +23,25 @@ pub data Summary {
   groups: List<Group>,
   leftovers: List<Size>,  // The positions of the changes that fit no pattern, in order.
   missed: List<Miss> = [],
+  combined: List<Combined> = [],  // The changes that take several steps, in order.
+}
+
+// Returns the positions of the changes that use `groups[group]`, alone or in a step, in order.
+pub fn Summary.changes_using(self, group: Size) -> List<Size> {
+  require group < @groups.size
+  claim result.size == times_used(self, group)
+
+  var users = @groups[group].occurrences.map(each => each.change)
+  for each in @combined {
+    if each.steps.any(step => step.group == group) { users.push(each.change) }
+  }
+
+  users.sorted()
+}
+
+// Returns what the steps make of `before`, or none if one of them doesn't fit its place.
+pub fn Summary.replay(self, steps: [Step], before: [Text]) -> List<Text>? {
+  replay(@groups, steps, before)
 }
 
 // Where the search put a change. `pattern` is a position in its list of patterns.
@@ -64,12 +84,12 @@ pub fn summarize(
   take placements: List<Placement?>,
 ) -> Summary {
   require placements.size == changes.size
-  proved require are_faithful(changes, patterns, placements)
-  claim every change: Int {
-    times_listed(result, change) == Int(0 <= change < changes.size)
+  proved require are_rightly_placed(changes, patterns, placements)
+  proved require every pattern in patterns { carries_every_hole(pattern) }
+  claim is_true_to(result, changes) and result.combined.is_empty()
+  claim result.groups.size == patterns.size and every number, group in result.groups {
+    group.occurrences.size == times_placed(old placements, number)
   }
-
-  claim every group in result.groups { is_faithful(group, changes) }
 
   var summary = Summary {
     groups: patterns.map(pattern => Group { pattern, occurrences: [] }),
@@ -78,7 +98,7 @@ pub fn summarize(
 
   for at, placement in take placements {
     invariant every change: Int { times_listed(summary, change) == Int(0 <= change < at) }
-    invariant summary.groups.size == patterns.size
+    invariant summary.groups.size == patterns.size and summary.combined.is_empty()
     invariant every number, group in summary.groups {
       group.pattern == patterns[number]
         and group.occurrences.size == times_placed((old placements)[..at], number)
@@ -97,20 +117,74 @@ pub fn summarize(
   summary
 }
 
+// Lists a leftover as combined if it has steps, and replaying them gives its after side. So no
+// fault in the search for steps can hide an edit.
+internal fn Summary.combine(edit self, changes: [Change], take steps: List<List<Step>>) {
+  proved require is_true_to(self, changes) and steps.size == changes.size
+  claim is_true_to(self, changes) and @groups == old @groups
+
+  for at in @leftovers.take() {
+    found = steps[at].take()
+    if not found.is_empty() and replay(@groups, found, changes[at].before) == changes[at].after {
+      @combined.push(Combined { change: at, steps: found })
+    } else {
+      @leftovers.push(at)
+    }
+  }
+}
+
+// Returns the position of a group that fewer than two changes use.
+internal fn Summary.find_rarely_used(self) -> Size? {
+  claim if result is some(group) {
+    group < @groups.size
+  } else {
+    every group in 0..@groups.size { times_used(self, group) >= 2 }
+  }
+
+  for group in 0..@groups.size {
+    if @changes_using(group).size < 2 { return group }
+  }
+
+  none
+}
+
+// Each change is listed once, and a pattern or its steps give it back exactly.
+pub spec fn is_true_to(summary: Summary, changes: [Change]) -> Bool {
+  (every change: Int {
+    times_listed(summary, change) == Int(0 <= change < changes.size)
+  })
+    and (every group in summary.groups { stands_for_all(group, changes) })
+    and every each in summary.combined { is_made_in_steps(each, summary.groups, changes) }
+}
+
 pub spec fn times_listed(summary: Summary, change: Int) -> Int {
   summary.leftovers.count(leftover => leftover == change)
     + summary.groups.sum(group => group.occurrences.count(each => each.change == change))
+    + summary.combined.count(each => each.change == change)
+}
+
+// How many changes are under a group's pattern, or have a step of it.
+pub spec fn times_used(summary: Summary, group: Int) -> Int {
+  (summary.groups.get(group)?.occurrences.size else 0)
+    + summary.combined.count(each => each.steps.any(step => step.group == group))
+}
+
+pub spec fn is_made_in_steps(combined: Combined, groups: [Group], changes: [Change]) -> Bool {
+  changes.get(combined.change) is some(change)
+    and can_replay(groups, combined.steps, change.before)
+    and replayed(groups, combined.steps, change.before) == change.after
 }
 
 pub spec fn is_faithful(group: Group, changes: [Change]) -> Bool {
-  group.occurrences.size >= 2
-    and carries_every_hole(group.pattern)
-    and can_be_filled(group)
-    and every each in group.occurrences {
-      each.change < changes.size
-        and filled(group.pattern.before, each.fillings) == changes[each.change].before
-        and filled(group.pattern.after, each.fillings) == changes[each.change].after
-    }
+  group.occurrences.size >= 2 and stands_for_all(group, changes)
+}
+
+pub spec fn stands_for_all(group: Group, changes: [Change]) -> Bool {
+  carries_every_hole(group.pattern) and can_be_filled(group) and every each in group.occurrences {
+    each.change < changes.size
+      and filled(group.pattern.before, each.fillings) == changes[each.change].before
+      and filled(group.pattern.after, each.fillings) == changes[each.change].after
+  }
 }
 
 pub spec fn can_be_filled(group: Group) -> Bool {

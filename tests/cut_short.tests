@@ -2,21 +2,12 @@
 import random
 import samechange { Source, condense, tokenize }
 import ../src/drawn { one_of }
-import ./outcome { Blanks, changes_of, few_of, groups, missed_sources, tokens_of }
+import ./outcome { Blanks, changes_of, described, few_of, groups, missed_sources, tokens_of }
 
-// Returns the text of each missed place, after the number of its line or its change. One that's cut
-// short ends in "…".
 fn missed(pairs: [(Text, Text)], lines: [Text]) -> List<Text> {
   changes = changes_of(pairs)
   unchanged = lines.map(line => tokenize(line))
-  condense(changes, unchanged).missed.map(miss => {
-    text = match miss.source {
-      :unchanged(at) => "{at}: {unchanged[at][miss.start..miss.end].join("")}"
-      :change(at) => "change {at}: {changes[at].after[miss.start..miss.end].join("")}"
-    }
-
-    if miss.is_cut_short { text + "…" } else { text }
-  })
+  condense(changes, unchanged).missed.map(miss => described(miss, changes, unchanged))
 }
 
 test "a forgotten call that goes on to the next line is missed" {

@@ -1,6 +1,6 @@
 // Short ways to give `condense` some changes, and to read where it put them.
 import random
-import samechange { Change, Source, condense, tokenize }
+import samechange { Change, Miss, Source, condense, tokenize }
 import ../src/drawn { one_of }
 
 pub type Blanks = kept | dropped
@@ -26,6 +26,17 @@ pub fn groups(pairs: [(Text, Text)], blanks: Blanks = :kept) -> List<List<Size>>
 pub fn missed_sources(pairs: [(Text, Text)], lines: [Text], blanks: Blanks) -> List<Source> {
   summary = condense(changes_of(pairs, blanks), lines.map(line => tokens_of(line, blanks)))
   Set.of(summary.missed.map(miss => miss.source)).keys()
+}
+
+// Returns the text of a missed place, after the number of its line or its change. One that's cut
+// short ends in "…".
+pub fn described(miss: Miss, changes: [Change], unchanged: [List<Text>]) -> Text {
+  text = match miss.source {
+    :unchanged(at) => "{at}: {unchanged[at][miss.start..miss.end].join("")}"
+    :change(at) => "change {at}: {changes[at].after[miss.start..miss.end].join("")}"
+  }
+
+  if miss.is_cut_short { text + "…" } else { text }
 }
 
 // Changes that are drawn from only a few forms often share tokens by chance. A pattern writes those

@@ -2,6 +2,7 @@
 
 import ../calls { call_name }
 import ../choose { group_changes }
+import ../filling { reproduces }
 import ../fit { Matcher }
 import ../holes { Span }
 import ../pattern { Change, Pattern, Tally }
@@ -57,6 +58,10 @@ pub fn rewrites_of(learned: [Learned]) -> List<read Rewrite> {
 const least_effort_to_refit = 100
 
 pub fn refit(matcher: Matcher, change: Change, effort: Size) -> List<Span>? {
+  claim if result is some(spans) {
+    spans.size == matcher.pattern.holes() and reproduces(matcher.pattern, spans, change)
+  }
+
   var steps = Int(change.reading()).saturating_mul(max(effort, least_effort_to_refit))
   matcher.fit(change, edit steps)
 }

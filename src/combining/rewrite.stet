@@ -220,7 +220,11 @@ fn Rewrite.is_at_its_call(self, site: Site, tokens: [Text]) -> Bool {
   line = surroundings(tokens, site.span)
   edited =
     tokens[line.start..site.span.start] + @made_at(site, tokens) + tokens[site.span.end..line.end]
-  called = call_name_in(tokens, line, edited)
+  @may_add_at(call_name_in(tokens, line, edited))
+}
+
+// Whether the call rule lets the pattern stand for a change whose call has this name.
+pub fn Rewrite.may_add_at(self, called: Text?) -> Bool {
   match @calls {
     :only(name) => called == name
     :all_but(names) => not (called is some(name) and names.has(name))

@@ -1,0 +1,111 @@
+// Tells each change by one pattern if it can, and otherwise in steps.
+
+import ../calls { call_name }
+import ../draft { Draft, Fit }
+import ../fit { Matcher }
+import ../pattern { Change, Pattern }
+import ../pool { Pool }
+import ../steps { Step }
+import ../summary { Placement, Summary, are_rightly_placed, is_true_to, summarize, times_used }
+import ./learn { refit }
+import ./plan { Plan }
+import ./samples { Samples }
+import ./wording { Use, uses_in, worded }
+
+// A group's pattern, as it's listed. `learned` is its position in the plan.
+data Listed { id: Size, learned: Size, matcher: Matcher }
+
+pub fn combine_changes(changes: [Change], effort: Size) -> Summary {
+  claim terminates
+  claim is_true_to(result, changes)
+  claim every group in 0..result.groups.size { times_used(result, group) >= 2 }
+
+  var plan = Plan(changes, Samples.of(changes), effort)
+  loop {
+    invariant plan.changes == changes
+    decreases plan.learned.size
+
+    used = List.filled_by(changes.size, at => uses_in(changes[at], plan.steps[at]))
+    listed = listing(plan, used)
+    patterns = listed.map(each => each.matcher.pattern)
+    var summary = summarize(changes, patterns, placements(plan, listed, proof_only(patterns)))
+    summary.combine(changes, used.map(each => steps_of(each, listed, effort) else []))
+
+    // A pattern loses the changes that another turns out to fit whole.
+    plan.drop(listed[summary.find_rarely_used() else return summary].learned)
+  }
+}
+
+// Returns the patterns in the order that they were picked.
+fn listing(plan: Plan, used: [List<Use>]) -> List<Listed> {
+  claim every each in result { each.learned < plan.learned.size }
+
+  var listed = List<Listed>()
+  for at, learned in plan.learned {
+    id = learned.rewrite.id()
+    excerpts = used.flat_map(steps => {
+      steps.filter_map(each => if each.id == id { some(each.excerpt.change) } else { none })
+    })
+
+    listed.push(Listed { id, learned: at, matcher: worded(learned, excerpts, plan.effort) })
+  }
+
+  listed.sorted_by(each => each.id)
+}
+
+// Places each change that a pattern fits whole. One that takes a single step stays with its
+// pattern.
+fn placements(
+  plan: Plan,
+  listed: [Listed],
+  patterns: ProofOnly<List<Pattern>>,
+) -> List<Placement?> {
+  proved require patterns.size == listed.size and every group, each in listed {
+    each.learned < plan.learned.size and patterns[group] == each.matcher.pattern
+  }
+
+  claim are_rightly_placed(plan.changes, patterns, result)
+
+  changes = plan.changes
+  var pool = Pool(changes), placed = List<Placement?>.filled(changes.size, none)
+  pool.allow(plan.effort)
+  for at, steps in plan.steps {
+    invariant pool.changes == changes and are_rightly_placed(changes, patterns, placed)
+
+    [step] = steps else continue
+    group = listed.find_where(each => each.id == step.id) else continue
+    spans = refit(listed[group].matcher, changes[at], plan.effort) else continue
+    placed[at] = Placement { pattern: group, fillings: Fit { change: at, spans }.fillings(changes) }
+    pool.remove(at)
+  }
+
+  for group, each in listed {
+    invariant pool.changes == changes and are_rightly_placed(changes, patterns, placed)
+
+    var draft = Draft { pattern: each.matcher.pattern, fits: [] }
+    pool.add_fits(edit draft)
+    for fit in draft.fits {
+      invariant pool.changes == changes and are_rightly_placed(changes, patterns, placed)
+
+      if not plan.learned[each.learned].rewrite.may_add_at(call_name(changes[fit.change])) {
+        continue
+      }
+
+      placed[fit.change] = Placement { pattern: group, fillings: fit.fillings(changes) }
+      pool.remove(fit.change)
+    }
+  }
+
+  placed
+}
+
+// Returns none if a step breaks a rule that its pattern only has as it's listed.
+fn steps_of(used: [Use], listed: [Listed], effort: Size) -> List<Step>? {
+  var steps = List<Step>()
+  for each in used {
+    group = try listed.find_where(other => other.id == each.id)
+    steps.push(try each.step(group, listed[group].matcher, effort))
+  }
+
+  steps
+}

@@ -1,0 +1,70 @@
+// Words a pattern so that it writes out what all its uses share, and words its steps to match.
+
+import ../draft { Draft, Fit }
+import ../fit { Matcher }
+import ../holes { leading_context, trailing_context }
+import ../pattern { Change }
+import ../steps { Step }
+import ../tighten { tightened }
+import ./learn { Learned, refit }
+import ./lines { Excerpt }
+import ./window { Splice }
+
+// A step by the rewrite with this id, as a change of its own.
+pub data Use { id: Size, excerpt: Excerpt }
+
+pub fn uses_in(change: Change, steps: [Splice]) -> List<Use> {
+  // If that's its only step, the pattern has to fit all of the change.
+  if steps is [only] {
+    return [Use { id: only.id, excerpt: Excerpt { start: 0, change } }]
+  }
+
+  var tokens = copy change.before, used = List<Use>()
+  for step in steps {
+    if not step.span.is_in(tokens) { return [] }
+    used.push(Use { id: step.id, excerpt: Excerpt(tokens, step.span, step.tokens) })
+    tokens.replace_range(step.span.start, step.span.end, step.tokens)
+  }
+
+  used
+}
+
+pub fn worded(learned: Learned, used: [Change], effort: Size) -> Matcher {
+  if Matcher.of(learned.shown) is some(shown)
+      and used.all(change => refit(shown, change, effort) is not none) {
+    return shown
+  }
+
+  var draft = Draft { pattern: learned.wide.pattern, fits: [] }
+  for at, change in used {
+    invariant draft.pattern == learned.wide.pattern and draft.is_sound(used)
+    invariant every fit in draft.fits { fit.change < at }
+
+    if refit(learned.wide, change, effort) is some(spans) {
+      draft.fits.push(Fit { change: at, spans })
+    }
+  }
+
+  if draft.fits.size < 2 { return learned.wide }
+
+  // Which name a pattern has was settled by the changes that show it, so steps can't outvote them.
+  tight = tightened(draft, used, :keep_operands)
+  if tight.fits.size < draft.fits.size { learned.wide } else { Matcher(tight.pattern) }
+}
+
+// The step's place leaves out what only surrounds the edit.
+pub fn Use.step(self, group: Size, matcher: Matcher, effort: Size) -> Step? {
+  Excerpt { start, change } = @excerpt
+  spans = try refit(matcher, change, effort)
+  (leading, trailing) = (leading_context(matcher.pattern), trailing_context(matcher.pattern))
+  var step = Step { group, start, end: start + change.before.size, fillings: [] }
+  for hole, span in spans {
+    if hole == leading { step.start = start + span.end }
+    if hole == trailing { step.end = start + span.start }
+    step.fillings.push(
+      if hole == leading or hole == trailing { [] } else { span.of(change.before) }
+    )
+  }
+
+  step
+}

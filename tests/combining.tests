@@ -1,0 +1,96 @@
+// Examples of changes that are told in steps, and of slips that aren't.
+import samechange { Step, condense, tokenize }
+import ./outcome { changes_of, described }
+
+// The changes under each pattern, sorted, and each combined change with its number of steps.
+data Told {
+  groups: List<List<Size>>,
+  combined: List<(Size, Size)> = [],
+  leftovers: List<Size> = [],
+  missed: List<Text> = [],
+}
+
+fn told(pairs: [(Text, Text)], lines: [Text] = [], combining: Bool = true) -> Told {
+  changes = changes_of(pairs)
+  unchanged = lines.map(line => tokenize(line))
+  summary = condense(changes, unchanged, combining: combining)
+  for each in summary.combined {
+    expect summary.replay(each.steps, changes[each.change].before) == changes[each.change].after
+  }
+
+  Told {
+    groups: summary.groups.map(group => group.occurrences.map(each => each.change)).sorted(),
+    combined: summary.combined.map(each => (each.change, each.steps.size)),
+    leftovers: summary.leftovers,
+    missed: summary.missed.map(miss => described(miss, changes, unchanged)),
+  }
+}
+
+fn patterns(pairs: [(Text, Text)]) -> List<Text> {
+  condense(changes_of(pairs), combining: true).groups.map(group => group.pattern.text()).sorted()
+}
+
+// Puts two changes that rename `self` ahead of these.
+fn with_rename(pairs: [(Text, Text)]) -> List<(Text, Text)> {
+  rename: List<(Text, Text)> = [("x = self.a", "x = this.a"), ("f(self)", "f(this)")]
+  rename + pairs
+}
+
+test "two substitutions meet in a change, but an extra edit or a broken operand is left over" {
+  pairs = with_rename([
+    ("n = len(a);", "n = a.size();"),
+    ("if (len(b.c) > 1) stop();", "if (b.c.size() > 1) stop();"),
+    ("k = len(self.q);", "k = this.q.size();"),
+    ("g(len(r[len(s)]), self)", "g(r[s.size()].size(), this)"),
+    ("m = len(self.p);", "m = this.p.size() - 1;"),
+    ("t = len(self.a + b);", "t = this.a + b.size();"),
+  ])
+
+  expect told(pairs)
+    == Told { groups: [[0, 1], [2, 3]], combined: [(4, 2), (5, 3)], leftovers: [6, 7] }
+  expect told(pairs, combining: false) == Told { groups: [[0, 1], [2, 3]], leftovers: [4, 5, 6, 7] }
+}
+
+test "an argument that's added twice, or to the wrong call, is left over" {
+  expect told([
+    ("f(a)", "f(a, ctx)"),
+    ("x = f(b, c)", "x = f(b, c, ctx)"),
+    ("return f(d)", "return f(d, ctx)"),
+    ("f(f(e))", "f(f(e, ctx), ctx)"),
+    ("y = f(g)", "y = f(g, ctx, ctx)"),
+    ("f(i) + pay(j)", "f(i, ctx) + pay(j, ctx)"),
+  ]) == Told { groups: [[0, 1, 2]], combined: [(3, 2)], leftovers: [4, 5] }
+}
+
+test "a step's operand is judged in the whole change" {
+  expect told(with_rename([
+    ("a.size()", "len(a)"),
+    ("b[0].size()", "len(b[0])"),
+    ("self.q.size()", "this.len(q)"),
+    ("n = self.r.size();", "n = len(this.r);"),
+  ])) == Told { groups: [[0, 1], [2, 3]], combined: [(5, 2)], leftovers: [4] }
+}
+
+test "a pattern writes out only what its steps share too" {
+  pairs: List<(Text, Text)> = [
+    ("a = self.b;", "a = this.b;"),
+    ("c = self.d;", "c = this.d;"),
+    ("f(self.e, self.g)", "f(this.e, this.g)"),
+  ]
+
+  expect patterns(pairs[..2]) == ["«0» = self.«1» → «0» = this.«1»"]
+  expect patterns(pairs) == ["«0»self.«1» → «0»this.«1»"]
+
+  summary = condense(changes_of(pairs), combining: true)
+  expect summary.changes_using(0) == [0, 1, 2]
+  expect summary.combined[0].steps == [
+    Step { group: 0, start: 2, end: 4, fillings: [[], []] },
+    Step { group: 0, start: 7, end: 9, fillings: [[], []] },
+  ]
+}
+
+test "a change that runs out of effort is left over, and the groups stay" {
+  changes = changes_of(with_rename([("self + self", "this + this")]))
+  summary = condense(changes, effort: 0, combining: true)
+  expect summary.leftovers == [2] and summary.groups == condense(changes).groups
+}
