@@ -8,6 +8,7 @@ must only panic explicitly
 import diff
 import ./src/choose { group_changes }
 import ./src/combining/combine { combine_changes }
+import ./src/combining/trails { Trails }
 import ./src/missed { missed_places }
 import ./src/pattern
 import ./src/runs { diff_is_wrong }
@@ -69,7 +70,8 @@ pub fn condense(
     group_changes(changes, effort)
   }
 
-  condensed.missed = missed_places(condensed.groups, changes, unchanged)
+  trails = if combining { Trails.of(condensed, changes) } else { Trails {} }
+  condensed.missed = missed_places(condensed.groups, changes, unchanged, trails)
   condensed
 }
 

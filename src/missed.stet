@@ -1,5 +1,7 @@
 // Finds the places where a pattern could have applied and didn't.
 
+import ./combining/marks { Marked }
+import ./combining/trails { Trails, was_skipped }
 import ./done { Done }
 import ./holes { Rule, is_free, place_rules_of, shape_rules_of }
 import ./index { Index }
@@ -70,8 +72,13 @@ spec fn may_be_left_off(piece: Piece) -> Bool {
 }
 
 // A change is searched too, since one that edits part of a line may miss another part.
-pub fn missed_places(groups: [Group], changes: [Change], unchanged: [List<Text>]) -> List<Miss> {
-  proved require every group in groups { can_be_filled(group) }
+pub fn missed_places(
+  groups: [Group],
+  changes: [Change],
+  unchanged: [List<Text>],
+  trails: Trails,
+) -> List<Miss> {
+  proved require trails.are_for(groups) and every group in groups { can_be_filled(group) }
   claim terminates
   claim every each in result { is_real(each, groups, changes, unchanged) }
 
@@ -84,7 +91,7 @@ pub fn missed_places(groups: [Group], changes: [Change], unchanged: [List<Text>]
     invariant every each in missed { is_real(each, groups, changes, unchanged) }
     invariant are_for(kept_by_change, changes)
 
-    lookout = Lookout.of(group) else continue
+    lookout = Lookout.of(trails.groups.get(number) else group) else continue
     for at in unchanged_index.with_all(lookout.tokens) {
       for place in lookout.places(unchanged[at]) {
         missed.push(miss(number, :unchanged(at), place))
@@ -95,7 +102,12 @@ pub fn missed_places(groups: [Group], changes: [Change], unchanged: [List<Text>]
       var places = lookout.places(changes[at].after)
       if places.is_empty() { continue }
 
-      edit kept = kept_by_change.get_or_insert_by(at, () => kept_in(changes[at]))
+      // Steps say exactly what was done where. For any other change, that has to be guessed.
+      trail = trails.marked.get(at)
+      edit kept = kept_by_change.get_or_insert_by(at, () => {
+        if trail is some(text) { kept_by_steps(text, changes[at]) } else { kept_in(changes[at]) }
+      })
+
       for done in lookout.done {
         invariant every place in places { lookout.has_place(place, changes[at].after) }
 
@@ -103,7 +115,13 @@ pub fn missed_places(groups: [Group], changes: [Change], unchanged: [List<Text>]
       }
 
       for place in places {
-        if lookout.was_left_alone(place, kept) { missed.push(miss(number, :change(at), place)) }
+        is_missed = if trail is some(text) {
+          was_skipped(text, place.written, number)
+        } else {
+          lookout.was_left_alone(place, kept)
+        }
+
+        if is_missed { missed.push(miss(number, :change(at), place)) }
       }
     }
   }
@@ -138,6 +156,16 @@ fn kept_in(change: Change) -> Kept {
   }
 
   kept
+}
+
+fn kept_by_steps(text: Marked, change: Change) -> Kept {
+  claim result.size == change.after.size
+
+  List.filled_by(change.after.size, at => if text.new_token(at) is none {
+    some(Size(at + 1))
+  } else {
+    none
+  })
 }
 
 fn Lookout.was_left_alone(self, place: Place, kept: Kept) -> Bool {

@@ -94,3 +94,71 @@ test "a change that runs out of effort is left over, and the groups stay" {
   summary = condense(changes, effort: 0, combining: true)
   expect summary.leftovers == [2] and summary.groups == condense(changes).groups
 }
+
+test "a word that one step brought in isn't replaced by the next, or missed for it" {
+  expect told([
+    ("f(red)", "f(green)"),
+    ("x = red", "x = green"),
+    ("g(green)", "g(blue)"),
+    ("y = green;", "y = blue;"),
+    ("h(red)", "h(blue)"),
+    ("k(red, green)", "k(green, blue)"),
+  ]) == Told { groups: [[0, 1], [2, 3]], combined: [(5, 2)], leftovers: [4] }
+}
+
+test "one rename gives one pattern, and each place that it missed is listed once" {
+  pairs: List<(Text, Text)> = [
+    ("a = old + 1", "a = new + 1"),
+    ("f(old)", "f(new)"),
+    ("g(old, old)", "g(new, new)"),
+    ("h(old, 1, old)", "h(new, 1, new)"),
+    ("k(old, old, old)", "k(new, old, new)"),
+  ]
+
+  expect told(pairs, ["x = old + old"]) == Told {
+    groups: [[0, 1]],
+    combined: [(2, 2), (3, 2), (4, 2)],
+    missed: ["0: old", "0: old", "change 4: old"],
+  }
+}
+
+test "a swap is missed where it wasn't made, though another pattern edited inside it" {
+  pairs = with_rename([
+    ("eq(1, a)", "eq(a, 1)"),
+    ("eq(g(x, y), b)", "eq(b, g(x, y))"),
+    ("eq(2, self.c)", "eq(this.c, 2)"),
+    ("eq(3, self.d)", "eq(3, this.d)"),
+  ])
+
+  groups: List<List<Size>> = [[0, 1, 5], [2, 3]]
+  expect told(pairs, ["eq(5,\n"])
+    == Told { groups, combined: [(4, 2)], missed: ["0: eq(5,\n…", "change 5: eq(3, this.d)"] }
+  expect told(pairs, ["eq(5,\n"], combining: false)
+    == Told { groups, leftovers: [4], missed: ["0: eq(5,\n…"] }
+}
+
+test "two patterns may edit one call, and it's missed for the one that didn't" {
+  expect told([
+    ("get(a)", "get(a, ctx)"),
+    ("x = get(b)", "x = get(b, ctx)"),
+    ("get(c, ctx)", "await get(c, ctx)"),
+    ("y = get(ctx.d, 1, ctx)", "y = await get(ctx.d, 1, ctx)"),
+    ("db.get(e)", "await db.get(e, ctx)"),
+    ("get(f) + get(g)", "await get(f) + await get(g, ctx)"),
+  ])
+    == Told {
+      groups: [[0, 1], [2, 3]],
+      combined: [(4, 2), (5, 3)],
+      missed: ["change 0: get(a, ctx)", "change 1: get(b, ctx)", "change 5: get(f)"],
+    }
+}
+
+test "a pattern that names nothing is missed at the names that its steps were seen with" {
+  pairs = with_rename([
+    ("p(a)", "p(a, ctx)"),
+    ("x = g(b) + 1", "x = g(b, ctx) + 1"),
+    ("h(self)", "h(this, ctx)"),
+  ])
+
+  expect told(pairs, ["h(c)", "k(d)"]).missed == ["0: (c)"]
+}
