@@ -52,7 +52,7 @@ pub fn written_call(pattern: Pattern) -> Call? {
 
 // Several points may give the same result, as when `g(b), ` goes ahead of `g(a)`. This returns the
 // last of those that are in the fewest brackets.
-fn added_at<T: Equal>(before: [T], after: [T], nesting_of: pure fn(T) -> Int) -> Size? {
+pub fn added_at<T: Equal>(before: [T], after: [T], nesting_of: pure fn(T) -> Int) -> Size? {
   claim if result is some(at) { at <= before.size < after.size }
 
   (first, last) = (before.size - common_suffix(before, after), common_prefix(before, after))

@@ -1,8 +1,9 @@
 // Condenses large and awkward inputs, checks each answer, and prints how long it took.
 import random
-import samechange { Change, Summary, change_of, condense, tokenize }
+import samechange { Change, Miss, Summary, change_of, condense, tokenize }
 
 data WrongAnswer { input: Text }
+data TooSlow { input: Text }
 
 fn main() {
   refactoring(600)
@@ -21,6 +22,7 @@ fn main() {
   stray_calls(60_000)
   long_receivers()
   long_call_cut_short()
+  hunks()
 }
 
 fn run(input: Str, changes: [Change], unchanged: [List<Text>], is_right: fn(Summary) -> Bool) {
@@ -28,6 +30,20 @@ fn run(input: Str, changes: [Change], unchanged: [List<Text>], is_right: fn(Summ
   summary = condense(changes, unchanged)
   Console.print("{input}: {Clock.monotonic() - start}")
   if not is_right(summary) { fail WrongAnswer { input } }
+}
+
+// Returns how long it took.
+fn run_combining(
+  input: Str,
+  changes: [Change],
+  is_right: fn(Summary) -> Bool,
+) -> ignorable Duration {
+  start = Clock.monotonic()
+  summary = condense(changes, combining: true)
+  time = Clock.monotonic() - start
+  Console.print("{input}, combining: {time}")
+  if not is_right(summary) { fail WrongAnswer { input } }
+  time
 }
 
 fn sizes(summary: Summary) -> List<Size> { summary.groups.map(group => group.occurrences.size) }
@@ -224,4 +240,28 @@ fn long_call_cut_short() {
   run("a call cut short after 20,000 lines", changes, [stretch], summary => {
     summary.missed.map(miss => miss.is_cut_short) == [true]
   })
+}
+
+fn joined(lines: [(Text, Text)]) -> Change {
+  change_of(lines.map(line => line.0 + "\n").join(""), lines.map(line => line.1 + "\n").join(""))
+}
+
+// Line 0 was forgotten, and line 103 has a one-off edit.
+fn hunks() {
+  lines = List.filled_by<(Text, Text)>(20_000, n => match n % 4 {
+    0 => ("a{n} = self.b{n}", "a{n} = {if n == 0 { "self" } else { "this" }}.b{n}")
+    1 => ("c{n} = len(d{n})", "c{n} = d{n}.size()")
+    2 => ("f(len(self.e{n}), self)", "f(this.e{n}.size(), this)")
+    else => ("g({n})", "g({if n == 103 { 0 } else { n }})")
+  })
+
+  input = "200 changes of 100 lines"
+  time = run_combining(input, lines.chunks(100).map(joined), summary => {
+    summary.groups.size == 2
+      and summary.leftovers == [1]
+      and summary.combined.map(each => each.steps.size) == [Size(124)] + List.filled(198, Size(125))
+      and summary.missed is [Miss { source: :change(0), start: 4, end: 5, .. }]
+  })
+
+  if time >= 10s { fail TooSlow { input } }
 }

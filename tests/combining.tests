@@ -162,3 +162,41 @@ test "a pattern that names nothing is missed at the names that its steps were se
 
   expect told(pairs, ["h(c)", "k(d)"]).missed == ["0: (c)"]
 }
+
+test "a line shows a pattern, but it takes lines of two changes" {
+  first: (Text, Text) = ("a = self.b\nc = len(d)\nf(self)\n", "a = this.b\nc = d.size()\nf(this)\n")
+  second: (Text, Text) = ("g(len(e))\nstop()\nreturn self", "g(e.size())\nstop()\nreturn this")
+  expect told([first, second]) == Told { groups: [[], []], combined: [(0, 3), (1, 2)] }
+  expect told([first]) == Told { groups: [], leftovers: [0] }
+}
+
+test "a pattern that only leftovers show isn't listed" {
+  expect told([("self.a\nb = 1\n", "this.a\nb = 2\n"), ("self.c\nd = 3\n", "this.c\nd = 4\n")])
+    == Told { groups: [], leftovers: [0, 1] }
+}
+
+test "a step may add or delete a line" {
+  pairs: List<(Text, Text)> = [
+    ("debug()\na = self.b\n", "a = this.b\n"),
+    ("f(self)\ndebug()\ng()\ndebug()\n", "f(this)\ng()\n"),
+  ]
+
+  expect told(each(pairs, pairs.map(((before, after)) => (after, before))))
+    == Told { groups: [[], []], combined: [(0, 2), (1, 3)] }
+}
+
+test "an edit that spans lines is still one pattern" {
+  expect told(with_rename([
+    ("len(\nf(a))", "size(f(a)\n)"),
+    ("len(\nb)", "size(b\n)"),
+    ("x = 1\nlen(\nself)", "x = 1\nsize(this\n)"),
+  ])) == Told { groups: [[0, 1], [2, 3]], combined: [(4, 2)] }
+}
+
+test "a line that adds an argument shows the call that began on an earlier one" {
+  pairs = ["f(a", "f(b", "pay(c"].map(call => {
+    ("self.n = 0\n{call},\n  1)\n", "this.n = 0\n{call},\n  1, ctx)\n")
+  })
+
+  expect told(pairs) == Told { groups: [[], []], combined: [(0, 2), (1, 2)], leftovers: [2] }
+}

@@ -9,7 +9,6 @@ import ../steps { Step }
 import ../summary { Placement, Summary, are_rightly_placed, is_true_to, summarize, times_used }
 import ./learn { refit }
 import ./plan { Plan }
-import ./samples { Samples }
 import ./wording { Use, uses_in, worded }
 
 // A group's pattern, as it's listed. `learned` is its position in the plan.
@@ -20,7 +19,7 @@ pub fn combine_changes(changes: [Change], effort: Size) -> Summary {
   claim is_true_to(result, changes)
   claim every group in 0..result.groups.size { times_used(result, group) >= 2 }
 
-  var plan = Plan(changes, Samples.of(changes), effort)
+  var plan = Plan.of(changes, effort)
   loop {
     invariant plan.changes == changes
     decreases plan.learned.size

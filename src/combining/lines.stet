@@ -1,11 +1,15 @@
 // Cuts one edit out of a long change, along with the lines that it needs to make sense.
 
+import ../calls { added_at }
 import ../holes { Span }
 import ../pattern { Change }
-import ../tokens { is_line_break }
+import ../tokens { innermost_open_bracket, is_line_break, nesting }
 
 // A line may be as long as a file, and no pattern is clearer for more context than this.
 const context_reach = 40
+
+// How far to look for the ends of a call. Otherwise each line of a long one would copy all of it.
+const call_reach = 500
 
 // `start` is where the change's before side begins among the tokens that it was cut from.
 pub data Excerpt { start: Size, change: Change } where start + change.before.size <= 1 << 56
@@ -14,9 +18,31 @@ pub data Excerpt { start: Size, change: Change } where start + change.before.siz
 pub fn Excerpt.new(tokens: [Text], span: Span, edited: [Text]) -> Excerpt {
   proved require span.is_in(tokens)
 
-  Span { start, end } = surroundings(tokens, span)
+  Span { start, end } = surroundings(tokens, with_call(tokens, span, edited) else span)
   after = tokens[start..span.start] + edited + tokens[span.end..end]
   Excerpt { start, change: Change { before: tokens[start..end], after } }
+}
+
+// If the edit only adds tokens among a call's arguments, returns the span with all of that call.
+fn with_call(tokens: [Text], span: Span, edited: [Text]) -> Span? {
+  proved require span.is_in(tokens)
+  claim if result is some(call) {
+    call.start <= span.start and span.end <= call.end <= tokens.size
+  }
+
+  point = span.start + try added_at(span.of(tokens), edited, nesting)
+  ahead = tokens[..point].last_items(call_reach)
+  opening = point - ahead.size + try innermost_open_bracket(ahead)
+  if tokens[opening] != "(" { return none }
+
+  var end = point, depth = 1
+  for token in tokens[point..].first_items(call_reach) {
+    if depth == 0 { break }
+    depth += nesting(token)
+    end += 1
+  }
+
+  Span { start: min(span.start, opening), end: max(span.end, end) }
 }
 
 // Returns the span with the rest of its first and last lines.

@@ -15,7 +15,23 @@ pub type Plan {
 }
   claim @steps.size == @changes.size
 
-pub fn Plan.new(changes: [Change], samples: Samples, effort: Size) -> Plan {
+pub fn Plan.of(changes: [Change], effort: Size) -> Plan {
+  claim result.changes == changes
+
+  var samples = Samples.of(changes)
+  by_lines = Plan(changes, samples, effort)
+
+  // A change whose lines don't explain it may make an edit that spans them. Long samples are slow
+  // to group, so only those changes are added.
+  had = samples.changes.size
+  for at, change in changes {
+    if by_lines.steps[at].is_empty() and samples.cut_up.has(at) { samples.add(at, change) }
+  }
+
+  if samples.changes.size == had { by_lines } else { Plan(changes, samples, effort) }
+}
+
+fn Plan.new(changes: [Change], samples: Samples, effort: Size) -> Plan {
   from changes
   claim result.changes == changes
 
