@@ -200,3 +200,30 @@ test "a line that adds an argument shows the call that began on an earlier one" 
 
   expect told(pairs) == Told { groups: [[], []], combined: [(0, 2), (1, 2)], leftovers: [2] }
 }
+
+test "a pattern is found though no change makes it just once, but not from one change" {
+  pairs: List<(Text, Text)> = [
+    ("g(old, old)", "g(new, new)"),
+    ("h(old) + old * old", "h(new) + new * new"),
+  ]
+  expect told(pairs) == Told { groups: [[]], combined: [(0, 2), (1, 3)] }
+  expect told(pairs[1..]) == Told { groups: [], leftovers: [0] }
+}
+
+test "a call's new name and its new argument stay one pattern" {
+  expect told([
+    ("old(a)", "new(a, ctx)"),
+    ("x = old(b)", "x = new(b, ctx)"),
+    ("return old(c)", "return new(c, ctx)"),
+    ("y = old(d)", "y = new(d)"),
+  ]) == Told { groups: [[0, 1, 2]], leftovers: [3] }
+}
+
+test "an edit to the wrong call doesn't become a pattern by standing beside right ones" {
+  expect told([
+    ("f(a)", "f(a, ctx)"),
+    ("x = f(b)", "x = f(b, ctx)"),
+    ("f(i) + pay(j)", "f(i, ctx) + pay(j, ctx)"),
+    ("pay(k) - f(f(m))", "pay(k, ctx) - f(f(m, ctx), ctx)"),
+  ]) == Told { groups: [[0, 1]], leftovers: [2, 3] }
+}

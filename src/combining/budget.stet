@@ -1,7 +1,5 @@
 // The work that may still be spent on a change, in units of about one token looked at.
 
-import ../pattern { Change }
-
 pub data Budget { left: Size }
 
 // An effort that's too large to multiply out is as good as no limit.
@@ -17,3 +15,12 @@ pub fn Budget.spend(edit self, work: Int) -> Bool {
   @left = max(@left - work, 0)
   @left > 0
 }
+
+// Sets aside up to `most` for a job that could use any amount.
+pub fn Budget.lend(edit self, most: Size) -> Budget {
+  share = Budget { left: min(most, @left) }
+  @left -= share.left
+  share
+}
+
+pub fn Budget.take_back(edit self, share: Budget) { @left = min(@left + share.left, 1 << 56) }

@@ -8,9 +8,10 @@ import ../holes { Span }
 import ../pattern { Change, Pattern, Tally }
 import ../summary { Group }
 import ../tokens { is_balanced }
+import ./budget { Budget }
 import ./rewrite { Calls, Rewrite }
-import ./samples { Samples }
-import ./search { steps_for }
+import ./samples { Origin, Samples }
+import ./search { direct_steps, steps_for }
 import ./widen { wider_forms }
 
 pub data Learned {
@@ -73,16 +74,23 @@ fn is_shown_twice(candidate: Learned, simpler: [Learned], samples: Samples, effo
   others = stand_ins(candidate.rewrite, simpler)
   var first_owner: Size? = none
   for at in candidate.samples {
-    owner = samples.owners[at]
+    Origin { owner, part_of } = samples.origins[at]
     if owner == first_owner or steps_for(samples.changes[at], others, effort) is not none {
       continue
     }
 
+    // `f(i, ctx) + pay(j, ctx)` adds the same tokens twice, but shows neither call's pattern alone.
+    if part_of is some(whole) and not candidate.makes(samples.changes[whole], effort) { continue }
     if first_owner is not none { return true }
     first_owner = owner
   }
 
   false
+}
+
+fn Learned.makes(self, change: Change, effort: Size) -> Bool {
+  var budget = Budget(change.reading(), effort)
+  direct_steps(change, @rewrite, edit budget) is not none
 }
 
 fn candidates(samples: Samples, effort: Size) -> List<Learned> {
@@ -91,7 +99,7 @@ fn candidates(samples: Samples, effort: Size) -> List<Learned> {
   groups = group_changes(samples.changes, effort).groups
   var named = Map<Tally, Set<Text>>()
   for group in groups {
-    is_shared = Set.of(group.occurrences.map(each => samples.owners[each.change])).size >= 2
+    is_shared = Set.of(group.occurrences.map(each => samples.origins[each.change].owner)).size >= 2
     if is_shared and called_in(group, samples).keys() is [some(name)] {
       named.get_or_insert(group.pattern.tokens().tally(), Set()).add(name)
     }

@@ -4,6 +4,7 @@ import ../calls { added_at }
 import ../holes { Span }
 import ../pattern { Change }
 import ../tokens { innermost_open_bracket, is_line_break, nesting }
+import ./window { Splice }
 
 // A line may be as long as a file, and no pattern is clearer for more context than this.
 const context_reach = 40
@@ -21,6 +22,20 @@ pub fn Excerpt.new(tokens: [Text], span: Span, edited: [Text]) -> Excerpt {
   Span { start, end } = surroundings(tokens, with_call(tokens, span, edited) else span)
   after = tokens[start..span.start] + edited + tokens[span.end..end]
   Excerpt { start, change: Change { before: tokens[start..end], after } }
+}
+
+// Shows each step among the tokens that the earlier ones left. It stops at one that doesn't fit.
+pub fn excerpts(before: [Text], steps: [Splice]) -> List<Excerpt> {
+  claim result.size <= steps.size
+
+  var tokens = copy before, shown = List<Excerpt>()
+  for step in steps {
+    if not step.span.is_in(tokens) { break }
+    shown.push(Excerpt(tokens, step.span, step.tokens))
+    tokens.replace_range(step.span.start, step.span.end, step.tokens)
+  }
+
+  shown
 }
 
 // If the edit only adds tokens among a call's arguments, returns the span with all of that call.

@@ -18,14 +18,14 @@ pub type Plan {
 pub fn Plan.of(changes: [Change], effort: Size) -> Plan {
   claim result.changes == changes
 
-  var samples = Samples.of(changes)
+  var samples = Samples.of(changes, effort)
   by_lines = Plan(changes, samples, effort)
 
   // A change whose lines don't explain it may make an edit that spans them. Long samples are slow
   // to group, so only those changes are added.
   had = samples.changes.size
   for at, change in changes {
-    if by_lines.steps[at].is_empty() and samples.cut_up.has(at) { samples.add(at, change) }
+    if by_lines.steps[at].is_empty() and samples.cut_up.has(at) { samples.add(at, change, effort) }
   }
 
   if samples.changes.size == had { by_lines } else { Plan(changes, samples, effort) }
@@ -39,7 +39,7 @@ fn Plan.new(changes: [Change], samples: Samples, effort: Size) -> Plan {
   var fitted = Map<Size, Size>()
   for each in learned {
     for at in each.samples {
-      owner = samples.owners[at]
+      owner = samples.origins[at].owner
       if changes.get(owner) == samples.changes[at] { fitted[owner] = each.rewrite.id() }
     }
   }

@@ -16,25 +16,32 @@ const long_line = 100
 // it's stuck, they get the effort for this many tokens, which is both sides of a long line.
 const detour_tokens = 2 * long_line
 
-data Search { change: read Change, rewrites: [read Rewrite], effort: Size }
+data Search { change: read Change, rewrites: [read Rewrite], for_detours: Size }
 
 // Returns none if the rewrites can't make the change, or `effort` runs out. Where several would do,
 // the earlier rewrite is used.
 pub fn steps_for(change: Change, rewrites: [read Rewrite], effort: Size) -> List<Splice>? {
   var budget = Budget(change.reading(), effort)
-  steps_within(change, rewrites, effort, edit budget)
+  steps_within(change, rewrites, Budget(detour_tokens, effort).left, edit budget)
 }
 
-pub fn steps_within(
+// The same with one rewrite, and no detours.
+pub fn direct_steps(change: Change, rewrite: Rewrite, edit budget: Budget) -> List<Splice>? {
+  var alone = List<read Rewrite>()
+  alone.push(rewrite)
+  steps_within(change, alone, 0, edit budget)
+}
+
+fn steps_within(
   change: Change,
   rewrites: [read Rewrite],
-  effort: Size,
+  for_detours: Size,
   edit budget: Budget,
 ) -> List<Splice>? {
   if change.before == change.after { return none }
 
   usable = try usable_for(change, rewrites)
-  search = Search { change, rewrites: usable, effort }
+  search = Search { change, rewrites: usable, for_detours }
   if search.run(0, edit budget) is some(steps) { return steps }
 
   // The steps for one line may have spoiled a place that goes on to the next.
@@ -97,15 +104,14 @@ fn Search.advance(
     if outcome is :found(steps) { return (end, steps) }
   }
 
-  var share = Budget { left: min(Budget(detour_tokens, @effort).left, budget.left) }
-  budget.left -= share.left
+  var share = budget.lend(@for_detours)
   for reach in reaches {
     var detours: Size = 1
     while share.spend(1) {
       (end, outcome) = @attempt(edit text, taken, reach, detours, edit share)
       match outcome {
         :found(steps) => {
-          budget.left += share.left
+          budget.take_back(share)
           return (end, steps)
         }
         :impossible => break
@@ -114,7 +120,7 @@ fn Search.advance(
     }
   }
 
-  budget.left += share.left
+  budget.take_back(share)
   none
 }
 

@@ -7,7 +7,7 @@ import ../pattern { Change }
 import ../steps { Step }
 import ../tighten { tightened }
 import ./learn { Learned, refit }
-import ./lines { Excerpt }
+import ./lines { Excerpt, excerpts }
 import ./window { Splice }
 
 // A step by the rewrite with this id, as a change of its own.
@@ -19,11 +19,9 @@ pub fn uses_in(change: Change, steps: [Splice]) -> List<Use> {
     return [Use { id: only.id, excerpt: Excerpt { start: 0, change } }]
   }
 
-  var tokens = copy change.before, used = List<Use>()
-  for step in steps {
-    if not step.span.is_in(tokens) { return [] }
-    used.push(Use { id: step.id, excerpt: Excerpt(tokens, step.span, step.tokens) })
-    tokens.replace_range(step.span.start, step.span.end, step.tokens)
+  var used = List<Use>()
+  for at, excerpt in take excerpts(change.before, steps) {
+    used.push(Use { id: steps[at].id, excerpt })
   }
 
   used
