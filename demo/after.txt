@@ -11,3 +11,6 @@ def test_refund(self):
     if load_cart(guest(), db):
         assert len(log) == 1
     return load_cart("cy")
+
+def test_guest(self):
+    assert load_cart(None, db) == load_cart(guest(), db)

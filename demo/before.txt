@@ -11,3 +11,6 @@ def test_refund(self):
     if load_cart(guest()):
         self.assertEqual(len(log), 1)
     return load_cart("cy")
+
+def test_guest(self):
+    self.assertEqual(load_cart(None), load_cart(guest()))

@@ -19,7 +19,7 @@ fn main() -> u8 {
   }
 
   edits = edits_between(io.read_text("{before}"), io.read_text("{after}"))
-  print_summary(condense(edits.changes, edits.unchanged), edits)
+  print_summary(edits)
   0
 }
 
@@ -57,10 +57,12 @@ fn Edits.add_change(edit self, removed: [diff.Row], added: [diff.Row]) {
 
 fn text_of(rows: [diff.Row]) -> Text { rows.map(row => row.text.utf8_lossy()).join("") }
 
-fn print_summary(summary: Summary, edits: Edits) {
+fn print_summary(edits: Edits) {
+  summary = condense(edits.changes, edits.unchanged, combining: true)
+  used_at = lines_by_group(summary, edits)
   for number, group in summary.groups {
-    lines = group.occurrences.map(each => "{edits.change_lines[each.change]}")
-    Console.print("{group.occurrences.size} times: {one_line(group.pattern.text())}")
+    lines = Set.of(used_at[number].sorted()).map(line => "{line}")
+    Console.print("{used_at[number].size} times: {one_line(group.pattern.text())}")
     Console.print("  at lines {lines.join(", ")}")
     for miss in summary.missed {
       if miss.group == number { Console.print("  missed at {describe(miss, edits)}") }
@@ -75,13 +77,31 @@ fn print_summary(summary: Summary, edits: Edits) {
   }
 }
 
+// Returns the line of each use of each pattern, alone or in a step.
+fn lines_by_group(summary: Summary, edits: Edits) -> List<List<Int>> {
+  var lines =
+    summary.groups.map(group => group.occurrences.map(each => edits.change_lines[each.change]))
+  for each in summary.combined {
+    var tokens = copy edits.changes[each.change].before
+    for step in each.steps {
+      lines[step.group].push(edits.change_lines[each.change] + line_breaks(tokens[..step.start]))
+      made = summary.groups[step.group].pattern.fill(step.fillings).after
+      tokens.replace_range(step.start, step.end, made)
+    }
+  }
+
+  lines
+}
+
+fn line_breaks(tokens: [Text]) -> Int { tokens.count(token => token == "\n") }
+
 fn describe(miss: Miss, edits: Edits) -> Text {
   (first_line, tokens) = match miss.source {
     :unchanged(at) => (edits.unchanged_lines[at], edits.unchanged[at][..])
     :change(at) => (edits.change_lines[at], edits.changes[at].after[..])
   }
 
-  line = first_line + tokens[..miss.start].count(token => token == "\n")
+  line = first_line + line_breaks(tokens[..miss.start])
   note = if miss.is_cut_short { " (cut short)" } else { "" }
   "line {line}: {one_line(tokens[miss.start..miss.end].join(""))}{note}"
 }
