@@ -100,7 +100,7 @@ fn Guesser.by_first_edit(edit self, part: Change, tally: Tally) -> List<Splice>?
 
   for run in unmoved_runs(part) {
     if @budget.left == 0 { return none }
-    guess = Change { before: part.before[..run.before], after: part.after[..run.after] }
+    guess = Change { before: copy part.before[..run.before], after: copy part.after[..run.after] }
     if @attempt(guess) is some(steps) { return steps }
   }
 
