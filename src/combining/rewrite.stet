@@ -64,7 +64,7 @@ pub fn Rewrite.sites(self, tokens: [Text], start: Size, edit budget: Budget) -> 
 
     var longer = List<Site>()
     for site in sites {
-      for end in @ends_of(at, tokens, site.span.end, edit budget) {
+      for end in @next_ends(site, tokens, edit budget) {
         if not budget.spend(at + 1) { return [] }
         pieces = site.pieces + [Span { start: site.span.end, end }]
         longer.push(Site { span: Span { start: site.span.start, end }, pieces })
@@ -78,12 +78,14 @@ pub fn Rewrite.sites(self, tokens: [Text], start: Size, edit budget: Budget) -> 
   sites
 }
 
-// Returns where a piece of the before side may end, if it begins at `start`.
-fn Rewrite.ends_of(self, at: Size, tokens: [Text], start: Size, edit budget: Budget) -> List<Size> {
-  proved require at < @effect.pattern.before.size and start <= tokens.size
+// Given a site for the first few pieces of the before side, returns where the next one may end.
+fn Rewrite.next_ends(self, site: Site, tokens: [Text], edit budget: Budget) -> List<Size> {
+  proved require site.pieces.size < @effect.pattern.before.size
+    and site.is_for(@effect.pattern.before[..site.pieces.size], tokens)
   claim budget.left <= old budget.left
-  claim every end in result { start <= end <= tokens.size }
+  claim every end in result { site.span.end <= end <= tokens.size }
 
+  (at, start) = (site.pieces.size, site.span.end)
   side = @effect.pattern.before
   hole = match side[at] {
     :token(token) => return if tokens.get(start) == token { [start + 1] } else { [] }
@@ -93,6 +95,10 @@ fn Rewrite.ends_of(self, at: Size, tokens: [Text], start: Size, edit budget: Bud
   rule = @rules[hole]
   if @contexts.has(hole) { return [start] }
   if not rule.may_start(side, at, tokens, start) { return [] }
+  if rule.is_repeated and side[..at].find(side[at]) is some(earlier) {
+    held = site.pieces[earlier].of(tokens)
+    return if tokens[start..].first_items(held.size) == held { [start + held.size] } else { [] }
+  }
 
   var ends = List<Size>(), next = rule.first_end(tokens, start), reached = start
   while next is some(end) {

@@ -40,6 +40,11 @@ test "a step keeps the argument rule" {
   expect made([swap], "eq ( a , b , eq ( c , d ) )") == ["eq ( a , b , eq ( d , c ) )"]
 }
 
+test "a repeated hole holds the same tokens each time" {
+  expect made([rewrite_of("$0 = $0 +", "$0 +=")], "a = b . c + 1 ; n = n + 1")
+    == ["a = b . c + 1 ; n += 1"]
+}
+
 test "a step keeps the call rule, though its call began on an earlier line" {
   awaited = rewrite_of("f ( $0 )", "f ( await $0 )", :only("f"))
   expect made([awaited], "f ( g ( a ) ) + f ( b )") == ["f ( g ( a ) ) + f ( await b )"]
