@@ -5,8 +5,8 @@
   could make all of that one's changes. Otherwise two stray swaps, in `pay(…)` and `send(…)`, would take
   the name off 600 swaps in `eq(…)`, and hide among them.
 - **May the two halves of an edit stand in for the whole?** A call that's edited over two lines, passed as
-  two changes, shows each half by itself. Here a half that names nothing and leaves a bracket unpaired, as
-  `) → .size()` does, is only a step in a change that leaves one unpaired too. Otherwise `len(a + b)` →
+  two changes, shows each half by itself. Here a half that names nothing and leaves a round bracket unpaired,
+  as `) → .size()` does, is only a step in a change that leaves one unpaired too. Otherwise `len(a + b)` →
   `a + b.size()` would pass in two steps. Other halves, such as `old( → new(` and `) → , ctx)`, do
   replace the whole, as the ticket's words ask.
 

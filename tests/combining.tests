@@ -227,3 +227,8 @@ test "an edit to the wrong call doesn't become a pattern by standing beside righ
     ("pay(k) - f(f(m))", "pay(k, ctx) - f(f(m, ctx), ctx)"),
   ]) == Told { groups: [[0, 1]], leftovers: [2, 3] }
 }
+
+test "the braces around a block may be added in two steps" {
+  pairs = ["a", "b"].map(name => ("if {name}\n  {name}++\n", "if {name} \{\n  {name}++\n}\n"))
+  expect told(pairs) == Told { groups: [[], []], combined: [(0, 2), (1, 2)] }
+}

@@ -69,8 +69,7 @@ fn usable_for(change: Change, rewrites: [read Rewrite]) -> List<read Rewrite>? {
 // The last line of a long call may show `) → .size()`. With `len( → `, that would get any operand
 // past its rule.
 fn is_half_an_edit(rewrite: Rewrite) -> Bool {
-  rewrite.tally.sum(((token, count)) => i128(nesting(token)) * count) != 0
-    and rewrite.pattern().is_vague()
+  rewrite.gain_of("(") != rewrite.gain_of(")") and rewrite.pattern().is_vague()
 }
 
 fn depth(tokens: [Text]) -> Int { tokens.sum(token => nesting(token)) }
