@@ -232,3 +232,12 @@ test "the braces around a block may be added in two steps" {
   pairs = ["a", "b"].map(name => ("if {name}\n  {name}++\n", "if {name} \{\n  {name}++\n}\n"))
   expect told(pairs) == Told { groups: [[], []], combined: [(0, 2), (1, 2)] }
 }
+
+test "an argument that's dropped twice from one call is left over" {
+  expect told([
+    ("f(a, ctx)", "f(a)"),
+    ("x = f(b, ctx)", "x = f(b)"),
+    ("f(c, ctx, ctx)", "f(c)"),
+    ("f(f(d, ctx), ctx)", "f(f(d))"),
+  ]) == Told { groups: [[0, 1]], combined: [(3, 2)], leftovers: [2] }
+}

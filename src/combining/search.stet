@@ -42,11 +42,27 @@ fn steps_within(
 
   usable = try usable_for(change, rewrites)
   search = Search { change, rewrites: usable, for_detours }
-  if search.run(0, edit budget) is some(steps) { return steps }
+  steps = search.run(0, edit budget) else {
+    // The steps for one line may have spoiled a place that goes on to the next.
+    if part_end(change.before, 0) == change.before.size { return none }
+    try search.run(change.before.size, edit budget)
+  }
 
-  // The steps for one line may have spoiled a place that goes on to the next.
-  if part_end(change.before, 0) == change.before.size { return none }
-  search.run(change.before.size, edit budget)
+  if usable.any(rewrite => deletes_twice(rewrite, steps)) { none } else { steps }
+}
+
+// A step that only deletes leaves no token to show where it has been, so `f(a, ctx, ctx)` → `f(a)`
+// is only caught here. Each line is a place of its own.
+fn deletes_twice(rewrite: Rewrite, steps: [Splice]) -> Bool {
+  for at in 1..steps.size {
+    (first, second) = (steps[at - 1].span, steps[at].span)
+    if steps[at - 1..at + 1].all(step => step.id == rewrite.id() and step.tokens.is_empty())
+        and second.start <= first.start <= second.end {
+      return not rewrite.pattern().tokens().before.any(token => is_line_break(token))
+    }
+  }
+
+  false
 }
 
 // Returns the rewrites that could be among the steps, or none if the change brings in or does away
