@@ -241,3 +241,11 @@ test "an argument that's dropped twice from one call is left over" {
     ("f(f(d, ctx), ctx)", "f(f(d))"),
   ]) == Told { groups: [[0, 1]], combined: [(3, 2)], leftovers: [2] }
 }
+
+test "a new name and a new argument stay one pattern though they're on different lines" {
+  expect told([
+    ("old(a,\n  b)\n", "new(a,\n  b, ctx)\n"),
+    ("x = old(\n  c,\n  d)\n", "x = new(\n  c,\n  d, ctx)\n"),
+    ("old(e)\n", "new(e)\n"),
+  ]) == Told { groups: [[0, 1]], leftovers: [2] }
+}

@@ -7,7 +7,6 @@ import ../fit { Matcher }
 import ../holes { Span }
 import ../pattern { Change, Pattern, Tally }
 import ../summary { Group }
-import ../tokens { is_balanced }
 import ./budget { Budget }
 import ./rewrite { Calls, Rewrite }
 import ./samples { Origin, Samples }
@@ -74,7 +73,7 @@ fn is_shown_twice(candidate: Learned, simpler: [Learned], samples: Samples, effo
   others = stand_ins(candidate.rewrite, simpler)
   var first_owner: Size? = none
   for at in candidate.samples {
-    Origin { owner, part_of } = samples.origins[at]
+    Origin { owner, part_of, .. } = samples.origins[at]
     if owner == first_owner or steps_for(samples.changes[at], others, effort) is not none {
       continue
     }
@@ -158,8 +157,9 @@ fn Learned.complexity(self, samples: Samples) -> (Bool, i128, Bool, Int) {
   proved require @is_from(samples)
 
   pattern = @wide.pattern
+  origins = @samples.map(at => samples.origins[at])
   (
-    not @samples.any(at => is_balanced(samples.changes[at].before)),
+    Set.of(origins.filter(each => not each.may_be_half).map(each => each.owner)).size < 2,
     @rewrite.tally.sum(((_, count)) => i128(count).abs()),
     pattern.is_vague(),
     pattern.before.size + pattern.after.size,

@@ -10,7 +10,7 @@ import ./window { Splice }
 const context_reach = 40
 
 // How far to look for the ends of a call. Otherwise each line of a long one would copy all of it.
-const call_reach = 500
+pub const call_reach = 500
 
 // `start` is where the change's before side begins among the tokens that it was cut from.
 pub data Excerpt { start: Size, change: Change } where start + change.before.size <= 1 << 56

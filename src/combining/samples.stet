@@ -1,13 +1,15 @@
 // Cuts changes into the small ones that patterns are learned from.
 
+import ../holes { Span }
 import ../pattern { Change }
-import ./lines { Excerpt, excerpts }
-import ./pairs { edited_lines }
+import ../tokens { is_balanced, nesting, partners }
+import ./lines { Excerpt, call_reach, excerpts }
+import ./pairs { Pair, edited_lines }
 import ./repeated { repeated_edit }
 
 // `owner` is the position of the change that a sample was cut from. If the sample is one of the
 // times that an edit is made there, `part_of` is the sample that has them all.
-pub data Origin { owner: Size, part_of: Size? = none }
+pub data Origin { owner: Size, may_be_half: Bool, part_of: Size? = none }
 
 pub type Samples {
   pub readonly changes: List<Change> = [],
@@ -26,34 +28,73 @@ pub fn Samples.of(changes: [Change], effort: Size) -> Samples {
     edited = edited_lines(change)
     if edited.size <= 1 {
       samples.add(owner, change, effort)
-      continue
-    }
-
-    samples.cut_up.add(owner)
-    for line in edited {
-      samples.add(
-        owner,
-        Excerpt(change.before, line.before, line.after.of(change.after)).change,
-        effort,
-      )
+    } else {
+      samples.add_lines(owner, change, edited, effort)
     }
   }
 
   samples
 }
 
-pub fn Samples.add(edit self, owner: Size, take change: Change, effort: Size) {
+// Two lines with the two ends of a call may each have half of one edit, such as its new name and
+// its new argument. So they're also taken together.
+fn Samples.add_lines(edit self, owner: Size, change: Change, edited: [Pair], effort: Size) {
+  proved require every line in edited { line.is_in(change) }
+
+  @cut_up.add(owner)
+  Change { before, after } = change
+  paired = partners(before, nesting)
+  var last_lines = Set<Pair>()
+  for line in edited {
+    last = closing_line(line, edited, paired)
+    alone = Excerpt(before, line.before, line.after.of(after)).change
+    @add(owner, alone, effort, may_be_half: last is not none or last_lines.has(line))
+    end = last else continue
+
+    last_lines.add(end)
+    together = Change {
+      before: copy before[line.before.start..end.before.end],
+      after: line.after.of(after) + before[line.before.end..end.before.start] + end.after.of(after),
+    }
+
+    @add(owner, together, effort)
+  }
+}
+
+// Returns the edited line that closes a bracket which this one leaves open.
+fn closing_line(line: Pair, edited: [Pair], paired: [Size?]) -> Pair? {
+  proved require line.before.start <= line.before.end <= paired.size
+  claim if result is some(last) { edited.has(last) and line.before.end <= last.before.start }
+
+  Span { start, end } = line.before
+  for partner in paired[start..end] {
+    at = partner else continue
+    last = edited.get(edited.partition_point(each => each.before.end <= at)) else continue
+    if end <= last.before.start <= at < end + call_reach { return last }
+  }
+
+  none
+}
+
+pub fn Samples.add(
+  edit self,
+  owner: Size,
+  take change: Change,
+  effort: Size,
+  may_be_half: Bool = false,
+) {
   parts = if repeated_edit(change, effort) is some(steps) {
     excerpts(change.before, steps)
   } else {
     []
   }
 
+  origin = Origin { owner, may_be_half: may_be_half or not is_balanced(change.before) }
   whole = @changes.size
   @changes.push(change)
-  @origins.push(Origin { owner })
+  @origins.push(origin)
   for part in take parts {
     @changes.push(part.change)
-    @origins.push(Origin { owner, part_of: whole })
+    @origins.push(Origin { ..origin, part_of: whole })
   }
 }
