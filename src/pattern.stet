@@ -45,8 +45,14 @@ pub fn Pattern.fill(self, fillings: [List<Text>]) -> Change {
   Change { before: fill_side(@before, fillings), after: fill_side(@after, fillings) }
 }
 
+internal fn Pattern.can_fill(self, fillings: [List<Text>]) -> Bool {
+  claim result == (@holes() <= fillings.size)
+
+  has_fillings(@before, fillings.size) and has_fillings(@after, fillings.size)
+}
+
 // Whether `count` fillings are enough for the holes among the pieces.
-internal fn has_fillings(pieces: [Piece], count: Size) -> Bool {
+fn has_fillings(pieces: [Piece], count: Size) -> Bool {
   claim result == (holes_in(pieces) <= count)
 
   pieces.all(piece => not (piece is :hole(hole) and hole >= count))

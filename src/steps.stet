@@ -1,6 +1,6 @@
 // The steps that a combined change is told in, and what it means to replay them.
 
-import ./pattern { Pattern, filled, has_fillings }
+import ./pattern { Pattern, filled }
 import ./summary { Group }
 
 // Applies the pattern of `groups[group]` at one place. The tokens from `start` up to `end`, as the
@@ -23,10 +23,7 @@ pub fn replay(groups: [Group], steps: [Step], before: [Text]) -> List<Text>? {
     invariant tokens == replayed(groups, steps[..done], before)
 
     pattern = (try groups.get(step.group)).pattern
-    count = step.fillings.size
-    if not has_fillings(pattern.before, count) or not has_fillings(pattern.after, count) {
-      return none
-    }
+    if not pattern.can_fill(step.fillings) { return none }
 
     place = pattern.fill(step.fillings)
     if not (step.start <= step.end <= tokens.size

@@ -71,7 +71,7 @@ pub spec fn times_placed(placements: [Placement?], pattern: Int) -> Int {
   placements.count(placement => placement is some(each) and each.pattern == pattern)
 }
 
-spec fn stands_for(pattern: Pattern, fillings: [List<Text>], change: Change) -> Bool {
+pub spec fn stands_for(pattern: Pattern, fillings: [List<Text>], change: Change) -> Bool {
   pattern.holes() <= fillings.size
     and filled(pattern.before, fillings) == change.before
     and filled(pattern.after, fillings) == change.after

@@ -192,6 +192,7 @@ fn many_arguments() {
     change_of("f({name}, {rest})", "g({rest}, {name})")
   })
 
+  run_combining("calls of 10,000 arguments", changes, summary => sizes(summary) == [2])
   run("calls of 10,000 arguments", changes, [changes[0].before], summary => {
     sizes(summary) == [2] and summary.missed.size == 1
   })

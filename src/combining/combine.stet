@@ -6,7 +6,9 @@ import ../fit { Matcher }
 import ../pattern { Change, Pattern }
 import ../pool { Pool }
 import ../steps { Step }
-import ../summary { Placement, Summary, are_rightly_placed, is_true_to, summarize, times_used }
+import ../summary {
+  Placement, Summary, are_rightly_placed, is_true_to, stands_for, summarize, times_used,
+}
 import ./learn { refit }
 import ./plan { Plan }
 import ./wording { Use, uses_in, worded }
@@ -42,11 +44,7 @@ fn listing(plan: Plan, used: [List<Use>]) -> List<Listed> {
   var listed = List<Listed>()
   for at, learned in plan.learned {
     id = learned.rewrite.id()
-    excerpts = used.flat_map(steps => {
-      steps.filter_map(each => if each.id == id { some(each.excerpt.change) } else { none })
-    })
-
-    listed.push(Listed { id, learned: at, matcher: worded(learned, excerpts, plan.effort) })
+    listed.push(Listed { id, learned: at, matcher: worded(learned, used, plan.effort) })
   }
 
   listed.sorted_by(each => each.id)
@@ -73,8 +71,10 @@ fn placements(
 
     [step] = steps else continue
     group = listed.find_where(each => each.id == step.id) else continue
-    spans = refit(listed[group].matcher, changes[at], plan.effort) else continue
-    placed[at] = Placement { pattern: group, fillings: Fit { change: at, spans }.fillings(changes) }
+    Listed { learned, matcher, .. } = listed[group]
+    known = plan.learned[learned].fitted.get(at)
+    fillings = fillings_for(matcher, changes[at], known, plan.effort) else continue
+    placed[at] = Placement { pattern: group, fillings }
     pool.remove(at)
   }
 
@@ -96,6 +96,23 @@ fn placements(
   }
 
   placed
+}
+
+// A long change may have proposed fillings that no search could find again within its effort.
+fn fillings_for(
+  matcher: Matcher,
+  change: Change,
+  known: read List<List<Text>>?,
+  effort: Size,
+) -> List<List<Text>>? {
+  claim if result is some(found) { stands_for(matcher.pattern, found, change) }
+
+  pattern = matcher.pattern
+  if known is some(fillings) and pattern.can_fill(fillings) and pattern.fill(fillings) == change {
+    return fillings
+  }
+
+  Fit { change: 0, spans: try refit(matcher, change, effort) }.fillings([change])
 }
 
 // Returns none if a step breaks a rule that its pattern only has as it's listed.

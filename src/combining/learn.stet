@@ -18,14 +18,17 @@ pub data Learned {
   wide: Matcher,
   rewrite: Rewrite,  // It has the wide pattern, and its id is the order that it was picked in.
   samples: List<Size>,
+
+  // The fillings of `shown`, for each change that's one of its samples as it stands.
+  fitted: Map<Size, List<List<Text>>>,
 }
 
 // Returns the simplest first.
-pub fn learn(samples: Samples, effort: Size) -> List<Learned> {
+pub fn learn(changes: [Change], samples: Samples, effort: Size) -> List<Learned> {
   claim every each in result { each.is_from(samples) }
 
   var learned = List<Learned>()
-  for candidate in take candidates(samples, effort) {
+  for candidate in take candidates(changes, samples, effort) {
     if is_shown_twice(candidate, learned, samples, effort) { learned.push(candidate) }
   }
 
@@ -92,7 +95,7 @@ fn Learned.makes(self, change: Change, effort: Size) -> Bool {
   direct_steps(change, @rewrite, edit budget) is not none
 }
 
-fn candidates(samples: Samples, effort: Size) -> List<Learned> {
+fn candidates(changes: [Change], samples: Samples, effort: Size) -> List<Learned> {
   claim every each in result { each.is_from(samples) }
 
   groups = group_changes(samples.changes, effort).groups
@@ -107,11 +110,18 @@ fn candidates(samples: Samples, effort: Size) -> List<Learned> {
   var found = List<Learned>()
   for id, group in groups {
     wide = widest(group, samples, effort) else continue
+    var fitted = Map<Size, List<List<Text>>>()
+    for each in group.occurrences {
+      owner = samples.origins[each.change].owner
+      if changes.get(owner) == samples.changes[each.change] { fitted[owner] = each.fillings }
+    }
+
     found.push(Learned {
       shown: group.pattern,
       rewrite: Rewrite(id, wide.pattern, calls_for(group, samples, named)),
       wide,
       samples: group.occurrences.map(each => each.change),
+      fitted,
     })
   }
 

@@ -2,7 +2,7 @@ import ../helpers { change }
 
 fn learned_from(pairs: [(Str, Str)]) -> List<Text> {
   changes = pairs.map(((before, after)) => change(before, after))
-  learn(Samples.of(changes, 2_000), 2_000).map(each => each.wide.pattern.text())
+  learn(changes, Samples.of(changes, 2_000), 2_000).map(each => each.wide.pattern.text())
 }
 
 test "a mixture of patterns isn't learned, though it's the commonest change" {

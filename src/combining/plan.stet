@@ -35,13 +35,10 @@ fn Plan.new(changes: [Change], samples: Samples, effort: Size) -> Plan {
   from changes
   claim result.changes == changes
 
-  learned = learn(samples, effort)
+  learned = learn(changes, samples, effort)
   var fitted = Map<Size, Size>()
   for each in learned {
-    for at in each.samples {
-      owner = samples.origins[at].owner
-      if changes.get(owner) == samples.changes[at] { fitted[owner] = each.rewrite.id() }
-    }
+    for change, _ in each.fitted { fitted[change] = each.rewrite.id() }
   }
 
   rewrites = rewrites_of(learned)

@@ -13,6 +13,6 @@ test "a pattern goes if larger ones can make its changes" {
 
   samples = Samples.of(changes, 2_000)
   plan = Plan(changes, samples, 2_000)
-  expect learn(samples, 2_000).size == 3 and plan.learned.size == 2
+  expect learn(changes, samples, 2_000).size == 3 and plan.learned.size == 2
   expect plan.steps.map(steps => steps.size) == [2, 2, 1, 1, 1, 1, 0]
 }

@@ -1,7 +1,7 @@
 // Retraces the steps in a summary, to tell which places in its changes were missed.
 
 import ../holes { Span, leading_context, trailing_context }
-import ../pattern { Change, Pattern, Piece, has_fillings }
+import ../pattern { Change, Pattern, Piece }
 import ../steps { Combined }
 import ../summary { Group, Occurrence, Summary, can_be_filled }
 import ../tokens { nesting }
@@ -83,7 +83,7 @@ fn site_of(pattern: Pattern, fillings: [List<Text>], start: Size, tokens: [Text]
     site.is_for(pattern.before, tokens) and pattern.holes() <= fillings.size
   }
 
-  if not has_fillings(pattern.before + pattern.after, fillings.size) { return none }
+  if not pattern.can_fill(fillings) { return none }
 
   var pieces = List<Span>(), end = start
   for piece in pattern.before {

@@ -27,12 +27,25 @@ pub fn uses_in(change: Change, steps: [Splice]) -> List<Use> {
   used
 }
 
-pub fn worded(learned: Learned, used: [Change], effort: Size) -> Matcher {
-  if Matcher.of(learned.shown) is some(shown)
-      and used.all(change => refit(shown, change, effort) is not none) {
-    return shown
+// `by_change` has each change's uses of all the patterns.
+pub fn worded(learned: Learned, by_change: [List<Use>], effort: Size) -> Matcher {
+  var used = List<Change>(), shown = Matcher.of(learned.shown)
+  for owner, steps in by_change {
+    for each in steps {
+      if each.id != learned.rewrite.id() { continue }
+      used.push(each.excerpt.change)
+      if not learned.fitted.has(owner)
+          and shown is some(narrow)
+          and refit(narrow, each.excerpt.change, effort) is none {
+        shown = none
+      }
+    }
   }
 
+  if shown is some(narrow) { narrow } else { widened(learned, used, effort) }
+}
+
+fn widened(learned: Learned, used: [Change], effort: Size) -> Matcher {
   var draft = Draft { pattern: learned.wide.pattern, fits: [] }
   for at, change in used {
     invariant draft.pattern == learned.wide.pattern and draft.is_sound(used)
