@@ -23,6 +23,10 @@ fn main() {
   long_receivers()
   long_call_cut_short()
   hunks()
+  five_substitutions(1)
+  five_substitutions(100)
+  whole_files_in_steps()
+  nested_steps()
 }
 
 fn run(input: Str, changes: [Change], unchanged: [List<Text>], is_right: fn(Summary) -> Bool) {
@@ -265,4 +269,64 @@ fn hunks() {
   })
 
   if time >= 10s { fail TooSlow { input } }
+}
+
+const substitutions: List<(Text, Text)> = [
+  ("self.at(@)", "this.at(@)"),
+  ("len(@)", "@.size()"),
+  ("put(@)", "put(@, ctx)"),
+  ("eq(#, @)", "eq(@, #)"),
+  ("old(@)", "new(@, db)"),
+]
+
+// Each line makes up to three of the substitutions, one inside another. One line in 200 has an
+// extra edit.
+fn five_substitutions(lines_each: Size) {
+  var rng = random.new(6)
+  lines = List.filled_by(30_000, n => {
+    var before = "v{n}", after = "v{n}"
+    for (was, now) in rng.sample(substitutions, 1 + rng.below(3)) {
+      before = was.replace("#", "{n}").replace("@", before)
+      after = now.replace("#", "{n}").replace("@", after)
+    }
+
+    ("x{n} = {before};", "x{if n % 200 == 99 { n - 1 } else { n }} = {after};")
+  })
+
+  run_combining(
+    "30,000 lines, {lines_each} to a change",
+    lines.chunks(lines_each).map(joined),
+    summary => { summary.groups.size == 5 and summary.leftovers.size == 150 },
+  )
+}
+
+// The last file has a broken operand on its last line.
+fn whole_files_in_steps() {
+  lines = List.filled_by<(Text, Text)>(15_000, n => match n % 3 {
+    0 => ("a{n} = self.b{n}", "a{n} = this.b{n}")
+    1 => ("c{n} = len(d{n})", "c{n} = d{n}.size()")
+    else => if n < 14_999 {
+      ("len(self.e{n})", "this.e{n}.size()")
+    } else {
+      ("len(a + b)", "a + b.size()")
+    }
+  })
+
+  run_combining("3 changes of 5,000 lines", lines.chunks(5_000).map(joined), summary => {
+    summary.groups.size == 2 and summary.combined.size == 2 and summary.leftovers == [2]
+  })
+}
+
+// The fillings of the deepest would be too large to list, and it runs out of effort.
+fn nested_steps() {
+  changes = [1, 1, 20, 10_000].map(depth => {
+    change_of(
+      "f(".repeat(depth) + "a" + ")".repeat(depth),
+      "f(".repeat(depth) + "a" + ", ctx)".repeat(depth),
+    )
+  })
+
+  run_combining("steps 10,000 deep", changes, summary => {
+    summary.combined.map(each => each.steps.size) == [20] and summary.leftovers == [3]
+  })
 }

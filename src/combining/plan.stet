@@ -47,8 +47,10 @@ fn Plan.new(changes: [Change], samples: Samples, effort: Size) -> Plan {
     in_one_step(changes[at], id)
   })
 
+  had = learned.size
   var plan = Plan { changes, effort, learned, steps }
   plan.drop_needless()
+  if plan.learned.size < had { plan.retry_leftovers() }
   plan
 }
 
@@ -65,6 +67,16 @@ pub fn Plan.drop(edit self, at: Size) {
   rewrites = rewrites_of(@learned)
   for change in @users(dropped.rewrite.id()) {
     @steps[change] = steps_for(@changes[change], rewrites, @effort) else []
+  }
+}
+
+// Effort that went on needless patterns mustn't keep a change from the ones that are listed.
+fn Plan.retry_leftovers(edit self) {
+  claim @changes == old @changes
+
+  rewrites = rewrites_of(@learned)
+  for at, change in @changes {
+    if @steps[at].is_empty() { @steps[at] = steps_for(change, rewrites, @effort) else [] }
   }
 }
 

@@ -13,6 +13,10 @@ import ./rewrite { Rewrite }
 import ./search { direct_steps }
 import ./window { Splice }
 
+// About what it takes, for each token, to index runs and to work out a guess's patterns.
+const cost_to_index = 8
+const cost_to_propose = 100
+
 data Guesser { change: read Change, budget: Budget, tried: Set<Pattern> = Set() }
 
 // Returns a step for each time, or none unless there are two or more.
@@ -64,11 +68,11 @@ fn Guesser.with_tally(edit self, part: Change, tally: Tally) -> List<Splice>? {
   lost = try Size.of(tally.sum(((_, count)) => max(-i128(count), 0)))
   gained = try Size.of(tally.sum(((_, count)) => max(i128(count), 0)))
   for carried in 0..min(before.size - lost, after.size - gained) {
-    if not @budget.spend(part.reading()) { return none }
+    if not @budget.spend(cost_to_index * part.reading()) { return none }
 
     (was, now) = (lost + carried, gained + carried)
-    outcomes = runs_by_weight(part.after, after, now)
-    for weight, sources in runs_by_weight(part.before, before, was) {
+    outcomes = @runs_by_weight(part.after, after, now)
+    for weight, sources in @runs_by_weight(part.before, before, was) {
       for source in sources {
         for outcome in outcomes.get(weight +% gain) else continue {
           guess = Change { before: source.of(part.before), after: outcome.of(part.after) }
@@ -107,9 +111,6 @@ fn Guesser.by_first_edit(edit self, part: Change, tally: Tally) -> List<Splice>?
   none
 }
 
-// About what it takes, for each token, to work out the patterns that a guess may stand for.
-const cost_to_propose = 100
-
 fn Guesser.attempt(edit self, guess: Change) -> List<Splice>? {
   if not @budget.spend(cost_to_propose * guess.reading()) { return none }
 
@@ -144,7 +145,12 @@ fn Weights.sums(edit self, tokens: [Text]) -> List<u64> {
 }
 
 // Returns the runs of one size, leaving out any that's like the last of its weight.
-fn runs_by_weight(tokens: [Text], sums: [u64], size: Size) -> Map<u64, List<Span>> {
+fn Guesser.runs_by_weight(
+  edit self,
+  tokens: [Text],
+  sums: [u64],
+  size: Size,
+) -> Map<u64, List<Span>> {
   proved require sums.size == tokens.size + 1
   claim are_runs(result, tokens)
 
@@ -154,6 +160,7 @@ fn runs_by_weight(tokens: [Text], sums: [u64], size: Size) -> Map<u64, List<Span
 
     run = Span { start: end - size, end }
     edit alike = runs.get_or_insert(sums[end] -% sums[run.start], [])
+    if not alike.is_empty() and not @budget.spend(size) { break }
     if not (alike.last() is some(last) and last.of(tokens) == run.of(tokens)) { alike.push(run) }
   }
 

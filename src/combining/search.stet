@@ -13,7 +13,7 @@ import ./window { Outcome, Splice, Window }
 const long_line = 100
 
 // Trying detours takes exponential time, and a slip makes the search try them all. So wherever
-// it's stuck, they get the effort for this many tokens, which is both sides of a long line.
+// it's stuck, they get half of what's left, and no more than the effort for this many tokens.
 const detour_tokens = 2 * long_line
 
 data Search { change: read Change, rewrites: [read Rewrite], for_detours: Size }
@@ -119,7 +119,7 @@ fn Search.advance(
     if outcome is :found(steps) { return (end, steps) }
   }
 
-  var share = budget.lend(@for_detours)
+  var share = budget.lend(min(@for_detours, budget.left / 2))
   for reach in reaches {
     var detours: Size = 1
     while share.spend(1) {
