@@ -1,11 +1,12 @@
 // This file is only here for its proofs. The package's users can't import it.
 import ./src/pattern { Change, Piece, filled }
-import ./src/summary { Group, is_faithful }
+import ./src/steps { Step, replayed }
+import ./src/summary { Group, carries_every_hole, is_faithful, stands_for_all }
 
 // The harm that a reviewer fears: they read only the pattern, and one of its changes brings in a
 // token, or takes one away, that the pattern never showed them.
 pub proof fn nothing_hides(group: Group, changes: [Change], at: Size, token: Text) {
-  require is_faithful(group, changes), at < group.occurrences.size
+  require stands_for_all(group, changes), at < group.occurrences.size
 
   spec change = changes[group.occurrences[at].change]
 
@@ -19,6 +20,33 @@ pub proof fn nothing_hides(group: Group, changes: [Change], at: Size, token: Tex
 
   where_tokens_come_from(group.pattern.before, group.occurrences[at].fillings, token)
   where_tokens_come_from(group.pattern.after, group.occurrences[at].fillings, token)
+}
+
+// The same harm for a combined change, whose after side is what its steps replay to.
+pub proof fn nothing_hides_in_steps(groups: [Group], steps: [Step], before: [Text], token: Text) {
+  require every group in groups { carries_every_hole(group.pattern) }
+
+  spec after = replayed(groups, steps, before)
+
+  claim if after.has(token) and not before.has(token) {
+    any step in steps {
+      groups.get(step.group) is some(group) and group.pattern.after.has(:token(token))
+    }
+  }
+
+  claim if before.has(token) and not after.has(token) {
+    any step in steps {
+      groups.get(step.group) is some(group) and group.pattern.before.has(:token(token))
+    }
+  }
+
+  if steps.last() is some(last) {
+    nothing_hides_in_steps(groups, steps[..steps.size - 1], before, token)
+    if groups.get(last.group) is some(used) {
+      where_tokens_come_from(used.pattern.before, last.fillings, token)
+      where_tokens_come_from(used.pattern.after, last.fillings, token)
+    }
+  }
 }
 
 proof fn where_tokens_come_from(pieces: [Piece], fillings: [List<Text>], token: Text) {

@@ -123,7 +123,17 @@ internal fn Summary.combine(edit self, changes: [Change], take steps: List<List<
   proved require is_true_to(self, changes) and steps.size == changes.size
   claim is_true_to(self, changes) and @groups == old @groups
 
-  for at in @leftovers.take() {
+  unplaced = @leftovers.take()
+  prove every at in unplaced { times_listed(old self, at) > 0 }
+  for done, at in unplaced {
+    invariant @groups == old @groups and steps.size == changes.size
+    invariant every change: Int {
+      times_listed(self, change) + unplaced[done..].count(each => each == change)
+        == Int(0 <= change < changes.size)
+    }
+
+    invariant every each in @combined { is_made_in_steps(each, @groups, changes) }
+
     found = steps[at].take()
     if not found.is_empty() and replay(@groups, found, changes[at].before) == changes[at].after {
       @combined.push(Combined { change: at, steps: found })

@@ -18,6 +18,7 @@ pub data Learned {
   wide: Matcher,
   rewrite: Rewrite,  // It has the wide pattern, and its id is the order that it was picked in.
   samples: List<Size>,
+  may_be_half: Bool,  // Fewer than two changes show it as a whole edit.
 
   // The fillings of `shown`, for each change that's one of its samples as it stands.
   fitted: Map<Size, List<List<Text>>>,
@@ -109,10 +110,13 @@ fn candidates(changes: [Change], samples: Samples, effort: Size) -> List<Learned
 
   var found = List<Learned>()
   for id, group in groups {
+    invariant every each in found { each.is_from(samples) }
+
     wide = widest(group, samples, effort) else continue
-    var fitted = Map<Size, List<List<Text>>>()
+    var fitted = Map<Size, List<List<Text>>>(), whole_in = Set<Size>()
     for each in group.occurrences {
-      owner = samples.origins[each.change].owner
+      Origin { owner, may_be_half, .. } = samples.origins[each.change]
+      if not may_be_half { whole_in.add(owner) }
       if changes.get(owner) == samples.changes[each.change] { fitted[owner] = each.fillings }
     }
 
@@ -121,11 +125,12 @@ fn candidates(changes: [Change], samples: Samples, effort: Size) -> List<Learned
       rewrite: Rewrite(id, wide.pattern, calls_for(group, samples, named)),
       wide,
       samples: group.occurrences.map(each => each.change),
+      may_be_half: whole_in.size < 2,
       fitted,
     })
   }
 
-  found.sorted_by(each => each.complexity(samples))
+  found.sorted_by(each => each.complexity())
 }
 
 fn widest(group: Group, samples: Samples, effort: Size) -> Matcher? {
@@ -161,17 +166,10 @@ fn calls_for(group: Group, samples: Samples, named: Map<Tally, Set<Text>>) -> Ca
   :all_but(Set.of(taken.keys().filter(name => not called.has(name))))
 }
 
-// A mixture edits more tokens than its parts do. But a pattern that's only seen beside an unpaired
-// bracket may be half of an edit, so the whole goes ahead of it.
-fn Learned.complexity(self, samples: Samples) -> (Bool, i128, Bool, Int) {
-  proved require @is_from(samples)
-
+// A mixture edits more tokens than its parts do, and so comes after them. But a whole edit comes
+// ahead of its halves.
+fn Learned.complexity(self) -> (Bool, i128, Bool, Int) {
   pattern = @wide.pattern
-  origins = @samples.map(at => samples.origins[at])
-  (
-    Set.of(origins.filter(each => not each.may_be_half).map(each => each.owner)).size < 2,
-    @rewrite.tally.sum(((_, count)) => i128(count).abs()),
-    pattern.is_vague(),
-    pattern.before.size + pattern.after.size,
-  )
+  edited = @rewrite.tally.sum(((_, count)) => i128(count).abs())
+  (@may_be_half, edited, pattern.is_vague(), pattern.before.size + pattern.after.size)
 }

@@ -44,7 +44,11 @@ pub fn Marked.replace(edit self, span: Span, take other: Marked) {
 pub data Site { span: Span, pieces: List<Span> }
 
 pub spec fn Site.is_for(self, side: [Piece], tokens: [Text]) -> Bool {
-  @span.is_in(tokens) and @pieces.size == side.size and every span in @pieces { span.is_in(tokens) }
+  @pieces.size == side.size and @is_within(tokens.size)
+}
+
+pub spec fn Site.is_within(self, size: Int) -> Bool {
+  @span.start <= @span.end <= size and every span in @pieces { span.start <= span.end <= size }
 }
 
 // A pattern, and what it keeps. For each piece of the after side, `origins` has the piece of the
@@ -75,10 +79,14 @@ pub fn Effect.new(id: Size, take pattern: Pattern) -> Effect {
   // A piece that goes from one place and comes in at another has only moved.
   var gone = Map<Piece, List<Size>>()
   for at, piece in reverse pattern.before {
+    invariant are_below(gone, pattern.before.size)
+
     if not is_kept[at] { gone.get_or_insert(piece, []).push(at) }
   }
 
   for at, piece in pattern.after {
+    invariant are_below(gone, pattern.before.size)
+
     if origins[at] is none and gone.get_or_insert(piece, []).pop() is some(origin) {
       origins[at] = origin
       is_kept[origin] = true
@@ -88,13 +96,23 @@ pub fn Effect.new(id: Size, take pattern: Pattern) -> Effect {
   Effect { id, pattern, origins, is_kept }
 }
 
+spec fn are_below(positions: Map<Piece, List<Size>>, limit: Int) -> Bool {
+  every _, each in positions {
+    every at in each { at < limit }
+  }
+}
+
 // Puts the after side in place of the before side at a site. Returns where the after side is.
 pub fn Effect.apply(self, site: Site, edit text: Marked) -> Site {
   proved require site.is_for(@pattern.before, text.tokens)
-  claim result.is_for(@pattern.after, text.tokens)
+  claim result.is_for(@pattern.after, text.tokens) and result.span.start == site.span.start
+  claim text.tokens.size - result.span.end == old text.tokens.size - site.span.end
 
   var made = Marked([]), pieces = List<Span>()
   for at, piece in @pattern.after {
+    invariant pieces.size == at
+      and every each in pieces { each.start <= each.end <= made.tokens.size }
+
     end = made.tokens.size
     made.replace(Span { start: end, end }, @made_of(at, piece, site, text))
     pieces.push(Span { start: end, end: made.tokens.size })

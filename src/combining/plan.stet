@@ -33,7 +33,7 @@ pub fn Plan.of(changes: [Change], effort: Size) -> Plan {
 
 fn Plan.new(changes: [Change], samples: Samples, effort: Size) -> Plan {
   from changes
-  claim result.changes == changes
+  claim result.changes == changes and result.steps.size == changes.size
 
   learned = learn(changes, samples, effort)
   var fitted = Map<Size, Size>()

@@ -136,7 +136,13 @@ pub fn Rewrite.made_at(self, site: Site, tokens: [Text]) -> List<Text> {
 // none and leaves the text alone.
 pub fn Rewrite.step(self, site: Site, edit text: Marked) -> Span? {
   proved require site.is_for(@effect.pattern.before, text.tokens)
-  claim if result is some(span) { span.is_in(text.tokens) }
+  claim if result is some(span) {
+    span.is_in(text.tokens)
+      and span.start == site.span.start
+      and text.tokens.size - span.end == old text.tokens.size - site.span.end
+  } else {
+    text.tokens.size == old text.tokens.size
+  }
 
   if @removes_new_word(site, text) or @was_applied_at(site, text) { return none }
   if not @is_at_its_call(site, text.tokens) { return none }

@@ -94,11 +94,18 @@ fn depth(tokens: [Text]) -> Int { tokens.sum(token => nesting(token)) }
 fn Search.run(self, least: Size, edit budget: Budget) -> List<Splice>? {
   var text = Marked([]), steps = List<Splice>(), taken: Size = 0
   loop {
+    invariant @is_under_way(text, taken)
+    decreases @change.before.size - taken
+
     (end, found) = try @advance(edit text, taken, least, edit budget)
     steps.append(found)
     if end == @change.before.size { return steps }
     taken = end
   }
+}
+
+spec fn Search.is_under_way(self, text: Marked, taken: Int) -> Bool {
+  taken <= @change.before.size and text.tokens.size <= @change.after.size
 }
 
 // The text is what steps have made of the first `taken` tokens. This adds some more, and returns
@@ -110,19 +117,32 @@ fn Search.advance(
   least: Size,
   edit budget: Budget,
 ) -> (Size, List<Splice>)? {
+  proved require @is_under_way(text, taken)
+  claim never panics
+  claim terminates
+  claim if result is some((end, _)) {
+    @is_under_way(text, end) and (end > taken or end == @change.before.size)
+  }
+
   reaches = reaches_between(
     least,
     max(text.tokens.size, @change.before.size - part_end(@change.before, taken)),
   )
   for reach in reaches {
+    invariant @is_under_way(text, taken)
+
     (end, outcome) = @attempt(edit text, taken, reach, 0, edit budget)
     if outcome is :found(steps) { return (end, steps) }
   }
 
   var share = budget.lend(min(@for_detours, budget.left / 2))
   for reach in reaches {
-    var detours: Size = 1
-    while share.spend(1) {
+    invariant @is_under_way(text, taken)
+
+    for detours in 1..share.left {
+      invariant @is_under_way(text, taken)
+
+      if not share.spend(1) { break }
       (end, outcome) = @attempt(edit text, taken, reach, detours, edit share)
       match outcome {
         :found(steps) => {
@@ -130,7 +150,7 @@ fn Search.advance(
           return (end, steps)
         }
         :impossible => break
-        :unfinished => detours += 1
+        :unfinished => {}
       }
     }
   }
@@ -148,8 +168,14 @@ fn Search.attempt(
   detours: Size,
   edit budget: Budget,
 ) -> (Size, Outcome) {
+  proved require @is_under_way(text, taken)
+  claim never panics
+  claim terminates
+  claim @is_under_way(text, result.0) and (result.0 > taken or result.0 == @change.before.size)
+
   Change { before, after } = @change
-  end = part_end(before, part_end(before, taken) + reach - 1)
+  line_end = part_end(before, taken)
+  end = if reach == 0 { line_end } else { part_end(before, min(line_end + reach, before.size)) }
   if not budget.spend(end - taken) { return (end, :unfinished) }
 
   done = text.tokens.size
@@ -172,6 +198,8 @@ fn Search.attempt(
 fn reaches_between(least: Size, most: Size) -> List<Size> {
   var reaches: List<Size> = [least], reach = least
   while reach < most {
+    decreases most - reach
+
     reach = min(4 * reach + 32, most)
     reaches.push(reach)
   }
@@ -180,8 +208,10 @@ fn reaches_between(least: Size, most: Size) -> List<Size> {
 }
 
 // Returns where the line that goes on from `start` ends, or the next part of a long one.
-fn part_end(tokens: [Text], start: Int) -> Size {
-  for at in max(start, 0)..tokens.size {
+fn part_end(tokens: [Text], start: Size) -> Size {
+  claim result <= tokens.size and (result > start or result == tokens.size)
+
+  for at in start..tokens.size {
     if is_line_break(tokens[at]) or (at - start >= long_line and is_separator(tokens[at])) {
       return at + 1
     }

@@ -25,11 +25,10 @@ pub type Outcome = found(List<Splice>) | impossible | unfinished
 // make before it has to get further.
 data Progress { agreed: Size, furthest: Size, untouched: Size, detours: Size }
 
-// `agreed` is what the progress would be after the step.
-data Move { rewrite: Size, site: Site, agreed: Size, is_detour: Bool }
+data Move { rewrite: Size, site: Site, gets_further: Bool, is_detour: Bool }
 
-// The moves that are yet to be tried, with the best last.
-data Node { progress: Progress, moves: List<Move> }
+// The moves that are yet to be tried on a text of `size` tokens, with the best last.
+data Node { progress: Progress, size: Size, moves: List<Move> }
 
 // A move that has been made from a node, and what takes it back.
 data Branch { node: Node, splice: Splice, made: Span, was: Marked }
@@ -40,19 +39,33 @@ const cost_to_keep = 16
 // Leaves the text as the steps made it, or else as it was.
 pub fn Window.search(self, edit text: Marked, detours: Size, edit budget: Budget) -> Outcome {
   proved require @start <= min(text.tokens.size, @after.size)
+  claim never panics
+  claim terminates
+  claim budget.left <= old budget.left
+  claim if result is :found(_) {
+    text.tokens.size <= @after.size
+  } else {
+    text.tokens.size == old text.tokens.size
+  }
 
-  agreed = @start + common_prefix(text.tokens[@start..], @after[@start..])
+  agreed = @agreed_from(@start, text.tokens)
   first = Progress { agreed, furthest: agreed, untouched: text.tokens.size, detours }
   var node = @node(first, text.tokens, edit budget), path = List<Branch>()
   var seen = Set<(Progress, Marked)>(), needs_detours = false
   while not @is_done(node.progress, text.tokens) {
+    invariant node.size == text.tokens.size and @can_resume(node) and budget.left <= old budget.left
+    invariant leads_from(old text.tokens.size, path, node.size)
+    invariant every branch in path { @can_resume(branch.node) }
+    decreases (budget.left, path.size)
+
     if node.progress.detours == 0 { needs_detours = true }
     if budget.spend(1) and node.moves.pop() is some(move) {
       span = move.site.span
-      progress = node.progress.after(move, text.tokens.size - span.end, detours)
       was = text.part(span)
       made = @rewrites[move.rewrite].step(move.site, edit text) else continue
       splice = Splice { id: @rewrites[move.rewrite].id(), span, tokens: made.of(text.tokens) }
+      reached = @agreed_from(min(span.start, node.progress.agreed), text.tokens)
+      progress = node.progress.after(move, reached, text.tokens.size - made.end, detours)
       path.push(Branch { node, splice, made, was })
 
       // The same steps in another order lead to the same text.
@@ -62,7 +75,7 @@ pub fn Window.search(self, edit text: Marked, detours: Size, edit budget: Budget
       node = if is_new {
         @node(progress, text.tokens, edit budget)
       } else {
-        Node { progress, moves: [] }
+        Node { progress, size: text.tokens.size, moves: [] }
       }
     } else if take path.pop() is some(branch) {
       text.replace(branch.made, branch.was)
@@ -75,16 +88,25 @@ pub fn Window.search(self, edit text: Marked, detours: Size, edit budget: Budget
   :found(path.map(branch => branch.splice))
 }
 
+fn Window.agreed_from(self, start: Size, tokens: [Text]) -> Size {
+  proved require start <= min(tokens.size, @after.size)
+  claim result <= min(tokens.size, @after.size)
+
+  start + common_prefix(tokens[start..], @after[start..])
+}
+
 fn Window.is_done(self, progress: Progress, tokens: [Text]) -> Bool {
   progress.agreed == tokens.size and (not @is_last or tokens.size == @after.size)
 }
 
-fn Progress.after(self, move: Move, behind: Size, most_detours: Size) -> Progress {
+fn Progress.after(self, move: Move, agreed: Size, behind: Size, most_detours: Size) -> Progress {
+  proved require @detours > 0 or not move.is_detour
+
   Progress {
-    agreed: move.agreed,
-    furthest: max(@furthest, move.agreed),
+    agreed,
+    furthest: max(@furthest, agreed),
     untouched: min(@untouched, behind),
-    detours: if move.agreed > @furthest { most_detours } else { @detours - Int(move.is_detour) },
+    detours: if agreed > @furthest { most_detours } else { @detours - Int(move.is_detour) },
   }
 }
 
@@ -94,14 +116,24 @@ fn Progress.unsettled(self, size: Size) -> Span {
 }
 
 fn Window.node(self, progress: Progress, tokens: [Text], edit budget: Budget) -> Node {
+  proved require progress.agreed <= min(tokens.size, @after.size)
+  claim never panics
+  claim result.size == tokens.size and @can_resume(result) and budget.left <= old budget.left
+
   var moves = List<Move>()
-  if @is_done(progress, tokens) { return Node { progress, moves } }
+  if @is_done(progress, tokens) { return Node { progress, size: tokens.size, moves } }
 
   last_start = if progress.detours > 0 { tokens.size } else { progress.agreed }
   for number, rewrite in @rewrites {
+    invariant @can_make(moves, progress, tokens.size) and budget.left <= old budget.left
+
     for start in reverse @start..last_start + 1 {
+      invariant @can_make(moves, progress, tokens.size) and budget.left <= old budget.left
+
       if not budget.spend(1) { break }
       for site in take rewrite.sites(tokens, start, edit budget) {
+        invariant @can_make(moves, progress, tokens.size) and budget.left <= old budget.left
+
         if not budget.spend(cost_to_keep + site.span.size()) { break }
         move = @move(number, site, progress.agreed, tokens) else continue
         if progress.detours > 0 or not move.is_detour { moves.push(move) }
@@ -111,20 +143,26 @@ fn Window.node(self, progress: Progress, tokens: [Text], edit budget: Budget) ->
 
   moves.sort_by(move => move.rank(progress.agreed))
   moves.reverse()
-  Node { progress, moves }
+  Node { progress, size: tokens.size, moves }
 }
 
 // Moves that get further come first, and detours last, with the nearest ahead of the others.
 fn Move.rank(self, agreed: Size) -> (Int, Int) {
-  if @is_detour { (2, (@site.span.start - agreed).abs()) } else { (Int(@agreed <= agreed), 0) }
+  if @is_detour { (2, (@site.span.start - agreed).abs()) } else { (Int(not @gets_further), 0) }
 }
 
 // Returns none if the step would change nothing.
 fn Window.move(self, rewrite: Size, take site: Site, agreed: Size, tokens: [Text]) -> Move? {
+  proved require rewrite < @rewrites.size and agreed <= @after.size
+  proved require site.is_for(@rewrites[rewrite].effect.pattern.before, tokens)
+  claim if result is some(move) { move.rewrite == rewrite and move.site == old site }
+
   Span { start, end } = site.span
   made = @rewrites[rewrite].made_at(site, tokens)
   if made == tokens[start..end] { return none }
-  if start > agreed { return Move { rewrite, site, agreed, is_detour: true } }
+  if start > agreed {
+    return Move { rewrite, site, gets_further: false, is_detour: true }
+  }
 
   matched = common_prefix(made, @after[start..])
   var reached = start + matched
@@ -133,5 +171,28 @@ fn Window.move(self, rewrite: Size, take site: Site, agreed: Size, tokens: [Text
   // A step that gets no further may still put the right filling here, for another to edit.
   writes_wrong_token = made.get(matched) is some(token) and @rewrites[rewrite].gain_of(token) > 0
   is_direct = reached > agreed or (agreed < end and not writes_wrong_token)
-  Move { rewrite, site, agreed: reached, is_detour: not is_direct }
+  Move { rewrite, site, gets_further: reached > agreed, is_detour: not is_direct }
+}
+
+spec fn Window.can_resume(self, node: Node) -> Bool {
+  node.progress.agreed <= min(node.size, @after.size)
+    and @can_make(node.moves, node.progress, node.size)
+}
+
+spec fn Window.can_make(self, moves: [Move], progress: Progress, size: Int) -> Bool {
+  every move in moves {
+    move.rewrite < @rewrites.size
+      and move.site.pieces.size == @rewrites[move.rewrite].effect.pattern.before.size
+      and move.site.is_within(size)
+      and (progress.detours > 0 or not move.is_detour)
+  }
+}
+
+// Taking the branches back, from a text of `last` tokens, gives each node a text of its size again.
+spec fn leads_from(first: Int, path: [Branch], last: Int) -> Bool {
+  first == (if path.is_empty() { last } else { path[0].node.size }) and every at, branch in path {
+    size = if at + 1 < path.size { path[at + 1].node.size } else { last }
+    branch.made.start <= branch.made.end <= size
+      and size - (branch.made.end - branch.made.start) + branch.was.tokens.size == branch.node.size
+  }
 }
