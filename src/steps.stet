@@ -19,6 +19,7 @@ pub fn replay(groups: [Group], steps: [Step], before: [Text]) -> List<Text>? {
 
   var tokens = copy before
   for done, step in steps {
+    // The steps so far fit their places, and gave these tokens.
     invariant can_replay(groups, steps[..done], before)
     invariant tokens == replayed(groups, steps[..done], before)
 

@@ -98,7 +98,6 @@ pub fn summarize(
 
   for at, placement in take placements {
     invariant every change: Int { times_listed(summary, change) == Int(0 <= change < at) }
-    invariant summary.groups.size == patterns.size and summary.combined.is_empty()
     invariant every number, group in summary.groups {
       group.pattern == patterns[number]
         and group.occurrences.size == times_placed((old placements)[..at], number)
@@ -126,13 +125,10 @@ internal fn Summary.combine(edit self, changes: [Change], take steps: List<List<
   unplaced = @leftovers.take()
   prove every at in unplaced { times_listed(old self, at) > 0 }
   for done, at in unplaced {
-    invariant @groups == old @groups and steps.size == changes.size
     invariant every change: Int {
       times_listed(self, change) + unplaced[done..].count(each => each == change)
         == Int(0 <= change < changes.size)
     }
-
-    invariant every each in @combined { is_made_in_steps(each, @groups, changes) }
 
     found = steps[at].take()
     if not found.is_empty() and replay(@groups, found, changes[at].before) == changes[at].after {

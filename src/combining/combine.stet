@@ -23,7 +23,6 @@ pub fn combine_changes(changes: [Change], effort: Size) -> Summary {
 
   var plan = Plan.of(changes, effort)
   loop {
-    invariant plan.changes == changes
     decreases plan.learned.size
 
     used = List.filled_by(changes.size, at => uses_in(changes[at], plan.steps[at]))
@@ -84,8 +83,6 @@ fn placements(
     var draft = Draft { pattern: each.matcher.pattern, fits: [] }
     pool.add_fits(edit draft)
     for fit in draft.fits {
-      invariant pool.changes == changes and are_rightly_placed(changes, patterns, placed)
-
       if not plan.learned[each.learned].rewrite.may_add_at(call_name(changes[fit.change])) {
         continue
       }

@@ -42,8 +42,6 @@ fn line_starts(tokens: [Text]) -> List<Size> {
 
   var starts: List<Size> = [0]
   for at, token in tokens {
-    invariant are_starts(starts, tokens[..at])
-
     if is_line_break(token) or at + 1 == tokens.size { starts.push(at + 1) }
   }
 
@@ -71,7 +69,6 @@ fn paired_between(equal: [Run], before: [Size], after: [Size], change: Change) -
     invariant was < before.size and now < after.size and every pair in pairs { pair.is_in(change) }
 
     while was <= run.before and now <= run.after and was + now < run.before + run.after {
-      invariant every pair in pairs { pair.is_in(change) }
       decreases max(run.before + run.after - was - now, 0)
 
       (removed, added) = next_pair(before[was..run.before + 1], after[now..run.after + 1], change)

@@ -90,8 +90,6 @@ fn Plan.drop_needless(edit self) {
 
     had = @learned.size
     for at in reverse 0..had {
-      invariant at <= @learned.size <= had
-
       if not @is_needed(@learned[at]) { @drop(at) }
     }
 

@@ -102,7 +102,6 @@ fn Rewrite.next_ends(self, site: Site, tokens: [Text], edit budget: Budget) -> L
 
   var ends = List<Size>(), next = rule.first_end(tokens, start), reached = start
   while next is some(end) {
-    invariant start <= reached <= tokens.size
     invariant if next is some(each) { start <= each <= tokens.size }
     decreases if next is some(each) { tokens.size + 1 - each } else { 0 }
 

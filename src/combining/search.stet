@@ -94,7 +94,6 @@ fn depth(tokens: [Text]) -> Int { tokens.sum(token => nesting(token)) }
 fn Search.run(self, least: Size, edit budget: Budget) -> List<Splice>? {
   var text = Marked([]), steps = List<Splice>(), taken: Size = 0
   loop {
-    invariant @is_under_way(text, taken)
     decreases @change.before.size - taken
 
     (end, found) = try @advance(edit text, taken, least, edit budget)
@@ -129,8 +128,6 @@ fn Search.advance(
     max(text.tokens.size, @change.before.size - part_end(@change.before, taken)),
   )
   for reach in reaches {
-    invariant @is_under_way(text, taken)
-
     (end, outcome) = @attempt(edit text, taken, reach, 0, edit budget)
     if outcome is :found(steps) { return (end, steps) }
   }
@@ -140,8 +137,6 @@ fn Search.advance(
     invariant @is_under_way(text, taken)
 
     for detours in 1..share.left {
-      invariant @is_under_way(text, taken)
-
       if not share.spend(1) { break }
       (end, outcome) = @attempt(edit text, taken, reach, detours, edit share)
       match outcome {

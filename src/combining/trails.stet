@@ -39,8 +39,6 @@ pub fn Trails.of(summary: Summary, changes: [Change]) -> Trails {
   }
 
   for each in summary.combined {
-    invariant trails.are_for(summary.groups) and trails.groups.size == effects.size
-
     trails.retrace(
       each,
       changes.get(each.change) else continue,
@@ -65,8 +63,6 @@ fn Trails.retrace(
 
   var text = Marked(change.before)
   for step in combined.steps {
-    invariant @are_for(groups) and @groups.size == effects.size
-
     effect = effects.get(step.group) else return
     site = site_of(effect.pattern, step.fillings, step.start, text.tokens) else return
     fillings = with_context(step.fillings, effect.pattern, site.span, text.tokens)

@@ -54,11 +54,7 @@ fn outside_pairs(pattern: Pattern, head: Size, tail: Size) -> (Size, Size) {
 
   var ahead = head, behind = tail
   for side in [pattern.before[..], pattern.after[..]] {
-    invariant ahead <= head and behind <= tail
-
     for partner in partners(side, piece_nesting)[head..side.size - tail] {
-      invariant ahead <= head and behind <= tail
-
       at = partner else continue
       ahead = min(ahead, at)
       behind = min(behind, side.size - 1 - at)

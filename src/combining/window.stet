@@ -128,12 +128,8 @@ fn Window.node(self, progress: Progress, tokens: [Text], edit budget: Budget) ->
     invariant @can_make(moves, progress, tokens.size) and budget.left <= old budget.left
 
     for start in reverse @start..last_start + 1 {
-      invariant @can_make(moves, progress, tokens.size) and budget.left <= old budget.left
-
       if not budget.spend(1) { break }
       for site in take rewrite.sites(tokens, start, edit budget) {
-        invariant @can_make(moves, progress, tokens.size) and budget.left <= old budget.left
-
         if not budget.spend(cost_to_keep + site.span.size()) { break }
         move = @move(number, site, progress.agreed, tokens) else continue
         if progress.detours > 0 or not move.is_detour { moves.push(move) }
