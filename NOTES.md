@@ -4,11 +4,13 @@
 - **May a pattern that names nothing stand in for one that names its call?** Here it may not, though it
   could make all of that one's changes. Otherwise two stray swaps, in `pay(…)` and `send(…)`, would take
   the name off 600 swaps in `eq(…)`, and hide among them.
-- **May the two halves of an edit stand in for the whole?** A call that's edited over two lines, passed as
-  two changes, shows each half by itself. Here a half that names nothing and leaves a round bracket unpaired,
-  as `) → .size()` does, is only a step in a change that leaves one unpaired too. Otherwise `len(a + b)` →
-  `a + b.size()` would pass in two steps. Other halves, such as `old( → new(` and `) → , ctx)`, do
-  replace the whole, as the ticket's words ask.
+- **Is a pattern listed if the others can make all its changes but one?** Here it isn't, and that one is
+  left over. Otherwise a single slip would keep a mixture listed, and hide under it.
+- **May the two halves of an edit stand in for the whole?** A call that's edited on two lines shows each
+  half by itself. Here the whole is preferred. But if those lines are passed as separate changes, the
+  halves are needed, and `old( → new(` and `) → , ctx)` then replace the whole, as the ticket's words ask.
+  A half that names nothing and unpairs a round bracket, as `) → .size()` does, is only a step in a change
+  that unpairs one too. Otherwise `len(a + b)` → `a + b.size()` would pass in two steps.
 
 ## Rules that must always hold
 1. I see every change exactly once: under one pattern, as combined, or among the leftovers.
@@ -104,3 +106,16 @@
   missed after a token that it also follows in one of its changes. If its before side has nothing but
   holes, blanks, commas and semicolons, it's missed nowhere.
 - A place that two patterns fit is listed for each.
+
+### With combining
+- A call or a word has a majority if it does among the lines and changes that show a pattern by itself.
+  Steps in mixtures aren't counted. A pattern for the other calls takes no step at a call that has its own.
+- A line of a leftover can show a pattern, but doesn't use it. So a pattern goes if that leaves it with
+  fewer than two changes.
+- A step's rules are judged on the whole change as the earlier steps left it, so `len(p->q)` →
+  `p.q.size()` passes if `->` becomes `.` first.
+- A step may keep or move a word that an earlier one brought in, but not drop a copy of it.
+- An edit is also made twice if its tokens are added right beside the same ones from any earlier step, or
+  deleted twice in a row, as in `f(a, ctx, ctx)` → `f(a)`. Deleted lines are places of their own.
+- A pattern wrote a place if it brought in one of the place's own tokens. One that it only kept doesn't
+  count, so `get(a)` → `await get(a)` is missed for `get(«0») → get(«0», ctx)`.

@@ -30,7 +30,8 @@ once: last = len(names) - 2;
 missed: unchanged(1)
 ```
 
-demo/main.stet is a fuller program, which compares two versions of a file:
+demo/main.stet is a fuller program, which compares two versions of a file. It combines, and shows under
+each pattern the lines that use it:
 
     stet build demo/main.stet -o tmp/demo
     tmp/demo demo/before.txt demo/after.txt
@@ -38,11 +39,11 @@ demo/main.stet is a fuller program, which compares two versions of a file:
 ## What goes in and comes out
 | Name | What it is |
 |-|-|
-| `condense(changes, unchanged, effort)` | Returns a `Summary`. Only `changes` is required. |
+| `condense(changes, unchanged, effort, combining)` | Returns a `Summary`. Only `changes` is required. |
 | `Change { before, after }` | Two lists of tokens, from any lexer. Changes of a line or a statement group best. |
 | `tokenize(text)`, `change_of(before, after)` | A simple lexer that drops nothing, not even spaces. It knows nothing of strings or comments, and a run of signs is one token, so `x==-1` has no `==`. |
-| `Summary { groups, leftovers, missed }` | Groups come in the order they were picked. Leftovers are positions in `changes`. |
-| `Group { pattern, occurrences }` | A pattern, and two or more occurrences of it. |
+| `Summary { groups, leftovers, missed, combined }` | Groups come in the order they were picked. Leftovers are positions in `changes`. `combined` is empty without [combining](#combining). |
+| `Group { pattern, occurrences }` | A pattern, and two or more occurrences of it. With combining there may be fewer, as steps count too. |
 | `Occurrence { change, fillings }` | A position in `changes`, and the tokens in each hole there. |
 | `Pattern { before, after }` | Two lists of `:token(text)` and `:hole(number)`. `fill(fillings)` returns a Change. `text()` is for people, and `text(" ")` suits tokens that have no spaces among them. |
 | `Miss { group, source, start, end, is_cut_short }` | A run of tokens in `:unchanged(n)`, or in the after side of `:change(n)`, which may have missed something too. |
@@ -109,14 +110,76 @@ Large changes cost more, and `effort` doesn't limit the search for missed places
 each can take a minute. Many different patterns cost time too: 24,000 reordered import lists take over a
 minute.
 
+## Combining
+Substitutions often meet in one change. With `combining: true`, a change that no one pattern fits is told
+as steps of several, so five substitutions give five patterns, in lines or in hunks.
+
+```stet
+changes = [
+  change_of("x = self.a", "x = this.a"),
+  change_of("f(self)", "f(this)"),
+  change_of("n = len(a)", "n = a.size()"),
+  change_of("g(len(b.c), 1)", "g(b.c.size(), 1)"),
+  change_of("k = len(self.q)", "k = this.q.size()"),
+  change_of("m = len(self.p)", "m = this.p.size() - 1"),
+]
+
+summary = condense(changes, combining: true)
+for number, group in summary.groups {
+  Console.print("{group.pattern.text()} in {summary.changes_using(number)}")
+}
+
+Console.print("left over: {summary.leftovers}")
+```
+```text
+«0»len(«1»)«2» → «0»«1».size()«2» in [2, 3, 4]
+«0»self«1» → «0»this«1» in [0, 1, 4]
+left over: [5]
+```
+
+| Name | What it is |
+|-|-|
+| `Combined { change, steps }` | A position in `changes`, and steps that make it, in order. |
+| `Step { group, start, end, fillings }` | The tokens in `start..end`, as the earlier steps left them, are the pattern's before side with these fillings, and become its after side. The holes for what surrounds the edit are empty. |
+| `summary.replay(steps, before)` | The tokens that the steps give, or none if one doesn't fit. |
+| `summary.changes_using(group)` | Every change that uses a pattern, alone or in a step. |
+
+**Patterns.** A pattern needs two changes that show it by itself: it's their only edit, or the only edit on
+one of their lines, made once or more. No pattern is listed if the others can make all its changes, or all
+but one. A pattern writes out only what its steps share too.
+
+**Slips.** A change with any edit that no step makes is left over, whole. Each step keeps the operand,
+argument and call rules, judged in the whole change. No step replaces or removes a word that an earlier
+one brought in, and no edit is made twice at one place.
+
+**Missed places.** In a combined change, or one under a pattern, a place is missed if its pattern wasn't
+applied there, even if another edited inside it. What a pattern wrote isn't missed.
+
+**Limits**
+- A substitution that's never seen by itself gets no pattern of its own, though a mixture with it may.
+- A slip that two changes show by itself is a pattern too. If it's a mixture, such as `pay(self.a)` →
+  `pay(this.a, ctx)` and the same at `send`, right changes that it fits are listed under it.
+- An edit whose parts are alike is one edit made twice. So `a` → `"a"` is two steps that each add a quote,
+  and a change that adds just one is listed under that pattern.
+- Only words are kept from later steps, so `+` → `*` passes if `+ → -` and `- → *` are patterns.
+- `effort` bounds each search for a change's steps, and one that runs out is left over. That takes
+  something like a hundred steps inside one another, or patterns that name nothing and so fit anywhere.
+
+200 changes of 100 lines with two substitutions take about 1 s. Five substitutions in 30,000 changed lines
+take about 3 s as single lines, and 5 s in hunks of 100.
+
 ## What's proved, and what isn't
 **Proved** of `condense`, for any tokens and any `effort`:
 - It returns. It can't loop forever, and it can't panic unless Stet's `diff` library is at fault.
-- Every change is listed exactly once, under one pattern or among the leftovers.
-- Every pattern has at least two occurrences, and each of its holes is on both sides.
+- Every change is listed exactly once, under one pattern, as combined or among the leftovers.
+- At least two different changes use every pattern, and each of its holes is on both sides. Without
+  combining, nothing is combined, and every pattern has two occurrences.
 - An occurrence has a filling for every hole, and filling them in reproduces its change exactly.
-- So a token that's on just one side of a grouped change is written out on that side of its pattern, and
-  a pattern writes out at most half as many tokens as its changes have (proved.stet).
+- Replaying a combined change's steps on its before side gives its after side, token for token. This is
+  checked on every call, and a change whose steps failed the check would be left over.
+- So a token that's on just one side of a grouped or combined change is written out on that side of its
+  pattern, or of one of its steps' patterns. And a pattern with two occurrences writes out at most half as
+  many tokens as they have (proved.stet).
 - A miss's group and source exist, and `start..end` is a run of that source's tokens that isn't empty.
   A whole miss has every token of the pattern's before side, apart from blanks, commas, semicolons and
   `=`. One that's cut short runs to the end of its source, and has all of that side's words, of which
@@ -147,4 +210,8 @@ few guards and loops, which the first claim above rules out.
 - That a botched change doesn't join or split the right ones, on generated substitutions with slips
   planted among them, such as the wrong operand, comma or name.
 - That every group keeps the call rule, against a model that tries every point.
+- That combining finds the steps, gives each substitution one pattern, leaves slips over and lists each
+  forgotten place once, on generated refactorings whose answers are known. That each step keeps the rules
+  for its holes, against the model. The call rule for steps, the rules on words and on edits made twice,
+  and that two changes show each pattern, are tested by examples and by the slips in those refactorings.
 - What the tokenizer and `text()` return, and which tokens count as words.

@@ -249,3 +249,40 @@ test "a new name and a new argument stay one pattern though they're on different
     ("old(e)\n", "new(e)\n"),
   ]) == Told { groups: [[0, 1]], leftovers: [2] }
 }
+
+test "the example in README.md" {
+  summary = condense(
+    changes_of(with_rename([
+      ("n = len(a)", "n = a.size()"),
+      ("g(len(b.c), 1)", "g(b.c.size(), 1)"),
+      ("k = len(self.q)", "k = this.q.size()"),
+      ("m = len(self.p)", "m = this.p.size() - 1"),
+    ])),
+    combining: true,
+  )
+
+  expect summary.groups.map(group => group.pattern.text())
+    == ["«0»len(«1»)«2» → «0»«1».size()«2»", "«0»self«1» → «0»this«1»"]
+  expect summary.changes_using(0) == [2, 3, 4] and summary.changes_using(1) == [0, 1, 4]
+  expect summary.leftovers == [5]
+}
+
+test "a slip that only a mixture's pattern fits doesn't keep that pattern listed" {
+  expect told(with_rename([
+    ("k(a)", "k(a, ctx)"),
+    ("y = k(b)", "y = k(b, ctx)"),
+    ("k(self.a)", "k(this.a, ctx)"),
+    ("k(self.b)", "k(this.b, ctx)"),
+    ("pay(self.c)", "pay(this.c, ctx)"),
+  ])) == Told { groups: [[0, 1], [2, 3]], combined: [(4, 2), (5, 2)], leftovers: [6] }
+}
+
+test "stray swaps don't take the name off the ones that were meant" {
+  names = ["eq", "eq", "eq", "pay", "send"]
+  pairs = List.filled_by(5, at => ("{names[at]}({at}, v{at})", "{names[at]}(v{at}, {at})"))
+  expect told(pairs) == Told { groups: [[0, 1, 2], [3, 4]] }
+}
+
+test "a line that's added twice in a row is left over" {
+  expect told([("a\n", "a\nend\n"), ("b\n", "b\nend\n"), ("c\n", "c\nend\nend\n")]).leftovers == [2]
+}
