@@ -3,6 +3,8 @@ import ../helpers { pattern_of, words }
 // Applies a pattern at a place where each hole holds one token. A + marks a token that's new, and
 // a ' one that the pattern wrote out but kept.
 fn applied(before: Str, after: Str, line: Str, start: Size) -> Text {
+  require start + words(before).size <= words(line).size
+
   effect = Effect(7, pattern_of(before, after))
   size = effect.pattern.before.size
   pieces = List.filled_by(size, at => Span { start: start + at, end: start + at + 1 })
