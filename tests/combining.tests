@@ -1,30 +1,6 @@
 // Examples of changes that are told in steps, and of slips that aren't.
-import samechange { Step, condense, tokenize }
-import ./outcome { changes_of, described }
-
-// The changes under each pattern, sorted, and each combined change with its number of steps.
-data Told {
-  groups: List<List<Size>>,
-  combined: List<(Size, Size)> = [],
-  leftovers: List<Size> = [],
-  missed: List<Text> = [],
-}
-
-fn told(pairs: [(Text, Text)], lines: [Text] = [], combining: Bool = true) -> Told {
-  changes = changes_of(pairs)
-  unchanged = lines.map(line => tokenize(line))
-  summary = condense(changes, unchanged, combining: combining)
-  for each in summary.combined {
-    expect summary.replay(each.steps, changes[each.change].before) == changes[each.change].after
-  }
-
-  Told {
-    groups: summary.groups.map(group => group.occurrences.map(each => each.change)).sorted(),
-    combined: summary.combined.map(each => (each.change, each.steps.size)),
-    leftovers: summary.leftovers,
-    missed: summary.missed.map(miss => described(miss, changes, unchanged)),
-  }
-}
+import samechange { Step, condense }
+import ./outcome { Told, changes_of, told }
 
 fn patterns(pairs: [(Text, Text)]) -> List<Text> {
   condense(changes_of(pairs), combining: true).groups.map(group => group.pattern.text()).sorted()

@@ -39,6 +39,30 @@ pub fn described(miss: Miss, changes: [Change], unchanged: [List<Text>]) -> Text
   if miss.is_cut_short { text + "…" } else { text }
 }
 
+// The changes under each pattern, sorted, and each combined change with its number of steps.
+pub data Told {
+  groups: List<List<Size>>,
+  combined: List<(Size, Size)> = [],
+  leftovers: List<Size> = [],
+  missed: List<Text> = [],
+}
+
+pub fn told(pairs: [(Text, Text)], lines: [Text] = [], combining: Bool = true) -> Told {
+  changes = changes_of(pairs)
+  unchanged = lines.map(line => tokenize(line))
+  summary = condense(changes, unchanged, combining: combining)
+  for each in summary.combined {
+    expect summary.replay(each.steps, changes[each.change].before) == changes[each.change].after
+  }
+
+  Told {
+    groups: summary.groups.map(group => group.occurrences.map(each => each.change)).sorted(),
+    combined: summary.combined.map(each => (each.change, each.steps.size)),
+    leftovers: summary.leftovers,
+    missed: summary.missed.map(miss => described(miss, changes, unchanged)),
+  }
+}
+
 // Changes that are drawn from only a few forms often share tokens by chance. A pattern writes those
 // out, and then has other holes than it began with.
 pub fn few_of<T: Copy>(items: [T], edit rng: random.Rng) -> List<T> {
