@@ -38,6 +38,8 @@ const shapes: List<(Text, Text)> = [
   ("$0 $1 , $1 $2", "$0 c $1 $2"),
   ("a $0 b $1", "$1 ( $0 ) $0"),
   ("a ( $0 , $1 ) $2", "$0 b $1 $2"),
+  ("a ( $0 , $1 $2", "a ( $1 , $0 $2"),
+  ("( $0 $1 , $2 )", "( $0 $2 , $1 )"),
   ("$0 $1 . a $2", "$0 b ( $1 ) $2"),
   ("$0 b ( $1 ) $2", "$0 $1 . a $2"),
 ]

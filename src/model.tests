@@ -47,6 +47,7 @@ pub fn is_allowed(pattern: Pattern, way: Way) -> Bool {
   way.all((hole, held) => may_hold(pattern, hole, held))
     and has_whole_operands(pattern, pattern.before, way)
     and has_whole_operands(pattern, pattern.after, way)
+    and has_whole_arguments(pattern, way)
 }
 
 // The rules that look at a filling alone, and not at what's ahead of it.
@@ -122,6 +123,54 @@ fn holds_argument(pattern: Pattern, hole: Piece) -> Bool {
 
   false
 }
+
+// Inside brackets, what a hole beside a comma leaves out of its argument begins with a token that's
+// written out, blanks aside. The before side stands between `lead` and `trail`.
+pub fn has_whole_arguments(
+  pattern: Pattern,
+  way: Way,
+  lead: [Text] = [],
+  trail: [Text] = [],
+) -> Bool {
+  side = pattern.before
+  tokens = lead + spelled(side, way) + trail
+  starts = positions(side.size + 1).map(at => lead.size + spelled(side[..at], way).size)
+  written = positions(side.size).filter(at => side[at] is :token(_)).map(at => starts[at])
+  visible = positions(side.size).filter(at => not mark(side[at]).is_blank())
+  for nth in 2..visible.size {
+    row = visible[nth - 2..nth + 1]
+    if row.map(at => side[at]) is not [:hole(_), :token(","), :hole(_)] { continue }
+
+    comma = starts[row[1]]
+    if positions(comma).all(at => not opens(tokens[at]) or is_closed(tokens[at..comma])) {
+      continue
+    }
+
+    for (hole, step) in [(row[0], -1), (row[2], 1)] {
+      left_out = argument_beside(tokens, comma, step)
+        .filter(at => not (starts[hole] <= at < starts[hole + 1] or tokens[at].is_blank()))
+      next = left_out.first() else continue
+      if not (written.has(next) or surrounds_edit(pattern, side[hole])) { return false }
+    }
+  }
+
+  true
+}
+
+// Returns the positions in the argument behind a comma, or ahead of it if `step` is -1, with the
+// nearest first.
+fn argument_beside(tokens: [Text], comma: Int, step: Int) -> List<Int> {
+  all = positions(tokens.size)
+  onward = if step > 0 { copy all[comma + 1..] } else { all[..comma].reversed() }
+  size = positions(onward.size).find_where(n => {
+    open = step * depth(onward[..n + 1].map(at => Piece.token(tokens[at])))
+    open < 0 or (open == 0 and tokens[onward[n]] == ",")
+  })
+
+  onward[..size else onward.size]
+}
+
+fn positions(count: Int) -> List<Int> { List.filled_by(count, at => at) }
 
 pub fn holds_operand(pattern: Pattern, hole: Piece, purpose: Purpose = :grouping) -> Bool {
   for at, piece in pattern.before {

@@ -1,5 +1,8 @@
 // The argument rule: inside brackets, a hole beside the comma reaches the far edge of its argument.
-import ./outcome { Told, told }
+import random
+import samechange { condense }
+import ../src/drawn { one_of }
+import ./outcome { Blanks, Told, changes_of, few_of, tokens_of, told }
 
 const swaps: List<(Text, Text)> = [
   ("eq(1, a)", "eq(a, 1)"),
@@ -78,4 +81,74 @@ test "a swap of half an argument doesn't pass as a step" {
   ]
   expect told(swaps + longer_swaps + renames + mixtures)
     == Told { groups: [[0, 1, 2, 3, 4], [5, 6]], combined: [(7, 2)], leftovers: [8] }
+}
+
+// A is the argument ahead of the comma, and B is the one behind it. A slip leaves behind what's at
+// the @, which is the rest of its argument.
+table Edit   | before: Str | after: Str {
+  swap_start | "@A, B"     | "@B, A"
+  swap_end   | "A, B@"     | "B, A@"
+  wrap_start | "@A, B"     | "@str(A), B"
+  wrap_end   | "A, B@"     | "A, str(B)@"
+}
+
+// # stands for a number that no other part has.
+const arguments: List<Text> = ["v#", "#", "h#(x#, y#).z#", "a# + b#", "c#.d#"]
+const starts: List<Text> = ["s#.", "s# - ", "not ", "k#=", "s#(t#) * "]
+const ends: List<Text> = [".e#", " - e#", "[#]", "(e#, i#)", " if e# else 0"]
+
+fn numbered(forms: [Text], edit rng: random.Rng) -> Text {
+  one_of(forms, edit rng).replace("#", "{rng.next()}")
+}
+
+// Puts the edit at the @ of a line. It's a slip if it leaves a `rest` behind.
+fn Edit.made(self, line: Str, forms: [Text], rest: Str, edit rng: random.Rng) -> (Text, Text) {
+  (a, b) = (numbered(forms, edit rng), numbered(forms, edit rng))
+  sides = [@before, @after].map(side => {
+    line.replace("@", side.replace("@", rest).replace("A", a).replace("B", b))
+  })
+
+  (sides[0], sides[1])
+}
+
+fn Edit.rests(self) -> [Text] {
+  if @before.starts_with("@") { starts } else { ends }
+}
+
+test "edits to whole arguments share a pattern that no edit to part of one uses" (seed: u32) {
+  set_time_limit(120s)
+  var rng = random.new(seed)
+  chosen = one_of(Edit.all, edit rng)
+  (forms, rests) = (few_of(arguments, edit rng), few_of(chosen.rests(), edit rng))
+  lines = few_of<Text>(["eq(@)", "r# = eq(@);", "eq(@, m#)", "eq(@,\n"], edit rng)
+  right = List.filled_by(2 + rng.below(4), at => Size(at))
+  pairs = List.filled_by(right.size + 1 + rng.below(4), at => {
+    rest = if right.has(at) { "" } else { numbered(rests, edit rng) }
+    chosen.made(numbered(lines, edit rng), forms, rest, edit rng)
+  })
+
+  blanks = one_of(Blanks.all, edit rng)
+  forgotten = tokens_of(pairs[0].0, blanks)
+  summary = condense(changes_of(pairs, blanks), [forgotten], combining: rng.below(2) == 0)
+  expect summary.missed.any(miss => {
+    miss.source == :unchanged(0) and summary.changes_using(miss.group) == right
+  })
+}
+
+test "a step's argument is judged in the whole change, wherever its lines break" (seed: u32) {
+  set_time_limit(120s)
+  var rng = random.new(seed)
+  chosen = one_of([Edit.swap_start, Edit.swap_end], edit rng)
+  shown = ["@", "g(@)", "h[0, @, 1]"].map(line => chosen.made(line, ["v#"], "", edit rng))
+
+  [opening, gap] = List.filled_by(2, _ => one_of<Text>(["", "\n  "], edit rng)) else never
+  line = "self.f({opening}{"w, ".repeat(one_of([0, 1, 31, 32], edit rng))}@{gap})"
+  rest = gap + numbered(chosen.rests(), edit rng) + gap
+  mixtures = ["", rest[..]].map(left => {
+    (before, after) = chosen.made(line, arguments, left, edit rng)
+    (before, after.replace("self", "this"))
+  })
+
+  summary = condense(changes_of(renames + shown + mixtures), combining: true)
+  expect summary.combined.map(each => each.change) == [5] and summary.leftovers == [6]
 }

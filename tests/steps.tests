@@ -3,7 +3,8 @@ import random
 import samechange { Change, condense }
 import ../src/drawn { one_of }
 import ../src/model {
-  call_name, fits, gained, has_whole_operands, is_word, may_hold, spelled, way_of, written_out,
+  call_name, fits, gained, has_whole_arguments, has_whole_operands, is_word, may_hold, spelled,
+  way_of, written_out,
 }
 import ./families { Families, changes_of }
 
@@ -46,6 +47,7 @@ test "each change is listed once, and two changes use each pattern" (families: F
       expect way.all((hole, held) => may_hold(pattern, hole, held))
       expect has_whole_operands(pattern, pattern.before, way, ahead)
       expect has_whole_operands(pattern, pattern.after, way, ahead)
+      expect has_whole_arguments(pattern, way, ahead, behind)
       tokens = ahead + spelled(pattern.after, way) + behind
       brought_in += gained(written_out(pattern.before), written_out(pattern.after))
     }
