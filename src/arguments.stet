@@ -1,13 +1,16 @@
-// Gives calls with more arguments than their pattern has holes for a pattern of their own.
+// Sorts out the fits that break the argument rule. Calls with more arguments than their pattern has
+// holes for get a pattern of their own, and so do edits that stop partway through an argument.
 
 part proofs/arguments
 
 import ./draft { Draft, Fit, is_recut, replacing_keeps_right }
+import ./edges { Edges }
 import ./filling { covered, filled_join, held, other_spans_are_ignored, tokens_fill_as_themselves }
 import ./holes { Span, argument_holes, enclosed_holes }
 import ./operands { operand_holes }
 import ./pattern { Change, Piece }
 import ./runs { common_prefix }
+import ./tighten { Step, with_step }
 import ./tokens { nesting }
 
 // Returns a draft for each way that the fits spread their arguments over the holes. Every fit keeps
@@ -194,4 +197,35 @@ fn shared_gap(fits: [Fit], arguments: [List<Span>], nth: Size, changes: [Change]
   }
 
   first[..size]
+}
+
+// Returns a draft for each token that two or more fits stop short at, with that token written out.
+// Fits that stop at it outside brackets come along.
+pub fn by_stop(draft: Draft, changes: [Change]) -> List<Draft> {
+  proved require draft.is_ready(changes)
+  claim every each in result { each.is_sound(changes) }
+
+  edges = Edges.of(draft.pattern)
+  var stop_by_change = Map<Size, (Size, Text)>()
+  var places_by_stop = Map<(Size, Text), Map<Size, Size>>()
+  for fit in draft.fits {
+    invariant every key, places in places_by_stop {
+      Step { hole: key.0, token: key.1, places }.suits(draft.fits, changes)
+    }
+
+    change = changes[fit.change]
+    for stop in fit.stops(edges, draft.pattern, change) {
+      hole = fit.spans.find_where(span => span.start <= stop.at < span.end) else continue
+      key = (hole, change.before[stop.at])
+      places_by_stop.get_or_insert(key, Map())[fit.change] = stop.at
+      if stop.is_in_brackets { stop_by_change[fit.change] = key }
+    }
+  }
+
+  // A fit that stops short several times is mended one token at a time.
+  needed = Set.of(stop_by_change.values())
+  places_by_stop.retain((key, places) => needed.has(key) and places.size >= 2)
+  places_by_stop.map((key, places) => {
+    with_step(draft, Step { hole: key.0, token: key.1, places }, changes, :keep_operands)
+  })
 }

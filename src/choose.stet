@@ -2,7 +2,7 @@
 
 part proofs/choose
 
-import ./arguments { by_argument_count }
+import ./arguments { by_argument_count, by_stop }
 import ./calls { call_name }
 import ./draft { Draft, Fit }
 import ./holes { leading_context, trailing_context }
@@ -37,7 +37,7 @@ pub fn group_changes(changes: [Change], effort: Size) -> Summary {
     invariant pool.changes == changes and are_sound(offers.items(), changes)
 
     var draft = proposed
-    pool.add_fits(edit draft)
+    pool.add_fits(edit draft, :proposed)
     if draft.fits.size < 2 { continue }
     offers.push(Offer { saving: saving(draft, changes), rank, sortings, draft }, is_better)
   }
@@ -161,8 +161,15 @@ fn sorted_out(
   edit pool: Pool,
   changes: [Change],
 ) -> List<Draft> {
-  proved require offered.is_sound(changes) and tight.is_sound(changes) and pool.changes == changes
+  proved require offered.is_sound(changes) and tight.is_ready(changes) and pool.changes == changes
   claim pool.has_spent(old pool) and every each in result { each.is_sound(changes) }
+
+  // Fits that stop short are set apart first, so that they have no say in how the rest are worded.
+  short = tight.stopping_short(changes)
+  if not short.is_empty() {
+    offered.fits.retain(fit => not short.has(fit.change))
+    return [offered] + by_stop(tight, changes)
+  }
 
   judged = Set.of(tight.fits.map(fit => fit.change))
   offered.fits.retain(fit => not judged.has(fit.change))

@@ -2,6 +2,7 @@
 
 part proofs/draft
 
+import ./edges { Edges, Stop, are_allowed }
 import ./filling { covered, filled_alike, filled_cut, filled_join, held, is_numbered, reproduces }
 import ./holes { Rule, Span, loosest, rules_of, shape_rules_of }
 import ./pattern { Change, Pattern, Piece, filled, holes_in }
@@ -106,9 +107,36 @@ pub fn Draft.follows_rules(self, changes: [Change]) -> Bool {
   proved require @is_sound(changes)
 
   rules = rules_of(@pattern)
-  @fits.all(fit => fit.follows(@pattern, rules, changes))
+  @fits.all(fit => fit.follows(@pattern, rules, changes)) and @stopping_short(changes).is_empty()
 }
 
+// Returns the changes in which a hole has to reach the edge of its argument, and doesn't.
+pub fn Draft.stopping_short(self, changes: [Change]) -> Set<Size> {
+  proved require @is_sound(changes)
+
+  edges = Edges.of(@pattern)
+  short = @fits.filter(fit => not are_allowed(fit.stops(edges, @pattern, changes[fit.change])))
+  Set.of(short.map(fit => fit.change))
+}
+
+// Returns where the holes stop short of their arguments' edges.
+pub fn Fit.stops(self, edges: Edges, pattern: Pattern, change: Change) -> List<Stop> {
+  proved require pattern.holes() <= @spans.size and reproduces(pattern, @spans, change)
+  proved require edges.is_written.size == pattern.before.size
+  claim never panics
+  claim terminates
+
+  if edges.holes.is_empty() { return [] }
+
+  starts = @starts(pattern.before, proof_only(change.before))
+  pieces = List.filled_by(starts.size, at => {
+    Span { start: starts[at], end: starts.get(at + 1) else change.before.size }
+  })
+
+  edges.stops(pieces, change.before)
+}
+
+// It keeps a fit that only stops short of an edge, since writing out a token can mend that.
 pub fn Draft.drop_rule_breakers(edit self, changes: [Change]) {
   proved require @is_sound(changes)
   claim @is_sound(changes)

@@ -1,16 +1,17 @@
 // Decides whether a change is an occurrence of a pattern, by searching for fillings that give both
 // of its sides.
 
-import ./draft { renumbered }
+import ./draft { Fit, renumbered }
+import ./edges { Edges, Stage, are_allowed }
 import ./filling { held, is_numbered, other_spans_are_ignored, reproduces }
 import ./holes { Rule, Span, rules_of }
 import ./pattern { Change, Pattern, Piece, filled, holes_in }
 import ./runs { common_prefix }
 import ./summary { carries_every_hole }
 
-pub type Matcher { pub readonly pattern: Pattern, rules: List<Rule> }
+pub type Matcher { pub readonly pattern: Pattern, rules: List<Rule>, edges: Edges }
   claim is_numbered(@pattern.before) and carries_every_hole(@pattern)
-  claim @rules.size == @pattern.holes()
+  claim @rules.size == @pattern.holes() and @edges.is_written.size == @pattern.before.size
 
 // How far the search has come along one side, in the pattern and in the change.
 data Cursor { piece: Size = 0, token: Size = 0 }
@@ -41,11 +42,11 @@ spec fn Choice.can_resume(self, pattern: Pattern, change: Change, spans: [Span])
     and every end in @ends { @before.token <= end <= change.before.size }
 }
 
-pub fn Matcher.new(take pattern: Pattern) -> Matcher {
+pub fn Matcher.new(take pattern: Pattern, stage: Stage = :worded) -> Matcher {
   proved require is_numbered(pattern.before) and carries_every_hole(pattern)
   claim result.pattern == old pattern
 
-  Matcher { rules: rules_of(pattern), pattern }
+  Matcher { rules: rules_of(pattern), edges: Edges.of(pattern, stage), pattern }
 }
 
 // Takes any pattern, and numbers its holes in order. Returns none if one is on just one side.
@@ -94,7 +95,8 @@ pub fn Matcher.fit(self, change: Change, edit steps: Int) -> List<Span>? {
       ends = @ends_for(spans.size, before, after, change, edit steps)
       choices.push(Choice { hole: spans.size, before, after, ends })
     } else if agrees and before.token == change.before.size and after.token == change.after.size {
-      return spans
+      whole = Fit { change: 0, spans: copy spans }
+      if are_allowed(whole.stops(@edges, @pattern, change)) { return spans }
     }
 
     while choices.last() is some(choice) and choice.ends.is_empty() {

@@ -136,24 +136,34 @@ fn fit_to_call(edit rules: List<Rule>, pattern: Pattern) {
   }
 }
 
+// A hole's position on the before side. Its comma is ahead of it if `outward` is 1, and behind it
+// if that's -1.
+pub data ArgumentUse { piece: Size, outward: Int } where outward is -1 | 1
+
 // Returns the holes that have only a comma and blanks between them and another hole, on the before
-// side. A context hole isn't one of them, though its neighbor may be.
-pub fn argument_holes(pattern: Pattern) -> List<Size> {
-  claim every hole in result { hole < pattern.holes() }
+// side, in order. A context hole isn't one of them, though its neighbor may be.
+pub fn argument_uses(pattern: Pattern) -> List<ArgumentUse> {
+  claim every use in result { use.piece < pattern.before.size }
 
   side = pattern.before
-  var holes = Set<Size>()
-  for at, piece in side {
-    invariant every hole in holes { hole < holes_in(side) }
-
-    :hole(right) = piece else continue
-    if hole_before_comma(side[..at]) is some(left_at) and side[left_at] is :hole(left) {
-      holes.extend([left, right])
+  var found = List<ArgumentUse>()
+  for right, piece in side {
+    if piece is :hole(_) and hole_before_comma(side[..right]) is some(left) {
+      found.push(ArgumentUse { piece: left, outward: -1 })
+      found.push(ArgumentUse { piece: right, outward: 1 })
     }
   }
 
   contexts = [leading_context(pattern), trailing_context(pattern)]
-  holes.keys().filter(hole => not contexts.has(hole))
+  found.filter(use => side[use.piece] is :hole(hole) and not contexts.has(hole))
+}
+
+// The same holes, by their numbers. One may be there several times.
+pub fn argument_holes(pattern: Pattern) -> List<Size> {
+  claim every hole in result { hole < pattern.holes() }
+
+  argument_uses(pattern)
+    .filter_map(use => if pattern.before[use.piece] is :hole(hole) { some(hole) } else { none })
 }
 
 // If the pieces end with a hole, a comma and any blanks, returns the position of that hole.
@@ -166,7 +176,7 @@ pub fn hole_before_comma(pieces: [Piece]) -> Size? {
   if pieces[at] is :hole(_) { at } else { none }
 }
 
-fn is_not_blank(piece: Piece) -> Bool { not (piece is :token(token) and token.is_blank()) }
+pub fn is_not_blank(piece: Piece) -> Bool { not (piece is :token(token) and token.is_blank()) }
 
 // Returns the holes that stand between a pair of brackets.
 pub fn enclosed_holes(side: [Piece]) -> Set<Size> {

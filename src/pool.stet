@@ -2,6 +2,7 @@
 // those that it might fit.
 
 import ./draft { Draft, Fit }
+import ./edges { Stage }
 import ./fit { Matcher }
 import ./holes { rules_of }
 import ./index { Index, are_rising_below }
@@ -46,13 +47,13 @@ pub fn Pool.remove(edit self, change: Size) {
 }
 
 // Adds to a draft the other changes that its pattern fits.
-pub fn Pool.add_fits(edit self, edit draft: Draft) {
+pub fn Pool.add_fits(edit self, edit draft: Draft, stage: Stage = :worded) {
   proved require draft.is_sound(@changes)
   claim never panics
   claim @has_spent(old self) and draft.is_sound(@changes)
   claim (old self).has_added(old draft.fits, draft.fits)
 
-  matcher = Matcher(draft.pattern)
+  matcher = Matcher(draft.pattern, stage)
   known = Set.of(draft.fits.map(fit => fit.change))
   suspects = @suspects(draft.pattern)
   for nth, at in suspects {

@@ -58,7 +58,8 @@ test "a wrap of half an argument is left over" {
     ("f(i, j + 1)", "f(i, str(j) + 1)"),
   ]
 
-  expect told(pairs, [], each(false, true)) == Told { groups: [[0, 1, 2]], leftovers: [3] }
+  expect told(pairs, [], each(false, true))
+    == Told { groups: [[0, 1, 2]], leftovers: [3], missed: ["change 3: f(i, str(j) + 1)"] }
 }
 
 test "a hole may stop at a token that its pattern writes out" {
@@ -67,6 +68,22 @@ test "a hole may stop at a token that its pattern writes out" {
     ("eq(n, b.c.size())", "has_size(n, b.c)"),
   ]
   expect told(each(sizes, comprehensions), [], each(false, true)) == Told { groups: [[0, 1]] }
+}
+
+test "a slip doesn't split the changes that stop at one token, in brackets or outside them" {
+  other = each(
+    pair("f(n for i, j  in g)", "f(n for j, i  in g)"),
+    pair("for i, j in g:", "for j, i in g:"),
+  )
+
+  slip = pair("[y for p, q.r in h]", "[y for q, p.r in h]")
+  expect told([comprehensions[0], other, slip], [], each(false, true))
+    == Told { groups: [[0, 1]], leftovers: [2] }
+}
+
+test "changes that stop at one token are grouped apart from those that don't" {
+  slips = ["a", "b"].map(name => pair("eq({name}1, {name}2.{name})", "eq({name}2, {name}1.{name})"))
+  expect told(swaps + slips, [], each(false, true)).groups == [[0, 1, 2], [3, 4]]
 }
 
 test "a call that goes on to another line shares the pattern" {
