@@ -9,7 +9,7 @@ import ./pattern { Change, Pattern, Piece, filled, holes_in }
 import ./runs { common_prefix }
 import ./summary { carries_every_hole }
 
-pub type Matcher { pub readonly pattern: Pattern, rules: List<Rule>, edges: Edges }
+pub type Matcher { pub readonly pattern: Pattern, rules: List<Rule>, pub readonly edges: Edges }
   claim is_numbered(@pattern.before) and carries_every_hole(@pattern)
   claim @rules.size == @pattern.holes() and @edges.is_written.size == @pattern.before.size
 

@@ -100,6 +100,18 @@ test "a swap of half an argument doesn't pass as a step" {
     == Told { groups: [[0, 1, 2, 3, 4], [5, 6]], combined: [(7, 2)], leftovers: [8] }
 }
 
+test "a step keeps the rule for a comma that's only in its pattern as it's listed" {
+  pairs: List<(Text, Text)> = [
+    ("a, b", "a, str(b)"),
+    ("c, d;", "c, str(d);"),
+    ("f(self,\n g, h)", "f(this,\n g, str(h))"),
+    ("f(self,\n g, h + 2)", "f(this,\n g, str(h) + 2)"),
+  ]
+
+  expect told(renames + pairs)
+    == Told { groups: [[0, 1], [2, 3]], combined: [(4, 2)], leftovers: [5] }
+}
+
 // A is the argument ahead of the comma, and B is the one behind it. A slip leaves behind what's at
 // the @, which is the rest of its argument.
 table Edit   | before: Str | after: Str {

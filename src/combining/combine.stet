@@ -2,6 +2,7 @@
 
 import ../calls { call_name }
 import ../draft { Draft, Fit }
+import ../edges { are_allowed }
 import ../fit { Matcher }
 import ../pattern { Change, Pattern }
 import ../pool { Pool }
@@ -11,6 +12,7 @@ import ../summary {
 }
 import ./learn { refit }
 import ./plan { Plan }
+import ./trails { site_of }
 import ./wording { Use, uses_in, worded }
 
 // A group's pattern, as it's listed. `learned` is its position in the plan.
@@ -29,7 +31,9 @@ pub fn combine_changes(changes: [Change], effort: Size) -> Summary {
     listed = listing(plan, used)
     patterns = listed.map(each => each.matcher.pattern)
     var summary = summarize(changes, patterns, placements(plan, listed, proof_only(patterns)))
-    summary.combine(changes, used.map(each => steps_of(each, listed, effort) else []))
+    summary.combine(changes, List.filled_by(changes.size, at => {
+      steps_of(used[at], changes[at].before, listed, effort) else []
+    }))
 
     // A pattern loses the changes that another turns out to fit whole.
     plan.drop(listed[summary.find_rarely_used() else return summary].learned)
@@ -113,11 +117,18 @@ fn fillings_for(
 }
 
 // Returns none if a step breaks a rule that its pattern only has as it's listed.
-fn steps_of(used: [Use], listed: [Listed], effort: Size) -> List<Step>? {
-  var steps = List<Step>()
+fn steps_of(used: [Use], before: [Text], listed: [Listed], effort: Size) -> List<Step>? {
+  var steps = List<Step>(), tokens = copy before
   for each in used {
     group = try listed.find_where(other => other.id == each.id)
-    steps.push(try each.step(group, listed[group].matcher, effort))
+    matcher = listed[group].matcher
+    step = try each.step(group, matcher, effort)
+
+    // An excerpt may lack the bracket that its step is in, or the end of an argument.
+    site = try site_of(matcher.pattern, step.fillings, step.start, tokens)
+    if not are_allowed(matcher.edges.stops(site.pieces, tokens)) { return none }
+    tokens.replace_range(site.span.start, site.span.end, matcher.pattern.fill(step.fillings).after)
+    steps.push(step)
   }
 
   steps

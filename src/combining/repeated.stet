@@ -119,7 +119,7 @@ fn Guesser.attempt(edit self, guess: Change) -> List<Splice>? {
 
     // A wrong guess mustn't use up all that's left.
     var share = @budget.lend(@budget.left / 4)
-    found = direct_steps(@change, Rewrite(0, draft.pattern), edit share)
+    found = direct_steps(@change, Rewrite(0, draft.pattern, stage: :proposed), edit share)
     @budget.take_back(share)
     if found is not none { return found }
   }

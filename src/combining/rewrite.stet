@@ -1,6 +1,7 @@
 // Applies a pattern as a step, at any place that it fits, unless that would be a slip.
 
 import ../calls { call_name_in }
+import ../edges { Edges, Stage, are_allowed }
 import ../holes { Rule, Span, leading_context, rules_of, trailing_context }
 import ../pattern { Pattern, Piece, Tally }
 import ../runs { common_prefix }
@@ -17,21 +18,25 @@ pub type Rewrite {
   pub readonly tally: Tally,
   pub readonly words: List<Text>,
   rules: List<Rule>,
+  edges: Edges,
   contexts: List<Size?>,  // A step leaves these holes empty.
   calls: Calls,
 }
   claim @rules.size == @effect.pattern.holes()
+  claim @edges.is_written.size == @effect.pattern.before.size
 
 pub fn Rewrite.new(
   id: Size,
   take pattern: Pattern,
   take calls: Calls = :all_but(Set()),
+  stage: Stage = :worded,
 ) -> Rewrite {
   written = pattern.tokens()
   Rewrite {
     tally: written.tally(),
     words: (written.before + written.after).filter(token => is_word(token)),
     rules: rules_of(pattern),
+    edges: Edges.of(pattern, stage),
     contexts: [leading_context(pattern), trailing_context(pattern)],
     calls,
     effect: Effect(id, pattern),
@@ -132,8 +137,8 @@ pub fn Rewrite.made_at(self, site: Site, tokens: [Text]) -> List<Text> {
 }
 
 // Makes the step, and returns where it left the after side. If it would be a slip, this returns
-// none and leaves the text alone.
-pub fn Rewrite.step(self, site: Site, edit text: Marked) -> Span? {
+// none and leaves the text alone. `later` is the rest of the change, behind the text.
+pub fn Rewrite.step(self, site: Site, edit text: Marked, later: [Text]) -> Span? {
   proved require site.is_for(@effect.pattern.before, text.tokens)
   claim if result is some(span) {
     span.is_in(text.tokens)
@@ -145,6 +150,7 @@ pub fn Rewrite.step(self, site: Site, edit text: Marked) -> Span? {
 
   if @removes_new_word(site, text) or @was_applied_at(site, text) { return none }
   if not @is_at_its_call(site, text.tokens) { return none }
+  if not are_allowed(@edges.stops(site.pieces, text.tokens, later)) { return none }
 
   was = text.part(site.span)
   made = @effect.apply(site, edit text)

@@ -9,7 +9,7 @@ fn outcomes(rewrite: Rewrite, text: Marked) -> List<Marked> {
   for start in 0..=text.tokens.size {
     for site in rewrite.sites(text.tokens, start, edit budget) {
       var edited = copy text
-      if rewrite.step(site, edit edited) is none {
+      if rewrite.step(site, edit edited, []) is none {
         expect edited == text
       } else {
         found.push(edited)

@@ -175,12 +175,7 @@ fn Search.attempt(
 
   done = text.tokens.size
   text.replace(Span { start: done, end: done }, Marked(before[taken..end]))
-  window = Window {
-    rewrites: @rewrites,
-    after,
-    start: max(done - reach, 0),
-    is_last: end == before.size,
-  }
+  window = Window { rewrites: @rewrites, after, start: max(done - reach, 0), later: before[end..] }
 
   outcome = window.search(edit text, detours, edit budget)
   if outcome is not :found(_) {

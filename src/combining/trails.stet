@@ -74,7 +74,7 @@ fn Trails.retrace(
 }
 
 // Returns where the before side is, if it begins at `start` and has these fillings.
-fn site_of(pattern: Pattern, fillings: [List<Text>], start: Size, tokens: [Text]) -> Site? {
+pub fn site_of(pattern: Pattern, fillings: [List<Text>], start: Size, tokens: [Text]) -> Site? {
   claim if result is some(site) {
     site.is_for(pattern.before, tokens) and pattern.holes() <= fillings.size
   }

@@ -14,8 +14,8 @@ import ./rewrite { Rewrite }
 pub data Splice { id: Size, span: Span, tokens: List<Text> }
 
 // The text agrees with `after` up to `start`, and no step begins ahead of that. The steps have to
-// make it a start of `after`, or all of it if the window is the last.
-pub data Window { rewrites: [read Rewrite], after: [Text], start: Size, is_last: Bool }
+// make it a start of `after`, or all of it if the change has no `later` tokens.
+pub data Window { rewrites: [read Rewrite], after: [Text], start: Size, later: [Text] }
 
 // A search is unfinished if more detours, or a larger budget, might have found the steps.
 pub type Outcome = found(List<Splice>) | impossible | unfinished
@@ -62,7 +62,7 @@ pub fn Window.search(self, edit text: Marked, detours: Size, edit budget: Budget
     if budget.spend(1) and node.moves.pop() is some(move) {
       span = move.site.span
       was = text.part(span)
-      made = @rewrites[move.rewrite].step(move.site, edit text) else continue
+      made = @rewrites[move.rewrite].step(move.site, edit text, @later) else continue
       splice = Splice { id: @rewrites[move.rewrite].id(), span, tokens: made.of(text.tokens) }
       reached = @agreed_from(min(span.start, node.progress.agreed), text.tokens)
       progress = node.progress.after(move, reached, text.tokens.size - made.end, detours)
@@ -96,7 +96,7 @@ fn Window.agreed_from(self, start: Size, tokens: [Text]) -> Size {
 }
 
 fn Window.is_done(self, progress: Progress, tokens: [Text]) -> Bool {
-  progress.agreed == tokens.size and (not @is_last or tokens.size == @after.size)
+  progress.agreed == tokens.size and (not @later.is_empty() or tokens.size == @after.size)
 }
 
 fn Progress.after(self, move: Move, agreed: Size, behind: Size, most_detours: Size) -> Progress {
