@@ -2,7 +2,7 @@
 // comma reaches the far edge of its argument, or else a token that the pattern writes out.
 // Otherwise `eq(«0», «1»«2» → eq(«1», «0»«2»` would pass for `eq(a, b - c)` → `eq(b, a - c)`.
 
-import ./holes { ArgumentUse, Span, argument_uses, is_not_blank }
+import ./holes { ArgumentUse, Span, argument_uses, is_not_blank, piece_nesting }
 import ./pattern { Pattern, Piece }
 import ./tokens { nesting }
 
@@ -73,6 +73,18 @@ fn left_out(held: Span, outward: Int, tokens: [Text], later: [Text]) -> Int? {
   }
 
   none
+}
+
+// Returns the positions on the before side of the tokens that let holes stop short.
+pub fn written_stops(pattern: Pattern) -> List<Size> {
+  claim every at in result { at < pattern.before.size }
+
+  argument_uses(pattern).filter_map(hole => {
+    at = try token_beyond(hole, pattern.before)
+    piece = pattern.before[at]
+    is_edge = piece is :token(",") or piece_nesting(piece) == -hole.outward
+    if is_edge { none } else { some(at) }
+  })
 }
 
 // Returns where the next piece beyond a hole is, blanks aside, if it's a token.

@@ -112,6 +112,26 @@ test "a step keeps the rule for a comma that's only in its pattern as it's liste
     == Told { groups: [[0, 1], [2, 3]], combined: [(4, 2)], leftovers: [5] }
 }
 
+test "a step in brackets may stop at the token that its pattern's changes stop at" {
+  loops: List<(Text, Text)> = [
+    ("for k, v in d:", "for v, k in d:"),
+    ("for a, b in e:", "for b, a in e:"),
+  ]
+  gap = each(" ", "\n")
+  mixture = pair("g(n{gap}for i, j in(self))", "g(n{gap}for j, i in(this))")
+  expect told(renames + each(loops, comprehensions) + [mixture])
+    == Told { groups: [[0, 1], [2, 3]], combined: [(4, 2)] }
+}
+
+test "a step of whole arguments needn't have the token that changes outside brackets stop at" {
+  pairs: List<(Text, Text)> = [
+    ("a, b = f()", "b, a = f()"),
+    ("c, d = g", "d, c = g"),
+    ("h(self, i)", "h(i, this)"),
+  ]
+  expect told(renames + pairs) == Told { groups: [[0, 1], [2, 3]], combined: [(4, 2)] }
+}
+
 // A is the argument ahead of the comma, and B is the one behind it. A slip leaves behind what's at
 // the @, which is the rest of its argument.
 table Edit   | before: Str | after: Str {

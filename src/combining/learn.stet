@@ -2,6 +2,7 @@
 
 import ../calls { call_name }
 import ../choose { group_changes }
+import ../edges { written_stops }
 import ../filling { reproduces }
 import ../fit { Matcher }
 import ../holes { Span }
@@ -17,6 +18,11 @@ pub data Learned {
   shown: Pattern,  // It writes out all that its samples share.
   wide: Matcher,
   rewrite: Rewrite,  // It has the wide pattern, and its id is the order that it was picked in.
+
+  // Samples that are outside brackets fit a wide pattern without the tokens that their holes stop
+  // at, such as the `in` of `for k, v in d`. A step in brackets needs this form, which has them.
+  with_stops: Rewrite?,
+
   samples: List<Size>,
   may_be_half: Bool,  // Fewer than two changes show it as a whole edit.
 
@@ -54,7 +60,11 @@ pub fn stand_ins(rewrite: Rewrite, learned: [Learned]) -> List<read Rewrite> {
 
 pub fn rewrites_of(learned: [Learned]) -> List<read Rewrite> {
   var rewrites = List<read Rewrite>()
-  for each in learned { rewrites.push(each.rewrite) }
+  for each in learned {
+    rewrites.push(each.rewrite)
+    if each.with_stops is some(narrower) { rewrites.push(narrower) }
+  }
+
   rewrites
 }
 
@@ -112,7 +122,13 @@ fn candidates(changes: [Change], samples: Samples, effort: Size) -> List<Learned
   for id, group in groups {
     invariant every each in found { each.is_from(samples) }
 
-    wide = widest(group, samples, effort) else continue
+    stops = written_stops(group.pattern)
+    with_stops = if stops.is_empty() { none } else { widest(group, stops, samples, effort) }
+    wide = widest(group, [], samples, effort)
+      else with_stops
+      else Matcher.of(group.pattern)
+      else continue
+    calls = calls_for(group, samples, named)
     var fitted = Map<Size, List<List<Text>>>(), whole_in = Set<Size>()
     for each in group.occurrences {
       Origin { owner, may_be_half, .. } = samples.origins[each.change]
@@ -122,7 +138,12 @@ fn candidates(changes: [Change], samples: Samples, effort: Size) -> List<Learned
 
     found.push(Learned {
       shown: group.pattern,
-      rewrite: Rewrite(id, wide.pattern, calls_for(group, samples, named)),
+      rewrite: Rewrite(id, wide.pattern, calls),
+      with_stops: if with_stops is some(form) and form.pattern != wide.pattern {
+        Rewrite(id, form.pattern, calls)
+      } else {
+        none
+      },
       wide,
       samples: group.occurrences.map(each => each.change),
       may_be_half: whole_in.size < 2,
@@ -133,10 +154,11 @@ fn candidates(changes: [Change], samples: Samples, effort: Size) -> List<Learned
   found.sorted_by(each => each.complexity())
 }
 
-fn widest(group: Group, samples: Samples, effort: Size) -> Matcher? {
+fn widest(group: Group, stops: [Size], samples: Samples, effort: Size) -> Matcher? {
   proved require every each in group.occurrences { each.change < samples.changes.size }
+  proved require every at in stops { at < group.pattern.before.size }
 
-  for form in take wider_forms(group.pattern) {
+  for form in take wider_forms(group.pattern, stops) {
     matcher = Matcher.of(form) else continue
     if group.occurrences.all(
       each => refit(matcher, samples.changes[each.change], effort) is not none
@@ -145,7 +167,7 @@ fn widest(group: Group, samples: Samples, effort: Size) -> Matcher? {
     }
   }
 
-  Matcher.of(group.pattern)
+  none
 }
 
 fn called_in(group: Group, samples: Samples) -> Set<Text?> {

@@ -15,20 +15,26 @@ const trailing = Piece.hole((1 << 56) - 2)
 
 // Returns forms of the pattern that fit among any surroundings, with the widest first. The rules
 // for their holes may differ, so they needn't fit all of the pattern's changes.
-pub fn wider_forms(pattern: Pattern) -> List<Pattern> {
+// Each still writes out the tokens at the positions in `stops`.
+pub fn wider_forms(pattern: Pattern, stops: [Size] = []) -> List<Pattern> {
+  proved require every at in stops { at < pattern.before.size }
+
   (head, tail) = around_edit(pattern)
-  bare = middle(pattern, head, tail)
-  if not with_holes(bare, none).is_vague() { return [with_holes(bare, none), bare].map(in_context) }
+  kept = stops.map(at => pattern.before[at])
+  if not with_holes(middle(pattern, head, tail, []), []).is_vague() {
+    bare = middle(pattern, head, tail, stops)
+    return [with_holes(bare, kept), bare].map(in_context)
+  }
 
   // Without a name, its brackets are all that say where it applies.
   name = name_of(pattern, head, tail) else {
     (ahead, behind) = padding(pattern)
-    return [in_context(middle(pattern, ahead, behind))]
+    return [in_context(middle(pattern, ahead, behind, stops))]
   }
 
   name_end = name + 1 + Int(is_called(pattern.before, name))
-  named = middle(pattern, min(head, name), min(tail, pattern.before.size - name_end))
-  [with_receiver(with_holes(named, pattern.before[name])), named].map(in_context)
+  named = middle(pattern, min(head, name), min(tail, pattern.before.size - name_end), stops)
+  [with_receiver(with_holes(named, kept + [pattern.before[name]])), named].map(in_context)
 }
 
 // Returns how many pieces at the start and at the end of both sides only surround the edit.
@@ -64,11 +70,15 @@ fn outside_pairs(pattern: Pattern, head: Size, tail: Size) -> (Size, Size) {
   (ahead, behind)
 }
 
-// Leaves off up to `head` and `tail` pieces.
-fn middle(pattern: Pattern, head: Size, tail: Size) -> Pattern {
+// Leaves off up to `head` and `tail` pieces, but none of those at `stops`.
+fn middle(pattern: Pattern, head: Size, tail: Size, stops: [Size]) -> Pattern {
   proved require head + tail <= min(pattern.before.size, pattern.after.size)
+  proved require every at in stops { at < pattern.before.size }
 
-  (ahead, behind) = outside_pairs(pattern, head, tail)
+  first = stops.min() else pattern.before.size
+  last = stops.max() else -1
+  (ahead, behind) =
+    outside_pairs(pattern, min(head, first), min(tail, pattern.before.size - 1 - last))
   Pattern {
     before: pattern.before[ahead..pattern.before.size - behind],
     after: pattern.after[ahead..pattern.after.size - behind],
@@ -114,13 +124,13 @@ fn is_called(side: [Piece], name: Size) -> Bool {
   side.get(name + 1) is some(next) and piece_nesting(next) > 0
 }
 
-// Puts all that the pattern carries over in holes, apart from its name.
-fn with_holes(pattern: Pattern, name: Piece?) -> Pattern {
+// Puts all that the pattern carries over in holes, apart from the pieces that are `kept`.
+fn with_holes(pattern: Pattern, kept: [Piece]) -> Pattern {
   sketch = pattern.sketch()
   edited = Set.of(sketch.tally().map(((token, _)) => token).filter(token => is_word(token)))
   var taken = Taken {
-    before: fixed(pattern.before, sketch.before, edited, name),
-    after: fixed(pattern.after, sketch.after, edited, name),
+    before: fixed(pattern.before, sketch.before, edited, kept),
+    after: fixed(pattern.after, sketch.after, edited, kept),
   }
 
   // A dot at the end of a hole would hide an operand from its rule. But a call may have no
@@ -141,10 +151,10 @@ fn with_holes(pattern: Pattern, name: Piece?) -> Pattern {
   Pattern { before: before.filter_map(piece => piece), after: after.filter_map(piece => piece) }
 }
 
-fn fixed(side: [Piece], sketched: [Text], edited: Set<Text>, name: Piece?) -> List<Bool> {
+fn fixed(side: [Piece], sketched: [Text], edited: Set<Text>, kept: [Piece]) -> List<Bool> {
   proved require sketched.size == side.size
 
-  List.filled_by(side.size, at => side[at] == name or edited.has(sketched[at]))
+  List.filled_by(side.size, at => kept.has(side[at]) or edited.has(sketched[at]))
 }
 
 // Lets `await get(«0»)` stand for `await db.get(a)` too.

@@ -42,25 +42,30 @@ pub fn worded(learned: Learned, by_change: [List<Use>], effort: Size) -> Matcher
     }
   }
 
-  if shown is some(narrow) { narrow } else { widened(learned, used, effort) }
-}
-
-fn widened(learned: Learned, used: [Change], effort: Size) -> Matcher {
-  var draft = Draft { pattern: learned.wide.pattern, fits: [] }
-  for at, change in used {
-    invariant draft.pattern == learned.wide.pattern and draft.is_sound(used)
-    invariant every fit in draft.fits { fit.change < at }
-
-    if refit(learned.wide, change, effort) is some(spans) {
-      draft.fits.push(Fit { change: at, spans })
-    }
+  if shown is some(narrow) { return narrow }
+  if learned.with_stops is some(rewrite)
+      and Matcher.of(rewrite.pattern()) is some(form)
+      and used.all(change => refit(form, change, effort) is not none) {
+    return widened(form, used, effort)
   }
 
-  if draft.fits.size < 2 { return learned.wide }
+  widened(learned.wide, used, effort)
+}
+
+fn widened(wide: Matcher, used: [Change], effort: Size) -> Matcher {
+  var draft = Draft { pattern: wide.pattern, fits: [] }
+  for at, change in used {
+    invariant draft.pattern == wide.pattern and draft.is_sound(used)
+    invariant every fit in draft.fits { fit.change < at }
+
+    if refit(wide, change, effort) is some(spans) { draft.fits.push(Fit { change: at, spans }) }
+  }
+
+  if draft.fits.size < 2 { return wide }
 
   // Which name a pattern has was settled by the changes that show it, so steps can't outvote them.
   tight = tightened(draft, used, :keep_operands)
-  if tight.fits.size < draft.fits.size { learned.wide } else { Matcher(tight.pattern) }
+  if tight.fits.size < draft.fits.size { wide } else { Matcher(tight.pattern) }
 }
 
 // The step's place leaves out what only surrounds the edit.
