@@ -31,6 +31,16 @@ internal fn Change.tally(self) -> Tally {
   counts.map((token, count) => (token, count)).sorted()
 }
 
+// Whether the change only adds tokens, with no word among them.
+internal fn Change.only_adds_punctuation(self) -> Bool {
+  var kept: Size = 0
+  for token in @after {
+    if @before.get(kept) == token { kept += 1 } else if is_word(token) { return false }
+  }
+
+  kept == @before.size and kept < @after.size
+}
+
 // Holes are numbered from 0. A number that's used twice stands for the same tokens each time.
 pub type Piece = token(Text) | hole(Size)
 

@@ -24,7 +24,7 @@ test "signs that are always added together stay one pattern" {
     ("x = f(c, d)", "x = f(&c, &d)"),
     ("return f(e, g)", "return f(&e, &g)"),
     ("f(h, i)", "f(&h, i)"),
-  ]) == Told { groups: [[0, 1, 2]], leftovers: [3] }
+  ]) == Told { groups: [[0, 1, 2]], leftovers: [3], missed: ["change 3: f(&h, i)"] }
 }
 
 test "a sign that two changes add just once may be added any number of times" {
@@ -43,9 +43,10 @@ test "punctuation that's added at both ends is one edit, and half of it is a sli
   times = List.filled_by(rng.below(4), _ => Size(2 + rng.below(2)))
   lines = once + times.map(count => "mv" + " @".repeat(count)) + ["cat @"]
   slip = lines.size - 1
+  lacks_first = rng.below(2) == 0
   pairs = List.filled_by(lines.size, at => {
     name = "$v{at}"
-    half = one_of([quote + name, name + quote], edit rng)
+    half = if lacks_first { name + quote } else { quote + name }
     edited = if at == slip { half } else { quote + name + quote }
     (lines[at].replace("@", name), lines[at].replace("@", edited))
   })
@@ -54,7 +55,7 @@ test "punctuation that's added at both ends is one edit, and half of it is a sli
     groups: [List.filled_by(once.size, at => Size(at))],
     combined: List.filled_by(times.size, at => (Size(once.size + at), times[at])),
     leftovers: [slip],
-    missed: ["0: $"],
+    missed: if lacks_first { ["0: $", "change {slip}: $"] } else { ["0: $"] },
   }
 }
 

@@ -85,9 +85,13 @@ fn is_shown_twice(candidate: Learned, simpler: [Learned], samples: Samples, effo
   proved require candidate.is_from(samples)
 
   others = stand_ins(candidate.rewrite, simpler)
+
+  // Otherwise `a` → `"a"` would show a lone quote, twice. In a sketch, a hole is a word.
+  must_be_once = candidate.shown.sketch().only_adds_punctuation()
   var first_owner: Size? = none
   for at in candidate.samples {
     Origin { owner, part_of, .. } = samples.origins[at]
+    if must_be_once and part_of is not none { continue }
     if owner == first_owner or steps_for(samples.changes[at], others, effort) is not none {
       continue
     }
