@@ -33,6 +33,12 @@ test "a sign that two changes add just once may be added any number of times" {
     == Told { groups: [[0, 1]], combined: [(2, 2)] }
 }
 
+test "changes that add a sign several times don't outvote those that add it once" {
+  edited = [each("f(&a)", "h(&a)"), "g(&b)", "f(&c) + f(&d)", "f(&e) - f(&i) * f(&j)"]
+  expect told(edited.map(after => (after.replace("&", ""), "{after}")))
+    == Told { groups: [[0, 1]], combined: [(2, 2), (3, 3)] }
+}
+
 const quotes: List<Text> = [`"`, "'", "|", "**", `\"`]
 
 test "punctuation that's added at both ends is one edit, and half of it is a slip" (seed: u32) {

@@ -1,5 +1,6 @@
 // Cuts changes into the small ones that patterns are learned from.
 
+import ../choose { group_changes }
 import ../holes { Span }
 import ../pattern { Change }
 import ../tokens { is_balanced, nesting, partners }
@@ -15,10 +16,17 @@ pub type Samples {
   pub readonly changes: List<Change> = [],
   pub readonly origins: List<Origin> = [],
   pub readonly cut_up: Set<Size> = Set(),  // The changes that were taken a line at a time.
+
+  // Parts that only add punctuation. They show no pattern, and so may not become samples.
+  held_back: List<(Change, Origin)> = [],
 }
   claim @origins.size == @changes.size
   claim every origin in @origins {
     if origin.part_of is some(whole) { whole < @changes.size }
+  }
+
+  claim every part in @held_back {
+    if part.1.part_of is some(whole) { whole < @changes.size }
   }
 
 // Takes each edited line by itself, unless it's the only one in its change.
@@ -33,7 +41,30 @@ pub fn Samples.of(changes: [Change], effort: Size) -> Samples {
     }
   }
 
+  samples.admit_held_back(effort)
   samples
+}
+
+// Adds the parts that are grouped with two changes that make their edit just once, since they say
+// where else it goes. Any others could outvote the changes that do show a pattern.
+fn Samples.admit_held_back(edit self, effort: Size) {
+  if @held_back.is_empty() { return }
+
+  once =
+    List.filled_by(@changes.size, at => Size(at)).filter(at => @changes[at].only_adds_punctuation())
+  trial = @held_back.map(((change, _)) => change) + once.map(at => @changes[at])
+  var admitted = Set<Size>()
+  for group in group_changes(trial, effort).groups {
+    members = group.occurrences.map(each => each.change)
+    owners = members.filter_map(at => @origins[try once.get(at - @held_back.size)].owner)
+    if Set.of(owners).size >= 2 { admitted.extend(members) }
+  }
+
+  for at, (change, origin) in take replace(edit @held_back, []) {
+    if not admitted.has(at) { continue }
+    @changes.push(change)
+    @origins.push(origin)
+  }
 }
 
 // Two lines with the two ends of a call may each have half of one edit, such as its new name and
@@ -94,7 +125,12 @@ pub fn Samples.add(
   @changes.push(change)
   @origins.push(origin)
   for part in take parts {
-    @changes.push(part.change)
-    @origins.push(Origin { ..origin, part_of: whole })
+    part_origin = Origin { ..origin, part_of: whole }
+    if part.change.only_adds_punctuation() {
+      @held_back.push((part.change, part_origin))
+    } else {
+      @changes.push(part.change)
+      @origins.push(part_origin)
+    }
   }
 }
