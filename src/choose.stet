@@ -154,7 +154,8 @@ fn place(
 
 // Some fits of `tight`, which was made from `offered`, break its rules. Returns the drafts to offer
 // in its place: what tightening left out, and one for each number of arguments. A fit that breaks
-// the operand rule is in none of them.
+// the operand rule is in none of them. But if any fits stop short of an argument's edge, this only
+// sets those apart, so that they have no say in how the rest are worded.
 fn sorted_out(
   take offered: Draft,
   tight: Draft,
@@ -164,7 +165,6 @@ fn sorted_out(
   proved require offered.is_sound(changes) and tight.is_ready(changes) and pool.changes == changes
   claim pool.has_spent(old pool) and every each in result { each.is_sound(changes) }
 
-  // Fits that stop short are set apart first, so that they have no say in how the rest are worded.
   short = tight.stopping_short(changes)
   if not short.is_empty() {
     offered.fits.retain(fit => not short.has(fit.change))

@@ -4,7 +4,7 @@
 
 import ./holes { ArgumentUse, Span, argument_uses, is_not_blank, piece_nesting }
 import ./pattern { Pattern, Piece }
-import ./tokens { nesting }
+import ./tokens { innermost_open_bracket, nesting }
 
 pub type Edges {
   pub readonly holes: List<ArgumentUse>,  // Those that could stop short.
@@ -38,22 +38,18 @@ pub fn Edges.stops(self, pieces: [Span], tokens: [Text], later: [Text] = []) -> 
   claim never panics
   claim terminates
 
-  var stops = List<Stop>(), counted: Size = 0, open = 0
+  var stops = List<Stop>(), outside: Size = 0  // No bracket is open there.
   for hole in @holes {
     held = pieces[hole.piece]
     at = left_out(held, hole.outward, tokens, later) else continue
-    if @is_written.get(pieces.partition_point(span => span.end <= at)) == true
-        and at >= pieces[0].start {
-      continue
-    }
+    piece = pieces.partition_point(span => span.end <= at)
+    if @is_written.get(piece) == true and pieces[piece].start == at { continue }
 
     by_comma = if hole.outward > 0 { held.start } else { held.end }
-    while counted < by_comma and tokens.get(counted) is some(token) {
-      open = max(open + nesting(token), 0)
-      counted += 1
-    }
-
-    stops.push(Stop { at, is_in_brackets: open > 0 })
+    ahead = tokens.first_items(by_comma).last_items(max(by_comma - outside, 0))
+    is_in_brackets = innermost_open_bracket(ahead) is not none
+    if not is_in_brackets { outside = by_comma }
+    stops.push(Stop { at, is_in_brackets })
   }
 
   stops

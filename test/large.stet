@@ -15,6 +15,7 @@ fn main() {
   long_unchanged_stretch()
   embedded_image()
   slips(60_000)
+  half_swaps(60_000)
   long_operands()
   many_arguments()
   whole_files_awaited()
@@ -156,6 +157,24 @@ fn slips(count: Size) {
     sizes(summary).sorted() == [1, 1, 1, 16, 30, 50].map(share => Size(count * share / 100))
       and summary.leftovers.all(at => at % 100 == 0)
       and summary.missed.is_empty()
+  })
+}
+
+// Of each 100 swaps, one leaves a field behind and one a subtraction. Ten have a third argument.
+fn half_swaps(count: Size) {
+  changes = List.filled_by(count, n => {
+    rest = match n % 100 {
+      0 => ".f{n}"
+      1 => " - {n}"
+      2..=11 => ", why{n}"
+      else => ""
+    }
+
+    change_of("eq(a{n}, b{n}{rest})", "eq(b{n}, a{n}{rest})")
+  })
+
+  run("{count} swaps with slips", changes, [], summary => {
+    sizes(summary) == [98, 1, 1].map(share => Size(count * share / 100))
   })
 }
 

@@ -12,6 +12,8 @@ fn main() {
   whole_files_in_steps()
   nested_steps()
   many_arguments()
+  whole_files_of_swaps()
+  quotes()
 }
 
 // Returns how long it took.
@@ -114,5 +116,29 @@ fn many_arguments() {
 
   run("calls of 10,000 arguments", changes, summary => {
     summary.groups.map(group => group.occurrences.size) == [2]
+  })
+}
+
+// The last file swaps half an argument on its last line.
+fn whole_files_of_swaps() {
+  lines = List.filled_by<(Text, Text)>(3_000, n => {
+    rest = if n == 2_999 { ".c" } else if n % 2 == 0 { ", why" } else { "" }
+    ("eq(a{n}, b{n} + {n}{rest})", "eq(b{n} + {n}, a{n}{rest})")
+  })
+
+  run("3 changes of 1,000 swaps", lines.chunks(1_000).map(joined), summary => {
+    summary.groups.size == 1 and summary.combined.size == 2 and summary.leftovers == [2]
+  })
+}
+
+// Every other line has two variables, and the first lacks a quote.
+fn quotes() {
+  changes = List.filled_by(30_000, n => {
+    after = if n == 0 { `cat "$v` } else { "c{n}" + " \"$v{n}\"".repeat(1 + n % 2) }
+    change_of(after.replace(`"`, ""), after)
+  })
+
+  run("30,000 lines of quoting", changes, summary => {
+    summary.groups.size == 1 and summary.combined.size == 15_000 and summary.leftovers == [0]
   })
 }

@@ -4,7 +4,7 @@ import ../calls { call_name }
 import ../draft { Draft, Fit }
 import ../edges { are_allowed }
 import ../fit { Matcher }
-import ../pattern { Change, Pattern }
+import ../pattern { Change, Pattern, fill_side }
 import ../pool { Pool }
 import ../steps { Step }
 import ../summary {
@@ -127,7 +127,11 @@ fn steps_of(used: [Use], before: [Text], listed: [Listed], effort: Size) -> List
     // An excerpt may lack the bracket that its step is in, or the end of an argument.
     site = try site_of(matcher.pattern, step.fillings, step.start, tokens)
     if not are_allowed(matcher.edges.stops(site.pieces, tokens)) { return none }
-    tokens.replace_range(site.span.start, site.span.end, matcher.pattern.fill(step.fillings).after)
+    tokens.replace_range(
+      site.span.start,
+      site.span.end,
+      fill_side(matcher.pattern.after, step.fillings),
+    )
     steps.push(step)
   }
 
