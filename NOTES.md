@@ -1,16 +1,9 @@
 # Notes
 
 ## Open questions
-- **May a pattern that names nothing stand in for one that names its call?** Here it may not, though it
-  could make all of that one's changes. Otherwise two stray swaps, in `pay(…)` and `send(…)`, would take
-  the name off 600 swaps in `eq(…)`, and hide among them.
-- **Is a pattern listed if the others can make all its changes but one?** Here it isn't, and that one is
-  left over. Otherwise a single slip would keep a mixture listed, and hide under it.
-- **May the two halves of an edit stand in for the whole?** A call that's edited on two lines shows each
-  half by itself. Here the whole is preferred. But if those lines are passed as separate changes, the
-  halves are needed, and `old( → new(` and `) → , ctx)` then replace the whole, as the ticket's words ask.
-  A half that names nothing and unpairs a round bracket, as `) → .size()` does, is only a step in a change
-  that unpairs one too. Otherwise `len(a + b)` → `a + b.size()` would pass in two steps.
+- **Must a missed place reach the edges of its arguments too?** Here it needn't, since the rule speaks
+  of changes and steps, and a place that's reported in vain does less harm than one that's lost. So
+  `max(n, n + 1)` is missed for `max(«0», «0»«1» → max(«0»«1»`.
 
 ## Rules that must always hold
 1. I see every change exactly once: under one pattern, as combined, or among the leftovers.
@@ -23,10 +16,10 @@
    it out. With combining, the patterns can't make it in steps either.
 6. I'm told of the unchanged places where a pattern could have applied, so a forgotten call that fits is
    reported even if it's cut short (README.md). I'm told of none that it doesn't fit, or couldn't go on
-   to fit, apart from the spacing and separators around it, a line break that ends its stretch, and the
-   operand rule between brackets.
+   to fit, apart from the spacing and separators around it, a line break that ends its stretch, the
+   operand rule between brackets, and how far a hole reaches in its argument.
 7. No change that breaks the operand rule or the argument rule (README.md) for a pattern is listed
-   under it.
+   under it, or uses it in a step.
 8. Changes that make one substitution and keep those rules are grouped, and a botched one among them
    doesn't split them. Rule 11 may, and a pattern has at most three repeated holes.
 9. A place that already has an edit isn't missed for a pattern whose changes only make that edit twice
@@ -36,8 +29,10 @@
     pattern writes that name out, and a change to another call isn't listed with them.
 12. No slip passes as a step. Each keeps the operand, argument and call rules in the whole change, none
     replaces or removes a word that an earlier one brought in, and no edit is made twice at one place.
-13. With combining, two changes show each pattern by itself, and no pattern is listed if the others can
-    make all its changes in steps.
+13. With combining, two changes show each pattern by itself. If it only adds tokens, with no word among
+    them, each of the two makes it just once, or has a line that does. No pattern is listed if the others
+    can make all its changes in steps, or all but one, which is then left over. But a pattern that names
+    nothing doesn't count among those others for one that makes the same edit and names its call.
 
 ## Other rules that a user would notice
 - A hole stands on both sides. So dropping an argument whose text varies, or adding one, gives
@@ -74,7 +69,8 @@
   One between those tokens and the name holds part of one operand, as in `await «0»get(«1»)`.
 - A repeated hole holds one expression, with no comma, semicolon or line break outside its brackets.
 - The argument rule doesn't reach an argument that's written out, or whose tokens next to the comma are.
-  The hole beside it may hold several.
+  The hole beside it may hold several, or part of one.
+- A hole may stop short at a token that's written out even if a hole of blanks lies between them.
 - The operand rule doesn't reach beyond a dot, so a slip in a hole with no dot after it can join a group.
 - For the operand rule, a hole is moved, wrapped or unwrapped if it's repeated, changes places with
   another, or goes into or out of brackets. So is one between two unlike edits, if the first only adds
@@ -110,6 +106,13 @@
 ### With combining
 - A call or a word has a majority if it does among the lines and changes that show a pattern by itself.
   Steps in mixtures aren't counted. A pattern for the other calls takes no step at a call that has its own.
+- Punctuation that a change adds several times counts toward a pattern's wording and its majority only if
+  two changes that add it just once show that pattern. Two lines of one change aren't enough.
+- A whole edit is preferred to the halves that a call's lines show. But if those lines are separate changes,
+  the halves are needed, and replace the whole. A half that names nothing and unpairs a round bracket, as
+  `) → .size()` does, is only a step in a change that unpairs one too.
+- A step that stops short of an argument's edge needs a token there that all of its pattern's uses have.
+  Otherwise its change is left over.
 - A line of a leftover can show a pattern, but doesn't use it. So a pattern goes if that leaves it with
   fewer than two changes.
 - A step's rules are judged on the whole change as the earlier steps left it, so `len(p->q)` →

@@ -48,6 +48,11 @@ each pattern the lines that use it:
 | `Pattern { before, after }` | Two lists of `:token(text)` and `:hole(number)`. `fill(fillings)` returns a Change. `text()` is for people, and `text(" ")` suits tokens that have no spaces among them. |
 | `Miss { group, source, start, end, is_cut_short }` | A run of tokens in `:unchanged(n)`, or in the after side of `:change(n)`, which may have missed something too. |
 
+**Pass a call that spans lines as one change.** Otherwise two kinds of slip can hide. A line that lacks the
+call's opening bracket isn't held to the edges of its arguments, so `e, g.h)` → `g, e.h)` joins right swaps.
+And the halves of an edit become patterns, such as `old( → new(` and `) → , ctx)`, so a call that got its
+new name but not its new argument is listed under the first.
+
 Pass `unchanged` in stretches of about the size of your changes. A missed place never spans two. One that
 already has an edit isn't missed for a pattern that only makes that edit twice or more.
 
@@ -77,6 +82,12 @@ changed alike, get a pattern of their own, and a call with the wrong number isn'
 that's alone between brackets may hold all the arguments, and one that begins or ends both sides holds
 whatever surrounds the edit.
 
+Inside brackets that the change opens, each of the two holes reaches the far edge of its argument, blanks
+aside: a comma, the enclosing bracket or the end of the change. It may stop short only where the pattern
+writes out the next token that isn't a blank, as in `eq(«0», «1».size())`. So `eq(paid, total - fee)` →
+`eq(total, paid - fee)` doesn't join the right swaps. It's left over, or if there are two like it, they get
+a pattern that shows the `-`.
+
 **The call rule** is for changes that only add tokens at one point. If the added tokens have no comma, and
 an operand with round brackets begins right after them, the change's call is at the first of those
 brackets. Otherwise it's at the innermost round brackets around the point. The call's name is the word
@@ -91,6 +102,11 @@ call of `await open(url).get(k)` is `open`, and that of `f(a, key=g(b))` is `g`.
 majority, an edit to the wrong call can still join a group.
 
 **Other limits**
+- The argument rule doesn't look for an argument's edge outside brackets, so the slip `return h, i.j` →
+  `return i, h.j` joins right swaps. Nor does it reach a call's only argument, so `f(b.c)` → `f(b, ctx.c)`
+  joins `f(a)` → `f(a, ctx)`.
+- The argument rule needs its comma in the pattern. The slip `f(i, 1 + j)` → `f(i, 1 + str(j))` isn't
+  beside the comma, and joins `f(a, b)` → `f(a, str(b))` under a pattern that has none.
 - The argument rule doesn't reach an argument that's written out. If every call ends in 5, the slip
   `assertEqual(paid, 9, 5)` → `assert paid, 9 == 5` joins `assertEqual(«0», 5) → assert «0» == 5`.
 - The operand rule doesn't reach beyond a dot. The slip `self.n = n + 1` → `self.n += 1` joins right edits
@@ -146,7 +162,12 @@ left over: [5]
 
 **Patterns.** A pattern needs two changes that show it by itself: it's their only edit, or the only edit on
 one of their lines, made once or more. No pattern is listed if the others can make all its changes, or all
-but one. A pattern writes out only what its steps share too.
+but one, though one that names nothing never replaces one that names its call. A pattern writes out only
+what its steps share too.
+
+A pattern that only adds tokens, with no word among them, is shown only by changes or lines that make it
+just once. So `$a` → `"$a"` is one pattern that adds both quotes, and a change that adds just one is left
+over. Once such a pattern is listed, steps may use it any number of times.
 
 **Slips.** A change with any edit that no step makes is left over, whole. Each step keeps the operand,
 argument and call rules, judged in the whole change. No step replaces or removes a word that an earlier
@@ -159,8 +180,10 @@ applied there, even if another edited inside it. What a pattern wrote isn't miss
 - A substitution that's never seen by itself gets no pattern of its own, though a mixture with it may.
 - A slip that two changes show by itself is a pattern too. If it's a mixture, such as `pay(self.a)` →
   `pay(this.a, ctx)` and the same at `send`, right changes that it fits are listed under it.
-- An edit whose parts are alike is one edit made twice. So `a` → `"a"` is two steps that each add a quote,
-  and a change that adds just one is listed under that pattern.
+- Two changes that each add a lone quote do show that pattern. Changes that add both may then be told as
+  two steps of it, and forgotten places go unreported.
+- Any other edit whose parts are alike is one edit made twice. So `"a"` → `a` is two steps that each delete
+  a quote, and a change that deletes just one is listed under that pattern, with its other quote missed.
 - Only words are kept from later steps, so `+` → `*` passes if `+ → -` and `- → *` are patterns.
 - `effort` bounds each search for a change's steps, and one that runs out is left over. That takes
   something like a hundred steps inside one another, or patterns that name nothing and so fit anywhere.
@@ -208,10 +231,12 @@ few guards and loops, which the first claim above rules out.
   with no dot or comma, unless the call rule splits it. Which patterns are proposed, and how they're
   worded, is tested by examples.
 - That a botched change doesn't join or split the right ones, on generated substitutions with slips
-  planted among them, such as the wrong operand, comma or name.
+  planted among them, such as the wrong operand, comma or name, or half an argument.
 - That every group keeps the call rule, against a model that tries every point.
 - That combining finds the steps, gives each substitution one pattern, leaves slips over and lists each
   forgotten place once, on generated refactorings whose answers are known. That each step keeps the rules
   for its holes, against the model. The call rule for steps, the rules on words and on edits made twice,
   and that two changes show each pattern, are tested by examples and by the slips in those refactorings.
+- That punctuation which is added together stays one pattern, on generated quotings, and that two changes
+  make such a pattern just once, on changes that add signs at random.
 - What the tokenizer and `text()` return, and which tokens count as words.

@@ -1,6 +1,6 @@
-// The examples that README.md gives for the limits that the owner has settled on.
+// The examples that README.md and NOTES.md give for the limits.
 import samechange { Source }
-import ./outcome { groups, missed_sources }
+import ./outcome { groups, missed_sources, told }
 
 test "the argument rule doesn't reach an argument that's written out" {
   expect groups([
@@ -8,6 +8,33 @@ test "the argument rule doesn't reach an argument that's written out" {
     ("assertEqual(f(a), 5)", "assert f(a) == 5"),
     ("assertEqual(paid, 9, 5)", "assert paid, 9 == 5"),
   ]) == [[0, 1, 2]]
+}
+
+test "the argument rule doesn't look for an edge outside brackets" {
+  lead = each("return ", "  ")
+  expect groups([
+    ("{lead}a, b", "{lead}b, a"),
+    ("{lead}c, d", "{lead}d, c"),
+    ("{lead}h, i.j", "{lead}i, h.j"),
+  ]) == [[0, 1, 2]]
+}
+
+test "the argument rule doesn't reach a call's only argument" {
+  expect groups([("f(a)", "f(a, ctx)"), ("f(d)", "f(d, ctx)"), ("f(b.c)", "f(b, ctx.c)")])
+    == [[0, 1, 2]]
+}
+
+test "the argument rule needs its comma in the pattern" {
+  expect groups([
+    ("f(a, b)", "f(a, str(b))"),
+    ("f(c, d)", "f(c, str(d))"),
+    ("f(i, 1 + j)", "f(i, 1 + str(j))"),
+  ]) == [[0, 1, 2]]
+}
+
+test "a missed place needn't reach the edge of its argument" {
+  pairs: List<(Text, Text)> = [("max(a, a)", "max(a)"), ("max(b, b, c);", "max(b, c);")]
+  expect missed_sources(pairs, ["max(n, n + 1)"], :kept) == [Source.unchanged(0)]
 }
 
 test "the operand rule doesn't reach beyond a dot" {
@@ -31,4 +58,23 @@ test "a pattern has at most three repeated holes" {
   })
 
   expect groups(pairs).size == Int(count == 3)
+}
+
+test "two changes that each add a lone quote show that pattern" {
+  edited = [`echo "$a"`, `rm "$b";`, `cat "$d`, `wc "$z`]
+  expect told(edited.map(after => (after.replace(`"`, ""), "{after}"))).groups == [[2, 3]]
+}
+
+test "half an edit hides if a call's lines are separate changes" {
+  expect told(
+    [
+      ("old(a,\n", "new(a,\n"),
+      ("  b)\n", "  b, ctx)\n"),
+      ("x = old(c,\n", "x = new(c,\n"),
+      ("  d)\n", "  d, ctx)\n"),
+      ("old(e)\n", "new(e)\n"),
+    ],
+    [],
+    each(false, true),
+  ).groups == [[0, 2, 4], [1, 3]]
 }
