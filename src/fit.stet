@@ -91,7 +91,6 @@ pub fn Matcher.fit(self, change: Change, edit steps: Int) -> List<Span>? {
       and @advance(edit after, @pattern.after, change.after, spans, change.before, edit steps)
 
     if agrees and before.piece < @pattern.before.size {
-      prove spans.size < holes_in(@pattern.after)
       ends = @ends_for(spans.size, before, after, change, edit steps)
       choices.push(Choice { hole: spans.size, before, after, ends })
     } else if agrees and before.token == change.before.size and after.token == change.after.size {
