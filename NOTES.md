@@ -1,17 +1,17 @@
 # Notes
 
 ## Open questions
-- **Must a missed place reach the edges of its arguments too?** Here it needn't, since the rule speaks
-  of changes and steps, and a place that's reported in vain does less harm than one that's lost. So
-  `max(n, n + 1)` is missed for `max(«0», «0»«1» → max(«0»«1»`.
+- **Is a rare pattern's change left over even if a pattern that remains fits it?** Here it isn't. You
+  asked to read such changes as leftovers, but rule 5 says that no leftover fits a listed pattern. So
+  it's listed under that pattern, or with combining told in steps, if the remaining patterns can make it.
 
 ## Rules that must always hold
 1. I see every change exactly once: under one pattern, as combined, or among the leftovers.
 2. Filling a pattern's holes gives back each of its changes, token for token. So does replaying a
    combined change's steps.
 3. No extra edit hides in a group. Whatever a change adds or deletes is written in its pattern.
-4. At least two different changes use each pattern, and it has fewer tokens to read than its uses do.
-   Without combining, they're its occurrences.
+4. At least two different changes use each pattern, and no fewer than the least that I asked for. It has
+   fewer tokens to read than its uses do. Without combining, they're its occurrences.
 5. A leftover fits none of the patterns, unless the search for it ran out of `effort` or rule 11 keeps
    it out. With combining, the patterns can't make it in steps either.
 6. I'm told of the unchanged places where a pattern could have applied, so a forgotten call that fits is
@@ -20,8 +20,8 @@
    operand rule between brackets, and how far a hole reaches in its argument.
 7. No change that breaks the operand rule or the argument rule (README.md) for a pattern is listed
    under it, or uses it in a step.
-8. Changes that make one substitution and keep those rules are grouped, and a botched one among them
-   doesn't split them. Rule 11 may, and a pattern has at most three repeated holes.
+8. Changes that make one substitution and keep those rules are grouped, if they're enough for rule 4, and
+   a botched one among them doesn't split them. Rule 11 may, and a pattern has at most three repeated holes.
 9. A place that already has an edit isn't missed for a pattern whose changes only make that edit twice
    or more. A place that lacks the edit still is.
 10. `condense` returns, whatever the tokens are, and every position in its result is in range.
@@ -33,6 +33,7 @@
     them, each of the two makes it just once, or has a line that does. No pattern is listed if the others
     can make all its changes in steps, or all but one, which is then left over. But a pattern that names
     nothing doesn't count among those others for one that makes the same edit and names its call.
+14. If every pattern that I'd get by giving no least has enough changes, giving it changes nothing.
 
 ## Other rules that a user would notice
 - A hole stands on both sides. So dropping an argument whose text varies, or adding one, gives
@@ -83,6 +84,8 @@
 - An operand that never varies stays a hole if writing it out would let a botched change in.
 - For a missed place, the operand rule is only waived for the holes between brackets. So a forgotten
   `assert a + b.has(k)` isn't reported for `assert «0».has(«1») → assert «1» in «0»`.
+- A missed place needn't reach the edges of its arguments. So `max(n, n + 1)` is missed for
+  `max(«0», «0»«1» → max(«0»«1»`.
 - A missed place needn't have the blanks, commas, semicolons and `=` that surround the pattern's edit.
 - A place that already has the tokens that a pattern adds isn't missed, however many arguments stand
   around them. Where a change added them, they count whatever blanks and commas it wrote, as in
@@ -102,6 +105,8 @@
   missed after a token that it also follows in one of its changes. If its before side has nothing but
   holes, blanks, commas and semicolons, it's missed nowhere.
 - A place that two patterns fit is listed for each.
+- The patterns that have fewer changes than the least all go at once. None is saved by taking over another's
+  changes, and no new one is sought for them. Those that remain keep their order, wording and missed places.
 
 ### With combining
 - A call or a word has a majority if it does among the lines and changes that show a pattern by itself.
@@ -122,3 +127,6 @@
   deleted twice in a row, as in `f(a, ctx, ctx)` → `f(a)`. Deleted lines are places of their own.
 - A pattern wrote a place if it brought in one of the place's own tokens. One that it only kept doesn't
   count, so `get(a)` → `await get(a)` is missed for `get(«0») → get(«0», ctx)`.
+- A change that's left over because one of its patterns is too rare no longer counts for its others, which
+  may then go too, by rule 4 or rule 13. For those that remain, it still has its say in their wording and
+  their missed places.
