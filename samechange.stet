@@ -11,6 +11,7 @@ import ./src/combining/combine { combine_changes }
 import ./src/combining/trails { Trails }
 import ./src/missed { missed_places }
 import ./src/pattern
+import ./src/rare { without_rare_groups }
 import ./src/runs { diff_is_wrong }
 import ./src/steps
 import ./src/summary {
@@ -42,11 +43,14 @@ pub const default_effort = 2_000
 // left over although a pattern fits it. It bounds each search for a combined change's steps too.
 //
 // With `combining`, a change that makes several substitutions is told as steps of their patterns.
+//
+// A pattern is only listed if `least_changes` changes use it, and it always takes two.
 pub fn condense(
   changes: [Change],
   unchanged: [List<Text>] = [],
   effort: Size = default_effort,
   combining: Bool = false,
+  least_changes: Int = 2,
 ) -> Summary {
   claim terminates
   claim never panics except [diff.stop, diff_is_wrong]
@@ -57,6 +61,10 @@ pub fn condense(
 
   claim every group in result.groups { stands_for_all(group, changes) }
   claim every group in 0..result.groups.size { times_used(result, group) >= 2 }
+  claim if not combining {
+    every group in 0..result.groups.size { times_used(result, group) >= least_changes }
+  }
+
   claim every each in result.combined { is_made_in_steps(each, result.groups, changes) }
   claim if not combining {
     result.combined.is_empty() and every group in result.groups { is_faithful(group, changes) }
@@ -67,7 +75,7 @@ pub fn condense(
   var condensed = if combining {
     combine_changes(changes, effort)
   } else {
-    group_changes(changes, effort)
+    without_rare_groups(group_changes(changes, effort), changes, least_changes)
   }
 
   trails = if combining { Trails.of(condensed, changes) } else { Trails {} }

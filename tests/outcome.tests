@@ -47,10 +47,15 @@ pub data Told {
   missed: List<Text> = [],
 }
 
-pub fn told(pairs: [(Text, Text)], lines: [Text] = [], combining: Bool = true) -> Told {
+pub fn told(
+  pairs: [(Text, Text)],
+  lines: [Text] = [],
+  combining: Bool = true,
+  least: Int = 2,
+) -> Told {
   changes = changes_of(pairs)
   unchanged = lines.map(line => tokenize(line))
-  summary = condense(changes, unchanged, combining: combining)
+  summary = condense(changes, unchanged, combining: combining, least_changes: least)
   for each in summary.combined {
     expect summary.replay(each.steps, changes[each.change].before) == changes[each.change].after
   }

@@ -1,0 +1,60 @@
+// Examples of asking for a least number of changes for a pattern.
+import samechange { condense, tokenize }
+import ./outcome { Told, changes_of, told }
+
+const lines: List<Text> = ["y = self", "k = len(q)"]
+
+const five: List<(Text, Text)> = [
+  ("x = self.a", "x = this.a"),
+  ("f(self)", "f(this)"),
+  ("return self", "return this"),
+  ("n = len(a)", "n = a.size()"),
+  ("g(len(b.c), 1)", "g(b.c.size(), 1)"),
+]
+
+fn five_and(pairs: [(Text, Text)]) -> List<(Text, Text)> { five + pairs }
+
+test "a pattern with too few changes is left over, and no place is missed for it" {
+  expect told(five, lines, combining: false, least: 3)
+    == Told { groups: [[0, 1, 2]], leftovers: [3, 4], missed: ["0: self"] }
+}
+
+test "a least of two or less is the same as none" {
+  (changes, unchanged) = (changes_of(five), lines.map(line => tokenize(line)))
+  combining = each(false, true)
+  usual = condense(changes, unchanged, combining: combining)
+  expect usual.leftovers.is_empty() and usual.combined.is_empty()
+  expect usual.groups.map(group => group.occurrences.map(one => one.change)) == [[3, 4], [0, 1, 2]]
+  expect usual.missed.map(miss => (miss.group, miss.source))
+    == [(0, :unchanged(1)), (1, :unchanged(0))]
+
+  least = each(2, 1, 0, Int.min_value())
+  expect condense(changes, unchanged, combining: combining, least_changes: least) == usual
+}
+
+test "everything is left over if no pattern has enough changes" {
+  expect told(five, lines, combining: false, least: each(4, 1_000_000, Int.max_value()))
+    == Told { groups: [], leftovers: [0, 1, 2, 3, 4] }
+}
+
+test "a slip that's made too seldom is left over" {
+  pairs = five[3..] + [
+    ("return len(d)", "return d.size()"),
+    ("i = len(e) - 1", "i = e.size() - 2"),
+    ("h(len(r) - 1)", "h(r.size() - 2)"),
+  ]
+
+  expect told(pairs, lines, combining: false, least: 3)
+    == Told { groups: [[0, 1, 2]], leftovers: [3, 4], missed: ["1: len(q)"] }
+}
+
+test "a step counts toward its pattern, but only with combining" {
+  pairs = five_and([("m = len(self.p)", "m = this.p.size()")])
+  expect told(pairs, lines, combining: false, least: 3)
+    == Told { groups: [[0, 1, 2]], leftovers: [3, 4, 5], missed: ["0: self"] }
+}
+
+test "equal changes count separately" {
+  expect told(List.filled(3, five[1]), lines, combining: false, least: 3)
+    == Told { groups: [[0, 1, 2]] }
+}
