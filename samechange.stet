@@ -75,7 +75,7 @@ pub fn condense(
   var condensed = if combining {
     combine_changes(changes, effort)
   } else {
-    without_rare_groups(group_changes(changes, effort), changes, least_changes)
+    without_rare_groups(group_changes(changes, effort), changes, least_changes, effort)
   }
 
   trails = if combining { Trails.of(condensed, changes) } else { Trails {} }

@@ -12,8 +12,12 @@ import ./tokens { innermost_open_bracket }
 pub fn most_called(draft: Draft, changes: [Change]) -> Text? {
   proved require draft.is_sound(changes)
 
-  (name, count) = try most_common(draft.fits.map(fit => call_name(changes[fit.change])))
-  if count >= 2 and count > draft.fits.size / 2 { name } else { none }
+  majority(draft.fits.map(fit => call_name(changes[fit.change])))
+}
+
+fn majority(names: [Text?]) -> Text? {
+  (name, count) = try most_common(names)
+  if count >= 2 and count > names.size / 2 { name } else { none }
 }
 
 fn most_common(items: [Text?]) -> (Text?, Int)? {
@@ -100,8 +104,7 @@ fn with_token(take draft: Draft, changes: [Change], pick: pure fn(Change) -> Int
   if draft.fits.size < 2 { none } else { draft }
 }
 
-// Adds the other changes that fit, but for those that would bring calls of different names
-// together where one name has a majority.
+// Adds the other changes that fit, but for those that the call rule keeps out.
 pub fn add_fits_by_call(edit draft: Draft, edit pool: Pool, changes: [Change]) {
   proved require draft.is_ready(changes) and pool.changes == changes
   claim draft.is_ready(changes) and pool.has_spent(old pool)
@@ -113,11 +116,22 @@ pub fn add_fits_by_call(edit draft: Draft, edit pool: Pool, changes: [Change]) {
   pool.add_fits(edit wider)
   if wider.fits.size == draft.fits.size { return }
 
-  name = most_called(draft, changes)
-  if name is not none or most_called(wider, changes) is not none {
-    had = Set.of(draft.fits.map(fit => fit.change))
-    wider.fits.retain(fit => had.has(fit.change) or call_name(changes[fit.change]) == name)
-  }
-
+  keep_call_rule(edit wider, draft.fits.map(fit => fit.change), changes)
   if wider.fits.size > draft.fits.size { draft = wider }
+}
+
+// The draft's other changes are about to join a group that has these members. This drops those that
+// would bring calls of different names together where one name has a majority.
+pub fn keep_call_rule(edit draft: Draft, members: [Size], changes: [Change]) {
+  proved require draft.is_sound(changes) and every at in members { at < changes.size }
+  claim draft.is_sound(changes) and draft.is_among(old draft) and draft.pattern == old draft.pattern
+
+  had = Set.of(members)
+  joining = draft.fits.filter(fit => not had.has(fit.change))
+  names = members.map(at => call_name(changes[at]))
+  name = majority(names)
+  if name is not none
+      or majority(names + joining.map(fit => call_name(changes[fit.change]))) is not none {
+    draft.fits.retain(fit => had.has(fit.change) or call_name(changes[fit.change]) == name)
+  }
 }

@@ -1,22 +1,67 @@
 // Takes out the groups that have fewer changes than the caller asked for, when not combining.
 
+import ./draft { Draft }
+import ./majority { keep_call_rule }
 import ./pattern { Change }
-import ./summary { Summary, is_true_to }
+import ./pool { Pool }
+import ./summary { Group, Placement, Summary, are_rightly_placed, is_true_to, stands_for_all }
 
-pub fn without_rare_groups(take summary: Summary, changes: [Change], least: Int) -> Summary {
+pub fn without_rare_groups(
+  take summary: Summary,
+  changes: [Change],
+  least: Int,
+  effort: Size,
+) -> Summary {
   proved require is_true_to(summary, changes) and summary.combined.is_empty()
   claim is_true_to(result, changes) and result.combined.is_empty()
   claim every group in result.groups { group.occurrences.size >= least }
+  claim if every group in (old summary).groups { group.occurrences.size >= least } {
+    result == old summary
+  }
 
-  var kept = Summary { groups: [], leftovers: summary.leftovers }
+  if summary.groups.all(group => group.occurrences.size >= least) { return summary }
+
+  var kept = Summary { groups: [], leftovers: summary.leftovers }, freed = Set<Size>()
   for group in take summary.groups {
     if group.occurrences.size >= least {
       kept.groups.push(group)
     } else {
-      kept.leftovers.append(group.occurrences.map(each => each.change))
+      members = group.occurrences.map(each => each.change)
+      freed.extend(members)
+      kept.leftovers.append(members)
     }
   }
 
   kept.leftovers.sort()
+  kept.place_leftovers(changes, other_placements(freed, kept.groups, changes, effort))
   kept
+}
+
+// A rare group may have been picked first, and have taken changes that another pattern fits too.
+fn other_placements(
+  freed: Set<Size>,
+  groups: [Group],
+  changes: [Change],
+  effort: Size,
+) -> List<Placement?> {
+  proved require every group in groups { stands_for_all(group, changes) }
+  claim are_rightly_placed(changes, groups.map(group => group.pattern), result)
+
+  var pool = Pool(changes), placed = List<Placement?>.filled(changes.size, none)
+  pool.allow(effort)
+  for at in 0..changes.size {
+    if not freed.has(at) { pool.remove(at) }
+  }
+
+  for number, group in groups {
+    var draft = Draft { pattern: group.pattern, fits: [] }
+    pool.add_fits(edit draft)
+    keep_call_rule(edit draft, group.occurrences.map(each => each.change), changes)
+    for fit in draft.fits {
+      placed[fit.change] = Placement { pattern: number, fillings: fit.fillings(changes) }
+      pool.remove(fit.change)
+    }
+  }
+
+  placed
 }

@@ -116,6 +116,26 @@ pub fn summarize(
   summary
 }
 
+// Lists each leftover that has a placement under that group's pattern.
+internal fn Summary.place_leftovers(edit self, changes: [Change], placements: [Placement?]) {
+  proved require is_true_to(self, changes) and @combined.is_empty()
+  proved require are_rightly_placed(changes, @groups.map(group => group.pattern), placements)
+  claim is_true_to(self, changes) and @combined.is_empty()
+  claim @groups.size == old @groups.size and every number, group in @groups {
+    group.occurrences.size >= (old @groups)[number].occurrences.size
+  }
+
+  for at in @leftovers.take() {
+    if placements[at] is some(Placement { pattern, fillings }) {
+      @groups[pattern].occurrences.push(Occurrence { change: at, fillings })
+    } else {
+      @leftovers.push(at)
+    }
+  }
+
+  for edit group in @groups { group.occurrences.sort_by(each => each.change) }
+}
+
 // Lists a leftover as combined if it has steps, and replaying them gives its after side. So no
 // fault in the search for steps can hide an edit.
 internal fn Summary.combine(edit self, changes: [Change], take steps: List<List<Step>>) {

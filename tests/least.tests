@@ -58,3 +58,24 @@ test "equal changes count separately" {
   expect told(List.filled(3, five[1]), lines, combining: false, least: 3)
     == Told { groups: [[0, 1, 2]] }
 }
+
+// The long move is picked first, and takes the change that can be read either way.
+test "a rare pattern's change joins a remaining pattern that fits it" {
+  long = "a b c d e f g h i j"
+  pairs: List<(Text, Text)> = [
+    ("old new", "new new"),
+    ("{long} old v", "{long} v new"),
+    ("old x", "new x"),
+    ("old y", "new y"),
+    ("old z", "new z"),
+  ]
+
+  expect told(pairs, combining: false) == Told { groups: [[0, 1], [2, 3, 4]] }
+  expect told(pairs, combining: false, least: 3) == Told { groups: [[0, 2, 3, 4]], leftovers: [1] }
+}
+
+test "a rare pattern's change doesn't join a pattern that the call rule keeps it out of" {
+  pairs = ["a", "b", "c", "g(d)", "g(e)"].map(inner => ("f({inner})", "f(await {inner})"))
+  expect told(pairs, combining: false) == Told { groups: [[0, 1, 2], [3, 4]] }
+  expect told(pairs, combining: false, least: 3) == Told { groups: [[0, 1, 2]], leftovers: [3, 4] }
+}
