@@ -60,11 +60,7 @@ pub fn condense(
   }
 
   claim every group in result.groups { stands_for_all(group, changes) }
-  claim every group in 0..result.groups.size { times_used(result, group) >= 2 }
-  claim if not combining {
-    every group in 0..result.groups.size { times_used(result, group) >= least_changes }
-  }
-
+  claim every group in 0..result.groups.size { times_used(result, group) >= max(least_changes, 2) }
   claim every each in result.combined { is_made_in_steps(each, result.groups, changes) }
   claim if not combining {
     result.combined.is_empty() and every group in result.groups { is_faithful(group, changes) }
@@ -73,7 +69,7 @@ pub fn condense(
   claim every miss in result.missed { is_real(miss, result.groups, changes, unchanged) }
 
   var condensed = if combining {
-    combine_changes(changes, effort)
+    combine_changes(changes, least_changes, effort)
   } else {
     without_rare_groups(group_changes(changes, effort), changes, least_changes, effort)
   }

@@ -15,7 +15,7 @@ const five: List<(Text, Text)> = [
 fn five_and(pairs: [(Text, Text)]) -> List<(Text, Text)> { five + pairs }
 
 test "a pattern with too few changes is left over, and no place is missed for it" {
-  expect told(five, lines, combining: false, least: 3)
+  expect told(five, lines, combining: each(false, true), least: 3)
     == Told { groups: [[0, 1, 2]], leftovers: [3, 4], missed: ["0: self"] }
 }
 
@@ -33,7 +33,7 @@ test "a least of two or less is the same as none" {
 }
 
 test "everything is left over if no pattern has enough changes" {
-  expect told(five, lines, combining: false, least: each(4, 1_000_000, Int.max_value()))
+  expect told(five, lines, combining: each(false, true), least: each(4, 1_000_000, Int.max_value()))
     == Told { groups: [], leftovers: [0, 1, 2, 3, 4] }
 }
 
@@ -44,7 +44,7 @@ test "a slip that's made too seldom is left over" {
     ("h(len(r) - 1)", "h(r.size() - 2)"),
   ]
 
-  expect told(pairs, lines, combining: false, least: 3)
+  expect told(pairs, lines, combining: each(false, true), least: 3)
     == Told { groups: [[0, 1, 2]], leftovers: [3, 4], missed: ["1: len(q)"] }
 }
 
@@ -52,10 +52,26 @@ test "a step counts toward its pattern, but only with combining" {
   pairs = five_and([("m = len(self.p)", "m = this.p.size()")])
   expect told(pairs, lines, combining: false, least: 3)
     == Told { groups: [[0, 1, 2]], leftovers: [3, 4, 5], missed: ["0: self"] }
+  expect told(pairs, lines, least: 3)
+    == Told { groups: [[0, 1, 2], [3, 4]], combined: [(5, 2)], missed: ["1: len(q)", "0: self"] }
+}
+
+test "a change counts once, however many steps of a pattern it has" {
+  pairs = five[..2] + [("g(self, self)", "g(this, this)")]
+  expect told(pairs, lines, least: 3)
+    == Told { groups: [[0, 1]], combined: [(2, 2)], missed: ["0: self"] }
+  expect told(pairs, lines, least: 4) == Told { groups: [], leftovers: [0, 1, 2] }
+}
+
+test "a change that a rare pattern leaves over no longer counts for its other pattern" {
+  pairs = five_and([("m = len(self.p)", "m = this.p.size()")])
+  expect told(pairs, lines, least: 4) == Told { groups: [], leftovers: [0, 1, 2, 3, 4, 5] }
+  expect told(pairs + [five[0]], lines, least: 4)
+    == Told { groups: [[0, 1, 2, 6]], leftovers: [3, 4, 5], missed: ["0: self"] }
 }
 
 test "equal changes count separately" {
-  expect told(List.filled(3, five[1]), lines, combining: false, least: 3)
+  expect told(List.filled(3, five[1]), lines, combining: each(false, true), least: 3)
     == Told { groups: [[0, 1, 2]] }
 }
 
@@ -78,4 +94,23 @@ test "a rare pattern's change doesn't join a pattern that the call rule keeps it
   pairs = ["a", "b", "c", "g(d)", "g(e)"].map(inner => ("f({inner})", "f(await {inner})"))
   expect told(pairs, combining: false) == Told { groups: [[0, 1, 2], [3, 4]] }
   expect told(pairs, combining: false, least: 3) == Told { groups: [[0, 1, 2]], leftovers: [3, 4] }
+}
+
+// Three changes each that rename `self`, and that give `k` an argument.
+const renames_and_arguments: List<(Text, Text)> = [
+  ("x = self.a", "x = this.a"),
+  ("f(self)", "f(this)"),
+  ("return self", "return this"),
+  ("k(a)", "k(a, ctx)"),
+  ("y = k(b)", "y = k(b, ctx)"),
+  ("k(c) + 1", "k(c, ctx) + 1"),
+]
+
+test "a right change under a rare slip's pattern is told in steps of those that remain" {
+  pairs = renames_and_arguments
+    + ["pay", "send", "k"].map(name => ("{name}(self.{name}1)", "{name}(this.{name}1, ctx)"))
+  expect told(pairs) == Told { groups: [[0, 1, 2], [3, 4, 5], [6, 7, 8]] }
+  expect told(pairs, least: 4) == Told { groups: [], leftovers: List.filled_by(9, at => at) }
+  expect told(pairs + [pairs[0], pairs[3]], least: 4)
+    == Told { groups: [[0, 1, 2, 9], [3, 4, 5, 10]], combined: [(8, 2)], leftovers: [6, 7] }
 }

@@ -18,26 +18,79 @@ import ./wording { Use, uses_in, worded }
 // A group's pattern, as it's listed. `learned` is its position in the plan.
 data Listed { id: Size, learned: Size, matcher: Matcher }
 
-pub fn combine_changes(changes: [Change], effort: Size) -> Summary {
+pub fn combine_changes(changes: [Change], least: Int, effort: Size) -> Summary {
   claim terminates
   claim is_true_to(result, changes)
-  claim every group in 0..result.groups.size { times_used(result, group) >= 2 }
+  claim every group in 0..result.groups.size { times_used(result, group) >= max(least, 2) }
 
   var plan = Plan.of(changes, effort)
   loop {
     decreases plan.learned.size
 
-    used = List.filled_by(changes.size, at => uses_in(changes[at], plan.steps[at]))
+    used = uses_by_change(plan)
     listed = listing(plan, used)
-    patterns = listed.map(each => each.matcher.pattern)
-    var summary = summarize(changes, patterns, placements(plan, listed, proof_only(patterns)))
-    summary.combine(changes, List.filled_by(changes.size, at => {
-      steps_of(used[at], changes[at].before, listed, effort) else []
-    }))
+    summary = summary_of(plan, listed, used)
 
     // A pattern loses the changes that another turns out to fit whole.
-    plan.drop(listed[summary.find_rarely_used() else return summary].learned)
+    unused = summary.find_rarely_used()
+      else return without_rare_patterns(summary, plan, listed, max(least, 2))
+
+    plan.drop(listed[unused].learned)
   }
+}
+
+// Takes out the patterns that too few changes use, and doesn't word the others again. A change
+// that's then left over no longer counts for its other patterns, so this goes round until none
+// goes.
+fn without_rare_patterns(
+  take summary: Summary,
+  take plan: Plan,
+  take listed: List<Listed>,
+  least: Int,
+) -> Summary {
+  proved require is_true_to(summary, plan.changes) and summary.groups.size == listed.size
+  claim is_true_to(result, (old plan).changes)
+  claim every group in 0..result.groups.size { times_used(result, group) >= least }
+
+  loop {
+    decreases listed.size
+
+    users = List.filled_by(listed.size, group => summary.changes_using(group))
+    numbers = List.filled_by(listed.size, group => Size(group))
+    going = numbers.filter(group => users[group].size < least)
+    if going.is_empty() { return summary }
+
+    ids = Set.of(going.map(group => listed[group].id))
+    plan.drop_all(ids, Set.of(going.flat_map(group => users[group])))
+    listed = listed.filter_map(each => each.found_in(plan))
+    summary = summary_of(plan, listed, uses_by_change(plan))
+  }
+}
+
+// Returns none if the plan has dropped the pattern.
+fn Listed.found_in(self, plan: Plan) -> Listed? {
+  Listed { ..self, learned: try plan.learned.find_where(each => each.rewrite.id() == @id) }
+}
+
+fn uses_by_change(plan: Plan) -> List<List<Use>> {
+  claim result.size == plan.changes.size
+
+  List.filled_by(plan.changes.size, at => uses_in(plan.changes[at], plan.steps[at]))
+}
+
+fn summary_of(plan: Plan, listed: [Listed], used: [List<Use>]) -> Summary {
+  proved require used.size == plan.changes.size
+  proved require every each in listed { each.learned < plan.learned.size }
+  claim is_true_to(result, plan.changes) and result.groups.size == listed.size
+
+  changes = plan.changes
+  patterns = listed.map(each => each.matcher.pattern)
+  var summary = summarize(changes, patterns, placements(plan, listed, proof_only(patterns)))
+  summary.combine(changes, List.filled_by(changes.size, at => {
+    steps_of(used[at], changes[at].before, listed, plan.effort) else []
+  }))
+
+  summary
 }
 
 // Returns the patterns in the order that they were picked.

@@ -70,6 +70,17 @@ pub fn Plan.drop(edit self, at: Size) {
   }
 }
 
+// Drops the patterns with these ids, and looks for other steps for these changes.
+pub fn Plan.drop_all(edit self, ids: Set<Size>, users: Set<Size>) {
+  claim @changes == old @changes
+
+  @learned.retain(each => not ids.has(each.rewrite.id()))
+  rewrites = rewrites_of(@learned)
+  for at, change in @changes {
+    if users.has(at) { @steps[at] = steps_for(change, rewrites, @effort) else [] }
+  }
+}
+
 // Effort that went on needless patterns mustn't keep a change from the ones that are listed.
 fn Plan.retry_leftovers(edit self) {
   claim @changes == old @changes
