@@ -68,13 +68,12 @@ pub fn condense(
 
   claim every miss in result.missed { is_real(miss, result.groups, changes, unchanged) }
 
-  var condensed = if combining {
+  var (condensed, trails) = if combining {
     combine_changes(changes, least_changes, effort)
   } else {
-    without_rare_groups(group_changes(changes, effort), changes, least_changes, effort)
+    (without_rare_groups(group_changes(changes, effort), changes, least_changes, effort), Trails {})
   }
 
-  trails = if combining { Trails.of(condensed, changes) } else { Trails {} }
   condensed.missed = missed_places(condensed.groups, changes, unchanged, trails)
   condensed
 }

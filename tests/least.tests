@@ -114,3 +114,35 @@ test "a right change under a rare slip's pattern is told in steps of those that 
   expect told(pairs + [pairs[0], pairs[3]], least: 4)
     == Told { groups: [[0, 1, 2, 9], [3, 4, 5, 10]], combined: [(8, 2)], leftovers: [6, 7] }
 }
+
+test "a swap is still missed in a change whose rename is too rare" {
+  pairs = five[..2]
+    + [("eq(3, self.d)", "eq(3, this.d)")]
+    + ["a", "b", "c", "d"].map(name => { ("eq({name}1, {name}2)", "eq({name}2, {name}1)") })
+
+  expect told(pairs, least: 4)
+    == Told { groups: [[3, 4, 5, 6]], leftovers: [0, 1, 2], missed: ["change 2: eq(3, this.d)"] }
+}
+
+test "a swap that was made isn't missed when its change is left over, or told anew" {
+  swaps = ["a", "b", "c", "d"].map(name => ("eq({name}1, {name}2)", "eq({name}2, {name}1)"))
+  expect told(five[3..] + [("eq(3, len(e))", "eq(e.size(), 3)")] + swaps, least: 4)
+    == Told { groups: [[3, 4, 5, 6]], leftovers: [0, 1, 2] }
+
+  mixtures = ["pay", "send", "eq"].map(name => {
+    ("{name}(self.{name}1, {name}2)", "{name}({name}2, this.{name}1)")
+  })
+
+  expect told(mixtures + swaps + five[..3] + [five[0]], least: 4)
+    == Told { groups: [[3, 4, 5, 6], [7, 8, 9, 10]], combined: [(2, 2)], leftovers: [0, 1] }
+}
+
+test "a pattern is still missed where only a change that's now left over had it apply" {
+  mixed = five[3..] + [("h(len(d), self)", "h(d.size(), this)"), ("m(len(e))", "m(e.size(), ctx)")]
+  renames =
+    ["a", "b", "c", "d", "e"].map(name => ("{name} = self.{name}1", "{name} = this.{name}1"))
+  arguments = ["p", "q", "r", "s", "t"].map(name => ("{name}({name}1)", "{name}({name}1, ctx)"))
+  summary = told(mixed + renames + arguments, ["y = self", "m(z)", "w(z)"], least: 5)
+  expect summary.leftovers == [0, 1, 2, 3]
+  expect summary.missed.sorted() == ["0: self", "1: (z)"]
+}

@@ -12,16 +12,16 @@ import ../summary {
 }
 import ./learn { refit }
 import ./plan { Plan }
-import ./trails { site_of }
+import ./trails { Trails, site_of }
 import ./wording { Use, uses_in, worded }
 
 // A group's pattern, as it's listed. `learned` is its position in the plan.
 data Listed { id: Size, learned: Size, matcher: Matcher }
 
-pub fn combine_changes(changes: [Change], least: Int, effort: Size) -> Summary {
+pub fn combine_changes(changes: [Change], least: Int, effort: Size) -> (Summary, Trails) {
   claim terminates
-  claim is_true_to(result, changes)
-  claim every group in 0..result.groups.size { times_used(result, group) >= max(least, 2) }
+  claim is_true_to(result.0, changes) and result.1.are_for(result.0.groups)
+  claim every group in 0..result.0.groups.size { times_used(result.0, group) >= max(least, 2) }
 
   var plan = Plan.of(changes, effort)
   loop {
@@ -45,31 +45,42 @@ pub fn combine_changes(changes: [Change], least: Int, effort: Size) -> Summary {
 fn without_rare_patterns(
   take summary: Summary,
   take plan: Plan,
-  take listed: List<Listed>,
+  listed: [Listed],
   least: Int,
-) -> Summary {
-  proved require is_true_to(summary, plan.changes) and summary.groups.size == listed.size
-  claim is_true_to(result, (old plan).changes)
-  claim every group in 0..result.groups.size { times_used(result, group) >= least }
+) -> (Summary, Trails) {
+  proved require is_true_to(summary, plan.changes) and lists(summary, listed)
+  proved require every each in listed { each.learned < plan.learned.size }
+  claim is_true_to(result.0, (old plan).changes) and result.1.are_for(result.0.groups)
+  claim every group in 0..result.0.groups.size { times_used(result.0, group) >= least }
 
+  earlier = Trails.of(summary, plan.changes)
+  var kept = List.filled_by(listed.size, group => Size(group))  // Positions in `listed`.
   loop {
-    decreases listed.size
+    decreases kept.size
 
-    users = List.filled_by(listed.size, group => summary.changes_using(group))
-    numbers = List.filled_by(listed.size, group => Size(group))
-    going = numbers.filter(group => users[group].size < least)
-    if going.is_empty() { return summary }
+    var staying = List<Size>(), freed = Set<Size>()
+    for group, at in kept {
+      users = summary.changes_using(group)
+      if users.size >= least { staying.push(at) } else { freed.extend(users) }
+    }
 
-    ids = Set.of(going.map(group => listed[group].id))
-    plan.drop_all(ids, Set.of(going.flat_map(group => users[group])))
-    listed = listed.filter_map(each => each.found_in(plan))
-    summary = summary_of(plan, listed, uses_by_change(plan))
+    if staying.size == kept.size { break }
+    kept = staying
+    remaining = kept.map(at => listed[at])
+    plan.retell(freed, Set.of(remaining.map(each => each.id)))
+    summary = summary_of(plan, remaining, uses_by_change(plan))
   }
+
+  if kept.size == listed.size { return (summary, earlier) }
+
+  var trails = Trails.of(summary, plan.changes)
+  trails.recall(earlier, kept)
+  (summary, trails)
 }
 
-// Returns none if the plan has dropped the pattern.
-fn Listed.found_in(self, plan: Plan) -> Listed? {
-  Listed { ..self, learned: try plan.learned.find_where(each => each.rewrite.id() == @id) }
+spec fn lists(summary: Summary, listed: [Listed]) -> Bool {
+  summary.groups.size == listed.size
+    and every number, group in summary.groups { group.pattern == listed[number].matcher.pattern }
 }
 
 fn uses_by_change(plan: Plan) -> List<List<Use>> {
@@ -81,7 +92,7 @@ fn uses_by_change(plan: Plan) -> List<List<Use>> {
 fn summary_of(plan: Plan, listed: [Listed], used: [List<Use>]) -> Summary {
   proved require used.size == plan.changes.size
   proved require every each in listed { each.learned < plan.learned.size }
-  claim is_true_to(result, plan.changes) and result.groups.size == listed.size
+  claim is_true_to(result, plan.changes) and lists(result, listed)
 
   changes = plan.changes
   patterns = listed.map(each => each.matcher.pattern)

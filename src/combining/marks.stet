@@ -26,6 +26,15 @@ pub fn Marked.part(self, span: Span) -> Marked {
   Marked { tokens: span.of(@tokens), marks: @marks[span.start..span.end] }
 }
 
+// Gives the patterns new numbers, and forgets those that have none.
+pub fn Marked.renumbered(self, numbers: Map<Size, Size>) -> Marked {
+  marks = @marks.map(mark => {
+    Mark { ..mark, written_by: mark.written_by.filter_map(was => numbers.get(was)) }
+  })
+
+  Marked { tokens: @tokens, marks }
+}
+
 // Returns the token at a position, if a step brought it in.
 pub fn Marked.new_token(self, at: Int) -> Str? {
   if (try @marks.get(at)).is_new { @tokens[at] } else { none }

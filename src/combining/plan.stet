@@ -70,12 +70,11 @@ pub fn Plan.drop(edit self, at: Size) {
   }
 }
 
-// Drops the patterns with these ids, and looks for other steps for these changes.
-pub fn Plan.drop_all(edit self, ids: Set<Size>, users: Set<Size>) {
-  claim @changes == old @changes
+// Looks for other steps for these changes, with only the patterns that have these ids.
+pub fn Plan.retell(edit self, users: Set<Size>, ids: Set<Size>) {
+  claim @changes == old @changes and @learned.size == old @learned.size
 
-  @learned.retain(each => not ids.has(each.rewrite.id()))
-  rewrites = rewrites_of(@learned)
+  rewrites = rewrites_of(@learned).filter(rewrite => ids.has(rewrite.id()))
   for at, change in @changes {
     if users.has(at) { @steps[at] = steps_for(change, rewrites, @effort) else [] }
   }

@@ -10,7 +10,8 @@ import ./marks { Effect, Marked, Site }
 
 // Without combining, both are empty.
 pub data Trails {
-  // The after side of each change that's combined, or is under a pattern.
+  // The after side of each change that's combined or under a pattern, or would be but for a rare
+  // one.
   marked: Map<Size, Marked> = Map(),
 
   // The summary's groups, with an occurrence for each step too.
@@ -48,6 +49,20 @@ pub fn Trails.of(summary: Summary, changes: [Change]) -> Trails {
   }
 
   trails
+}
+
+// Adds what was known before the rare patterns were taken out, so that the changes which are now
+// left over take no missed place with them. `kept` has the number that each group had then.
+pub fn Trails.recall(edit self, take earlier: Trails, kept: [Size]) {
+  var numbers = Map<Size, Size>()
+  for number, was in kept {
+    numbers[was] = number
+    @groups[number].occurrences.append(earlier.groups[was].occurrences)
+  }
+
+  for change, text in earlier.marked {
+    if not @marked.has(change) { @marked[change] = text.renumbered(numbers) }
+  }
 }
 
 fn Trails.retrace(
