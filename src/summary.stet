@@ -1,6 +1,7 @@
 // The result, and what it promises. The search only says where each change goes. The lists are made
 // here, so that none can be lost or listed twice.
 
+import ./index { are_rising_below }
 import ./pattern { Change, Pattern, Piece, filled }
 import ./steps { Combined, Step, can_replay, replay, replayed }
 import ./tokens { is_word }
@@ -159,19 +160,19 @@ internal fn Summary.combine(edit self, changes: [Change], take steps: List<List<
   }
 }
 
-// Returns the position of a group that fewer than two changes use.
-internal fn Summary.find_rarely_used(self) -> Size? {
-  claim if result is some(group) {
-    group < @groups.size
-  } else {
-    every group in 0..@groups.size { times_used(self, group) >= 2 }
+// Returns the positions of the groups that fewer than `least` changes use, in order.
+internal fn Summary.rare_groups(self, least: Int) -> List<Size> {
+  claim are_rising_below(result, @groups.size)
+  claim if result.is_empty() {
+    every group in 0..@groups.size { times_used(self, group) >= least }
   }
 
+  var rare = List<Size>()
   for group in 0..@groups.size {
-    if @changes_using(group).size < 2 { return group }
+    if @changes_using(group).size < least { rare.push(group) }
   }
 
-  none
+  rare
 }
 
 // Each change is listed once, and a pattern or its steps give it back exactly.

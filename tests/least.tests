@@ -146,3 +146,18 @@ test "a pattern is still missed where only a change that's now left over had it 
   expect summary.leftovers == [0, 1, 2, 3]
   expect summary.missed.sorted() == ["0: self", "1: (z)"]
 }
+
+test "a mixture goes once the changes that needed it are left over" {
+  slips = ["pay", "send"].map(name => {
+    ("{name}(self.{name}1)\nlen({name}2)\n", "{name}(this.{name}1, ctx)\n{name}2.size()\n")
+  })
+
+  right = ["d", "e", "g"].map(name => ("k(self.{name})", "k(this.{name}, ctx)"))
+  pairs = renames_and_arguments + slips + right
+  expect told(pairs).groups.has([8, 9, 10])
+  expect told(pairs, least: 3) == Told {
+    groups: [[0, 1, 2], [3, 4, 5]],
+    combined: [(8, 2), (9, 2), (10, 2)],
+    leftovers: [6, 7],
+  }
+}

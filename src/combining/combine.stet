@@ -10,8 +10,9 @@ import ../steps { Step }
 import ../summary {
   Placement, Summary, are_rightly_placed, is_true_to, stands_for, summarize, times_used,
 }
-import ./learn { refit }
-import ./plan { Plan }
+import ./learn { refit, stand_ins }
+import ./plan { Plan, has_two }
+import ./search { steps_for }
 import ./trails { Trails, site_of }
 import ./wording { Use, uses_in, worded }
 
@@ -32,7 +33,7 @@ pub fn combine_changes(changes: [Change], least: Int, effort: Size) -> (Summary,
     summary = summary_of(plan, listed, used)
 
     // A pattern loses the changes that another turns out to fit whole.
-    unused = summary.find_rarely_used()
+    unused = summary.rare_groups(2).first()
       else return without_rare_patterns(summary, plan, listed, max(least, 2))
 
     plan.drop(listed[unused].learned)
@@ -54,28 +55,51 @@ fn without_rare_patterns(
   claim every group in 0..result.0.groups.size { times_used(result.0, group) >= least }
 
   earlier = Trails.of(summary, plan.changes)
+  var going = summary.rare_groups(least)
+  if going.is_empty() { return (summary, earlier) }
+
   var kept = List.filled_by(listed.size, group => Size(group))  // Positions in `listed`.
-  loop {
+  while not going.is_empty() {
     decreases kept.size
 
-    var staying = List<Size>(), freed = Set<Size>()
-    for group, at in kept {
-      users = summary.changes_using(group)
-      if users.size >= least { staying.push(at) } else { freed.extend(users) }
-    }
-
-    if staying.size == kept.size { break }
-    kept = staying
+    freed = Set.of(going.flat_map(group => summary.changes_using(group)))
+    for group in reverse going { _ = kept.remove(group) }
     remaining = kept.map(at => listed[at])
     plan.retell(freed, Set.of(remaining.map(each => each.id)))
     summary = summary_of(plan, remaining, uses_by_change(plan))
+    going = summary.rare_groups(least)
+    if going.is_empty() and find_needless(summary, plan, remaining) is some(group) {
+      going = [group]
+    }
   }
-
-  if kept.size == listed.size { return (summary, earlier) }
 
   var trails = Trails.of(summary, plan.changes)
   trails.recall(earlier, kept)
   (summary, trails)
+}
+
+// Returns the least simple pattern whose changes the others can make as they're worded, or all but
+// one. The changes that needed it may have been left over.
+fn find_needless(summary: Summary, plan: Plan, listed: [Listed]) -> Size? {
+  proved require lists(summary, listed)
+    and every each in listed { each.learned < plan.learned.size }
+  claim if result is some(group) { group < listed.size }
+
+  ids = Set.of(listed.map(each => each.id))
+  groups = List.filled_by(listed.size, group => Size(group))
+  for group in groups.sorted_by(each => -listed[each].learned) {
+    rewrite = plan.learned[listed[group].learned].rewrite
+    others = stand_ins(rewrite, plan.learned).filter(other => ids.has(other.id()))
+    is_needed = has_two(summary.changes_using(group), at => {
+      change = plan.changes[at]
+      steps = steps_for(change, others, plan.effort) else return true
+      steps_of(uses_in(change, steps), change.before, listed, plan.effort) is none
+    })
+
+    if not is_needed { return group }
+  }
+
+  none
 }
 
 spec fn lists(summary: Summary, listed: [Listed]) -> Bool {

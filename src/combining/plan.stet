@@ -111,9 +111,14 @@ fn Plan.drop_needless(edit self) {
 // likelier to be a slip than a pattern.
 fn Plan.is_needed(self, pattern: Learned) -> Bool {
   others = stand_ins(pattern.rewrite, @learned)
+  has_two(@users(pattern.rewrite.id()), at => steps_for(@changes[at], others, @effort) is none)
+}
+
+// Stops at the second, since each test is a search.
+pub fn has_two(changes: [Size], counts: pure fn(Size) -> Bool) -> Bool {
   var has_one = false
-  for change in @users(pattern.rewrite.id()) {
-    if steps_for(@changes[change], others, @effort) is not none { continue }
+  for change in changes {
+    if not counts(change) { continue }
     if has_one { return true }
     has_one = true
   }
