@@ -14,6 +14,9 @@ pub data Family { before: Shape, after: Shape, fillings: List<(Few, Few)> } wher
 // slots.
 pub data Families { generated: List<Family>, seed: u32 } where generated.size <= 3
 
+// A least number of changes that some families reach, and others don't.
+pub type Least = Int where 3 <= it <= 7
+
 pub fn changes_of(families: Families) -> List<Change> {
   var rng = random.new(families.seed)
   all = families.generated + [full_family(edit rng), full_family(edit rng)]

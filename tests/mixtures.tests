@@ -1,8 +1,9 @@
 // Draws refactorings that make several substitutions at once, with forgotten places and slips
 // planted among them, and expects exactly the answer that they were drawn from.
 import random
-import samechange { Change, Summary, change_of, condense }
+import samechange { Change, Summary, change_of, condense, tokenize }
 import ../src/drawn { one_of }
+import ./thinned { thinned }
 
 // A and B are expressions, and O is an operand. A slip comes with a right edit to `self`.
 table Edit | before: Str | after: Str     | slip_before: Str | slip_after: Str {
@@ -116,4 +117,19 @@ test "each substitution gives one pattern, each slip a leftover, and each forgot
     expect steps_in(summary, at) == code.edits
     expect summary.missed.count(miss => miss.source == :change(at)) == code.forgotten
   }
+}
+
+// No substitution here can stand in for another, so the slow account is exact.
+test "a least takes out the rare patterns and their changes, and alters nothing else" (seed: u32) {
+  set_time_limit(120s)
+  (_, drawn) = refactoring(seed, if seed % 2 == 0 { 1 } else { 2 })
+  changes = drawn.map(code => change_of(code.before, code.after))
+  unchanged = drawn.map(code => tokenize(code.before))
+  usual = condense(changes, unchanged, combining: true)
+
+  // It's just enough for one of the patterns, or one too many.
+  var rng = random.new(seed)
+  least = usual.changes_using(rng.below(usual.groups.size)).size + rng.below(2)
+  expect condense(changes, unchanged, combining: true, least_changes: least)
+    == thinned(usual, least)
 }

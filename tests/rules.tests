@@ -2,7 +2,7 @@
 import samechange { Change, Group, condense }
 import ../src/drawn { Token, texts }
 import ../src/model { call_name, fits, is_allowed, is_word, most_called, way_of }
-import ./families { Families, changes_of }
+import ./families { Families, Least, changes_of }
 
 test "each change is listed once, and each group stands for its changes" (families: Families) {
   changes = changes_of(families)
@@ -25,9 +25,10 @@ test "each change is listed once, and each group stands for its changes" (famili
 
 test "a leftover fits none of the patterns, unless the call rule keeps it out" (
   families: Families,
+  least: Least,
 ) {
   changes = changes_of(families)
-  summary = condense(changes)
+  summary = condense(changes, least_changes: each(2, least))
   for leftover in summary.leftovers.map(at => changes[at]) {
     expect summary.groups.all(group => {
       not fits(group.pattern, leftover) or is_kept_out(leftover, group, changes)

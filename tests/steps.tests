@@ -6,7 +6,8 @@ import ../src/model {
   call_name, fits, gained, has_whole_arguments, has_whole_operands, is_word, may_hold, spelled,
   way_of, written_out,
 }
-import ./families { Families, changes_of }
+import ./families { Families, Least, changes_of }
+import ./thinned { expect_least_to_hold }
 
 // Adds changes that are two of the others, on one line or on two.
 fn with_mixtures(families: Families) -> List<Change> {
@@ -59,10 +60,11 @@ test "each change is listed once, and two changes use each pattern" (families: F
 
 test "a change that one pattern fits is listed under one, unless it has a call to judge" (
   families: Families,
+  least: Least,
 ) {
   set_time_limit(120s)
   changes = with_mixtures(families)
-  summary = condense(changes, effort: 200, combining: true)
+  summary = condense(changes, effort: 200, combining: true, least_changes: each(2, least))
   for at in summary.leftovers + summary.combined.map(each => each.change) {
     for number, group in summary.groups {
       has_call =
@@ -70,4 +72,9 @@ test "a change that one pattern fits is listed under one, unless it has a call t
       expect has_call or not fits(group.pattern, changes[at])
     }
   }
+}
+
+test "a least holds on odd changes" (families: Families, least: Least) {
+  set_time_limit(120s)
+  expect_least_to_hold(with_mixtures(families), least, combining: each(false, true))
 }
