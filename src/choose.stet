@@ -5,6 +5,7 @@ part proofs/choose
 import ./arguments { by_argument_count, by_stop }
 import ./calls { call_name }
 import ./draft { Draft, Fit }
+import ./filling { is_numbered }
 import ./holes { leading_context, trailing_context }
 import ./majority { add_fits_by_call, most_called, named }
 import ./operands { operand_holes }
@@ -28,6 +29,7 @@ pub fn group_changes(changes: [Change], effort: Size) -> Summary {
   }
 
   claim every group in result.groups { is_faithful(group, changes) }
+  claim every group in result.groups { is_numbered(group.pattern.before) }
   claim result.combined.is_empty()
 
   var pool = Pool(changes), offers = Heap<Offer>()
@@ -49,6 +51,7 @@ pub fn group_changes(changes: [Change], effort: Size) -> Summary {
   while take_best(edit offers, placements, changes) is some(offer) {
     invariant pool.changes == changes and are_sound(offers.items(), changes)
     invariant are_faithful(changes, patterns, placements) and has_none_placed(pool, placements)
+    invariant every pattern in patterns { is_numbered(pattern.before) }
     decreases (unplaced(placements), turns(offers.items()))
 
     var tight = tightened(offer.draft, changes, :keep_operands)
@@ -136,6 +139,7 @@ fn place(
   proved require draft.is_ready(changes) and are_unplaced(draft.fits, placements)
   proved require are_faithful(changes, patterns, placements) and has_none_placed(pool, placements)
   claim are_faithful(changes, patterns, placements) and has_none_placed(pool, placements)
+  claim patterns == old patterns + [draft.pattern]
   claim pool.changes == old pool.changes and unplaced(placements) < unplaced(old placements)
 
   number = patterns.size

@@ -1,10 +1,13 @@
 // Takes out the groups that have fewer changes than the caller asked for, when not combining.
 
 import ./draft { Draft }
+import ./filling { is_numbered }
 import ./majority { keep_call_rule }
 import ./pattern { Change }
 import ./pool { Pool }
-import ./summary { Group, Placement, Summary, are_rightly_placed, is_true_to, stands_for_all }
+import ./summary {
+  Group, Placement, Summary, are_rightly_placed, is_true_to, stands_for_all, times_listed,
+}
 
 pub fn without_rare_groups(
   take summary: Summary,
@@ -13,6 +16,7 @@ pub fn without_rare_groups(
   effort: Size,
 ) -> Summary {
   proved require is_true_to(summary, changes) and summary.combined.is_empty()
+  proved require every group in summary.groups { is_numbered(group.pattern.before) }
   claim is_true_to(result, changes) and result.combined.is_empty()
   claim every group in result.groups { group.occurrences.size >= least }
   claim if every group in (old summary).groups { group.occurrences.size >= least } {
@@ -22,7 +26,17 @@ pub fn without_rare_groups(
   if summary.groups.all(group => group.occurrences.size >= least) { return summary }
 
   var kept = Summary { groups: [], leftovers: summary.leftovers }, freed = Set<Size>()
-  for group in take summary.groups {
+  for done, group in take summary.groups {
+    invariant every change: Int {
+      times_listed(kept, change) + (old summary).groups[done..].sum(
+        later => later.occurrences.count(each => each.change == change)
+      ) == Int(0 <= change < changes.size)
+    }
+
+    invariant every each in kept.groups {
+      (old summary).groups.has(each) and each.occurrences.size >= least
+    }
+
     if group.occurrences.size >= least {
       kept.groups.push(group)
     } else {
@@ -44,16 +58,24 @@ fn other_placements(
   changes: [Change],
   effort: Size,
 ) -> List<Placement?> {
-  proved require every group in groups { stands_for_all(group, changes) }
+  proved require every group in groups {
+    stands_for_all(group, changes) and is_numbered(group.pattern.before)
+  }
+
   claim are_rightly_placed(changes, groups.map(group => group.pattern), result)
 
   var pool = Pool(changes), placed = List<Placement?>.filled(changes.size, none)
   pool.allow(effort)
   for at in 0..changes.size {
+    invariant pool.changes == changes
+
     if not freed.has(at) { pool.remove(at) }
   }
 
   for number, group in groups {
+    invariant pool.changes == changes
+      and are_rightly_placed(changes, groups.map(each => each.pattern), placed)
+
     var draft = Draft { pattern: group.pattern, fits: [] }
     pool.add_fits(edit draft)
     keep_call_rule(edit draft, group.occurrences.map(each => each.change), changes)

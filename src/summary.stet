@@ -1,7 +1,6 @@
 // The result, and what it promises. The search only says where each change goes. The lists are made
 // here, so that none can be lost or listed twice.
 
-import ./index { are_rising_below }
 import ./pattern { Change, Pattern, Piece, filled }
 import ./steps { Combined, Step, can_replay, replay, replayed }
 import ./tokens { is_word }
@@ -31,6 +30,10 @@ pub data Summary {
 pub fn Summary.changes_using(self, group: Size) -> List<Size> {
   require group < @groups.size
   claim result.size == times_used(self, group)
+  claim every at in result {
+    @groups[group].occurrences.any(each => each.change == at)
+      or @combined.any(each => each.change == at)
+  }
 
   var users = @groups[group].occurrences.map(each => each.change)
   for each in @combined {
@@ -89,7 +92,8 @@ pub fn summarize(
   proved require every pattern in patterns { carries_every_hole(pattern) }
   claim is_true_to(result, changes) and result.combined.is_empty()
   claim result.groups.size == patterns.size and every number, group in result.groups {
-    group.occurrences.size == times_placed(old placements, number)
+    group.pattern == patterns[number]
+      and group.occurrences.size == times_placed(old placements, number)
   }
 
   var summary = Summary {
@@ -126,7 +130,20 @@ internal fn Summary.place_leftovers(edit self, changes: [Change], placements: [P
     group.occurrences.size >= (old @groups)[number].occurrences.size
   }
 
-  for at in @leftovers.take() {
+  unplaced = @leftovers.take()
+  prove every at in unplaced { times_listed(old self, at) > 0 }
+  for done, at in unplaced {
+    invariant every change: Int {
+      times_listed(self, change) + unplaced[done..].count(each => each == change)
+        == Int(0 <= change < changes.size)
+    }
+
+    invariant @groups.size == old @groups.size and every number, group in @groups {
+      group.pattern == (old @groups)[number].pattern
+        and group.occurrences.size >= (old @groups)[number].occurrences.size
+        and stands_for_all(group, changes)
+    }
+
     if placements[at] is some(Placement { pattern, fillings }) {
       @groups[pattern].occurrences.push(Occurrence { change: at, fillings })
     } else {
@@ -134,7 +151,11 @@ internal fn Summary.place_leftovers(edit self, changes: [Change], placements: [P
     }
   }
 
-  for edit group in @groups { group.occurrences.sort_by(each => each.change) }
+  for number in 0..@groups.size {
+    invariant is_true_to(self, changes)
+
+    @groups[number].occurrences.sort_by(each => each.change)
+  }
 }
 
 // Lists a leftover as combined if it has steps, and replaying them gives its after side. So no
@@ -162,7 +183,7 @@ internal fn Summary.combine(edit self, changes: [Change], take steps: List<List<
 
 // Returns the positions of the groups that fewer than `least` changes use, in order.
 internal fn Summary.rare_groups(self, least: Int) -> List<Size> {
-  claim are_rising_below(result, @groups.size)
+  claim every group in result { group < @groups.size and times_used(self, group) < least }
   claim if result.is_empty() {
     every group in 0..@groups.size { times_used(self, group) >= least }
   }

@@ -53,6 +53,9 @@ fn without_rare_patterns(
   proved require every each in listed { each.learned < plan.learned.size }
   claim is_true_to(result.0, (old plan).changes) and result.1.are_for(result.0.groups)
   claim every group in 0..result.0.groups.size { times_used(result.0, group) >= least }
+  claim if every group in 0..listed.size { times_used(old summary, group) >= least } {
+    result.0 == old summary
+  }
 
   earlier = Trails.of(summary, plan.changes)
   var going = summary.rare_groups(least)
@@ -60,10 +63,23 @@ fn without_rare_patterns(
 
   var kept = List.filled_by(listed.size, group => Size(group))  // Positions in `listed`.
   while not going.is_empty() {
+    invariant plan.changes == (old plan).changes and plan.learned.size == (old plan).learned.size
+    invariant is_true_to(summary, plan.changes) and summary.groups.size == kept.size
+    invariant every number, at in kept {
+      at < listed.size and summary.groups[number].pattern == listed[at].matcher.pattern
+    }
+
+    invariant every group in going { group < kept.size }
+    invariant if going.is_empty() {
+      every group in 0..kept.size { times_used(summary, group) >= least }
+    }
+
     decreases kept.size
 
     freed = Set.of(going.flat_map(group => summary.changes_using(group)))
-    for group in reverse going { _ = kept.remove(group) }
+    gone = Set.of(going.map(group => kept[group]))
+    prove gone.has(kept[going[0]])
+    kept.retain(at => not gone.has(at))
     remaining = kept.map(at => listed[at])
     plan.retell(freed, Set.of(remaining.map(each => each.id)))
     summary = summary_of(plan, remaining, uses_by_change(plan))
@@ -74,15 +90,15 @@ fn without_rare_patterns(
   }
 
   var trails = Trails.of(summary, plan.changes)
-  trails.recall(earlier, kept)
+  trails.recall(earlier, kept, proof_only(summary.groups))
   (summary, trails)
 }
 
 // Returns the least simple pattern whose changes the others can make as they're worded, or all but
 // one. The changes that needed it may have been left over.
 fn find_needless(summary: Summary, plan: Plan, listed: [Listed]) -> Size? {
-  proved require lists(summary, listed)
-    and every each in listed { each.learned < plan.learned.size }
+  proved require is_true_to(summary, plan.changes) and lists(summary, listed)
+  proved require every each in listed { each.learned < plan.learned.size }
   claim if result is some(group) { group < listed.size }
 
   ids = Set.of(listed.map(each => each.id))
@@ -90,8 +106,7 @@ fn find_needless(summary: Summary, plan: Plan, listed: [Listed]) -> Size? {
   for group in groups.sorted_by(each => -listed[each].learned) {
     rewrite = plan.learned[listed[group].learned].rewrite
     others = stand_ins(rewrite, plan.learned).filter(other => ids.has(other.id()))
-    is_needed = has_two(summary.changes_using(group), at => {
-      change = plan.changes[at]
+    is_needed = has_two(summary.changes_using(group), plan.changes, change => {
       steps = steps_for(change, others, plan.effort) else return true
       steps_of(uses_in(change, steps), change.before, listed, plan.effort) is none
     })

@@ -111,14 +111,17 @@ fn Plan.drop_needless(edit self) {
 // likelier to be a slip than a pattern.
 fn Plan.is_needed(self, pattern: Learned) -> Bool {
   others = stand_ins(pattern.rewrite, @learned)
-  has_two(@users(pattern.rewrite.id()), at => steps_for(@changes[at], others, @effort) is none)
+  users = @users(pattern.rewrite.id())
+  has_two(users, @changes, change => steps_for(change, others, @effort) is none)
 }
 
-// Stops at the second, since each test is a search.
-pub fn has_two(changes: [Size], counts: pure fn(Size) -> Bool) -> Bool {
+// Whether two of the users count. It stops at the second, since each test is a search.
+pub fn has_two(users: [Size], changes: [Change], counts: pure fn(Change) -> Bool) -> Bool {
+  proved require every at in users { at < changes.size }
+
   var has_one = false
-  for change in changes {
-    if not counts(change) { continue }
+  for at in users {
+    if not counts(changes[at]) { continue }
     if has_one { return true }
     has_one = true
   }

@@ -26,7 +26,7 @@ pub spec fn Trails.are_for(self, groups: [Group]) -> Bool {
 
 pub fn Trails.of(summary: Summary, changes: [Change]) -> Trails {
   proved require every group in summary.groups { can_be_filled(group) }
-  claim result.are_for(summary.groups)
+  claim result.are_for(summary.groups) and result.groups.size == summary.groups.size
 
   effects = List.filled_by(summary.groups.size, at => Effect(at, summary.groups[at].pattern))
   var trails = Trails { groups: summary.groups }
@@ -53,9 +53,25 @@ pub fn Trails.of(summary: Summary, changes: [Change]) -> Trails {
 
 // Adds what was known before the rare patterns were taken out, so that the changes which are now
 // left over take no missed place with them. `kept` has the number that each group had then.
-pub fn Trails.recall(edit self, take earlier: Trails, kept: [Size]) {
+pub fn Trails.recall(
+  edit self,
+  take earlier: Trails,
+  kept: [Size],
+  groups: ProofOnly<List<Group>>,
+) {
+  proved require @are_for(groups) and @groups.size == kept.size
+  proved require every number, was in kept {
+    earlier.groups.get(was) is some(group)
+      and group.pattern == groups[number].pattern
+      and can_be_filled(group)
+  }
+
+  claim @are_for(groups)
+
   var numbers = Map<Size, Size>()
   for number, was in kept {
+    invariant @are_for(groups) and @groups.size == kept.size
+
     numbers[was] = number
     @groups[number].occurrences.append(earlier.groups[was].occurrences)
   }
