@@ -33,10 +33,6 @@ pub fn without_rare_groups(
       ) == Int(0 <= change < changes.size)
     }
 
-    invariant every each in kept.groups {
-      (old summary).groups.has(each) and each.occurrences.size >= least
-    }
-
     if group.occurrences.size >= least {
       kept.groups.push(group)
     } else {

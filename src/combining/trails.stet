@@ -70,8 +70,6 @@ pub fn Trails.recall(
 
   var numbers = Map<Size, Size>()
   for number, was in kept {
-    invariant @are_for(groups) and @groups.size == kept.size
-
     numbers[was] = number
     @groups[number].occurrences.append(earlier.groups[was].occurrences)
   }

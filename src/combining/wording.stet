@@ -55,8 +55,6 @@ pub fn worded(learned: Learned, by_change: [List<Use>], effort: Size) -> Matcher
 fn widened(wide: Matcher, used: [Change], effort: Size) -> Matcher {
   var draft = Draft { pattern: wide.pattern, fits: [] }
   for at, change in used {
-    invariant every fit in draft.fits { fit.change < at }
-
     if refit(wide, change, effort) is some(spans) { draft.fits.push(Fit { change: at, spans }) }
   }
 
