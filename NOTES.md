@@ -4,6 +4,8 @@
 - **Is a rare pattern's change left over even if a pattern that remains fits it?** Here it isn't. You
   asked to read such changes as leftovers, but rule 5 says that no leftover fits a listed pattern. So
   it's listed under that pattern, or with combining told in steps, if the remaining patterns can make it.
+- **Does a pattern with enough changes stay, though the others can make them all?** Here it goes, by rule 13.
+  That happens with combining, when the only changes that needed it are left over along with a rare pattern.
 
 ## Rules that must always hold
 1. I see every change exactly once: under one pattern, as combined, or among the leftovers.
@@ -106,7 +108,8 @@
   holes, blanks, commas and semicolons, it's missed nowhere.
 - A place that two patterns fit is listed for each.
 - The patterns that have fewer changes than the least all go at once. None is saved by taking over another's
-  changes, and no new one is sought for them. Those that remain keep their order, wording and missed places.
+  changes, and no new one is sought for them. Those that remain keep their order, wording and missed places,
+  but for a place where a change that's told anew now has their step.
 
 ### With combining
 - A call or a word has a majority if it does among the lines and changes that show a pattern by itself.

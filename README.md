@@ -39,7 +39,7 @@ each pattern the lines that use it:
 ## What goes in and comes out
 | Name | What it is |
 |-|-|
-| `condense(changes, unchanged, effort, combining)` | Returns a `Summary`. Only `changes` is required. |
+| `condense(changes, unchanged, effort, combining, least_changes)` | Returns a `Summary`. Only `changes` is required. |
 | `Change { before, after }` | Two lists of tokens, from any lexer. Changes of a line or a statement group best. |
 | `tokenize(text)`, `change_of(before, after)` | A simple lexer that drops nothing, not even spaces. It knows nothing of strings or comments, and a run of signs is one token, so `x==-1` has no `==`. |
 | `Summary { groups, leftovers, missed, combined }` | Groups come in the order they were picked. Leftovers are positions in `changes`. `combined` is empty without [combining](#combining). |
@@ -191,12 +191,36 @@ applied there, even if another edited inside it. What a pattern wrote isn't miss
 200 changes of 100 lines with two substitutions take about 1 s. Five substitutions in 30,000 changed lines
 take about 3 s as single lines, and 5 s in hunks of 100.
 
+## How many changes make a pattern
+Two are enough, unless you ask for more. In a large review, a slip that's made a few times gets a pattern of
+its own, and unrelated edits share patterns by chance. To read those among the leftovers, give a least
+number, with or without combining:
+
+```stet
+summary = condense(changes, unchanged, least_changes: 5)
+```
+
+A pattern is then listed only if at least that many changes use it. A change counts once, whether it's under
+the pattern or has any number of its steps, and equal changes count separately. The changes of a rarer
+pattern are left over, and no place is missed for it. The other patterns keep their order, their wording and
+their missed places. A number below 2 is the same as 2, and one above the count of changes leaves them all
+over.
+
+**The price** is that a real substitution that's made too seldom has no forgotten places reported.
+
+- A leftover still fits no listed pattern. So if the remaining patterns can make a rare one's change, it's
+  listed under one of them or combined, and isn't missed where it then has a step.
+- With combining, a change that needs a rare pattern for one step is left over whole, and no longer counts
+  for its other patterns. Those go too if they then have too few changes, or if the rest can make all their
+  changes, or all but one. Each such round lists the changes again, so 500 patterns that bring one another
+  down in turn take about 3 s.
+
 ## What's proved, and what isn't
-**Proved** of `condense`, for any tokens and any `effort`:
+**Proved** of `condense`, for any tokens, any `effort` and any `least_changes`:
 - It returns. It can't loop forever, and it can't panic unless Stet's `diff` library is at fault.
 - Every change is listed exactly once, under one pattern, as combined or among the leftovers.
-- At least two different changes use every pattern, and each of its holes is on both sides. Without
-  combining, nothing is combined, and every pattern has two occurrences.
+- At least two different changes use every pattern, and no fewer than `least_changes`. Each of its holes is
+  on both sides. Without combining, nothing is combined, so those changes are its occurrences.
 - An occurrence has a filling for every hole, and filling them in reproduces its change exactly.
 - Replaying a combined change's steps on its before side gives its after side, token for token. This is
   checked on every call, and a change whose steps failed the check would be left over.
@@ -239,4 +263,8 @@ few guards and loops, which the first claim above rules out.
   and that two changes show each pattern, are tested by examples and by the slips in those refactorings.
 - That punctuation which is added together stays one pattern, on generated quotings, and that two changes
   make such a pattern just once, on changes that add signs at random.
+- That `least_changes` leaves the answer alone if every pattern has enough, and that the patterns which
+  remain keep their order, wording and missed places, on generated changes. That it takes out no more than
+  it has to, against a model that takes out one pattern at a time. With combining, that model is only
+  compared on refactorings whose patterns can't stand in for each other.
 - What the tokenizer and `text()` return, and which tokens count as words.
