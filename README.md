@@ -219,18 +219,19 @@ over.
 **Proved** of `condense`, for any tokens, any `effort` and any `least_changes`:
 - It returns. It can't loop forever, and it can't panic unless Stet's `diff` library is at fault.
 - Every change is listed exactly once, under one pattern, as combined or among the leftovers.
-- At least two different changes use every pattern, and no fewer than `least_changes`. Each of its holes is
-  on both sides. Without combining, nothing is combined, so those changes are its occurrences.
-- An occurrence has a filling for every hole, and filling them in reproduces its change exactly.
+- At least two changes use every pattern, and no fewer than `least_changes`. Equal changes count separately.
+- Without combining, nothing is combined, so the changes that use a pattern are its occurrences.
+- Each hole is on both sides of its pattern. An occurrence has a filling for every hole, and filling them in
+  reproduces its change exactly.
 - Replaying a combined change's steps on its before side gives its after side, token for token. This is
   checked on every call, and a change whose steps failed the check would be left over.
-- So a token that's on just one side of a grouped or combined change is written out on that side of its
-  pattern, or of one of its steps' patterns. And a pattern with two occurrences writes out at most half as
-  many tokens as they have (proved.stet).
+- If a grouped or combined change has a token on one side and nowhere on the other, that token is written
+  out on the same side of its pattern, or of one of its steps' patterns (proved.stet).
+- A pattern with two or more occurrences writes out at most half as many tokens as they have together.
 - A miss's group and source exist, and `start..end` is a run of that source's tokens that isn't empty.
-  A whole miss has every token of the pattern's before side, apart from blanks, commas, semicolons and
-  `=`. One that's cut short runs to the end of its source, and has all of that side's words, of which
-  there's at least one.
+- A whole miss has every token that the pattern's before side writes out, though perhaps not its blanks,
+  commas, semicolons and `=`. One that's cut short runs to the end of its source, and has all of that side's
+  words, of which there's at least one.
 
 **Where the proofs stop:**
 - They set no limit on time or memory.
@@ -239,10 +240,11 @@ over.
 - `Pattern.fill` checks that it has enough fillings, and panics if you give it too few.
 - Filling exactly doesn't make an edit right. What a change moves or copies is only kept in bounds by the
   rules for holes, which are only tested. The limits above name slips that those let into a group.
-- Leaving every change over, and reporting no misses, would satisfy all of the above.
+- Leaving every change over, and reporting no misses, would satisfy all of the above. So an empty list of
+  misses doesn't prove that nothing was forgotten.
 
-`stet add` proves again that it can't panic, which takes about a minute the first time. It still counts a
-few guards and loops, which the first claim above rules out.
+`stet add` repeats some of the proofs, which takes a minute or two the first time. It then reports a few guards
+that could panic and loops that may not end. The first point under **Proved** rules those out for `condense`.
 
 **Only tested.** The slow models here are written from the rules, and share no logic with the search.
 - That a leftover fits no pattern unless the call rule keeps it out, and that each filling keeps the
@@ -250,7 +252,9 @@ few guards and loops, which the first claim above rules out.
 - That a missed place fits its pattern in order, holes and all, or could go on to if it's cut short, and
   that such a place is listed unless it may have the edit already, against a model that tries every run
   of tokens. Exactly which places have it already is tested on generated refactorings, whole and broken
-  at every token, and so is that a change isn't missed in what it wrote.
+  at every token, and so is that a change isn't missed in what it wrote. The exception is a pattern that has
+  no word on its before side and deletes no more than brackets, commas, semicolons and blanks, such as
+  `«0», «1» → «0» as «1»`. Few of its forgotten places are listed, or none (NOTES.md).
 - That of the patterns proposed, the one that saves the most is picked each time, on generated changes
   with no dot or comma, unless the call rule splits it. Which patterns are proposed, and how they're
   worded, is tested by examples.
