@@ -125,7 +125,7 @@ group.** It's the same with and without combining.
   `expect(p).toBe(q, "msg");` is left over. Add the right change to `assertEqual(face, ":(");`, and one group has all
   601, though README.md says that calls with more arguments get a pattern of their own.
 - It came up by itself in Go's library, where a forgotten `strings.HasPrefix("Gopher", "Go")` went unreported for
-  `strings.HasPrefix(«1», «2» → «1».startsWith(«2»`.
+  `strings.HasPrefix(«1», «2» → «1».startsWith(«2»`. It's reported if the four changes with a `"["` are taken out.
 
 **3. With combining, taking the spaces out of one line of JSON takes minutes.** There's just one change. In Python,
 its sides are `json.dumps(rows)` and `json.dumps(rows, separators=(",", ":"))`, each with a line break, where `rows` is
