@@ -1,12 +1,5 @@
 # Notes
 
-## Open questions
-- **Is a rare pattern's change left over even if a pattern that remains fits it?** Here it isn't. You
-  asked to read such changes as leftovers, but rule 5 says that no leftover fits a listed pattern. So
-  it's listed under that pattern, or with combining told in steps, if the remaining patterns can make it.
-- **Does a pattern with enough changes stay, though the others can make them all?** Here it goes, by rule 13.
-  That happens with combining, when the only changes that needed it are left over along with a rare pattern.
-
 ## Rules that must always hold
 1. I see every change exactly once: under one pattern, as combined, or among the leftovers.
 2. Filling a pattern's holes gives back each of its changes, token for token. So does replaying a
@@ -90,7 +83,8 @@
   `max(«0», «0»«1» → max(«0»«1»`.
 - A missed place needn't have the blanks, commas, semicolons and `=` that surround the pattern's edit.
 - A place that already has the tokens that a pattern adds isn't missed, however many arguments stand
-  around them. Where a change added them, they count whatever blanks and commas it wrote, as in
+  where the pattern has holes. But `f(a, ctx, b)` is missed for `f(«0») → f(«0», ctx)`, which has no hole
+  behind them. Where a change added them, they count whatever blanks and commas it wrote, as in
   `f() → f(ctx)`. Anywhere else they need the pattern's, since `f(ctx)` may have been forgotten.
 - A wrap counts as made though its stretch ends before it's closed, or though it lacks the brackets
   that all of its pattern's changes happened to be in.
@@ -110,6 +104,8 @@
 - The patterns that have fewer changes than the least all go at once. None is saved by taking over another's
   changes, and no new one is sought for them. Those that remain keep their order, wording and missed places,
   but for a place where a change that's told anew now has their step.
+- A rare pattern's change isn't left over if a pattern that remains fits it. It's listed under that pattern,
+  or with combining told in steps, if the remaining patterns can make it.
 
 ### With combining
 - A call or a word has a majority if it does among the lines and changes that show a pattern by itself.
@@ -133,3 +129,5 @@
 - A change that's left over because one of its patterns is too rare no longer counts for its others, which
   may then go too, by rule 4 or rule 13. For those that remain, it still has its say in their wording and
   their missed places.
+- A pattern goes if the others can make all its changes, even if it has the least number of them. That happens
+  when the only changes that needed it are left over along with a rare pattern.

@@ -24,6 +24,11 @@ test "a place that has what the pattern adds isn't missed" {
   expect missed(awaited, ["z = await get(c)", "f(get(d))"]) == ["1: get(d)"]
 }
 
+test "a place that has the new argument somewhere else is missed" {
+  pairs = [("f(a)", "f(a, ctx)"), ("x = f(b)", "x = f(b, ctx)")]
+  expect missed(pairs, ["f(a, ctx, b)", "f(a, b, ctx)"]) == ["0: f(a, ctx, b)"]
+}
+
 test "a place that has what the pattern deletes is missed" {
   pairs = [("f(a, ctx)", "f(a)"), ("f(b, ctx)", "f(b)")]
   expect missed(pairs, ["f(c)", "f(d, ctx)"]) == ["1: f(d, ctx)"]
