@@ -68,7 +68,13 @@ pub fn may_hold(
     if is_receiver and not is_operand(held) { return false }
   }
 
-  may_be_empty = call is not none and not is_repeated(pattern, hole)
+  is_behind_keyword = follows_keyword(pattern, hole)
+  if is_behind_keyword {
+    rest = held[Int(held.first() is some(first) and is_space(first))..]
+    if not (rest.is_empty() or is_operand(rest)) { return false }
+  }
+
+  may_be_empty = is_behind_keyword or (call is not none and not is_repeated(pattern, hole))
   for side in [pattern.before, pattern.after] {
     for at, piece in side {
       if piece != hole { continue }
@@ -81,6 +87,20 @@ pub fn may_hold(
   if is_repeated(pattern, hole) and not is_one_expression(held) { return false }
   if holds_argument(pattern, hole) and outside_brackets(held).has(",") { return false }
   not holds_operand(pattern, hole, purpose) or is_operand(held)
+}
+
+// Both sides begin alike as far as the hole, and the before side goes on. It's their first hole but
+// for the surroundings, no bracket is open at it, and a word comes last ahead of it.
+fn follows_keyword(pattern: Pattern, hole: Piece) -> Bool {
+  [ahead, behind] = pattern.before.split_where(piece => piece == hole) else return false
+  tokens = written_out(ahead)
+  holes = ahead.filter(piece => piece is :hole(_))
+  pattern.after.split_where(piece => piece == hole) is [also_ahead, _]
+    and also_ahead == ahead
+    and not behind.is_empty()
+    and holes.all(piece => piece == ahead[0] and surrounds_edit(pattern, piece))
+    and positions(tokens.size).all(at => not opens(tokens[at]) or is_closed(tokens[at..]))
+    and last_word(tokens) is not none
 }
 
 // A token to stand for a piece. That of a hole may be part of an operand, but isn't a word.
@@ -269,6 +289,23 @@ fn is_operand(tokens: [Text]) -> Bool {
 
   has_whole_pairs(tokens) and not tokens.is_empty()
 }
+
+// Returns the word ahead of the operand that the token at `at` is in or directly follows.
+pub fn keyword(tokens: [Text], at: Size) -> Text? {
+  start = positions(at).first_where(from => is_operand(tokens[from..at]))
+  if start is none and tokens[at] != "." and not opens(tokens[at]) { return none }
+  last_word(tokens[..start else at])
+}
+
+fn last_word(tokens: [Text]) -> Text? {
+  match tokens.last_items(2).reversed() {
+    [word, ..] if is_word(word) => word
+    [gap, word] if is_space(gap) and is_word(word) => word
+    else => none
+  }
+}
+
+fn is_space(token: Str) -> Bool { token.is_blank() and token != "\n" }
 
 // Returns the name that the calls of more than half of the changes have, and at least two.
 pub fn most_called(changes: [Change]) -> Text? {
