@@ -1,5 +1,10 @@
 # Notes
 
+## Open questions
+- **Is the keyword rule also for a pattern that has a sign to look for, such as `«0» == «1» → «0» === «1»`?**
+  Here it is, since that has no word. The price is that if most of its changes follow an `if`, a forgotten
+  `while a == b` isn't reported.
+
 ## Rules that must always hold
 1. I see every change exactly once: under one pattern, as combined, or among the leftovers.
 2. Filling a pattern's holes gives back each of its changes, token for token. So does replaying a
@@ -16,7 +21,8 @@
 7. No change that breaks the operand rule or the argument rule (README.md) for a pattern is listed
    under it, or uses it in a step.
 8. Changes that make one substitution and keep those rules are grouped, if they're enough for rule 4, and
-   a botched one among them doesn't split them. Rule 11 may, and a pattern has at most three repeated holes.
+   a botched one among them doesn't split them. Rules 11 and 15 may, and a pattern has at most three
+   repeated holes.
 9. A place that already has an edit isn't missed for a pattern whose changes only make that edit twice
    or more. A place that lacks the edit still is.
 10. `condense` returns, whatever the tokens are, and every position in its result is in range.
@@ -27,8 +33,11 @@
 13. With combining, two changes show each pattern by itself. If it only adds tokens, with no word among
     them, each of the two makes it just once, or has a line that does. No pattern is listed if the others
     can make all its changes in steps, or all but one, which is then left over. But a pattern that names
-    nothing doesn't count among those others for one that makes the same edit and names its call.
+    nothing doesn't count among those others for one that makes the same edit and names its call or its
+    keyword.
 14. If every pattern that I'd get by giving no least has enough changes, giving it changes nothing.
+15. Where a pattern would have no word on its before side, and most of its changes have one keyword (README.md),
+    they get a pattern that writes it out. A slip isn't listed with them because it was left out.
 
 ## Other rules that a user would notice
 - A hole stands on both sides. So dropping an argument whose text varies, or adding one, gives
@@ -39,6 +48,9 @@
 - A majority's name outranks the largest saving. If no call has a majority, but a pattern only adds or
   moves tokens and names nothing, and more than half of its changes share a word there, they get a
   pattern with that word. The others are grouped apart or left over.
+- A keyword is on its operand's line, and needs no blank if the lexer drops those. A pattern whose before side
+  writes out no token has none. Among the changes with a keyword, a call may still have a majority.
+- A hole between a keyword and the edit holds at most one operand, and the blank ahead of it if that varies.
 - The call rule outranks fitting. So `f(await g(c))` is left over though it fills
   `f(«0») → f(await «0»)`, and two such changes get a second group with the same pattern.
 - Where no pattern can name all the calls of one name, as with `await get(a)` and `get(await b)`, the most
@@ -108,7 +120,7 @@
   or with combining told in steps, if the remaining patterns can make it.
 
 ### With combining
-- A call or a word has a majority if it does among the lines and changes that show a pattern by itself.
+- A call, a keyword or a word has a majority if it does among the lines and changes that show a pattern by itself.
   Steps in mixtures aren't counted. A pattern for the other calls takes no step at a call that has its own.
 - Punctuation that a change adds several times counts toward a pattern's wording and its majority only if
   two changes that add it just once show that pattern. Two lines of one change aren't enough.

@@ -101,6 +101,16 @@ The limit is that tokens can't settle what an edit is about. If two of three cha
 call of `await open(url).get(k)` is `open`, and that of `f(a, key=g(b))` is `g`. And where no name has a
 majority, an edit to the wrong call can still join a group.
 
+**The keyword rule** is for a pattern that would have no word on its before side, such as
+`«0», «1» → «0» as «1»`. Take the operand that the first token written out there is in, or directly follows.
+A change's keyword is the word ahead of that operand, with only a blank between, so it's `except` in
+`except os.error, k:`. Where more than half of the changes, and at least two, have one keyword, they get a
+pattern that writes it out, and forgotten places are reported for it. The others are grouped apart or left over.
+
+The limit is that a chance word, such as `return`, can be taken for a keyword. If two of three changes from
+`p->a` to `p.a` follow a `return`, the third is left over, and a forgotten `y = s->d` isn't reported. And a
+pattern that has any word gets no keyword, so if most of those `except` lines end in `, e:`, it shows the `e`.
+
 **Other limits**
 - The argument rule doesn't look for an argument's edge outside brackets, so the slip `return h, i.j` →
   `return i, h.j` joins right swaps. Nor does it reach a call's only argument, so `f(b.c)` → `f(b, ctx.c)`
@@ -162,8 +172,8 @@ left over: [5]
 
 **Patterns.** A pattern needs two changes that show it by itself: it's their only edit, or the only edit on
 one of their lines, made once or more. No pattern is listed if the others can make all its changes, or all
-but one, though one that names nothing never replaces one that names its call. A pattern writes out only
-what its steps share too.
+but one, though one that names nothing never replaces one that names its call or its keyword. A pattern
+writes out only what its steps share too.
 
 A pattern that only adds tokens, with no word among them, is shown only by changes or lines that make it
 just once. So `$a` → `"$a"` is one pattern that adds both quotes, and a change that adds just one is left
@@ -254,13 +264,14 @@ that could panic and loops that may not end. The first point under **Proved** ru
   of tokens. Exactly which places have it already is tested on generated refactorings, whole and broken
   at every token, and so is that a change isn't missed in what it wrote. The exception is a pattern that has
   no word on its before side and deletes no more than brackets, commas, semicolons and blanks, such as
-  `«0», «1» → «0» as «1»`. Few of its forgotten places are listed, or none (NOTES.md).
+  `«0», «1» → «0» as «1»` where no keyword has a majority. Few of its forgotten places are listed, or none (NOTES.md).
 - That of the patterns proposed, the one that saves the most is picked each time, on generated changes
   with no dot or comma, unless the call rule splits it. Which patterns are proposed, and how they're
   worded, is tested by examples.
 - That a botched change doesn't join or split the right ones, on generated substitutions with slips
   planted among them, such as the wrong operand, comma or name, or half an argument.
-- That every group keeps the call rule, against a model that tries every point.
+- That every group keeps the call rule, against a model that tries every point, and the keyword rule,
+  against a model and on generated statements with slips among them.
 - That combining finds the steps, gives each substitution one pattern, leaves slips over and lists each
   forgotten place once, on generated refactorings whose answers are known. That each step keeps the rules
   for its holes, against the model. The call rule for steps, the rules on words and on edits made twice,

@@ -7,7 +7,7 @@ import ./calls { call_name }
 import ./draft { Draft, Fit }
 import ./filling { is_numbered }
 import ./holes { leading_context, trailing_context }
-import ./majority { add_fits_by_call, most_called, named }
+import ./majority { add_fits_by_call, most_called, named, with_keyword }
 import ./operands { operand_holes }
 import ./pattern { Change, Pattern }
 import ./pool { Pool }
@@ -72,7 +72,8 @@ pub fn group_changes(changes: [Change], effort: Size) -> Summary {
     }
 
     prove are_unplaced(tight.fits, placements)
-    draft = finished(tight, edit pool, changes)
+    var draft = finished(tight, edit pool, changes)
+    if with_keyword(draft, changes) is some(most) { draft = finished(most, edit pool, changes) }
     place(draft, edit patterns, edit placements, edit pool, changes)
 
     // Any changes that tightening left out may still have the looser pattern in common.

@@ -2,9 +2,10 @@
 // exactly and still mislead its reader.
 
 import ./calls { written_call }
+import ./keywords { keyword_hole }
 import ./operands { continues_operand, is_ahead_of_dot, link_ahead, operand_holes }
 import ./pattern { Pattern, Piece, holes_in }
-import ./tokens { innermost_open_bracket, nesting, partners }
+import ./tokens { innermost_open_bracket, is_space, nesting, partners }
 
 pub data Rule {
   // If a hole that moves or is copied could be empty, the pattern of one change with an extra edit
@@ -30,6 +31,10 @@ pub data Rule {
   // The hole holds what a call is made on, so it's part of one operand. Otherwise
   // `await «0»get(«1»)` would pass for `await pay(a) + get(b)`.
   is_receiver: Bool = false,
+
+  // The hole is part of one operand too, but may begin with the blank after its keyword. Otherwise
+  // `def «0»(«1»):` would reach from one line's `def` to another's `if ready(a):`.
+  follows_keyword: Bool = false,
 }
 
 pub const loosest = Rule { may_be_empty: true, is_balanced: false, is_repeated: false }
@@ -92,6 +97,10 @@ pub fn shape_rules_of(pattern: Pattern) -> List<Rule> {
   restrict(edit rules, pattern.before)
   restrict(edit rules, pattern.after)
   fit_to_call(edit rules, pattern)
+  if keyword_hole(pattern) is some(hole) {
+    rules[hole] = Rule { ..loosest, is_balanced: true, is_receiver: true, follows_keyword: true }
+  }
+
   for hole in [leading_context(pattern), trailing_context(pattern)] {
     if hole is some(context) { rules[context] = loosest }
   }
@@ -256,6 +265,7 @@ pub fn Rule.next_end(self, tokens: [Text], start: Size, end: Size) -> Size? {
 
   if not @is_balanced { return end + 1 }
   if @is_repeated and (token == "," or token == ";" or token.has('\n')) { return none }
+  if @follows_keyword and end == start and is_space(token) { return end + 1 }
   if (@is_operand or @is_receiver) and not continues_operand(tokens, start, end) { return none }
 
   var depth = 0

@@ -1,12 +1,13 @@
-// Gives the changes at a group's most common call a pattern that writes out its name, and keeps the
-// other changes out of it.
+// Gives the changes at a group's most common call or keyword a pattern that writes it out, and
+// keeps the other changes out of it.
 
 import ./calls { Call, call_name, call_of }
 import ./draft { Draft }
+import ./keywords { keyword_for }
 import ./pattern { Change }
 import ./pool { Pool }
 import ./tighten { Step, is_vague, tightened, with_step }
-import ./tokens { innermost_open_bracket }
+import ./tokens { innermost_open_bracket, is_space, is_word }
 
 // Returns the name that the calls of more than half of the changes have, and at least two.
 pub fn most_called(draft: Draft, changes: [Change]) -> Text? {
@@ -43,14 +44,54 @@ pub fn named(take draft: Draft, name: Str, changes: [Change]) -> Draft? {
     needs_bracket = bracket is not none
   }
 
-  var written = try with_token(draft, changes, change => call_of(change)?.name)
-  written = try with_token(written, changes, change => (try call_of(change)).name + 1)
-  if needs_bracket { written = try with_token(written, changes, opening_of) }
+  var written = try with_token(draft, changes, (_, change) => call_of(change)?.name)
+  written = try with_token(written, changes, (_, change) => (try call_of(change)).name + 1)
+  if needs_bracket {
+    written = try with_token(written, changes, (_, change) => opening_of(change))
+  }
+
   if not written.pattern.before.has(:token(name)) { return none }
   if written == draft { return draft }
 
   written.drop_shape_breakers(changes)
   if written.fits.size < 2 { none } else { tightened(written, changes, :keep_operands) }
+}
+
+// If the pattern has no word on its before side, and most of the changes have one keyword, this
+// keeps those and writes it out.
+pub fn with_keyword(draft: Draft, changes: [Change]) -> Draft? {
+  proved require draft.is_ready(changes)
+  claim if result is some(found) { found.is_ready(changes) and found.is_among(draft) }
+
+  side = draft.pattern.before
+  if side.any(piece => piece is :token(token) and is_word(token)) { return none }
+  first = try side.find_where(piece => piece is :token(_))
+
+  var places = Map<Size, Size>(), keywords = List<Text?>()
+  for fit in draft.fits {
+    tokens = changes[fit.change].before
+    found = keyword_for(tokens, fit.starts(side, proof_only(tokens))[first])
+    keywords.push(found.map(at => tokens[at]))
+    if found is some(at) { places[fit.change] = at }
+  }
+
+  keyword = try majority(keywords)
+  var written = try with_token(draft, changes, (number, change) => {
+    at = try places.get(number)
+    if change.before.get(at) == keyword { at } else { none }
+  })
+
+  // The blank stays in the hole unless they all have the same one.
+  spaced = with_token(written, changes, (number, change) => {
+    at = (try places.get(number)) + 1
+    if is_space(try change.before.get(at)) { at } else { none }
+  })
+
+  if spaced is some(found) and found.fits.size == written.fits.size { written = found }
+
+  // A call may have a majority among those that are kept.
+  if most_called(written, changes) is some(name) { written = try named(written, name, changes) }
+  if written.follows_rules(changes) { written } else { none }
 }
 
 // Keeps some of the changes, and writes out what they share.
@@ -76,7 +117,7 @@ fn bracket_of(change: Change) -> Text? { change.before[try opening_of(change)] }
 
 // Writes out the token that `pick` finds in each change. If that's in different parts of the
 // pattern, only the changes that have it in the most common one are kept.
-fn with_token(take draft: Draft, changes: [Change], pick: pure fn(Change) -> Int?) -> Draft? {
+fn with_token(take draft: Draft, changes: [Change], pick: pure fn(Size, Change) -> Int?) -> Draft? {
   proved require draft.is_ready(changes)
   claim if result is some(found) { found.is_ready(changes) and found.is_among(old draft) }
 
@@ -87,7 +128,7 @@ fn with_token(take draft: Draft, changes: [Change], pick: pure fn(Change) -> Int
     }
 
     change = changes[fit.change]
-    at = pick(change) else continue
+    at = pick(fit.change, change) else continue
     if fit.spans.find_where(span => span.start <= at < span.end) is some(hole) {
       places_by_hole.get_or_insert((hole, change.before[at]), Map())[fit.change] = at
     } else {

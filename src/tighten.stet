@@ -7,6 +7,7 @@ part proofs/tighten
 import ./draft { Draft, Fit, have_same_changes, is_recut, replacing_keeps_right }
 import ./filling { covered, given, tokens_fill_as_themselves }
 import ./holes { Span, enclosed_holes, leading_context, trailing_context }
+import ./keywords { keyword_hole }
 import ./majority { most_called }
 import ./names { NameEnds }
 import ./operands { operand_holes }
@@ -126,6 +127,7 @@ fn next_steps(draft: Draft, changes: [Change], quorum: Size, mode: Mode) -> List
   enclosed = enclosed_holes(pattern.before)
   leading = leading_context(pattern)
   trailing = trailing_context(pattern)
+  behind_keyword = keyword_hole(pattern)
   kept = kept_holes(draft, changes, mode)
   tied_to_dot = Set.of(if mode == :keep_operands { operand_holes(pattern) } else { [] })
   needs_name = is_vague(draft, changes, mode)
@@ -139,7 +141,7 @@ fn next_steps(draft: Draft, changes: [Change], quorum: Size, mode: Mode) -> List
     (has_open_start, has_open_end) = if enclosed.has(hole) {
       (named.starts.has(hole), named.ends.has(hole))
     } else {
-      (hole != leading, hole != trailing)
+      (hole != leading and hole != behind_keyword, hole != trailing)
     }
 
     if has_open_start { steps.append(steps_at(draft, hole, changes, _ => 0)) }

@@ -108,6 +108,9 @@ pub fn without_last_breaks(tokens: [Text]) -> [Text] {
 
 pub fn is_line_break(token: Str) -> Bool { token.has('\n') and token.is_blank() }
 
+// Whether a token is a blank within a line.
+pub fn is_space(token: Str) -> Bool { token.is_blank() and not token.has('\n') }
+
 // Returns the position of the last opening bracket that hasn't been closed.
 pub fn innermost_open_bracket(tokens: [Text]) -> Size? {
   claim if result is some(at) { at < tokens.size }

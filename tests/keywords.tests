@@ -164,3 +164,44 @@ test "no pattern is left without a word, if most of its changes have one keyword
     }
   }
 }
+
+fn with_keywords(leads: [Text]) -> List<(Text, Text)> {
+  List.filled_by(leads.size, at => ("{leads[at]}E{at}, e{at}", "{leads[at]}E{at} as e{at}"))
+}
+
+test "half of the changes aren't enough, and a word on the line above isn't a keyword" {
+  leads = each<List<Text>>(["a ", "a ", "b ", ""], ["a\n", "a\n", "a\n", ""])
+  expect told(with_keywords(leads), [], each(false, true)) == Told { groups: [[0, 1, 2, 3]] }
+}
+
+test "the other changes may have a keyword of their own, or none" {
+  other = each("for ", "")
+  pairs = with_keywords(["except ", "except\t", "  except  ", other, other])
+  expect told(pairs, [], each(false, true)) == Told { groups: [[0, 1, 2], [3, 4]] }
+}
+
+test "a call is still named if it has a majority among the changes with the keyword" {
+  pairs = ["def load(a", "def load(b", "def save(c", "if h(d"].map(start => {
+    ("{start}):", "{start}, ctx):")
+  })
+
+  expect told(pairs, [], each(false, true)).groups == [[0, 1], [2, 3]]
+}
+
+test "a step needs its pattern's keyword too" {
+  others: List<(Text, Text)> = [
+    ("x = self.a", "x = this.a"),
+    ("f(self)", "f(this)"),
+    ("except self.E, q:", "except this.E as q:"),
+    ("except F as r:\n  self.i, j = y", "except F as r:\n  this.i as j = y"),
+  ]
+
+  expect told(with_keywords(["except ", "except "]) + others)
+    == Told { groups: [[0, 1], [2, 3]], combined: [(4, 2)], leftovers: [5] }
+}
+
+test "a pattern with no keyword doesn't replace one that has it" {
+  lines: List<Text> = ["if a == 1", "if b == 2", "if c == 3", "d == 4", "e == 5"]
+  expect told(lines.map(line => (line, line.replace("==", "==="))))
+    == Told { groups: [[0, 1, 2], [3, 4]] }
+}

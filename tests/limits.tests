@@ -78,3 +78,10 @@ test "half an edit hides if a call's lines are separate changes" {
     each(false, true),
   ).groups == [[0, 2, 4], [1, 3]]
 }
+
+test "a chance word can be taken for a keyword" {
+  lines: List<Text> = ["return p->a", "return q->b", "x = r->c"]
+  pairs = lines.map(line => (line, line.replace("->", ".")))
+  expect groups(pairs) == [[0, 1]]
+  expect missed_sources(pairs, ["return s->d", "y = s->d"], :kept) == [Source.unchanged(0)]
+}

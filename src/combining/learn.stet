@@ -6,6 +6,7 @@ import ../edges { written_stops }
 import ../filling { reproduces }
 import ../fit { Matcher }
 import ../holes { Span }
+import ../keywords { written_keyword }
 import ../pattern { Change, Pattern, Tally }
 import ../summary { Group }
 import ./budget { Budget }
@@ -47,15 +48,20 @@ pub spec fn Learned.is_from(self, samples: Samples) -> Bool {
 }
 
 // Returns the rewrites that may make a pattern's changes in its place. One that makes the same edit
-// but names nothing may not, or the edits to the right call would be lost among the strays.
+// but says less of where may not, or the edits to the right call would be lost among the strays.
 pub fn stand_ins(rewrite: Rewrite, learned: [Learned]) -> List<read Rewrite> {
   from learned
 
-  is_named = not rewrite.pattern().is_vague()
+  own = vagueness(rewrite.pattern())
   rewrites_of(learned).filter(other => {
     other.id() != rewrite.id()
-      and not (is_named and other.tally == rewrite.tally and other.pattern().is_vague())
+      and not (other.tally == rewrite.tally and vagueness(other.pattern()) > own)
   })
+}
+
+// How little a pattern says of where it applies.
+fn vagueness(pattern: Pattern) -> Int {
+  if pattern.is_vague() { 2 } else { Int(written_keyword(pattern) is none) }
 }
 
 pub fn rewrites_of(learned: [Learned]) -> List<read Rewrite> {
@@ -194,8 +200,8 @@ fn calls_for(group: Group, samples: Samples, named: Map<Tally, Set<Text>>) -> Ca
 
 // A mixture edits more tokens than its parts do, and so comes after them. But a whole edit comes
 // ahead of its halves.
-fn Learned.complexity(self) -> (Bool, i128, Bool, Int) {
+fn Learned.complexity(self) -> (Bool, i128, Int, Int) {
   pattern = @wide.pattern
   edited = @rewrite.tally.sum(((_, count)) => i128(count).abs())
-  (@may_be_half, edited, pattern.is_vague(), pattern.before.size + pattern.after.size)
+  (@may_be_half, edited, vagueness(pattern), pattern.before.size + pattern.after.size)
 }

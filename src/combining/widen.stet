@@ -3,6 +3,7 @@
 
 import ../calls { written_call }
 import ../holes { Span, is_free, leading_context, piece_nesting, trailing_context }
+import ../keywords { Keyword, written_keyword }
 import ../missed { padding }
 import ../pattern { Pattern, Piece }
 import ../runs { Run, Taken, carried_runs, common_prefix, common_suffix }
@@ -20,6 +21,12 @@ pub fn wider_forms(pattern: Pattern, stops: [Size] = []) -> List<Pattern> {
   proved require every at in stops { at < pattern.before.size }
 
   (head, tail) = around_edit(pattern)
+  if written_keyword(pattern) is some(Keyword { word, operand }) {
+    // The piece behind the operand shows where that ends.
+    behind = min(tail, pattern.before.size - operand - 2)
+    return [in_context(middle(pattern, min(head, word), behind, stops))]
+  }
+
   kept = stops.map(at => pattern.before[at])
   if not with_holes(middle(pattern, head, tail, []), []).is_vague() {
     bare = middle(pattern, head, tail, stops)
