@@ -9,11 +9,11 @@ import ../holes { Span }
 import ../keywords { written_keyword }
 import ../pattern { Change, Pattern, Tally }
 import ../summary { Group }
+import ../widen { wider_forms }
 import ./budget { Budget }
 import ./rewrite { Calls, Rewrite }
 import ./samples { Origin, Samples }
 import ./search { direct_steps, steps_for }
-import ./widen { wider_forms }
 
 pub data Learned {
   shown: Pattern,  // It writes out all that its samples share.

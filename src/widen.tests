@@ -1,5 +1,5 @@
-import ../fit { Matcher }
-import ../helpers { pattern_of }
+import ./fit { Matcher }
+import ./helpers { pattern_of }
 
 fn widest(before: Str, after: Str) -> Text? {
   (try Matcher.of(wider_forms(pattern_of(before, after))[0])).pattern.text()

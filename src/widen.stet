@@ -1,13 +1,13 @@
-// A pattern writes out what its changes share, and a step elsewhere may not share it. This module
+// A pattern writes out what its changes share, and an edit elsewhere may not share it. This module
 // takes a pattern back to its edit, and to the name that says where that goes.
 
-import ../calls { written_call }
-import ../holes { Span, is_free, leading_context, piece_nesting, trailing_context }
-import ../keywords { Keyword, written_keyword }
-import ../missed { padding }
-import ../pattern { Pattern, Piece }
-import ../runs { Run, Taken, carried_runs, common_prefix, common_suffix }
-import ../tokens { innermost_open_bracket, is_word, nesting, partners }
+import ./calls { written_call }
+import ./holes { Span, is_free, leading_context, piece_nesting, trailing_context }
+import ./keywords { Keyword, written_keyword }
+import ./missed { padding }
+import ./pattern { Pattern, Piece }
+import ./runs { Run, Taken, carried_runs, common_prefix, common_suffix }
+import ./tokens { innermost_open_bracket, is_word, nesting, partners }
 
 // Holes that no pattern has. They get their real numbers from `Matcher.of`.
 const receiver = Piece.hole(1 << 56)
