@@ -356,7 +356,7 @@ fn outside_brackets(tokens: [Text]) -> List<Text> {
   outside
 }
 
-fn has_whole_pairs(tokens: [Text]) -> Bool {
+pub fn has_whole_pairs(tokens: [Text]) -> Bool {
   tokens.count(token => opens(token)) == tokens.count(token => closes(token))
     and not outside_brackets(tokens).any(token => closes(token))
 }
