@@ -4,6 +4,8 @@
 - **Is the keyword rule also for a pattern that has a sign to look for, such as `«0» == «1» → «0» === «1»`?**
   Here it is, since that has no word. The price is that if most of its changes follow an `if`, a forgotten
   `while a == b` isn't reported.
+- **Must one change with an unpaired bracket also leave the checks of other such changes alone?** Here it does
+  only if theirs is further from the edit. Tokens can't tell the right `log(f(a, ctx),` from `f("g(", ctx)`.
 
 ## Rules that must always hold
 1. I see every change exactly once: under one pattern, as combined, or among the leftovers.
@@ -21,8 +23,8 @@
 7. No change that breaks the operand rule or the argument rule (README.md) for a pattern is listed
    under it, or uses it in a step.
 8. Changes that make one substitution and keep those rules are grouped, if they're enough for rule 4, and
-   a botched one among them doesn't split them. Rules 11 and 15 may, and a pattern has at most three
-   repeated holes.
+   a botched one among them doesn't split them. Rules 11, 15 and 16 may, and a pattern has at most
+   three repeated holes.
 9. A place that already has an edit isn't missed for a pattern whose changes only make that edit twice
    or more. A place that lacks the edit still is.
 10. `condense` returns, whatever the tokens are, and every position in its result is in range.
@@ -34,10 +36,13 @@
     them, each of the two makes it just once, or has a line that does. No pattern is listed if the others
     can make all its changes in steps, or all but one, which is then left over. But a pattern that names
     nothing doesn't count among those others for one that makes the same edit and names its call or its
-    keyword.
+    keyword. Nor, by rule 16, does one that it takes an unpaired bracket to show count for one that it doesn't.
 14. If every pattern that I'd get by giving no least has enough changes, giving it changes nothing.
 15. Where a pattern would have no word on its before side, and most of its changes have one keyword (README.md),
     they get a pattern that writes it out. A slip isn't listed with them because it was left out.
+16. Adding right changes with unpaired brackets never stops a forgotten call from being reported for the changes
+    whose brackets pair. One such change lets no slip in, and gets no call with the wrong number of arguments
+    reported.
 
 ## Other rules that a user would notice
 - A hole stands on both sides. So dropping an argument whose text varies, or adding one, gives
@@ -70,6 +75,12 @@
   with no token to write out. Such changes are usually leftovers.
 - `( ) [ ] { }` are brackets, and any opening one pairs with any closing one. A hole between a pair
   holds only whole pairs.
+- Changes are grouped in three rounds: those with no unpaired bracket at or around the edit, then those whose
+  edit is at a whole call inside such a bracket, as in `log(len(a),`, and then the rest. Each round also takes
+  what the earlier ones left over, and its groups are listed after theirs.
+- One change with an unpaired bracket makes no group with an earlier round's leftovers, if the pattern would
+  have a lone bracket or make an earlier pattern's edit. So `old(a)` → `new(a)` and `old(b,` → `new(b,` are
+  both left over.
 - A token of only Unicode spaces, such as a no-break space, is a blank and not a word.
 - A hole that touches another hole, or an end of the pattern, holds whole pairs and is never empty. The
   exception is a hole that begins or ends both sides, which holds whatever surrounds the edit.
@@ -125,7 +136,7 @@
 - Punctuation that a change adds several times counts toward a pattern's wording and its majority only if
   two changes that add it just once show that pattern. Two lines of one change aren't enough.
 - A whole edit is preferred to the halves that a call's lines show. But if those lines are separate changes,
-  the halves are needed, and replace the whole. A half that names nothing and unpairs a round bracket, as
+  the halves are needed, and are listed too. A half that names nothing and unpairs a round bracket, as
   `) → .size()` does, is only a step in a change that unpairs one too.
 - A step that stops short of an argument's edge needs a token there that all of its pattern's uses have.
   Otherwise its change is left over.

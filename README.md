@@ -53,6 +53,15 @@ call's opening bracket isn't held to the edges of its arguments, so `e, g.h)` �
 And the halves of an edit become patterns, such as `old( → new(` and `) → , ctx)`, so a call that got its
 new name but not its new argument is listed under the first.
 
+**A change with an unpaired bracket** at its edit or around it, such as `append(buf, '(')` or the first line
+of a long call, waits until the other changes have their groups. It joins one if it has all of that pattern's
+edit and name, with their brackets. Otherwise it's grouped apart or left over. So it takes no forgotten call's
+report from the changes whose brackets pair. A `{` that opens a block after the edit doesn't count.
+
+One such change lets no slip in, and gets no call with the wrong number of arguments reported. **Several may.**
+They can get a pattern with no closing bracket, such as `append(«0», «1»`. A slip with an extra argument fits
+that, and `append(p, q, r)` is missed for it. They can also cost one another their checks.
+
 Pass `unchanged` in stretches of about the size of your changes. A missed place never spans two. One that
 already has an edit isn't missed for a pattern that only makes that edit twice or more.
 
@@ -127,7 +136,8 @@ pattern that has any word gets no keyword, so if most of those `except` lines en
   are leftovers.
 
 The search is greedy: each change proposes up to three patterns, and the one that saves the most
-reading is picked, again and again. It doesn't promise the best possible set. Matching can take
+reading is picked, again and again, first for the changes whose brackets pair and then for the rest. It
+doesn't promise the best possible set. Matching can take
 exponential time, so `effort` (2,000 by default) limits the steps for each of a change's tokens. A
 change that runs out may be left over although a pattern fits it, but is never put in a wrong group.
 
@@ -172,8 +182,9 @@ left over: [5]
 
 **Patterns.** A pattern needs two changes that show it by itself: it's their only edit, or the only edit on
 one of their lines, made once or more. No pattern is listed if the others can make all its changes, or all
-but one, though one that names nothing never replaces one that names its call or its keyword. A pattern
-writes out only what its steps share too.
+but one, though one that names nothing never replaces one that names its call or its keyword. Nor does one
+that it takes an unpaired bracket to show replace one that it doesn't. A pattern writes out only what its steps
+share too.
 
 A pattern that only adds tokens, with no word among them, is shown only by changes or lines that make it
 just once. So `$a` → `"$a"` is one pattern that adds both quotes, and a change that adds just one is left
@@ -266,8 +277,10 @@ that could panic and loops that may not end. The first point under **Proved** ru
   no word on its before side and deletes no more than brackets, commas, semicolons and blanks, such as
   `«0», «1» → «0» as «1»` where no keyword has a majority. Few of its forgotten places are listed, or none (NOTES.md).
 - That of the patterns proposed, the one that saves the most is picked each time, on generated changes
-  with no dot or comma, unless the call rule splits it. Which patterns are proposed, and how they're
-  worded, is tested by examples.
+  with no dot, comma or unpaired bracket, unless the call rule splits it. Which patterns are proposed, and
+  how they're worded, is tested by examples.
+- That changes with unpaired brackets cost the others no group and no report, and that one lets no slip in,
+  by comparing generated reviews with and without them.
 - That a botched change doesn't join or split the right ones, on generated substitutions with slips
   planted among them, such as the wrong operand, comma or name, or half an argument.
 - That every group keeps the call rule, against a model that tries every point, and the keyword rule,

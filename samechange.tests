@@ -129,7 +129,11 @@ test "operands that are all of one other form get a pattern that shows it" {
 }
 
 test "a call that goes on past its change keeps its bracket unpaired" {
-  expect patterns([("old(a)", "new(a)"), ("old(b,", "new(b,")]) == ["old(«0» → new(«0»"]
+  pairs = [("old(a)", "new(a)"), ("old(b,", "new(b,"), ("old(c)", "new(c)")]
+  expect patterns(pairs) == ["old(«0» → new(«0»"]
+
+  // Such a change can't vouch for a lone other one, which may lack what its own last line adds.
+  expect patterns(pairs[..2]).is_empty()
 }
 
 test "an occurrence says what's in each hole" {

@@ -77,7 +77,7 @@ fn call_at(tokens: [Text], point: Size, adds_comma: Bool) -> Call? {
 }
 
 // Returns the first round bracket in the chain of the operand that begins at `start`.
-fn first_round_bracket(tokens: [Text], start: Size) -> Size? {
+pub fn first_round_bracket(tokens: [Text], start: Size) -> Size? {
   claim if result is some(at) { tokens.get(at) == "(" }
 
   var depth = 0

@@ -12,11 +12,13 @@ import ./operands { operand_holes }
 import ./pattern { Change, Pattern }
 import ./pool { Pool }
 import ./propose { proposals }
+import ./rare { place_if_they_fit }
 import ./summary {
   Placement, Summary, are_faithful, are_rightly_placed, is_faithful, summarize, times_listed,
   times_placed,
 }
 import ./tighten { tightened }
+import ./unpaired { Pairing, Round, edit_of, with_waiting }
 
 // `rank` is the draft's position among the proposals, which settles ties. `sortings` is how many
 // more times it, or what's made of it, may be sorted out.
@@ -32,10 +34,51 @@ pub fn group_changes(changes: [Change], effort: Size) -> Summary {
   claim every group in result.groups { is_numbered(group.pattern.before) }
   claim result.combined.is_empty()
 
-  var pool = Pool(changes), offers = Heap<Offer>()
-  pool.allow(effort)
+  // A change with an unpaired bracket waits until those whose brackets pair better have their
+  // groups.
+  pairings = changes.map(change => Pairing.of(change))
+  rounds = Pairing.all.filter(pairing => pairings.has(pairing))
+  var pool = Pool(changes), patterns = List<Pattern>()
+  var placements = List<Placement?>.filled(changes.size, none)
+  for pairing in rounds {
+    invariant pool.changes == changes and are_faithful(changes, patterns, placements)
+    invariant every pattern in patterns { is_numbered(pattern.before) }
+
+    round = Round { pairing, pairings, earlier_edits: Set.of(patterns.map(edit_of)) }
+    add_groups(round, edit patterns, edit placements, edit pool, changes, effort)
+  }
+
+  // A leftover may fit a pattern that wasn't tried on it.
+  var summary = summarize(changes, patterns, placements)
+  if rounds.size > 1 {
+    place_if_they_fit(Set.of(summary.leftovers), edit summary, changes, effort)
+  }
+
+  summary
+}
+
+// Makes groups of the changes that have none, and needn't wait for a later round.
+fn add_groups(
+  round: Round,
+  edit patterns: List<Pattern>,
+  edit placements: List<Placement?>,
+  edit pool: Pool,
+  changes: [Change],
+  effort: Size,
+) {
+  proved require pool.changes == changes and round.pairings.size == changes.size
+  proved require are_faithful(changes, patterns, placements)
+    and every pattern in patterns { is_numbered(pattern.before) }
+  claim pool.changes == changes and are_faithful(changes, patterns, placements)
+  claim every pattern in patterns { is_numbered(pattern.before) }
+
+  pool.hold_back(round.waiting())
+  refill(edit pool, placements, effort)
+  var offers = Heap<Offer>()
+  may_propose =
+    List.filled_by(changes.size, at => placements[at] is none and not pool.held_back.has(at))
   sortings = most_sortings(changes)
-  for rank, proposed in take proposed_drafts(changes) {
+  for rank, proposed in take proposed_drafts(changes, may_propose) {
     invariant pool.changes == changes and are_sound(offers.items(), changes)
 
     var draft = proposed
@@ -45,9 +88,8 @@ pub fn group_changes(changes: [Change], effort: Size) -> Summary {
   }
 
   // Steps that went on hopeless proposals mustn't keep a change out of a pattern that's chosen.
-  pool.allow(effort)
+  refill(edit pool, placements, effort)
 
-  var patterns = List<Pattern>(), placements = List<Placement?>.filled(changes.size, none)
   while take_best(edit offers, placements, changes) is some(offer) {
     invariant pool.changes == changes and are_sound(offers.items(), changes)
     invariant are_faithful(changes, patterns, placements) and has_none_placed(pool, placements)
@@ -74,13 +116,24 @@ pub fn group_changes(changes: [Change], effort: Size) -> Summary {
     prove are_unplaced(tight.fits, placements)
     var draft = finished(tight, edit pool, changes)
     if with_keyword(draft, changes) is some(most) { draft = finished(most, edit pool, changes) }
+    if round.is_doubtful(draft) { continue }
+    if with_waiting(draft, edit pool, changes) is some(wider) { draft = wider }
     place(draft, edit patterns, edit placements, edit pool, changes)
 
     // Any changes that tightening left out may still have the looser pattern in common.
     offers.push(offer, is_better)
   }
+}
 
-  summarize(changes, patterns, placements)
+// Gives new steps to the changes that have no group.
+fn refill(edit pool: Pool, placements: [Placement?], effort: Size) {
+  proved require placements.size == pool.changes.size
+  claim pool.changes == old pool.changes and has_none_placed(pool, placements)
+
+  pool.allow(effort)
+  for at, placement in placements {
+    if placement is not none { pool.remove(at) }
+  }
 }
 
 spec fn are_sound(offers: [Offer], changes: [Change]) -> Bool {
@@ -218,7 +271,8 @@ fn finished(take draft: Draft, edit pool: Pool, changes: [Change]) -> Draft {
 }
 
 // The drafts that more changes proposed come first, so they're tried before steps can run out.
-fn proposed_drafts(changes: [Change]) -> List<Draft> {
+fn proposed_drafts(changes: [Change], may_propose: [Bool]) -> List<Draft> {
+  proved require may_propose.size == changes.size
   claim every each in result { each.is_sound(changes) }
 
   var fits = Map<Pattern, List<Fit>>()
@@ -228,6 +282,7 @@ fn proposed_drafts(changes: [Change]) -> List<Draft> {
         and every fit in proposers { fit.change < at }
     }
 
+    if not may_propose[at] { continue }
     proposed = proposals(changes, at)
     for nth, draft in proposed {
       invariant every pattern, proposers in fits {

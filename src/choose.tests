@@ -2,6 +2,7 @@ import random
 import ./drawn { Token, alphabet, any_pattern, texts, up_to }
 import ./helpers { change }
 import ./model
+import ./tokens { nesting, partners }
 
 fn members(summary: Summary) -> List<List<Size>> {
   summary.groups.map(group => group.occurrences.map(each => each.change))
@@ -83,19 +84,28 @@ test "each group comes from the proposal that saves the most on the changes that
 }
 
 // Three patterns over the same few tokens often fit each other's changes. There's no dot or comma,
-// since the operand rule and the argument rule would split a proposal before it's picked.
+// since the operand rule and the argument rule would split a proposal before it's picked. Nor
+// is there an unpaired bracket, which would make its change wait for the others.
 fn contested_changes(edit rng: random.Rng) -> List<Change> {
   tokens = up_to(2, Token.all, edit rng) + [Token.a, Token.b]
   var changes = List<Change>()
   for _ in 0..3 {
     pattern = any_pattern(tokens, edit rng)
     for _ in 0..2 + rng.below(3) {
-      var made = pattern.fill(List.filled_by(3, _ => texts(up_to(2, tokens, edit rng))))
-      made.before.retain(token => token is not ("." | ","))
-      made.after.retain(token => token is not ("." | ","))
-      changes.push(made)
+      made = pattern.fill(List.filled_by(3, _ => texts(up_to(2, tokens, edit rng))))
+      changes.push(Change { before: plain(made.before), after: plain(made.after) })
     }
   }
 
   changes
+}
+
+fn plain(tokens: [Text]) -> List<Text> {
+  paired = partners(tokens, nesting)
+  List
+    .filled_by(tokens.size, at => at)
+    .filter(
+      at => tokens[at] is not ("." | ",") and (nesting(tokens[at]) == 0 or paired[at] is not none)
+    )
+    .map(at => tokens[at])
 }

@@ -15,6 +15,9 @@ pub type Pool {
 
   // The steps that may still be spent on each change. One that has left the pool has none.
   pub readonly steps: List<Int>,
+
+  // Patterns aren't tried on these changes, unless that's asked for.
+  pub readonly held_back: Set<Size> = Set(),
 }
   claim @steps.size == @changes.size and @by_token.size == @changes.size
   claim every _, positions in @by_tally { are_rising_below(positions, @changes.size) }
@@ -40,6 +43,8 @@ pub fn Pool.allow(edit self, effort: Size) {
   @steps = @changes.map(change => Int(change.reading()).saturating_mul(effort))
 }
 
+pub fn Pool.hold_back(edit self, take changes: Set<Size>) { @held_back = changes }
+
 pub fn Pool.remove(edit self, change: Size) {
   require change < @steps.size
 
@@ -47,7 +52,12 @@ pub fn Pool.remove(edit self, change: Size) {
 }
 
 // Adds to a draft the other changes that its pattern fits.
-pub fn Pool.add_fits(edit self, edit draft: Draft, stage: Stage = :worded) {
+pub fn Pool.add_fits(
+  edit self,
+  edit draft: Draft,
+  stage: Stage = :worded,
+  tries_all: Bool = false,
+) {
   proved require draft.is_sound(@changes)
   claim never panics
   claim @has_spent(old self) and draft.is_sound(@changes)
@@ -61,7 +71,7 @@ pub fn Pool.add_fits(edit self, edit draft: Draft, stage: Stage = :worded) {
       known.has(fit.change) or (nth > 0 and fit.change <= suspects[nth - 1])
     }
 
-    if @steps[at] <= 0 or known.has(at) { continue }
+    if @steps[at] <= 0 or known.has(at) or (@held_back.has(at) and not tries_all) { continue }
     spans = matcher.fit(@changes[at], edit @steps[at]) else continue
     draft.fits.push(Fit { change: at, spans })
   }

@@ -43,11 +43,25 @@ pub fn without_rare_groups(
   }
 
   kept.leftovers.sort()
-  kept.place_leftovers(changes, other_placements(freed, kept.groups, changes, effort))
+
+  // A rare group may have been picked first, and have taken changes that another pattern fits too.
+  place_if_they_fit(freed, edit kept, changes, effort)
   kept
 }
 
-// A rare group may have been picked first, and have taken changes that another pattern fits too.
+// Lists each of these leftovers under the first pattern that fits it, and keeps the call rule.
+pub fn place_if_they_fit(freed: Set<Size>, edit summary: Summary, changes: [Change], effort: Size) {
+  proved require is_true_to(summary, changes) and summary.combined.is_empty()
+  proved require every group in summary.groups { is_numbered(group.pattern.before) }
+  claim is_true_to(summary, changes) and summary.combined.is_empty()
+  claim summary.groups.size == old summary.groups.size and every number, group in summary.groups {
+    group.pattern == (old summary.groups)[number].pattern
+      and group.occurrences.size >= (old summary.groups)[number].occurrences.size
+  }
+
+  summary.place_leftovers(changes, other_placements(freed, summary.groups, changes, effort))
+}
+
 fn other_placements(
   freed: Set<Size>,
   groups: [Group],

@@ -127,7 +127,8 @@ internal fn Summary.place_leftovers(edit self, changes: [Change], placements: [P
   proved require are_rightly_placed(changes, @groups.map(group => group.pattern), placements)
   claim is_true_to(self, changes) and @combined.is_empty()
   claim @groups.size == old @groups.size and every number, group in @groups {
-    group.occurrences.size >= (old @groups)[number].occurrences.size
+    group.pattern == (old @groups)[number].pattern
+      and group.occurrences.size >= (old @groups)[number].occurrences.size
   }
 
   unplaced = @leftovers.take()

@@ -6,12 +6,12 @@ part proofs/tighten
 
 import ./draft { Draft, Fit, have_same_changes, is_recut, replacing_keeps_right }
 import ./filling { covered, given, tokens_fill_as_themselves }
-import ./holes { Span, enclosed_holes, leading_context, trailing_context }
+import ./holes { Span, enclosed_holes, leading_context, piece_nesting, trailing_context }
 import ./keywords { keyword_hole }
 import ./majority { most_called }
 import ./names { NameEnds }
 import ./operands { operand_holes }
-import ./pattern { Change, Piece, filled }
+import ./pattern { Change, Pattern, Piece, filled }
 import ./rejoin { rejoin_operands }
 import ./tokens { innermost_open_bracket, is_balanced, is_word, nesting, partners }
 
@@ -133,12 +133,14 @@ fn next_steps(draft: Draft, changes: [Change], quorum: Size, mode: Mode) -> List
   needs_name = is_vague(draft, changes, mode)
   named = if needs_name { NameEnds.of(pattern) } else { NameEnds {} }
 
+  in_lone_bracket = if needs_name { [] } else { contexts_in_brackets(pattern) }
+
   var steps = List<Step>()
   for hole in 0..draft.fits[0].spans.size {
     invariant every step in steps { step.suits(draft.fits, changes) }
 
     if kept.has(hole) { continue }
-    (has_open_start, has_open_end) = if enclosed.has(hole) {
+    (has_open_start, has_open_end) = if enclosed.has(hole) or in_lone_bracket.has(hole) {
       (named.starts.has(hole), named.ends.has(hole))
     } else {
       (hole != leading and hole != behind_keyword, hole != trailing)
@@ -164,6 +166,18 @@ fn next_steps(draft: Draft, changes: [Change], quorum: Size, mode: Mode) -> List
   prefers_words = needs_name and (quorum < draft.fits.size or not enclosed.is_empty())
   steps.sort_by(step => (prefers_words and not is_word(step.token), -step.places.size))
   steps.reversed()
+}
+
+// Returns the context holes that have the rest of a call, as in `old(«0»` and `«0»).old`.
+fn contexts_in_brackets(pattern: Pattern) -> List<Size?> {
+  side = pattern.before
+  var holes = List<Size?>()
+  if side.get(1) is some(next) and piece_nesting(next) < 0 { holes.push(leading_context(pattern)) }
+  if side.get(side.size - 2) is some(last) and piece_nesting(last) > 0 {
+    holes.push(trailing_context(pattern))
+  }
+
+  holes
 }
 
 // Returns a step for each token that `pick` finds in the fillings of a hole.

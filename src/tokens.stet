@@ -88,7 +88,7 @@ pub fn with_brackets_closed(tokens: [Text]) -> List<Text> {
   closed
 }
 
-table closing_bracket(opening: Str) -> Str {
+pub table closing_bracket(opening: Str) -> Str {
   "("  => ")"
   "["  => "]"
   else => "}"

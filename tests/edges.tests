@@ -86,9 +86,10 @@ test "changes that stop at one token are grouped apart from those that don't" {
   expect told(swaps + slips, [], each(false, true)).groups == [[0, 1, 2], [3, 4]]
 }
 
-test "a call that goes on to another line shares the pattern" {
-  pairs = swaps + [pair("eq(p, q.r,\n", "eq(q.r, p,\n")]
-  expect told(pairs, [], each(false, true)) == Told { groups: [[0, 1, 2, 3]] }
+test "calls that go on to another line get a pattern of their own" {
+  pairs = swaps + [pair("eq(p, q.r,\n", "eq(q.r, p,\n"), pair("eq(s, t,\n", "eq(t, s,\n")]
+  expect told(pairs, [], each(false, true)).groups == [[0, 1, 2], [3, 4]]
+  expect told(pairs[..4], [], each(false, true)) == Told { groups: [[0, 1, 2]], leftovers: [3] }
 }
 
 test "a swap of half an argument doesn't pass as a step" {
@@ -177,11 +178,18 @@ test "edits to whole arguments share a pattern that no edit to part of one uses"
   })
 
   blanks = one_of(Blanks.all, edit rng)
-  forgotten = tokens_of(pairs[0].0, blanks)
-  summary = condense(changes_of(pairs, blanks), [forgotten], combining: rng.below(2) == 0)
-  expect summary.missed.any(miss => {
-    miss.source == :unchanged(0) and summary.changes_using(miss.group) == right
-  })
+  forgotten = right.map(at => tokens_of(pairs[at].0, blanks))
+  summary = condense(changes_of(pairs, blanks), forgotten, combining: rng.below(2) == 0)
+
+  // The calls that go on to another line may be grouped apart from the whole ones.
+  for _, alike in right.group_by(at => pairs[at].0.ends_with("\n")) {
+    expect alike.size == 1 or summary.missed.any(miss => {
+      users = summary.changes_using(miss.group)
+      miss.source == :unchanged(alike[0])
+        and alike.all(at => users.has(at))
+        and users.all(at => right.has(at))
+    })
+  }
 }
 
 test "a step's argument is judged in the whole change, wherever its lines break" (seed: u32) {

@@ -138,3 +138,22 @@ test "changes in a bracket that's left open don't split or reorder any others" (
   now = members(condense(paired + open))
   for number, was in members(condense(paired)) { expect now[number].has_all(was) }
 }
+
+test "the first line of a long call joins a pattern whose edit has no bracket" {
+  lines: List<Text> = ["old(self.a)", "old(self.b)", "old(self.c,"]
+  expect told(lines.map(line => (line, line.replace("old", "new"))), ["old(d)"], each(false, true))
+    == Told { groups: [[0, 1, 2]], missed: ["0: old("] }
+}
+
+test "an unpaired bracket that isn't the call's own leaves its change in the group" {
+  lines: List<Text> = [`if append(i, j) {`, "log(append(k, m),", "append(n, o))"]
+  pairs = lines.map(line => (line, line.replace("append(", "").replace(", ", ".push(")))
+  expect told(appends[..each(1, 3)] + [pairs[each(0..3)]], calls, each(false, true))
+    is Told { groups: [_], leftovers: [], .. }
+}
+
+test "calls inside a long one keep their checks too" {
+  pairs = ["a", "b"].map(name => ("log(append({name}, {name}1),", "log({name}.push({name}1),"))
+  expect told(pairs + [odd_appends[each(0..2)]], ["log(append(*p, q),"], each(false, true))
+    == Told { groups: [[0, 1]], leftovers: [2], missed: ["0: log(append(*p, q)"] }
+}

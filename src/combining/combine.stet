@@ -104,8 +104,8 @@ fn find_needless(summary: Summary, plan: Plan, listed: [Listed]) -> Size? {
   ids = Set.of(listed.map(each => each.id))
   groups = List.filled_by(listed.size, group => Size(group))
   for group in groups.sorted_by(each => -listed[each].learned) {
-    rewrite = plan.learned[listed[group].learned].rewrite
-    others = stand_ins(rewrite, plan.learned).filter(other => ids.has(other.id()))
+    pattern = plan.learned[listed[group].learned]
+    others = stand_ins(pattern, plan.learned).filter(other => ids.has(other.id()))
     is_needed = has_two(summary.changes_using(group), plan.changes, change => {
       steps = steps_for(change, others, plan.effort) else return true
       steps_of(uses_in(change, steps), change.before, listed, plan.effort) is none

@@ -9,6 +9,7 @@ import ../holes { Span }
 import ../keywords { written_keyword }
 import ../pattern { Change, Pattern, Tally }
 import ../summary { Group }
+import ../unpaired { Pairing }
 import ../widen { wider_forms }
 import ./budget { Budget }
 import ./rewrite { Calls, Rewrite }
@@ -26,6 +27,7 @@ pub data Learned {
 
   samples: List<Size>,
   may_be_half: Bool,  // Fewer than two changes show it as a whole edit.
+  pairing: Pairing,   // Two of the changes that show it have brackets that pair this well.
 
   // The fillings of `shown`, for each change that's one of its samples as it stands.
   fitted: Map<Size, List<List<Text>>>,
@@ -49,13 +51,20 @@ pub spec fn Learned.is_from(self, samples: Samples) -> Bool {
 
 // Returns the rewrites that may make a pattern's changes in its place. One that makes the same edit
 // but says less of where may not, or the edits to the right call would be lost among the strays.
-pub fn stand_ins(rewrite: Rewrite, learned: [Learned]) -> List<read Rewrite> {
+// Nor may one that it takes an unpaired bracket to show, since that one checks less.
+pub fn stand_ins(pattern: Learned, learned: [Learned]) -> List<read Rewrite> {
   from learned
 
+  rewrite = pattern.rewrite
   own = vagueness(rewrite.pattern())
+  looser = learned.filter_map(other => {
+    if other.pairing.is_worse_than(pattern.pairing) { some(other.rewrite.id()) } else { none }
+  })
+
   rewrites_of(learned).filter(other => {
     other.id() != rewrite.id()
       and not (other.tally == rewrite.tally and vagueness(other.pattern()) > own)
+      and not looser.has(other.id())
   })
 }
 
@@ -90,7 +99,7 @@ pub fn refit(matcher: Matcher, change: Change, effort: Size) -> List<Span>? {
 fn is_shown_twice(candidate: Learned, simpler: [Learned], samples: Samples, effort: Size) -> Bool {
   proved require candidate.is_from(samples)
 
-  others = stand_ins(candidate.rewrite, simpler)
+  others = stand_ins(candidate, simpler)
 
   // Otherwise `a` → `"a"` would show a lone quote, twice. In a sketch, a hole is a word.
   must_be_once = candidate.shown.sketch().only_adds_punctuation()
@@ -128,6 +137,7 @@ fn candidates(changes: [Change], samples: Samples, effort: Size) -> List<Learned
     }
   }
 
+  pairings = changes.map(change => Pairing.of(change))
   var found = List<Learned>()
   for id, group in groups {
     invariant every each in found { each.is_from(samples) }
@@ -146,6 +156,8 @@ fn candidates(changes: [Change], samples: Samples, effort: Size) -> List<Learned
       if changes.get(owner) == samples.changes[each.change] { fitted[owner] = each.fillings }
     }
 
+    owners = Set.of(group.occurrences.map(each => samples.origins[each.change].owner))
+    shown_with = owners.keys().filter_map(owner => pairings.get(owner))
     found.push(Learned {
       shown: group.pattern,
       rewrite: Rewrite(id, wide.pattern, calls),
@@ -157,6 +169,7 @@ fn candidates(changes: [Change], samples: Samples, effort: Size) -> List<Learned
       wide,
       samples: group.occurrences.map(each => each.change),
       may_be_half: whole_in.size < 2,
+      pairing: shown_with.sorted_by(pairing => Int(pairing)).get(1) else :open_at_edit,
       fitted,
     })
   }

@@ -110,7 +110,7 @@ fn Plan.drop_needless(edit self) {
 // Whether there are two changes that the other patterns can't make. If there's just one, it's
 // likelier to be a slip than a pattern.
 fn Plan.is_needed(self, pattern: Learned) -> Bool {
-  others = stand_ins(pattern.rewrite, @learned)
+  others = stand_ins(pattern, @learned)
   users = @users(pattern.rewrite.id())
   has_two(users, @changes, change => steps_for(change, others, @effort) is none)
 }
