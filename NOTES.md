@@ -31,7 +31,8 @@
 11. Where most of a group's changes add tokens at calls of one name (the call rule, README.md), its
     pattern writes that name out, and a change to another call isn't listed with them.
 12. No slip passes as a step. Each keeps the operand, argument and call rules in the whole change, none
-    replaces or removes a word that an earlier one brought in, and no edit is made twice at one place.
+    replaces or removes a word that an earlier one brought in, and no edit is made twice at one place. One move
+    isn't told as a chain of swaps, so a slip isn't listed with right changes because theirs was.
 13. With combining, two changes show each pattern by itself. If it only adds tokens, with no word among
     them, each of the two makes it just once, or has a line that does. No pattern is listed if the others
     can make all its changes in steps, or all but one, which is then left over. But a pattern that names
@@ -144,6 +145,10 @@
   fewer than two changes.
 - A step's rules are judged on the whole change as the earlier steps left it, so `len(p->q)` →
   `p.q.size()` passes if `->` becomes `.` first.
+- A step that only reorders doesn't move a part that an earlier such step moved. It may reorder inside that
+  part, or move a larger one that has all of the earlier step in it.
+- If a pattern only reorders, and one of its holes could hold several columns, its steps need all the
+  surroundings that its changes share.
 - A step may keep or move a word that an earlier one brought in, but not drop a copy of it.
 - An edit is also made twice if its tokens are added right beside the same ones from any earlier step, or
   deleted twice in a row, as in `f(a, ctx, ctx)` → `f(a)`. Deleted lines are places of their own.

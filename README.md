@@ -128,6 +128,8 @@ pattern that has any word gets no keyword, so if most of those `except` lines en
   beside the comma, and joins `f(a, b)` → `f(a, str(b))` under a pattern that has none.
 - The argument rule doesn't reach an argument that's written out. If every call ends in 5, the slip
   `assertEqual(paid, 9, 5)` → `assert paid, 9 == 5` joins `assertEqual(«0», 5) → assert «0» == 5`.
+- The argument rule only knows commas, with holes right beside them. A column that's moved to the wrong place
+  can join the right ones if blanks or `|` part the columns, or if every one is in quotes.
 - The operand rule doesn't reach beyond a dot. The slip `self.n = n + 1` → `self.n += 1` joins right edits
   such as `a = a + 1` → `a += 1`.
 - A pattern writes out what all its changes share, so it can be narrow. If every change to `load` passes
@@ -192,7 +194,8 @@ over. Once such a pattern is listed, steps may use it any number of times.
 
 **Slips.** A change with any edit that no step makes is left over, whole. Each step keeps the operand,
 argument and call rules, judged in the whole change. No step replaces or removes a word that an earlier
-one brought in, and no edit is made twice at one place.
+one brought in, and no edit is made twice at one place. One move isn't told as a chain of swaps, so `a,b,c` →
+`b,c,a` needs a pattern of its own, even where other changes show the swap. A swap inside another is two steps.
 
 **Missed places.** In a combined change, or one under a pattern, a place is missed if its pattern wasn't
 applied there, even if another edited inside it. What a pattern wrote isn't missed.
@@ -289,6 +292,7 @@ that could panic and loops that may not end. The first point under **Proved** ru
   forgotten place once, on generated refactorings whose answers are known. That each step keeps the rules
   for its holes, against the model. The call rule for steps, the rules on words and on edits made twice,
   and that two changes show each pattern, are tested by examples and by the slips in those refactorings.
+- That a move is one step and that no part is swapped twice, on generated tables.
 - That punctuation which is added together stays one pattern, on generated quotings, and that two changes
   make such a pattern just once, on changes that add signs at random.
 - That `least_changes` leaves the answer alone if every pattern has enough, and that the patterns which

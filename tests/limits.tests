@@ -85,3 +85,14 @@ test "a chance word can be taken for a keyword" {
   expect groups(pairs) == [[0, 1]]
   expect missed_sources(pairs, ["return s->d", "y = s->d"], :kept) == [Source.unchanged(0)]
 }
+
+test "the argument rule only knows commas with holes right beside them" {
+  gap = each(" ", "|", `","`)
+  rows = [("a,b,c", "b,c,a"), ("d,e,f", "e,f,d"), ("g,h,i", "h,g,i")]
+  quote = if gap.has('"') { `"` } else { "" }
+  pairs = rows.map(((before, after)) => {
+    ("{quote}{before.replace(",", gap)}{quote}", "{quote}{after.replace(",", gap)}{quote}")
+  })
+
+  expect groups(pairs) == [[0, 1, 2]]
+}

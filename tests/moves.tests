@@ -87,3 +87,18 @@ test "no step swaps a cell that another has swapped" (seed: u32) {
     expect Set.of(swapped).size == swapped.size
   }
 }
+
+test "another edit to the column doesn't let its move pass as swaps" {
+  shown: List<(Text, Text)> = [("self", "this"), ("(self)", "(this)")]
+  (before, after) = each(("self,p,q", "p,q,this"), ("self.r,p,q", "p,q,this.r"))
+  expect told(swaps + shown + [("{before}", "{after}")]).leftovers == [4]
+}
+
+test "a column that's the same in every row doesn't go any distance" {
+  pairs: List<(Text, Text)> = [
+    ("a,b,c,K", "a,K,b,c"),
+    ("d,e,f,K", "d,K,e,f"),
+    ("g,h,i,K", "g,h,K,i"),
+  ]
+  expect told(pairs, [], each(false, true)) == Told { groups: [[0, 1]], leftovers: [2] }
+}

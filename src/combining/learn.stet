@@ -5,7 +5,7 @@ import ../choose { group_changes }
 import ../edges { written_stops }
 import ../filling { reproduces }
 import ../fit { Matcher }
-import ../holes { Span }
+import ../holes { Rule, Span, enclosed_holes, leading_context, loosest, rules_of, trailing_context }
 import ../keywords { written_keyword }
 import ../pattern { Change, Pattern, Tally }
 import ../summary { Group }
@@ -183,6 +183,7 @@ fn widest(group: Group, stops: [Size], samples: Samples, effort: Size) -> Matche
 
   for form in take wider_forms(group.pattern, stops) {
     matcher = Matcher.of(form) else continue
+    if moves_any_distance(matcher.pattern) { continue }
     if group.occurrences.all(
       each => refit(matcher, samples.changes[each.change], effort) is not none
     ) {
@@ -191,6 +192,23 @@ fn widest(group: Group, stops: [Size], samples: Samples, effort: Size) -> Matche
   }
 
   none
+}
+
+// Whether a pattern only reorders, and one of its holes could hold any number of the parts between
+// commas. Without its surroundings, `"«0»","«1»" → "«1»","«0»"` doesn't say where a column goes.
+fn moves_any_distance(pattern: Pattern) -> Bool {
+  written = pattern.tokens()
+  has_columns = not Rule { ..loosest, is_argument: true }.allows(written.before)
+  if not (has_columns and written.tally().is_empty()) { return false }
+
+  contexts = [leading_context(pattern), trailing_context(pattern)]
+  enclosed = enclosed_holes(pattern.before)
+  for hole, rule in rules_of(pattern) {
+    holds_one = rule.is_argument or rule.is_operand or rule.is_receiver
+    if not (holds_one or enclosed.has(hole) or contexts.has(hole)) { return true }
+  }
+
+  false
 }
 
 fn called_in(group: Group, samples: Samples) -> Set<Text?> {

@@ -4,10 +4,15 @@
 import ../holes { Span }
 import ../pattern { Pattern, Piece }
 import ../runs { unmoved_runs }
+import ../tokens { is_word }
 
 pub data Mark {
   is_new: Bool = false,         // A step brought the token in.
   written_by: List<Size> = [],  // The patterns that wrote it out, even if they only kept it.
+
+  // For each step that only reordered and moved it, the piece of the pattern that it was in,
+  // sorted.
+  moves: List<Size> = [],
 }
 
 pub type Marked { pub readonly tokens: List<Text>, pub readonly marks: List<Mark> }
@@ -40,6 +45,33 @@ pub fn Marked.new_token(self, at: Int) -> Str? {
   if (try @marks.get(at)).is_new { @tokens[at] } else { none }
 }
 
+// Returns the moves that a span's tokens all made together. Those that a step brought in only count
+// if it has no others.
+pub fn Marked.moves_of(self, span: Span) -> List<Size> {
+  proved require span.is_in(@tokens)
+
+  marks = @marks[span.start..span.end]
+  first = marks.first_where(mark => not mark.is_new) else marks.first() else return []
+  var shared = copy first.moves
+  for mark in marks {
+    if shared.is_empty() { break }
+    if mark.is_new == first.is_new { shared = in_both(shared, mark.moves) }
+  }
+
+  shared
+}
+
+fn in_both(a: [Size], b: [Size]) -> List<Size> {
+  var found = List<Size>(), rest = b
+  for piece in a {
+    at = rest.find(piece) else continue
+    found.push(piece)
+    rest = rest[at + 1..]
+  }
+
+  found
+}
+
 pub fn Marked.replace(edit self, span: Span, take other: Marked) {
   proved require span.is_in(@tokens)
   claim @tokens.size == old @tokens.size - (span.end - span.start) + old other.tokens.size
@@ -67,6 +99,9 @@ pub type Effect {
   pub readonly pattern: Pattern,
   pub readonly origins: List<Size?>,
   pub readonly is_kept: List<Bool>,
+
+  // If the pattern only reorders, these are the pieces of its before side that change places.
+  pub readonly moved: Set<Size>,
 }
   claim @origins.size == @pattern.after.size and @is_kept.size == @pattern.before.size
   claim every origin in @origins {
@@ -102,7 +137,28 @@ pub fn Effect.new(id: Size, take pattern: Pattern) -> Effect {
     }
   }
 
-  Effect { id, pattern, origins, is_kept }
+  only_reorders = not is_kept.has(false) and not origins.has(none)
+  moved = if only_reorders { out_of_order(origins, pattern) } else { Set() }
+  Effect { id, pattern, origins, is_kept, moved }
+}
+
+// Returns the holes and words of the before side that pass another, or are passed by one.
+fn out_of_order(origins: [Size?], pattern: Pattern) -> Set<Size> {
+  parts = origins.filter_map(origin => match try pattern.before.get(try origin) {
+    :token(token) if not is_word(token) => none
+    else => origin
+  })
+
+  var moved = Set<Size>(), highest: Size = 0, lowest: Size = pattern.before.size
+  for part in parts {
+    if part < highest { moved.add(part) } else { highest = part }
+  }
+
+  for part in parts.reversed() {
+    if part > lowest { moved.add(part) } else { lowest = part }
+  }
+
+  moved
 }
 
 spec fn are_below(positions: Map<Piece, List<Size>>, limit: Int) -> Bool {
@@ -146,11 +202,18 @@ fn Effect.made_of(self, at: Size, piece: Piece, site: Site, text: Marked) -> Mar
       for edit mark in kept.marks { mark.written_by.push(@id) }
     }
 
+    if @moved.has(origin) {
+      for edit mark in kept.marks { mark.moves = (mark.moves + [origin]).sorted() }
+    }
+
     return kept
   }
 
   match piece {
-    :token(token) => Marked { tokens: [token], marks: [Mark { is_new: true, written_by: [@id] }] }
+    :token(token) => {
+      mark = Mark { is_new: true, written_by: [@id], moves: text.moves_of(site.span) }
+      Marked { tokens: [token], marks: [mark] }
+    }
     :hole(_) => text.part(site.pieces[@pattern.before.find(piece) else return Marked([])])
   }
 }

@@ -149,7 +149,7 @@ pub fn Rewrite.step(self, site: Site, edit text: Marked, later: [Text]) -> Span?
   }
 
   if @removes_new_word(site, text) or @was_applied_at(site, text) { return none }
-  if not @is_at_its_call(site, text.tokens) { return none }
+  if @moves_again(site, text) or not @is_at_its_call(site, text.tokens) { return none }
   if not are_allowed(@edges.stops(site.pieces, text.tokens, later)) { return none }
 
   was = text.part(site.span)
@@ -171,6 +171,22 @@ fn Rewrite.removes_new_word(self, site: Site, text: Marked) -> Bool {
     for at in span.start..span.end {
       if text.marks[at].is_new and is_word(text.tokens[at]) { return true }
     }
+  }
+
+  false
+}
+
+// Otherwise a chain of swaps would take a column any distance, and nothing would show where it
+// went. A part that has been moved no more than the rest of the site only came along inside a
+// larger one.
+fn Rewrite.moves_again(self, site: Site, text: Marked) -> Bool {
+  proved require site.is_for(@effect.pattern.before, text.tokens)
+
+  if @effect.moved.is_empty() { return false }
+
+  together = text.moves_of(site.span).size
+  for piece, span in site.pieces {
+    if @effect.moved.has(piece) and text.moves_of(span).size > together { return true }
   }
 
   false
