@@ -7,6 +7,7 @@ data WrongAnswer { input: Text }
 data TooSlow { input: Text }
 
 fn main() {
+  for each in Edit.all { grows_with_its_line(each) }
   spaces_taken_out()
   rewrapped_prose()
 }
@@ -57,4 +58,32 @@ fn wrapped(words: [Text], width: Size) -> Text {
   }
 
   lines.join("\n") + "\n"
+}
+
+table Edit | before: Str            | after: Str {
+  tighten  | `{"id": #, "n": "u#"}` | `{"id":#,"n":"u#"}`
+  rename   | "self.a#"              | "this.a#"
+  extend   | "f(a#)"                | "f(a#, ctx)"
+  swap     | "eq(a#, #)"            | "eq(#, a#)"
+  unwrap   | "len(a#)"              | "a#.size()"
+}
+
+// Such a line is left over, or told in steps if two short ones show its edit. If the time grew with
+// the square of its length, eight times the rows would take 64 times as long.
+fn grows_with_its_line(chosen: Edit) {
+  for short_lines in [0, 2] {
+    input = "{chosen.name}, {(1 + short_lines).with_noun("line", "lines")}"
+    shown = List.filled_by(short_lines, n => {
+      change_of(chosen.before.replace("#", "{n}"), chosen.after.replace("#", "{n}"))
+    })
+
+    times = [500, 4_000].map(rows => {
+      long = change_of(line_of(chosen.before, ";", rows), line_of(chosen.after, ";", rows))
+      run("{input}, {rows} rows", [long] + shown, summary => {
+        summary.combined.size == shown.size / 2 and summary.leftovers.size == 1 - shown.size / 2
+      })
+    })
+
+    if times[1] >= times[0] * 24 + 2s { fail TooSlow { input } }
+  }
 }
