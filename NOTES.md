@@ -149,6 +149,8 @@
   part, or move a larger one that has all of the earlier step in it.
 - If a pattern only reorders, and one of its holes could hold several columns, its steps need all the
   surroundings that its changes share.
+- Once a long change has spent half its `effort` failing to do without one pattern, it gets a tenth of it for each
+  of the others. If that runs out, it counts as needing the pattern, for rule 13.
 - A step may keep or move a word that an earlier one brought in, but not drop a copy of it.
 - An edit is also made twice if its tokens are added right beside the same ones from any earlier step, or
   deleted twice in a row, as in `f(a, ctx, ctx)` → `f(a)`. Deleted lines are places of their own.

@@ -210,10 +210,12 @@ applied there, even if another edited inside it. What a pattern wrote isn't miss
   a quote, and a change that deletes just one is listed under that pattern, with its other quote missed.
 - Only words are kept from later steps, so `+` → `*` passes if `+ → -` and `- → *` are patterns.
 - `effort` bounds each search for a change's steps, and one that runs out is left over. That takes
-  something like a hundred steps inside one another, or patterns that name nothing and so fit anywhere.
+  something like a hundred steps inside one another, or patterns that name nothing and so fit anywhere, or
+  now and then a line with a thousand steps.
 
 200 changes of 100 lines with two substitutions take about 1 s. Five substitutions in 30,000 changed lines
-take about 3 s as single lines, and 5 s in hunks of 100.
+take about 3 s as single lines, and 5 s in hunks of 100. Taking the spaces out of one 180 KB line of JSON takes
+about 3 s, and twice the line takes about twice as long. Rewrapping 200 KB of prose takes about 6 s.
 
 ## How many changes make a pattern
 Two are enough, unless you ask for more. In a large review, a slip that's made a few times gets a pattern of

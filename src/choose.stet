@@ -75,8 +75,10 @@ fn add_groups(
   pool.hold_back(round.waiting())
   refill(edit pool, placements, effort)
   var offers = Heap<Offer>()
-  may_propose =
-    List.filled_by(changes.size, at => placements[at] is none and not pool.held_back.has(at))
+  may_propose = List.filled_by(
+    changes.size,
+    at => placements[at] is none and round.pairings[at] == round.pairing,
+  )
   sortings = most_sortings(changes)
   for rank, proposed in take proposed_drafts(changes, may_propose) {
     invariant pool.changes == changes and are_sound(offers.items(), changes)

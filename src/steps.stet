@@ -17,15 +17,16 @@ pub fn replay(groups: [Group], steps: [Step], before: [Text]) -> List<Text>? {
     can_replay(groups, steps, before) and after == replayed(groups, steps, before)
   }
 
-  var tokens = copy before
+  var tokens = List<Text>(), unread = before
   for done, step in steps {
     // The steps so far fit their places, and gave these tokens.
     invariant can_replay(groups, steps[..done], before)
-    invariant tokens == replayed(groups, steps[..done], before)
+    invariant tokens + unread == replayed(groups, steps[..done], before)
 
     pattern = (try groups.get(step.group)).pattern
     if not pattern.can_fill(step.fillings) { return none }
 
+    unread = read_ahead(edit tokens, unread, step.end)
     place = pattern.fill(step.fillings)
     if not (step.start <= step.end <= tokens.size
         and tokens[step.start..step.end] == place.before) {
@@ -35,7 +36,20 @@ pub fn replay(groups: [Group], steps: [Step], before: [Text]) -> List<Text>? {
     tokens.replace_range(step.start, step.end, place.after)
   }
 
-  tokens
+  tokens + unread
+}
+
+// Adds to the tokens from `unread` until there are `size`, and returns the rest. Steps mostly go
+// from left to right, so one that's made on no more than it needs doesn't shift all of a long
+// change.
+pub fn read_ahead(edit tokens: List<Text>, unread: [Text], size: Int) -> [Text] {
+  from unread
+  proved require size >= 0
+  claim tokens + result == old tokens + unread
+
+  count = (size - tokens.size).clamp(0, unread.size)
+  tokens.extend(unread[..count])
+  unread[count..]
 }
 
 // Each step finds its pattern's before side at its place.

@@ -64,7 +64,7 @@ table Edit | before: Str            | after: Str {
   tighten  | `{"id": #, "n": "u#"}` | `{"id":#,"n":"u#"}`
   rename   | "self.a#"              | "this.a#"
   extend   | "f(a#)"                | "f(a#, ctx)"
-  swap     | "eq(a#, #)"            | "eq(#, a#)"
+  swap     | "eq(a#, b.c#)"         | "eq(b.c#, a#)"
   unwrap   | "len(a#)"              | "a#.size()"
 }
 
@@ -79,7 +79,7 @@ fn grows_with_its_line(chosen: Edit) {
 
     times = [500, 4_000].map(rows => {
       long = change_of(line_of(chosen.before, ";", rows), line_of(chosen.after, ";", rows))
-      run("{input}, {rows} rows", [long] + shown, summary => {
+      run("{input}, {rows} rows", [long] + copy shown, summary => {
         summary.combined.size == shown.size / 2 and summary.leftovers.size == 1 - shown.size / 2
       })
     })

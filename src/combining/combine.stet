@@ -6,13 +6,13 @@ import ../edges { are_allowed }
 import ../fit { Matcher }
 import ../pattern { Change, Pattern, fill_side }
 import ../pool { Pool }
-import ../steps { Step }
+import ../steps { Step, read_ahead }
 import ../summary {
   Placement, Summary, are_rightly_placed, is_true_to, stands_for, summarize, times_used,
 }
 import ./learn { refit, stand_ins }
 import ./plan { Plan, has_two }
-import ./search { steps_for }
+import ./search { Trials }
 import ./trails { Trails, site_of }
 import ./wording { Use, uses_in, worded }
 
@@ -33,10 +33,13 @@ pub fn combine_changes(changes: [Change], least: Int, effort: Size) -> (Summary,
     summary = summary_of(plan, listed, used)
 
     // A pattern loses the changes that another turns out to fit whole.
-    unused = summary.rare_groups(2).first()
+    rare = summary.rare_groups(2).first()
       else return without_rare_patterns(summary, plan, listed, max(least, 2))
 
-    plan.drop(listed[unused].learned)
+    // One that has a change left may yet take over another's. There may be hundreds that have none.
+    unused = summary.rare_groups(1)
+    going = if unused.has(rare) { unused } else { [rare] }
+    plan.drop(going.map(group => listed[group].learned))
   }
 }
 
@@ -103,11 +106,12 @@ fn find_needless(summary: Summary, plan: Plan, listed: [Listed]) -> Size? {
 
   ids = Set.of(listed.map(each => each.id))
   groups = List.filled_by(listed.size, group => Size(group))
+  var trials = Trials { effort: plan.effort }
   for group in groups.sorted_by(each => -listed[each].learned) {
     pattern = plan.learned[listed[group].learned]
     others = stand_ins(pattern, plan.learned).filter(other => ids.has(other.id()))
-    is_needed = has_two(summary.changes_using(group), plan.changes, change => {
-      steps = steps_for(change, others, plan.effort) else return true
+    is_needed = has_two(summary.changes_using(group), plan.changes, (at, change) => {
+      steps = trials.steps_without(listed[group].id, at, change, others) else return true
       steps_of(uses_in(change, steps), change.before, listed, plan.effort) is none
     })
 
@@ -221,15 +225,16 @@ fn fillings_for(
 
 // Returns none if a step breaks a rule that its pattern only has as it's listed.
 fn steps_of(used: [Use], before: [Text], listed: [Listed], effort: Size) -> List<Step>? {
-  var steps = List<Step>(), tokens = copy before
+  var steps = List<Step>(), tokens = List<Text>(), unread = before
   for each in used {
     group = try listed.find_where(other => other.id == each.id)
     matcher = listed[group].matcher
     step = try each.step(group, matcher, effort)
 
     // An excerpt may lack the bracket that its step is in, or the end of an argument.
+    unread = read_ahead(edit tokens, unread, step.end)
     site = try site_of(matcher.pattern, step.fillings, step.start, tokens)
-    if not are_allowed(matcher.edges.stops(site.pieces, tokens)) { return none }
+    if not are_allowed(matcher.edges.stops(site.pieces, tokens, unread)) { return none }
     tokens.replace_range(
       site.span.start,
       site.span.end,

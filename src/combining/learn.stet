@@ -103,16 +103,21 @@ fn is_shown_twice(candidate: Learned, simpler: [Learned], samples: Samples, effo
 
   // Otherwise `a` → `"a"` would show a lone quote, twice. In a sketch, a hole is a word.
   must_be_once = candidate.shown.sketch().only_adds_punctuation()
-  var first_owner: Size? = none
+  var first_owner: Size? = none, unmade = Set<Size?>()
   for at in candidate.samples {
     Origin { owner, part_of, .. } = samples.origins[at]
-    if must_be_once and part_of is not none { continue }
+    if (must_be_once and part_of is not none) or unmade.has(part_of) { continue }
     if owner == first_owner or steps_for(samples.changes[at], others, effort) is not none {
       continue
     }
 
     // `f(i, ctx) + pay(j, ctx)` adds the same tokens twice, but shows neither call's pattern alone.
-    if part_of is some(whole) and not candidate.makes(samples.changes[whole], effort) { continue }
+    // A long line has thousands of parts, so it's only searched for the first of them.
+    if part_of is some(whole) and not candidate.makes(samples.changes[whole], effort) {
+      unmade.add(part_of)
+      continue
+    }
+
     if first_owner is not none { return true }
     first_owner = owner
   }

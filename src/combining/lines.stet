@@ -3,11 +3,12 @@
 import ../calls { added_at }
 import ../holes { Span }
 import ../pattern { Change }
+import ../steps { read_ahead }
 import ../tokens { innermost_open_bracket, is_line_break, nesting }
 import ./window { Splice }
 
 // A line may be as long as a file, and no pattern is clearer for more context than this.
-const context_reach = 40
+pub const context_reach = 40
 
 // How far to look for the ends of a call. Otherwise each line of a long one would copy all of it.
 pub const call_reach = 500
@@ -28,8 +29,9 @@ pub fn Excerpt.new(tokens: [Text], span: Span, edited: [Text]) -> Excerpt {
 pub fn excerpts(before: [Text], steps: [Splice]) -> List<Excerpt> {
   claim result.size <= steps.size
 
-  var tokens = copy before, shown = List<Excerpt>()
+  var tokens = List<Text>(), unread = before, shown = List<Excerpt>()
   for step in steps {
+    unread = read_ahead(edit tokens, unread, step.span.end + call_reach + context_reach)
     if not step.span.is_in(tokens) { break }
     shown.push(Excerpt(tokens, step.span, step.tokens))
     tokens.replace_range(step.span.start, step.span.end, step.tokens)

@@ -81,6 +81,20 @@ pub fn Marked.replace(edit self, span: Span, take other: Marked) {
   @marks.replace_range(span.start, span.end, marks)
 }
 
+pub fn Marked.append(edit self, tokens: [Text]) {
+  @replace(Span { start: @tokens.size, end: @tokens.size }, Marked(tokens))
+}
+
+// Does what `steps.read_ahead` does.
+pub fn Marked.read_ahead(edit self, unread: [Text], size: Int) -> [Text] {
+  from unread
+  proved require size >= 0
+
+  count = (size - @tokens.size).clamp(0, unread.size)
+  @append(unread[..count])
+  unread[count..]
+}
+
 // Where one side of a pattern is among some tokens, and where each of its pieces is.
 pub data Site { span: Span, pieces: List<Span> }
 

@@ -4,7 +4,7 @@ import ../holes { Span }
 import ../pattern { Change }
 import ./learn { Learned, learn, rewrites_of, stand_ins }
 import ./samples { Samples }
-import ./search { steps_for }
+import ./search { Trials, steps_for }
 import ./window { Splice }
 
 pub type Plan {
@@ -58,15 +58,18 @@ fn in_one_step(change: Change, id: Size) -> List<Splice> {
   [Splice { id, span: Span { start: 0, end: change.before.size }, tokens: change.after }]
 }
 
-// Drops a pattern, and looks for other steps for the changes that used it.
-pub fn Plan.drop(edit self, at: Size) {
-  proved require at < @learned.size
-  claim @learned.size == old @learned.size - 1 and @changes == old @changes
+// Drops the patterns at these positions, and looks for other steps for the changes that used them.
+pub fn Plan.drop(edit self, going: [Size]) {
+  proved require going.size > 0 and every at in going { at < @learned.size }
+  claim @learned.size < old @learned.size and @changes == old @changes
 
-  dropped = @learned.remove(at)
+  ids = Set.of(going.map(at => @learned[at].rewrite.id()))
+  @learned.retain(each => not ids.has(each.rewrite.id()))
   rewrites = rewrites_of(@learned)
-  for change in @users(dropped.rewrite.id()) {
-    @steps[change] = steps_for(@changes[change], rewrites, @effort) else []
+  for at, change in @changes {
+    if @steps[at].any(step => ids.has(step.id)) {
+      @steps[at] = steps_for(change, rewrites, @effort) else []
+    }
   }
 }
 
@@ -95,12 +98,13 @@ fn Plan.retry_leftovers(edit self) {
 fn Plan.drop_needless(edit self) {
   claim @changes == old @changes
 
+  var trials = Trials { effort: @effort }
   loop {
     decreases @learned.size
 
     had = @learned.size
     for at in reverse 0..had {
-      if not @is_needed(@learned[at]) { @drop(at) }
+      if not @is_needed(@learned[at], edit trials) { @drop([at]) }
     }
 
     if @learned.size == had { return }
@@ -109,19 +113,23 @@ fn Plan.drop_needless(edit self) {
 
 // Whether there are two changes that the other patterns can't make. If there's just one, it's
 // likelier to be a slip than a pattern.
-fn Plan.is_needed(self, pattern: Learned) -> Bool {
+fn Plan.is_needed(self, pattern: Learned, edit trials: Trials) -> Bool {
   others = stand_ins(pattern, @learned)
-  users = @users(pattern.rewrite.id())
-  has_two(users, @changes, change => steps_for(change, others, @effort) is none)
+  id = pattern.rewrite.id()
+  has_two(
+    @users(id),
+    @changes,
+    (at, change) => trials.steps_without(id, at, change, others) is none,
+  )
 }
 
 // Whether two of the users count. It stops at the second, since each test is a search.
-pub fn has_two(users: [Size], changes: [Change], counts: pure fn(Change) -> Bool) -> Bool {
+pub fn has_two(users: [Size], changes: [Change], counts: fn(Size, Change) -> Bool) -> Bool {
   proved require every at in users { at < changes.size }
 
   var has_one = false
   for at in users {
-    if not counts(changes[at]) { continue }
+    if not counts(at, changes[at]) { continue }
     if has_one { return true }
     has_one = true
   }

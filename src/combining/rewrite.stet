@@ -67,6 +67,19 @@ pub fn Rewrite.sites(self, tokens: [Text], start: Size, edit budget: Budget) -> 
   for at in 0..side.size {
     invariant every site in sites { site.is_for(side[..at], tokens) }
 
+    // A token can only end in one place, so its sites needn't be copied.
+    if side[at] is :token(token) {
+      sites.retain(site => tokens.get(site.span.end) == token)
+      for edit site in sites {
+        if not budget.spend(at + 1) { return [] }
+        site.pieces.push(Span { start: site.span.end, end: site.span.end + 1 })
+        site.span.end += 1
+      }
+
+      if sites.is_empty() { return [] }
+      continue
+    }
+
     var longer = List<Site>()
     for site in sites {
       for end in @next_ends(site, tokens, edit budget) {
@@ -83,20 +96,18 @@ pub fn Rewrite.sites(self, tokens: [Text], start: Size, edit budget: Budget) -> 
   sites
 }
 
-// Given a site for the first few pieces of the before side, returns where the next one may end.
+// Given a site for the first few pieces of the before side, returns where the hole behind them may
+// end.
 fn Rewrite.next_ends(self, site: Site, tokens: [Text], edit budget: Budget) -> List<Size> {
   proved require site.pieces.size < @effect.pattern.before.size
     and site.is_for(@effect.pattern.before[..site.pieces.size], tokens)
+  proved require @effect.pattern.before[site.pieces.size] is :hole(_)
   claim budget.left <= old budget.left
   claim every end in result { site.span.end <= end <= tokens.size }
 
   (at, start) = (site.pieces.size, site.span.end)
   side = @effect.pattern.before
-  hole = match side[at] {
-    :token(token) => return if tokens.get(start) == token { [start + 1] } else { [] }
-    :hole(number) => number
-  }
-
+  :hole(hole) = side[at] else never
   rule = @rules[hole]
   if @contexts.has(hole) { return [start] }
   if not rule.may_start(side, at, tokens, start) { return [] }
@@ -120,16 +131,18 @@ fn Rewrite.next_ends(self, site: Site, tokens: [Text], edit budget: Budget) -> L
   if budget.spend(reached - start) { ends } else { [] }
 }
 
-// Returns the tokens that a step would put in place of a site's.
-pub fn Rewrite.made_at(self, site: Site, tokens: [Text]) -> List<Text> {
+// Returns the tokens that a step would put in place of a site's. Most steps are never made, so
+// they're only borrowed.
+pub fn Rewrite.made_at(self, site: Site, tokens: [Text]) -> List<Str> {
   proved require site.is_for(@effect.pattern.before, tokens)
 
-  var made = List<Text>()
+  var made = List<Str>()
+  made.reserve(site.span.size() + @effect.pattern.after.size)
   for piece in @effect.pattern.after {
     if piece is :token(token) {
       made.push(token)
     } else if @effect.pattern.before.find(piece) is some(at) {
-      made.extend(site.pieces[at].of(tokens))
+      for token in site.pieces[at].of(tokens) { made.push(token) }
     }
   }
 
@@ -251,8 +264,8 @@ fn Rewrite.is_at_its_call(self, site: Site, tokens: [Text]) -> Bool {
   if @calls is :all_but(names) and names.is_empty() { return true }
 
   line = surroundings(tokens, site.span)
-  edited =
-    tokens[line.start..site.span.start] + @made_at(site, tokens) + tokens[site.span.end..line.end]
+  made = @made_at(site, tokens).map(token => "{token}")
+  edited = tokens[line.start..site.span.start] + made + tokens[site.span.end..line.end]
   @may_add_at(call_name_in(tokens, line, edited))
 }
 

@@ -25,7 +25,39 @@ pub fn steps_for(change: Change, rewrites: [read Rewrite], effort: Size) -> List
   steps_within(change, rewrites, Budget(detour_tokens, effort).left, edit budget)
 }
 
-// The same with one rewrite, and no detours.
+// Asks whether changes can do without a pattern. A long change is asked about for each pattern that
+// it uses, round after round, and a search that fails may take all its effort. So once one has,
+// that change gets a tenth as much, and isn't asked again about a pattern that it wasn't enough
+// for.
+pub data Trials { effort: Size, costly: Set<Size> = Set(), given_up: Set<(Size, Size)> = Set() }
+
+// A change of up to this many tokens always gets all its effort.
+const short_change = 50
+
+// `number` is the change's position, and `others` may stand in for the pattern with this id.
+pub fn Trials.steps_without(
+  edit self,
+  id: Size,
+  number: Size,
+  change: Change,
+  others: [read Rewrite],
+) -> List<Splice>? {
+  if @given_up.has((id, number)) { return none }
+
+  tokens = change.reading()
+  var budget =
+    Budget(if @costly.has(number) { max(tokens / 10, short_change) } else { tokens }, @effort)
+  half = budget.left / 2
+  steps = steps_within(change, others, Budget(detour_tokens, @effort).left, edit budget)
+  if steps is none and budget.left <= half and tokens > short_change {
+    @costly.add(number)
+    @given_up.add((id, number))
+  }
+
+  steps
+}
+
+// Searches with one rewrite, and no detours.
 pub fn direct_steps(change: Change, rewrite: Rewrite, edit budget: Budget) -> List<Splice>? {
   var alone = List<read Rewrite>()
   alone.push(rewrite)

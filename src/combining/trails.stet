@@ -5,7 +5,7 @@ import ../pattern { Change, Pattern, Piece }
 import ../steps { Combined }
 import ../summary { Group, Occurrence, Summary, can_be_filled }
 import ../tokens { nesting }
-import ./lines { surroundings }
+import ./lines { context_reach, surroundings }
 import ./marks { Effect, Marked, Site }
 
 // Without combining, both are empty.
@@ -90,8 +90,9 @@ fn Trails.retrace(
   proved require every number, effect in effects { effect.pattern == groups[number].pattern }
   claim @are_for(groups) and @groups.size == effects.size
 
-  var text = Marked(change.before)
+  var text = Marked([]), unread = change.before[..]
   for step in combined.steps {
+    unread = text.read_ahead(unread, step.end + context_reach)
     effect = effects.get(step.group) else return
     site = site_of(effect.pattern, step.fillings, step.start, text.tokens) else return
     fillings = with_context(step.fillings, effect.pattern, site.span, text.tokens)
@@ -99,6 +100,7 @@ fn Trails.retrace(
     _ = effect.apply(site, edit text)
   }
 
+  text.append(unread)
   @marked[combined.change] = text
 }
 

@@ -155,12 +155,12 @@ fn Window.move(self, rewrite: Size, take site: Site, agreed: Size, tokens: [Text
 
   Span { start, end } = site.span
   made = @rewrites[rewrite].made_at(site, tokens)
-  if made == tokens[start..end] { return none }
+  if made.size == end - start and agreeing(made, tokens[start..]) == made.size { return none }
   if start > agreed {
     return Move { rewrite, site, gets_further: false, is_detour: true }
   }
 
-  matched = common_prefix(made, @after[start..])
+  matched = agreeing(made, @after[start..])
   var reached = start + matched
   if matched == made.size { reached += common_prefix(tokens[end..], @after[reached..]) }
 
@@ -168,6 +168,15 @@ fn Window.move(self, rewrite: Size, take site: Site, agreed: Size, tokens: [Text
   writes_wrong_token = made.get(matched) is some(token) and @rewrites[rewrite].gain_of(token) > 0
   is_direct = reached > agreed or (agreed < end and not writes_wrong_token)
   Move { rewrite, site, gets_further: reached > agreed, is_detour: not is_direct }
+}
+
+// Returns how many of the first tokens are the same.
+fn agreeing(made: [Str], tokens: [Text]) -> Size {
+  claim result <= min(made.size, tokens.size)
+
+  var size: Size = 0
+  while size < made.size and size < tokens.size and made[size] == tokens[size] { size += 1 }
+  size
 }
 
 spec fn Window.can_resume(self, node: Node) -> Bool {
