@@ -2,7 +2,7 @@
 import random
 import samechange { Source }
 import ../src/drawn { one_of }
-import ./outcome { Blanks, few_of, groups, missed_sources }
+import ./outcome { Blanks, Told, few_of, groups, missed_sources, told }
 
 test "lines with two awaits don't make those with one look missed" {
   pairs: List<(Text, Text)> = [
@@ -262,4 +262,15 @@ test "whatever an edit puts between arguments, only a forgotten call is missed" 
 
     expect missed_sources(pairs[1..], [pairs[0].0, pairs[0].1], :kept) == [Source.unchanged(0)]
   }
+}
+
+test "a place that has the wrap is finished, though it wraps no call" {
+  pairs: List<(Text, Text)> = [
+    ("return f(a)", "return Ok(f(a))"),
+    ("return g(b, c)", "return Ok(g(b, c))"),
+  ]
+
+  unchanged: List<Text> = ["return Ok(0)", "return Ok(x + 1)", "return Ok(h(1))", "return h(1)"]
+  expect told(pairs, unchanged, each(false, true))
+    == Told { groups: [[0, 1]], missed: ["3: return h(1)"] }
 }
