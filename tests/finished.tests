@@ -274,3 +274,36 @@ test "a place that has the wrap is finished, though it wraps no call" {
   expect told(pairs, unchanged, each(false, true))
     == Told { groups: [[0, 1]], missed: ["3: return h(1)"] }
 }
+
+// In these, A is what's wrapped.
+const wrappers: List<Text> = [
+  "Ok(A)",
+  "Ok(Some(A))",
+  "wrap(A, ctx)",
+  "wrap(ctx, A)",
+  "Result.Ok(A)",
+  "Ok(A).into()",
+  "await wrap(A)",
+  "new Box(A)",
+]
+
+// All the changes of a group wrap one of these forms, so their pattern writes its brackets out.
+const forms: List<Text> = ["p#(q#)", "p#[q#]", "p#.q#(r#)", "p#(q#).r#()", "new P#(q#)"]
+
+test "whatever a wrap holds, only the place without it is missed" (seed: u32) {
+  var rng = random.new(seed)
+  for wrapper in wrappers {
+    (line, form) = (one_of(lines, edit rng), one_of(forms, edit rng))
+    wrapped = line.replace("@", wrapper)
+    pairs = List.filled_by(3, at => {
+      sides = [line.replace("@", form), wrapped.replace("A", form)]
+      (sides[0].replace("#", "{at}"), sides[1].replace("#", "{at}"))
+    })
+
+    contents: List<Text> = ["0", "x + 1", "h(1)", "z.y", "z[0]", "h(1) + 2", "", form]
+    finished = contents.map(held => wrapped.replace("A", held).replace("#", "9"))
+    found = told(pairs, [pairs[0].0] + finished, combining: rng.below(2) == 0)
+    expect found.groups == [[0, 1, 2]]
+    expect not found.missed.is_empty() and found.missed.all(miss => miss.starts_with("0: "))
+  }
+}
