@@ -44,6 +44,7 @@
 16. Adding right changes with unpaired brackets never stops a forgotten call from being reported for the changes
     whose brackets pair. One such change lets no slip in, and gets no call with the wrong number of arguments
     reported.
+17. A place that already has a wrap isn't missed for it, whatever it wraps.
 
 ## Other rules that a user would notice
 - A hole stands on both sides. So dropping an argument whose text varies, or adding one, gives
@@ -112,6 +113,9 @@
   `f() → f(ctx)`. Anywhere else they need the pattern's, since `f(ctx)` may have been forgotten.
 - A wrap counts as made though its stretch ends before it's closed, or though it lacks the brackets
   that all of its pattern's changes happened to be in.
+- Where a wrap looks just like what its changes had already, as in `f(«0») → f(f(«0»))`, `f(a)` is missed.
+  And a wrap around more than the place isn't the place's, so `str(get(a) + 1)` is missed for
+  `get(«0») → str(get(«0»))`.
 - A place that's cut short shows the edit once it has the after side up to the last token that the edit
   writes, not counting blanks and closing brackets. So `f(ctx,` has the edit of `f(ctx, «0»)`. But
   `f(a, ctx,` lacks that of `f(«0», ctx)`, since another argument may follow.

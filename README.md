@@ -63,7 +63,8 @@ They can get a pattern with no closing bracket, such as `append(«0», «1»`. A
 that, and `append(p, q, r)` is missed for it. They can also cost one another their checks.
 
 Pass `unchanged` in stretches of about the size of your changes. A missed place never spans two. One that
-already has an edit isn't missed for a pattern that only makes that edit twice or more.
+already has an edit isn't missed for a pattern that only makes that edit twice or more. Nor is one that has
+a pattern's wrap, whatever it wraps, as `return Ok(0)` has that of `return «0»(«1») → return Ok(«0»(«1»))`.
 
 **A place that's cut short** is missed too, so a forgotten `old(a,` is reported for `old(«0») → new(«0»)`.
 Its stretch ends inside a pair of brackets of the pattern's before side, it has all of that side's words,

@@ -11,6 +11,7 @@ import ./runs { Taken, carried_runs, common_prefix, common_suffix, unmoved_runs 
 import ./scan { Place, Scanner }
 import ./summary { Group, Miss, Source, can_be_filled, is_real, shows }
 import ./tokens { is_separator, is_word }
+import ./wraps { bare_wrap }
 
 // What to look for on behalf of one group.
 type Lookout {
@@ -199,6 +200,7 @@ fn Lookout.of(group: Group) -> Lookout? {
     done.push(Done(before, after, shape_rules_of(pattern)))
   }
 
+  if done_wrap(pattern) is some(wrap) { done.push(wrap) }
   if cut_short is not none
       and Done.cut_short(before, after, shape_rules_of(pattern)) is some(so_far) {
     done.push(so_far)
@@ -214,6 +216,18 @@ fn Lookout.of(group: Group) -> Lookout? {
     leads: if pattern.is_vague() { leads_of(group, start) } else { none },
     only_reorders: written.before.sorted() == written.after.sorted(),
   }
+}
+
+// A place that has a pattern's wrap is finished, whatever that wraps.
+fn done_wrap(pattern: Pattern) -> Done? {
+  bare = try bare_wrap(pattern)
+  (head, tail) = padding(bare)
+  (_, before) = core(bare.before, head, tail)
+  (_, after) = core(bare.after, head, tail)
+  wrap = Done(before, after, shape_rules_of(bare))
+
+  // If the wrap is only a pair of brackets, those of a forgotten place may look just like it.
+  if wrap.found_in(pattern.sketch().before).is_empty() { wrap } else { none }
 }
 
 // Returns a scanner for the places that are cut short once they have all of the side's words.

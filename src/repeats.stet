@@ -10,7 +10,7 @@ import ./summary { Group, can_be_filled }
 import ./tokens { innermost_open_bracket, is_word, nesting, without_last_blanks }
 
 // Tokens that a pattern adds, and the piece of its before side that they go ahead of.
-data Site { piece: Size, added: List<Text> }
+pub data Site { piece: Size, added: List<Text> }
 
 // Where to look for the name that an insertion goes with. It's `f` in each of `await a.f()`,
 // `f().unwrap()` and `f(a, ctx)`. Where there's no name for each insertion, as in `f(&a, &b)`, the
@@ -115,7 +115,7 @@ fn Site.is_added_at(self, start: Int, place: Place, tokens: [Text]) -> Bool {
 }
 
 // Returns none unless the after side is the before side with tokens added.
-fn insertions(before: [Piece], after: [Piece]) -> List<Site>? {
+pub fn insertions(before: [Piece], after: [Piece]) -> List<Site>? {
   claim if result is some(found) {
     every site in found { site.piece <= before.size }
   }

@@ -199,12 +199,23 @@ fn may_be_finished(pattern: Pattern, line: [Text], place: Run) -> Bool {
   }
 
   is_wrap = added.any(token => model.opens(token))
+  bare = if is_wrap and deleted.is_empty() { with_anything_wrapped(whole, added) } else { [] }
   runs_in(line).any(run => {
-    forms = if is_wrap { forms_of_wrap(whole, run.end == line.size) } else { [] }
-    run.start < place.end and place.start < run.end and (forms + sides).any(form => {
+    wraps = if is_wrap { [copy whole] + bare } else { [] }
+    forms = wraps.flat_map(wrap => forms_of_wrap(wrap, run.end == line.size))
+    run.start < place.end and place.start < run.end and (forms + sides + bare).any(form => {
       not ways_to_cut(form, line[run.start..run.end]).is_empty()
     })
   })
+}
+
+// Returns the ways to put a hole for some pieces behind an opening bracket, and still have all the
+// tokens that were added.
+fn with_anything_wrapped(side: [Piece], added: [Text]) -> List<List<Piece>> {
+  runs_in(side.map(_ => Text()))
+    .filter(run => written_out(side[..run.start]).any(token => model.opens(token)))
+    .map(run => side[..run.start] + [Piece.hole(9)] + side[run.end..])
+    .filter(form => gained(written_out(form), added).is_empty())
 }
 
 // Leaves one hole for each row of holes that have only a comma and blanks between them.

@@ -1,0 +1,43 @@
+// A pattern that wraps calls writes out their brackets, and the wrap's own can pass for those. So
+// `return Ok(0)` fits `return «0»(«1») → return Ok(«0»(«1»))`, though it's finished.
+
+import ./draft { renumbered }
+import ./pattern { Pattern, Piece }
+import ./repeats { Site, insertions }
+import ./runs { common_suffix }
+import ./tokens { nesting }
+
+// Returns the pattern with one hole for all that each of its wraps holds. Returns none if it does
+// more than add tokens, or wraps nothing that it writes out.
+pub fn bare_wrap(pattern: Pattern) -> Pattern? {
+  claim never panics
+
+  sites = try insertions(pattern.before, pattern.after)
+  var bare = Pattern { before: [], after: [] }, next: Size = 0, open = 0, hides_token = false
+  for site in sites + [Site { piece: pattern.before.size, added: [] }] {
+    (ahead, added) = earliest(try pattern.before.slice(next, site.piece), site.added)
+    var kept = copy ahead
+    if open > 0 and kept.any(piece => piece is :token(_)) {
+      kept = [:hole((1 << 56) - next)]  // No pattern has such a hole.
+      hides_token = true
+    }
+
+    bare.before.extend(kept)
+    bare.after.append(kept + added)
+    open = max(open + site.added.sum(token => nesting(token)), 0)
+    next += ahead.size
+  }
+
+  if hides_token { renumbered(bare) } else { none }
+}
+
+// Given the pieces ahead of some added tokens, returns both with the tokens added as early as they
+// can be. So `new «0» → new Box(new «0»)` adds `new Box(`, and not `Box(new `.
+fn earliest(ahead: [Piece], tokens: [Text]) -> (List<Piece>, List<Piece>) {
+  claim result.0.size <= ahead.size
+
+  added = tokens.map(token => Piece.token(token))
+  bracket = tokens.find_last_where(token => nesting(token) != 0) else return (ahead, added)
+  shared = common_suffix(ahead, added[bracket + 1..])
+  (ahead[..ahead.size - shared], added[added.size - shared..] + added[..added.size - shared])
+}
