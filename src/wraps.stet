@@ -13,19 +13,22 @@ pub fn bare_wrap(pattern: Pattern) -> Pattern? {
   claim never panics
 
   sites = try insertions(pattern.before, pattern.after)
-  var bare = Pattern { before: [], after: [] }, next: Size = 0, open = 0, hides_token = false
+  var bare = Pattern { before: [], after: [] }, next: Size = 0, hides_token = false
+  var open = List<Text>()  // The brackets that were added, and not yet closed.
   for site in sites + [Site { piece: pattern.before.size, added: [] }] {
     (ahead, added) = earliest(try pattern.before.slice(next, site.piece), site.added)
     var kept = copy ahead
-    if open > 0 and kept.any(piece => piece is :token(_)) {
+    if open.size > 0 and kept.any(piece => piece is :token(_)) {
       kept = [:hole((1 << 56) - next)]  // No pattern has such a hole.
       hides_token = true
     }
 
     bare.before.extend(kept)
     bare.after.append(kept + added)
-    open = max(open + site.added.sum(token => nesting(token)), 0)
     next += ahead.size
+    for token in site.added {
+      if nesting(token) > 0 { open.push(token) } else if nesting(token) < 0 { _ = open.pop() }
+    }
   }
 
   if hides_token { renumbered(bare) } else { none }

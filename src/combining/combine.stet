@@ -38,8 +38,11 @@ pub fn combine_changes(changes: [Change], least: Int, effort: Size) -> (Summary,
 
     // One that has a change left may yet take over another's. There may be hundreds that have none.
     unused = summary.rare_groups(1)
-    going = if unused.has(rare) { unused } else { [rare] }
-    plan.drop(going.map(group => listed[group].learned))
+    if unused.has(rare) {
+      plan.drop_all(unused.map(group => listed[group].learned))
+    } else {
+      plan.drop(listed[rare].learned)
+    }
   }
 }
 

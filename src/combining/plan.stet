@@ -58,13 +58,28 @@ fn in_one_step(change: Change, id: Size) -> List<Splice> {
   [Splice { id, span: Span { start: 0, end: change.before.size }, tokens: change.after }]
 }
 
-// Drops the patterns at these positions, and looks for other steps for the changes that used them.
-pub fn Plan.drop(edit self, going: [Size]) {
+// Drops a pattern, and looks for other steps for the changes that used it.
+pub fn Plan.drop(edit self, at: Size) {
+  proved require at < @learned.size
+  claim @learned.size == old @learned.size - 1 and @changes == old @changes
+
+  dropped = @learned.remove(at)
+  @do_without(Set.of([dropped.rewrite.id()]))
+}
+
+// The same for several patterns, with one search for each change.
+pub fn Plan.drop_all(edit self, going: [Size]) {
   proved require going.size > 0 and every at in going { at < @learned.size }
   claim @learned.size < old @learned.size and @changes == old @changes
 
   ids = Set.of(going.map(at => @learned[at].rewrite.id()))
   @learned.retain(each => not ids.has(each.rewrite.id()))
+  @do_without(ids)
+}
+
+fn Plan.do_without(edit self, ids: Set<Size>) {
+  claim @changes == old @changes and @learned.size == old @learned.size
+
   rewrites = rewrites_of(@learned)
   for at, change in @changes {
     if @steps[at].any(step => ids.has(step.id)) {
@@ -104,7 +119,7 @@ fn Plan.drop_needless(edit self) {
 
     had = @learned.size
     for at in reverse 0..had {
-      if not @is_needed(@learned[at], edit trials) { @drop([at]) }
+      if not @is_needed(@learned[at], edit trials) { @drop(at) }
     }
 
     if @learned.size == had { return }
