@@ -31,8 +31,8 @@
 11. Where most of a group's changes add tokens at calls of one name (the call rule, README.md), its
     pattern writes that name out, and a change to another call isn't listed with them.
 12. No slip passes as a step. Each keeps the operand, argument and call rules in the whole change, none
-    replaces or removes a word that an earlier one brought in, and no edit is made twice at one place. One move
-    isn't told as a chain of swaps, so a slip isn't listed with right changes because theirs was.
+    replaces or removes a word that an earlier one brought in, and no edit is made twice at one place.
+    One move isn't told as a chain of swaps, so a slip isn't listed with right changes because theirs was.
 13. With combining, two changes show each pattern by itself. If it only adds tokens, with no word among
     them, each of the two makes it just once, or has a line that does. No pattern is listed if the others
     can make all its changes in steps, or all but one, which is then left over. But a pattern that names

@@ -140,9 +140,9 @@ pattern that has any word gets no keyword, so if most of those `except` lines en
 
 The search is greedy: each change proposes up to three patterns, and the one that saves the most
 reading is picked, again and again, first for the changes whose brackets pair and then for the rest. It
-doesn't promise the best possible set. Matching can take
-exponential time, so `effort` (2,000 by default) limits the steps for each of a change's tokens. A
-change that runs out may be left over although a pattern fits it, but is never put in a wrong group.
+doesn't promise the best possible set. Matching can take exponential time, so `effort` (2,000 by default)
+limits the steps for each of a change's tokens. A change that runs out may be left over although a pattern
+fits it, but is never put in a wrong group.
 
 600 changes among 6,000 unchanged lines take about 10 ms, and a hundred times as many take about 1.5 s.
 Large changes cost more, and `effort` doesn't limit the search for missed places. 600 changes of 200 lines
@@ -216,7 +216,8 @@ applied there, even if another edited inside it. What a pattern wrote isn't miss
 
 200 changes of 100 lines with two substitutions take about 1 s. Five substitutions in 30,000 changed lines
 take about 3 s as single lines, and 5 s in hunks of 100. Taking the spaces out of one 180 KB line of JSON takes
-about 3 s, and twice the line takes about twice as long. Rewrapping 200 KB of prose takes about 6 s.
+about 3 s, and twice the line takes about twice as long. Rewrapping 200 KB of prose takes 3 to 10 s, and
+is slowest where paragraphs repeat.
 
 ## How many changes make a pattern
 Two are enough, unless you ask for more. In a large review, a slip that's made a few times gets a pattern of
@@ -295,6 +296,7 @@ that could panic and loops that may not end. The first point under **Proved** ru
   forgotten place once, on generated refactorings whose answers are known. That each step keeps the rules
   for its holes, against the model. The call rule for steps, the rules on words and on edits made twice,
   and that two changes show each pattern, are tested by examples and by the slips in those refactorings.
+- That a place which has a wrap isn't missed for it, on generated wraps with other things inside them.
 - That a move is one step and that no part is swapped twice, on generated tables.
 - That punctuation which is added together stays one pattern, on generated quotings, and that two changes
   make such a pattern just once, on changes that add signs at random.
