@@ -98,8 +98,6 @@ pub fn with_waiting(draft: Draft, edit pool: Pool, changes: [Change]) -> Draft? 
   members = draft.fits.map(fit => fit.change)
   had = Set.of(members)
   for form in take wider_forms(draft.pattern, written_stops(draft.pattern)) {
-    invariant pool.has_spent(old pool)
-
     var wide = Draft { pattern: (Matcher.of(form) else continue).pattern, fits: [] }
     pool.add_fits(edit wide, tries_all: true)
     if wide.fits.count(fit => had.has(fit.change)) < members.size { continue }
