@@ -1,14 +1,11 @@
 // Picks the patterns that save the most reading, and gives each change to at most one of them.
+// verdict.stet holds each pick to the rules.
 
 part proofs/choose
 
-import ./arguments { by_argument_count, by_stop }
-import ./calls { call_name }
 import ./draft { Draft, Fit }
 import ./filling { is_numbered }
 import ./holes { leading_context, trailing_context }
-import ./majority { add_fits_by_call, most_called, named, with_keyword }
-import ./operands { operand_holes }
 import ./pattern { Change, Pattern }
 import ./pool { Pool }
 import ./propose { proposals }
@@ -17,8 +14,8 @@ import ./summary {
   Placement, Summary, are_faithful, are_rightly_placed, is_faithful, summarize, times_listed,
   times_placed,
 }
-import ./tighten { tightened }
-import ./unpaired { Pairing, Round, edit_of, with_waiting }
+import ./unpaired { Pairing, Round, edit_of }
+import ./verdict { sorted_out, verdict_on, without_call }
 
 // `rank` is the draft's position among the proposals, which settles ties. `sortings` is how many
 // more times it, or what's made of it, may be sorted out.
@@ -74,12 +71,54 @@ fn add_groups(
 
   pool.hold_back(round.waiting())
   refill(edit pool, placements, effort)
-  var offers = Heap<Offer>()
+  var offers = first_offers(round, placements, edit pool, changes)
+
+  // Effort that went on hopeless proposals mustn't keep a change out of a pattern that's chosen.
+  refill(edit pool, placements, effort)
+
+  while take_best(edit offers, placements, changes) is some(offer) {
+    invariant pool.changes == changes and are_sound(offers.items(), changes)
+    invariant are_faithful(changes, patterns, placements) and has_none_placed(pool, placements)
+    invariant every pattern in patterns { is_numbered(pattern.before) }
+    decreases (unplaced(placements), turns(offers.items()))
+
+    match verdict_on(offer.draft, round, edit pool, changes) {
+      :group(draft) => {
+        place(draft, edit patterns, edit placements, edit pool, changes)
+
+        // Any changes that the group left out may still have the looser pattern in common.
+        offers.push(offer, is_better)
+      }
+      :breaks_rules(tight) if offer.sortings > 0 => {
+        drafts = sorted_out(offer.draft, tight, edit pool, changes)
+        offer_instead(offer, drafts, edit offers, changes)
+      }
+      :cannot_name(call) if offer.sortings > 0 => {
+        offer_instead(offer, [without_call(offer.draft, call, changes)], edit offers, changes)
+      }
+      :breaks_rules(_) | :cannot_name(_) | :doubtful => {}
+    }
+  }
+}
+
+// Returns what the round's own changes propose, if it fits two changes in the pool.
+fn first_offers(
+  round: Round,
+  placements: [Placement?],
+  edit pool: Pool,
+  changes: [Change],
+) -> Heap<Offer> {
+  proved require pool.changes == changes
+  proved require round.pairings.size == changes.size and placements.size == changes.size
+  claim pool.changes == changes and are_sound(result.items(), changes)
+
   may_propose = List.filled_by(
     changes.size,
     at => placements[at] is none and round.pairings[at] == round.pairing,
   )
+
   sortings = most_sortings(changes)
+  var offers = Heap<Offer>()
   for rank, proposed in take proposed_drafts(changes, may_propose) {
     invariant pool.changes == changes and are_sound(offers.items(), changes)
 
@@ -89,42 +128,7 @@ fn add_groups(
     offers.push(Offer { saving: saving(draft, changes), rank, sortings, draft }, is_better)
   }
 
-  // Steps that went on hopeless proposals mustn't keep a change out of a pattern that's chosen.
-  refill(edit pool, placements, effort)
-
-  while take_best(edit offers, placements, changes) is some(offer) {
-    invariant pool.changes == changes and are_sound(offers.items(), changes)
-    invariant are_faithful(changes, patterns, placements) and has_none_placed(pool, placements)
-    invariant every pattern in patterns { is_numbered(pattern.before) }
-    decreases (unplaced(placements), turns(offers.items()))
-
-    var tight = tightened(offer.draft, changes, :keep_operands)
-    if most_called(tight, changes) is some(name) and tight.follows_rules(changes) {
-      tight = named(tight, name, changes) else {
-        if offer.sortings <= 0 { continue }
-        var others = copy offer.draft
-        others.fits.retain(fit => call_name(changes[fit.change]) != name)
-        offer_instead(offer, [others], edit offers, changes)
-        continue
-      }
-    }
-
-    if not tight.follows_rules(changes) {
-      if offer.sortings <= 0 { continue }
-      offer_instead(offer, sorted_out(offer.draft, tight, edit pool, changes), edit offers, changes)
-      continue
-    }
-
-    prove are_unplaced(tight.fits, placements)
-    var draft = finished(tight, edit pool, changes)
-    if with_keyword(draft, changes) is some(most) { draft = finished(most, edit pool, changes) }
-    if round.is_doubtful(draft) { continue }
-    if with_waiting(draft, edit pool, changes) is some(wider) { draft = wider }
-    place(draft, edit patterns, edit placements, edit pool, changes)
-
-    // Any changes that tightening left out may still have the looser pattern in common.
-    offers.push(offer, is_better)
-  }
+  offers
 }
 
 // Gives new steps to the changes that have no group.
@@ -210,66 +214,6 @@ fn place(
     placements[fit.change] = Placement { pattern: number, fillings: fit.fillings(changes) }
     pool.remove(fit.change)
   }
-}
-
-// Some fits of `tight`, which was made from `offered`, break its rules. Returns the drafts to offer
-// in its place: what tightening left out, and one for each number of arguments. A fit that breaks
-// the operand rule is in none of them. But if any fits stop short of an argument's edge, this only
-// sets those apart, so that they have no say in how the rest are worded.
-fn sorted_out(
-  take offered: Draft,
-  tight: Draft,
-  edit pool: Pool,
-  changes: [Change],
-) -> List<Draft> {
-  proved require offered.is_sound(changes) and tight.is_ready(changes) and pool.changes == changes
-  claim pool.has_spent(old pool) and every each in result { each.is_sound(changes) }
-
-  short = tight.stopping_short(changes)
-  if not short.is_empty() {
-    offered.fits.retain(fit => not short.has(fit.change))
-    return [offered] + by_stop(tight, changes)
-  }
-
-  judged = Set.of(tight.fits.map(fit => fit.change))
-  offered.fits.retain(fit => not judged.has(fit.change))
-
-  var drafts: List<Draft> = [offered]
-  for counted in take by_argument_count(tight, changes) {
-    invariant pool.has_spent(old pool) and every each in drafts { each.is_sound(changes) }
-
-    var draft = counted
-    draft.drop_rule_breakers(changes)
-    if draft.fits.size < 2 { continue }
-
-    // If an argument no longer varies, it's written out, and its neighbor may again hold several.
-    draft = tightened(draft, changes, :keep_operands)
-    pool.add_fits(edit draft)
-    drafts.push(draft)
-  }
-
-  drafts
-}
-
-// Adds the other changes that fit. Then it writes out what the operands share, unless that would
-// let in a change that their rule keeps out, as `items.size() → len(items)` would
-// `self.len(items)`.
-fn finished(take draft: Draft, edit pool: Pool, changes: [Change]) -> Draft {
-  proved require draft.is_ready(changes) and pool.changes == changes
-  claim result.is_ready(changes) and pool.has_spent(old pool)
-  claim every fit in result.fits {
-    (old pool.steps)[fit.change] > 0 or any had in old draft.fits { had.change == fit.change }
-  }
-
-  add_fits_by_call(edit draft, edit pool, changes)
-  if operand_holes(draft.pattern).is_empty() { return draft }
-
-  var narrow = tightened(draft, changes, :write_all)
-  if narrow.pattern == draft.pattern { return draft }
-
-  add_fits_by_call(edit narrow, edit pool, changes)
-  has_same_changes = narrow.fits.map(fit => fit.change) == draft.fits.map(fit => fit.change)
-  if has_same_changes and narrow.follows_rules(changes) { narrow } else { draft }
 }
 
 // The drafts that more changes proposed come first, so they're tried before steps can run out.
