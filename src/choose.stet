@@ -7,9 +7,9 @@ import ./draft { Draft, Fit }
 import ./filling { is_numbered }
 import ./holes { leading_context, trailing_context }
 import ./pattern { Change, Pattern }
+import ./placing { place_if_they_fit }
 import ./pool { Pool }
 import ./propose { proposals }
-import ./rare { place_if_they_fit }
 import ./summary {
   Placement, Summary, are_faithful, are_rightly_placed, is_faithful, summarize, times_listed,
   times_placed,

@@ -1,11 +1,11 @@
 // Tells each change by one pattern if it can, and otherwise in steps.
 
 import ../calls { call_name }
-import ../draft { Draft, Fit }
+import ../draft { Fit }
 import ../edges { are_allowed }
 import ../fit { Matcher }
 import ../pattern { Change, Pattern, fill_side }
-import ../pool { Pool }
+import ../placing { Placing }
 import ../steps { Step, read_ahead }
 import ../summary {
   Placement, Summary, are_rightly_placed, is_true_to, stands_for, summarize, times_used,
@@ -142,7 +142,7 @@ fn summary_of(plan: Plan, listed: [Listed], used: [List<Use>]) -> Summary {
 
   changes = plan.changes
   patterns = listed.map(each => each.matcher.pattern)
-  var summary = summarize(changes, patterns, placements(plan, listed, proof_only(patterns)))
+  var summary = summarize(changes, patterns, placements(plan, listed, patterns))
   summary.combine(changes, List.filled_by(changes.size, at => {
     steps_of(used[at], changes[at].before, listed, plan.effort) else []
   }))
@@ -165,11 +165,7 @@ fn listing(plan: Plan, used: [List<Use>]) -> List<Listed> {
 
 // Places each change that a pattern fits whole. One that takes a single step stays with its
 // pattern.
-fn placements(
-  plan: Plan,
-  listed: [Listed],
-  patterns: ProofOnly<List<Pattern>>,
-) -> List<Placement?> {
+fn placements(plan: Plan, listed: [Listed], patterns: [Pattern]) -> List<Placement?> {
   proved require patterns.size == listed.size and every group, each in listed {
     each.learned < plan.learned.size and patterns[group] == each.matcher.pattern
   }
@@ -177,36 +173,27 @@ fn placements(
   claim are_rightly_placed(plan.changes, patterns, result)
 
   changes = plan.changes
-  var pool = Pool(changes), placed = List<Placement?>.filled(changes.size, none)
-  pool.allow(plan.effort)
+  var placing = Placing(changes, patterns, plan.effort)
   for at, steps in plan.steps {
-    invariant pool.changes == changes and are_rightly_placed(changes, patterns, placed)
+    invariant placing.is_for(changes, patterns)
 
     [step] = steps else continue
     group = listed.find_where(each => each.id == step.id) else continue
     Listed { learned, matcher, .. } = listed[group]
     known = plan.learned[learned].fitted.get(at)
-    fillings = fillings_for(matcher, changes[at], known, plan.effort) else continue
-    placed[at] = Placement { pattern: group, fillings }
-    pool.remove(at)
+    placing.place(at, group, fillings_for(matcher, changes[at], known, plan.effort) else continue)
   }
 
   for group, each in listed {
-    invariant pool.changes == changes and are_rightly_placed(changes, patterns, placed)
+    invariant placing.is_for(changes, patterns)
 
-    var draft = Draft { pattern: each.matcher.pattern, fits: [] }
-    pool.add_fits(edit draft)
-    for fit in draft.fits {
-      if not plan.learned[each.learned].rewrite.may_add_at(call_name(changes[fit.change])) {
-        continue
-      }
-
-      placed[fit.change] = Placement { pattern: group, fillings: fit.fillings(changes) }
-      pool.remove(fit.change)
-    }
+    rewrite = plan.learned[each.learned].rewrite
+    var draft = placing.fitting(group)
+    draft.fits.retain(fit => rewrite.may_add_at(call_name(changes[fit.change])))
+    placing.place_all(group, draft)
   }
 
-  placed
+  placing.into_placements()
 }
 
 // A long change may have proposed fillings that no search could find again within its effort.
