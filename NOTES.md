@@ -1,5 +1,12 @@
 # Notes
 
+## Open questions
+- **May one rare answer change, to mend a clash of hole numbers?** With combining, a pattern that has a repeated
+  hole, and many holes ahead of its edit, can stay narrower than it should. Two changes from
+  `q[a0][a1]…[a17]; max(a, a, z)` to `…; least(z, a)` take no step in `max(n, n, y)`, though they do with one index
+  more or fewer. Here that's kept, since no answer was to change. The cure is for `middle` in src/widen.stet to
+  return its pattern `renumbered`.
+
 ## Rules that must always hold
 README.md defines the operand, argument, call and keyword rules.
 

@@ -3,11 +3,12 @@
 import ./combining/marks { Marked }
 import ./combining/trails { Trails, was_skipped }
 import ./done { Done }
+import ./ends { Ends, may_be_padding }
 import ./holes { Rule, is_free, place_rules_of, shape_rules_of }
 import ./index { Index }
 import ./pattern { Change, Pattern, Piece, fill_side, holes_in, tokens_in }
 import ./repeats { Repeats }
-import ./runs { Taken, carried_runs, common_prefix, common_suffix, unmoved_runs }
+import ./runs { Taken, carried_runs, unmoved_runs }
 import ./scan { Place, Scanner }
 import ./summary { Group, Miss, Source, can_be_filled, is_real, shows }
 import ./tokens { is_separator, is_word }
@@ -65,11 +66,7 @@ spec fn has_words(sought: [Piece], side: [Piece]) -> Bool {
 }
 
 spec fn keeps_tokens(sought: [Piece], side: [Piece]) -> Bool {
-  every piece in side { sought.has(piece) or may_be_left_off(piece) }
-}
-
-spec fn may_be_left_off(piece: Piece) -> Bool {
-  if piece is :token(token) { is_separator(token) or token == "=" }
+  every piece in side { sought.has(piece) or may_be_padding(piece) }
 }
 
 // A change is searched too, since one that edits part of a line may miss another part.
@@ -186,7 +183,7 @@ fn Lookout.of(group: Group) -> Lookout? {
   claim if result is some(lookout) { lookout.is_for(group.pattern) }
 
   pattern = group.pattern
-  (head, tail) = padding(pattern)
+  Ends { head, tail } = Ends.padding(pattern)
   (start, before) = core(pattern.before, head, tail)
   (_, after) = core(pattern.after, head, tail)
   written = Pattern { before, after }.tokens()
@@ -221,7 +218,7 @@ fn Lookout.of(group: Group) -> Lookout? {
 // A place that has a pattern's wrap is finished, whatever that wraps.
 fn done_wrap(pattern: Pattern) -> Done? {
   bare = try bare_wrap(pattern)
-  (head, tail) = padding(bare)
+  Ends { head, tail } = Ends.padding(bare)
   (_, before) = core(bare.before, head, tail)
   (_, after) = core(bare.after, head, tail)
   wrap = Done(before, after, shape_rules_of(bare))
@@ -290,36 +287,6 @@ fn drop_done(edit places: List<Place>, done: Set<Size>, tokens: [Text]) {
   claim every place in places { (old places).has(place) }
 
   places.retain(place => not place.written.all(at => done.has(at) or is_separator(tokens[at])))
-}
-
-// Returns how many pieces at the start and at the end of both sides say nothing about where a
-// pattern applies. That every occurrence was `«0» = old(«1»);` shouldn't hide `return old(x)`.
-pub fn padding(pattern: Pattern) -> (Size, Size) {
-  claim result.0 + result.1 <= min(pattern.before.size, pattern.after.size)
-  claim every at, piece in pattern.before {
-    result.0 <= at < pattern.before.size - result.1 or may_be_left_off(piece)
-  }
-
-  shared_head = common_prefix(pattern.before, pattern.after)
-  rest = pattern.before[shared_head..]
-  var shared_tail = common_suffix(rest, pattern.after[shared_head..])
-
-  // What follows an insertion does say where it goes, as the semicolon does in `return;`.
-  if shared_tail == rest.size and shared_tail > 0 { shared_tail -= 1 }
-
-  head = pattern.before[..shared_head]
-  tail = rest.last_items(shared_tail).reversed()
-  (
-    head.find_where(piece => not is_padding(piece, pattern)) else head.size,
-    tail.find_where(piece => not is_padding(piece, pattern)) else tail.size,
-  )
-}
-
-fn is_padding(piece: Piece, pattern: Pattern) -> Bool {
-  match piece {
-    :token(token) => is_separator(token) or token == "="
-    :hole(_) => is_free(piece, pattern.before) and is_free(piece, pattern.after)
-  }
 }
 
 // Returns the part of a side that's looked for, and where it starts. A hole at either end would fit

@@ -83,6 +83,15 @@ internal fn fill_side(pieces: [Piece], fillings: [List<Text>]) -> List<Text> {
   tokens
 }
 
+// Returns a number for a hole that's to be added, which is another for each `nth`. It's unused if
+// the holes are numbered in order, since there are no more of them than pieces on the before side.
+internal fn Pattern.new_hole(self, nth: Size) -> Size {
+  proved require nth <= @before.size
+  claim result == @before.size + nth
+
+  @before.size + nth
+}
+
 // Returns the tokens that are written out on each side, without the holes.
 internal fn Pattern.tokens(self) -> Change {
   Change { before: tokens_in(@before), after: tokens_in(@after) }

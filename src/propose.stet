@@ -4,12 +4,12 @@
 part proofs/propose
 
 import ./draft { Draft, Fit }
+import ./ends { Ends, in_context, without_ends }
 import ./filling { covered, filled_join, held, other_spans_are_ignored }
-import ./holes { Span, piece_nesting }
+import ./holes { Span }
 import ./operands { operand_holes }
 import ./pattern { Change, Pattern, Piece, filled, holes_in }
-import ./runs { Run, Taken, are_separate_runs, common_prefix, common_suffix, is_all, mark }
-import ./tokens { partners }
+import ./runs { Run, Taken, are_separate_runs, is_all, mark }
 
 // The places where one hole is used on each side.
 data Uses { before: List<Span>, after: List<Span> }
@@ -209,27 +209,22 @@ fn draft_with(holes: [Uses], changes: [Change], at: Size) -> Draft {
     after: pieces_of(change.after, holes.map(uses => uses.after), proof_only(fillings)),
   }
 
-  (head, tail) = shared_ends(pattern, holes)
-  proof middles_share_holes(pattern.before, pattern.after, holes, head, tail)
-  proof middles_share_holes(pattern.after, pattern.before, holes, head, tail)
-  with_context(pattern, Fit { change: at, spans }, head, tail, changes)
+  ends = Ends.to_propose(pattern)
+  proof middles_share_holes(pattern.before, pattern.after, ends)
+  proof middles_share_holes(pattern.after, pattern.before, ends)
+  with_context(pattern, Fit { change: at, spans }, ends, changes)
 }
 
-// Puts the first `head` pieces of both sides in one hole, and the last `tail` in another.
-fn with_context(
-  pattern: Pattern,
-  take fit: Fit,
-  head: Size,
-  tail: Size,
-  changes: [Change],
-) -> Draft {
+// Puts each of the ends in one hole.
+fn with_context(pattern: Pattern, take fit: Fit, ends: Ends, changes: [Change]) -> Draft {
   proved require fit.is_right(pattern, changes)
-    and share_ends(pattern.before, pattern.after, head, tail)
-  proved require middle_has_holes_of(pattern.before, pattern.after, head, tail)
-  proved require middle_has_holes_of(pattern.after, pattern.before, head, tail)
+    and ends.only_surround(pattern.before, pattern.after)
+  proved require middle_has_holes_of(pattern.before, pattern.after, ends)
+  proved require middle_has_holes_of(pattern.after, pattern.before, ends)
   claim is_proposal(result, changes, old fit.change)
 
   Pattern { before, after } = pattern
+  Ends { head, tail } = ends
   source = changes[fit.change].before
   first_free_hole = fit.spans.size
   spec had = fit.spans
@@ -242,10 +237,7 @@ fn with_context(
   proof context_fills_alike(after, head, tail, had, fit.spans, source)
 
   var draft = Draft {
-    pattern: Pattern {
-      before: in_context(before[head..before.size - tail], first_free_hole),
-      after: in_context(after[head..after.size - tail], first_free_hole),
-    },
+    pattern: in_context(without_ends(pattern, ends), first_free_hole),
     fits: [fit],
   }
 
@@ -266,9 +258,6 @@ fn pieces_of(
 
   claim filled(result, fillings) == tokens and holes_in(result) <= uses.size
   claim every hole: Size { hole >= uses.size or result.has(:hole(hole)) }
-  claim every place, piece in result {
-    if piece is :hole(hole) { uses[hole].size > 1 or is_only_at(result, place) }
-  }
 
   hole_at = by_start(uses)
   var pieces = List<Piece>(), at: Size = 0
@@ -283,10 +272,8 @@ fn pieces_of(
       pieces.has(:hole(hole)) == (hole < uses.size and any span in uses[hole] { span.start < at })
     }
 
-    invariant every place, piece in pieces {
-      if piece is :hole(hole) {
-        hole < uses.size and (uses[hole].size > 1 or is_only_at(pieces, place))
-      }
+    invariant every piece in pieces {
+      if piece is :hole(hole) { hole < uses.size }
     }
 
     decreases tokens.size - at
@@ -317,47 +304,4 @@ fn by_start(uses: [List<Span>]) -> Map<Size, (Size, Size)> {
   }
 
   found
-}
-
-// Returns how many pieces at the start and at the end only surround the edit. A repeated hole isn't
-// one of them, and nor is a bracket whose partner is part of the edit.
-fn shared_ends(pattern: Pattern, holes: [Uses]) -> (Size, Size) {
-  proved require holes_in(pattern.before) <= holes.size
-  claim share_ends(pattern.before, pattern.after, result.0, result.1)
-  claim every at, piece in pattern.before {
-    result.0 <= at < pattern.before.size - result.1 or not repeats(piece, holes)
-  }
-
-  var head = common_prefix(pattern.before, pattern.after)
-  head = pattern.before[..head].find_where(piece => is_repeated(piece, holes)) else head
-
-  rest = pattern.before[head..]
-  var tail = common_suffix(rest, pattern.after[head..])
-  if rest.find_last_where(piece => is_repeated(piece, holes)) is some(at) {
-    tail = min(tail, rest.size - 1 - at)
-  }
-
-  for side in [pattern.before, pattern.after] {
-    paired = partners(side, piece_nesting)
-    for at in head..side.size - tail {
-      partner = paired[at] else continue
-      head = min(head, partner)
-      tail = min(tail, side.size - 1 - partner)
-    }
-  }
-
-  (head, tail)
-}
-
-inline fn is_repeated(piece: Piece, holes: [Uses]) -> Bool {
-  piece is :hole(hole) and holes[hole].before.size + holes[hole].after.size > 2
-}
-
-fn in_context(edit_pieces: [Piece], first_free_hole: Size) -> List<Piece> {
-  require first_free_hole < 1 << 56
-
-  var pieces: List<Piece> = [:hole(first_free_hole)]
-  pieces.extend(edit_pieces)
-  pieces.push(:hole(first_free_hole + 1))
-  pieces
 }

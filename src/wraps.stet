@@ -19,7 +19,7 @@ pub fn bare_wrap(pattern: Pattern) -> Pattern? {
     (ahead, added) = earliest(try pattern.before.slice(next, site.piece), site.added)
     var kept = copy ahead
     if open.size > 0 and kept.any(piece => piece is :token(_)) {
-      kept = [:hole((1 << 56) - next)]  // No pattern has such a hole.
+      kept = [:hole(pattern.new_hole(next))]
       hides_token = true
     }
 

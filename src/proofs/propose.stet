@@ -71,43 +71,23 @@ proof fn parts_are_apart(parts: [List<Span>], wholes: [List<Span>]) {
   claim are_apart(parts)
 }
 
-spec fn share_ends(side: [Piece], other: [Piece], head: Size, tail: Size) -> Bool {
-  head + tail <= min(side.size, other.size)
-    and side[..head] == other[..head]
-    and side[side.size - tail..] == other[other.size - tail..]
-}
-
-spec fn middle_has_holes_of(side: [Piece], other: [Piece], head: Size, tail: Size) -> Bool {
-  head + tail <= min(side.size, other.size) and every piece in other[head..other.size - tail] {
-    piece is :token(_) or side[head..side.size - tail].has(piece)
-  }
-}
-
-// The side has every hole, and no other. It only has one twice if that's repeated.
-spec fn has_each(side: [Piece], holes: [Uses]) -> Bool {
-  holes_in(side) <= holes.size
-    and (every hole: Size { hole >= holes.size or side.has(:hole(hole)) })
-    and every at, piece in side {
-      piece is :token(_) or repeats(piece, holes) or is_only_at(side, at)
+spec fn middle_has_holes_of(side: [Piece], other: [Piece], ends: Ends) -> Bool {
+  ends.head + ends.tail <= min(side.size, other.size)
+    and every piece in other[ends.head..other.size - ends.tail] {
+      piece is :token(_) or side[ends.head..side.size - ends.tail].has(piece)
     }
 }
 
-spec fn is_only_at(side: [Piece], at: Int) -> Bool {
-  every other, piece in side { other == at or side.get(at) != piece }
-}
+proof fn middles_share_holes(side: [Piece], other: [Piece], ends: Ends) {
+  require ends.only_surround(other, side),
+    every piece in other { piece is :token(_) or side.has(piece) }
+  claim middle_has_holes_of(side, other, ends)
 
-spec fn repeats(piece: Piece, holes: [Uses]) -> Bool {
-  piece is :hole(hole) and holes.get(hole) is some(uses) and uses.before.size + uses.after.size > 2
-}
-
-proof fn middles_share_holes(side: [Piece], other: [Piece], holes: [Uses], head: Size, tail: Size) {
-  require share_ends(side, other, head, tail), has_each(side, holes), has_each(other, holes)
-  require every piece in side[..head] + side[side.size - tail..] { not repeats(piece, holes) }
-  claim middle_has_holes_of(side, other, head, tail)
-
-  prove every at in head..other.size - tail {
+  prove every at in ends.head..other.size - ends.tail {
     every found in 0..side.size {
-      if other[at] is :hole(_) and side[found] == other[at] { head <= found < side.size - tail }
+      if other[at] is :hole(_) and side[found] == other[at] {
+        ends.head <= found < side.size - ends.tail
+      }
     }
   }
 }
