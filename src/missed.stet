@@ -2,17 +2,17 @@
 
 import ./combining/marks { Marked }
 import ./combining/trails { Trails, was_skipped }
-import ./done { Done }
+import ./finished/after_side { Done }
 import ./ends { Ends, may_be_padding }
 import ./holes { Rule, is_free, place_rules_of, shape_rules_of }
 import ./index { Index }
 import ./pattern { Change, Pattern, Piece, fill_side, holes_in, tokens_in }
-import ./repeats { Repeats }
+import ./finished/inserted_often { InsertedOften }
 import ./runs { Taken, carried_runs, unmoved_runs }
 import ./scan { Place, Scanner }
 import ./summary { Group, Miss, Source, can_be_filled, is_real, shows }
 import ./tokens { is_separator, is_word }
-import ./wraps { bare_wrap }
+import ./finished/wraps { bare_wrap }
 
 // What to look for on behalf of one group.
 type Lookout {
@@ -26,7 +26,7 @@ type Lookout {
   done: List<Done>,
 
   // If it adds the same tokens twice or more, a finished place may have them fewer times.
-  repeats: Repeats?,
+  repeats: InsertedOften?,
 
   // A vague pattern fits nearly anywhere, so it only counts after a token that it has been seen
   // after, such as the name of a function whose calls were changed.
@@ -209,7 +209,7 @@ fn Lookout.of(group: Group) -> Lookout? {
     cut_short,
     first_piece: start,
     done,
-    repeats: Repeats.of(group, tail),
+    repeats: InsertedOften.of(group, tail),
     leads: if pattern.is_vague() { leads_of(group, start) } else { none },
     only_reorders: written.before.sorted() == written.after.sorted(),
   }

@@ -2,15 +2,11 @@
 // more. `get(«0») → await get(await «0»)` fits `await get(m)`, which has one `await` and needs no
 // other.
 
-import ./holes { piece_nesting }
-import ./operands { operand_start }
-import ./pattern { Piece }
-import ./scan { Place }
-import ./summary { Group, can_be_filled }
-import ./tokens { innermost_open_bracket, is_word, nesting, without_last_blanks }
-
-// Tokens that a pattern adds, and the piece of its before side that they go ahead of.
-pub data Site { piece: Size, added: List<Text> }
+import ../operands { operand_start }
+import ../scan { Place }
+import ../summary { Group, can_be_filled }
+import ../tokens { innermost_open_bracket, is_word, nesting, without_last_blanks }
+import ./insertions { Insertion, insertions_in }
 
 // Where to look for the name that an insertion goes with. It's `f` in each of `await a.f()`,
 // `f().unwrap()` and `f(a, ctx)`. Where there's no name for each insertion, as in `f(&a, &b)`, the
@@ -18,54 +14,55 @@ pub data Site { piece: Size, added: List<Text> }
 type Anchor = following | preceding | enclosing | token_ahead
 
 // `names` are those that the insertion goes with in the group's changes.
-pub type Repeats { sites: List<Site>, anchor: Anchor, names: Set<Text> } where sites.size >= 2
+pub type InsertedOften { insertions: List<Insertion>, anchor: Anchor, names: Set<Text> }
+  where insertions.size >= 2
 
 // Returns none if the group's pattern does anything else. The last `tail` pieces of each side only
 // surround the edit.
-pub fn Repeats.of(group: Group, tail: Size) -> Repeats? {
+pub fn InsertedOften.of(group: Group, tail: Size) -> InsertedOften? {
   proved require can_be_filled(group)
   proved require tail <= min(group.pattern.before.size, group.pattern.after.size)
 
   before = group.pattern.before
   after = group.pattern.after
-  var sites = try insertions(before[..before.size - tail], after[..after.size - tail])
+  var insertions = try insertions_in(before[..before.size - tail], after[..after.size - tail])
 
   // The end of a wrap belongs with its start.
-  sites.retain(site => site.added.sum(token => nesting(token)) >= 0)
-  are_alike = sites.size >= 2
-    and sites.all(site => site.added.sorted() == sites[0].added.sorted())
-    and group.pattern.tokens().tally().all(((_, count)) => count % sites.size == 0)
+  insertions.retain(insertion => insertion.added.sum(token => nesting(token)) >= 0)
+  are_alike = insertions.size >= 2
+    and insertions.all(insertion => insertion.added.sorted() == insertions[0].added.sorted())
+    and group.pattern.tokens().tally().all(((_, count)) => count % insertions.size == 0)
   if not are_alike { return none }
 
   candidates = Anchor.all.filter_map(anchor => {
-    Repeats { sites, anchor, names: try names_in(group, sites, anchor) }
+    InsertedOften { insertions, anchor, names: try names_in(group, insertions, anchor) }
   })
 
-  candidates.min_by(repeats => (repeats.anchor == :token_ahead, repeats.names.size))
+  candidates.min_by(each => (each.anchor == :token_ahead, each.names.size))
 }
 
 // Whether a place has the insertion, and has it for each of the names there. The place was found by
 // the part of the before side that starts at `first_piece`.
-pub fn Repeats.is_finished(self, place: Place, first_piece: Size, tokens: [Text]) -> Bool {
+pub fn InsertedOften.is_finished(self, place: Place, first_piece: Size, tokens: [Text]) -> Bool {
   proved require place.is_in(tokens)
 
   var edits = 0
-  for site in @sites {
-    at = position(place, site.piece - first_piece, tokens) else continue
+  for insertion in @insertions {
+    at = position(place, insertion.piece - first_piece, tokens) else continue
 
     // The tokens may have gone into the hole on either side.
-    if [at - site.added.size, at].any(start => site.is_added_at(start, place, tokens)) {
+    if [at - insertion.added.size, at].any(start => is_added_at(insertion, start, place, tokens)) {
       edits += 1
     } else if @anchor.name_at(tokens, at) is some(name) and @names.has(tokens[name]) {
       return false
     }
   }
 
-  max(edits, @sites[0].times_added(place, tokens)) >= max(@times_needed(place, tokens), 1)
+  max(edits, times_added(@insertions[0], place, tokens)) >= max(@times_needed(place, tokens), 1)
 }
 
 // A mere comma or bracket calls for no insertion inside a filling's own brackets.
-fn Repeats.times_needed(self, place: Place, tokens: [Text]) -> Int {
+fn InsertedOften.times_needed(self, place: Place, tokens: [Text]) -> Int {
   proved require place.is_in(tokens)
 
   var count = 0, depth = 0
@@ -91,22 +88,22 @@ fn position(place: Place, piece: Int, tokens: [Text]) -> Size? {
 }
 
 // Counts the insertions anywhere in a place, including those deep in its holes.
-fn Site.times_added(self, place: Place, tokens: [Text]) -> Int {
+fn times_added(insertion: Insertion, place: Place, tokens: [Text]) -> Int {
   var count = 0
-  for start in operand_start(tokens, place.span.start) - @added.size..=place.span.end {
-    count += Int(@is_added_at(start, place, tokens))
+  for start in operand_start(tokens, place.span.start) - insertion.added.size..=place.span.end {
+    count += Int(is_added_at(insertion, start, place, tokens))
   }
 
   count
 }
 
 // The tokens that the pattern's before side writes out weren't added.
-fn Site.is_added_at(self, start: Int, place: Place, tokens: [Text]) -> Bool {
+fn is_added_at(insertion: Insertion, start: Int, place: Place, tokens: [Text]) -> Bool {
   require start <= 1 << 56
 
   // A line may be broken where they end in a blank, as in `get(ctx,`.
-  is_broken = place.is_cut_short and start + @added.size > without_last_blanks(tokens).size
-  added = if is_broken { without_last_blanks(@added) } else { @added[..] }
+  is_broken = place.is_cut_short and start + insertion.added.size > without_last_blanks(tokens).size
+  added = if is_broken { without_last_blanks(insertion.added) } else { insertion.added[..] }
   end = start + added.size
   0 <= start
     and end <= tokens.size
@@ -114,38 +111,13 @@ fn Site.is_added_at(self, start: Int, place: Place, tokens: [Text]) -> Bool {
     and place.written_in(start, end) < added.size
 }
 
-// Returns none unless the after side is the before side with tokens added.
-pub fn insertions(before: [Piece], after: [Piece]) -> List<Site>? {
-  claim if result is some(found) {
-    every site in found { site.piece <= before.size }
-  }
-
-  var sites = List<Site>(), next: Size = 0, were_added = List<Bool>()
-  for piece in after {
-    step = piece_nesting(piece)
-    closes_added = step < 0 and were_added.pop() == true
-    is_added = closes_added or before.get(next) != piece
-    if step > 0 { were_added.push(is_added) }
-    if not is_added {
-      next += 1
-      continue
-    }
-
-    :token(token) = piece else return none
-    if sites.last()?.piece != next { sites.push(Site { piece: next, added: [] }) }
-    sites[sites.size - 1].added.push(token)
-  }
-
-  if next == before.size { sites } else { none }
-}
-
-// Returns none unless every site has a name of its own. Names that vary at every site are only what
-// happened to be there, unless they're all called.
-fn names_in(group: Group, sites: [Site], anchor: Anchor) -> Set<Text>? {
+// Returns none unless every insertion has a name of its own. Names that vary at every insertion are
+// only what happened to be there, unless they're all called.
+fn names_in(group: Group, insertions: [Insertion], anchor: Anchor) -> Set<Text>? {
   proved require can_be_filled(group)
-  proved require every site in sites { site.piece <= group.pattern.before.size }
+  proved require every insertion in insertions { insertion.piece <= group.pattern.before.size }
 
-  var by_site = sites.map(_ => Set<Text>()), are_called = true
+  var by_insertion = insertions.map(_ => Set<Text>()), are_called = true
   for each in group.occurrences {
     var tokens = List<Text>(), starts: List<Size> = [0]
     for piece in group.pattern.before {
@@ -158,16 +130,16 @@ fn names_in(group: Group, sites: [Site], anchor: Anchor) -> Set<Text>? {
     }
 
     var found = Set<Int>()
-    for at, site in sites {
-      name = try anchor.name_at(tokens, starts[site.piece])
+    for at, insertion in insertions {
+      name = try anchor.name_at(tokens, starts[insertion.piece])
       if not found.add(name) { return none }
-      by_site[at].add(tokens[name])
+      by_insertion[at].add(tokens[name])
       if tokens.get(name + 1) != "(" { are_called = false }
     }
   }
 
-  if not are_called and by_site.all(names => names.size > 1) { return none }
-  Set.of(by_site.flat_map(names => names.keys()))
+  if not are_called and by_insertion.all(names => names.size > 1) { return none }
+  Set.of(by_insertion.flat_map(names => names.keys()))
 }
 
 // Returns the position of the name that an insertion at `at` would go with.

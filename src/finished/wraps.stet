@@ -1,22 +1,22 @@
 // A pattern that wraps calls writes out their brackets, and the wrap's own can pass for those. So
 // `return Ok(0)` fits `return «0»(«1») → return Ok(«0»(«1»))`, though it's finished.
 
-import ./draft { renumbered }
-import ./pattern { Pattern, Piece }
-import ./repeats { Site, insertions }
-import ./runs { common_suffix }
-import ./tokens { nesting }
+import ../draft { renumbered }
+import ../pattern { Pattern, Piece }
+import ../runs { common_suffix }
+import ../tokens { nesting }
+import ./insertions { Insertion, insertions_in }
 
 // Returns the pattern with one hole for all that each of its wraps holds. Returns none if it does
 // more than add tokens, or wraps nothing that it writes out.
 pub fn bare_wrap(pattern: Pattern) -> Pattern? {
   claim never panics
 
-  sites = try insertions(pattern.before, pattern.after)
+  insertions = try insertions_in(pattern.before, pattern.after)
   var bare = Pattern { before: [], after: [] }, next: Size = 0, hides_token = false
   var open = List<Text>()  // The brackets that were added, and not yet closed.
-  for site in sites + [Site { piece: pattern.before.size, added: [] }] {
-    (ahead, added) = earliest(try pattern.before.slice(next, site.piece), site.added)
+  for insertion in insertions + [Insertion { piece: pattern.before.size, added: [] }] {
+    (ahead, added) = earliest(try pattern.before.slice(next, insertion.piece), insertion.added)
     var kept = copy ahead
     if open.size > 0 and kept.any(piece => piece is :token(_)) {
       kept = [:hole(pattern.new_hole(next))]
@@ -26,7 +26,7 @@ pub fn bare_wrap(pattern: Pattern) -> Pattern? {
     bare.before.extend(kept)
     bare.after.append(kept + added)
     next += ahead.size
-    for token in site.added {
+    for token in insertion.added {
       if nesting(token) > 0 { open.push(token) } else if nesting(token) < 0 { _ = open.pop() }
     }
   }

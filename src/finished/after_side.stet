@@ -1,11 +1,11 @@
 // Finds where the tokens that a pattern adds are there already. Such a place may still fit the
 // pattern's before side, but it wasn't missed.
 
-import ./holes { Rule, hole_before_comma, is_free, piece_nesting }
-import ./pattern { Pattern, Piece, holes_in, tokens_in }
-import ./runs { common_prefix, common_suffix }
-import ./scan { Scanner }
-import ./tokens { is_separator, is_word, partners, with_brackets_closed, without_last_blanks }
+import ../holes { Rule, hole_before_comma, is_free, piece_nesting }
+import ../pattern { Pattern, Piece, holes_in, tokens_in }
+import ../runs { common_prefix, common_suffix }
+import ../scan { Scanner }
+import ../tokens { is_separator, is_word, partners, with_brackets_closed, without_last_blanks }
 
 pub type Done {
   whole: Scanner,
