@@ -6,8 +6,8 @@
 // - To look for missed places (`padding`), the words and brackets stay, since they say where to
 //   look.
 
-import ./holes { piece_nesting }
-import ./pattern { Pattern, Piece }
+import ./holes { is_free, piece_nesting }
+import ./pattern { Pattern, Piece, holes_in }
 import ./runs { common_prefix, common_suffix }
 import ./tokens { is_separator, partners }
 
@@ -150,8 +150,49 @@ inline fn is_padding(piece: Piece, repeated: Set<Size>) -> Bool {
   }
 }
 
-pub spec fn may_be_padding(piece: Piece) -> Bool {
+spec fn may_be_padding(piece: Piece) -> Bool {
   if piece is :token(token) { is_separator(token) or token == "=" }
+}
+
+// The part of a pattern that's looked for among other tokens. `start` is where it begins on the
+// before side.
+pub data Sought { before: List<Piece>, after: List<Piece>, start: Size, padding: Ends }
+
+pub spec fn Sought.is_of(self, pattern: Pattern) -> Bool {
+  @start <= pattern.before.size
+    and @padding.are_within(pattern)
+    and holes_in(@before) <= holes_in(pattern.before)
+    and holes_in(@after) <= holes_in(pattern.after)
+}
+
+pub fn Sought.of(pattern: Pattern) -> Sought {
+  claim result.is_of(pattern) and keeps_tokens(result.before, pattern.before)
+  claim every piece in result.before { pattern.before.has(piece) }
+
+  padding = Ends.padding(pattern)
+  (start, before) = core(pattern.before, padding)
+  (_, after) = core(pattern.after, padding)
+  Sought { before, after, start, padding }
+}
+
+pub spec fn keeps_tokens(sought: [Piece], side: [Piece]) -> Bool {
+  every piece in side { sought.has(piece) or may_be_padding(piece) }
+}
+
+// Returns the part of a side that's looked for, and where it starts. A hole at either end would fit
+// whatever is there, so it's left off along with the padding.
+fn core(side: [Piece], padding: Ends) -> (Size, List<Piece>) {
+  proved require padding.head + padding.tail <= side.size
+  claim result.0 <= side.size and holes_in(result.1) <= holes_in(side)
+  claim every piece in result.1 { side.has(piece) }
+  claim every at in padding.head..side.size - padding.tail {
+    side[at] is :hole(_) or result.1.has(side[at])
+  }
+
+  var start = padding.head, end = side.size - padding.tail
+  while start < end and is_free(side[start], side) { start += 1 }
+  while start < end and is_free(side[end - 1], side) { end -= 1 }
+  (start, side[start..end])
 }
 
 pub fn without_ends(pattern: Pattern, ends: Ends) -> Pattern {

@@ -4,7 +4,6 @@ import ../holes { Span, leading_context, trailing_context }
 import ../pattern { Change, Pattern, Piece }
 import ../steps { Combined }
 import ../summary { Group, Occurrence, Summary, can_be_filled }
-import ../tokens { nesting }
 import ./lines { context_reach, surroundings }
 import ./marks { Effect, Marked, Site }
 
@@ -137,14 +136,4 @@ fn with_context(
   if leading_context(pattern) is some(hole) { fillings[hole] = tokens[line.start..span.start] }
   if trailing_context(pattern) is some(hole) { fillings[hole] = tokens[span.end..line.end] }
   fillings
-}
-
-// Whether a place's own tokens were all there before, and its pattern wasn't applied to them. Of
-// two closing brackets in a row, either may be taken for the new one, so the others decide if they
-// can.
-pub fn was_skipped(text: Marked, written: [Size], group: Size) -> Bool {
-  telling = written.filter(at => text.tokens.get(at) is some(token) and nesting(token) >= 0)
-  (if telling.is_empty() { written } else { telling[..] }).all(at => {
-    text.marks.get(at) is some(mark) and not mark.is_new and not mark.written_by.has(group)
-  })
 }

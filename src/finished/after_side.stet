@@ -1,36 +1,36 @@
-// Finds where the tokens that a pattern adds are there already. Such a place may still fit the
-// pattern's before side, but it wasn't missed.
+// Finds where a pattern's after side is there already, whole or cut short. Such a place may still
+// fit the before side.
 
-import ../holes { Rule, hole_before_comma, is_free, piece_nesting }
+import ../ends { Sought }
+import ../holes { Rule, hole_before_comma, is_free, piece_nesting, shape_rules_of }
 import ../pattern { Pattern, Piece, holes_in, tokens_in }
 import ../runs { common_prefix, common_suffix }
 import ../scan { Scanner }
 import ../tokens { is_separator, is_word, partners, with_brackets_closed, without_last_blanks }
+import ./kept { Kept }
 
-pub type Done {
+// The after side of a pattern that adds tokens.
+pub type AfterSide {
   whole: Scanner,
-  inside_brackets: Scanner? = none,
+  inside_brackets: Scanner?,
   without_separators: Scanner,
 
   // A wrap may be closed in a later stretch, unless its closing is all that's added.
-  may_end_later: Bool = false,
-
-  // The after side is only looked for where it's cut short.
-  is_cut_short: Bool = false,
+  may_end_later: Bool,
 }
 
-// `before` and `after` are the parts of the pattern's sides that are looked for.
-pub fn Done.new(before: [Piece], after: [Piece], shape_rules: [Rule]) -> Done {
-  proved require holes_in(after) <= shape_rules.size
+pub fn AfterSide.new(pattern: Pattern, sought: Sought) -> AfterSide {
+  proved require sought.is_of(pattern)
   claim never panics
 
-  rules = loosened(shape_rules)
+  Sought { before, after, .. } = sought
+  rules = loose_rules(pattern)
 
   // An edit that only adds separators between arguments would be lost along with their count.
   any_count = with_any_count(after)
   shows_edit = tokens_in(any_count).size > tokens_in(with_any_count(before)).size
   side = if shows_edit { any_count } else { copy after }
-  Done {
+  AfterSide {
     whole: Scanner(side, rules),
     inside_brackets: if inside_brackets(before, side) is some(inside) {
       Scanner(inside, rules)
@@ -42,48 +42,62 @@ pub fn Done.new(before: [Piece], after: [Piece], shape_rules: [Rule]) -> Done {
   }
 }
 
-// The same for an after side that's cut short once it has shown the edit, whether or not that adds
-// tokens. Returns none if that can't happen at a place that fits the before side.
-pub fn Done.cut_short(before: [Piece], after: [Piece], shape_rules: [Rule]) -> Done? {
-  proved require holes_in(after) <= shape_rules.size
-  claim never panics
-
-  written = Pattern { before, after }.tokens()
-  kept = Set.of(written.after)
-  if written.before.any(token => is_word(token) and not kept.has(token)) { return none }
-
-  rules = loosened(shape_rules)
-  (was, now) = (with_any_count(before), with_any_count(after))
-  Done {
-    whole: try up_to_edit(was, now, rules),
-    without_separators: try up_to_edit(without_separators(was), without_separators(now), rules),
-    is_cut_short: true,
-  }
-}
-
-// Returns the positions of the tokens that the after side writes out, wherever it fits.
-pub fn Done.found_in(self, tokens: [Text]) -> Set<Size> {
-  // A line may be broken where the after side has a blank, as in `f(ctx, «0»)`.
-  if @is_cut_short {
-    return Set.of(@whole.places(without_last_blanks(tokens)).flat_map(place => place.written))
-  }
-
+// Returns the positions of the tokens that the side writes out, wherever it fits.
+pub fn AfterSide.found_in(self, tokens: [Text]) -> Set<Size> {
   closed = if @may_end_later { with_brackets_closed(tokens) } else { copy tokens }
   var places = @whole.places(closed)
   if @inside_brackets is some(inside) { places.append(inside.places(closed)) }
   Set.of(places.flat_map(place => place.written))
 }
 
-// The same for a change's after tokens, where `kept` is none for each that the change wrote. Its
-// separators don't matter, so `f() → f(ctx)` makes `f(«0», ctx)`. But an `f(ctx)` that was there
-// already may need a second one.
-pub fn Done.made_in(self, tokens: [Text], kept: [Size?]) -> Set<Size> {
+pub fn AfterSide.made_in(self, tokens: [Text], kept: Kept) -> Set<Size> {
+  proved require kept.size == tokens.size
+
+  made_by_change(@without_separators, tokens, kept)
+}
+
+// An after side that's cut short once it has shown the edit, whether or not that adds tokens.
+pub type BegunSide { up_to_edit: Scanner, without_separators: Scanner }
+
+// Returns none if that can't happen at a place that fits the before side.
+pub fn BegunSide.of(pattern: Pattern, sought: Sought) -> BegunSide? {
+  proved require sought.is_of(pattern)
+  claim never panics
+
+  Sought { before, after, .. } = sought
+  written = Pattern { before, after }.tokens()
+  stays = Set.of(written.after)
+  if written.before.any(token => is_word(token) and not stays.has(token)) { return none }
+
+  rules = loose_rules(pattern)
+  (was, now) = (with_any_count(before), with_any_count(after))
+  BegunSide {
+    up_to_edit: try up_to_edit(was, now, rules),
+    without_separators: try up_to_edit(without_separators(was), without_separators(now), rules),
+  }
+}
+
+// A line may be broken where the after side has a blank, as in `f(ctx, «0»)`.
+pub fn BegunSide.found_in(self, tokens: [Text]) -> Set<Size> {
+  Set.of(@up_to_edit.places(without_last_blanks(tokens)).flat_map(place => place.written))
+}
+
+pub fn BegunSide.made_in(self, tokens: [Text], kept: Kept) -> Set<Size> {
+  proved require kept.size == tokens.size
+
+  made_by_change(@without_separators, tokens, kept)
+}
+
+// Returns the positions of a side's tokens among a change's after tokens, where the change wrote
+// some of them. Its separators don't matter, so `f() → f(ctx)` makes `f(«0», ctx)`. But an `f(ctx)`
+// that was there already may need a second one.
+fn made_by_change(side: Scanner, tokens: [Text], kept: Kept) -> Set<Size> {
   proved require kept.size == tokens.size
   claim never panics
 
   visible = List.filled_by(tokens.size, at => Size(at)).filter(at => not is_separator(tokens[at]))
   var made = Set<Size>()
-  for place in @without_separators.places(visible.map(at => tokens[at])) {
+  for place in side.places(visible.map(at => tokens[at])) {
     written = place.written.map(at => visible[at])
     if written.any(at => kept[at] is none) { made.extend(written) }
   }
@@ -92,8 +106,10 @@ pub fn Done.made_in(self, tokens: [Text], kept: [Size?]) -> Set<Size> {
 }
 
 // A finished place may have nothing in a hole, as where its stretch ends at `return Ok(`.
-fn loosened(rules: [Rule]) -> List<Rule> {
-  rules.map(rule => Rule { ..rule, may_be_empty: not rule.is_repeated })
+fn loose_rules(pattern: Pattern) -> List<Rule> {
+  claim result.size == pattern.holes()
+
+  shape_rules_of(pattern).map(rule => Rule { ..rule, may_be_empty: not rule.is_repeated })
 }
 
 fn without_separators(side: [Piece]) -> List<Piece> {

@@ -2,7 +2,9 @@
 // more. `get(«0») → await get(await «0»)` fits `await get(m)`, which has one `await` and needs no
 // other.
 
+import ../ends { Sought }
 import ../operands { operand_start }
+import ../pattern { Pattern }
 import ../scan { Place }
 import ../summary { Group, can_be_filled }
 import ../tokens { innermost_open_bracket, is_word, nesting, without_last_blanks }
@@ -13,18 +15,19 @@ import ./insertions { Insertion, insertions_in }
 // token ahead of it stands in for one.
 type Anchor = following | preceding | enclosing | token_ahead
 
-// `names` are those that the insertion goes with in the group's changes.
-pub type InsertedOften { insertions: List<Insertion>, anchor: Anchor, names: Set<Text> }
-  where insertions.size >= 2
+pub type InsertedOften {
+  insertions: List<Insertion>,
+  anchor: Anchor,
+  names: Set<Text>,   // Those that the insertion goes with in the group's changes.
+  first_piece: Size,  // Where on the before side a place's pieces start.
+} where insertions.size >= 2
 
-// Returns none if the group's pattern does anything else. The last `tail` pieces of each side only
-// surround the edit.
-pub fn InsertedOften.of(group: Group, tail: Size) -> InsertedOften? {
-  proved require can_be_filled(group)
-  proved require tail <= min(group.pattern.before.size, group.pattern.after.size)
+// Returns none if the group's pattern does anything else.
+pub fn InsertedOften.of(group: Group, sought: Sought) -> InsertedOften? {
+  proved require can_be_filled(group) and sought.is_of(group.pattern)
 
-  before = group.pattern.before
-  after = group.pattern.after
+  Pattern { before, after } = group.pattern
+  tail = sought.padding.tail
   var insertions = try insertions_in(before[..before.size - tail], after[..after.size - tail])
 
   // The end of a wrap belongs with its start.
@@ -35,20 +38,20 @@ pub fn InsertedOften.of(group: Group, tail: Size) -> InsertedOften? {
   if not are_alike { return none }
 
   candidates = Anchor.all.filter_map(anchor => {
-    InsertedOften { insertions, anchor, names: try names_in(group, insertions, anchor) }
+    names = try names_in(group, insertions, anchor)
+    InsertedOften { insertions, anchor, names, first_piece: sought.start }
   })
 
   candidates.min_by(each => (each.anchor == :token_ahead, each.names.size))
 }
 
-// Whether a place has the insertion, and has it for each of the names there. The place was found by
-// the part of the before side that starts at `first_piece`.
-pub fn InsertedOften.is_finished(self, place: Place, first_piece: Size, tokens: [Text]) -> Bool {
+// Whether a place has the insertion, and has it for each of the names there.
+pub fn InsertedOften.is_finished(self, place: Place, tokens: [Text]) -> Bool {
   proved require place.is_in(tokens)
 
   var edits = 0
   for insertion in @insertions {
-    at = position(place, insertion.piece - first_piece, tokens) else continue
+    at = position(place, insertion.piece - @first_piece, tokens) else continue
 
     // The tokens may have gone into the hole on either side.
     if [at - insertion.added.size, at].any(start => is_added_at(insertion, start, place, tokens)) {
