@@ -38,9 +38,9 @@ pub const default_effort = 2_000
 // `unchanged` is the code that wasn't edited, in stretches such as lines. A missed place lies
 // within one stretch.
 //
-// `effort` is how many steps, for each of a change's tokens, may be spent on trying other changes'
-// proposals on it, and again on trying the chosen patterns. A change whose steps run out may be
-// left over although a pattern fits it. It bounds each search for a combined change's steps too.
+// `effort` is how much work, for each of a change's tokens, may be spent on trying other changes'
+// proposals on it, and again on trying the chosen patterns. A change that runs out may be left over
+// although a pattern fits it. It bounds each search for a combined change's steps too.
 //
 // With `combining`, a change that makes several substitutions is told as steps of their patterns.
 //

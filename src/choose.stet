@@ -131,7 +131,7 @@ fn first_offers(
   offers
 }
 
-// Gives new steps to the changes that have no group.
+// Gives a new budget to the changes that have no group.
 fn refill(edit pool: Pool, placements: [Placement?], effort: Size) {
   proved require placements.size == pool.changes.size
   claim pool.changes == old pool.changes and has_none_placed(pool, placements)
@@ -154,8 +154,8 @@ spec fn are_unplaced(fits: [Fit], placements: [Placement?]) -> Bool {
 
 // A change that has been placed is out of the pool, so no later group can take it away.
 spec fn has_none_placed(pool: Pool, placements: [Placement?]) -> Bool {
-  pool.steps.size == placements.size
-    and every at, placement in placements { placement is none or pool.steps[at] <= 0 }
+  pool.budgets.size == placements.size
+    and every at, placement in placements { placement is none or not pool.has(at) }
 }
 
 // Sorting a draft out is meant to shed a change or write out a token. But fits are added again, and
@@ -216,7 +216,7 @@ fn place(
   }
 }
 
-// The drafts that more changes proposed come first, so they're tried before steps can run out.
+// The drafts that more changes proposed come first, so they're tried before budgets can run out.
 fn proposed_drafts(changes: [Change], may_propose: [Bool]) -> List<Draft> {
   proved require may_propose.size == changes.size
   claim every each in result { each.is_sound(changes) }

@@ -1,6 +1,7 @@
 // Decides whether a change is an occurrence of a pattern, by searching for fillings that give both
 // of its sides.
 
+import ./budget { Budget }
 import ./draft { Fit, renumbered }
 import ./edges { Edges, Stage, are_allowed }
 import ./filling { held, is_numbered, other_spans_are_ignored, reproduces }
@@ -65,18 +66,18 @@ fn has_holes_of(side: [Piece], other: [Piece]) -> Bool {
 }
 
 // Returns where each hole's filling is among the before tokens. With holes that move or repeat, the
-// search can take exponential time, so it counts `steps` down and gives up when they run out.
-pub fn Matcher.fit(self, change: Change, edit steps: Int) -> List<Span>? {
+// search can take exponential time, so it gives up when the budget runs out.
+pub fn Matcher.fit(self, change: Change, edit budget: Budget) -> List<Span>? {
   claim never panics
   claim terminates
-  claim steps <= old steps
+  claim budget.left <= old budget.left
   claim if result is some(found) {
     found.size == @pattern.holes() and reproduces(@pattern, found, change)
   }
 
   // Holes are numbered in the order that they appear, so these are the spans of the first few.
   var spans = List<Span>(), choices = List<Choice>(), before = Cursor {}, after = Cursor {}
-  while steps > 0 {
+  while budget.left > 0 {
     invariant spans.size == choices.size and spans.size <= @pattern.holes()
 
     // The before side has matched as far as its cursor.
@@ -85,13 +86,19 @@ pub fn Matcher.fit(self, change: Change, edit steps: Int) -> List<Span>? {
     // So has the other side, and both have at each choice that the search may go back to.
     invariant after.has_matched(@pattern.after, change.after, spans, change.before)
       and every at, each in choices { each.can_resume(@pattern, change, spans[..at]) }
-    decreases max(steps, 0)
+    decreases budget.left
 
-    agrees = @advance(edit before, @pattern.before, change.before, spans, change.before, edit steps)
-      and @advance(edit after, @pattern.after, change.after, spans, change.before, edit steps)
+    agrees = @advance(
+      edit before,
+      @pattern.before,
+      change.before,
+      spans,
+      change.before,
+      edit budget,
+    ) and @advance(edit after, @pattern.after, change.after, spans, change.before, edit budget)
 
     if agrees and before.piece < @pattern.before.size {
-      ends = @ends_for(spans.size, before, after, change, edit steps)
+      ends = @ends_for(spans.size, before, after, change, edit budget)
       choices.push(Choice { hole: spans.size, before, after, ends })
     } else if agrees and before.token == change.before.size and after.token == change.after.size {
       whole = Fit { change: 0, spans: copy spans }
@@ -117,7 +124,7 @@ pub fn Matcher.fit(self, change: Change, edit steps: Int) -> List<Span>? {
     after = choice.after
     proof other_spans_are_ignored(@pattern.before[..before.piece], ahead, spans, change.before)
     proof other_spans_are_ignored(@pattern.after[..after.piece], ahead, spans, change.before)
-    steps -= 1
+    budget.spend(1)
   }
 
   none
@@ -132,19 +139,17 @@ fn Matcher.advance(
   tokens: [Text],
   spans: [Span],
   source: [Text],
-  edit steps: Int,
+  edit budget: Budget,
 ) -> Bool {
   proved require holes_in(pieces) <= @rules.size and every span in spans { span.is_in(source) }
-  proved require cursor.has_matched(pieces, tokens, spans, source) and steps >= -(1 << 60)
-  claim old steps - pieces.size - tokens.size <= steps <= old steps
+  proved require cursor.has_matched(pieces, tokens, spans, source)
+  claim budget.left <= old budget.left
   claim cursor.has_matched(pieces, tokens, spans, source)
   claim if result and cursor.piece < pieces.size {
     pieces[cursor.piece] is :hole(hole) and hole >= spans.size
   }
 
   while cursor.piece < pieces.size {
-    invariant old steps - cursor.piece - cursor.token <= steps <= old steps
-
     rest = tokens[cursor.token..]
     size = match pieces[cursor.piece] {
       :token(token) => if rest.first() == token { 1 } else { return false }
@@ -152,14 +157,14 @@ fn Matcher.advance(
         if not @rules[hole].may_start(pieces, cursor.piece, tokens, cursor.token) { return false }
         filling = (spans.get(hole) else return true).of(source)
         agreed = common_prefix(filling, rest)
-        steps -= agreed
+        budget.spend(agreed)
         if agreed < filling.size { return false }
         agreed
       }
     }
 
     cursor = Cursor { piece: cursor.piece + 1, token: cursor.token + size }
-    steps -= 1
+    budget.spend(1)
   }
 
   true
@@ -172,11 +177,12 @@ fn Matcher.ends_for(
   before: Cursor,
   after: Cursor,
   change: Change,
-  edit steps: Int,
+  edit budget: Budget,
 ) -> List<Size> {
-  proved require hole < @rules.size and after.piece < @pattern.after.size and steps >= -(1 << 60)
+  proved require hole < @rules.size and after.piece < @pattern.after.size
   proved require before.token <= change.before.size and after.token <= change.after.size
-  claim steps <= old steps and every end in result { before.token <= end <= change.before.size }
+  claim budget.left <= old budget.left
+    and every end in result { before.token <= end <= change.before.size }
 
   // If both sides have come to this hole, it can only hold what they agree on.
   limit = if @pattern.after[after.piece] == :hole(hole) {
@@ -185,7 +191,7 @@ fn Matcher.ends_for(
     change.before.size
   }
 
-  steps -= limit - before.token
+  budget.spend(limit - before.token)
   tokens = change.before[..limit]
   var ends = List<Size>(), next = @rules[hole].first_end(tokens, before.token)
   while next is some(end) {

@@ -3,9 +3,9 @@ import ./drawn { Token, alphabet, any_pattern, texts, up_to }
 import ./helpers { change, pattern_of }
 import ./model
 
-fn fillings(pattern: Pattern, edited: Change, budget: Int = 100_000) -> List<Text>? {
-  var steps = budget
-  spans = try Matcher(pattern).fit(edited, edit steps)
+fn fillings(pattern: Pattern, edited: Change) -> List<Text>? {
+  var budget = Budget { left: 100_000 }
+  spans = try Matcher(pattern).fit(edited, edit budget)
   spans.map(span => span.of(edited.before).join(" "))
 }
 
@@ -71,8 +71,8 @@ test "it agrees with trying every cut, for any pattern" (seed: u32) {
 }
 
 fn expect_agreement(pattern: Pattern, edited: Change) {
-  var steps = 1_000_000
-  found = Matcher(pattern).fit(edited, edit steps)
+  var budget = Budget { left: 1_000_000 }
+  found = Matcher(pattern).fit(edited, edit budget)
   expect (found is not none) == model.fits(pattern, edited)
   if found is some(spans) {
     held = spans.map(span => copy span.of(edited.before))

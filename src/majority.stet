@@ -150,7 +150,7 @@ pub fn add_fits_by_call(edit draft: Draft, edit pool: Pool, changes: [Change]) {
   proved require draft.is_ready(changes) and pool.changes == changes
   claim draft.is_ready(changes) and pool.has_spent(old pool)
   claim every fit in draft.fits {
-    (old pool.steps)[fit.change] > 0 or any had in old draft.fits { had.change == fit.change }
+    (old pool).has(fit.change) or any had in old draft.fits { had.change == fit.change }
   }
 
   var wider = copy draft

@@ -1,6 +1,7 @@
 // The changes that are still looking for a pattern, indexed so that a pattern is only tried on
 // those that it might fit.
 
+import ./budget { Budget }
 import ./draft { Draft, Fit }
 import ./edges { Stage }
 import ./fit { Matcher }
@@ -13,13 +14,13 @@ pub type Pool {
   by_tally: Map<Tally, List<Size>>,
   by_token: Index,
 
-  // The steps that may still be spent on each change. One that has left the pool has none.
-  pub readonly steps: List<Int>,
+  // One for each change. A change that has left the pool has nothing left to spend.
+  pub readonly budgets: List<Budget>,
 
   // Patterns aren't tried on these changes, unless that's asked for.
   pub readonly held_back: Set<Size> = Set(),
 }
-  claim @steps.size == @changes.size and @by_token.size == @changes.size
+  claim @budgets.size == @changes.size and @by_token.size == @changes.size
   claim every _, positions in @by_tally { are_rising_below(positions, @changes.size) }
 
 pub fn Pool.new(changes: [Change]) -> Pool {
@@ -34,21 +35,22 @@ pub fn Pool.new(changes: [Change]) -> Pool {
     by_token.add(change.before + change.after)
   }
 
-  Pool { changes, by_tally, by_token, steps: List.filled(changes.size, 0) }
+  Pool { changes, by_tally, by_token, budgets: List.filled(changes.size, Budget { left: 0 }) }
 }
 
-// Gives every change `effort` steps for each of its tokens. An effort that's too large to multiply
-// out is as good as no limit.
+// Gives every change a new budget.
 pub fn Pool.allow(edit self, effort: Size) {
-  @steps = @changes.map(change => Int(change.reading()).saturating_mul(effort))
+  @budgets = @changes.map(change => Budget(change.reading(), effort))
 }
+
+pub fn Pool.has(self, change: Size) -> Bool { change < @budgets.size and @budgets[change].left > 0 }
 
 pub fn Pool.hold_back(edit self, take changes: Set<Size>) { @held_back = changes }
 
 pub fn Pool.remove(edit self, change: Size) {
-  require change < @steps.size
+  require change < @budgets.size
 
-  @steps[change] = 0
+  @budgets[change].left = 0
 }
 
 // Adds to a draft the other changes that its pattern fits.
@@ -71,8 +73,8 @@ pub fn Pool.add_fits(
       known.has(fit.change) or (nth > 0 and fit.change <= suspects[nth - 1])
     }
 
-    if @steps[at] <= 0 or known.has(at) or (@held_back.has(at) and not tries_all) { continue }
-    spans = matcher.fit(@changes[at], edit @steps[at]) else continue
+    if not @has(at) or known.has(at) or (@held_back.has(at) and not tries_all) { continue }
+    spans = matcher.fit(@changes[at], edit @budgets[at]) else continue
     draft.fits.push(Fit { change: at, spans })
   }
 }
@@ -80,14 +82,14 @@ pub fn Pool.add_fits(
 // No change has come back into the pool.
 pub spec fn Pool.has_spent(self, earlier: Pool) -> Bool {
   @changes == earlier.changes
-    and @steps.size == earlier.steps.size
-    and every at, steps in @steps { steps <= earlier.steps[at] }
+    and @budgets.size == earlier.budgets.size
+    and every at, budget in @budgets { budget.left <= earlier.budgets[at].left }
 }
 
 // The fits are those that there were, and some for changes that are in the pool.
 pub spec fn Pool.has_added(self, had: [Fit], fits: [Fit]) -> Bool {
   had.size <= fits.size and every at, fit in fits {
-    if at < had.size { fit == had[at] } else { fit.change < @steps.size and @steps[fit.change] > 0 }
+    if at < had.size { fit == had[at] } else { @has(fit.change) }
   }
 }
 

@@ -90,7 +90,7 @@ pub fn with_waiting(draft: Draft, edit pool: Pool, changes: [Change]) -> Draft? 
   proved require draft.is_ready(changes) and pool.changes == changes
   claim pool.has_spent(old pool)
   claim if result is some(found) {
-    found.is_ready(changes) and every fit in found.fits { (old pool.steps)[fit.change] > 0 }
+    found.is_ready(changes) and every fit in found.fits { (old pool).has(fit.change) }
   }
 
   if pool.held_back.is_empty() { return none }

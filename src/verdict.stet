@@ -24,7 +24,7 @@ pub fn verdict_on(offered: Draft, round: Round, edit pool: Pool, changes: [Chang
   claim if result is :breaks_rules(tight) { tight.is_ready(changes) }
   claim if result is :group(draft) {
     draft.is_ready(changes) and every fit in draft.fits {
-      (old pool.steps)[fit.change] > 0 or any had in offered.fits { had.change == fit.change }
+      (old pool).has(fit.change) or any had in offered.fits { had.change == fit.change }
     }
   }
 
@@ -59,7 +59,7 @@ fn completed(take draft: Draft, edit pool: Pool, changes: [Change]) -> Draft {
   proved require draft.is_ready(changes) and pool.changes == changes
   claim result.is_ready(changes) and pool.has_spent(old pool)
   claim every fit in result.fits {
-    (old pool.steps)[fit.change] > 0 or any had in old draft.fits { had.change == fit.change }
+    (old pool).has(fit.change) or any had in old draft.fits { had.change == fit.change }
   }
 
   add_fits_by_call(edit draft, edit pool, changes)

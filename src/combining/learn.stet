@@ -1,5 +1,6 @@
 // Finds the patterns that two changes show by themselves, and that aren't a mixture of others.
 
+import ../budget { Budget }
 import ../calls { call_name }
 import ../choose { group_changes }
 import ../edges { written_stops }
@@ -11,7 +12,6 @@ import ../pattern { Change, Pattern, Tally }
 import ../summary { Group }
 import ../unpaired { Pairing }
 import ../widen { wider_forms }
-import ./budget { Budget }
 import ./rewrite { Calls, Rewrite }
 import ./samples { Origin, Samples }
 import ./search { direct_steps, steps_for }
@@ -91,8 +91,8 @@ pub fn refit(matcher: Matcher, change: Change, effort: Size) -> List<Span>? {
     spans.size == matcher.pattern.holes() and reproduces(matcher.pattern, spans, change)
   }
 
-  var steps = Int(change.reading()).saturating_mul(max(effort, least_effort_to_refit))
-  matcher.fit(change, edit steps)
+  var budget = Budget(change.reading(), max(effort, least_effort_to_refit))
+  matcher.fit(change, edit budget)
 }
 
 // A sample that the simpler patterns can make is a mixture, and shows nothing new.

@@ -2,12 +2,12 @@
 // the smallest up, and asks the search whether that edit alone makes the whole change.
 
 import random
+import ../budget { Budget }
 import ../holes { Span }
 import ../pattern { Change, Pattern, Tally }
 import ../propose { proposals }
 import ../runs { common_prefix, common_suffix, unmoved_runs }
 import ../tokens { is_balanced, is_separator }
-import ./budget { Budget }
 import ./lines { surroundings }
 import ./rewrite { Rewrite }
 import ./search { direct_steps }

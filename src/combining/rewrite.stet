@@ -1,12 +1,12 @@
 // Applies a pattern as a step, at any place that it fits, unless that would be a slip.
 
+import ../budget { Budget }
 import ../calls { call_name_in }
 import ../edges { Edges, Stage, are_allowed }
 import ../holes { Rule, Span, leading_context, rules_of, trailing_context }
 import ../pattern { Pattern, Piece, Tally }
 import ../runs { common_prefix }
 import ../tokens { is_word, nesting }
-import ./budget { Budget }
 import ./lines { surroundings }
 import ./marks { Effect, Marked, Site }
 

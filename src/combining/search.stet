@@ -1,10 +1,10 @@
 // Finds steps that make a whole change. It takes a line at a time, so that a long change costs no
 // more than its lines would, and only takes in more where it's stuck.
 
+import ../budget { Budget }
 import ../holes { Span }
 import ../pattern { Change }
 import ../tokens { is_line_break, is_separator, nesting }
-import ./budget { Budget }
 import ./marks { Marked }
 import ./rewrite { Rewrite }
 import ./window { Outcome, Splice, Window }

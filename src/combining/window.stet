@@ -4,9 +4,9 @@
 // that reach it. Any other is a detour, which only helps if it lets a later step fit, as renaming
 // `get` does in `db.get(a)` → `await db.fetch(a)`.
 
+import ../budget { Budget }
 import ../holes { Span }
 import ../runs { common_prefix }
-import ./budget { Budget }
 import ./marks { Marked, Site }
 import ./rewrite { Rewrite }
 
@@ -70,7 +70,7 @@ pub fn Window.search(self, edit text: Marked, detours: Size, edit budget: Budget
 
       // The same steps in another order lead to the same text.
       unsettled = text.part(progress.unsettled(text.tokens.size))
-      _ = budget.spend(cost_to_keep * (span.size() + made.size() + unsettled.tokens.size))
+      budget.spend(cost_to_keep * (span.size() + made.size() + unsettled.tokens.size))
       is_new = seen.add((progress, unsettled))
       node = if is_new {
         @node(progress, text.tokens, edit budget)

@@ -8,7 +8,7 @@ pub fn Budget.new(tokens: Size, effort: Size) -> Budget {
 }
 
 // Returns false if that uses up what's left.
-pub fn Budget.spend(edit self, work: Int) -> Bool {
+pub fn Budget.spend(edit self, work: Int) -> ignorable Bool {
   proved require work >= 0
   claim @left == max(old @left - work, 0) and result == (@left > 0)
 
