@@ -10,7 +10,7 @@ import ./holes { Span, argument_holes, enclosed_holes }
 import ./operands { operand_holes }
 import ./pattern { Change, Piece }
 import ./runs { common_prefix }
-import ./tighten { Step, with_step }
+import ./tighten { SharedToken, with_written }
 import ./tokens { nesting }
 
 // Returns a draft for each way that the fits spread their arguments over the holes. Every fit keeps
@@ -210,7 +210,7 @@ pub fn by_stop(draft: Draft, changes: [Change]) -> List<Draft> {
   var places_by_stop = Map<(Size, Text), Map<Size, Size>>()
   for fit in draft.fits {
     invariant every key, places in places_by_stop {
-      Step { hole: key.0, token: key.1, places }.suits(draft.fits, changes)
+      SharedToken { hole: key.0, token: key.1, places }.suits(draft.fits, changes)
     }
 
     change = changes[fit.change]
@@ -226,6 +226,6 @@ pub fn by_stop(draft: Draft, changes: [Change]) -> List<Draft> {
   needed = Set.of(stop_by_change.values())
   places_by_stop.retain((key, places) => needed.has(key) and places.size >= 2)
   places_by_stop.map((key, places) => {
-    with_step(draft, Step { hole: key.0, token: key.1, places }, changes, :keep_operands)
+    with_written(draft, SharedToken { hole: key.0, token: key.1, places }, changes, :keep_operands)
   })
 }

@@ -13,12 +13,12 @@ pub data Fit { change: Size, spans: List<Span> }
 
 pub data Draft { pattern: Pattern, fits: List<Fit> }
 
-// What every step of the search keeps true of a draft.
+// What every stage of the search keeps true of a draft.
 pub spec fn Draft.is_sound(self, changes: [Change]) -> Bool {
   @is_right(changes, @pattern.holes()) and is_numbered(@pattern.before)
 }
 
-// What's still true partway through a step, when each fit has `holes` spans but they may not all
+// What's still true partway through a stage, when each fit has `holes` spans but they may not all
 // be used, or be in order.
 pub spec fn Draft.is_right(self, changes: [Change], holes: Int) -> Bool {
   carries_every_hole(@pattern)

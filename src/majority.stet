@@ -6,7 +6,7 @@ import ./draft { Draft }
 import ./keywords { keyword_for }
 import ./pattern { Change }
 import ./pool { Pool }
-import ./tighten { Step, is_vague, tightened, with_step }
+import ./tighten { SharedToken, is_vague, tightened, with_written }
 import ./tokens { innermost_open_bracket, is_space, is_word }
 
 // Returns the name that the calls of more than half of the changes have, and at least two.
@@ -124,7 +124,7 @@ fn with_token(take draft: Draft, changes: [Change], pick: pure fn(Size, Change) 
   var written = Set<Size>(), places_by_hole = Map<(Size, Text), Map<Size, Size>>()
   for fit in draft.fits {
     invariant every key, places in places_by_hole {
-      Step { hole: key.0, token: key.1, places }.suits(draft.fits, changes)
+      SharedToken { hole: key.0, token: key.1, places }.suits(draft.fits, changes)
     }
 
     change = changes[fit.change]
@@ -136,9 +136,10 @@ fn with_token(take draft: Draft, changes: [Change], pick: pure fn(Size, Change) 
     }
   }
 
-  steps = places_by_hole.map((key, places) => Step { hole: key.0, token: key.1, places })
-  if steps.max_by(each => each.places.size) is some(step) and step.places.size > written.size {
-    return if step.places.size < 2 { none } else { with_step(draft, step, changes, :keep_operands) }
+  found = places_by_hole.map((key, places) => SharedToken { hole: key.0, token: key.1, places })
+  if found.max_by(each => each.places.size) is some(most) and most.places.size > written.size {
+    if most.places.size < 2 { return none }
+    return with_written(draft, most, changes, :keep_operands)
   }
 
   draft.fits.retain(fit => written.has(fit.change))

@@ -73,9 +73,9 @@ fn carried_with(pattern: Pattern, hole: Size, lead: [Piece]) -> Size {
   claim result <= lead.size and can_take_in(pattern, hole, lead[lead.size - result..])
 
   size = min(always_ahead(pattern.before, hole, lead), always_ahead(pattern.after, hole, lead))
-  uses = times_used(pattern, :hole(hole))
-  is_needed_elsewhere =
-    lead.last_items(size).any(piece => piece is :hole(_) and times_used(pattern, piece) > uses)
+  uses = count_on_both_sides(pattern, :hole(hole))
+  is_needed_elsewhere = lead.last_items(size)
+    .any(piece => piece is :hole(_) and count_on_both_sides(pattern, piece) > uses)
   if is_needed_elsewhere { 0 } else { size }
 }
 
@@ -92,7 +92,7 @@ fn always_ahead(side: [Piece], hole: Size, lead: [Piece]) -> Size {
   shared
 }
 
-fn times_used(pattern: Pattern, piece: Piece) -> Int {
+fn count_on_both_sides(pattern: Pattern, piece: Piece) -> Int {
   claim result == pattern.before.count_of(piece) + pattern.after.count_of(piece)
 
   pattern.before.count(each => each == piece) + pattern.after.count(each => each == piece)

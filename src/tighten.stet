@@ -16,9 +16,9 @@ import ./rejoin { rejoin_operands }
 import ./tokens { innermost_open_bracket, is_balanced, is_word, nesting, partners }
 
 // A token to move from a hole into the pattern, and where it is in each change that has it there.
-pub data Step { hole: Size, token: Text, places: Map<Size, Size> }
+pub data SharedToken { hole: Size, token: Text, places: Map<Size, Size> }
 
-pub spec fn Step.suits(self, fits: [Fit], changes: [Change]) -> Bool {
+pub spec fn SharedToken.suits(self, fits: [Fit], changes: [Change]) -> Bool {
   (every change, _ in @places {
     any fit in fits { fit.change == change }
   })
@@ -67,24 +67,24 @@ pub fn is_vague(draft: Draft, changes: [Change], mode: Mode) -> Bool {
   })
 }
 
-// While the pattern is vague, a step only has to suit `quorum` of the changes.
+// While the pattern is vague, only `quorum` of the changes have to share a token.
 fn grown(take draft: Draft, changes: [Change], quorum: Size, mode: Mode) -> Draft {
   proved require draft.is_ready(changes) and quorum >= 2
   claim result.is_ready(changes) and result.is_among(old draft)
 
-  var steps = next_steps(draft, changes, quorum, mode)
+  var candidates = next_tokens(draft, changes, quorum, mode)
   for _ in 0..max_tries {
     invariant draft.is_ready(changes) and draft.is_among(old draft)
-    invariant every each in steps { each.suits(draft.fits, changes) and each.places.size >= 2 }
+    invariant every each in candidates { each.suits(draft.fits, changes) and each.places.size >= 2 }
 
-    step = steps.pop() else break
-    next = with_step(draft, step, changes, mode)
-    if not next.follows_shape_rules(changes) or is_chance_dot(draft, step, next, changes) {
+    shared = candidates.pop() else break
+    next = with_written(draft, shared, changes, mode)
+    if not next.follows_shape_rules(changes) or is_chance_dot(draft, shared, next, changes) {
       continue
     }
 
     draft = next
-    steps = next_steps(draft, changes, quorum, mode)
+    candidates = next_tokens(draft, changes, quorum, mode)
   }
 
   draft
@@ -92,10 +92,10 @@ fn grown(take draft: Draft, changes: [Change], quorum: Size, mode: Mode) -> Draf
 
 // Expressions that are wrapped or moved whole may happen to end alike, as `a + b.x` and `c.x` do.
 // Writing out their dot brings in the operand rule, which shouldn't cost them their whole group.
-fn is_chance_dot(draft: Draft, step: Step, next: Draft, changes: [Change]) -> Bool {
+fn is_chance_dot(draft: Draft, shared: SharedToken, next: Draft, changes: [Change]) -> Bool {
   proved require next.is_ready(changes)
 
-  if step.token != "." or step.hole == trailing_context(draft.pattern) { return false }
+  if shared.token != "." or shared.hole == trailing_context(draft.pattern) { return false }
   if operand_holes(next.pattern).size <= operand_holes(draft.pattern).size { return false }
 
   var judged = copy next
@@ -116,12 +116,14 @@ fn kept_holes(draft: Draft, changes: [Change], mode: Mode) -> Set<Size> {
   Set.of(kept)
 }
 
-// Returns the steps that suit enough of the changes, with the best last. They take the tokens at
+// Returns the tokens that enough of the changes share, with the best last. They're those at
 // the ends of each hole. A hole between brackets is left whole, unless it may have the name that
 // the pattern lacks.
-fn next_steps(draft: Draft, changes: [Change], quorum: Size, mode: Mode) -> List<Step> {
+fn next_tokens(draft: Draft, changes: [Change], quorum: Size, mode: Mode) -> List<SharedToken> {
   proved require draft.is_ready(changes) and quorum >= 2
-  claim every step in result { step.suits(draft.fits, changes) and step.places.size >= 2 }
+  claim every shared in result {
+    shared.suits(draft.fits, changes) and shared.places.size >= 2
+  }
 
   pattern = draft.pattern
   enclosed = enclosed_holes(pattern.before)
@@ -135,9 +137,9 @@ fn next_steps(draft: Draft, changes: [Change], quorum: Size, mode: Mode) -> List
 
   in_lone_bracket = if needs_name { [] } else { contexts_in_brackets(pattern) }
 
-  var steps = List<Step>()
+  var candidates = List<SharedToken>()
   for hole in 0..draft.fits[0].spans.size {
-    invariant every step in steps { step.suits(draft.fits, changes) }
+    invariant every shared in candidates { shared.suits(draft.fits, changes) }
 
     if kept.has(hole) { continue }
     (has_open_start, has_open_end) = if enclosed.has(hole) or in_lone_bracket.has(hole) {
@@ -146,26 +148,26 @@ fn next_steps(draft: Draft, changes: [Change], quorum: Size, mode: Mode) -> List
       (hole != leading and hole != behind_keyword, hole != trailing)
     }
 
-    if has_open_start { steps.append(steps_at(draft, hole, changes, _ => 0)) }
+    if has_open_start { candidates.append(tokens_at(draft, hole, changes, _ => 0)) }
     if has_open_end and not tied_to_dot.has(hole) {
-      steps.append(steps_at(draft, hole, changes, held => held.size - 1))
+      candidates.append(tokens_at(draft, hole, changes, held => held.size - 1))
     }
   }
 
   // An edit among a call's arguments may share nothing with its neighbors but the call.
   if needs_name and enclosed.is_empty() and leading is some(context) {
-    steps.append(steps_at(draft, context, changes, held => innermost_open_bracket(held)))
+    candidates.append(tokens_at(draft, context, changes, held => innermost_open_bracket(held)))
   }
 
   needed = if needs_name { quorum } else { draft.fits.size }
-  steps.retain(step => step.places.size >= needed)
-  prove every step in steps { step.suits(draft.fits, changes) }
+  candidates.retain(shared => shared.places.size >= needed)
+  prove every shared in candidates { shared.suits(draft.fits, changes) }
 
-  // A name comes first where another step could shut it out, by leaving too few changes that have
+  // A name comes first where another token could shut it out, by leaving too few changes that have
   // it, or by leading to a word outside the brackets.
   prefers_words = needs_name and (quorum < draft.fits.size or not enclosed.is_empty())
-  steps.sort_by(step => (prefers_words and not is_word(step.token), -step.places.size))
-  steps.reversed()
+  candidates.sort_by(shared => (prefers_words and not is_word(shared.token), -shared.places.size))
+  candidates.reversed()
 }
 
 // Returns the context holes that have the rest of a call, as in `old(«0»` and `«0»).old`.
@@ -180,20 +182,20 @@ fn contexts_in_brackets(pattern: Pattern) -> List<Size?> {
   holes
 }
 
-// Returns a step for each token that `pick` finds in the fillings of a hole.
-fn steps_at(
+// Returns each token that `pick` finds in the fillings of a hole.
+fn tokens_at(
   draft: Draft,
   hole: Size,
   changes: [Change],
   pick: pure fn([Text]) -> Int?,
-) -> List<Step> {
+) -> List<SharedToken> {
   proved require draft.is_ready(changes) and hole < draft.pattern.holes()
-  claim every step in result { step.suits(draft.fits, changes) }
+  claim every shared in result { shared.suits(draft.fits, changes) }
 
   var places_by_token = Map<Text, Map<Size, Size>>()
   for fit in draft.fits {
     invariant every token, places in places_by_token {
-      Step { hole, token, places }.suits(draft.fits, changes)
+      SharedToken { hole, token, places }.suits(draft.fits, changes)
     }
 
     filling = fit.filling(changes, hole)
@@ -202,23 +204,23 @@ fn steps_at(
     places_by_token.get_or_insert(filling[at], Map())[fit.change] = fit.spans[hole].start + at
   }
 
-  places_by_token.map((token, places) => Step { hole, token, places })
+  places_by_token.map((token, places) => SharedToken { hole, token, places })
 }
 
-// A bracket brings its partner along where it can. The step may leave a filling that breaks the
+// A bracket brings its partner along where it can. That may leave a filling that breaks the
 // shape rules.
-pub fn with_step(draft: Draft, step: Step, changes: [Change], mode: Mode) -> Draft {
+pub fn with_written(draft: Draft, shared: SharedToken, changes: [Change], mode: Mode) -> Draft {
   proved require draft.is_ready(changes)
-    and step.suits(draft.fits, changes)
-    and step.places.size >= 2
+    and shared.suits(draft.fits, changes)
+    and shared.places.size >= 2
   claim result.is_ready(changes) and result.is_among(draft)
 
   var alone = copy draft
-  alone.fits.retain(fit => step.places.has(fit.change))
-  proof two_places_keep_two_fits(draft.fits, alone.fits, step.places)
-  prove step.suits(alone.fits, changes)
-  write_out(edit alone, step, proof_only(changes))
-  if partner_step(alone, step, changes) is some(partner) {
+  alone.fits.retain(fit => shared.places.has(fit.change))
+  proof two_places_keep_two_fits(draft.fits, alone.fits, shared.places)
+  prove shared.suits(alone.fits, changes)
+  write_out(edit alone, shared, proof_only(changes))
+  if partner_of(alone, shared, changes) is some(partner) {
     var paired = copy alone
     write_out(edit paired, partner, proof_only(changes))
     settle(edit paired, changes, mode)
@@ -229,16 +231,16 @@ pub fn with_step(draft: Draft, step: Step, changes: [Change], mode: Mode) -> Dra
   alone
 }
 
-// Returns the step for a bracket's partner, if that's the same token in the same hole in every
+// Returns a bracket's partner, if that's the same token in the same hole in every
 // change.
-fn partner_step(draft: Draft, bracket: Step, changes: [Change]) -> Step? {
+fn partner_of(draft: Draft, bracket: SharedToken, changes: [Change]) -> SharedToken? {
   proved require draft.is_under_way(changes)
   proved require every fit in draft.fits {
     bracket.places.get(fit.change) is some(at) and at < changes[fit.change].before.size
   }
 
-  claim if result is some(step) {
-    step.suits(draft.fits, changes) and every fit in draft.fits { step.places.has(fit.change) }
+  claim if result is some(shared) {
+    shared.suits(draft.fits, changes) and every fit in draft.fits { shared.places.has(fit.change) }
   }
 
   if nesting(bracket.token) == 0 { return none }
@@ -263,21 +265,21 @@ fn partner_step(draft: Draft, bracket: Step, changes: [Change]) -> Step? {
   }
 
   [(hole, token)] = found.keys() else return none
-  Step { hole, token, places }
+  SharedToken { hole, token, places }
 }
 
-// Splits a hole in two, with the step's token between them.
-fn write_out(edit draft: Draft, step: Step, changes: ProofOnly<List<Change>>) {
-  proved require draft.is_under_way(changes) and step.suits(draft.fits, changes)
-  proved require every fit in draft.fits { step.places.has(fit.change) }
+// Splits a hole in two, with the token between them.
+fn write_out(edit draft: Draft, shared: SharedToken, changes: ProofOnly<List<Change>>) {
+  proved require draft.is_under_way(changes) and shared.suits(draft.fits, changes)
+  proved require every fit in draft.fits { shared.places.has(fit.change) }
   claim draft.is_under_way(changes) and have_same_changes(draft.fits, old draft.fits)
 
   rest = draft.fits[0].spans.size
   var replacements = Map<Size, List<Piece>>()
-  replacements[step.hole] = [:hole(step.hole), :token(step.token), :hole(rest)]
-  spec pieces = replacements[step.hole]
+  replacements[shared.hole] = [:hole(shared.hole), :token(shared.token), :hole(rest)]
+  spec pieces = replacements[shared.hole]
   prove every hole: Size {
-    replacements.get(hole) == if hole == step.hole { some(pieces) } else { none }
+    replacements.get(hole) == if hole == shared.hole { some(pieces) } else { none }
   }
 
   draft.replace_holes(replacements)
@@ -288,9 +290,9 @@ fn write_out(edit draft: Draft, step: Step, changes: ProofOnly<List<Change>>) {
     }
 
     spec was = fit
-    span = fit.spans[step.hole]
-    at = step.places[fit.change]
-    fit.spans[step.hole] = Span { start: span.start, end: at }
+    span = fit.spans[shared.hole]
+    at = shared.places[fit.change]
+    fit.spans[shared.hole] = Span { start: span.start, end: at }
     fit.spans.push(Span { start: at + 1, end: span.end })
     proof three_pieces(pieces, filling.held(fit.spans, changes[fit.change].before))
     prove fit.spells(pieces, span, changes)

@@ -61,9 +61,9 @@ pub fn partners<T>(items: [T], nesting_of: pure fn(T) -> Int) -> List<Size?> {
 
   var found = List<Size?>.filled(items.size, none), open = List<Size>()
   for at, item in items {
-    step = nesting_of(item)
-    if step > 0 { open.push(at) }
-    if step < 0 and open.pop() is some(opening) {
+    nests = nesting_of(item)
+    if nests > 0 { open.push(at) }
+    if nests < 0 and open.pop() is some(opening) {
       found[opening] = at
       found[at] = opening
     }
