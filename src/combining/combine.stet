@@ -10,8 +10,8 @@ import ../steps { Step, read_ahead }
 import ../summary {
   Placement, Summary, are_rightly_placed, is_true_to, stands_for, summarize, times_used,
 }
-import ./learn { refit, stand_ins }
-import ./plan { Plan, has_two }
+import ./learn { refit }
+import ./plan { Plan }
 import ./search { Trials }
 import ./trails { Trails, site_of }
 import ./wording { Use, uses_in, worded }
@@ -38,11 +38,8 @@ pub fn combine_changes(changes: [Change], least: Int, effort: Size) -> (Summary,
 
     // One that has a change left may yet take over another's. There may be hundreds that have none.
     unused = summary.rare_groups(1)
-    if unused.has(rare) {
-      plan.drop_all(unused.map(group => listed[group].learned))
-    } else {
-      plan.drop(listed[rare].learned)
-    }
+    going: List<Size> = if unused.has(rare) { unused } else { [rare] }
+    plan.drop(going.map(group => listed[group].learned))
   }
 }
 
@@ -83,11 +80,11 @@ fn without_rare_patterns(
     decreases kept.size
 
     freed = Set.of(going.flat_map(group => summary.changes_using(group)))
+    plan.do_without(going.map(group => listed[kept[group]].id), freed.keys())
     gone = Set.of(going.map(group => kept[group]))
     prove gone.has(kept[going[0]])
     kept.retain(at => not gone.has(at))
     remaining = kept.map(at => listed[at])
-    plan.retell(freed, Set.of(remaining.map(each => each.id)))
     summary = summary_of(plan, remaining, uses_by_change(plan))
     going = summary.rare_groups(least)
     if going.is_empty() and find_needless(summary, plan, remaining) is some(group) {
@@ -107,16 +104,18 @@ fn find_needless(summary: Summary, plan: Plan, listed: [Listed]) -> Size? {
   proved require every each in listed { each.learned < plan.learned.size }
   claim if result is some(group) { group < listed.size }
 
-  ids = Set.of(listed.map(each => each.id))
   groups = List.filled_by(listed.size, group => Size(group))
   var trials = Trials { effort: plan.effort }
   for group in groups.sorted_by(each => -listed[each].learned) {
     pattern = plan.learned[listed[group].learned]
-    others = stand_ins(pattern, plan.learned).filter(other => ids.has(other.id()))
-    is_needed = has_two(summary.changes_using(group), plan.changes, (at, change) => {
-      steps = trials.steps_without(listed[group].id, at, change, others) else return true
-      steps_of(uses_in(change, steps), change.before, listed, plan.effort) is none
-    })
+    is_needed = plan.is_needed(
+      pattern,
+      summary.changes_using(group),
+      edit trials,
+      (change, steps) => {
+        steps_of(uses_in(change, steps), change.before, listed, plan.effort) is not none
+      },
+    )
 
     if not is_needed { return group }
   }

@@ -12,6 +12,9 @@ pub type Plan {
   pub readonly effort: Size,
   pub readonly learned: List<Learned>,
   pub readonly steps: List<List<Splice>>,  // For each change. One that's left over has none.
+
+  // The ids of the patterns that no step may use, though they keep their positions in `learned`.
+  set_aside: Set<Size> = Set(),
 }
   claim @steps.size == @changes.size
 
@@ -50,7 +53,9 @@ fn Plan.new(changes: [Change], samples: Samples, effort: Size) -> Plan {
   had = learned.size
   var plan = Plan { changes, effort, learned, steps }
   plan.drop_needless()
-  if plan.learned.size < had { plan.retry_leftovers() }
+
+  // Effort that went on needless patterns mustn't keep a change from the ones that are listed.
+  if plan.learned.size < had { plan.retell(plan.changes_where(found => found.is_empty())) }
   plan
 }
 
@@ -58,54 +63,48 @@ fn in_one_step(change: Change, id: Size) -> List<Splice> {
   [Splice { id, span: Span { start: 0, end: change.before.size }, tokens: change.after }]
 }
 
-// Drops a pattern, and looks for other steps for the changes that used it.
-pub fn Plan.drop(edit self, at: Size) {
-  proved require at < @learned.size
-  claim @learned.size == old @learned.size - 1 and @changes == old @changes
-
-  dropped = @learned.remove(at)
-  @do_without(Set.of([dropped.rewrite.id()]))
-}
-
-// The same for several patterns, with one search for each change.
-pub fn Plan.drop_all(edit self, going: [Size]) {
+// Drops the patterns at these positions, and looks for other steps for the changes that used them.
+pub fn Plan.drop(edit self, going: [Size]) {
   proved require going.size > 0 and every at in going { at < @learned.size }
   claim @learned.size < old @learned.size and @changes == old @changes
+  claim if going.size == 1 { @learned.size == old @learned.size - 1 }
 
-  ids = Set.of(going.map(at => @learned[at].rewrite.id()))
-  @learned.retain(each => not ids.has(each.rewrite.id()))
-  @do_without(ids)
+  var ids = Set<Size>()
+  for at, pattern in take @learned.take() {
+    invariant @learned.size <= at - Int(going[0] < at)
+    invariant if going.size == 1 { @learned.size == at - Int(going[0] < at) }
+
+    if going.has(at) { ids.add(pattern.rewrite.id()) } else { @learned.push(pattern) }
+  }
+
+  @retell(@changes_where(steps => steps.any(step => ids.has(step.id))))
 }
 
-fn Plan.do_without(edit self, ids: Set<Size>) {
+// Stops using the patterns with these ids, once they've been listed. `users` are their changes in
+// that listing, which may have a change under another pattern than its steps here do.
+pub fn Plan.do_without(edit self, ids: [Size], users: [Size]) {
+  proved require every at in users { at < @changes.size }
   claim @changes == old @changes and @learned.size == old @learned.size
 
-  rewrites = rewrites_of(@learned)
-  for at, change in @changes {
-    if @steps[at].any(step => ids.has(step.id)) {
-      @steps[at] = steps_for(change, rewrites, @effort) else []
-    }
-  }
+  @set_aside.extend(ids)
+  @retell(users)
 }
 
-// Looks for other steps for these changes, with only the patterns that have these ids.
-pub fn Plan.retell(edit self, users: Set<Size>, ids: Set<Size>) {
+// Looks for new steps for these changes.
+fn Plan.retell(edit self, chosen: [Size]) {
+  proved require every at in chosen { at < @changes.size }
   claim @changes == old @changes and @learned.size == old @learned.size
 
-  rewrites = rewrites_of(@learned).filter(rewrite => ids.has(rewrite.id()))
-  for at, change in @changes {
-    if users.has(at) { @steps[at] = steps_for(change, rewrites, @effort) else [] }
+  rewrites = rewrites_of(@learned).filter(rewrite => not @set_aside.has(rewrite.id()))
+  for at in chosen {
+    @steps[at] = steps_for(@changes[at], rewrites, @effort) else []
   }
 }
 
-// Effort that went on needless patterns mustn't keep a change from the ones that are listed.
-fn Plan.retry_leftovers(edit self) {
-  claim @changes == old @changes
+fn Plan.changes_where(self, has_steps: pure fn([Splice]) -> Bool) -> List<Size> {
+  claim every at in result { at < @changes.size }
 
-  rewrites = rewrites_of(@learned)
-  for at, change in @changes {
-    if @steps[at].is_empty() { @steps[at] = steps_for(change, rewrites, @effort) else [] }
-  }
+  List.filled_by(@steps.size, at => Size(at)).filter(at => has_steps(@steps[at]))
 }
 
 // A change that's left over when one pattern goes no longer needs its others, so this goes round
@@ -119,41 +118,36 @@ fn Plan.drop_needless(edit self) {
 
     had = @learned.size
     for at in reverse 0..had {
-      if not @is_needed(@learned[at], edit trials) { @drop(at) }
+      id = @learned[at].rewrite.id()
+      users = @changes_where(steps => steps.any(step => step.id == id))
+      if not @is_needed(@learned[at], users, edit trials, (_, _) => true) { @drop([at]) }
     }
 
     if @learned.size == had { return }
   }
 }
 
-// Whether there are two changes that the other patterns can't make. If there's just one, it's
-// likelier to be a slip than a pattern.
-fn Plan.is_needed(self, pattern: Learned, edit trials: Trials) -> Bool {
-  others = stand_ins(pattern, @learned)
-  id = pattern.rewrite.id()
-  has_two(
-    @users(id),
-    @changes,
-    (at, change) => trials.steps_without(id, at, change, others) is none,
-  )
-}
+// Whether two of a pattern's users can't be made by the other patterns, in steps that `will_do`. If
+// there's just one, it's likelier to be a slip than a pattern.
+pub fn Plan.is_needed(
+  self,
+  pattern: Learned,
+  users: [Size],
+  edit trials: Trials,
+  will_do: fn(Change, [Splice]) -> Bool,
+) -> Bool {
+  proved require every at in users { at < @changes.size }
 
-// Whether two of the users count. It stops at the second, since each test is a search.
-pub fn has_two(users: [Size], changes: [Change], counts: fn(Size, Change) -> Bool) -> Bool {
-  proved require every at in users { at < changes.size }
-
+  others = stand_ins(pattern, @learned).filter(other => not @set_aside.has(other.id()))
   var has_one = false
   for at in users {
-    if not counts(at, changes[at]) { continue }
+    found = trials.steps_without(pattern.rewrite.id(), at, @changes[at], others)
+    if found is some(steps) and will_do(@changes[at], steps) { continue }
+
+    // It stops at the second, since each test is a search.
     if has_one { return true }
     has_one = true
   }
 
   false
-}
-
-fn Plan.users(self, id: Size) -> List<Size> {
-  claim every change in result { change < @changes.size }
-
-  List.filled_by(@steps.size, at => Size(at)).filter(at => @steps[at].any(step => step.id == id))
 }
