@@ -10,7 +10,7 @@ import ../holes { Rule, Span, enclosed_holes, leading_context, loosest, rules_of
 import ../keywords { written_keyword }
 import ../pattern { Change, Pattern, Tally }
 import ../summary { Group }
-import ../unpaired { Pairing }
+import ../unpaired { Pairing, edit_of }
 import ../widen { wider_forms }
 import ./rewrite { Calls, Rewrite }
 import ./samples { Origin, Samples }
@@ -134,56 +134,83 @@ fn candidates(changes: [Change], samples: Samples, effort: Size) -> List<Learned
   claim every each in result { each.is_from(samples) }
 
   groups = group_changes(samples.changes, effort).groups
-  var named = Map<Tally, Set<Text>>()
-  for group in groups {
-    is_shared = Set.of(group.occurrences.map(each => samples.origins[each.change].owner)).size >= 2
-    if is_shared and called_in(group, samples).keys() is [some(name)] {
-      named.get_or_insert(group.pattern.tokens().tally(), Set()).add(name)
-    }
-  }
-
+  named = named_calls(groups, samples)
   pairings = changes.map(change => Pairing.of(change))
   var found = List<Learned>()
   for id, group in groups {
     invariant every each in found { each.is_from(samples) }
 
-    stops = written_stops(group.pattern)
-    with_stops = if stops.is_empty() { none } else { widest(group, stops, samples, effort) }
-    wide = widest(group, [], samples, effort)
-      else with_stops
-      else Matcher.of(group.pattern)
-      else continue
+    (wide, narrower) = forms_of(group, samples, effort) else continue
     calls = calls_for(group, samples, named)
-    var fitted = Map<Size, List<List<Text>>>(), whole_in = Set<Size>()
-    for each in group.occurrences {
-      Origin { owner, may_be_half, .. } = samples.origins[each.change]
-      if not may_be_half { whole_in.add(owner) }
-      if changes.get(owner) == samples.changes[each.change] { fitted[owner] = each.fillings }
-    }
-
-    owners = Set.of(group.occurrences.map(each => samples.origins[each.change].owner))
-    shown_with = owners.keys().filter_map(owner => pairings.get(owner))
     found.push(Learned {
       shown: group.pattern,
       rewrite: Rewrite(id, wide.pattern, calls),
-      with_stops: if with_stops is some(form) and form.pattern != wide.pattern {
-        Rewrite(id, form.pattern, calls)
-      } else {
-        none
-      },
+      with_stops: if narrower is some(form) { Rewrite(id, form, calls) } else { none },
       wide,
       samples: group.occurrences.map(each => each.change),
-      may_be_half: whole_in.size < 2,
-      pairing: shown_with.sorted_by(pairing => Int(pairing)).get(1) else :open_at_edit,
-      fitted,
+      may_be_half: owners_of(group, samples, origin => not origin.may_be_half).size < 2,
+      pairing: second_best(owners_of(group, samples, _ => true), pairings),
+      fitted: fitted_changes(group, samples, changes),
     })
   }
 
   found.sorted_by(each => each.complexity())
 }
 
+// The group's changes are positions among the samples.
+spec fn is_of_samples(group: Group, samples: Samples) -> Bool {
+  every each in group.occurrences { each.change < samples.changes.size }
+}
+
+// Returns the changes that a group's samples were cut from, for the samples that count.
+fn owners_of(group: Group, samples: Samples, counts: pure fn(Origin) -> Bool) -> Set<Size> {
+  proved require is_of_samples(group, samples)
+
+  origins = group.occurrences.map(each => samples.origins[each.change])
+  Set.of(origins.filter(origin => counts(origin)).map(origin => origin.owner))
+}
+
+// Returns how well the brackets pair in the best two of these changes.
+fn second_best(owners: Set<Size>, pairings: [Pairing]) -> Pairing {
+  shown_with = owners.keys().filter_map(owner => pairings.get(owner))
+  shown_with.sorted_by(pairing => Int(pairing)).get(1) else :open_at_edit
+}
+
+fn fitted_changes(
+  group: Group,
+  samples: Samples,
+  changes: [Change],
+) -> Map<Size, List<List<Text>>> {
+  proved require is_of_samples(group, samples)
+
+  var fitted = Map<Size, List<List<Text>>>()
+  for each in group.occurrences {
+    owner = samples.origins[each.change].owner
+    if changes.get(owner) == samples.changes[each.change] { fitted[owner] = each.fillings }
+  }
+
+  fitted
+}
+
+// Returns the widest form that fits all of a group's samples. If it leaves off a token that a hole
+// stops at, this also returns the widest that doesn't.
+fn forms_of(group: Group, samples: Samples, effort: Size) -> (Matcher, Pattern?)? {
+  proved require is_of_samples(group, samples)
+
+  stops = written_stops(group.pattern)
+  with_stops = if stops.is_empty() { none } else { widest(group, stops, samples, effort) }
+  wide = try (widest(group, [], samples, effort) else with_stops else Matcher.of(group.pattern))
+  narrower: Pattern? = if with_stops is some(form) and form.pattern != wide.pattern {
+    form.pattern
+  } else {
+    none
+  }
+
+  (wide, narrower)
+}
+
 fn widest(group: Group, stops: [Size], samples: Samples, effort: Size) -> Matcher? {
-  proved require every each in group.occurrences { each.change < samples.changes.size }
+  proved require is_of_samples(group, samples)
   proved require every at in stops { at < group.pattern.before.size }
 
   for form in take wider_forms(group.pattern, stops) {
@@ -217,20 +244,35 @@ fn moves_any_distance(pattern: Pattern) -> Bool {
 }
 
 fn called_in(group: Group, samples: Samples) -> Set<Text?> {
-  proved require every each in group.occurrences { each.change < samples.changes.size }
+  proved require is_of_samples(group, samples)
 
   Set.of(group.occurrences.map(each => call_name(samples.changes[each.change])))
 }
 
-// `named` has the calls that have a pattern of their own, for each edit. The call rule keeps that
-// pattern to its call, and keeps the pattern for the other calls away from it.
+// Returns the calls that have a pattern of their own, for each edit.
+fn named_calls(groups: [Group], samples: Samples) -> Map<Tally, Set<Text>> {
+  proved require every group in groups { is_of_samples(group, samples) }
+
+  var named = Map<Tally, Set<Text>>()
+  for group in groups {
+    is_shared = owners_of(group, samples, _ => true).size >= 2
+    if is_shared and called_in(group, samples).keys() is [some(name)] {
+      named.get_or_insert(edit_of(group.pattern), Set()).add(name)
+    }
+  }
+
+  named
+}
+
+// The call rule keeps a pattern that's in `named` to its call, and keeps the pattern for the other
+// calls away from it.
 fn calls_for(group: Group, samples: Samples, named: Map<Tally, Set<Text>>) -> Calls {
-  proved require every each in group.occurrences { each.change < samples.changes.size }
+  proved require is_of_samples(group, samples)
 
   called = called_in(group, samples)
   if called.keys() is [some(name)] { return :only(name) }
 
-  taken = named.get(group.pattern.tokens().tally()) else return :all_but(Set())
+  taken = named.get(edit_of(group.pattern)) else return :all_but(Set())
   :all_but(Set.of(taken.keys().filter(name => not called.has(name))))
 }
 
