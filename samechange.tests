@@ -1,10 +1,5 @@
-fn changes_of(pairs: [(Str, Str)]) -> List<Change> {
-  pairs.map(((before, after)) => change_of(before, after))
-}
-
-fn members(summary: Summary) -> List<List<Size>> {
-  summary.groups.map(group => group.occurrences.map(each => each.change))
-}
+import ./src/helpers { members }
+import ./tests/outcome { changes_of, patterns }
 
 expect condense([]).groups.is_empty()
 
@@ -91,10 +86,6 @@ test "changes that make a substitution twice are a group of their own" {
   expect members(summary) == [[1, 2, 4], [0, 3]]
 }
 
-fn patterns(pairs: [(Str, Str)]) -> List<Text> {
-  condense(changes_of(pairs)).groups.map(group => group.pattern.text())
-}
-
 test "a pattern has holes only for the parts that vary" {
   expect patterns([("import a.b;", "import c.b;"), ("import a.b;", "import c.b;")])
     == ["import a.b; → import c.b;"]
@@ -129,7 +120,7 @@ test "operands that are all of one other form get a pattern that shows it" {
 }
 
 test "a call that goes on past its change keeps its bracket unpaired" {
-  pairs = [("old(a)", "new(a)"), ("old(b,", "new(b,"), ("old(c)", "new(c)")]
+  pairs: List<(Text, Text)> = [("old(a)", "new(a)"), ("old(b,", "new(b,"), ("old(c)", "new(c)")]
   expect patterns(pairs) == ["old(«0» → new(«0»"]
 
   // Such a change can't vouch for a lone other one, which may lack what its own last line adds.

@@ -1,12 +1,8 @@
 import random
 import ./drawn { Token, alphabet, any_pattern, texts, up_to }
-import ./helpers { change }
+import ./helpers { change, members }
 import ./model
 import ./tokens { nesting, partners }
-
-fn members(summary: Summary) -> List<List<Size>> {
-  summary.groups.map(group => group.occurrences.map(each => each.change))
-}
 
 fn tokens_in(changes: [Change], positions: [Size]) -> Int {
   positions.sum(at => changes[at].before.size + changes[at].after.size)

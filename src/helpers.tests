@@ -1,6 +1,7 @@
-// Short ways to write changes and patterns in tests. Spaces separate tokens, and $0 to $9 are
-// holes.
+// Short ways to write changes and patterns in tests, and to read a summary. Spaces separate tokens,
+// and $0 to $9 are holes.
 import ./pattern { Change, Pattern, Piece }
+import ./summary { Summary }
 
 pub fn words(text: Str) -> List<Text> { text.words().map(word => "{word}") }
 
@@ -18,4 +19,9 @@ fn piece(word: Str) -> Piece {
   } else {
     :token(word)
   }
+}
+
+// Returns the changes under each pattern, in the order that the patterns were picked.
+pub fn members(summary: Summary) -> List<List<Size>> {
+  summary.groups.map(group => group.occurrences.map(each => each.change))
 }

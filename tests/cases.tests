@@ -1,10 +1,7 @@
 // Small reviews with their whole answers, one for each of several rules.
 import samechange { Change, Source, condense }
-import ./outcome { Told, changes_of, tokens_of, told }
-
-fn first_pattern(pairs: [(Text, Text)], combining: Bool) -> Text {
-  condense(changes_of(pairs), combining: combining).groups[0].pattern.text()
-}
+import ../src/helpers { members }
+import ./outcome { Told, changes_of, patterns, tokens_of, told }
 
 test "the keyword rule applies to a sign, at the price of the other statements" {
   lines: List<Text> = ["if a == 1:", "if b.c == 2:", "x = d == 3", "return h == 6"]
@@ -13,7 +10,7 @@ test "the keyword rule applies to a sign, at the price of the other statements" 
   combining = each(false, true)
   expect told(pairs[..3], unchanged, combining)
     == Told { groups: [[0, 1]], leftovers: [2], missed: ["1: if g =="] }
-  expect first_pattern(pairs[..3], combining) == "if «0» == «1» → if «0» === «1»"
+  expect patterns(pairs[..3], combining) == ["if «0» == «1» → if «0» === «1»"]
   expect told(pairs, unchanged, combining)
     == Told { groups: [[0, 1, 2, 3]], missed: ["0: ==", "1: =="] }
 }
@@ -49,7 +46,7 @@ test "a word that most changes share comes ahead of their keyword" {
   combining = each(false, true)
   expect told(pairs, ["except D, e:", "except F, q:"], combining)
     == Told { groups: [[0, 1]], leftovers: [2], missed: ["0: , e:"] }
-  expect first_pattern(pairs, combining) == "«0», e: → «0» as e:"
+  expect patterns(pairs, combining) == ["«0», e: → «0» as e:"]
 }
 
 // Drops blanks, and keeps a quoted string as one token.
@@ -71,7 +68,7 @@ test "a bracket in a string is no bracket to a lexer that knows strings" {
 
   unchanged = ["append(p, ')')", "append(p, q, r)", "log('append(p, q)')"].map(lexed)
   summary = condense(changes, unchanged, combining: each(false, true))
-  expect summary.groups.map(group => group.occurrences.map(each => each.change)) == [[0, 1, 2]]
+  expect members(summary) == [[0, 1, 2]]
   expect summary.missed.map(miss => miss.source) == [Source.unchanged(0)]
 }
 
@@ -85,7 +82,7 @@ test "lines that end in a carriage return are combined" {
   expect told(pairs, ["w = self\r\n"], combining: true)
     == Told { groups: [[], [2]], combined: [(0, 2), (1, 2)], missed: ["0: self", "change 2: self"] }
 
-  expect first_pattern(pairs, combining: true) == "«0» old(«1»)\r\n«2» → «0» new(«1»)\r\n«2»"
+  expect patterns(pairs, combining: true)[0] == "«0» old(«1»)\r\n«2» → «0» new(«1»)\r\n«2»"
   expect told(pairs, ["w = self\r\n"], combining: false)
     == Told { groups: [], leftovers: [0, 1, 2] }
 }

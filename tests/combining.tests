@@ -1,10 +1,6 @@
 // Examples of changes that are told in steps, and of slips that aren't.
 import samechange { Step, condense }
-import ./outcome { Told, changes_of, told }
-
-fn patterns(pairs: [(Text, Text)]) -> List<Text> {
-  condense(changes_of(pairs), combining: true).groups.map(group => group.pattern.text()).sorted()
-}
+import ./outcome { Told, changes_of, patterns, told, told_combining }
 
 // Puts two changes that rename `self` ahead of these.
 fn with_rename(pairs: [(Text, Text)]) -> List<(Text, Text)> {
@@ -22,13 +18,13 @@ test "two substitutions meet in a change, but an extra edit or a broken operand 
     ("t = len(self.a + b);", "t = this.a + b.size();"),
   ])
 
-  expect told(pairs)
+  expect told_combining(pairs)
     == Told { groups: [[0, 1], [2, 3]], combined: [(4, 2), (5, 3)], leftovers: [6, 7] }
   expect told(pairs, combining: false) == Told { groups: [[0, 1], [2, 3]], leftovers: [4, 5, 6, 7] }
 }
 
 test "an argument that's added twice, or to the wrong call, is left over" {
-  expect told([
+  expect told_combining([
     ("f(a)", "f(a, ctx)"),
     ("x = f(b, c)", "x = f(b, c, ctx)"),
     ("return f(d)", "return f(d, ctx)"),
@@ -39,7 +35,7 @@ test "an argument that's added twice, or to the wrong call, is left over" {
 }
 
 test "a step's operand is judged in the whole change" {
-  expect told(with_rename([
+  expect told_combining(with_rename([
     ("a.size()", "len(a)"),
     ("b[0].size()", "len(b[0])"),
     ("self.q.size()", "this.len(q)"),
@@ -54,8 +50,8 @@ test "a pattern writes out only what its steps share too" {
     ("f(self.e, self.g)", "f(this.e, this.g)"),
   ]
 
-  expect patterns(pairs[..2]) == ["«0» = self.«1» → «0» = this.«1»"]
-  expect patterns(pairs) == ["«0»self.«1» → «0»this.«1»"]
+  expect patterns(pairs[..2], combining: true) == ["«0» = self.«1» → «0» = this.«1»"]
+  expect patterns(pairs, combining: true) == ["«0»self.«1» → «0»this.«1»"]
 
   summary = condense(changes_of(pairs), combining: true)
   expect summary.changes_using(0) == [0, 1, 2]
@@ -72,7 +68,7 @@ test "a change that runs out of effort is left over, and the groups stay" {
 }
 
 test "a word that one step brought in isn't replaced by the next, or missed for it" {
-  expect told([
+  expect told_combining([
     ("f(red)", "f(green)"),
     ("x = red", "x = green"),
     ("g(green)", "g(blue)"),
@@ -91,7 +87,7 @@ test "one rename gives one pattern, and each place that it missed is listed once
     ("k(old, old, old)", "k(new, old, new)"),
   ]
 
-  expect told(pairs, ["x = old + old"]) == Told {
+  expect told_combining(pairs, ["x = old + old"]) == Told {
     groups: [[0, 1]],
     combined: [(2, 2), (3, 2), (4, 2)],
     missed: ["0: old", "0: old", "change 4: old"],
@@ -107,14 +103,14 @@ test "a swap is missed where it wasn't made, though another pattern edited insid
   ])
 
   groups: List<List<Size>> = [[0, 1, 5], [2, 3]]
-  expect told(pairs, ["eq(5,\n"])
+  expect told_combining(pairs, ["eq(5,\n"])
     == Told { groups, combined: [(4, 2)], missed: ["0: eq(5,\n…", "change 5: eq(3, this.d)"] }
   expect told(pairs, ["eq(5,\n"], combining: false)
     == Told { groups, leftovers: [4], missed: ["0: eq(5,\n…"] }
 }
 
 test "two patterns may edit one call, and it's missed for the one that didn't" {
-  expect told([
+  expect told_combining([
     ("get(a)", "get(a, ctx)"),
     ("x = get(b)", "x = get(b, ctx)"),
     ("get(c, ctx)", "await get(c, ctx)"),
@@ -136,19 +132,21 @@ test "a pattern that names nothing is missed at the names that its steps were se
     ("h(self)", "h(this, ctx)"),
   ])
 
-  expect told(pairs, ["h(c)", "k(d)"]).missed == ["0: (c)"]
+  expect told_combining(pairs, ["h(c)", "k(d)"]).missed == ["0: (c)"]
 }
 
 test "a line shows a pattern, but it takes lines of two changes" {
   first: (Text, Text) = ("a = self.b\nc = len(d)\nf(self)\n", "a = this.b\nc = d.size()\nf(this)\n")
   second: (Text, Text) = ("g(len(e))\nstop()\nreturn self", "g(e.size())\nstop()\nreturn this")
-  expect told([first, second]) == Told { groups: [[], []], combined: [(0, 3), (1, 2)] }
-  expect told([first]) == Told { groups: [], leftovers: [0] }
+  expect told_combining([first, second]) == Told { groups: [[], []], combined: [(0, 3), (1, 2)] }
+  expect told_combining([first]) == Told { groups: [], leftovers: [0] }
 }
 
 test "a pattern that only leftovers show isn't listed" {
-  expect told([("self.a\nb = 1\n", "this.a\nb = 2\n"), ("self.c\nd = 3\n", "this.c\nd = 4\n")])
-    == Told { groups: [], leftovers: [0, 1] }
+  expect told_combining([
+    ("self.a\nb = 1\n", "this.a\nb = 2\n"),
+    ("self.c\nd = 3\n", "this.c\nd = 4\n"),
+  ]) == Told { groups: [], leftovers: [0, 1] }
 }
 
 test "a step may add or delete a line" {
@@ -157,12 +155,12 @@ test "a step may add or delete a line" {
     ("f(self)\ndebug()\ng()\ndebug()\n", "f(this)\ng()\n"),
   ]
 
-  expect told(each(pairs, pairs.map(((before, after)) => (after, before))))
+  expect told_combining(each(pairs, pairs.map(((before, after)) => (after, before))))
     == Told { groups: [[], []], combined: [(0, 2), (1, 3)] }
 }
 
 test "an edit that spans lines is still one pattern" {
-  expect told(with_rename([
+  expect told_combining(with_rename([
     ("len(\nf(a))", "size(f(a)\n)"),
     ("len(\nb)", "size(b\n)"),
     ("x = 1\nlen(\nself)", "x = 1\nsize(this\n)"),
@@ -174,7 +172,8 @@ test "a line that adds an argument shows the call that began on an earlier one" 
     ("self.n = 0\n{call},\n  1)\n", "this.n = 0\n{call},\n  1, ctx)\n")
   })
 
-  expect told(pairs) == Told { groups: [[], []], combined: [(0, 2), (1, 2)], leftovers: [2] }
+  expect told_combining(pairs)
+    == Told { groups: [[], []], combined: [(0, 2), (1, 2)], leftovers: [2] }
 }
 
 test "a pattern is found though no change makes it just once, but not from one change" {
@@ -182,12 +181,12 @@ test "a pattern is found though no change makes it just once, but not from one c
     ("g(old, old)", "g(new, new)"),
     ("h(old) + old * old", "h(new) + new * new"),
   ]
-  expect told(pairs) == Told { groups: [[]], combined: [(0, 2), (1, 3)] }
-  expect told(pairs[1..]) == Told { groups: [], leftovers: [0] }
+  expect told_combining(pairs) == Told { groups: [[]], combined: [(0, 2), (1, 3)] }
+  expect told_combining(pairs[1..]) == Told { groups: [], leftovers: [0] }
 }
 
 test "a call's new name and its new argument stay one pattern" {
-  expect told([
+  expect told_combining([
     ("old(a)", "new(a, ctx)"),
     ("x = old(b)", "x = new(b, ctx)"),
     ("return old(c)", "return new(c, ctx)"),
@@ -196,7 +195,7 @@ test "a call's new name and its new argument stay one pattern" {
 }
 
 test "an edit to the wrong call doesn't become a pattern by standing beside right ones" {
-  expect told([
+  expect told_combining([
     ("f(a)", "f(a, ctx)"),
     ("x = f(b)", "x = f(b, ctx)"),
     ("f(i) + pay(j)", "f(i, ctx) + pay(j, ctx)"),
@@ -206,11 +205,11 @@ test "an edit to the wrong call doesn't become a pattern by standing beside righ
 
 test "the braces around a block may be added in two steps" {
   pairs = ["a", "b"].map(name => ("if {name}\n  {name}++\n", "if {name} \{\n  {name}++\n}\n"))
-  expect told(pairs) == Told { groups: [[], []], combined: [(0, 2), (1, 2)] }
+  expect told_combining(pairs) == Told { groups: [[], []], combined: [(0, 2), (1, 2)] }
 }
 
 test "an argument that's dropped twice from one call is left over" {
-  expect told([
+  expect told_combining([
     ("f(a, ctx)", "f(a)"),
     ("x = f(b, ctx)", "x = f(b)"),
     ("f(c, ctx, ctx)", "f(c)"),
@@ -219,7 +218,7 @@ test "an argument that's dropped twice from one call is left over" {
 }
 
 test "a new name and a new argument stay one pattern though they're on different lines" {
-  expect told([
+  expect told_combining([
     ("old(a,\n  b)\n", "new(a,\n  b, ctx)\n"),
     ("x = old(\n  c,\n  d)\n", "x = new(\n  c,\n  d, ctx)\n"),
     ("old(e)\n", "new(e)\n"),
@@ -244,7 +243,7 @@ test "the example in README.md" {
 }
 
 test "a slip that only a mixture's pattern fits doesn't keep that pattern listed" {
-  expect told(with_rename([
+  expect told_combining(with_rename([
     ("k(a)", "k(a, ctx)"),
     ("y = k(b)", "y = k(b, ctx)"),
     ("k(self.a)", "k(this.a, ctx)"),
@@ -256,9 +255,13 @@ test "a slip that only a mixture's pattern fits doesn't keep that pattern listed
 test "stray swaps don't take the name off the ones that were meant" {
   names = ["eq", "eq", "eq", "pay", "send"]
   pairs = List.filled_by(5, at => ("{names[at]}({at}, v{at})", "{names[at]}(v{at}, {at})"))
-  expect told(pairs) == Told { groups: [[0, 1, 2], [3, 4]] }
+  expect told_combining(pairs) == Told { groups: [[0, 1, 2], [3, 4]] }
 }
 
 test "a line that's added twice in a row is left over" {
-  expect told([("a\n", "a\nend\n"), ("b\n", "b\nend\n"), ("c\n", "c\nend\nend\n")]).leftovers == [2]
+  expect told_combining([
+    ("a\n", "a\nend\n"),
+    ("b\n", "b\nend\n"),
+    ("c\n", "c\nend\nend\n"),
+  ]).leftovers == [2]
 }

@@ -2,13 +2,7 @@
 import random
 import samechange { Source, condense, tokenize }
 import ../src/drawn { one_of }
-import ./outcome { Blanks, changes_of, described, few_of, groups, missed_sources, tokens_of }
-
-fn missed(pairs: [(Text, Text)], lines: [Text]) -> List<Text> {
-  changes = changes_of(pairs)
-  unchanged = lines.map(line => tokenize(line))
-  condense(changes, unchanged).missed.map(miss => described(miss, changes, unchanged))
-}
+import ./outcome { Blanks, changes_of, few_of, groups, missed, missed_sources, tokens_of }
 
 test "a forgotten call that goes on to the next line is missed" {
   end = each("", "\n")

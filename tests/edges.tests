@@ -2,7 +2,7 @@
 import random
 import samechange { condense }
 import ../src/drawn { one_of }
-import ./outcome { Blanks, Told, changes_of, few_of, tokens_of, told }
+import ./outcome { Blanks, Told, changes_of, few_of, tokens_of, told, told_combining }
 
 const swaps: List<(Text, Text)> = [
   ("eq(1, a)", "eq(a, 1)"),
@@ -97,7 +97,7 @@ test "a swap of half an argument doesn't pass as a step" {
     ("eq(m, self.t)", "eq(this.t, m)"),
     ("eq(z, self.u)", "eq(this, z.u)"),
   ]
-  expect told(swaps + longer_swaps + renames + mixtures)
+  expect told_combining(swaps + longer_swaps + renames + mixtures)
     == Told { groups: [[0, 1, 2, 3, 4], [5, 6]], combined: [(7, 2)], leftovers: [8] }
 }
 
@@ -109,7 +109,7 @@ test "a step keeps the rule for a comma that's only in its pattern as it's liste
     ("f(self,\n g, h + 2)", "f(this,\n g, str(h) + 2)"),
   ]
 
-  expect told(renames + pairs)
+  expect told_combining(renames + pairs)
     == Told { groups: [[0, 1], [2, 3]], combined: [(4, 2)], leftovers: [5] }
 }
 
@@ -120,7 +120,7 @@ test "a step in brackets may stop at the token that its pattern's changes stop a
   ]
   gap = each(" ", "\n")
   mixture = pair("g(n{gap}for i, j in(self))", "g(n{gap}for j, i in(this))")
-  expect told(renames + each(loops, comprehensions) + [mixture])
+  expect told_combining(renames + each(loops, comprehensions) + [mixture])
     == Told { groups: [[0, 1], [2, 3]], combined: [(4, 2)] }
 }
 
@@ -130,7 +130,7 @@ test "a step of whole arguments needn't have the token that changes outside brac
     ("c, d = g", "d, c = g"),
     ("h(self, i)", "h(i, this)"),
   ]
-  expect told(renames + pairs) == Told { groups: [[0, 1], [2, 3]], combined: [(4, 2)] }
+  expect told_combining(renames + pairs) == Told { groups: [[0, 1], [2, 3]], combined: [(4, 2)] }
 }
 
 // A is the argument ahead of the comma, and B is the one behind it. A slip leaves behind what's at

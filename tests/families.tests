@@ -17,9 +17,9 @@ pub data Families { generated: List<Family>, seed: u32 } where generated.size <=
 // A least number of changes that some families reach, and others don't.
 pub type Least = Int where 3 <= it <= 7
 
-pub fn changes_of(families: Families) -> List<Change> {
-  var rng = random.new(families.seed)
-  all = families.generated + [full_family(edit rng), full_family(edit rng)]
+pub fn Families.changes(self) -> List<Change> {
+  var rng = random.new(@seed)
+  all = @generated + [full_family(edit rng), full_family(edit rng)]
   all.flat_map(family => family.fillings.map(((first, second)) => Change {
     before: written(family.before, first, second),
     after: written(family.after, first, second),

@@ -4,7 +4,7 @@ import random
 import samechange { Change, Group, Source, condense }
 import ../src/drawn { Token, one_of, texts, up_to }
 import ../src/model { is_word, keyword, spelled, way_of, written_out }
-import ./outcome { Blanks, Told, changes_of, few_of, tokens_of, told }
+import ./outcome { Blanks, Told, changes_of, few_of, tokens_of, told, told_combining }
 
 fn shows(word: Str, pairs: [(Text, Text)], combining: Bool) -> Bool {
   condense(changes_of(pairs), combining: combining).groups[0].pattern.before.has(:token(word))
@@ -196,12 +196,12 @@ test "a step needs its pattern's keyword too" {
     ("except F as r:\n  self.i, j = y", "except F as r:\n  this.i as j = y"),
   ]
 
-  expect told(with_keywords(["except ", "except "]) + others)
+  expect told_combining(with_keywords(["except ", "except "]) + others)
     == Told { groups: [[0, 1], [2, 3]], combined: [(4, 2)], leftovers: [5] }
 }
 
 test "a pattern with no keyword doesn't replace one that has it" {
   lines: List<Text> = ["if a == 1", "if b == 2", "if c == 3", "d == 4", "e == 5"]
-  expect told(lines.map(line => (line, line.replace("==", "==="))))
+  expect told_combining(lines.map(line => (line, line.replace("==", "==="))))
     == Told { groups: [[0, 1, 2], [3, 4]] }
 }

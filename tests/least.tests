@@ -1,6 +1,6 @@
 // Examples of asking for a least number of changes for a pattern.
 import samechange { condense, tokenize }
-import ./outcome { Told, changes_of, told }
+import ./outcome { Told, changes_of, told, told_combining }
 
 const lines: List<Text> = ["y = self", "k = len(q)"]
 
@@ -52,21 +52,22 @@ test "a step counts toward its pattern, but only with combining" {
   pairs = five_and([("m = len(self.p)", "m = this.p.size()")])
   expect told(pairs, lines, combining: false, least: 3)
     == Told { groups: [[0, 1, 2]], leftovers: [3, 4, 5], missed: ["0: self"] }
-  expect told(pairs, lines, least: 3)
+  expect told_combining(pairs, lines, least: 3)
     == Told { groups: [[0, 1, 2], [3, 4]], combined: [(5, 2)], missed: ["1: len(q)", "0: self"] }
 }
 
 test "a change counts once, however many steps of a pattern it has" {
   pairs = five[..2] + [("g(self, self)", "g(this, this)")]
-  expect told(pairs, lines, least: 3)
+  expect told_combining(pairs, lines, least: 3)
     == Told { groups: [[0, 1]], combined: [(2, 2)], missed: ["0: self"] }
-  expect told(pairs, lines, least: 4) == Told { groups: [], leftovers: [0, 1, 2] }
+  expect told_combining(pairs, lines, least: 4) == Told { groups: [], leftovers: [0, 1, 2] }
 }
 
 test "a change that a rare pattern leaves over no longer counts for its other pattern" {
   pairs = five_and([("m = len(self.p)", "m = this.p.size()")])
-  expect told(pairs, lines, least: 4) == Told { groups: [], leftovers: [0, 1, 2, 3, 4, 5] }
-  expect told(pairs + [five[0]], lines, least: 4)
+  expect told_combining(pairs, lines, least: 4)
+    == Told { groups: [], leftovers: [0, 1, 2, 3, 4, 5] }
+  expect told_combining(pairs + [five[0]], lines, least: 4)
     == Told { groups: [[0, 1, 2, 6]], leftovers: [3, 4, 5], missed: ["0: self"] }
 }
 
@@ -109,9 +110,10 @@ const renames_and_arguments: List<(Text, Text)> = [
 test "a right change under a rare slip's pattern is told in steps of those that remain" {
   pairs = renames_and_arguments
     + ["pay", "send", "k"].map(name => ("{name}(self.{name}1)", "{name}(this.{name}1, ctx)"))
-  expect told(pairs) == Told { groups: [[0, 1, 2], [3, 4, 5], [6, 7, 8]] }
-  expect told(pairs, least: 4) == Told { groups: [], leftovers: List.filled_by(9, at => at) }
-  expect told(pairs + [pairs[0], pairs[3]], least: 4)
+  expect told_combining(pairs) == Told { groups: [[0, 1, 2], [3, 4, 5], [6, 7, 8]] }
+  expect told_combining(pairs, least: 4)
+    == Told { groups: [], leftovers: List.filled_by(9, at => at) }
+  expect told_combining(pairs + [pairs[0], pairs[3]], least: 4)
     == Told { groups: [[0, 1, 2, 9], [3, 4, 5, 10]], combined: [(8, 2)], leftovers: [6, 7] }
 }
 
@@ -120,20 +122,20 @@ test "a swap is still missed in a change whose rename is too rare" {
     + [("eq(3, self.d)", "eq(3, this.d)")]
     + ["a", "b", "c", "d"].map(name => { ("eq({name}1, {name}2)", "eq({name}2, {name}1)") })
 
-  expect told(pairs, least: 4)
+  expect told_combining(pairs, least: 4)
     == Told { groups: [[3, 4, 5, 6]], leftovers: [0, 1, 2], missed: ["change 2: eq(3, this.d)"] }
 }
 
 test "a swap that was made isn't missed when its change is left over, or told anew" {
   swaps = ["a", "b", "c", "d"].map(name => ("eq({name}1, {name}2)", "eq({name}2, {name}1)"))
-  expect told(five[3..] + [("eq(3, len(e))", "eq(e.size(), 3)")] + swaps, least: 4)
+  expect told_combining(five[3..] + [("eq(3, len(e))", "eq(e.size(), 3)")] + swaps, least: 4)
     == Told { groups: [[3, 4, 5, 6]], leftovers: [0, 1, 2] }
 
   mixtures = ["pay", "send", "eq"].map(name => {
     ("{name}(self.{name}1, {name}2)", "{name}({name}2, this.{name}1)")
   })
 
-  expect told(mixtures + swaps + five[..3] + [five[0]], least: 4)
+  expect told_combining(mixtures + swaps + five[..3] + [five[0]], least: 4)
     == Told { groups: [[3, 4, 5, 6], [7, 8, 9, 10]], combined: [(2, 2)], leftovers: [0, 1] }
 }
 
@@ -142,7 +144,7 @@ test "a pattern is still missed where only a change that's now left over had it 
   renames =
     ["a", "b", "c", "d", "e"].map(name => ("{name} = self.{name}1", "{name} = this.{name}1"))
   arguments = ["p", "q", "r", "s", "t"].map(name => ("{name}({name}1)", "{name}({name}1, ctx)"))
-  summary = told(mixed + renames + arguments, ["y = self", "m(z)", "w(z)"], least: 5)
+  summary = told_combining(mixed + renames + arguments, ["y = self", "m(z)", "w(z)"], least: 5)
   expect summary.leftovers == [0, 1, 2, 3]
   expect summary.missed.sorted() == ["0: self", "1: (z)"]
 }
@@ -154,8 +156,8 @@ test "a mixture goes once the changes that needed it are left over" {
 
   right = ["d", "e", "g"].map(name => ("k(self.{name})", "k(this.{name}, ctx)"))
   pairs = renames_and_arguments + slips + right
-  expect told(pairs).groups.has([8, 9, 10])
-  expect told(pairs, least: 3) == Told {
+  expect told_combining(pairs).groups.has([8, 9, 10])
+  expect told_combining(pairs, least: 3) == Told {
     groups: [[0, 1, 2], [3, 4, 5]],
     combined: [(8, 2), (9, 2), (10, 2)],
     leftovers: [6, 7],

@@ -1,6 +1,6 @@
 // The examples that README.md and NOTES.md give for the limits.
 import samechange { Source }
-import ./outcome { groups, missed_sources, told }
+import ./outcome { groups, missed_sources, told, told_combining }
 
 test "the argument rule doesn't reach an argument that's written out" {
   expect groups([
@@ -62,7 +62,7 @@ test "a pattern has at most three repeated holes" {
 
 test "two changes that each add a lone quote show that pattern" {
   edited = [`echo "$a"`, `rm "$b";`, `cat "$d`, `wc "$z`]
-  expect told(edited.map(after => (after.replace(`"`, ""), "{after}"))).groups == [[2, 3]]
+  expect told_combining(edited.map(after => (after.replace(`"`, ""), "{after}"))).groups == [[2, 3]]
 }
 
 test "half an edit hides if a call's lines are separate changes" {

@@ -2,7 +2,7 @@
 import random
 import samechange { Change, condense, tokenize }
 import ../src/drawn { one_of }
-import ./outcome { Told, told }
+import ./outcome { Told, told, told_combining }
 
 const moves: List<(Text, Text)> = [("a,b,c", "b,c,a"), ("d,e,f", "e,f,d"), ("j,k,l", "k,l,j")]
 const swaps: List<(Text, Text)> = [("g,h,i", "h,g,i"), ("m,n,o", "n,m,o")]
@@ -25,7 +25,7 @@ test "a column that stops short isn't two steps of three" {
 }
 
 test "a swap inside another is still two steps" {
-  expect told([
+  expect told_combining([
     ("eq(1, a)", "eq(a, 1)"),
     ("eq(n, d)", "eq(d, n)"),
     ("eq(eq(p, q), r)", "eq(r, eq(q, p))"),
@@ -61,7 +61,7 @@ test "a move is one step however far it goes, whatever shorter moves are shown" 
   slips = 1 + rng.below(2)
   tables = [1, 1, rows].map(count => List.filled(count, right)) + List.filled(slips, [short])
   pairs = List.filled_by(tables.size, at => table_of(line, gap, width, tables[at], "t{at}_"))
-  expect told(pairs) is Told { groups, combined, leftovers, .. }
+  expect told_combining(pairs) is Told { groups, combined, leftovers, .. }
     and groups == [[0, 1], [3, 4]].first_items(slips).map(members => members.map(at => Size(at)))
     and combined == [(2, rows)]
     and leftovers == List.filled(2 - slips, Size(3))
@@ -91,7 +91,7 @@ test "no step swaps a cell that another has swapped" (seed: u32) {
 test "another edit to the column doesn't let its move pass as swaps" {
   shown: List<(Text, Text)> = [("self", "this"), ("(self)", "(this)")]
   (before, after) = each(("self,p,q", "p,q,this"), ("self.r,p,q", "p,q,this.r"))
-  expect told(swaps + shown + [("{before}", "{after}")]).leftovers == [4]
+  expect told_combining(swaps + shown + [("{before}", "{after}")]).leftovers == [4]
 }
 
 test "a column that's the same in every row doesn't go any distance" {

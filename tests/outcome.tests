@@ -1,7 +1,9 @@
-// Short ways to give `condense` some changes, and to read where it put them.
+// Short ways to give `condense` some changes, and to read where it put them. Like `condense`,
+// they don't combine unless a name or an argument says so.
 import random
 import samechange { Change, Miss, Source, condense, tokenize }
 import ../src/drawn { one_of }
+import ../src/helpers { members }
 
 pub type Blanks = kept | dropped
 
@@ -18,9 +20,16 @@ pub fn changes_of(pairs: [(Text, Text)], blanks: Blanks = :kept) -> List<Change>
 
 // Returns the changes in each group, sorted. The others are leftovers.
 pub fn groups(pairs: [(Text, Text)], blanks: Blanks = :kept) -> List<List<Size>> {
-  summary = condense(changes_of(pairs, blanks))
-  summary.groups.map(group => group.occurrences.map(each => each.change)).sorted()
+  members(condense(changes_of(pairs, blanks))).sorted()
 }
+
+// Returns the patterns' texts, in the order that they were picked.
+pub fn patterns(pairs: [(Text, Text)], combining: Bool = false) -> List<Text> {
+  condense(changes_of(pairs), combining: combining).groups.map(group => group.pattern.text())
+}
+
+// Returns each missed place, as `described` does.
+pub fn missed(pairs: [(Text, Text)], lines: [Text]) -> List<Text> { told(pairs, lines).missed }
 
 // Returns the lines and changes that have a missed place, once each.
 pub fn missed_sources(pairs: [(Text, Text)], lines: [Text], blanks: Blanks) -> List<Source> {
@@ -30,7 +39,7 @@ pub fn missed_sources(pairs: [(Text, Text)], lines: [Text], blanks: Blanks) -> L
 
 // Returns the text of a missed place, after the number of its line or its change. One that's cut
 // short ends in "…".
-pub fn described(miss: Miss, changes: [Change], unchanged: [List<Text>]) -> Text {
+fn described(miss: Miss, changes: [Change], unchanged: [List<Text>]) -> Text {
   text = match miss.source {
     :unchanged(at) => "{at}: {unchanged[at][miss.start..miss.end].join("")}"
     :change(at) => "change {at}: {changes[at].after[miss.start..miss.end].join("")}"
@@ -50,7 +59,7 @@ pub data Told {
 pub fn told(
   pairs: [(Text, Text)],
   lines: [Text] = [],
-  combining: Bool = true,
+  combining: Bool = false,
   least: Int = 2,
 ) -> Told {
   changes = changes_of(pairs)
@@ -61,11 +70,15 @@ pub fn told(
   }
 
   Told {
-    groups: summary.groups.map(group => group.occurrences.map(each => each.change)).sorted(),
+    groups: members(summary).sorted(),
     combined: summary.combined.map(each => (each.change, each.steps.size)),
     leftovers: summary.leftovers,
     missed: summary.missed.map(miss => described(miss, changes, unchanged)),
   }
+}
+
+pub fn told_combining(pairs: [(Text, Text)], lines: [Text] = [], least: Int = 2) -> Told {
+  told(pairs, lines, combining: true, least: least)
 }
 
 // Changes that are drawn from only a few forms often share tokens by chance. A pattern writes those

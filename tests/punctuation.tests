@@ -3,7 +3,7 @@ import random
 import samechange { Change, condense, tokenize }
 import ../src/drawn { one_of }
 import ../src/model { gained, written_out }
-import ./outcome { Told, told }
+import ./outcome { Told, told_combining }
 
 test "both quotes stay one pattern, so a lone one is left over and a forgotten place is missed" {
   pairs: List<(Text, Text)> = [
@@ -14,12 +14,12 @@ test "both quotes stay one pattern, so a lone one is left over and a forgotten p
     (`cat $d`, `cat "$d`),
   ]
 
-  expect told(pairs, [`ls $g`, `ls "$h"`])
+  expect told_combining(pairs, [`ls $g`, `ls "$h"`])
     == Told { groups: [[0, 1, 2]], combined: [(3, 2)], leftovers: [4], missed: ["0: $"] }
 }
 
 test "signs that are always added together stay one pattern" {
-  expect told([
+  expect told_combining([
     ("f(a, b)", "f(&a, &b)"),
     ("x = f(c, d)", "x = f(&c, &d)"),
     ("return f(e, g)", "return f(&e, &g)"),
@@ -29,13 +29,16 @@ test "signs that are always added together stay one pattern" {
 
 test "a sign that two changes add just once may be added any number of times" {
   twice = each("f(&c) + f(&d)", "f(&c, &d)")
-  expect told([("f(a)", "f(&a)"), ("x = f(b)", "x = f(&b)"), (twice.replace("&", ""), twice)])
-    == Told { groups: [[0, 1]], combined: [(2, 2)] }
+  expect told_combining([
+    ("f(a)", "f(&a)"),
+    ("x = f(b)", "x = f(&b)"),
+    (twice.replace("&", ""), twice),
+  ]) == Told { groups: [[0, 1]], combined: [(2, 2)] }
 }
 
 test "changes that add a sign several times don't outvote those that add it once" {
   edited = [each("f(&a)", "h(&a)"), "g(&b)", "f(&c) + f(&d)", "f(&e) - f(&i) * f(&j)"]
-  expect told(edited.map(after => (after.replace("&", ""), "{after}")))
+  expect told_combining(edited.map(after => (after.replace("&", ""), "{after}")))
     == Told { groups: [[0, 1]], combined: [(2, 2), (3, 3)] }
 }
 
@@ -57,7 +60,7 @@ test "punctuation that's added at both ends is one edit, and half of it is a sli
     (lines[at].replace("@", name), lines[at].replace("@", edited))
   })
 
-  expect told(pairs, ["wc $f", "wc {quote}$g{quote}"]) == Told {
+  expect told_combining(pairs, ["wc $f", "wc {quote}$g{quote}"]) == Told {
     groups: [List.filled_by(once.size, at => Size(at))],
     combined: List.filled_by(times.size, at => (Size(once.size + at), times[at])),
     leftovers: [slip],

@@ -2,10 +2,10 @@
 import samechange { Change, Group, condense }
 import ../src/drawn { Token, texts }
 import ../src/model { call_name, fits, is_allowed, is_word, most_called, way_of }
-import ./families { Families, Least, changes_of }
+import ./families { Families, Least }
 
 test "each change is listed once, and each group stands for its changes" (families: Families) {
-  changes = changes_of(families)
+  changes = families.changes()
   summary = condense(changes)
   listed =
     summary.leftovers + summary.groups.flat_map(group => group.occurrences.map(each => each.change))
@@ -27,7 +27,7 @@ test "a leftover fits none of the patterns, unless the call rule keeps it out" (
   families: Families,
   least: Least,
 ) {
-  changes = changes_of(families)
+  changes = families.changes()
   summary = condense(changes, least_changes: each(2, least))
   for leftover in summary.leftovers.map(at => changes[at]) {
     expect summary.groups.all(group => {
@@ -46,7 +46,7 @@ fn is_kept_out(leftover: Change, group: Group, changes: [Change]) -> Bool {
 
 // Each change is also passed as unchanged code, as if a copy of it had been forgotten.
 test "a forgotten change is missed, if its pattern deletes a word" (families: Families) {
-  changes = changes_of(families)
+  changes = families.changes()
   summary = condense(changes, changes.map(change => change.before))
   for number, group in summary.groups {
     deletes_word = ["a", "b", "c"].any(word => {
@@ -66,7 +66,7 @@ test "a missed place has its pattern's words and brackets, in order" (
   families: Families,
   line: List<Token>,
 ) {
-  changes = changes_of(families)
+  changes = families.changes()
   summary = condense(changes, [texts(line)])
   for miss in summary.missed {
     tokens = match miss.source {

@@ -6,13 +6,13 @@ import ../src/model {
   call_name, fits, gained, has_whole_arguments, has_whole_operands, is_word, may_hold, spelled,
   way_of, written_out,
 }
-import ./families { Families, Least, changes_of }
+import ./families { Families, Least }
 import ./thinned { expect_least_to_hold }
 
 // Adds changes that are two of the others, on one line or on two.
 fn with_mixtures(families: Families) -> List<Change> {
   var rng = random.new(families.seed)
-  changes = changes_of(families)
+  changes = families.changes()
   changes + List.filled_by(4, _ => {
     (first, second) = (one_of(changes, edit rng), one_of(changes, edit rng))
     between: List<Text> = [one_of([";", "\n"], edit rng)]

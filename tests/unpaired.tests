@@ -3,6 +3,7 @@
 import random
 import samechange { Change, Source, Summary, condense }
 import ../src/drawn { one_of }
+import ../src/helpers { members }
 import ../src/model { has_whole_pairs }
 import ./families { Families }
 import ./outcome { Blanks, Told, changes_of, few_of, tokens_of, told }
@@ -127,16 +128,12 @@ test "unpaired brackets cost no forgotten call its report, and one lets nothing 
   }
 }
 
-fn members(summary: Summary) -> List<Set<Size>> {
-  summary.groups.map(group => Set.of(group.occurrences.map(each => each.change)))
-}
-
 test "changes in a bracket that's left open don't split or reorder any others" (drawn: Families) {
-  paired = families.changes_of(drawn)
+  paired = drawn.changes()
     .filter(change => has_whole_pairs(change.before) and has_whole_pairs(change.after))
   open = paired.map(change => Change { before: ["("] + change.before, after: ["("] + change.after })
   now = members(condense(paired + open))
-  for number, was in members(condense(paired)) { expect now[number].has_all(was) }
+  for number, was in members(condense(paired)) { expect was.all(at => now[number].has(at)) }
 }
 
 test "the first line of a long call joins a pattern whose edit has no bracket" {
