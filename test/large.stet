@@ -1,8 +1,7 @@
 // Condenses large and awkward inputs, checks each answer, and prints how long it took.
 import random
-import samechange { Change, Summary, change_of, condense, tokenize }
-
-data WrongAnswer { input: Text }
+import samechange { Change, Summary, change_of, tokenize }
+import ./timed { Options, run }
 
 fn main() {
   refactoring(600)
@@ -22,13 +21,6 @@ fn main() {
   stray_calls(60_000)
   long_receivers()
   long_call_cut_short()
-}
-
-fn run(input: Str, changes: [Change], unchanged: [List<Text>], is_right: fn(Summary) -> Bool) {
-  start = Clock.monotonic()
-  summary = condense(changes, unchanged)
-  Console.print("{input}: {Clock.monotonic() - start}")
-  if not is_right(summary) { fail WrongAnswer { input } }
 }
 
 fn sizes(summary: Summary) -> List<Size> { summary.groups.map(group => group.occurrences.size) }
@@ -54,7 +46,7 @@ fn refactoring(count: Size) {
     unchanged.push(tokenize("{name}({expression(edit rng)}, {expression(edit rng)});"))
   }
 
-  run("{count} changes", changes, unchanged, summary => {
+  run("{count} changes", changes, Options { unchanged }, summary => {
     sizes(summary) == [count * 90 / 100, count * 8 / 100]
       and summary.groups[0].pattern.text() == "«0»same(«1», «2»); → «0»that(«2»).is(«1»);"
       and summary.leftovers.all(at => at % 100 < 2)
@@ -83,7 +75,7 @@ fn shuffles() {
     changes.push(change_of(before, words.join(" ")))
   }
 
-  run("600 shuffles", changes, [], _ => true)
+  run("600 shuffles", changes, Options {}, _ => true)
 }
 
 fn one_offs_with_repeats() {
@@ -92,7 +84,7 @@ fn one_offs_with_repeats() {
     changes.push(change_of(expression(edit rng), expression(edit rng)))
   }
 
-  run("6,000 random rewrites", changes, [], _ => true)
+  run("6,000 random rewrites", changes, Options {}, _ => true)
 }
 
 fn whole_files() {
@@ -102,14 +94,19 @@ fn whole_files() {
     changes.push(change_of(text, text.replace("old", "new")))
   }
 
-  run("2 changes of 5,000 lines", changes, [], summary => sizes(summary) == [2])
+  run("2 changes of 5,000 lines", changes, Options {}, summary => sizes(summary) == [2])
 }
 
 fn one_word_many_times() {
   words = "a ".repeat(20_000)
   changes =
     ["x", "y"].map(name => change_of("{name} {words}old {words}", "{name} {words}new {words}"))
-  run("a word 40,000 times", changes, [tokenize(words)], summary => sizes(summary) == [2])
+  run(
+    "a word 40,000 times",
+    changes,
+    Options { unchanged: [tokenize(words)] },
+    summary => sizes(summary) == [2],
+  )
 }
 
 fn deep_brackets() {
@@ -118,7 +115,7 @@ fn deep_brackets() {
     change_of("g({nest})", "g({nest}, db)")
   })
 
-  run("brackets 10,000 deep", changes, [], summary => sizes(summary) == [2])
+  run("brackets 10,000 deep", changes, Options {}, summary => sizes(summary) == [2])
 }
 
 fn long_unchanged_stretch() {
@@ -130,14 +127,24 @@ fn long_unchanged_stretch() {
   ]
 
   stretch = tokenize("n = n + 1; m = n + 1;\n".repeat(10_000) + "var z;\n".repeat(10_000))
-  run("a stretch of 20,000 lines", changes, [stretch], summary => summary.missed.size == 10_000)
+  run(
+    "a stretch of 20,000 lines",
+    changes,
+    Options { unchanged: [stretch] },
+    summary => summary.missed.size == 10_000,
+  )
 }
 
 fn embedded_image() {
   changes = [change_of("a = a + 1", "a += 1"), change_of("b.c = b.c + 2", "b.c += 2")]
   line =
     tokenize("logo = '{"iVBORw0KGgoAAAANSUhEUgAAABAAAA+AQCAYAAAAf8/9h".repeat(70_000)}'; n = n + 1")
-  run("a line with a 3 MB image", changes, [line], summary => summary.missed.size == 1)
+  run(
+    "a line with a 3 MB image",
+    changes,
+    Options { unchanged: [line] },
+    summary => summary.missed.size == 1,
+  )
 }
 
 // Of each 100 changes, one has a botched operand and one a botched comma. One has a third argument,
@@ -153,7 +160,7 @@ fn slips(count: Size) {
     else => change_of("x{n} = self.v{n}.size();", "x{n} = len(self.v{n});")
   })
 
-  run("{count} changes with slips", changes, [], summary => {
+  run("{count} changes with slips", changes, Options {}, summary => {
     sizes(summary).sorted() == [1, 1, 1, 16, 30, 50].map(share => Size(count * share / 100))
       and summary.leftovers.all(at => at % 100 == 0)
       and summary.missed.is_empty()
@@ -173,7 +180,7 @@ fn half_swaps(count: Size) {
     change_of("eq(a{n}, b{n}{rest})", "eq(b{n}, a{n}{rest})")
   })
 
-  run("{count} swaps with slips", changes, [], summary => {
+  run("{count} swaps with slips", changes, Options {}, summary => {
     sizes(summary) == [98, 1, 1].map(share => Size(count * share / 100))
   })
 }
@@ -184,7 +191,7 @@ fn long_operands() {
     change_of("n = {operand}.size();", "n = len({operand});")
   })
 
-  run("operands of 10,000 names", changes, [changes[0].before], summary => {
+  run("operands of 10,000 names", changes, Options { unchanged: [changes[0].before] }, summary => {
     sizes(summary) == [2] and summary.missed.size == 1
   })
 }
@@ -195,7 +202,7 @@ fn many_arguments() {
     change_of("f({name}, {rest})", "g({rest}, {name})")
   })
 
-  run("calls of 10,000 arguments", changes, [changes[0].before], summary => {
+  run("calls of 10,000 arguments", changes, Options { unchanged: [changes[0].before] }, summary => {
     sizes(summary) == [2] and summary.missed.size == 1
   })
 }
@@ -207,7 +214,7 @@ fn whole_files_awaited() {
     changes.push(change_of(text, text.replace("get", "await get")))
   }
 
-  run("2 changes of 5,000 awaits", changes, [], summary => {
+  run("2 changes of 5,000 awaits", changes, Options {}, summary => {
     sizes(summary) == [2] and summary.missed.is_empty()
   })
 }
@@ -220,7 +227,7 @@ fn stray_calls(count: Size) {
   })
 
   unchanged = List.filled_by(count, n => tokenize("y{n} = {"await ".repeat(n % 2)}q.get(f(v{n}),"))
-  run("{count} awaits with strays", changes, unchanged, summary => {
+  run("{count} awaits with strays", changes, Options { unchanged }, summary => {
     sizes(summary) == [count * 99 / 100, count / 100]
       and summary.missed.count(miss => miss.group == 0 and miss.is_cut_short) == count / 2
   })
@@ -232,7 +239,7 @@ fn long_receivers() {
     change_of("n = {call};", "n = await {call};")
   })
 
-  run("receivers of 10,000 names", changes, [changes[0].before], summary => {
+  run("receivers of 10,000 names", changes, Options { unchanged: [changes[0].before] }, summary => {
     sizes(summary) == [2] and summary.missed.size == 1
   })
 }
@@ -240,7 +247,7 @@ fn long_receivers() {
 fn long_call_cut_short() {
   changes = [change_of("f(a)", "f(a, ctx)"), change_of("x = f(b)", "x = f(b, ctx)")]
   stretch = tokenize("f(" + "f(k, ctx), g(n),\n".repeat(20_000))
-  run("a call cut short after 20,000 lines", changes, [stretch], summary => {
+  run("a call cut short after 20,000 lines", changes, Options { unchanged: [stretch] }, summary => {
     summary.missed.map(miss => miss.is_cut_short) == [true]
   })
 }

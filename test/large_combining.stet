@@ -1,9 +1,9 @@
 // Combines large and awkward inputs, checks each answer, and prints how long it took.
 import random
-import samechange { Change, Miss, Summary, change_of, condense }
+import samechange { Change, Miss, change_of }
+import ./timed { Options, TooSlow, run }
 
-data WrongAnswer { input: Text }
-data TooSlow { input: Text }
+const combined = Options { combining: true }
 
 fn main() {
   hunks()
@@ -14,16 +14,6 @@ fn main() {
   many_arguments()
   whole_files_of_swaps()
   quotes()
-}
-
-// Returns how long it took.
-fn run(input: Str, changes: [Change], is_right: fn(Summary) -> Bool) -> ignorable Duration {
-  start = Clock.monotonic()
-  summary = condense(changes, combining: true)
-  time = Clock.monotonic() - start
-  Console.print("{input}: {time}")
-  if not is_right(summary) { fail WrongAnswer { input } }
-  time
 }
 
 fn joined(lines: [(Text, Text)]) -> Change {
@@ -40,7 +30,7 @@ fn hunks() {
   })
 
   input = "200 changes of 100 lines"
-  time = run(input, lines.chunks(100).map(joined), summary => {
+  time = run(input, lines.chunks(100).map(joined), combined, summary => {
     summary.groups.size == 2
       and summary.leftovers == [1]
       and summary.combined.map(each => each.steps.size) == [Size(124)] + List.filled(198, Size(125))
@@ -72,9 +62,12 @@ fn five_substitutions(lines_each: Size) {
     ("x{n} = {before};", "x{if n % 200 == 99 { n - 1 } else { n }} = {after};")
   })
 
-  run("30,000 lines, {lines_each} to a change", lines.chunks(lines_each).map(joined), summary => {
-    summary.groups.size == 5 and summary.leftovers.size == 150
-  })
+  run(
+    "30,000 lines, {lines_each} to a change",
+    lines.chunks(lines_each).map(joined),
+    combined,
+    summary => { summary.groups.size == 5 and summary.leftovers.size == 150 },
+  )
 }
 
 // The last file has a broken operand on its last line.
@@ -89,7 +82,7 @@ fn whole_files_in_steps() {
     }
   })
 
-  run("3 changes of 5,000 lines", lines.chunks(5_000).map(joined), summary => {
+  run("3 changes of 5,000 lines", lines.chunks(5_000).map(joined), combined, summary => {
     summary.groups.size == 2 and summary.combined.size == 2 and summary.leftovers == [2]
   })
 }
@@ -103,7 +96,7 @@ fn nested_steps() {
     )
   })
 
-  run("steps 10,000 deep", changes, summary => {
+  run("steps 10,000 deep", changes, combined, summary => {
     summary.combined.map(each => each.steps.size) == [20] and summary.leftovers == [3]
   })
 }
@@ -114,7 +107,7 @@ fn many_arguments() {
     change_of("f({name}, {rest})", "g({rest}, {name})")
   })
 
-  run("calls of 10,000 arguments", changes, summary => {
+  run("calls of 10,000 arguments", changes, combined, summary => {
     summary.groups.map(group => group.occurrences.size) == [2]
   })
 }
@@ -126,7 +119,7 @@ fn whole_files_of_swaps() {
     ("eq(a{n}, b{n} + {n}{rest})", "eq(b{n} + {n}, a{n}{rest})")
   })
 
-  run("3 changes of 1,000 swaps", lines.chunks(1_000).map(joined), summary => {
+  run("3 changes of 1,000 swaps", lines.chunks(1_000).map(joined), combined, summary => {
     summary.groups.size == 1 and summary.combined.size == 2 and summary.leftovers == [2]
   })
 }
@@ -138,7 +131,7 @@ fn quotes() {
     change_of(after.replace(`"`, ""), after)
   })
 
-  run("30,000 lines of quoting", changes, summary => {
+  run("30,000 lines of quoting", changes, combined, summary => {
     summary.groups.size == 1 and summary.combined.size == 15_000 and summary.leftovers == [0]
   })
 }

@@ -1,25 +1,15 @@
 // Combines changes that make thousands of small edits, checks each answer, and prints how long it
 // took.
 import random
-import samechange { Change, Summary, change_of, condense }
+import samechange { Change, change_of }
+import ./timed { Options, TooSlow, run }
 
-data WrongAnswer { input: Text }
-data TooSlow { input: Text }
+const combined = Options { combining: true }
 
 fn main() {
   for each in Edit.all { grows_with_its_line(each) }
   spaces_taken_out()
   rewrapped_prose()
-}
-
-// Returns how long it took.
-fn run(input: Str, changes: [Change], is_right: fn(Summary) -> Bool) -> Duration {
-  start = Clock.monotonic()
-  summary = condense(changes, combining: true)
-  time = Clock.monotonic() - start
-  Console.print("{input}: {time}")
-  if not is_right(summary) { fail WrongAnswer { input } }
-  time
 }
 
 // A # is the row's number.
@@ -30,7 +20,12 @@ fn line_of(row: Str, gap: Str, rows: Size) -> Text {
 fn spaces_taken_out() {
   input = "4,000 rows of JSON without their spaces"
   line = line_of(`{"id": #, "name": "user#", "ok": true}`, ", ", 4_000)
-  time = run(input, [change_of(line, line.replace(" ", ""))], summary => summary.leftovers == [0])
+  time = run(
+    input,
+    [change_of(line, line.replace(" ", ""))],
+    combined,
+    summary => summary.leftovers == [0],
+  )
   if time >= 10s { fail TooSlow { input } }
 }
 
@@ -43,7 +38,7 @@ fn rewrapped_prose() {
   }
 
   input = "444 paragraphs rewrapped"
-  time = run(input, changes, summary => summary.leftovers.is_empty())
+  time = run(input, changes, combined, summary => summary.leftovers.is_empty())
   if time >= 30s { fail TooSlow { input } }
 }
 
@@ -79,7 +74,7 @@ fn grows_with_its_line(chosen: Edit) {
 
     times = [500, 4_000].map(rows => {
       long = change_of(line_of(chosen.before, ";", rows), line_of(chosen.after, ";", rows))
-      run("{input}, {rows} rows", [long] + copy shown, summary => {
+      run("{input}, {rows} rows", [long] + copy shown, combined, summary => {
         summary.combined.size == shown.size / 2 and summary.leftovers.size == 1 - shown.size / 2
       })
     })

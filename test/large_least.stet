@@ -1,8 +1,7 @@
 // Asks for a least number of changes on large inputs, checks each answer, and prints how long it
 // took.
-import samechange { Change, Summary, change_of, condense }
-
-data WrongAnswer { input: Text }
+import samechange { Change, change_of }
+import ./timed { Options, run }
 
 fn main() {
   for combining in [false, true] {
@@ -13,20 +12,13 @@ fn main() {
   chain()
 }
 
-fn run(input: Str, changes: [Change], combining: Bool, least: Int, is_right: fn(Summary) -> Bool) {
-  start = Clock.monotonic()
-  summary = condense(changes, combining: combining, least_changes: least)
-  Console.print("{input}{if combining { ", combining" } else { "" }}: {Clock.monotonic() - start}")
-  if not is_right(summary) { fail WrongAnswer { input } }
-}
-
 // Four of the changes also turn a 1 into a 2.
 fn rare_slips(combining: Bool) {
   changes = List.filled_by(60_000, n => {
     change_of("x{n} = len(v{n}) - 1", "x{n} = v{n}.size() - {if n % 15_000 == 7 { 2 } else { 1 }}")
   })
 
-  run("60,000 changes with four slips", changes, combining, 5, summary => {
+  run("60,000 changes with four slips", changes, Options { combining, least: 5 }, summary => {
     summary.groups.size == 1 and summary.leftovers == [7, 15_007, 30_007, 45_007]
   })
 }
@@ -38,7 +30,7 @@ fn many_rare_patterns(combining: Bool) {
     for at in 0..2 + n % 2 { changes.push(change_of("old{n}(v{at})", "new{n}(v{at})")) }
   }
 
-  run("2,000 renames", changes, combining, 3, summary => {
+  run("2,000 renames", changes, Options { combining, least: 3 }, summary => {
     summary.groups.size == 1_000 and summary.leftovers.size == 2_000
   })
 }
@@ -53,5 +45,10 @@ fn chain() {
   }
 
   changes[2] = changes[3]  // The first loses the change that it shares with the second.
-  run("500 renames in a chain", changes, true, 4, summary => summary.leftovers.size == changes.size)
+  run(
+    "500 renames in a chain",
+    changes,
+    Options { combining: true, least: 4 },
+    summary => summary.leftovers.size == changes.size,
+  )
 }
