@@ -66,11 +66,29 @@ test "a missed place has its pattern's words and brackets, in order" (
   families: Families,
   line: List<Token>,
 ) {
-  changes = families.changes()
-  summary = condense(changes, [texts(line)])
+  expect_misses_in_order(families.changes(), [texts(line)])
+}
+
+// Drawn patterns seldom have a word ahead of a pair of brackets, so these changes are put in a call
+// that's renamed and gets an argument. Each is also forgotten, and broken at every token.
+test "a place that's cut short has them as far as the last word" (families: Families) {
+  changes = families.changes().map(change => Change {
+    before: ["old", "("] + change.before + [")"],
+    after: ["new", "("] + change.after + [",", "ctx", ")"],
+  })
+
+  lines = changes.flat_map(change => {
+    List.filled_by(change.before.size, size => copy change.before[..size])
+  })
+
+  expect_misses_in_order(changes, lines)
+}
+
+fn expect_misses_in_order(changes: [Change], lines: [List<Text>]) {
+  summary = condense(changes, lines)
   for miss in summary.missed {
     tokens = match miss.source {
-      :unchanged(_) => texts(line)
+      :unchanged(at) => lines[at]
       :change(at) => changes[at].after
     }
 
