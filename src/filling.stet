@@ -44,11 +44,6 @@ pub proof fn filled_join(a: [Piece], b: [Piece], fillings: [List<Text>]) {
   if b.size > 0 { filled_join(a, b[..b.size - 1], fillings) }
 }
 
-pub proof fn filled_step(side: [Piece], at: Int, fillings: [List<Text>]) {
-  require 0 <= at < side.size
-  claim filled(side[..at + 1], fillings) == filled(side[..at], fillings) + given(side[at], fillings)
-}
-
 pub proof fn filled_cut(side: [Piece], at: Int, fillings: [List<Text>]) {
   require 0 <= at <= side.size
   claim filled(side, fillings) == filled(side[..at], fillings) + filled(side[at..], fillings)
