@@ -88,21 +88,20 @@ pub fn Matcher.fit(self, change: Change, edit budget: Budget) -> List<Span>? {
       and every at, each in choices { each.can_resume(@pattern, change, spans[..at]) }
     decreases budget.left
 
-    agrees = @advance(
-      edit before,
-      @pattern.before,
-      change.before,
-      spans,
-      change.before,
-      edit budget,
-    ) and @advance(edit after, @pattern.after, change.after, spans, change.before, edit budget)
+    // This is the search's inner loop, so each turn's work is added up and spent once.
+    var work = 0
+    agrees = @advance(edit before, @pattern.before, change.before, spans, change.before, edit work)
+      and @advance(edit after, @pattern.after, change.after, spans, change.before, edit work)
 
     if agrees and before.piece < @pattern.before.size {
-      ends = @ends_for(spans.size, before, after, change, edit budget)
+      ends = @ends_for(spans.size, before, after, change, edit work)
       choices.push(Choice { hole: spans.size, before, after, ends })
     } else if agrees and before.token == change.before.size and after.token == change.after.size {
       whole = Fit { change: 0, spans: copy spans }
-      if are_allowed(whole.stops(@edges, @pattern, change)) { return spans }
+      if are_allowed(whole.stops(@edges, @pattern, change)) {
+        budget.spend(work)
+        return spans
+      }
     }
 
     while choices.last() is some(choice) and choice.ends.is_empty() {
@@ -112,7 +111,10 @@ pub fn Matcher.fit(self, change: Change, edit budget: Budget) -> List<Span>? {
       _ = choices.pop()
     }
 
-    if choices.is_empty() { return none }
+    if choices.is_empty() {
+      budget.spend(work)
+      return none
+    }
 
     // The longest filling is tried first, since the context usually runs right up to the edit.
     edit choice = choices[choices.size - 1]
@@ -124,7 +126,7 @@ pub fn Matcher.fit(self, change: Change, edit budget: Budget) -> List<Span>? {
     after = choice.after
     proof other_spans_are_ignored(@pattern.before[..before.piece], ahead, spans, change.before)
     proof other_spans_are_ignored(@pattern.after[..after.piece], ahead, spans, change.before)
-    budget.spend(1)
+    budget.spend(work + 1)
   }
 
   none
@@ -139,17 +141,19 @@ fn Matcher.advance(
   tokens: [Text],
   spans: [Span],
   source: [Text],
-  edit budget: Budget,
+  edit work: Int,
 ) -> Bool {
   proved require holes_in(pieces) <= @rules.size and every span in spans { span.is_in(source) }
-  proved require cursor.has_matched(pieces, tokens, spans, source)
-  claim budget.left <= old budget.left
+  proved require cursor.has_matched(pieces, tokens, spans, source) and work <= 1 << 60
+  claim old work <= work <= old work + pieces.size + tokens.size
   claim cursor.has_matched(pieces, tokens, spans, source)
   claim if result and cursor.piece < pieces.size {
     pieces[cursor.piece] is :hole(hole) and hole >= spans.size
   }
 
   while cursor.piece < pieces.size {
+    invariant old work <= work <= old work + cursor.piece + cursor.token
+
     rest = tokens[cursor.token..]
     size = match pieces[cursor.piece] {
       :token(token) => if rest.first() == token { 1 } else { return false }
@@ -157,14 +161,14 @@ fn Matcher.advance(
         if not @rules[hole].may_start(pieces, cursor.piece, tokens, cursor.token) { return false }
         filling = (spans.get(hole) else return true).of(source)
         agreed = common_prefix(filling, rest)
-        budget.spend(agreed)
+        work += agreed
         if agreed < filling.size { return false }
         agreed
       }
     }
 
     cursor = Cursor { piece: cursor.piece + 1, token: cursor.token + size }
-    budget.spend(1)
+    work += 1
   }
 
   true
@@ -177,11 +181,11 @@ fn Matcher.ends_for(
   before: Cursor,
   after: Cursor,
   change: Change,
-  edit budget: Budget,
+  edit work: Int,
 ) -> List<Size> {
-  proved require hole < @rules.size and after.piece < @pattern.after.size
+  proved require hole < @rules.size and after.piece < @pattern.after.size and work <= 1 << 60
   proved require before.token <= change.before.size and after.token <= change.after.size
-  claim budget.left <= old budget.left
+  claim old work <= work <= old work + change.before.size
     and every end in result { before.token <= end <= change.before.size }
 
   // If both sides have come to this hole, it can only hold what they agree on.
@@ -191,7 +195,7 @@ fn Matcher.ends_for(
     change.before.size
   }
 
-  budget.spend(limit - before.token)
+  work += limit - before.token
   tokens = change.before[..limit]
   var ends = List<Size>(), next = @rules[hole].first_end(tokens, before.token)
   while next is some(end) {

@@ -87,7 +87,6 @@ internal fn fill_side(pieces: [Piece], fillings: [List<Text>]) -> List<Text> {
 // the holes are numbered in order, since there are no more of them than pieces on the before side.
 internal fn Pattern.new_hole(self, nth: Size) -> Size {
   proved require nth <= @before.size
-  claim result == @before.size + nth
 
   @before.size + nth
 }

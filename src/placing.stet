@@ -12,7 +12,7 @@ import ./summary {
 // A change leaves the pool when it's placed, so the first pattern to take it keeps it.
 pub type Placing {
   pub readonly pool: Pool,
-  pub readonly patterns: List<Pattern>,
+  pub readonly patterns: [Pattern],
   pub readonly placements: List<Placement?>,
 }
   claim are_rightly_placed(@pool.changes, @patterns, @placements)
@@ -22,12 +22,12 @@ pub spec fn Placing.is_for(self, changes: [Change], patterns: [Pattern]) -> Bool
   @pool.changes == changes and @patterns == patterns
 }
 
-pub fn Placing.new(changes: [Change], take patterns: List<Pattern>, effort: Size) -> Placing {
+pub fn Placing.new(changes: [Change], patterns: [Pattern], effort: Size) -> Placing {
   proved require every pattern in patterns {
     is_numbered(pattern.before) and carries_every_hole(pattern)
   }
 
-  claim result.is_for(changes, old patterns)
+  claim result.is_for(changes, patterns)
 
   var pool = Pool(changes)
   pool.allow(effort)
@@ -94,10 +94,11 @@ pub fn place_if_they_fit(
       and group.occurrences.size >= (old summary.groups)[number].occurrences.size
   }
 
-  var placing = Placing(changes, summary.groups.map(group => group.pattern), effort)
+  patterns = summary.groups.map(group => group.pattern)
+  var placing = Placing(changes, patterns, effort)
   placing.keep_only(leftovers)
   for number, group in summary.groups {
-    invariant placing.is_for(changes, summary.groups.map(each => each.pattern))
+    invariant placing.is_for(changes, patterns)
 
     var draft = placing.fitting(number)
     keep_call_rule(edit draft, group.occurrences.map(each => each.change), changes)

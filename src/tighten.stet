@@ -231,8 +231,7 @@ pub fn with_written(draft: Draft, shared: SharedToken, changes: [Change], mode: 
   alone
 }
 
-// Returns a bracket's partner, if that's the same token in the same hole in every
-// change.
+// Returns a bracket's partner, if that's the same token in the same hole in every change.
 fn partner_of(draft: Draft, bracket: SharedToken, changes: [Change]) -> SharedToken? {
   proved require draft.is_under_way(changes)
   proved require every fit in draft.fits {
