@@ -3,6 +3,19 @@ import ./tests/outcome { changes_of, patterns }
 
 expect condense([]).groups.is_empty()
 
+test "the first example in README.md" {
+  changes = [
+    change_of("n = items.size();", "n = len(items);"),
+    change_of("if (rows[0].size() > 1) stop();", "if (len(rows[0]) > 1) stop();"),
+    change_of("last = names.size() - 1;", "last = len(names) - 2;"),
+  ]
+
+  summary = condense(changes, unchanged: [tokenize("x = 0;"), tokenize("return queue.size();")])
+  expect summary.groups.map(group => group.pattern.text()) == ["«0»«1».size()«2» → «0»len(«1»)«2»"]
+  expect members(summary) == [[0, 1]] and summary.leftovers == [2]
+  expect summary.missed.map(miss => "{miss.source}") == ["unchanged(1)"]
+}
+
 test "a pattern needs two occurrences" {
   expect condense(changes_of([("old(a)", "new(a)")])).leftovers == [0]
   expect members(condense(changes_of([("old(a)", "new(a)"), ("old(b)", "new(b)")]))) == [[0, 1]]

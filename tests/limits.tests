@@ -1,6 +1,6 @@
 // The examples that README.md and NOTES.md give for the limits.
 import samechange { Source }
-import ./outcome { groups, missed_sources, told, told_combining }
+import ./outcome { groups, missed, missed_sources, told, told_combining }
 
 test "the argument rule doesn't reach an argument that's written out" {
   expect groups([
@@ -95,4 +95,29 @@ test "the argument rule only knows commas with holes right beside them" {
   })
 
   expect groups(pairs) == [[0, 1, 2]]
+}
+
+test "a name that's moved can go into a hole" {
+  expect groups([("a.next()", "next(a)"), ("b.next()", "next(b)"), ("s.close()", "close(s)")])
+    == [[0, 1, 2]]
+}
+
+test "nothing knows how operators bind" {
+  expect groups([("try!(f(x))", "f(x)?"), ("try!(g(y))", "g(y)?"), ("try!(a + b)", "a + b?")])
+    == [[0, 1, 2]]
+}
+
+test "a pattern with no word has few forgotten places reported" {
+  pairs: List<(Text, Text)> = [(`"./a"`, `"./a.js"`), (`"./b"`, `"./b.js"`)]
+  expect missed_sources(pairs, [`"./c"`, `"./a"`], :kept) == [Source.unchanged(1)]
+}
+
+test "what isn't ASCII is joined to the word beside it" {
+  pairs: List<(Text, Text)> = [("a colour", "a color"), ("colour b", "color b")]
+  expect missed(pairs, ["“colour”", "the colour"]) == ["1: colour"]
+}
+
+test "a comma in a string counts as an argument's edge" {
+  pairs: List<(Text, Text)> = [("eq(a, 1)", "eq(1, a)"), ("eq(b, 2)", "eq(2, b)")]
+  expect missed(pairs, [`eq(z, "hello, world")`, `eq(z, "hello")`]) == [`1: eq(z, "hello")`]
 }
