@@ -59,7 +59,8 @@ README.md defines the operand, argument, call and keyword rules.
   pattern with that word. The others are grouped apart or left over.
 - Changes are grouped in three rounds: those with no unpaired bracket at or around the edit, then those whose
   edit is at a whole call inside such a bracket, as in `log(len(a),`, and then the rest. Each round also takes
-  what the earlier ones left over, and its groups are listed after theirs.
+  what the earlier ones left over, and its groups are listed after theirs. A `{` that opens a block after the
+  edit doesn't count as unpaired.
 - One change with an unpaired bracket makes no group with an earlier round's leftovers, if the pattern would
   have a lone bracket or make an earlier pattern's edit. So `old(a)` → `new(a)` and `old(b,` → `new(b,` are
   both left over.
@@ -74,9 +75,15 @@ README.md defines the operand, argument, call and keyword rules.
 - In a pattern that only adds tokens at a call that it names, a hole that isn't repeated may be empty.
   One between those tokens and the name holds part of one operand, as in `await «0»get(«1»)`.
 - A hole between a keyword and the edit holds at most one operand, and the blank ahead of it if that varies.
+- A hole that's alone between brackets may hold all the arguments. One that holds a single argument has no comma
+  outside its own brackets, and the argument's edge is a comma, the enclosing bracket or the end of the change,
+  blanks aside.
+- Two changes that stop short of that edge alike, as at the `-` of `eq(paid, total - fee)`, get a pattern that shows
+  the token that they stop at.
 - Beside an argument whose tokens next to the comma are written out, a hole may hold several arguments, or part
   of one.
 - A hole may stop short at a token that's written out even if a hole of blanks lies between them.
+- Outside its brackets, any token but a word or a dot breaks an operand's chain, and so do two words in a row.
 - For the operand rule, a hole is moved, wrapped or unwrapped if it's repeated, changes places with
   another, or goes into or out of brackets. So is one between two unlike edits, if the first only adds
   or removes a prefix, as in `«0».empty() → !«0»`, or if the hole is in brackets and gains or loses its
@@ -88,6 +95,10 @@ README.md defines the operand, argument, call and keyword rules.
 - An operand that never varies stays a hole if writing it out would let a botched change in.
 
 ### Calls and keywords
+- If a change's added tokens have no comma, and an operand with round brackets begins right after them, its call
+  is at the first of those brackets. Otherwise it's at the innermost round brackets around them. The name is the
+  word just ahead of the opening bracket. So it's `open` in `await open(url).get(k)`, and `g` in `f(a, key=g(b))`.
+- No other shared word stands in for the name of a majority's call.
 - The call rule outranks fitting. So `f(await g(c))` is left over though it fills
   `f(«0») → f(await «0»)`, and two such changes get a second group with the same pattern.
 - Where no pattern can name all the calls of one name, as with `await get(a)` and `get(await b)`, the most
@@ -96,7 +107,8 @@ README.md defines the operand, argument, call and keyword rules.
 - Where several points give the same added tokens, the call rule takes the last of those that are in the
   fewest brackets. A call's name is read on the before side, and a blank ahead of its bracket leaves it
   without one. Round brackets inside an operand's other brackets, as in `rows[f(i)]`, aren't its own.
-- The keyword rule also applies to a pattern that has a sign to look for, such as `==`.
+- A change's keyword is the word ahead of the operand that the pattern's first written token is in, or directly
+  follows, with only a blank between.
 - A keyword is on its operand's line, and needs no blank if the lexer drops those. A pattern whose before side
   writes out no token has none. Among the changes with a keyword, a call may still have a majority.
 
@@ -105,8 +117,11 @@ README.md defines the operand, argument, call and keyword rules.
   from the same token.
 - A missed place needn't have the blanks, commas, semicolons and `=` that surround the pattern's edit.
 - Nor need it reach the edges of its arguments. So `max(n, n + 1)` is missed for `max(«0», «0»«1» → max(«0»«1»`.
-- The operand rule is only waived for the holes between brackets. So a forgotten `assert a + b.has(k)` isn't
-  reported for `assert «0».has(«1») → assert «1» in «0»`.
+- The operand rule is waived for the holes between brackets, so a forgotten `len(a + b)` or `len(p->items)` is
+  missed for `len(«0») → «0».size()`, and needs editing by hand. It holds for the others, so `assert a + b.has(k)`
+  isn't missed for `assert «0».has(«1») → assert «1» in «0»`.
+- A place that's cut short needs all the words of the pattern's before side, and at least one. A stretch that ends
+  in a line break is cut short wherever it would be without the break.
 - A pattern that deletes nothing but brackets and separators, and has no word on its before side, is only
   missed after a token that it also follows in one of its changes. If its before side has nothing but
   holes, blanks, commas and semicolons, it's missed nowhere.
@@ -131,6 +146,11 @@ README.md defines the operand, argument, call and keyword rules.
   ahead of them count as their names.
 
 ### With combining
+- A change or a line shows a pattern by itself if that's its only edit, made once or more. A pattern writes out
+  only what its steps share too.
+- By rule 9, `$a` → `"$a"` is one pattern that adds both quotes, and a change that adds just one is left over. Once
+  such a pattern is listed, steps may use it any number of times. Any other edit whose parts are alike is one edit
+  made twice.
 - A call, a keyword or a word has a majority if it does among the lines and changes that show a pattern by itself.
   Steps in mixtures aren't counted. A pattern for the other calls takes no step at a call that has its own.
 - Punctuation that a change adds several times counts toward a pattern's wording and its majority only if
@@ -143,8 +163,8 @@ README.md defines the operand, argument, call and keyword rules.
   fewer than two changes.
 - A step's rules are judged on the change as the earlier steps left it, so `len(p->q)` → `p.q.size()` passes if
   `->` becomes `.` first.
-- A step that only reorders doesn't move a part that an earlier such step moved. It may reorder inside that
-  part, or move a larger one that has all of the earlier step in it.
+- A step that only reorders doesn't move a part that an earlier such step moved, so `a,b,c` → `b,c,a` needs a
+  pattern of its own. It may reorder inside that part, or move a larger one that has all of the earlier step in it.
 - If a pattern only reorders, and one of its holes could hold several columns, its steps need all the
   surroundings that its changes share.
 - Once a long change has spent half its `effort` failing to do without one pattern, it gets a tenth of it for each
@@ -152,11 +172,14 @@ README.md defines the operand, argument, call and keyword rules.
 - A step may keep or move a word that an earlier one brought in, but not drop a copy of it.
 - An edit is also made twice if its tokens are added right beside the same ones from any earlier step, or
   deleted twice in a row, as in `f(a, ctx, ctx)` → `f(a)`. Deleted lines are places of their own.
-- A pattern wrote a place if it brought in one of the place's own tokens. One that it only kept doesn't
-  count, so `get(a)` → `await get(a)` is missed for `get(«0») → get(«0», ctx)`.
+- In a combined change, or one under a pattern, a place is missed if its pattern wasn't applied there, even if
+  another edited inside it. It isn't missed if a pattern brought in one of its own tokens. One that was only kept
+  doesn't count, so `get(a)` → `await get(a)` is missed for `get(«0») → get(«0», ctx)`.
 
 ### With a least number of changes
 - The patterns that have fewer changes than the least all go at once. None is saved by taking over another's
   changes, and no new one is sought for them.
-- With combining, a change that's left over because one of its patterns is too rare still has its say in the
-  wording and the missed places of those that remain.
+- A change that the remaining patterns make in a rare one's place isn't missed where it then has a step.
+- With combining, a change that needs a rare pattern for one step is left over whole, and no longer counts for its
+  other patterns. Those may then go too, by rule 4 or rule 9. For those that remain, it still has its say in their
+  wording and their missed places.
