@@ -77,9 +77,7 @@ fn add_groups(
   refill(edit pool, placements, effort)
 
   while take_best(edit offers, placements, changes) is some(offer) {
-    invariant pool.changes == changes and are_sound(offers.items(), changes)
     invariant are_faithful(changes, patterns, placements) and has_none_placed(pool, placements)
-    invariant every pattern in patterns { is_numbered(pattern.before) }
     decreases (unplaced(placements), turns(offers.items()))
 
     match verdict_on(offer.draft, round, edit pool, changes) {
@@ -120,8 +118,6 @@ fn first_offers(
   sortings = most_sortings(changes)
   var offers = Heap<Offer>()
   for rank, proposed in take proposed_drafts(changes, may_propose) {
-    invariant pool.changes == changes and are_sound(offers.items(), changes)
-
     var draft = proposed
     pool.add_fits(edit draft, :proposed)
     if draft.fits.size < 2 { continue }

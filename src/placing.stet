@@ -66,11 +66,7 @@ pub fn Placing.place_all(edit self, number: Size, draft: Draft) {
   proved require @patterns.get(number) == draft.pattern and draft.is_sound(@pool.changes)
   claim @is_for(old @pool.changes, old @patterns)
 
-  for fit in draft.fits {
-    invariant @is_for(old @pool.changes, old @patterns)
-
-    @place(fit.change, number, fit.fillings(@pool.changes))
-  }
+  for fit in draft.fits { @place(fit.change, number, fit.fillings(@pool.changes)) }
 }
 
 pub fn Placing.into_placements(take self) -> List<Placement?> {
@@ -98,8 +94,6 @@ pub fn place_if_they_fit(
   var placing = Placing(changes, patterns, effort)
   placing.keep_only(leftovers)
   for number, group in summary.groups {
-    invariant placing.is_for(changes, patterns)
-
     var draft = placing.fitting(number)
     keep_call_rule(edit draft, group.occurrences.map(each => each.change), changes)
     placing.place_all(number, draft)

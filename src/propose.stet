@@ -210,6 +210,8 @@ fn draft_with(holes: [Uses], changes: [Change], at: Size) -> Draft {
   }
 
   ends = Ends.to_propose(pattern)
+
+  // No hole is lost from either side, since those in the ends are used nowhere else.
   proof middles_share_holes(pattern.before, pattern.after, ends)
   proof middles_share_holes(pattern.after, pattern.before, ends)
   with_context(pattern, Fit { change: at, spans }, ends, changes)
@@ -270,10 +272,6 @@ fn pieces_of(
 
     invariant every hole: Size {
       pieces.has(:hole(hole)) == (hole < uses.size and any span in uses[hole] { span.start < at })
-    }
-
-    invariant every piece in pieces {
-      if piece is :hole(hole) { hole < uses.size }
     }
 
     decreases tokens.size - at

@@ -174,8 +174,6 @@ fn placements(plan: Plan, listed: [Listed], patterns: [Pattern]) -> List<Placeme
   changes = plan.changes
   var placing = Placing(changes, patterns, plan.effort)
   for at, steps in plan.steps {
-    invariant placing.is_for(changes, patterns)
-
     [step] = steps else continue
     group = listed.find_where(each => each.id == step.id) else continue
     Listed { learned, matcher, .. } = listed[group]
@@ -184,8 +182,6 @@ fn placements(plan: Plan, listed: [Listed], patterns: [Pattern]) -> List<Placeme
   }
 
   for group, each in listed {
-    invariant placing.is_for(changes, patterns)
-
     rewrite = plan.learned[each.learned].rewrite
     var draft = placing.fitting(group)
     draft.fits.retain(fit => rewrite.may_add_at(call_name(changes[fit.change])))

@@ -138,8 +138,6 @@ fn candidates(changes: [Change], samples: Samples, effort: Size) -> List<Learned
   pairings = changes.map(change => Pairing.of(change))
   var found = List<Learned>()
   for id, group in groups {
-    invariant every each in found { each.is_from(samples) }
-
     (wide, narrower) = forms_of(group, samples, effort) else continue
     calls = calls_for(group, samples, named)
     found.push(Learned {

@@ -60,8 +60,6 @@ pub fn Finished.drop_from(self, edit places: List<Place>, tokens: [Text]) {
   claim every place in places { (old places).has(place) }
 
   for side in @after_sides {
-    invariant every place in places { (old places).has(place) }
-
     if not places.is_empty() { drop_covered(edit places, side.found_in(tokens), tokens) }
   }
 

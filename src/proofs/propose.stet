@@ -82,14 +82,6 @@ proof fn middles_share_holes(side: [Piece], other: [Piece], ends: Ends) {
   require ends.only_surround(other, side),
     every piece in other { piece is :token(_) or side.has(piece) }
   claim middle_has_holes_of(side, other, ends)
-
-  prove every at in ends.head..other.size - ends.tail {
-    every found in 0..side.size {
-      if other[at] is :hole(_) and side[found] == other[at] {
-        ends.head <= found < side.size - ends.tail
-      }
-    }
-  }
 }
 
 proof fn filled_in_three(side: [Piece], head: Size, tail: Size, fillings: [List<Text>]) {
