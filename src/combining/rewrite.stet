@@ -63,72 +63,121 @@ pub fn Rewrite.sites(self, tokens: [Text], start: Size, edit budget: Budget) -> 
   first = side.get(Int(@contexts.first() is some(some(_))))
   if first is some(:token(token)) and tokens.get(start) != token { return [] }
 
-  var sites: List<Site> = [Site { span: Span { start, end: start }, pieces: [] }]
-  for at in 0..side.size {
-    invariant every site in sites { site.is_for(side[..at], tokens) }
-
-    // A token can only end in one place, so its sites needn't be copied.
-    if side[at] is :token(token) {
-      sites.retain(site => tokens.get(site.span.end) == token)
-      for edit site in sites {
-        if not budget.spend(at + 1) { return [] }
-        site.pieces.push(Span { start: site.span.end, end: site.span.end + 1 })
-        site.span.end += 1
-      }
-
-      if sites.is_empty() { return [] }
-      continue
+  // Most fits fail partway, so they share one list, which has the pieces that fit so far. `tried`
+  // is where the piece behind those was, if the search has just come back from it.
+  var sites = List<Site>(), pieces = List<Span>(), tried: Span? = none
+  pieces.reserve(side.size)
+  while budget.left > 0 {
+    invariant every site in sites { site.is_for(side, tokens) }
+    invariant pieces.size <= side.size
+      and every span in pieces { start <= span.start <= span.end <= tokens.size }
+    invariant if tried is some(span) {
+      pieces.size < side.size and start <= span.start <= span.end <= tokens.size
     }
 
-    var longer = List<Site>()
-    for site in sites {
-      for end in @next_ends(site, tokens, edit budget) {
-        if not budget.spend(at + 1) { return [] }
-        pieces = site.pieces + [Span { start: site.span.end, end }]
-        longer.push(Site { span: Span { start: site.span.start, end }, pieces })
-      }
+    decreases (budget.left, pieces.size)
+
+    reached = pieces.last()?.end else start
+    next: Span? = if tried is some(span) {
+      @longer_span(pieces.size, span, tokens, edit budget)
+    } else if pieces.size < side.size {
+      @first_span(pieces, reached, tokens, edit budget)
+    } else {
+      sites.push(Site { span: Span { start, end: reached }, pieces })
+      none
     }
 
-    if longer.is_empty() { return [] }
-    sites = longer
+    if next is some(span) {
+      pieces.push(span)
+      budget.spend(pieces.size)
+      tried = none
+    } else {
+      tried = pieces.pop() else break
+    }
   }
 
-  sites
+  if budget.left > 0 { sites } else { [] }
 }
 
-// Given a site for the first few pieces of the before side, returns where the hole behind them may
-// end.
-fn Rewrite.next_ends(self, site: Site, tokens: [Text], edit budget: Budget) -> List<Size> {
-  proved require site.pieces.size < @effect.pattern.before.size
-    and site.is_for(@effect.pattern.before[..site.pieces.size], tokens)
-  proved require @effect.pattern.before[site.pieces.size] is :hole(_)
+// Given the first few pieces of the before side, returns the shortest fit for the one behind them.
+fn Rewrite.first_span(
+  self,
+  pieces: [Span],
+  start: Size,
+  tokens: [Text],
+  edit budget: Budget,
+) -> Span? {
+  proved require pieces.size < @effect.pattern.before.size and start <= tokens.size
+  proved require every span in pieces { span.is_in(tokens) }
   claim budget.left <= old budget.left
-  claim every end in result { site.span.end <= end <= tokens.size }
+  claim if result is some(span) { span.start == start and span.is_in(tokens) }
 
-  (at, start) = (site.pieces.size, site.span.end)
-  side = @effect.pattern.before
-  :hole(hole) = side[at] else never
-  rule = @rules[hole]
-  if @contexts.has(hole) { return [start] }
-  if not rule.may_start(side, at, tokens, start) { return [] }
-  if rule.is_repeated and side[..at].find(side[at]) is some(earlier) {
-    held = site.pieces[earlier].of(tokens)
-    return if tokens[start..].first_items(held.size) == held { [start + held.size] } else { [] }
+  (side, at) = (@effect.pattern.before, pieces.size)
+  hole = match side[at] {
+    :token(token) => return if tokens.get(start) == token {
+      Span { start, end: start + 1 }
+    } else {
+      none
+    }
+    :hole(number) => number
   }
 
-  var ends = List<Size>(), next = rule.first_end(tokens, start), reached = start
-  while next is some(end) {
-    invariant if next is some(each) { start <= each <= tokens.size }
-    decreases if next is some(each) { tokens.size + 1 - each } else { 0 }
+  empty = Span { start, end: start }
+  if @contexts.has(hole) { return empty }
+  if not @rules[hole].may_start(side, at, tokens, start) { return none }
+  if @earlier_use(at) is some(earlier) {
+    held = pieces[earlier].of(tokens)
+    is_same = tokens[start..].first_items(held.size) == held
+    return if is_same { Span { start, end: start + held.size } } else { none }
+  }
 
-    if not (side.get(at + 1) is some(:token(token)) and tokens.get(end) != token) { ends.push(end) }
+  if @rules[hole].may_be_empty and @may_end(at, tokens, start) { return empty }
+  @longer_span(at, empty, tokens, edit budget)
+}
+
+// Returns the next fit for a piece that has the same start. Only a hole's first use can have one.
+fn Rewrite.longer_span(self, at: Size, span: Span, tokens: [Text], edit budget: Budget) -> Span? {
+  proved require at < @effect.pattern.before.size and span.is_in(tokens)
+  claim budget.left <= old budget.left
+  claim if result is some(longer) { longer.start == span.start and longer.is_in(tokens) }
+
+  :hole(hole) = @effect.pattern.before[at] else return none
+  if @contexts.has(hole) or @earlier_use(at) is not none { return none }
+
+  var reached = span.end
+  while @rules[hole].next_end(tokens, span.start, reached) is some(end) {
+    invariant span.end <= reached <= tokens.size
+    decreases tokens.size - reached
+
     reached = end
-    next = rule.next_end(tokens, start, end)
+    if @may_end(at, tokens, end) {
+      budget.spend(end - span.end)
+      return Span { start: span.start, end }
+    }
   }
 
   // To stop at an opening bracket, the rule had to look for its partner all the way.
   if tokens.get(reached) is some(stop) and nesting(stop) > 0 { reached = tokens.size }
-  if budget.spend(reached - start) { ends } else { [] }
+  budget.spend(reached - span.end)
+  none
+}
+
+// If a piece of the before side is a hole that has come up already, returns where.
+fn Rewrite.earlier_use(self, at: Size) -> Size? {
+  proved require at < @effect.pattern.before.size
+  claim if result is some(earlier) { earlier < at }
+
+  side = @effect.pattern.before
+  if side[at] is :hole(hole) and @rules[hole].is_repeated {
+    side[..at].find(side[at])
+  } else {
+    none
+  }
+}
+
+// A hole can only end where the token that's written behind it is.
+fn Rewrite.may_end(self, at: Size, tokens: [Text], end: Size) -> Bool {
+  not (@effect.pattern.before.get(at + 1) is some(:token(token)) and tokens.get(end) != token)
 }
 
 // Returns the tokens that a step would put in place of a site's. Most steps are never made, so

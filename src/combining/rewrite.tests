@@ -83,3 +83,16 @@ test "one call may have several places for an edit among its arguments" {
   expect made([borrow, borrow], "f ( a , b )").has("f ( & a , & b )")
   expect not made([borrow, borrow], "f ( a , b )").has("f ( & & a , b )")
 }
+
+test "sites come shortest first, and there are none unless the budget covers the whole search" {
+  swap = rewrite_of("x $0 ; $1 ;", "y $0 ; $1 ;")
+  tokens = words("x a ; b ; ( c ) ; d")
+  var budget = Budget { left: 1_000 }
+  sites = swap.sites(tokens, 0, edit budget)
+  expect sites.map(site => site.pieces[2].of(tokens).join(" ")) == ["a", "a", "a ; b"]
+  expect sites.map(site => site.pieces[4].of(tokens).join(" ")) == ["b", "b ; ( c )", "( c )"]
+  expect budget.left == 900
+
+  var scant = Budget { left: each(0..=100) }
+  expect swap.sites(tokens, 0, edit scant).is_empty() and scant.left == 0
+}
