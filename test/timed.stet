@@ -1,4 +1,4 @@
-// What the scripts in this folder share. It has no main, so it isn't run as one.
+// What the scripts here and in bench/ share. It has no main, so it isn't run as one.
 import samechange { Change, Summary, condense }
 
 pub data WrongAnswer { input: Text }

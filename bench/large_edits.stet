@@ -1,8 +1,8 @@
 // Combines changes that make thousands of small edits, checks each answer, and prints how long it
-// took.
+// took. test/large_edits.sh builds it and runs it.
 import random
 import samechange { Change, change_of }
-import ./timed { Options, TooSlow, run }
+import ../test/timed { Options, TooSlow, run }
 
 const combined = Options { combining: true }
 
