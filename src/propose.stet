@@ -266,6 +266,8 @@ fn pieces_of(
   while at < tokens.size {
     // The pieces so far give the tokens so far.
     invariant at <= tokens.size and filled(pieces, fillings) == tokens[..at]
+
+    // The loop never stops partway through a use.
     invariant every spans in uses {
       every span in spans { span.end <= at or at <= span.start }
     }

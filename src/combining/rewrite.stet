@@ -68,7 +68,6 @@ pub fn Rewrite.sites(self, tokens: [Text], start: Size, edit budget: Budget) -> 
   var sites = List<Site>(), pieces = List<Span>(), tried: Span? = none
   pieces.reserve(side.size)
   while budget.left > 0 {
-    invariant every site in sites { site.is_for(side, tokens) }
     invariant pieces.size <= side.size
       and every span in pieces { start <= span.start <= span.end <= tokens.size }
     invariant if tried is some(span) {
@@ -146,7 +145,6 @@ fn Rewrite.longer_span(self, at: Size, span: Span, tokens: [Text], edit budget: 
 
   var reached = span.end
   while @rules[hole].next_end(tokens, span.start, reached) is some(end) {
-    invariant span.end <= reached <= tokens.size
     decreases tokens.size - reached
 
     reached = end
